@@ -1,0 +1,30 @@
+# Notes
+
+## Open questions
+The brief doesn't settle these. Each has the answer that the app gives today.
+
+1. **Does a surge include the circuit's own running load?** Yes. It's the whole draw while the circuit starts, so it can't be entered as less than the running load. If a measured load is higher than the surge, that is used as the surge too.
+2. **How long is a "brief" surge?** The engineer sets one time for the station, 30 seconds at first. It runs from when the switch is recorded, so technicians record first and then close the breaker.
+3. **How fast does a building warm up again?** A minute of heat wins back a minute of cold, up to its full time. A real building may be slower.
+4. **What if a measurement, a corrected circuit or a lowered limit puts the load over the limit?** It's saved, since it's the truth. Everyone sees the overload and what to switch off, and nothing can be switched on until it's gone.
+5. **What if a building has several heating circuits?** It counts as heated only when all of them are on, and freezes when the first of them runs out.
+
+## Rules that always hold
+Who may do what:
+- Only people whom an engineer has invited can see anything.
+- The **crew** see the board, the circuits and the log, and change none of them.
+- **Technicians** also record switches and measured loads.
+- **Engineers** also list the circuits, set the generator's limit, declare and end a blackout, and manage people. Only they see email addresses. Nothing else is private.
+
+The generator:
+- A circuit is only offered, or recorded as on, during a blackout, when its prerequisite is on and its surge fits on top of the running load.
+- No switch takes the generator over its limit, even if two technicians act at once. A circuit that's still starting counts at its surge.
+- A circuit is never on while its prerequisite is off.
+- A measured load replaces the estimate in every sum.
+
+The records:
+- A circuit's prerequisite exists, and no circuit needs itself, however indirectly.
+- There's one blackout at a time.
+- Every switch is logged under the name of whoever recorded it, and the log is never rewritten.
+
+## Other rules
