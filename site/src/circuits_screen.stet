@@ -1,0 +1,38 @@
+// The station's circuits, as the engineer has listed them.
+import extra/data_table { column }
+import ../../share/words
+import ../../src/account
+import ../../src/circuits { Listed }
+import ./layout { Layout }
+
+view CircuitsScreen() at "/" in Layout {
+  live name = await Server.account.my_name()
+  live circuits = await Server.circuits.list()
+  live columns = [
+    column("name", "Circuit"),
+    column("building", "Building"),
+    column("running", "Running"),
+    column("surge", "Surge"),
+    column("endurance", "Can go unheated"),
+  ]
+  live table = data_table.table(@circuits, circuit => circuit.id, @columns)
+
+  <header>
+    <h1>"Circuits"</h1>
+    <a href="/account">{@name}</a>
+    <button on.click={Server.sign_out("/")}>"Sign out"</button>
+  </header>
+  <data_table.Table table={@table} label="Circuits" empty="No circuits are listed yet.">
+    view cell(circuit, field) { {cell_text(circuit, field)} }
+  </data_table.Table>
+}
+
+fn cell_text(circuit: Listed, field: Str) -> Text {
+  match field {
+    "building" => circuit.building
+    "running" => words.watts(circuit.running)
+    "surge" => words.watts(circuit.surge)
+    "endurance" => circuit.endurance.map(time => words.duration(time)) else "No heating"
+    else => circuit.name
+  }
+}
