@@ -28,3 +28,5 @@ The records:
 - Every switch is logged under the name of whoever recorded it, and the log is never rewritten.
 
 ## Other rules
+- A password link works once, for a week. Making a new one signs that person out and ends their password. An engineer has to be given a lower role first.
+- An engineer can't change their own role or disable themselves.

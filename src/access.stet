@@ -1,8 +1,20 @@
-// Who may do what. Mutations ask here, and don't test the user themselves.
+// Who may do what. Everyone who has an account may read the station's data, so this is only about
+// changing it. Exports ask here, and don't test the user themselves.
 import calls
-import server/backend { Tx }
+import server/backend { Tx, User }
 import ./roles { Role }
 
+// The page offers only what these allow.
+pub data Rights { may_switch: Bool, may_manage: Bool }
+
+pub fn rights(user: User) -> Rights {
+  Rights { may_switch: is_technician(user.role), may_manage: is_engineer(user.role) }
+}
+
+// An engineer can do all that a technician can.
+fn is_technician(rank: Int) -> Bool { rank >= Role.technician.rank }
+fn is_engineer(rank: Int) -> Bool { rank >= Role.engineer.rank }
+
 pub fn check_engineer(tx: Tx) {
-  if tx.role < Role.admin.rank() { fail calls.forbidden("Only an engineer can do that.") }
+  if not is_engineer(tx.role) { fail calls.forbidden("Only an engineer can do that.") }
 }

@@ -1,7 +1,8 @@
 import test_tabs { css }
 import server/scenarios
-import ./account { joined, signed_in }
+import ./account { engineer }
 import ./main { play }
+import ./people { technician }
 
 const boiler = Details {
   name: "Boiler",
@@ -13,15 +14,15 @@ const boiler = Details {
 
 test "everyone sees a circuit that the engineer has listed" with scenarios, test_tabs {
   play(() => {
-    _ = signed_in("admin").send(Server.circuits.add(boiler))
-    tab = joined("bo").open_tab("/")
+    _ = engineer().send(Server.circuits.add(boiler))
+    tab = technician("bo").open_tab("/")
     expect tab.texts(css("tbody td")) == ["Boiler", "Quarters", "4,000 W", "6,500 W", "2 h 30 min"]
   })
 }
 
 test "only an engineer lists a circuit" with scenarios {
   play(() => {
-    expect joined("bo").send(Server.circuits.add(boiler)) fails e
+    expect technician("bo").send(Server.circuits.add(boiler)) fails e
       and e.message == "Only an engineer can do that."
   })
 }

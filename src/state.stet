@@ -21,21 +21,18 @@ pub State is store.Tables
 
 pub const database = saved_state.Database<State>.new()
 
-// Users sign in with an email address that they've shown is theirs. Their session is in a cookie.
+// Users sign in with the email address that they were invited by. Their session is in a cookie.
 pub const store_options: saved_state.Options = saved_state.Options {
   members: members.Options {
     token_transport: :cookie,
-    names: :confirmed_emails,
-    // So that an admin who leaves can be removed by another. Any admin can then demote or disable
-    // the rest, so say that in your README.
-    top_role: Role.admin.rank(),
+    names: :emails,
+    top_role: Role.engineer.rank,  // so that an engineer who leaves can be disabled by another
   },
 }
 
 pub State is saved_state.Stored {
   keeps_members = true
-  keeps_jobs = true
-  staff_role = Role.staff.rank()  // The lowest rank for an export that takes `Staff`.
+  staff_role = Role.engineer.rank  // The lowest rank for an export that takes `Staff`.
 
   // This runs after every change, whichever mutation, job or sign-up made it. If a rule is broken,
   // nothing is saved.
@@ -44,11 +41,11 @@ pub State is saved_state.Stored {
 
     only_own_name = names.all_changes(before.names, (member_id, _, _) => member_id == tx.user_id)
     tx.guard_rule(
-      "only staff can set someone else's name",
-      only_own_name or tx.role >= Role.staff.rank(),
+      "only an engineer can set someone else's name",
+      only_own_name or tx.role >= Role.engineer.rank,
     )
 
     same_list = circuits.all_changes(before.circuits, (_, was, now) => was?.details == now?.details)
-    tx.guard_rule("only an engineer lists circuits", same_list or tx.role >= Role.admin.rank())
+    tx.guard_rule("only an engineer lists circuits", same_list or tx.role >= Role.engineer.rank)
   }
 }

@@ -11,14 +11,14 @@ fn is_allowed(user_id: Str, role: Int = 0, make_edit: fn(edit State)) -> Bool {
   tx.broken_rule is none  // It's an Error, whose text() is the rule's message, or else its name.
 }
 
-test "only staff can set someone else's name" {
+test "only an engineer can set someone else's name" {
   expect is_allowed("ann", current => current.names.put("ann", "Ann"))
   expect not is_allowed("bo", current => current.names.put("ann", "Ann"))
-  expect is_allowed("bo", Role.staff.rank(), current => current.names.put("ann", "Ann"))
+  expect is_allowed("bo", Role.engineer.rank, current => current.names.put("ann", "Ann"))
 }
 
 test "only an engineer lists circuits" {
   pump = Circuit { details: Details { name: "Pump", building: "Hut", running: 100, surge: 300 } }
-  expect is_allowed("ann", Role.admin.rank(), current => current.circuits.put("pump", pump))
-  expect not is_allowed("bo", Role.staff.rank(), current => current.circuits.put("pump", pump))
+  expect is_allowed("ann", Role.engineer.rank, current => current.circuits.put("pump", pump))
+  expect not is_allowed("bo", Role.technician.rank, current => current.circuits.put("pump", pump))
 }

@@ -1,12 +1,10 @@
 // The station's circuits, as the engineer has listed them.
 import extra/data_table { column }
 import ../../share/words
-import ../../src/account
 import ../../src/circuits { Listed }
-import ./layout { Layout }
+import ./layout { Shell }
 
-view CircuitsScreen() at "/" in Layout {
-  live name = await Server.account.my_name()
+view CircuitsScreen() at "/" in Shell {
   live circuits = await Server.circuits.list()
   live columns = [
     column("name", "Circuit"),
@@ -17,14 +15,12 @@ view CircuitsScreen() at "/" in Layout {
   ]
   live table = data_table.table(@circuits, circuit => circuit.id, @columns)
 
-  <header>
+  <main class="flow">
     <h1>"Circuits"</h1>
-    <a href="/account">{@name}</a>
-    <button on.click={Server.sign_out("/")}>"Sign out"</button>
-  </header>
-  <data_table.Table table={@table} label="Circuits" empty="No circuits are listed yet.">
-    view cell(circuit, field) { {cell_text(circuit, field)} }
-  </data_table.Table>
+    <data_table.Table table={@table} label="Circuits" empty="No circuits are listed yet.">
+      view cell(circuit, field) { {cell_text(circuit, field)} }
+    </data_table.Table>
+  </main>
 }
 
 fn cell_text(circuit: Listed, field: Str) -> Text {

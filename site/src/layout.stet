@@ -1,18 +1,57 @@
 // What the screens share.
+import avatar { Avatar }
+import icons { Icon }
+import router
+import widgets/dialog
+import widgets/toasts
+import ../../src/account
 import ./sign_in { SignInAgain }
 
-// Goes around every screen.
+// Goes around every screen, including the sign-in form.
 pub view Layout(children: view()) {
   <title>"Blackout Restart"</title>
   if Server.session_ended { <SignInAgain/> }
 
-  // Put any header in here too. An invisible screen keeps its typing and its scroll position.
-  <div class.signed-out={Server.session_ended}>
-    <main class="flow narrow">children()</main>
-  </div>
+  // An invisible screen keeps its typing and its scroll position.
+  <div class.signed-out={Server.session_ended}>children()</div>
+  <dialog.ConfirmDialog/>
+  <toasts.ToastList/>
 
   // The last title wins, and the screen's may be private.
   if Server.session_ended { <title>"Sign in again"</title> }
+}
+
+// Goes around the screens that need an account.
+pub view Shell(children: view()) in Layout {
+  live me = await Server.account.me()
+
+  task live { await Server.follow_changes() }
+
+  <div class="shell">
+    <header>
+      <a class="brand" href="/"><Icon name={icons.snowflake}/>"Blackout Restart"</a>
+      <nav>
+        <NavLink section="" href="/"><Icon name={icons.cable}/>"Circuits"</NavLink>
+        if @me.rights.may_manage {
+          <NavLink section="people" href="/people"><Icon name={icons.users}/>"People"</NavLink>
+        }
+      </nav>
+      <a class="me row" href="/account" aria-label="Your account">
+        <Avatar name={@me.name}/>
+        <span class="wide-only">{@me.name} <small>{@me.role.title}</small></span>
+      </a>
+    </header>
+    children()
+  </div>
+}
+
+// `section` is the first part of the address of each screen that the link stands for.
+view NavLink(section: Str, children: view(), ...a) {
+  live is_current = (router.segments().first() else "") == section
+
+  <a aria-current={if @is_current { "page" }} ...>
+    children()
+  </a>
 }
 
 // An input and its label. If what's typed is refused, Stet puts the reason after the label, inside
