@@ -30,3 +30,5 @@ The records:
 ## Other rules
 - A password link works once, for a week. Making a new one signs that person out and ends their password. An engineer has to be given a lower role first.
 - An engineer can't change their own role or disable themselves.
+- No two circuits have the same name, whatever its case. A circuit needs at most one other first, and can't be removed while another needs it.
+- A circuit whose hours are left blank heats nothing.

@@ -15,6 +15,7 @@ test "each route refuses the people who may not use it" with scenarios {
 // These list what a role may use after `except`, so that a route that's added later is refused too.
 const not_for_crew = """
   /_calls/* except /_calls/account/* /_calls/session /_calls/sign_out /_calls/circuits/list
+  /_calls/circuits/details_of
   """
 
 // This is called for each of two sets of users, on one server.

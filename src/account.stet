@@ -1,4 +1,5 @@
 // Signing in, and a user's own account.
+import calls { Edit }
 import server/backend { Password, Session, Tx, User }
 import server/backend_password_reset
 import ./access { Rights }
@@ -39,6 +40,13 @@ export mutation change_password(
   backend.change_password(edit session, user, old_password, new_password, database, (_, _) => {})
 }
 
-export mutation rename(_user: User, edit db: State, edit tx: Tx, name: UserName) {
+export mutation rename(
+  _user: User,
+  edit db: State,
+  edit tx: Tx,
+  change: Edit<UserName>,
+) -> UserName {
+  name = change.over(db.names.get(tx.user_id) else panic("every account is given a name"))
   db.names.put(tx.user_id, name)
+  name
 }

@@ -1,7 +1,8 @@
 // The engineer's list of circuits.
-import calls
+import calls { Edit, Seen }
 import fields
 import time
+import unicode
 import server/backend { Tx, User }
 import ./access
 import ./circuit { Circuit, Details }
@@ -14,27 +15,98 @@ pub data Listed {
   building: Text,
   running: Int,
   surge: Int,
+  needs: Text?,
   endurance: time.Seconds?,
 }
 
 pub Listed is fields.Fields
 
 export query list(_user: User, db: State) -> List<Listed> {
-  db.circuits.all().map(row => listed(row.key(), row.value().details))
+  db.circuits.all().map(row => listed(db, row.key(), row.value()))
 }
 
-fn listed(id: Str, details: Details) -> Listed {
-  Details { name, building, running, surge, .. } = details
-  Listed { id, name, building, running, surge, endurance: details.endurance() }
+fn listed(db: State, id: Str, circuit: Circuit) -> Listed {
+  Details { name, building, running, surge, .. } = circuit.details
+  needs = prerequisite_of(db, circuit.details)?.details.name
+  Listed { id, name, building, running, surge, needs, endurance: circuit.details.endurance() }
 }
+
+export query details_of(_user: User, db: State, id: Text) -> Details { find(db, id).details }
 
 export mutation add(_user: User, edit db: State, edit tx: Tx, details: Details) -> Text {
   access.check_engineer(tx)
+  id = tx.new_id()
+  check_details(db, id, details)
+  db.circuits.insert(id, Circuit { details })
+  id
+}
+
+export mutation update(
+  _user: User,
+  edit db: State,
+  edit tx: Tx,
+  id: Text,
+  change: Edit<Details>,
+) -> Details {
+  access.check_engineer(tx)
+  var circuit = find(db, id)
+  details = change.over(circuit.details)
+  check_details(db, id, details)
+  circuit.details = details
+  db.circuits.put(id, circuit)
+  details
+}
+
+export mutation remove(_user: User, edit db: State, edit tx: Tx, id: Text, seen: Seen<Details>) {
+  access.check_engineer(tx)
+  circuit = find(db, id)
+  seen.check_unchanged(circuit.details)
+  if db.circuits.count_by(it => it.needs, id) > 0 {
+    names = db.circuits.all_with_key(it => it.needs, id).map(row => Text(row.value().details.name))
+    fail calls.invalid("It can't be removed while it's needed by {names.join(", ")}.")
+  }
+
+  db.circuits.remove(id)
+}
+
+pub fn find(db: State, id: Str) -> Circuit {
+  db.circuits.get(id) else fail calls.not_found("That circuit isn't on the list any more.")
+}
+
+pub fn prerequisite_of(db: State, details: Details) -> Circuit? {
+  db.circuits.get(try details.needs)
+}
+
+fn check_details(db: State, id: Str, details: Details) {
+  if db.circuits.find(it => it.name, unicode.name_key(details.name)) is some((other, _))
+      and other != id {
+    fail calls.invalid("Another circuit has that name.", field: "name")
+  }
+
   if details.surge < details.running {
     fail calls.invalid("The surge includes the running load, so it can't be less.", field: "surge")
   }
 
-  id = tx.new_id()
-  db.circuits.insert(id, Circuit { details })
-  id
+  if details.needs is some(prerequisite) { check_prerequisite(db, id, prerequisite) }
+}
+
+fn check_prerequisite(db: State, id: Str, prerequisite: Str) {
+  if not db.circuits.has(prerequisite) {
+    fail calls.invalid("That circuit isn't on the list any more.", field: "needs")
+  }
+
+  if leads_to(db, prerequisite, id) {
+    fail calls.invalid(
+      "That would make a loop, in which nothing could start first.",
+      field: "needs",
+    )
+  }
+}
+
+// Whether `first` is `wanted`, or needs it, however indirectly.
+fn leads_to(db: State, first: Str, wanted: Str) -> Bool {
+  var id = Text(first)
+  while id != wanted { id = db.circuits.get(id)?.details.needs else return false }
+
+  true
 }

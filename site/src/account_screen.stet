@@ -1,10 +1,12 @@
 // A user's own account.
+import editing { Draft }
 import widgets/toasts
 import ../../src/account
 import ./layout { Field, Shell }
 
 view AccountScreen() at "/account" in Shell {
   live me = await Server.account.me()
+  var name = Draft.of(@me.name)
 
   <title>"Your account"</title>
   <main class="flow narrow">
@@ -14,12 +16,14 @@ view AccountScreen() at "/account" in Shell {
     </header>
     <form
       class="card"
+      edits={edit @name}
+      key={1}
       on.submit={
         await Server.account.rename(form)
         toasts.show("Your name has been changed.", kind: :success)
       }
     >
-      <Field label="Your name" name="name" value={@me.name} required autocomplete="name"/>
+      <Field label="Your name" value={edit @name} required autocomplete="name"/>
       <footer><button>"Change name"</button></footer>
     </form>
     <PasswordForm/>

@@ -1,34 +1,54 @@
 // The station's circuits, as the engineer has listed them.
+import icons { Icon }
 import extra/data_table { column }
 import ../../share/words
+import ../../src/account
 import ../../src/circuits { Listed }
 import ./layout { Shell }
 
 view CircuitsScreen() at "/" in Shell {
+  live me = await Server.account.me()
   live circuits = await Server.circuits.list()
+
+  <title>"Circuits"</title>
+  <main class="flow">
+    <header>
+      <hgroup>
+        <h1>"Circuits"</h1>
+        <p>"What each one draws, what it needs first, and how long its building can wait."</p>
+      </hgroup>
+      if @me.rights.may_manage {
+        <a class="button primary" href="/circuits/new"><Icon name={icons.plus}/>"Add a circuit"</a>
+      }
+    </header>
+    <CircuitTable circuits={@circuits} may_edit={@me.rights.may_manage}/>
+  </main>
+}
+
+view CircuitTable(circuits: List<Listed>, may_edit: Bool) {
   live columns = [
     column("name", "Circuit"),
     column("building", "Building"),
     column("running", "Running"),
     column("surge", "Surge"),
-    column("endurance", "Can go unheated"),
+    column("needs", "Needs first"),
+    column("endurance", "Can go unheated", numeric: true),
   ]
-  live table = data_table.table(@circuits, circuit => circuit.id, @columns)
+  live table = data_table.table(circuits, circuit => circuit.id, @columns, default_sort: "name")
 
-  <main class="flow">
-    <h1>"Circuits"</h1>
-    <data_table.Table table={@table} label="Circuits" empty="No circuits are listed yet.">
-      view cell(circuit, field) { {cell_text(circuit, field)} }
-    </data_table.Table>
-  </main>
-}
-
-fn cell_text(circuit: Listed, field: Str) -> Text {
-  match field {
-    "building" => circuit.building
-    "running" => words.watts(circuit.running)
-    "surge" => words.watts(circuit.surge)
-    "endurance" => circuit.endurance.map(time => words.duration(time)) else "No heating"
-    else => circuit.name
-  }
+  <data_table.DataTable table={@table} label="Circuits" empty="No circuits are listed yet.">
+    view cell(circuit, field) {
+      match field {
+        "name" if may_edit => <a class="row-link" href="/circuits/{circuit.id}">{circuit.name}</a>
+        "running" => "{words.watts(circuit.running)}"
+        "surge" => "{words.watts(circuit.surge)}"
+        "endurance" => if circuit.endurance is some(time) {
+          {words.duration(time)}
+        } else {
+          <span class="muted">"No heating"</span>
+        }
+        else => "{@table.cell_text(circuit, field)}"
+      }
+    }
+  </data_table.DataTable>
 }

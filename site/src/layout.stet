@@ -57,3 +57,13 @@ view NavLink(section: Str, children: view(), ...a) {
 // An input and its label. If what's typed is refused, Stet puts the reason after the label, inside
 // the div.
 pub view Field(label: Str, ...input) {<div><label>{label} <input .../></label></div>}
+
+pub view WattsField(label: Str, hint: Str, ...input) {
+  <div>
+    <label>
+      {label}
+      <span class="input"><input aria-label={label} inputmode="numeric" required .../>"W"</span>
+      <small>{hint}</small>
+    </label>
+  </div>
+}
