@@ -32,3 +32,5 @@ The records:
 - An engineer can't change their own role or disable themselves.
 - No two circuits have the same name, whatever its case. A circuit needs at most one other first, and can't be removed while another needs it.
 - A circuit whose hours are left blank heats nothing.
+- A circuit can't be switched off until those that need it are, and can't be removed while it's on.
+- A blackout can be dated up to a week back. Ending it takes every circuit off the generator.

@@ -18,3 +18,7 @@ fn is_engineer(rank: Int) -> Bool { rank >= Role.engineer.rank }
 pub fn check_engineer(tx: Tx) {
   if not is_engineer(tx.role) { fail calls.forbidden("Only an engineer can do that.") }
 }
+
+pub fn check_technician(tx: Tx) {
+  if not is_technician(tx.role) { fail calls.forbidden("Only a technician can record that.") }
+}

@@ -14,9 +14,11 @@ test "each route refuses the people who may not use it" with scenarios {
 
 // These list what a role may use after `except`, so that a route that's added later is refused too.
 const not_for_crew = """
-  /_calls/* except /_calls/account/* /_calls/session /_calls/sign_out /_calls/circuits/list
-  /_calls/circuits/details_of
+  /_calls/* except /_calls/account/* /_calls/session /_calls/sign_out /_calls/board/*
+  /_calls/circuits/list /_calls/circuits/details_of /_calls/blackout/generator_of_station
   """
+
+const not_for_technicians = "{not_for_crew} /_calls/switching/*"
 
 // This is called for each of two sets of users, on one server.
 fn set_up_users(name: Str) -> Customer {
@@ -27,7 +29,11 @@ fn set_up_users(name: Str) -> Customer {
     people: [copy tech, copy watcher],
     staff: [copy ingrid],
     staff_only: ["/_calls/people/*"],
-    refused: [(signed_out, "/_calls/account/me"), (watcher, not_for_crew), (tech, not_for_crew)],
+    refused: [
+      (signed_out, "/_calls/account/me"),
+      (watcher, not_for_crew),
+      (tech, not_for_technicians),
+    ],
     leavers: [(leaver, ingrid.new_call(Server.people.set_disabled(id_of("left-{name}"), true)))],
   }
 }

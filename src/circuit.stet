@@ -19,4 +19,39 @@ pub data Details {
 // How long its building can go without it, starting from warm.
 pub fn Details.endurance(self) -> Duration? { @hours_unheated.map(hours => 36s * hours.units) }
 
-pub data Circuit { details: Details }
+pub type Position = off | on(surge_ends: Moment)
+
+// `by` is the id of whoever recorded it.
+pub data Switch { id: Text, position: Position, at: Moment, by: Text }
+
+// A circuit that has no `last_switch` has been off since the blackout began.
+pub data Circuit { details: Details, last_switch: Switch? = none }
+
+pub fn Circuit.name(self) -> Text { @details.name }
+pub fn Circuit.is_on(self) -> Bool { @last_switch?.position is some(:on(_)) }
+
+pub fn Circuit.is_starting(self, now: Moment) -> Bool {
+  @last_switch?.position is some(:on(surge_ends)) and now < surge_ends
+}
+
+pub fn Circuit.running(self) -> Watts { @details.running }
+
+// Starting never takes less than running does.
+pub fn Circuit.surge(self) -> Watts { max(@details.surge, @running()) }
+
+// What it takes from the generator once any surge has passed.
+pub fn Circuit.settled_draw(self) -> Int {
+  if @is_on() { @running() } else { 0 }
+}
+
+// What it has to be counted as taking from the generator.
+pub fn Circuit.draw(self, now: Moment) -> Int {
+  // The rules and the mutations both rest on this, so only this claim would notice a slip in it.
+  claim match @last_switch?.position {
+    some(:on(surge_ends)) if now < surge_ends => result == max(@details.surge, @running())
+    some(:on(_)) => result == @running()
+    else => result == 0
+  }
+
+  if @is_starting(now) { @surge() } else { @settled_draw() }
+}

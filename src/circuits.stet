@@ -53,6 +53,10 @@ export mutation update(
   details = change.over(circuit.details)
   check_details(db, id, details)
   circuit.details = details
+  if circuit.is_on() and not db.has_prerequisite(circuit) {
+    fail calls.invalid("This circuit is on, so it can't need one that's off.", field: "needs")
+  }
+
   db.circuits.put(id, circuit)
   details
 }
@@ -61,8 +65,9 @@ export mutation remove(_user: User, edit db: State, edit tx: Tx, id: Text, seen:
   access.check_engineer(tx)
   circuit = find(db, id)
   seen.check_unchanged(circuit.details)
+  if circuit.is_on() { fail calls.invalid("It can't be removed while it's on.") }
   if db.circuits.count_by(it => it.needs, id) > 0 {
-    names = db.circuits.all_with_key(it => it.needs, id).map(row => Text(row.value().details.name))
+    names = db.circuits.all_with_key(it => it.needs, id).map(row => row.value().name())
     fail calls.invalid("It can't be removed while it's needed by {names.join(", ")}.")
   }
 

@@ -2,9 +2,12 @@
 import server/backend
 import server/http
 import ./account
+import ./blackout
+import ./board
 import ./circuits
 import ./people
 import ./state { database }
+import ./switching
 
 // To keep one user from filling the server, add `calls_per_tenant` (`stet doc OVERLOAD`).
 pub fn config() -> http.Config {
@@ -16,8 +19,11 @@ pub fn config() -> http.Config {
 // A file's add_routes serves its queries and mutations.
 pub fn add(edit router: backend.Router) {
   account.add_routes(edit router)
+  blackout.add_routes(edit router)
+  board.add_routes(edit router)
   circuits.add_routes(edit router)
   people.add_routes(edit router)
+  switching.add_routes(edit router)
   backend.add_sign_out(edit router, database)
 }
 

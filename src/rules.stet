@@ -1,5 +1,6 @@
 // The conditions behind the rules in state.stet. Each compares the State before a change with the
 // State after it. The mutations make their own checks, so that one slip can't get past both.
+import ./circuit { Circuit }
 import ./state { State }
 
 // ## Who may change what
@@ -10,7 +11,47 @@ pub fn only_own_name_changes(before: State, after: State, user_id: Str) -> Bool 
 
 pub fn setup_is_unchanged(before: State, after: State) -> Bool {
   after.circuits.all_changes(before.circuits, (_, was, now) => was?.details == now?.details)
+    and after.generator == before.generator
+    and after.blackout == before.blackout
 }
+
+pub fn circuits_are_unchanged(before: State, after: State) -> Bool {
+  after.circuits.all_changes(before.circuits, (_, was, now) => was == now)
+}
+
+// ## The generator
+
+// A circuit that comes on fits on top of all that was drawn before. It then counts at its surge for
+// the whole of the generator's surge time, which no later change can cut short while it's on.
+pub fn surges_fit(before: State, after: State, now: Moment) -> Bool {
+  after.circuits.all_changes(before.circuits, (_, old_row, new_row) => {
+    circuit = new_row else return true
+    if not circuit.is_on() { return true }
+    if is_on(old_row) { return old_row?.last_switch == circuit.last_switch }
+
+    generator = before.generator else return false
+    before.blackout is not none
+      and total_draw(before, now) + circuit.surge() <= generator.limit
+      and circuit.last_switch?.position == some(:on(now + generator.surge_time()))
+  })
+}
+
+// This is the harm itself, so it also stops one change from starting two circuits that each fit.
+pub fn stays_within_limit(before: State, after: State, now: Moment) -> Bool {
+  nothing_comes_on = after.circuits.all_changes(
+    before.circuits,
+    (_, was, circuit) => is_on(was) or not is_on(circuit),
+  )
+
+  nothing_comes_on
+    or (after.generator is some(generator) and total_draw(after, now) <= generator.limit)
+}
+
+fn total_draw(db: State, now: Moment) -> Int {
+  db.circuits.all().values().sum(circuit => circuit.draw(now))
+}
+
+fn is_on(row: Circuit?) -> Bool { row is some(circuit) and circuit.is_on() }
 
 // ## Prerequisites
 
@@ -27,6 +68,21 @@ pub fn prerequisites_exist(before: State, after: State) -> Bool {
   })
 
   none_is_made_up and none_is_removed
+}
+
+pub fn prerequisites_are_on(before: State, after: State) -> Bool {
+  circuits = after.circuits
+  none_starts_early = circuits.all_new_values(
+    before.circuits,
+    circuit => if circuit.is_on() { circuit.details.needs } else { none },
+    needs => if needs is some(id) { is_on(circuits.get(id)) } else { true },
+  )
+
+  none_stops_early = circuits.all_changes(before.circuits, (id, was, now) => {
+    not is_on(was) or is_on(now) or circuits.count_by(it => it.running_on, id) == 0
+  })
+
+  none_starts_early and none_stops_early
 }
 
 pub fn nothing_needs_itself(before: State, after: State) -> Bool {

@@ -1,10 +1,12 @@
 // What the server saves, and the rules that it follows. Rows are held in memory, and each change is
 // synced to a log on disk before the reply is sent.
+import json { Json }
 import unicode
 import server/members
 import server/saved_state
 import server/store
 import ./circuit { Circuit }
+import ./generator { Generator, Load }
 import ./roles { Role }
 import ./rules
 
@@ -12,12 +14,24 @@ import ./rules
 pub type UserName = Text
   where not it.is_blank() and it.char_count() <= 100, "Enter a name of up to 100 characters."
 
-pub data CircuitIndexes { name: store.Index<Text>, needs: store.Index<Text> }
+// `began` is when the power failed.
+pub data Blackout { id: Text, began: Moment }
+
+pub Blackout is Json
+
+// `running_on` is like `needs`, but has only the circuits that are on.
+pub data CircuitIndexes {
+  name: store.Index<Text>,
+  needs: store.Index<Text>,
+  running_on: store.Index<Text>,
+}
 
 pub CircuitIndexes is store.Indexes<Text, Circuit> {
   fn add_keys(edit self, _id: Text, circuit: Circuit) {
     @name.add_unique(unicode.name_key(circuit.details.name))
-    if circuit.details.needs is some(prerequisite) { @needs.add(prerequisite) }
+    prerequisite = circuit.details.needs else return
+    @needs.add(prerequisite)
+    if circuit.is_on() { @running_on.add(prerequisite) }
   }
 }
 
@@ -25,11 +39,29 @@ pub CircuitIndexes is store.Indexes<Text, Circuit> {
 pub type State {
   // By user id. Show these to others, and not email addresses.
   pub names: store.Table<Text, UserName> = store.Table(),
-  // by id
+
+  // By id.
   pub circuits: store.Table<Text, Circuit, store.InMemory, CircuitIndexes> = store.Table(),
+  pub generator: Generator? = none,  // none until the engineer has set its limit
+  pub blackout: Blackout? = none,    // the one that's under way
 }
 
 pub State is store.Tables
+
+pub fn State.load(self, generator: Generator, now: Moment) -> Load {
+  circuits = @circuits.all().values()
+  Load {
+    limit: generator.limit,
+    running: circuits.sum(circuit => circuit.settled_draw()),
+    drawn: circuits.sum(circuit => circuit.draw(now)),
+  }
+}
+
+// Whether the circuit that this one needs is on, if it needs one.
+pub fn State.has_prerequisite(self, circuit: Circuit) -> Bool {
+  prerequisite = circuit.details.needs else return true
+  @circuits.get(prerequisite)?.is_on() else false
+}
 
 pub const database = saved_state.Database<State>.new()
 
@@ -57,10 +89,28 @@ pub State is saved_state.Stored {
     )
 
     kept_setup = tx.keeps_rule(
-      "only an engineer sets up the station",
+      "only an engineer sets up the station, and declares or ends a blackout",
       is_engineer or rules.setup_is_unchanged(before, after),
     )
     proved require kept_setup
+
+    kept_switchers = tx.keeps_rule(
+      "the crew record nothing",
+      tx.role >= Role.technician.rank or rules.circuits_are_unchanged(before, after),
+    )
+    proved require kept_switchers
+
+    kept_surges = tx.keeps_rule(
+      "a circuit only comes on in a blackout, when its surge fits",
+      rules.surges_fit(before, after, tx.now),
+    )
+    proved require kept_surges
+
+    kept_limit = tx.keeps_rule(
+      "no switch leaves the generator over its limit",
+      rules.stays_within_limit(before, after, tx.now),
+    )
+    proved require kept_limit
   }
 
   // These are also tested on the rows that a new release starts with.
@@ -68,6 +118,12 @@ pub State is saved_state.Stored {
     kept_prerequisites =
       checks.keeps_rule("a prerequisite exists", rules.prerequisites_exist(before, after))
     proved require kept_prerequisites
+
+    kept_order = checks.keeps_rule(
+      "a circuit is never on while its prerequisite is off",
+      rules.prerequisites_are_on(before, after),
+    )
+    proved require kept_order
 
     checks.guard_rule("no circuit needs itself", rules.nothing_needs_itself(before, after))
   }

@@ -1,16 +1,37 @@
 // These tests break each rule on purpose. The mutations never do, so nothing else would notice if a
 // rule were weakened or removed.
-import ./circuit { Details, Watts }
+import ./circuit { Details, Switch, Watts }
 
 fn circuit(name: Str, running: Watts, surge: Watts, needs: Text? = none) -> Circuit {
   Circuit { details: Details { name, building: "Hut", running, surge, needs } }
 }
 
+const pump = circuit("Pump", 1_000, 3_000)
+
 fn station() -> State {
   var db = State {}
-  db.circuits.insert("pump", circuit("Pump", 1_000, 3_000))
+  db.circuits.insert("pump", pump)
   db.circuits.insert("boiler", circuit("Boiler", 2_000, 4_000, needs: "pump"))
   db
+}
+
+fn in_blackout(limit: Watts) -> State {
+  var db = station()
+  db.generator = Generator { limit }
+  db.blackout = Blackout { id: "1", began: Moment.epoch() }
+  db
+}
+
+// Records a switch without any of the mutation's checks.
+fn force_on(edit db: State, id: Str, surge_time: Duration = 30s) {
+  now = Moment.epoch()
+  switch = Switch { id: "2", position: :on(now + surge_time), at: now, by: "ann" }
+  _ = db.circuits.update(id, row => row.last_switch = switch)
+}
+
+fn force_both_on(edit db: State) {
+  force_on(edit db, "pump")
+  force_on(edit db, "boiler")
 }
 
 // Returns the name of the rule that stops Ann from making this edit to `before`, or "" if none
@@ -33,6 +54,8 @@ test "only an engineer sets up the station" {
   expect broken_rule(:engineer, db => db.circuits.put(id, fan)) == ""
   expect broken_rule(:technician, db => db.circuits.put(id, fan)).contains("sets up")
   expect broken_rule(:technician, db => db.circuits.remove("boiler")).contains("sets up")
+  expect broken_rule(:technician, db => db.generator = Generator { limit: 1 }).contains("sets up")
+  expect broken_rule(:technician, db => db.blackout = none, before: in_blackout(1)).contains("ends")
 }
 
 test "a prerequisite exists" {
@@ -42,6 +65,47 @@ test "a prerequisite exists" {
 }
 
 test "no circuit needs itself" {
-  pump = circuit("Pump", 1_000, 3_000, needs: each("pump", "boiler"))
-  expect broken_rule(:engineer, db => db.circuits.put("pump", pump)).contains("needs itself")
+  looped = circuit("Pump", 1_000, 3_000, needs: each("pump", "boiler"))
+  expect broken_rule(:engineer, db => db.circuits.put("pump", looped)).contains("needs itself")
+}
+
+test "a circuit only comes on in a blackout, when its surge fits" {
+  start = "its surge fits"
+  expect broken_rule(:technician, db => force_on(edit db, "pump"), before: in_blackout(3_000)) == ""
+  expect broken_rule(:technician, db => force_on(edit db, "pump"), before: in_blackout(2_999))
+    .contains(start)
+
+  var quiet = in_blackout(3_000)
+  quiet.blackout = none
+  expect broken_rule(:technician, db => force_on(edit db, "pump"), before: quiet).contains(start)
+}
+
+test "a surge is counted for its whole time" {
+  var before = in_blackout(6_999)
+  expect broken_rule(:technician, db => force_on(edit db, "pump", surge_time: 29s), before: before)
+    != ""
+  force_on(edit before, "pump")
+  expect broken_rule(:technician, db => force_on(edit db, "pump", surge_time: 0s), before: before)
+    != ""
+  expect broken_rule(:technician, db => force_on(edit db, "boiler"), before: before) != ""
+}
+
+test "no switch leaves the generator over its limit" {
+  expect broken_rule(:technician, db => force_both_on(edit db), before: in_blackout(7_000)) == ""
+  expect broken_rule(:technician, db => force_both_on(edit db), before: in_blackout(6_999))
+    .contains("over its limit")
+}
+
+test "a circuit is never on while its prerequisite is off" {
+  var before = in_blackout(9_000)
+  expect broken_rule(:technician, db => force_on(edit db, "boiler"), before: before)
+    .contains("prerequisite is off")
+  force_both_on(edit before)
+  expect broken_rule(:technician, db => db.circuits.put("pump", pump), before: before)
+    .contains("prerequisite is off")
+}
+
+test "the crew record nothing" {
+  expect broken_rule(:crew, db => force_on(edit db, "pump"), before: in_blackout(9_000))
+    == "the crew record nothing"
 }

@@ -1,0 +1,34 @@
+// The one generator, and the sum that decides whether it can start a circuit.
+import json { Json }
+import ./circuit { Watts }
+
+pub type SurgeSeconds = Int where 5 <= it <= 600, "Enter from 5 to 600 seconds."
+
+// A circuit counts at its surge for `surge_seconds` after it's recorded as on.
+pub data Generator { limit: Watts, surge_seconds: SurgeSeconds = 30 }
+
+pub Generator is Json
+
+pub fn Generator.surge_time(self) -> Duration { 1s * @surge_seconds }
+
+// What the generator is carrying. `drawn` counts each circuit that's still starting at its surge,
+// and `running` is what that will settle to.
+pub data Load { limit: Int, running: Int, drawn: Int }
+
+// This is negative in an overload.
+pub fn Load.spare(self) -> Int { @limit - @drawn }
+
+// Why a circuit that's off isn't offered.
+pub type Obstacle = prerequisite_is_off | no_room(watts_short: Int) | another_is_starting
+
+// Returns none if a circuit with this surge may be switched on. The board and the mutation both ask
+// this, so the board offers just what the server would accept.
+pub fn Load.obstacle(self, surge: Watts, has_prerequisite: Bool) -> Obstacle? {
+  claim (result is none)
+    == (has_prerequisite and @running + surge <= @limit and @drawn + surge <= @limit)
+
+  if not has_prerequisite { return :prerequisite_is_off }
+  if @running + surge > @limit { return :no_room(@running + surge - @limit) }
+  if surge > @spare() { return :another_is_starting }
+  none
+}

@@ -1,0 +1,82 @@
+// The small station that most scenes use, and the calls that they make on it.
+import calls { Edit, ExportCall, Seen }
+import server/scenarios { TestClient, wait }
+import ./account { engineer }
+import ./board { Board, Row }
+import ./circuit { Details, Hours, Name, Watts }
+import ./generator { Generator }
+import ./blackout
+import ./circuits
+import ./switching
+
+// The generator carries 10,000 W. Returns the engineer.
+//
+//   Circuit         Running  Surge  Needs  Can go unheated
+//   Radio               500    500
+//   Garage heater     3,500  6,000         12 h
+//   Lab heater        4,000  4,500          6 h
+//   Pump              1,000  3,000
+//   Boiler            3,000  5,000  Pump    3 h (Quarters)
+pub fn small_station() -> TestClient {
+  ingrid = engineer()
+  set_limit(ingrid, 10_000)
+  _ = add(ingrid, "Radio", "Comms hut", 500, 500)
+  _ = add(ingrid, "Garage heater", "Garage", 3_500, 6_000, hours: 12.0)
+  _ = add(ingrid, "Lab heater", "Lab", 4_000, 4_500, hours: 6.0)
+  pump = add(ingrid, "Pump", "Power house", 1_000, 3_000)
+  _ = add(ingrid, "Boiler", "Quarters", 3_000, 5_000, needs: pump, hours: 3.0)
+  ingrid
+}
+
+pub fn in_blackout(minutes_ago: Int = 0) -> TestClient {
+  ingrid = small_station()
+  ingrid.send(Server.blackout.declare(minutes_ago))
+  ingrid
+}
+
+pub fn add(
+  client: TestClient,
+  name: Name,
+  building: Name,
+  running: Watts,
+  surge: Watts,
+  needs: Text? = none,
+  hours: Hours? = none,
+) -> Text {
+  details = Details { name, building, running, surge, needs, hours_unheated: hours }
+  client.send(Server.circuits.add(details))
+}
+
+pub fn set_limit(client: TestClient, limit: Watts) {
+  saved = client.send(Server.blackout.generator_of_station())
+  _ = client.send(Server.blackout.set_generator(Edit.of(saved, some(Generator { limit }))))
+}
+
+pub fn board_of(client: TestClient) -> Board {
+  client.send(Server.board.current()) else panic("there's no generator")
+}
+
+pub fn row_of(client: TestClient, name: Str) -> Row {
+  copy (board_of(client).rows.first_where(row => row.name == name) else panic("not listed"))
+}
+
+// These two make the call that a screen would, from what it shows now. It can be sent later.
+pub fn on(client: TestClient, name: Str) -> ExportCall<()> {
+  Server.switching.switch_on(Seen.of(row_of(client, name).breaker))
+}
+
+pub fn off(client: TestClient, name: Str) -> ExportCall<()> {
+  Server.switching.switch_off(Seen.of(row_of(client, name).breaker))
+}
+
+// Switches these on one after another, and lets each surge pass.
+pub fn restore(client: TestClient, names: [Str]) {
+  for name in names {
+    client.send(on(client, name))
+    wait(31s)
+  }
+}
+
+pub fn end_blackout(client: TestClient) {
+  client.send(Server.blackout.end(board_of(client).blackout?.id else ""))
+}

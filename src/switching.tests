@@ -1,0 +1,137 @@
+import tasks
+import server/scenarios { anonymous, kill, start, wait }
+import ./circuits { revise }
+import ./main { play }
+import ./people { crew, technician }
+import ./station {
+  board_of, end_blackout, in_blackout, off, on, restore, row_of, set_limit, small_station,
+}
+import ./blackout
+import ./board
+
+with scenarios
+
+test "a circuit waits for its prerequisite, which then has to stay on" {
+  play(() => {
+    (_, bo) = (in_blackout(), technician("Bo"))
+    expect bo.send(on(bo, "Boiler")) fails e
+      and e.message == "Leave Boiler off. It needs Pump first."
+    restore(bo, ["Pump", "Boiler"])
+    expect bo.send(off(bo, "Pump")) fails e
+      and e.message == "Pump is still needed. First switch off Boiler."
+    bo.send(off(bo, "Boiler"))
+    bo.send(off(bo, "Pump"))
+    expect board_of(bo).load.spare() == 10_000
+  })
+}
+
+test "a surge has to fit on top of the running load, to the watt" {
+  play(() => {
+    ingrid = in_blackout()
+    restore(ingrid, ["Lab heater"])
+    set_limit(ingrid, 9_999)
+    expect row_of(ingrid, "Garage heater").status == :blocked(:no_room(1))
+    expect ingrid.send(on(ingrid, "Garage heater")) fails e
+      and e.message.ends_with("Its surge would put the generator 1 W over its limit.")
+    set_limit(ingrid, 10_000)
+    expect row_of(ingrid, "Garage heater").status is :offered
+    ingrid.send(on(ingrid, "Garage heater"))
+  })
+}
+
+test "a surge is counted until it has passed, even through a restart" {
+  play(() => {
+    ingrid = in_blackout()
+    ingrid.send(on(ingrid, "Garage heater"))
+    kill()
+    start([])
+    wait(25s)
+    expect board_of(ingrid).load.spare() == 4_000
+    expect ingrid.send(on(ingrid, "Lab heater")) fails e and e.message.contains("still starting")
+    wait(5s)
+    expect board_of(ingrid).load.spare() == 6_500
+    ingrid.send(on(ingrid, "Lab heater"))
+  })
+}
+
+// Any two of these heaters' surges are over the limit, though both could run.
+test "of two technicians who act at once, only one gets the last of the headroom" {
+  play(() => {
+    _ = in_blackout()
+    people = [technician("Bo"), technician("Cy")]
+    presses = [on(people[0], "Garage heater"), on(people[1], "Lab heater")]
+    simulate(only: [], () => {
+      replies = tasks.map_index(2, i => people[i].post_call(presses[i]))
+      expect replies.count(reply => reply.status() == 200) == 1
+      expect board_of(people[0]).load.drawn is 4_500 | 6_000
+    })
+  })
+}
+
+test "the second technician to switch a circuit is told who already has" {
+  play(() => {
+    (_, bo, cy) = (in_blackout(), technician("Bo"), technician("Cy"))
+    late_press = on(cy, "Pump")
+    bo.send(on(bo, "Pump"))
+    expect cy.send(late_press) fails e and e.message == "Bo has already switched Pump on."
+    expect cy.send(off(cy, "Radio")) fails e and e.message == "Radio is already off."
+  })
+}
+
+test "a press that arrives late can't undo a newer one" {
+  play(() => {
+    ingrid = in_blackout()
+    restore(ingrid, ["Radio"])
+    late_press = off(ingrid, "Radio")
+    ingrid.send(off(ingrid, "Radio"))
+    restore(ingrid, ["Radio"])
+    expect ingrid.send(late_press) fails e and e.message.contains("switched since you saw it")
+  })
+}
+
+test "a press counts only in the blackout that it was made in" {
+  play(() => {
+    ingrid = in_blackout()
+    late_press = on(ingrid, "Radio")
+    end_blackout(ingrid)
+    expect ingrid.send(late_press) fails e and e.message.starts_with("There's no blackout now")
+    ingrid.send(Server.blackout.declare(0))
+    expect ingrid.send(late_press) fails e and e.code == "changed_elsewhere"
+  })
+}
+
+test "a switch is saved once, even if the server crashes or its disk fails" {
+  play(() => {
+    ingrid = in_blackout()
+    (same_call, press) = (ingrid.with_header("idempotency-key", "k1"), on(ingrid, "Radio"))
+    _ = simulate(() => same_call.post_call(press))
+    same_call.send(press)
+    expect board_of(ingrid).load.running == 500
+  })
+}
+
+test "a circuit that's on can't be removed, or made to need one that's off" {
+  play(() => {
+    ingrid = in_blackout()
+    restore(ingrid, ["Radio"])
+    (radio, pump) = (row_of(ingrid, "Radio").id, row_of(ingrid, "Pump").id)
+    seen = Seen.of(ingrid.send(Server.circuits.details_of(radio)))
+    expect ingrid.send(Server.circuits.remove(radio, seen)) fails e
+      and e.message == "It can't be removed while it's on."
+    expect revise(ingrid, radio, details => details.needs = pump) fails e
+      and e.message.contains("can't need one that's off")
+  })
+}
+
+test "the crew can watch but not switch, and a stranger can do neither" {
+  play(() => {
+    (ingrid, di) = (in_blackout(), crew("Di"))
+    restore(ingrid, ["Radio"])
+    for press in [on(di, "Pump"), off(di, "Radio")] {
+      expect di.send(press) fails e and e.message == "Only a technician can record that."
+      expect anonymous().send(press) fails e and e.kind is :signed_out
+    }
+
+    expect anonymous().send(Server.board.current()) fails e and e.kind is :signed_out
+  })
+}
