@@ -37,7 +37,23 @@ export mutation end(_user: User, edit db: State, edit tx: Tx, id: Text) {
   access.check_engineer(tx)
   if db.blackout?.id != id { fail calls.invalid("That blackout has already ended.") }
   db.blackout = none
-  for circuit_id in db.circuits.keys_in(:all) {
-    _ = db.circuits.update(circuit_id, circuit => circuit.last_switch = none)
+  clear_switches(edit db)
+}
+
+fn clear_switches(edit db: State) {
+  // The rules about prerequisites are proved from this.
+  claim every id: Text {
+    db.circuits.row(id)?.details == (old db).circuits.row(id)?.details
+      and db.circuits.row(id)?.last_switch is none
+  }
+
+  ids = db.circuits.keys_in(:all)
+  for done, id in ids {
+    invariant every i in 0..done { db.circuits.row(ids[i])?.last_switch is none }
+    invariant every other: Text {
+      db.circuits.row(other)?.details == (old db).circuits.row(other)?.details
+    }
+
+    _ = db.circuits.update(id, circuit => circuit.last_switch = none)
   }
 }

@@ -43,8 +43,10 @@ pub fn stays_within_limit(before: State, after: State, now: Moment) -> Bool {
     (_, was, circuit) => is_on(was) or not is_on(circuit),
   )
 
-  nothing_comes_on
-    or (after.generator is some(generator) and total_draw(after, now) <= generator.limit)
+  if nothing_comes_on { return true }
+
+  added = after.circuits.total_change(before.circuits, circuit => circuit.draw(now))
+  after.generator is some(generator) and i128(total_draw(before, now)) + added <= generator.limit
 }
 
 fn total_draw(db: State, now: Moment) -> Int {
