@@ -19,3 +19,5 @@
 
 .sign-in { width: 100%; margin: 0 }
 .sign-in-again::backdrop { background: var(--background) }
+
+.generator-settings small { display: block; color: var(--muted-foreground) }

@@ -1,3 +1,4 @@
+import test_tabs
 import server/scenarios
 import ./account { engineer }
 import ./main { play }
@@ -35,5 +36,23 @@ test "only an engineer sets the limit, and declares or ends a blackout" {
     expect bo.send(Server.blackout.declare(0)) fails e and e.kind is :forbidden
     ingrid.send(Server.blackout.declare(0))
     expect end_blackout(bo) fails e and e.kind is :forbidden
+  })
+}
+
+test "the engineer sets the generator's limit, and others only read it" with test_tabs {
+  play(() => {
+    tab = engineer().open_tab("/")
+    tab.click("Set the limit")
+    tab.type("Limit", "12000")
+    tab.click("Save")
+    expect tab.is_visible("A circuit counts at its surge for 30 seconds.")
+    tab.click("Set the limit")
+    tab.type("Surge time", "45")
+    tab.click("Save")
+
+    bo = technician("Bo").open_tab("/")
+    expect bo.is_visible("The generator carries up to 12,000 W")
+    expect bo.is_visible("A circuit counts at its surge for 45 seconds.")
+    expect not bo.is_visible("Set the limit")
   })
 }

@@ -6,6 +6,7 @@ import ./blackout
 import ./board
 import ./circuits
 import ./people
+import ./sample
 import ./state { database }
 import ./switching
 
@@ -23,6 +24,7 @@ pub fn add(edit router: backend.Router) {
   board.add_routes(edit router)
   circuits.add_routes(edit router)
   people.add_routes(edit router)
+  sample.add_routes(edit router)
   switching.add_routes(edit router)
   backend.add_sign_out(edit router, database)
 }

@@ -3,12 +3,16 @@ import icons { Icon }
 import extra/data_table { column }
 import ../../share/words
 import ../../src/account
+import ../../src/blackout
 import ../../src/circuits { Listed }
+import ../../src/sample
+import ./generator_settings { GeneratorSettings }
 import ./layout { Shell }
 
 view CircuitsScreen() at "/" in Shell {
   live me = await Server.account.me()
   live circuits = await Server.circuits.list()
+  live generator = await Server.blackout.generator_of_station()
 
   <title>"Circuits"</title>
   <main class="flow">
@@ -21,7 +25,17 @@ view CircuitsScreen() at "/" in Shell {
         <a class="button primary" href="/circuits/new"><Icon name={icons.plus}/>"Add a circuit"</a>
       }
     </header>
-    <CircuitTable circuits={@circuits} may_edit={@me.rights.may_manage}/>
+    <GeneratorSettings generator={@generator} may_edit={@me.rights.may_manage}/>
+    if @circuits.is_empty() {
+      <div class="empty">
+        <p>"No circuits are listed yet."</p>
+        if @me.rights.may_manage {
+          <button on.click={await Server.sample.load()}>"Try a sample station"</button>
+        }
+      </div>
+    } else {
+      <CircuitTable circuits={@circuits} may_edit={@me.rights.may_manage}/>
+    }
   </main>
 }
 
@@ -36,7 +50,7 @@ view CircuitTable(circuits: List<Listed>, may_edit: Bool) {
   ]
   live table = data_table.table(circuits, circuit => circuit.id, @columns, default_sort: "name")
 
-  <data_table.DataTable table={@table} label="Circuits" empty="No circuits are listed yet.">
+  <data_table.DataTable table={@table} label="Circuits">
     view cell(circuit, field) {
       match field {
         "name" if may_edit => <a class="row-link" href="/circuits/{circuit.id}">{circuit.name}</a>

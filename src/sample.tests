@@ -1,0 +1,28 @@
+import test_tabs { css }
+import server/scenarios
+import ./account { engineer }
+import ./main { play }
+import ./people { technician }
+import ./station { board_of, row_of, set_limit }
+
+test "the engineer loads the sample, but only into an empty list" with scenarios, test_tabs {
+  play(() => {
+    ingrid = engineer()
+    expect technician("Bo").send(Server.sample.load()) fails e and e.kind is :forbidden
+    tab = ingrid.open_tab("/")
+    tab.click("Try a sample station")
+    expect tab.count(css("tbody tr")) == 12
+      and tab.is_visible("The generator carries up to 28,000 W")
+    expect row_of(ingrid, "Quarters boiler").needs == "Glycol pump"
+    expect ingrid.send(Server.sample.load()) fails e and e.kind is :invalid
+  })
+}
+
+test "the sample doesn't replace a real limit" with scenarios {
+  play(() => {
+    ingrid = engineer()
+    set_limit(ingrid, 9_000)
+    ingrid.send(Server.sample.load())
+    expect board_of(ingrid).load.limit == 9_000
+  })
+}
