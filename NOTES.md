@@ -35,3 +35,4 @@ The records:
 - A circuit can't be switched off until those that need it are, and can't be removed while it's on.
 - A blackout can be dated up to a week back. Ending it takes every circuit off the generator.
 - An engineer can load a sample station while the list is empty. It keeps a limit that has already been set.
+- Technicians record a switch-on before they close the breaker, and a switch-off after they've opened it.

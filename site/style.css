@@ -3,6 +3,8 @@
 /* Glacier blue, so that red and amber are left for what needs attention. */
 @palette { color: #0a6aa8; gray: cool }
 
+:root { --red: light-dark(#c0261d, #ff8078); --amber: light-dark(#b86a00, #f5b544); --green: light-dark(#187a48, #5fd39a) }
+
 .me { --gap: 0.5rem; flex-wrap: nowrap; color: inherit; text-decoration: none; line-height: 1.2 }
 .me small { display: block; color: var(--muted-foreground) }
 
@@ -21,3 +23,34 @@
 .sign-in-again::backdrop { background: var(--background) }
 
 .generator-settings small { display: block; color: var(--muted-foreground) }
+
+/* The board */
+
+.banner { display: flex; flex-wrap: wrap; align-items: center; gap: 0.75rem 1rem; padding: 1rem 1.25rem; border-radius: var(--radius); background: #0c2b45; color: #fff }
+.banner.alarm { background: #9c1c16 }
+.banner > svg { width: 2rem; height: 2rem; flex: none }
+.banner hgroup { flex: 1 1 14rem }
+.banner hgroup p { color: #ffffffd9 }
+.banner button { background: #fff; border-color: transparent; color: #15202b }
+
+.eyebrow { font-size: 0.8rem; font-weight: 600; letter-spacing: 0.06em; text-transform: uppercase; color: var(--muted-foreground) }
+.headline { color: var(--muted-foreground) }
+.headline strong { font-size: clamp(1.75rem, 5vw, 2.5rem); line-height: 1.1; letter-spacing: -0.02em; font-variant-numeric: tabular-nums; color: var(--foreground) }
+
+.gauge { --hatch: repeating-linear-gradient(135deg, var(--amber) 0 4px, transparent 4px 7px) }
+.gauge.over { border-color: var(--red) }
+.gauge.over :is(.eyebrow, .headline strong) { color: var(--red) }
+.gauge .bar { position: relative; display: flex; height: 1.75rem; overflow: hidden; border-radius: 0.375rem; background: var(--muted) }
+.gauge .bar span { flex: none; transition: width 0.4s }
+.gauge .bar .running { background: var(--primary); box-shadow: inset -1px 0 var(--card) }
+.gauge .bar .held { background: var(--hatch) }
+.gauge .bar .excess { position: absolute; inset: 0 0 0 auto; background: var(--red) }
+.legend { display: flex; flex-wrap: wrap; justify-content: space-between; gap: 0.5rem 1rem }
+.legend dt { font-size: 0.85rem; color: var(--muted-foreground) }
+.legend dd { font-weight: 600; font-variant-numeric: tabular-nums }
+.legend dt[class]::before { content: ""; display: inline-block; width: 0.7rem; height: 0.7rem; margin-inline-end: 0.35rem; border-radius: 2px; background: var(--primary) }
+.legend dt.held::before { background: var(--hatch) }
+
+.breakers td small { display: block; color: var(--muted-foreground) }
+.breakers .record .row { flex-wrap: nowrap }
+.offer { border-color: var(--primary); color: var(--primary-text) }

@@ -41,7 +41,7 @@ test "only an engineer sets the limit, and declares or ends a blackout" {
 
 test "the engineer sets the generator's limit, and others only read it" with test_tabs {
   play(() => {
-    tab = engineer().open_tab("/")
+    tab = engineer().open_tab("/circuits")
     tab.click("Set the limit")
     tab.type("Limit", "12000")
     tab.click("Save")
@@ -50,7 +50,7 @@ test "the engineer sets the generator's limit, and others only read it" with tes
     tab.type("Surge time", "45")
     tab.click("Save")
 
-    bo = technician("Bo").open_tab("/")
+    bo = technician("Bo").open_tab("/circuits")
     expect bo.is_visible("The generator carries up to 12,000 W")
     expect bo.is_visible("A circuit counts at its surge for 45 seconds.")
     expect not bo.is_visible("Set the limit")

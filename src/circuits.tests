@@ -34,7 +34,7 @@ fn fill_in(tab: BrowserTab, name: Str, running: Str, surge: Str) {
 
 test "the engineer lists a circuit, and everyone sees it" with scenarios, test_tabs {
   play(() => {
-    tab = engineer().open_tab("/")
+    tab = engineer().open_tab("/circuits")
     expect tab.is_visible("No circuits are listed yet.")
     _ = engineer().send(Server.circuits.add(pump))
     tab.click("Add a circuit")
@@ -43,7 +43,7 @@ test "the engineer lists a circuit, and everyone sees it" with scenarios, test_t
     tab.type("Hours unheated", "2.5")
     tab.click("Add")
 
-    bo = technician("Bo").open_tab("/")
+    bo = technician("Bo").open_tab("/circuits")
     expect bo.texts(css("tbody td")).chunks(6).map(cells => cells.join("|")) == [
       "Boiler|Quarters|4,000 W|6,500 W|Pump|2 h 30 min",
       "Pump|Power house|800 W|2,400 W||No heating",
@@ -72,7 +72,7 @@ test "the engineer corrects a circuit, and then removes it" with scenarios, test
   play(() => {
     ingrid = engineer()
     id = ingrid.send(Server.circuits.add(boiler(ingrid.send(Server.circuits.add(pump)))))
-    tab = ingrid.open_tab("/")
+    tab = ingrid.open_tab("/circuits")
     tab.click("Boiler")
     expect tab.value("Circuit that it needs first") == "Pump"
     tab.type("Circuit that it needs first", "")

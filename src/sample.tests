@@ -9,7 +9,7 @@ test "the engineer loads the sample, but only into an empty list" with scenarios
   play(() => {
     ingrid = engineer()
     expect technician("Bo").send(Server.sample.load()) fails e and e.kind is :forbidden
-    tab = ingrid.open_tab("/")
+    tab = ingrid.open_tab("/circuits")
     tab.click("Try a sample station")
     expect tab.count(css("tbody tr")) == 12
       and tab.is_visible("The generator carries up to 28,000 W")

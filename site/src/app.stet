@@ -4,6 +4,7 @@ import calls { CallError }
 import site
 import ./layout { Layout }
 import ./account_screen
+import ./board/screen
 import ./circuit_form
 import ./circuits_screen
 import ./people_screen

@@ -23,12 +23,12 @@ view NewCircuitScreen() at "/circuits/new" in Shell {
       on.submit={
         _ = await Server.circuits.add(form)
         toasts.show("The circuit has been added.", kind: :success)
-        router.push("/")
+        router.push("/circuits")
       }
     >
       <CircuitFields draft={edit @draft} others={@others}/>
       <footer>
-        <button type="button" on.click={router.push("/")}>"Cancel"</button>
+        <button type="button" on.click={router.push("/circuits")}>"Cancel"</button>
         <button class="primary">"Add"</button>
       </footer>
     </form>
@@ -45,7 +45,7 @@ view CircuitScreen(id: Text) at "/circuits/{id}" in Shell {
     question = "Remove {@saved.name}?"
     if not await dialog.confirm(question, accept: "Remove it", is_destructive: true) { return }
     await Server.circuits.remove(id, @decision.seen)
-    router.push("/")
+    router.push("/circuits")
   }
 
   <title>{@saved.name}</title>
@@ -59,12 +59,12 @@ view CircuitScreen(id: Text) at "/circuits/{id}" in Shell {
       key={id}
       on.submit={
         await Server.circuits.update(id, form)
-        router.push("/")
+        router.push("/circuits")
       }
     >
       <CircuitFields draft={edit @draft} others={@all.filter(other => other.id != id)}/>
       <footer>
-        <button type="button" on.click={router.push("/")}>"Cancel"</button>
+        <button type="button" on.click={router.push("/circuits")}>"Cancel"</button>
         <button class="primary">"Save"</button>
       </footer>
     </form>

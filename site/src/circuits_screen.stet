@@ -9,7 +9,7 @@ import ../../src/sample
 import ./generator_settings { GeneratorSettings }
 import ./layout { Shell }
 
-view CircuitsScreen() at "/" in Shell {
+view CircuitsScreen() at "/circuits" in Shell {
   live me = await Server.account.me()
   live circuits = await Server.circuits.list()
   live generator = await Server.blackout.generator_of_station()

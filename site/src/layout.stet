@@ -4,6 +4,7 @@ import icons { Icon }
 import router
 import widgets/dialog
 import widgets/toasts
+import widgets/tooltips
 import ../../src/account
 import ./sign_in { SignInAgain }
 
@@ -16,6 +17,7 @@ pub view Layout(children: view()) {
   <div class.signed-out={Server.session_ended}>children()</div>
   <dialog.ConfirmDialog/>
   <toasts.ToastList/>
+  <tooltips.Tooltips/>
 
   // The last title wins, and the screen's may be private.
   if Server.session_ended { <title>"Sign in again"</title> }
@@ -31,7 +33,8 @@ pub view Shell(children: view()) in Layout {
     <header>
       <a class="brand" href="/"><Icon name={icons.snowflake}/>"Blackout Restart"</a>
       <nav>
-        <NavLink section="" href="/"><Icon name={icons.cable}/>"Circuits"</NavLink>
+        <NavLink section="" href="/"><Icon name={icons.gauge}/>"Board"</NavLink>
+        <NavLink section="circuits" href="/circuits"><Icon name={icons.cable}/>"Circuits"</NavLink>
         if @me.rights.may_manage {
           <NavLink section="people" href="/people"><Icon name={icons.users}/>"People"</NavLink>
         }

@@ -1,0 +1,90 @@
+// Every circuit's state, and the buttons that record a switch.
+import calls { Seen }
+import extra/data_table { column, Query }
+import widgets/toasts
+import ../../../share/words
+import ../../../src/board { Row }
+import ../../../src/switching
+
+pub view BreakerTable(rows: List<Row>, now: Moment, may_switch: Bool) {
+  // The rows go by name, so that none moves from under a finger when another is switched.
+  var query = Query { page_size: 100 }
+  live columns = [
+    column("name", "Circuit", also_shows: ["building"]),
+    column("state", "State", cell_class: "wrap", has_data: false),
+    column("running", "Load"),
+    column("surge", "Surge"),
+    column("actions", "Record", hidden: not may_switch, cell_class: "record", has_data: false),
+  ]
+  live table = data_table.table(
+    rows,
+    row => row.id,
+    @columns,
+    @query,
+    default_sort: "name",
+    on.query: @query = value,
+  )
+
+  <section class="breakers">
+    <header><h2>"All circuits"</h2><data_table.Search table={@table}/></header>
+    <data_table.Table table={@table} label="All circuits">
+      view cell(row, field) {
+        match field {
+          "name" => <div><strong>{row.name}</strong><small>{row.building}</small></div>
+          "state" => <StatusText row={row} now={now}/>
+          "running" => "{words.watts(row.running)}"
+          "surge" => "{words.watts(row.surge)}"
+          else => <div class="row"><SwitchButton row={row}/></div>
+        }
+      }
+    </data_table.Table>
+    if @table.page_count > 1 { <data_table.Footer table={@table}/> }
+  </section>
+}
+
+view StatusText(row: Row, now: Moment) {
+  match row.status {
+    :on => <span class="status success">"On"</span>
+    :starting(until) => <span class="status warning">
+      "Starting, {seconds_until(until, now)} s"
+    </span>
+    :offered => <span class="status primary">"Off, and can start"</span>
+    :blocked(:prerequisite_is_off) => <span class="status">"Off, needs {row.needs else ""}"</span>
+    :blocked(:no_room(short)) => <span class="status">"Off, {words.watts(short)} short"</span>
+    :blocked(:another_is_starting) => <span class="status">"Off, waiting for a surge"</span>
+  }
+}
+
+pub fn seconds_until(moment: Moment, now: Moment) -> Int {
+  max(0, (moment - now).ms().ceil_div(1_000))
+}
+
+view SwitchButton(row: Row) {
+  match row.status {
+    :on | :starting(_) => <button
+      aria-label="Switch off {row.name}"
+      on.click={await switch_off(row)}
+    >
+      "Switch off"
+    </button>
+    :offered => <button
+      class="offer"
+      aria-label="Switch on {row.name}"
+      on.click={await switch_on(row)}
+    >
+      "Switch on"
+    </button>
+    :blocked(_) => {}
+  }
+}
+
+// The record comes before the breaker, so that the headroom is this technician's when they use it.
+pub fn switch_on(take row: Row) {
+  await Server.switching.switch_on(Seen.of(row.breaker))
+  toasts.show("{row.name} is recorded as on. Close its breaker now.", kind: :success)
+}
+
+pub fn switch_off(take row: Row) {
+  await Server.switching.switch_off(Seen.of(row.breaker))
+  toasts.show("{row.name} is recorded as off.")
+}

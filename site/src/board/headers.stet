@@ -1,0 +1,74 @@
+// The top of the board, where a blackout is declared and ended.
+import icons { Icon }
+import locale
+import widgets/dialog
+import ../../../share/words
+import ../../../src/access { Rights }
+import ../../../src/blackout
+import ../../../src/state { Blackout }
+
+pub view StandbyHeader(may_declare: Bool) {
+  var is_declaring = false
+
+  <title>"Main power is on"</title>
+  <header class="banner">
+    <Icon name={icons.zap}/>
+    <hgroup>
+      <h1>"Main power is on"</h1>
+      <p>"No blackout has been declared."</p>
+    </hgroup>
+    if may_declare {
+      <button class="danger" on.click={@is_declaring = true}>"Declare a blackout"</button>
+    }
+  </header>
+  if @is_declaring { <DeclareDialog on.close={@is_declaring = false}/> }
+}
+
+view DeclareDialog(on.close) {
+  <dialog.Dialog aria-label="Declare a blackout" on.close={on.close()}>
+    <form on.submit={await Server.blackout.declare(form)}>
+      <h2>"Declare a blackout"</h2>
+      <p>"Every circuit will count as off, so have all the breakers opened first."</p>
+      <div>
+        <label>
+          "The power failed"
+          <span class="input">
+            <input
+              aria-label="Minutes ago"
+              name="minutes_ago"
+              inputmode="numeric"
+              value="0"
+              required
+            />
+            "minutes ago"
+          </span>
+          <small>"The buildings have been cooling since then."</small>
+        </label>
+      </div>
+      <footer>
+        <button type="button" on.click={on.close()}>"Cancel"</button>
+        <button class="primary">"Declare it"</button>
+      </footer>
+    </form>
+  </dialog.Dialog>
+}
+
+pub view BlackoutHeader(blackout: Blackout, now: Moment, rights: Rights) {
+  fn end() {
+    id = copy blackout.id
+    detail = "Do this once main power is back. The countdowns stop, and the switches are cleared."
+    if await dialog.confirm("End the blackout?", detail: detail, accept: "End it") {
+      await Server.blackout.end(id)
+    }
+  }
+
+  <title>"Blackout"</title>
+  <header class="banner alarm">
+    <Icon name={icons.zap_off}/>
+    <hgroup>
+      <h1>"Blackout for {words.duration(now - blackout.began)}"</h1>
+      <p>"Main power failed on {locale.date_time(blackout.began)}."</p>
+    </hgroup>
+    if rights.may_manage { <button on.click={await end()}>"End the blackout"</button> }
+  </header>
+}

@@ -1,0 +1,59 @@
+// The board, which everyone has open during a blackout.
+import icons { Icon }
+import ../../../src/access { Rights }
+import ../../../src/account
+import ../../../src/board { Board }
+import ../layout { Shell }
+import ./breakers { BreakerTable }
+import ./gauge { Gauge }
+import ./headers { BlackoutHeader, StandbyHeader }
+
+view BoardScreen() at "/" in Shell {
+  live me = await Server.account.me()
+  live board = await Server.board.current()
+
+  <main class="flow">
+    if @board is some(board) and (board.blackout is not none or not board.rows.is_empty()) {
+      <LiveBoard board={board} rights={@me.rights}/>
+    } else {
+      <NotSetUp may_manage={@me.rights.may_manage}/>
+    }
+  </main>
+}
+
+view LiveBoard(board: Board, rights: Rights) {
+  // This keeps the countdowns going while the server can't be reached.
+  var since_heard = 0s
+  live now = board.now + @since_heard
+
+  task keep_time {
+    restart on board.now
+
+    heard = Clock.monotonic()
+    loop {
+      @since_heard = Clock.monotonic() - heard
+      await sleep(1s)
+    }
+  }
+
+  if board.blackout is some(blackout) {
+    <BlackoutHeader blackout={blackout} now={@now} rights={rights}/>
+    <Gauge load={board.load} rows={board.rows}/>
+    <BreakerTable rows={board.rows} now={@now} may_switch={rights.may_switch}/>
+  } else {
+    <StandbyHeader may_declare={rights.may_manage}/>
+  }
+}
+
+view NotSetUp(may_manage: Bool) {
+  <div class="empty">
+    <Icon name={icons.cable} class="emblem"/>
+    <h1>"The station isn't set up yet"</h1>
+    <p>
+      "The board needs the generator's limit and a list of circuits, which the engineer enters."
+    </p>
+    if may_manage {
+      <a class="button primary" href="/circuits">"Set up the station"</a>
+    }
+  </div>
+}

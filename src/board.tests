@@ -1,0 +1,114 @@
+// These read the board as people see it. station.tests has the figures that they're worked out
+// from.
+import test_tabs { BrowserTab, css }
+import server/scenarios { becomes_true, wait }
+import ./account { engineer }
+import ./main { play }
+import ./people { crew, technician }
+import ./station { board_of, in_blackout, on, restore, small_station }
+
+with scenarios, test_tabs
+
+pub fn text_of(tab: BrowserTab, selector: Str) -> Text { tab.texts(css(selector)).join("|") }
+pub fn spare(tab: BrowserTab) -> Text { text_of(tab, ".gauge .headline") }
+
+// By name: Boiler, Garage heater, Lab heater, Pump and Radio.
+fn states(tab: BrowserTab) -> List<Text> { tab.texts(css(".breakers .status")) }
+
+test "a new station's board says what's missing" {
+  play(() => {
+    expect engineer().open_tab("/").is_visible("Set up the station")
+    tab = crew("Di").open_tab("/")
+    expect tab.is_visible("The station isn't set up yet")
+      and not tab.is_visible("Set up the station")
+  })
+}
+
+test "the engineer declares a blackout and ends it, and everyone's board follows" {
+  play(() => {
+    (office, bo) = (small_station().open_tab("/"), technician("Bo").open_tab("/"))
+    expect bo.is_visible("Main power is on") and not bo.is_visible("Declare a blackout")
+    office.click("Declare a blackout")
+    office.type("Minutes ago", "-5")
+    office.click("Declare it")
+    expect office.is_visible("Enter from 0 to 10,080 minutes, which is a week.")
+    office.type("Minutes ago", "75")
+    office.click("Declare it")
+    expect becomes_true(3s, () => bo.is_visible("Blackout for 1 h 15 min"))
+    expect spare(bo) == "10,000 W spare" and not bo.is_visible("End the blackout")
+
+    office.click("End the blackout")
+    office.click("End it")
+    expect becomes_true(3s, () => bo.is_visible("Main power is on"))
+  })
+}
+
+test "a technician switches circuits, and the board shows what each leaves room for" {
+  play(() => {
+    (_, tab) = (in_blackout(), technician("Bo").open_tab("/"))
+    expect not tab.is_visible("Switch on Boiler")
+    tab.click("Switch on Garage heater")
+    expect tab.is_visible("Garage heater is recorded as on. Close its breaker now.")
+    expect spare(tab) == "4,000 W spare"
+    expect text_of(tab, ".legend dd") == "3,500 W|2,500 W|10,000 W"
+    expect tab.attribute(css(".bar .running"), "style") == "width: 35%;"
+    expect tab.attribute(css(".bar .held"), "style") == "width: 25%;"
+    expect states(tab) == [
+      "Off, needs Pump",
+      "Starting, 30 s",
+      "Off, waiting for a surge",
+      "Off, and can start",
+      "Off, and can start",
+    ]
+
+    wait(33s)
+    expect spare(tab) == "6,500 W spare"
+    tab.click("Switch on Lab heater")
+    wait(33s)
+    expect states(tab) == ["Off, needs Pump", "On", "On", "Off, 500 W short", "Off, and can start"]
+    tab.click("Switch off Garage heater")
+    expect spare(tab) == "6,000 W spare"
+  })
+}
+
+test "the crew see the spare watts change, and have no buttons" {
+  play(() => {
+    (ingrid, tab) = (in_blackout(), crew("Di").open_tab("/"))
+    restore(ingrid, ["Radio", "Pump"])
+    expect becomes_true(3s, () => spare(tab) == "8,500 W spare")
+    expect tab.count(css("main tbody button")) == 0
+  })
+}
+
+test "a technician whose press is overtaken is told to leave the circuit off" {
+  play(() => {
+    (_, bo, cy) = (in_blackout(), technician("Bo"), technician("Cy").open_tab("/"))
+    cy.set_network(:late_request(1s))
+    cy.click("Switch on Lab heater")
+    bo.send(on(bo, "Garage heater"))
+    refusal = "Leave Lab heater off. Another circuit is still starting, and both surges won't fit."
+    expect becomes_true(5s, () => cy.is_visible(refusal))
+    expect not cy.has_text(css("body"), "Close its breaker now") and spare(cy) == "4,000 W spare"
+  })
+}
+
+test "a switch is recorded once, whatever the network does" {
+  play(() => {
+    ingrid = in_blackout()
+    tab = ingrid.open_tab("/")
+    tab.set_network(each(:lost_request(1), :lost_reply(1), :repeat(5s)))
+    tab.click("Switch on Pump")
+    expect becomes_true(10s, () => tab.has_text(css("body"), "Close its breaker now"))
+    wait(40s)
+    expect board_of(ingrid).load.drawn == 1_000 and not tab.has_text(css("body"), "already")
+  })
+}
+
+test "the clock goes on while the server can't be reached" {
+  play(() => {
+    tab = in_blackout(minutes_ago: 10).open_tab("/")
+    tab.set_network(:offline)
+    wait(125s)
+    expect tab.is_visible("Blackout for 12 min")
+  })
+}
