@@ -36,3 +36,4 @@ The records:
 - A blackout can be dated up to a week back. Ending it takes every circuit off the generator.
 - An engineer can load a sample station while the list is empty. It keeps a limit that has already been set.
 - Technicians record a switch-on before they close the breaker, and a switch-off after they've opened it.
+- Loads are measured during a blackout. A measurement lasts into later ones, until there's another or the engineer changes the estimate. The page asks about one that's under half or over twice the load that it replaces.

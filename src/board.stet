@@ -15,6 +15,7 @@ pub data Row {
   name: Text,
   building: Text,
   running: Int,
+  is_measured: Bool,
   surge: Int,
   needs: Text?,
   status: Status,
@@ -38,6 +39,7 @@ export query current(_user: User, db: State, now: Now) -> Board? {
       name: circuit.name(),
       building: circuit.details.building,
       running: circuit.running(),
+      is_measured: circuit.measured is not none,
       surge: circuit.surge(),
       needs: circuits.prerequisite_of(db, circuit.details)?.name(),
       status: status_of(circuit, db.has_prerequisite(circuit), load, now),

@@ -5,7 +5,7 @@ import server/scenarios { becomes_true, wait }
 import ./account { engineer }
 import ./main { play }
 import ./people { crew, technician }
-import ./station { board_of, in_blackout, on, restore, small_station }
+import ./station { board_of, in_blackout, measure, on, restore, small_station }
 
 with scenarios, test_tabs
 
@@ -110,5 +110,34 @@ test "the clock goes on while the server can't be reached" {
     tab.set_network(:offline)
     wait(125s)
     expect tab.is_visible("Blackout for 12 min")
+  })
+}
+
+test "a technician types a measured load, and is asked about one that's far off" {
+  play(() => {
+    restore(in_blackout(), ["Lab heater"])
+    tab = technician("Bo").open_tab("/")
+    tab.click("Measure Lab heater")
+    tab.type("Measured load", "44")
+    tab.click("Save")
+    expect tab.is_visible("That's far from the 4,000 W that Lab heater counts as now.")
+    tab.press("escape")
+    tab.type("Measured load", "4400")
+    wait(1s)
+    tab.click("Save")
+    expect spare(tab) == "5,600 W spare" and tab.is_visible("measured 4,400 W")
+    tab.click("Circuits")
+    expect tab.is_visible("measured 4,400 W")
+  })
+}
+
+test "a measurement can show an overload, and then nothing is offered" {
+  play(() => {
+    ingrid = in_blackout()
+    restore(ingrid, ["Garage heater", "Lab heater"])
+    ingrid.send(measure(ingrid, "Lab heater", 9_000))
+    tab = ingrid.open_tab("/")
+    expect spare(tab) == "2,500 W over the limit" and tab.count(css(".offer")) == 0
+    expect tab.attribute(css(".bar .excess"), "style") == "width: 20%;"
   })
 }

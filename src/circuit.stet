@@ -25,7 +25,7 @@ pub type Position = off | on(surge_ends: Moment)
 pub data Switch { id: Text, position: Position, at: Moment, by: Text }
 
 // A circuit that has no `last_switch` has been off since the blackout began.
-pub data Circuit { details: Details, last_switch: Switch? = none }
+pub data Circuit { details: Details, measured: Watts? = none, last_switch: Switch? = none }
 
 pub fn Circuit.name(self) -> Text { @details.name }
 pub fn Circuit.is_on(self) -> Bool { @last_switch?.position is some(:on(_)) }
@@ -34,7 +34,11 @@ pub fn Circuit.is_starting(self, now: Moment) -> Bool {
   @last_switch?.position is some(:on(surge_ends)) and now < surge_ends
 }
 
-pub fn Circuit.running(self) -> Watts { @details.running }
+pub fn Circuit.running(self) -> Watts {
+  claim if @measured is some(watts) { result == watts } else { result == @details.running }
+
+  @measured else @details.running
+}
 
 // Starting never takes less than running does.
 pub fn Circuit.surge(self) -> Watts { max(@details.surge, @running()) }

@@ -14,6 +14,7 @@ pub data Listed {
   name: Text,
   building: Text,
   running: Int,
+  is_measured: Bool,
   surge: Int,
   needs: Text?,
   endurance: time.Seconds?,
@@ -26,9 +27,16 @@ export query list(_user: User, db: State) -> List<Listed> {
 }
 
 fn listed(db: State, id: Str, circuit: Circuit) -> Listed {
-  Details { name, building, running, surge, .. } = circuit.details
-  needs = prerequisite_of(db, circuit.details)?.details.name
-  Listed { id, name, building, running, surge, needs, endurance: circuit.details.endurance() }
+  Listed {
+    id,
+    name: circuit.name(),
+    building: circuit.details.building,
+    running: circuit.running(),
+    is_measured: circuit.measured is not none,
+    surge: circuit.surge(),
+    needs: prerequisite_of(db, circuit.details)?.name(),
+    endurance: circuit.details.endurance(),
+  }
 }
 
 export query details_of(_user: User, db: State, id: Text) -> Details { find(db, id).details }
@@ -52,6 +60,9 @@ export mutation update(
   var circuit = find(db, id)
   details = change.over(circuit.details)
   check_details(db, id, details)
+
+  // A new estimate means that the equipment has changed, or that the measurement was wrong.
+  if details.running != circuit.details.running { circuit.measured = none }
   circuit.details = details
   if circuit.is_on() and not db.has_prerequisite(circuit) {
     fail calls.invalid("This circuit is on, so it can't need one that's off.", field: "needs")

@@ -60,13 +60,18 @@ pub fn row_of(client: TestClient, name: Str) -> Row {
   copy (board_of(client).rows.first_where(row => row.name == name) else panic("not listed"))
 }
 
-// These two make the call that a screen would, from what it shows now. It can be sent later.
+// These make the call that a screen would, from what it shows now. It can be sent later.
 pub fn on(client: TestClient, name: Str) -> ExportCall<()> {
   Server.switching.switch_on(Seen.of(row_of(client, name).breaker))
 }
 
 pub fn off(client: TestClient, name: Str) -> ExportCall<()> {
   Server.switching.switch_off(Seen.of(row_of(client, name).breaker))
+}
+
+pub fn measure(client: TestClient, name: Str, watts: Watts) -> ExportCall<()> {
+  row = row_of(client, name)
+  Server.switching.measure(row.id, Seen.of(row.running), watts)
 }
 
 // Switches these on one after another, and lets each surge pass.

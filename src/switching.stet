@@ -5,7 +5,7 @@ import server/backend { Tx, User }
 import ../share/words
 import ./access
 import ./account
-import ./circuit { Circuit, Position, Switch }
+import ./circuit { Circuit, Position, Switch, Watts }
 import ./circuits
 import ./generator { Generator, Obstacle }
 import ./state { Blackout, State }
@@ -44,6 +44,25 @@ export mutation switch_off(_user: User, edit db: State, edit tx: Tx, seen: Seen<
   }
 
   circuit.last_switch = new_switch(edit tx, :off)
+  db.circuits.put(id, circuit)
+}
+
+// A measurement is saved even if it shows an overload, since refusing it would only hide that.
+// `seen` is the load that it's meant to replace.
+export mutation measure(
+  _user: User,
+  edit db: State,
+  edit tx: Tx,
+  id: Text,
+  seen: Seen<Int>,
+  watts: Watts,
+) {
+  access.check_technician(tx)
+  _ = current_blackout(db)
+  var circuit = circuits.find(db, id)
+  message = "Someone has just changed this load to {words.watts(circuit.running())}."
+  seen.check_unchanged(circuit.running(), message: message)
+  circuit.measured = watts
   db.circuits.put(id, circuit)
 }
 

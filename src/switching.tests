@@ -4,7 +4,7 @@ import ./circuits { revise }
 import ./main { play }
 import ./people { crew, technician }
 import ./station {
-  board_of, end_blackout, in_blackout, off, on, restore, row_of, set_limit, small_station,
+  board_of, end_blackout, in_blackout, measure, off, on, restore, row_of, set_limit, small_station,
 }
 import ./blackout
 import ./board
@@ -127,11 +127,54 @@ test "the crew can watch but not switch, and a stranger can do neither" {
   play(() => {
     (ingrid, di) = (in_blackout(), crew("Di"))
     restore(ingrid, ["Radio"])
-    for press in [on(di, "Pump"), off(di, "Radio")] {
+    for press in [on(di, "Pump"), off(di, "Radio"), measure(di, "Radio", 400)] {
       expect di.send(press) fails e and e.message == "Only a technician can record that."
       expect anonymous().send(press) fails e and e.kind is :signed_out
     }
 
     expect anonymous().send(Server.board.current()) fails e and e.kind is :signed_out
+  })
+}
+
+test "a measured load decides what fits, whether it's higher or lower than the estimate" {
+  play(() => {
+    ingrid = in_blackout()
+    restore(ingrid, ["Lab heater"])
+    ingrid.send(measure(ingrid, "Lab heater", 4_200))
+    expect ingrid.send(on(ingrid, "Garage heater")) fails e and e.message.contains("200 W over")
+    ingrid.send(measure(ingrid, "Lab heater", 3_000))
+    restore(ingrid, ["Pump", "Garage heater"])
+    expect board_of(ingrid).load.spare() == 2_500
+  })
+}
+
+test "a circuit that was measured above its surge needs that much room to start" {
+  play(() => {
+    ingrid = in_blackout()
+    ingrid.send(measure(ingrid, "Radio", 10_001))
+    expect ingrid.send(on(ingrid, "Radio")) fails e and e.message.contains("1 W over")
+  })
+}
+
+test "a measurement outlasts its blackout, until the engineer changes the estimate" {
+  play(() => {
+    ingrid = in_blackout()
+    ingrid.send(measure(ingrid, "Pump", 1_200))
+    end_blackout(ingrid)
+    expect ingrid.send(measure(ingrid, "Pump", 1_300)) fails e and e.kind is :invalid
+    revise(ingrid, row_of(ingrid, "Pump").id, details => details.surge = 3_100)
+    expect row_of(ingrid, "Pump").running == 1_200
+    revise(ingrid, row_of(ingrid, "Pump").id, details => details.running = 1_500)
+    expect row_of(ingrid, "Pump").running == 1_500
+  })
+}
+
+test "a measurement that arrives late doesn't replace a newer one" {
+  play(() => {
+    ingrid = in_blackout()
+    late = measure(ingrid, "Pump", 900)
+    ingrid.send(measure(ingrid, "Pump", 1_400))
+    expect ingrid.send(late) fails e
+      and e.message == "Someone has just changed this load to 1,400 W."
   })
 }

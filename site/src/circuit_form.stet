@@ -6,6 +6,7 @@ import text_search
 import widgets/combobox
 import widgets/dialog
 import widgets/toasts
+import ../../share/words
 import ../../src/circuit { Details, Name }
 import ../../src/circuits { Listed }
 import ./layout { Field, Shell, WattsField }
@@ -62,6 +63,11 @@ view CircuitScreen(id: Text) at "/circuits/{id}" in Shell {
         router.push("/circuits")
       }
     >
+      if @all.first_where(it => it.id == id and it.is_measured) is some(measured) {
+        <p class="alert">
+          "It was measured at {words.watts(measured.running)}, which counts until you change the running load."
+        </p>
+      }
       <CircuitFields draft={edit @draft} others={@all.filter(other => other.id != id)}/>
       <footer>
         <button type="button" on.click={router.push("/circuits")}>"Cancel"</button>

@@ -7,7 +7,7 @@ import ../../src/blackout
 import ../../src/circuits { Listed }
 import ../../src/sample
 import ./generator_settings { GeneratorSettings }
-import ./layout { Shell }
+import ./layout { RunningLoad, Shell }
 
 view CircuitsScreen() at "/circuits" in Shell {
   live me = await Server.account.me()
@@ -54,7 +54,7 @@ view CircuitTable(circuits: List<Listed>, may_edit: Bool) {
     view cell(circuit, field) {
       match field {
         "name" if may_edit => <a class="row-link" href="/circuits/{circuit.id}">{circuit.name}</a>
-        "running" => "{words.watts(circuit.running)}"
+        "running" => <RunningLoad watts={circuit.running} is_measured={circuit.is_measured}/>
         "surge" => "{words.watts(circuit.surge)}"
         "endurance" => if circuit.endurance is some(time) {
           {words.duration(time)}

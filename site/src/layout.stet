@@ -5,6 +5,7 @@ import router
 import widgets/dialog
 import widgets/toasts
 import widgets/tooltips
+import ../../share/words
 import ../../src/account
 import ./sign_in { SignInAgain }
 
@@ -69,4 +70,9 @@ pub view WattsField(label: Str, hint: Str, ...input) {
       <small>{hint}</small>
     </label>
   </div>
+}
+
+pub view RunningLoad(watts: Int, is_measured: Bool) {
+  if is_measured { <span class="badge primary">"measured"</span> " " }
+  {words.watts(watts)}
 }

@@ -5,8 +5,12 @@ import widgets/toasts
 import ../../../share/words
 import ../../../src/board { Row }
 import ../../../src/switching
+import ../layout { RunningLoad }
+import ./measuring { MeasureDialog }
 
 pub view BreakerTable(rows: List<Row>, now: Moment, may_switch: Bool) {
+  var measured_id: Text? = none
+
   // The rows go by name, so that none moves from under a finger when another is switched.
   var query = Query { page_size: 100 }
   live columns = [
@@ -32,14 +36,22 @@ pub view BreakerTable(rows: List<Row>, now: Moment, may_switch: Bool) {
         match field {
           "name" => <div><strong>{row.name}</strong><small>{row.building}</small></div>
           "state" => <StatusText row={row} now={now}/>
-          "running" => "{words.watts(row.running)}"
+          "running" => <RunningLoad watts={row.running} is_measured={row.is_measured}/>
           "surge" => "{words.watts(row.surge)}"
-          else => <div class="row"><SwitchButton row={row}/></div>
+          else => <div class="row">
+            <button class="ghost" aria-label="Measure {row.name}" on.click={@measured_id = row.id}>
+              "Measure"
+            </button>
+            <SwitchButton row={row}/>
+          </div>
         }
       }
     </data_table.Table>
     if @table.page_count > 1 { <data_table.Footer table={@table}/> }
   </section>
+  if rows.first_where(row => row.id == @measured_id) is some(row) {
+    <MeasureDialog row={row} on.close={@measured_id = none}/>
+  }
 }
 
 view StatusText(row: Row, now: Moment) {
