@@ -37,3 +37,4 @@ The records:
 - An engineer can load a sample station while the list is empty. It keeps a limit that has already been set.
 - Technicians record a switch-on before they close the breaker, and a switch-off after they've opened it.
 - Loads are measured during a blackout. A measurement lasts into later ones, until there's another or the engineer changes the estimate. The page asks about one that's under half or over twice the load that it replaces.
+- A building is at risk, and shown in red, in its last two hours. Its name is matched whatever its case.

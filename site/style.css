@@ -51,6 +51,17 @@
 .legend dt[class]::before { content: ""; display: inline-block; width: 0.7rem; height: 0.7rem; margin-inline-end: 0.35rem; border-radius: 2px; background: var(--primary) }
 .legend dt.held::before { background: var(--hatch) }
 
+.freeze-order ol { display: grid; gap: 0.9rem; padding: 0; list-style: none }
+.freeze-order li { --tone: var(--primary); display: grid; grid-template-columns: 1fr auto; gap: 0.2rem 1rem; margin: 0 }
+.freeze-order .at-risk { --tone: var(--red) }
+.freeze-order .heated { --tone: var(--green) }
+.freeze-order .countdown { font-weight: 600; font-variant-numeric: tabular-nums; text-align: end }
+.freeze-order li:not(.cooling) .countdown { color: var(--tone) }
+.freeze-order small { color: var(--muted-foreground) }
+.freeze-order small + small { text-align: end }
+.warmth { grid-column: 1 / -1; height: 0.4rem; border-radius: 1rem; background: var(--muted); overflow: hidden }
+.warmth span { display: block; height: 100%; background: var(--tone) }
+
 .breakers td small { display: block; color: var(--muted-foreground) }
 .breakers .record .row { flex-wrap: nowrap }
 .offer { border-color: var(--primary); color: var(--primary-text) }

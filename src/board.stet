@@ -3,6 +3,7 @@ import fields
 import server/backend { Now, User }
 import ./circuit { Circuit }
 import ./circuits
+import ./freezing { Building }
 import ./generator { Load, Obstacle }
 import ./state { Blackout, State }
 import ./switching { Breaker }
@@ -26,7 +27,13 @@ pub Row is fields.Fields
 
 // `now` is the server's time, which the countdowns go by, since a device's clock may be wrong.
 // With no blackout, the rest is what the board would show if the power failed now.
-pub data Board { now: Moment, blackout: Blackout?, load: Load, rows: List<Row> }
+pub data Board {
+  now: Moment,
+  blackout: Blackout?,
+  load: Load,
+  rows: List<Row>,
+  buildings: List<Building>,
+}
 
 // Returns none until the generator's limit has been set.
 export query current(_user: User, db: State, now: Now) -> Board? {
@@ -47,7 +54,8 @@ export query current(_user: User, db: State, now: Now) -> Board? {
     }
   })
 
-  Board { now, blackout: db.blackout, load, rows }
+  buildings = freezing.buildings(db.circuits.all().values(), blackout.began, now)
+  Board { now, blackout: db.blackout, load, rows, buildings }
 }
 
 fn status_of(circuit: Circuit, has_prerequisite: Bool, load: Load, now: Moment) -> Status {

@@ -21,8 +21,9 @@ pub fn Details.endurance(self) -> Duration? { @hours_unheated.map(hours => 36s *
 
 pub type Position = off | on(surge_ends: Moment)
 
-// `by` is the id of whoever recorded it.
-pub data Switch { id: Text, position: Position, at: Moment, by: Text }
+// `by` is the id of whoever recorded it, and `chill` is how cold the building was then
+// (freezing.stet).
+pub data Switch { id: Text, position: Position, at: Moment, by: Text, chill: Duration }
 
 // A circuit that has no `last_switch` has been off since the blackout began.
 pub data Circuit { details: Details, measured: Watts? = none, last_switch: Switch? = none }

@@ -25,7 +25,7 @@ fn in_blackout(limit: Watts) -> State {
 // Records a switch without any of the mutation's checks.
 fn force_on(edit db: State, id: Str, surge_time: Duration = 30s) {
   now = Moment.epoch()
-  switch = Switch { id: "2", position: :on(now + surge_time), at: now, by: "ann" }
+  switch = Switch { id: "2", position: :on(now + surge_time), at: now, by: "ann", chill: 0s }
   _ = db.circuits.update(id, row => row.last_switch = switch)
 }
 

@@ -7,6 +7,7 @@ import ./access
 import ./account
 import ./circuit { Circuit, Position, Switch, Watts }
 import ./circuits
+import ./freezing
 import ./generator { Generator, Obstacle }
 import ./state { Blackout, State }
 
@@ -28,7 +29,7 @@ export mutation switch_on(_user: User, edit db: State, edit tx: Tx, seen: Seen<B
     fail calls.invalid(explain(db, circuit, obstacle))
   }
 
-  circuit.last_switch = new_switch(edit tx, :on(tx.now + generator.surge_time()))
+  record(edit circuit, :on(tx.now + generator.surge_time()), edit tx, current_blackout(db).began)
   db.circuits.put(id, circuit)
 }
 
@@ -43,7 +44,7 @@ export mutation switch_off(_user: User, edit db: State, edit tx: Tx, seen: Seen<
     fail calls.invalid("{circuit.name()} is still needed. First switch off {names.join(", ")}.")
   }
 
-  circuit.last_switch = new_switch(edit tx, :off)
+  record(edit circuit, :off, edit tx, current_blackout(db).began)
   db.circuits.put(id, circuit)
 }
 
@@ -66,8 +67,12 @@ export mutation measure(
   db.circuits.put(id, circuit)
 }
 
-fn new_switch(edit tx: Tx, position: Position) -> Switch {
-  Switch { id: tx.new_id(), position, at: tx.now, by: tx.user_id }
+fn record(edit circuit: Circuit, position: Position, edit tx: Tx, began: Moment) {
+  // Flicking a breaker wins a building no time, which would hide that it's about to freeze.
+  claim freezing.chill(circuit, began, tx.now) == freezing.chill(old circuit, began, tx.now)
+
+  chill = freezing.chill(circuit, began, tx.now)
+  circuit.last_switch = Switch { id: tx.new_id(), position, at: tx.now, by: tx.user_id, chill }
 }
 
 pub fn current_blackout(db: State) -> Blackout {

@@ -5,6 +5,7 @@ import ../../../src/account
 import ../../../src/board { Board }
 import ../layout { Shell }
 import ./breakers { BreakerTable }
+import ./freeze_order { FreezeOrder }
 import ./gauge { Gauge }
 import ./headers { BlackoutHeader, StandbyHeader }
 
@@ -39,9 +40,11 @@ view LiveBoard(board: Board, rights: Rights) {
   if board.blackout is some(blackout) {
     <BlackoutHeader blackout={blackout} now={@now} rights={rights}/>
     <Gauge load={board.load} rows={board.rows}/>
+    <FreezeOrder buildings={board.buildings} now={@now}/>
     <BreakerTable rows={board.rows} now={@now} may_switch={rights.may_switch}/>
   } else {
     <StandbyHeader may_declare={rights.may_manage}/>
+    <FreezeOrder buildings={board.buildings} now={board.now}/>
   }
 }
 

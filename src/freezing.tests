@@ -1,0 +1,80 @@
+import test_tabs { BrowserTab, css }
+import server/scenarios { kill, start, wait }
+import ./board { text_of }
+import ./circuit { Details, Hours, Switch }
+import ./main { play }
+import ./people { crew }
+import ./station { add, in_blackout, off, on, restore, small_station }
+
+const began = Moment.epoch()
+
+fn heater(name: Str, building: Str, hours: Hours, is_on: Bool = false) -> Circuit {
+  details = Details { name, building, running: 1, surge: 1, hours_unheated: hours }
+  switch = Switch { id: "1", position: :on(began), at: began + 1h, by: "bo", chill: 1h }
+  Circuit { details, last_switch: if is_on { switch } else { none } }
+}
+
+test "heat wins back the cold minute for minute, and no further than warm" {
+  stove = heater("Stove", "Hut", 3.0, is_on: true)
+  expect time_left(stove, began, began + 80m) == 140m
+  expect time_left(stove, began, began + 9_000h) == 3h
+}
+
+test "a clock that's set back doesn't warm a building" {
+  expect time_left(heater("Stove", "Hut", 3.0), began, began - 5h) == 3h
+  expect time_left(heater("Stove", "Hut", 3.0, is_on: true), began, began - 5h) == 2h
+}
+
+test "a building with several heaters goes by the first that will run out" {
+  circuits = [
+    heater("Floor", "Hut", 8.0),
+    heater("Stove", "HUT ", 2.0, is_on: true),
+    heater("Pipes", "hut", 5.0),
+  ]
+  expect buildings(circuits, began, began + 1h)
+    == [Building { name: "hut", freezes_at: began + 5h, warmth: 80, circuit: "Pipes" }]
+}
+
+// ## On the board
+
+fn countdowns(tab: BrowserTab) -> Text { text_of(tab, ".freeze-order :is(strong, .countdown)") }
+
+test "everyone sees which buildings freeze first" with scenarios, test_tabs {
+  play(() => {
+    ingrid = in_blackout(minutes_ago: 89)
+    wait(30s)
+    tab = crew("Di").open_tab("/")
+    expect countdowns(tab) == "Quarters|1 h 30 min left|Lab|4 h 30 min left|Garage|10 h 30 min left"
+    expect text_of(tab, ".at-risk strong") == "Quarters"
+    expect tab.has_text(css(".at-risk"), "Boiler is off") and tab.has_text(css(".at-risk"), "10:31")
+    expect tab.attribute(css(".at-risk .warmth span"), "style") == "width: 50%;"
+
+    restore(ingrid, ["Pump", "Boiler"])
+    expect countdowns(tab) == "Lab|4 h 29 min left|Garage|10 h 29 min left|Quarters|Heated"
+  })
+}
+
+test "a building's clock goes on from where its heat left it, even through a restart"
+    with scenarios, test_tabs {
+  play(() => {
+    ingrid = in_blackout(minutes_ago: 240)
+    ingrid.send(on(ingrid, "Lab heater"))
+    wait(1h)
+    ingrid.send(off(ingrid, "Lab heater"))
+    kill()
+    start([])
+    wait(10m + 30s)
+    expect countdowns(ingrid.open_tab("/"))
+      == "Quarters|Freezing for 2 h 10 min|Lab|2 h 49 min left|Garage|6 h 49 min left"
+  })
+}
+
+test "before a blackout, each building has all of its time" with scenarios, test_tabs {
+  play(() => {
+    ingrid = small_station()
+    _ = add(ingrid, "Trace", "Water plant", 10, 10, hours: 0.75)
+    tab = ingrid.open_tab("/")
+    wait(95s)
+    expect text_of(tab, ".countdown") == "45 min left|3 h left|6 h left|12 h left"
+  })
+}
