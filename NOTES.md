@@ -38,3 +38,5 @@ The records:
 - Technicians record a switch-on before they close the breaker, and a switch-off after they've opened it.
 - Loads are measured during a blackout. A measurement lasts into later ones, until there's another or the engineer changes the estimate. The page asks about one that's under half or over twice the load that it replaces.
 - A building is at risk, and shown in red, in its last two hours. Its name is matched whatever its case.
+- The plan takes buildings in the order that they'll freeze, and then the circuits that heat nothing, in the order that they were listed. It leaves one out only if no order of starting has room for it beside the more urgent ones.
+- A large surge is planned ahead of a more urgent circuit if it wouldn't fit afterward, but never ahead of a building with 15 minutes or less.

@@ -1,0 +1,109 @@
+fn node(running: Int, surge: Int, left: Duration? = none, needs: Size? = none) -> Node {
+  Node { needs, running, surge, time_left: left, is_on: false }
+}
+
+fn order(nodes: [Node], limit: Int) -> List<Size> { steps(nodes, limit).map(step => step.circuit) }
+
+test "the building that freezes first comes first, and circuits that heat nothing come last" {
+  nodes = [node(1, 1), node(1, 1, left: 5h), node(1, 1, left: -1h), node(1, 1, left: 5h)]
+  expect order(nodes, 10) == [2, 1, 3, 0]
+  expect order([], 10).is_empty()
+}
+
+test "a prerequisite is as urgent as the building that it's for" {
+  nodes = [node(1, 1, left: 2h), node(1, 1, left: 1h, needs: 2), node(1, 1)]
+  expect steps(nodes, 10)
+    == [Step { circuit: 2, goal: 1 }, Step { circuit: 1, goal: 1 }, Step { circuit: 0, goal: 0 }]
+}
+
+test "a heater that can't fit doesn't hold up the rest" {
+  nodes = [node(6, 6, left: 3h), node(5, 5, left: 4h), node(4, 4, left: 5h), node(1, 1)]
+  expect order(nodes, 10) == [0, 2]
+}
+
+test "a large surge goes early if that lets both buildings be heated" {
+  nodes = [node(1, 1, left: 1h), node(3, 3, left: 2h), node(2, 9, left: 3h)]
+  expect order(nodes, 13) == [0, 1, 2]
+  expect order(nodes, 10) == [0, 2, 1]
+  expect steps(nodes, 10).map(step => step.is_early) == [false, true, false]
+}
+
+test "but not ahead of a building that can't wait" {
+  expect order([node(3, 3, left: 16m), node(2, 9, left: 3h)], 10) == [1, 0]
+  expect order([node(3, 3, left: 15m), node(2, 9, left: 3h)], 10) == [0]
+}
+
+// ## Generated stations
+
+type Small = Int where 0 <= it <= 11
+data Drawn { needs: Small?, running: Small, extra: Small, hours: Small?, is_on: Bool }
+
+// A circuit can only need an earlier one, so there are no loops.
+fn station_of(drawn: [Drawn]) -> List<Node> {
+  var nodes = List<Node>()
+  for i, it in drawn[..min(drawn.size, 7)] {
+    needs: Size? = if i > 0 and it.needs is some(earlier) { earlier % i } else { none }
+    nodes.push(Node {
+      needs,
+      running: it.running + 1,
+      surge: it.running + 1 + it.extra,
+      time_left: it.hours.map(hours => 1h * (hours - 1)),
+      is_on: it.is_on and (needs.map(earlier => nodes[earlier].is_on) else true),
+    })
+  }
+
+  nodes
+}
+
+fn load_of(nodes: [Node]) -> Int {
+  nodes.sum(it => if it.is_on { it.running } else { 0 })
+}
+
+// The brief's rule for offering a circuit.
+fn can_start(nodes: [Node], i: Size, limit: Int) -> Bool {
+  has_prerequisite = nodes[i].needs.map(earlier => nodes[earlier].is_on) else true
+  not nodes[i].is_on and has_prerequisite and load_of(nodes) + nodes[i].surge <= limit
+}
+
+// Tries every order.
+fn can_start_all(nodes: [Node], group: [Size], limit: Int) -> Bool {
+  waiting = group.filter(i => not nodes[i].is_on)
+  for i in waiting.filter(i => can_start(nodes, i, limit)) {
+    var after: List<Node> = copy nodes
+    after[i].is_on = true
+    if can_start_all(after, waiting, limit) { return true }
+  }
+
+  waiting.is_empty()
+}
+
+fn with_prerequisites(nodes: [Node], i: Size) -> List<Size> {
+  if nodes[i].needs is some(earlier) { with_prerequisites(nodes, earlier) + [i] } else { [i] }
+}
+
+test "each step can be taken when its turn comes" (drawn: List<Drawn>, a: Small, b: Small) {
+  var nodes = station_of(drawn)
+  limit = a * 4 + b
+  for step in steps(copy nodes, limit) {
+    expect can_start(nodes, step.circuit, limit)
+    nodes[step.circuit].is_on = true
+  }
+}
+
+test "a circuit is only left out if no order has room for it and the more urgent ones" (
+  drawn: List<Drawn>,
+  a: Small,
+  b: Small,
+) {
+  // No building here is at risk, and the generator isn't overloaded.
+  nodes = station_of(drawn).map(it => Node { ..it, time_left: it.time_left.map(left => left + 4h) })
+  limit = load_of(nodes) + a * 3 + b
+  var positions = List.filled_by(nodes.size, i => Size(i)), kept = List<Size>()
+  positions.sort_by(i => nodes[i].time_left else 1_000h)
+  for i in positions {
+    wanted = kept + with_prerequisites(nodes, i).filter(it => not kept.has(it))
+    if can_start_all(nodes, wanted, limit) { kept = wanted }
+  }
+
+  expect order(nodes, limit).sorted() == kept.filter(i => not nodes[i].is_on).sorted()
+}
