@@ -40,3 +40,5 @@ The records:
 - A building is at risk, and shown in red, in its last two hours. Its name is matched whatever its case.
 - The plan takes buildings in the order that they'll freeze, and then the circuits that heat nothing, in the order that they were listed. It leaves one out only if no order of starting has room for it beside the more urgent ones.
 - A large surge is planned ahead of a more urgent circuit if it wouldn't fit afterward, but never ahead of a building with 15 minutes or less.
+- For a building that's at risk and doesn't fit, the plan switches off circuits that heat nothing, and then heaters whose buildings would last at least an hour longer. In an overload it switches off whichever are least urgent.
+- The plan is advice. A technician may record any switch that the rules allow.

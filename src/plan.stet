@@ -3,20 +3,26 @@
 //
 // It takes the circuits in the order that their buildings will freeze, and then those that heat
 // nothing. Each gets a place, with its prerequisites, if some order of starting has room for it and
-// for all that are more urgent.
+// for all that are more urgent. For a building that's at risk, it also makes room.
+import ../share/risk { risk_window }
 import ./wiring { Node }
 
 // A building with this long left isn't kept waiting while a less urgent circuit's surge passes.
 const cannot_wait = 15m
 
-// `goal` is the circuit that the step is for, which may be itself. `is_early` says that it comes
-// before a more urgent one, since its surge wouldn't fit later.
-pub data Step { circuit: Size, goal: Size, is_early: Bool = false }
+// A building only gives up its heat if it would last this much longer than the one that gets it.
+// Otherwise the two would be swapped back and forth.
+const swap_margin = 1h
+
+// `goal` is the circuit that the step is for, which may be itself, and is none if it's to end an
+// overload. `is_early` says that it comes before a more urgent one, since it wouldn't fit later.
+pub data Step { circuit: Size, to_on: Bool = true, goal: Size?, is_early: Bool = false }
 
 pub fn steps(nodes: [Node], limit: Int) -> List<Step> {
   var plan = Plan { nodes, limit }
   goals = plan.positions(is_on: false).sorted_by(i => urgency(nodes[i]))
   pressing = goals.count(i => nodes[i].time_left is some(left) and left <= cannot_wait)
+  _ = plan.make_room(-plan.spare(), goal: none, starting: [])
   plan.restore(goals[..pressing])
   plan.restore(goals[pressing..])
   plan.steps
@@ -24,6 +30,12 @@ pub fn steps(nodes: [Node], limit: Int) -> List<Step> {
 
 // The most urgent sorts first.
 fn urgency(node: Node) -> (Bool, Duration) { (node.time_left is none, node.time_left else 0s) }
+
+fn may_give_way(node: Node, goal: Node) -> Bool {
+  goal_left = goal.time_left else return false
+  goal_left <= risk_window
+    and (node.time_left.map(left => left >= max(0s, goal_left) + swap_margin) else true)
+}
 
 // `nodes` are as they'll be after `steps`.
 type Plan { nodes: List<Node>, limit: Int, steps: List<Step> = [] }
@@ -41,21 +53,27 @@ fn Plan.spare(self) -> Int {
   @limit - wiring.total_running(@nodes, @positions(is_on: true))
 }
 
+fn Plan.add(edit self, step: Step) {
+  @nodes[step.circuit].is_on = step.to_on
+  @steps.push(step)
+}
+
+// ## Switching on
+
 fn Plan.restore(edit self, goals: [Size]) {
   var chosen = List<Size>(), goal_of = Map<Size, Size>()
   for goal in goals {
     added = @chain_to(goal).filter(i => not goal_of.has(i))
     group = chosen + added
-    if wiring.room_needed(@nodes, group) > @spare() { continue }
+    shortfall = wiring.room_needed(@nodes, group) - @spare()
+    if not @make_room(shortfall, goal: goal, starting: group) { continue }
     for i in added { goal_of[i] = goal }
     chosen = group
   }
 
-  order = wiring.start_order(@nodes, chosen, @spare())
-  for circuit in order {
+  for circuit in wiring.start_order(@nodes, chosen, @spare()) {
     is_early = chosen.first_where(i => not @nodes[i].is_on) != circuit
-    @steps.push(Step { circuit, goal: goal_of[circuit], is_early })
-    @nodes[circuit].is_on = true
+    @add(Step { circuit, goal: goal_of[circuit], is_early })
   }
 }
 
@@ -68,4 +86,43 @@ fn Plan.chain_to(self, goal: Size) -> List<Size> {
   }
 
   chain.reversed()
+}
+
+// ## Switching off
+
+// Frees `watts`, or changes nothing and returns false.
+fn Plan.make_room(edit self, watts: Int, goal: Size?, starting: [Size]) -> Bool {
+  enough = @least_urgent(watts, goal, starting) else return false
+  for circuit in @without_extras(enough, watts) { @add(Step { circuit, to_on: false, goal }) }
+
+  true
+}
+
+// Picks circuits to switch off until they free `watts`. None is picked while another that's on, or
+// about to be, still needs it.
+fn Plan.least_urgent(self, watts: Int, goal: Size?, starting: [Size]) -> List<Size>? {
+  var staying = @positions(is_on: true) + starting, picked = List<Size>()
+  while wiring.total_running(@nodes, picked) < watts {
+    choices = wiring.unneeded(@nodes, staying).filter(i => {
+      @nodes[i].is_on and (goal.map(it => may_give_way(@nodes[i], @nodes[it])) else true)
+    })
+
+    next = copy try choices.max_by(i => (urgency(@nodes[i]), @nodes[i].running))
+    picked.push(next)
+    staying.retain(i => i != next)
+  }
+
+  picked
+}
+
+// A large circuit that was picked late may have made the earlier ones unnecessary.
+fn Plan.without_extras(self, picked: [Size], watts: Int) -> List<Size> {
+  var needed: List<Size> = picked
+  for i in reverse picked {
+    loses_prerequisite = @nodes[i].needs is some(prerequisite) and needed.has(prerequisite)
+    others_suffice = wiring.total_running(@nodes, needed) - @nodes[i].running >= watts
+    if others_suffice and not loses_prerequisite { needed.retain(other => other != i) }
+  }
+
+  needed
 }

@@ -33,6 +33,46 @@ test "but not ahead of a building that can't wait" {
   expect order([node(3, 3, left: 15m), node(2, 9, left: 3h)], 10) == [0]
 }
 
+// ## Switching off
+
+fn running(watts: Int, left: Duration? = none, needs: Size? = none) -> Node {
+  Node { ..node(watts, watts, left: left, needs: needs), is_on: true }
+}
+
+fn script(nodes: [Node], limit: Int) -> Text {
+  steps(nodes, limit)
+    .map(step => "{if step.to_on { "on" } else { "off" }} {step.circuit}")
+    .join(", ")
+}
+
+test "an overload is ended by switching off the least urgent, and no more than it takes" {
+  expect script([running(4, left: 1h), running(4, left: 9h), running(1)], 8) == "off 2"
+  expect script([running(4, left: 1h), running(4, left: 9h), running(1)], 7) == "off 1"
+  expect script([running(4, left: 1h), running(4, left: 9h), running(1)], 4) == "off 2, off 1"
+}
+
+test "a circuit goes off before the one that it needs" {
+  expect script([running(5), running(1, left: 9h, needs: 0), running(2, left: 1h)], 3)
+    == "off 1, off 0"
+}
+
+test "room is made for a building once it's at risk" {
+  expect script([running(8, left: 9h), node(5, 5, left: 121m)], 10) == ""
+  expect script([running(8, left: 9h), node(5, 5, left: 120m)], 10) == "off 0, on 1"
+}
+
+test "a building keeps its heat unless it would last an hour longer" {
+  expect script([running(8, left: 89m), node(5, 5, left: 30m)], 10) == ""
+  expect script([running(8, left: 90m), node(5, 5, left: 30m)], 10) == "off 0, on 1"
+  expect script([running(8, left: 59m), node(5, 5, left: -5h)], 10) == ""
+}
+
+test "making room spares the goal's prerequisite, and isn't begun if it can't succeed" {
+  expect script([running(4), running(3, left: 9h), node(5, 5, left: 1h, needs: 0)], 10)
+    == "off 1, on 2"
+  expect script([running(4), running(3, left: 9h), node(7, 7, left: 1h, needs: 0)], 10) == ""
+}
+
 // ## Generated stations
 
 type Small = Int where 0 <= it <= 11
@@ -81,12 +121,52 @@ fn with_prerequisites(nodes: [Node], i: Size) -> List<Size> {
   if nodes[i].needs is some(earlier) { with_prerequisites(nodes, earlier) + [i] } else { [i] }
 }
 
-test "each step can be taken when its turn comes" (drawn: List<Drawn>, a: Small, b: Small) {
+// Takes a step, and fails the test if the server would refuse it.
+fn follow(edit nodes: List<Node>, step: Step, limit: Int) {
+  if step.to_on {
+    expect can_start(nodes, step.circuit, limit)
+  } else {
+    expect nodes[step.circuit].is_on and not nodes.any(it => it.is_on and it.needs == step.circuit)
+  }
+
+  nodes[step.circuit].is_on = step.to_on
+}
+
+test "each step can be taken when its turn comes, and no overload is left" (
+  drawn: List<Drawn>,
+  a: Small,
+  b: Small,
+) {
   var nodes = station_of(drawn)
   limit = a * 4 + b
-  for step in steps(copy nodes, limit) {
-    expect can_start(nodes, step.circuit, limit)
-    nodes[step.circuit].is_on = true
+  for step in steps(copy nodes, limit) { follow(edit nodes, step, limit) }
+  expect load_of(nodes) <= limit
+}
+
+test "technicians who always take the first step come to an end" (
+  drawn: List<Drawn>,
+  a: Small,
+  b: Small,
+) {
+  var nodes = station_of(drawn), taken = 0
+  limit = a * 4 + b
+  while steps(copy nodes, limit).first() is some(step) {
+    follow(edit nodes, step, limit)
+    taken += 1
+    expect taken <= nodes.size * 4
+  }
+}
+
+test "without an overload, a building only loses its heat to one that would freeze sooner" (
+  drawn: List<Drawn>,
+  extra: Small,
+) {
+  nodes = station_of(drawn)
+  plan = steps(nodes, load_of(nodes) + extra)
+  for step in plan.filter(it => not it.to_on) {
+    goal = step.goal else never
+    expect (nodes[step.circuit].time_left else 1_000h) > (nodes[goal].time_left else never)
+    expect plan.any(later => later.to_on and later.circuit == goal)
   }
 }
 
