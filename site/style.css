@@ -37,6 +37,23 @@
 .headline { color: var(--muted-foreground) }
 .headline strong { font-size: clamp(1.75rem, 5vw, 2.5rem); line-height: 1.1; letter-spacing: -0.02em; font-variant-numeric: tabular-nums; color: var(--foreground) }
 
+.panels { display: grid; grid-template-columns: repeat(auto-fit, minmax(min(100%, 24rem), 1fr)); gap: 1.5rem 2rem }
+.panels > section { margin: 0; min-width: 0 }
+
+.next { border: 2px solid var(--primary) }
+.next:has(.danger) { border-color: var(--red) }
+.next .action { margin-top: auto; gap: 0.5rem }
+.next .action > * { width: 100% }
+.next .action small { color: var(--muted-foreground) }
+/* This is pressed in a hurry, and perhaps with gloves on. */
+.next button { min-height: 3.25rem; font-size: 1.1rem; white-space: normal }
+
+.steps ol { display: grid; gap: 0.75rem; padding: 0; list-style: none }
+.steps li { display: flex; gap: 0.75rem; margin: 0 }
+.steps small { display: block; color: var(--muted-foreground) }
+.steps .off strong { color: var(--red) }
+.step-number { flex: none; display: grid; place-items: center; width: 1.75rem; height: 1.75rem; border-radius: 50%; background: var(--muted); font-size: 0.85rem; font-weight: 600 }
+
 .gauge { --hatch: repeating-linear-gradient(135deg, var(--amber) 0 4px, transparent 4px 7px) }
 .gauge.over { border-color: var(--red) }
 .gauge.over :is(.eyebrow, .headline strong) { color: var(--red) }

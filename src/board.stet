@@ -5,12 +5,15 @@ import ./circuit { Circuit }
 import ./circuits
 import ./freezing { Building }
 import ./generator { Load, Obstacle }
+import ./plan { Step }
 import ./state { Blackout, State }
 import ./switching { Breaker }
+import ./wiring { Node }
 
 pub type Status = offered | blocked(Obstacle) | starting(until: Moment) | on
 
-// `needs` is its prerequisite's name.
+// `needs` is its prerequisite's name. `freezes_at` is when its building would freeze with the
+// circuit off from now on.
 pub data Row {
   key id: Text,
   name: Text,
@@ -19,49 +22,65 @@ pub data Row {
   is_measured: Bool,
   surge: Int,
   needs: Text?,
+  freezes_at: Moment?,
   status: Status,
   breaker: Breaker,
 }
 
 pub Row is fields.Fields
 
-// `now` is the server's time, which the countdowns go by, since a device's clock may be wrong.
-// With no blackout, the rest is what the board would show if the power failed now.
+// With no blackout, this is what the board would show if the power failed now.
 pub data Board {
-  now: Moment,
+  now: Moment,  // The countdowns go by the server's time, since a device's clock may be wrong.
   blackout: Blackout?,
   load: Load,
   rows: List<Row>,
   buildings: List<Building>,
+  steps: List<Step>,  // These name circuits by their positions in `rows`.
 }
 
 // Returns none until the generator's limit has been set.
 export query current(_user: User, db: State, now: Now) -> Board? {
   load = db.load(try db.generator, now)
   blackout = db.blackout else Blackout { id: "", began: now }
-  rows = db.circuits.all().map(saved => {
-    (id, circuit) = (saved.key(), saved.value())
-    Row {
-      id,
-      name: circuit.name(),
-      building: circuit.details.building,
-      running: circuit.running(),
-      is_measured: circuit.measured is not none,
-      surge: circuit.surge(),
-      needs: circuits.prerequisite_of(db, circuit.details)?.name(),
-      status: status_of(circuit, db.has_prerequisite(circuit), load, now),
-      breaker: Breaker(id, circuit, blackout),
-    }
-  })
+  saved = db.circuits.all().to_map()
+  Board {
+    now,
+    blackout: db.blackout,
+    load,
+    rows: saved.map((id, circuit) => row_for(db, id, circuit, load, blackout, now)),
+    buildings: freezing.buildings(saved.values(), blackout.began, now),
+    steps: plan.steps(nodes_for(saved, blackout.began, now), load.limit),
+  }
+}
 
-  buildings = freezing.buildings(db.circuits.all().values(), blackout.began, now)
-  Board { now, blackout: db.blackout, load, rows, buildings }
+fn row_for(
+  db: State,
+  id: Str,
+  circuit: Circuit,
+  load: Load,
+  blackout: Blackout,
+  now: Moment,
+) -> Row {
+  Row {
+    id,
+    name: circuit.name(),
+    building: circuit.details.building,
+    running: circuit.running(),
+    is_measured: circuit.measured is not none,
+    surge: circuit.surge(),
+    needs: circuits.prerequisite_of(db, circuit.details)?.name(),
+    freezes_at: freezing.time_left(circuit, blackout.began, now).map(left => now + left),
+    status: status_of(circuit, db.has_prerequisite(circuit), load, now),
+    breaker: Breaker(id, circuit, blackout),
+  }
 }
 
 fn status_of(circuit: Circuit, has_prerequisite: Bool, load: Load, now: Moment) -> Status {
-  claim if result is :offered {
-    not circuit.is_on() and has_prerequisite and load.running + circuit.surge() <= load.limit
-  }
+  claim (result is :offered)
+    == (not circuit.is_on()
+      and has_prerequisite
+      and max(load.running, load.drawn) + circuit.surge() <= load.limit)
 
   if circuit.last_switch?.position is some(:on(surge_ends)) {
     return if now < surge_ends { :starting(surge_ends) } else { :on }
@@ -71,4 +90,14 @@ fn status_of(circuit: Circuit, has_prerequisite: Bool, load: Load, now: Moment) 
     some(obstacle) => :blocked(obstacle)
     none => :offered
   }
+}
+
+fn nodes_for(saved: Map<Text, Circuit>, began: Moment, now: Moment) -> List<Node> {
+  saved.map((_, circuit) => Node {
+    needs: circuit.details.needs.map(id => saved.position(id) else panic("a prerequisite exists")),
+    running: circuit.running(),
+    surge: circuit.surge(),
+    time_left: freezing.time_left(circuit, began, now),
+    is_on: circuit.is_on(),
+  })
 }

@@ -15,7 +15,7 @@ pub view StandbyHeader(may_declare: Bool) {
     <Icon name={icons.zap}/>
     <hgroup>
       <h1>"Main power is on"</h1>
-      <p>"No blackout has been declared."</p>
+      <p>"This is what would happen if it failed now."</p>
     </hgroup>
     if may_declare {
       <button class="danger" on.click={@is_declaring = true}>"Declare a blackout"</button>

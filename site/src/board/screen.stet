@@ -7,6 +7,7 @@ import ../layout { Shell }
 import ./breakers { BreakerTable }
 import ./freeze_order { FreezeOrder }
 import ./gauge { Gauge }
+import ./guide { NextStep, StepList }
 import ./headers { BlackoutHeader, StandbyHeader }
 
 view BoardScreen() at "/" in Shell {
@@ -39,12 +40,19 @@ view LiveBoard(board: Board, rights: Rights) {
 
   if board.blackout is some(blackout) {
     <BlackoutHeader blackout={blackout} now={@now} rights={rights}/>
-    <Gauge load={board.load} rows={board.rows}/>
-    <FreezeOrder buildings={board.buildings} now={@now}/>
+    <div class="panels">
+      <NextStep board={board} now={@now} may_switch={rights.may_switch}/>
+      <Gauge load={board.load} rows={board.rows}/>
+      <FreezeOrder buildings={board.buildings} now={@now}/>
+      <StepList title="After that" board={board} first={1} now={@now}/>
+    </div>
     <BreakerTable rows={board.rows} now={@now} may_switch={rights.may_switch}/>
   } else {
     <StandbyHeader may_declare={rights.may_manage}/>
-    <FreezeOrder buildings={board.buildings} now={board.now}/>
+    <div class="panels">
+      <FreezeOrder buildings={board.buildings} now={board.now}/>
+      <StepList title="The order of restoration" board={board} first={0} now={board.now}/>
+    </div>
   }
 }
 

@@ -1,0 +1,137 @@
+// The plan: what to switch next, why, and what comes after that.
+import icons { Icon }
+import locale
+import ../../../share/risk { risk_window }
+import ../../../share/words
+import ../../../src/board { Board, Row }
+import ../../../src/plan { Step }
+import ./breakers { seconds_until, switch_off, switch_on }
+
+pub view NextStep(board: Board, now: Moment, may_switch: Bool) {
+  <section class="card stack next" aria-label="Next step">
+    if board.steps.first() is some(step) {
+      row = board.rows[step.circuit]
+      <h2 class="eyebrow">
+        if step.to_on { "Restore next" } else { "Switch off next" }
+      </h2>
+      <p class="headline"><strong>{row.name}</strong> " {row.building}"</p>
+      <p class="reason">{reason(step, board.rows, now)}</p>
+      <StepAction
+        key={(row.id, step.to_on)}
+        row={row}
+        rows={board.rows}
+        now={now}
+        may_switch={may_switch}
+      />
+    } else {
+      <h2 class="eyebrow">"Nothing to switch"</h2>
+      is_all_on = board.rows.all(row => row.status is :on | :starting(_))
+      <p class="headline">
+        <strong>
+          if is_all_on { "Every circuit is on" } else { "No more will fit" }
+        </strong>
+      </p>
+      if not is_all_on {
+        <p class="reason">
+          "Measuring loads may find more room. If a building gets within {words.duration(risk_window)} of freezing, this will say what could be switched off for it."
+        </p>
+      }
+    }
+  </section>
+}
+
+view StepAction(row: Row, rows: List<Row>, now: Moment, may_switch: Bool) {
+  <div class="row action">
+    match row.status {
+      :offered => {
+        if may_switch {
+          <button class="primary" on.click={await switch_on(row)}>
+            <Icon name={icons.power}/>"Record {row.name} as on"
+          </button>
+        }
+        <small>
+          "It surges to {words.watts(row.surge)}. Record it first, then close the breaker."
+        </small>
+      }
+      :on | :starting(_) => {
+        if may_switch {
+          <button class="danger" on.click={await switch_off(row)}>
+            <Icon name={icons.power_off}/>"Record {row.name} as off"
+          </button>
+        }
+        <small>
+          "That frees {words.watts(row.running)}. Open the breaker first, then record it."
+        </small>
+      }
+      :blocked(_) => <p class="alert warning">
+        "Wait up to {seconds_until(last_surge_ends(rows, now), now)} s for the last surge to pass."
+      </p>
+    }
+  </div>
+}
+
+fn last_surge_ends(rows: [Row], now: Moment) -> Moment {
+  rows.map(row => if row.status is :starting(until) { until } else { now }).max() else now
+}
+
+// Lists the steps from `first` on.
+pub view StepList(title: Str, board: Board, first: Size, now: Moment) {
+  live left_off = left_off_names(board)
+
+  <section class="steps">
+    <h2>{title}</h2>
+    if board.steps.size <= first { <p class="muted">"There are no more steps."</p> }
+    <ol>
+      for i, step in board.steps if i >= first key i {
+        name = board.rows[step.circuit].name
+        <li class.off={not step.to_on}>
+          <span class="step-number">"{i + 1}"</span>
+          <div>
+            <strong>
+              if step.to_on { "{name}" } else { "Switch off {name}" }
+            </strong>
+            <small>{reason(step, board.rows, now)}</small>
+          </div>
+        </li>
+      }
+    </ol>
+    if not @left_off.is_empty() {
+      <p class="alert warning left-off">"There's no room for {locale.list(@left_off)}."</p>
+    }
+  </section>
+}
+
+fn left_off_names(board: Board) -> List<Text> {
+  var names = List<Text>()
+  for i, row in board.rows {
+    is_planned = board.steps.any(step => step.circuit == i)
+    if row.status is :offered | :blocked(_) and not is_planned { names.push(row.name) }
+  }
+
+  names
+}
+
+fn reason(step: Step, rows: [Row], now: Moment) -> Text {
+  goal = rows[
+    step.goal else return "The generator is overloaded, and this is the least urgent that helps."
+  ]
+  purpose = if not step.to_on {
+    "This makes room for {goal.name}. "
+  } else if step.goal != step.circuit {
+    "{goal.name} needs it first. "
+  } else {
+    ""
+  }
+
+  hurry = if step.is_early { " It goes early, while there's room for the surge." } else { "" }
+  "{purpose}{stakes(goal, now)}{hurry}"
+}
+
+fn stakes(goal: Row, now: Moment) -> Text {
+  left = (goal.freezes_at else return "No heating depends on it, but there's room.") - now
+  if left > 0s {
+    "{goal.building} freezes in {words.duration(left)}."
+  } else {
+    "{goal.building} is freezing now."
+  }
+}

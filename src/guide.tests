@@ -1,0 +1,105 @@
+// These follow the plan on the board. station.tests has the figures that they're worked out from.
+import test_tabs { BrowserTab, css }
+import server/scenarios { becomes_true, wait }
+import ./account { engineer }
+import ./board { spare, text_of }
+import ./main { play }
+import ./people { crew, technician }
+import ./station { in_blackout, measure, restore, set_limit, small_station }
+import ./sample
+
+with scenarios, test_tabs
+
+fn next_step(tab: BrowserTab) -> Text { text_of(tab, ".next :is(h2, strong, .reason)") }
+fn later_steps(tab: BrowserTab) -> Text { text_of(tab, ".steps strong") }
+
+test "a technician follows the guide until no more will fit" {
+  play(() => {
+    (_, tab) = (in_blackout(), technician("Bo").open_tab("/"))
+    expect next_step(tab)
+      == "Restore next|Pump|Boiler needs it first. Quarters freezes in 2 h 59 min."
+    expect later_steps(tab) == "Boiler|Lab heater|Radio"
+    expect tab.is_visible("There's no room for Garage heater.")
+    tab.click("Record Pump as on")
+    wait(1s)
+    tab.click("Record Boiler as on")
+
+    // The two surges come to 8,000 W, which leaves too little for the lab's.
+    expect next_step(tab) == "Restore next|Lab heater|Lab freezes in 5 h 59 min."
+    expect tab.is_visible("Wait up to 30 s for the last surge to pass.")
+    expect tab.count(css(".next button")) == 0
+    wait(33s)
+    tab.click("Record Lab heater as on")
+    wait(1s)
+    expect next_step(tab) == "Restore next|Radio|No heating depends on it, but there's room."
+    tab.click("Record Radio as on")
+    wait(33s)
+    expect text_of(tab, ".next strong") == "No more will fit" and spare(tab) == "1,500 W spare"
+  })
+}
+
+test "as a building nears freezing, the guide takes heat from one that can spare it" {
+  play(() => {
+    ingrid = in_blackout()
+    restore(ingrid, ["Pump", "Boiler", "Lab heater", "Radio"])
+    wait(10h + 30m)
+    tab = ingrid.open_tab("/")
+
+    // The garage's surge is 4,500 W short. The radio and the lab free that, and the boiler stays
+    // on.
+    expect next_step(tab)
+      == "Switch off next|Radio|This makes room for Garage heater. Garage freezes in 1 h 27 min."
+    expect later_steps(tab) == "Switch off Lab heater|Garage heater"
+    for press in ["Radio as off", "Lab heater as off", "Garage heater as on"] {
+      tab.click("Record {press}")
+      wait(1s)
+    }
+
+    expect text_of(tab, ".next strong") == "Radio"
+      and tab.is_visible("There's no room for Lab heater.")
+  })
+}
+
+test "in an overload, the guide says what to switch off" {
+  play(() => {
+    ingrid = in_blackout()
+    restore(ingrid, ["Pump", "Boiler", "Lab heater", "Radio"])
+    tab = crew("Di").open_tab("/")
+    ingrid.send(measure(ingrid, "Boiler", 4_900))
+    expect becomes_true(
+      3s,
+      () => next_step(tab).starts_with("Switch off next|Radio|The generator is over"),
+    )
+    set_limit(ingrid, 9_000)
+    expect becomes_true(3s, () => text_of(tab, ".next strong") == "Lab heater")
+    expect tab.count(css(".next button")) == 0
+  })
+}
+
+test "the guide says when every circuit is on" {
+  play(() => {
+    ingrid = in_blackout()
+    set_limit(ingrid, 20_000)
+    restore(ingrid, ["Pump", "Boiler", "Lab heater", "Garage heater", "Radio"])
+    tab = ingrid.open_tab("/")
+    expect next_step(tab) == "Nothing to switch|Every circuit is on"
+      and tab.count(css(".left-off")) == 0
+  })
+}
+
+test "before a blackout, the board rehearses the plan, and offers no switches" {
+  play(() => {
+    ingrid = engineer()
+    ingrid.send(Server.sample.load())
+    tab = ingrid.open_tab("/")
+
+    // The five heaters and pumps before the galley's run at 16,800 W, so its 11,000 W just fits.
+    expect tab.texts(css(".steps strong")) == [
+      "Pipe heat trace", "Medical heater", "Fuel pump", "Glycol pump", "Quarters boiler",
+      "Galley air handler", "Comms heater", "Lab heater", "HF radio", "Corridor lights",
+    ]
+    expect tab.is_visible("Galley freezes in 7 h. It goes early, while there's room for the surge.")
+    expect tab.is_visible("There's no room for Garage heater and Snow melter.")
+    expect tab.texts(css("main button")) == ["Declare a blackout"]
+  })
+}
