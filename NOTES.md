@@ -42,3 +42,4 @@ The records:
 - A large surge is planned ahead of a more urgent circuit if it wouldn't fit afterward, but never ahead of a building with 15 minutes or less.
 - For a building that's at risk and doesn't fit, the plan switches off circuits that heat nothing, and then heaters whose buildings would last at least an hour longer. In an overload it switches off whichever are least urgent.
 - The plan is advice. A technician may record any switch that the rules allow.
+- A technician can record that the generator has tripped, which marks every circuit as off.

@@ -76,7 +76,7 @@ test "the crew see the spare watts change, and have no buttons" {
     (ingrid, tab) = (in_blackout(), crew("Di").open_tab("/"))
     restore(ingrid, ["Radio", "Pump"])
     expect becomes_true(3s, () => spare(tab) == "8,500 W spare")
-    expect tab.count(css("main tbody button")) == 0
+    expect tab.count(css("main tbody button")) == 0 and not tab.is_visible("Generator tripped")
   })
 }
 
@@ -139,5 +139,17 @@ test "a measurement can show an overload, and then nothing is offered" {
     tab = ingrid.open_tab("/")
     expect spare(tab) == "2,500 W over the limit" and tab.count(css(".offer")) == 0
     expect tab.attribute(css(".bar .excess"), "style") == "width: 20%;"
+  })
+}
+
+test "when the generator trips, everything is off and the buildings cool from where they were" {
+  play(() => {
+    restore(in_blackout(minutes_ago: 60), ["Radio", "Pump", "Boiler"])
+    wait(20m)
+    tab = technician("Bo").open_tab("/")
+    tab.click("Generator tripped")
+    tab.click("It has tripped")
+    expect spare(tab) == "10,000 W spare" and not tab.is_visible("Generator tripped")
+    expect text_of(tab, ".countdown") == "2 h 19 min left|4 h 38 min left|10 h 38 min left"
   })
 }

@@ -43,6 +43,11 @@ export query details_of(_user: User, db: State, id: Text) -> Details { find(db, 
 
 export mutation add(_user: User, edit db: State, edit tx: Tx, details: Details) -> Text {
   access.check_engineer(tx)
+  insert(edit db, edit tx, details)
+}
+
+// Returns the new circuit's id.
+pub fn insert(edit db: State, edit tx: Tx, details: Details) -> Text {
   id = tx.new_id()
   check_details(db, id, details)
   db.circuits.insert(id, Circuit { details })

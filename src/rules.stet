@@ -81,7 +81,9 @@ pub fn prerequisites_are_on(before: State, after: State) -> Bool {
   )
 
   none_stops_early = circuits.all_changes(before.circuits, (id, was, now) => {
-    not is_on(was) or is_on(now) or circuits.count_by(it => it.running_on, id) == 0
+    not is_on(was)
+      or is_on(now)
+      or not circuits.all().values().any(it => it.is_on() and it.details.needs == id)
   })
 
   none_starts_early and none_stops_early

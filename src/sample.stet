@@ -2,7 +2,8 @@
 import calls
 import server/backend { Tx, User }
 import ./access
-import ./circuit { Circuit, Details, Hours, Name, Watts }
+import ./circuit { Details, Hours, Name, Watts }
+import ./circuits
 import ./generator { Generator }
 import ./state { State }
 
@@ -16,10 +17,8 @@ export mutation load(_user: User, edit db: State, edit tx: Tx) {
 
   var ids = Map<Sample, Text>()
   for sample in Sample.all {
-    id = tx.new_id()
     needs = prerequisite(sample).map(earlier => copy ids[earlier])
-    db.circuits.insert(id, Circuit { details: sample.details(needs) })
-    ids[sample] = id
+    ids[sample] = circuits.insert(edit db, edit tx, sample.details(needs))
   }
 }
 

@@ -19,19 +19,12 @@ pub data Blackout { id: Text, began: Moment }
 
 pub Blackout is Json
 
-// `running_on` is like `needs`, but has only the circuits that are on.
-pub data CircuitIndexes {
-  name: store.Index<Text>,
-  needs: store.Index<Text>,
-  running_on: store.Index<Text>,
-}
+pub data CircuitIndexes { name: store.Index<Text>, needs: store.Index<Text> }
 
 pub CircuitIndexes is store.Indexes<Text, Circuit> {
   fn add_keys(edit self, _id: Text, circuit: Circuit) {
     @name.add_unique(unicode.name_key(circuit.details.name))
-    prerequisite = circuit.details.needs else return
-    @needs.add(prerequisite)
-    if circuit.is_on() { @running_on.add(prerequisite) }
+    if circuit.details.needs is some(prerequisite) { @needs.add(prerequisite) }
   }
 }
 

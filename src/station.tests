@@ -69,6 +69,11 @@ pub fn off(client: TestClient, name: Str) -> ExportCall<()> {
   Server.switching.switch_off(Seen.of(row_of(client, name).breaker))
 }
 
+pub fn trip(client: TestClient) -> ExportCall<()> {
+  closed = board_of(client).rows.filter(row => row.status is :on | :starting(_))
+  Server.switching.trip(Seen.of(closed.map(row => row.breaker)))
+}
+
 pub fn measure(client: TestClient, name: Str, watts: Watts) -> ExportCall<()> {
   row = row_of(client, name)
   Server.switching.measure(row.id, Seen.of(row.running), watts)

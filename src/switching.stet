@@ -39,13 +39,53 @@ export mutation switch_off(_user: User, edit db: State, edit tx: Tx, seen: Seen<
   var circuit = circuit_to_switch(db, seen, to_on: false)
 
   // Recording these as off too would be wrong if their breakers were still closed.
-  if db.circuits.count_by(it => it.running_on, id) > 0 {
-    names = db.circuits.all_with_key(it => it.running_on, id).map(row => row.value().name())
+  dependents = db.circuits.all().values().filter(it => it.is_on() and it.details.needs == id)
+  if not dependents.is_empty() {
+    names = dependents.map(it => it.name())
     fail calls.invalid("{circuit.name()} is still needed. First switch off {names.join(", ")}.")
   }
 
   record(edit circuit, :off, edit tx, current_blackout(db).began)
   db.circuits.put(id, circuit)
+}
+
+// When the generator trips, everything goes dark at once. `seen` has the circuits that were on, so
+// a second report of the same trip can't mark off one that has been restored since.
+export mutation trip(_user: User, edit db: State, edit tx: Tx, seen: Seen<List<Breaker>>) {
+  access.check_technician(tx)
+  blackout = current_blackout(db)
+  closed = db.circuits.all().to_map().filter((_, circuit) => circuit.is_on())
+  if closed.is_empty() {
+    fail calls.invalid("Every circuit is already recorded as off.")
+  }
+
+  message = "Someone has switched a circuit since you saw the board. Check it, and try again."
+  seen.check_unchanged(
+    closed.map((id, circuit) => Breaker(id, circuit, blackout)),
+    message: message,
+  )
+  switch_all_off(edit db, edit tx, blackout.began)
+}
+
+fn switch_all_off(edit db: State, edit tx: Tx, began: Moment) {
+  // The rules about prerequisites are proved from this.
+  claim every id: Text {
+    db.circuits.row(id)?.details == (old db).circuits.row(id)?.details
+      and db.circuits.row(id)?.is_on() != true
+  }
+
+  ids = db.circuits.keys_in(:all)
+  for done, id in ids {
+    invariant every i in 0..done { db.circuits.row(ids[i])?.is_on() != true }
+    invariant every other: Text {
+      db.circuits.row(other)?.details == (old db).circuits.row(other)?.details
+    }
+
+    var circuit = db.circuits.get(id) else continue
+    if not circuit.is_on() { continue }
+    record(edit circuit, :off, edit tx, began)
+    db.circuits.put(id, circuit)
+  }
 }
 
 // A measurement is saved even if it shows an overload, since refusing it would only hide that.

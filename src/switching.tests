@@ -4,7 +4,7 @@ import ./circuits { revise }
 import ./main { play }
 import ./people { crew, technician }
 import ./station {
-  board_of, end_blackout, in_blackout, measure, off, on, restore, row_of, set_limit, small_station,
+  board_of, end_blackout, in_blackout, measure, off, on, restore, row_of, set_limit, trip,
 }
 import ./blackout
 import ./board
@@ -127,7 +127,7 @@ test "the crew can watch but not switch, and a stranger can do neither" {
   play(() => {
     (ingrid, di) = (in_blackout(), crew("Di"))
     restore(ingrid, ["Radio"])
-    for press in [on(di, "Pump"), off(di, "Radio"), measure(di, "Radio", 400)] {
+    for press in [on(di, "Pump"), off(di, "Radio"), measure(di, "Radio", 400), trip(di)] {
       expect di.send(press) fails e and e.message == "Only a technician can record that."
       expect anonymous().send(press) fails e and e.kind is :signed_out
     }
@@ -176,5 +176,18 @@ test "a measurement that arrives late doesn't replace a newer one" {
     ingrid.send(measure(ingrid, "Pump", 1_400))
     expect ingrid.send(late) fails e
       and e.message == "Someone has just changed this load to 1,400 W."
+  })
+}
+
+test "a second report of one trip doesn't mark off what has been restored since" {
+  play(() => {
+    (ingrid, bo) = (in_blackout(), technician("Bo"))
+    restore(bo, ["Pump"])
+    second_report = trip(bo)
+    ingrid.send(trip(ingrid))
+    expect bo.send(second_report) fails e
+      and e.message == "Every circuit is already recorded as off."
+    restore(ingrid, ["Pump"])
+    expect bo.send(second_report) fails e and e.code == "changed_elsewhere"
   })
 }

@@ -92,11 +92,13 @@ view SwitchButton(row: Row) {
 
 // The record comes before the breaker, so that the headroom is this technician's when they use it.
 pub fn switch_on(take row: Row) {
+  // allow(unchecked-edit): the board keeps changing, and the button names its circuit.
   await Server.switching.switch_on(Seen.of(row.breaker))
   toasts.show("{row.name} is recorded as on. Close its breaker now.", kind: :success)
 }
 
 pub fn switch_off(take row: Row) {
+  // allow(unchecked-edit): as above.
   await Server.switching.switch_off(Seen.of(row.breaker))
   toasts.show("{row.name} is recorded as off.")
 }

@@ -1,11 +1,14 @@
 // The top of the board, where a blackout is declared and ended.
+import calls { Seen }
 import icons { Icon }
 import locale
 import widgets/dialog
 import ../../../share/words
 import ../../../src/access { Rights }
 import ../../../src/blackout
+import ../../../src/board { Row }
 import ../../../src/state { Blackout }
+import ../../../src/switching
 
 pub view StandbyHeader(may_declare: Bool) {
   var is_declaring = false
@@ -53,7 +56,23 @@ view DeclareDialog(on.close) {
   </dialog.Dialog>
 }
 
-pub view BlackoutHeader(blackout: Blackout, now: Moment, rights: Rights) {
+pub view BlackoutHeader(blackout: Blackout, rows: List<Row>, now: Moment, rights: Rights) {
+  live closed = rows.filter(row => row.status is :on | :starting(_)).map(row => row.breaker)
+
+  fn trip() {
+    // allow(unchecked-edit): this is taken before the question, so a switch meanwhile is noticed.
+    seen = Seen.of(@closed)
+    detail = "Every circuit will be recorded as off. Open all the breakers before restarting it."
+    if await dialog.confirm(
+      "Has the generator tripped?",
+      detail: detail,
+      accept: "It has tripped",
+      is_destructive: true,
+    ) {
+      await Server.switching.trip(seen)
+    }
+  }
+
   fn end() {
     id = copy blackout.id
     detail = "Do this once main power is back. The countdowns stop, and the switches are cleared."
@@ -69,6 +88,9 @@ pub view BlackoutHeader(blackout: Blackout, now: Moment, rights: Rights) {
       <h1>"Blackout for {words.duration(now - blackout.began)}"</h1>
       <p>"Main power failed on {locale.date_time(blackout.began)}."</p>
     </hgroup>
+    if rights.may_switch and not @closed.is_empty() {
+      <button on.click={await trip()}>"Generator tripped"</button>
+    }
     if rights.may_manage { <button on.click={await end()}>"End the blackout"</button> }
   </header>
 }

@@ -10,6 +10,7 @@ import ../layout { WattsField }
 
 pub view MeasureDialog(row: Row, on.close) {
   fn save(watts: Watts) {
+    // allow(unchecked-edit): a reading doesn't depend on the load that it replaces.
     (name, seen) = (copy row.name, Seen.of(row.running))
     if is_surprising(watts, row.running) {
       question = "Is {words.watts(watts)} right?"

@@ -39,7 +39,7 @@ view LiveBoard(board: Board, rights: Rights) {
   }
 
   if board.blackout is some(blackout) {
-    <BlackoutHeader blackout={blackout} now={@now} rights={rights}/>
+    <BlackoutHeader blackout={blackout} rows={board.rows} now={@now} rights={rights}/>
     <div class="panels">
       <NextStep board={board} now={@now} may_switch={rights.may_switch}/>
       <Gauge load={board.load} rows={board.rows}/>
