@@ -34,7 +34,7 @@ The records:
 - A circuit whose hours are left blank heats nothing.
 - A circuit can't be switched off until those that need it are, and can't be removed while it's on.
 - A blackout can be dated up to a week back. Ending it takes every circuit off the generator.
-- An engineer can load a sample station while the list is empty. It keeps a limit that has already been set.
+- An engineer can load a sample station while the list is empty and there's no blackout. It keeps a limit that has already been set.
 - Technicians record a switch-on before they close the breaker, and a switch-off after they've opened it.
 - Loads are measured during a blackout. A measurement lasts into later ones, until there's another or the engineer changes the estimate. The page asks about one that's under half or over twice the load that it replaces.
 - A building is at risk, and shown in red, in its last two hours. Its name is matched whatever its case.

@@ -14,7 +14,7 @@ test "each route refuses the people who may not use it" with scenarios {
 
 // These list what a role may use after `except`, so that a route that's added later is refused too.
 const not_for_crew = """
-  /_calls/* except /_calls/account/* /_calls/session /_calls/sign_out /_calls/board/*
+  /_calls/* except /_calls/account/* /_calls/session /_calls/sign_out /_calls/board/* /_calls/log/*
   /_calls/circuits/list /_calls/circuits/details_of /_calls/blackout/generator_of_station
   """
 

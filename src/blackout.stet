@@ -3,7 +3,8 @@ import calls { Edit }
 import server/backend { Tx, User }
 import ./access
 import ./generator { Generator }
-import ./state { Blackout, State }
+import ./log
+import ./state { Blackout, PastBlackout, State }
 
 pub type MinutesAgo = Int
   where 0 <= it <= 10_080, "Enter from 0 to 10,080 minutes, which is a week."
@@ -20,8 +21,10 @@ export mutation set_generator(
   change: Edit<Generator?>,
 ) -> Generator? {
   access.check_engineer(tx)
-  db.generator = change.over(db.generator) else fail calls.invalid("Enter the generator's limit.")
-  db.generator
+  generator = change.over(db.generator) else fail calls.invalid("Enter the generator's limit.")
+  db.generator = generator
+  log.write(edit db, edit tx, :set_generator(generator.limit, generator.surge_seconds))
+  generator
 }
 
 // The buildings began to cool when the power failed, which may be well before it's declared.
@@ -30,14 +33,22 @@ export mutation declare(_user: User, edit db: State, edit tx: Tx, minutes_ago: M
   if db.blackout is not none { fail calls.invalid("A blackout has already been declared.") }
   if db.generator is none { fail calls.invalid("Set the generator's limit first.") }
   db.blackout = Blackout { id: tx.new_id(), began: tx.now - 1m * minutes_ago }
+  log.write(edit db, edit tx, :declared)
 }
 
 // This takes the blackout's id, so that a screen that's out of date can't end a later one.
 export mutation end(_user: User, edit db: State, edit tx: Tx, id: Text) {
   access.check_engineer(tx)
-  if db.blackout?.id != id { fail calls.invalid("That blackout has already ended.") }
-  db.blackout = none
+  began = if db.blackout is some(current) and current.id == id {
+    current.began
+  } else {
+    fail calls.invalid("That blackout has already ended.")
+  }
+
   clear_switches(edit db)
+  log.write(edit db, edit tx, :ended)
+  db.past_blackouts.insert(id, PastBlackout { began, ended: tx.now })
+  db.blackout = none
 }
 
 fn clear_switches(edit db: State) {

@@ -6,6 +6,7 @@ import unicode
 import server/backend { Tx, User }
 import ./access
 import ./circuit { Circuit, Details }
+import ./log
 import ./state { State }
 
 // A row of the list. `needs` is its prerequisite's name.
@@ -51,6 +52,7 @@ pub fn insert(edit db: State, edit tx: Tx, details: Details) -> Text {
   id = tx.new_id()
   check_details(db, id, details)
   db.circuits.insert(id, Circuit { details })
+  log.write(edit db, edit tx, :added(details.name))
   id
 }
 
@@ -74,6 +76,7 @@ export mutation update(
   }
 
   db.circuits.put(id, circuit)
+  log.write(edit db, edit tx, :corrected(details.name))
   details
 }
 
@@ -88,6 +91,7 @@ export mutation remove(_user: User, edit db: State, edit tx: Tx, id: Text, seen:
   }
 
   db.circuits.remove(id)
+  log.write(edit db, edit tx, :removed(circuit.name()))
 }
 
 pub fn find(db: State, id: Str) -> Circuit {

@@ -5,6 +5,7 @@ import ./account
 import ./blackout
 import ./board
 import ./circuits
+import ./log
 import ./people
 import ./sample
 import ./state { database }
@@ -23,6 +24,7 @@ pub fn add(edit router: backend.Router) {
   blackout.add_routes(edit router)
   board.add_routes(edit router)
   circuits.add_routes(edit router)
+  log.add_routes(edit router)
   people.add_routes(edit router)
   sample.add_routes(edit router)
   switching.add_routes(edit router)

@@ -55,6 +55,20 @@ fn total_draw(db: State, now: Moment) -> Int {
 
 fn is_on(row: Circuit?) -> Bool { row is some(circuit) and circuit.is_on() }
 
+// ## The log
+
+pub fn log_only_grows(before: State, after: State, user_id: Str) -> Bool {
+  after.log.all_old_rows(before.log, _ => false)
+    and after.log.all_new_values(before.log, entry => entry.by, by => by == user_id)
+    and after.past_blackouts.all_old_rows(before.past_blackouts, _ => false)
+}
+
+pub fn changes_are_logged(before: State, after: State) -> Bool {
+  before.blackout is none
+    or circuits_are_unchanged(before, after)
+    or after.log.size() > before.log.size()
+}
+
 // ## Prerequisites
 
 pub fn prerequisites_exist(before: State, after: State) -> Bool {

@@ -13,6 +13,10 @@ export mutation load(_user: User, edit db: State, edit tx: Tx) {
     fail calls.invalid("The sample can only go in an empty list.")
   }
 
+  if db.blackout is not none {
+    fail calls.invalid("The sample can't be loaded in a blackout.")
+  }
+
   if db.generator is none { db.generator = Generator { limit: 28_000 } }
 
   var ids = Map<Sample, Text>()

@@ -4,6 +4,7 @@ import ./account { engineer }
 import ./main { play }
 import ./people { technician }
 import ./station { board_of, row_of, set_limit }
+import ./blackout
 
 test "the engineer loads the sample, but only into an empty list" with scenarios, test_tabs {
   play(() => {
@@ -24,5 +25,14 @@ test "the sample doesn't replace a real limit" with scenarios {
     set_limit(ingrid, 9_000)
     ingrid.send(Server.sample.load())
     expect board_of(ingrid).load.limit == 9_000
+  })
+}
+
+test "made-up circuits can't go into a real blackout" with scenarios {
+  play(() => {
+    ingrid = engineer()
+    set_limit(ingrid, 9_000)
+    ingrid.send(Server.blackout.declare(0))
+    expect ingrid.send(Server.sample.load()) fails e and e.message.contains("in a blackout")
   })
 }

@@ -19,6 +19,24 @@ pub data Blackout { id: Text, began: Moment }
 
 pub Blackout is Json
 
+pub data PastBlackout { began: Moment, ended: Moment }
+
+// These keep a circuit's name as it was, so that the log outlasts a new name or a removal.
+pub type Event =
+  | declared
+  | ended
+  | switched_on(circuit: Text)
+  | switched_off(circuit: Text)
+  | measured(circuit: Text, watts: Int)
+  | tripped
+  | set_generator(limit: Int, surge_seconds: Int)
+  | added(circuit: Text)
+  | corrected(circuit: Text)
+  | removed(circuit: Text)
+
+// `running` and `limit` are the generator's, just after the event.
+pub data Entry { at: Moment, by: Text, event: Event, running: Int, limit: Int }
+
 pub data CircuitIndexes { name: store.Index<Text>, needs: store.Index<Text> }
 
 pub CircuitIndexes is store.Indexes<Text, Circuit> {
@@ -36,7 +54,11 @@ pub type State {
   // By id.
   pub circuits: store.Table<Text, Circuit, store.InMemory, CircuitIndexes> = store.Table(),
   pub generator: Generator? = none,  // none until the engineer has set its limit
-  pub blackout: Blackout? = none,    // the one that's under way
+  pub blackout: Blackout? = none,  // the one that's under way
+  pub past_blackouts: store.Table<Text, PastBlackout> = store.Table(),  // by id
+
+  // By the blackout's id and the entry's.
+  pub log: store.Table<(Text, Text), Entry> = store.Table(),
 }
 
 pub State is store.Tables
@@ -104,6 +126,18 @@ pub State is saved_state.Stored {
       rules.stays_within_limit(before, after, tx.now),
     )
     proved require kept_limit
+
+    kept_log = tx.keeps_rule(
+      "the log is only added to, in one's own name",
+      rules.log_only_grows(before, after, tx.user_id),
+    )
+    proved require kept_log
+
+    kept_logging = tx.keeps_rule(
+      "a change to a circuit during a blackout is logged",
+      rules.changes_are_logged(before, after),
+    )
+    proved require kept_logging
   }
 
   // These are also tested on the rows that a new release starts with.

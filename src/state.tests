@@ -27,6 +27,11 @@ fn force_on(edit db: State, id: Str, surge_time: Duration = 30s) {
   now = Moment.epoch()
   switch = Switch { id: "2", position: :on(now + surge_time), at: now, by: "ann", chill: 0s }
   _ = db.circuits.update(id, row => row.last_switch = switch)
+  db.log.put(("1", "{db.log.size()}"), entry_by("ann"))
+}
+
+fn entry_by(by: Str) -> Entry {
+  Entry { at: Moment.epoch(), by, event: :switched_on("Pump"), running: 0, limit: 0 }
 }
 
 fn force_both_on(edit db: State) {
@@ -101,6 +106,7 @@ test "a circuit is never on while its prerequisite is off" {
   expect broken_rule(:technician, db => force_on(edit db, "boiler"), before: before)
     .contains("prerequisite is off")
   force_both_on(edit before)
+  before.blackout = none  // so that the change needn't be logged
   expect broken_rule(:technician, db => db.circuits.put("pump", pump), before: before)
     .contains("prerequisite is off")
 }
@@ -108,4 +114,25 @@ test "a circuit is never on while its prerequisite is off" {
 test "the crew record nothing" {
   expect broken_rule(:crew, db => force_on(edit db, "pump"), before: in_blackout(9_000))
     == "the crew record nothing"
+}
+
+test "the log is only added to, in one's own name" {
+  var before = in_blackout(9_000)
+  before.log.put(("1", "old"), entry_by("bo"))
+  before.past_blackouts.put("0", PastBlackout { began: Moment.epoch(), ended: Moment.epoch() })
+  rule = "the log is only added to, in one's own name"
+  expect broken_rule(:engineer, db => db.log.put(("1", "new"), entry_by("ann")), before: before)
+    == ""
+  expect broken_rule(:engineer, db => db.log.put(("1", "new"), entry_by("bo")), before: before)
+    == rule
+  expect broken_rule(:engineer, db => db.log.put(("1", "old"), entry_by("ann")), before: before)
+    == rule
+  expect broken_rule(:engineer, db => db.log.remove(("1", "old")), before: before) == rule
+  expect broken_rule(:engineer, db => db.past_blackouts.remove("0"), before: before) == rule
+}
+
+test "a change to a circuit during a blackout is logged" {
+  measured = Circuit { ..pump, measured: 900 }
+  expect broken_rule(:technician, db => db.circuits.put("pump", measured), before: in_blackout(1))
+    .contains("is logged")
 }

@@ -9,6 +9,7 @@ import ./circuit { Circuit, Position, Switch, Watts }
 import ./circuits
 import ./freezing
 import ./generator { Generator, Obstacle }
+import ./log
 import ./state { Blackout, State }
 
 // A circuit's breaker as a screen showed it. Its `revision` is new with each switch and each
@@ -23,7 +24,7 @@ export mutation switch_on(_user: User, edit db: State, edit tx: Tx, seen: Seen<B
   access.check_technician(tx)
   id = seen.value.circuit_id
   var circuit = circuit_to_switch(db, seen, to_on: true)
-  generator = db.generator else fail calls.invalid("Set the generator's limit first.")
+  generator = db.generator else panic("a blackout is only declared once there's a generator")
   load = db.load(generator, tx.now)
   if load.obstacle(circuit.surge(), db.has_prerequisite(circuit)) is some(obstacle) {
     fail calls.invalid(explain(db, circuit, obstacle))
@@ -31,6 +32,7 @@ export mutation switch_on(_user: User, edit db: State, edit tx: Tx, seen: Seen<B
 
   record(edit circuit, :on(tx.now + generator.surge_time()), edit tx, current_blackout(db).began)
   db.circuits.put(id, circuit)
+  log.write(edit db, edit tx, :switched_on(circuit.name()))
 }
 
 export mutation switch_off(_user: User, edit db: State, edit tx: Tx, seen: Seen<Breaker>) {
@@ -47,6 +49,7 @@ export mutation switch_off(_user: User, edit db: State, edit tx: Tx, seen: Seen<
 
   record(edit circuit, :off, edit tx, current_blackout(db).began)
   db.circuits.put(id, circuit)
+  log.write(edit db, edit tx, :switched_off(circuit.name()))
 }
 
 // When the generator trips, everything goes dark at once. `seen` has the circuits that were on, so
@@ -65,6 +68,7 @@ export mutation trip(_user: User, edit db: State, edit tx: Tx, seen: Seen<List<B
     message: message,
   )
   switch_all_off(edit db, edit tx, blackout.began)
+  log.write(edit db, edit tx, :tripped)
 }
 
 fn switch_all_off(edit db: State, edit tx: Tx, began: Moment) {
@@ -105,6 +109,7 @@ export mutation measure(
   seen.check_unchanged(circuit.running(), message: message)
   circuit.measured = watts
   db.circuits.put(id, circuit)
+  log.write(edit db, edit tx, :measured(circuit.name(), watts))
 }
 
 fn record(edit circuit: Circuit, position: Position, edit tx: Tx, began: Moment) {

@@ -1,0 +1,60 @@
+import calls { Seen }
+import server/scenarios { TestClient }
+import ./circuits { revise }
+import ./main { play }
+import ./people { technician }
+import ./station { add, end_blackout, in_blackout, measure, off, on, restore, set_limit, trip }
+import ./blackout
+
+with scenarios
+
+fn lines_of(client: TestClient, id: Text? = none) -> List<Text> {
+  lines = client.send(Server.log.report(id))?.lines else []
+  lines.map(line => "{line.who}: {line.what} ({line.running} of {line.limit})")
+}
+
+test "the log has all that was recorded in a blackout, and nothing that was refused" {
+  play(() => {
+    (ingrid, bo) = (in_blackout(), technician("Bo"))
+    expect bo.send(on(bo, "Boiler")) fails _
+    restore(bo, ["Pump", "Radio"])
+    bo.send(measure(bo, "Pump", 1_100))
+    bo.send(off(bo, "Radio"))
+    set_limit(ingrid, 8_000)
+    lamp = add(ingrid, "Lamp", "Lab", 60, 60)
+    revise(ingrid, lamp, details => details.name = "Torch")
+    ingrid.send(
+      Server.circuits.remove(lamp, Seen.of(ingrid.send(Server.circuits.details_of(lamp))))
+    )
+    bo.send(trip(bo))
+    end_blackout(ingrid)
+    set_limit(ingrid, 7_000)
+
+    expect lines_of(bo) == [
+      "Station engineer: Declared the blackout (0 of 10000)",
+      "Bo: Switched on Pump (1000 of 10000)",
+      "Bo: Switched on Radio (1500 of 10000)",
+      "Bo: Measured Pump at 1,100 W (1600 of 10000)",
+      "Bo: Switched off Radio (1100 of 10000)",
+      "Station engineer: Set the limit to 8,000 W, with 30 s for a surge (1100 of 8000)",
+      "Station engineer: Added Lamp to the list (1100 of 8000)",
+      "Station engineer: Corrected Torch (1100 of 8000)",
+      "Station engineer: Removed Torch from the list (1100 of 8000)",
+      "Bo: Reported that the generator tripped (0 of 8000)",
+      "Station engineer: Ended the blackout (0 of 8000)",
+    ]
+  })
+}
+
+test "each blackout has a log of its own" {
+  play(() => {
+    ingrid = in_blackout()
+    restore(ingrid, ["Pump"])
+    end_blackout(ingrid)
+    ingrid.send(Server.blackout.declare(0))
+    [current, first] = ingrid.send(Server.log.periods()) else never
+    expect current.ended is none and first.ended is not none
+    expect lines_of(ingrid).size == 1 and lines_of(ingrid, id: first.id).size == 3
+    expect lines_of(ingrid, id: "made up") fails e and e.kind is :not_found
+  })
+}
