@@ -82,3 +82,14 @@
 .breakers td small { display: block; color: var(--muted-foreground) }
 .breakers .record .row { flex-wrap: nowrap }
 .offer { border-color: var(--primary); color: var(--primary-text) }
+
+/* The log */
+
+.load-chart { display: grid; grid-template-columns: auto 1fr; gap: 0.5rem 0.75rem; margin-inline: 0 }
+.load-chart :is(figcaption, .along) { grid-column: 2 }
+.load-chart svg { width: 100%; height: 12rem; overflow: visible; border-bottom: 1px solid var(--border) }
+.load-chart path { stroke-width: 2; vector-effect: non-scaling-stroke }
+.load-chart .load { stroke: var(--primary); fill: color-mix(in srgb, var(--primary) 18%, transparent) }
+.load-chart .limit { stroke: var(--red); stroke-dasharray: 6 4; fill: none }
+.axis { display: flex; justify-content: space-between; gap: 1rem; font-size: 0.8rem; color: var(--muted-foreground) }
+.axis.up { flex-direction: column; margin-block: -0.6em; text-align: end }

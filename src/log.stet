@@ -37,7 +37,7 @@ pub data Line { number: Int, at: Moment, who: Text, what: Text, running: Int, li
 
 pub Line is fields.Fields
 
-// `until` is when the blackout ended, or else the present minute. The oldest line is first.
+// `until` is when the blackout ended, or else now. The oldest line is first.
 pub data Report { period: Period, until: Moment, lines: List<Line> }
 
 // With no id, this is the latest blackout's, if there has been one.
@@ -54,7 +54,7 @@ export query report(_user: User, db: State, now: Now, id: Text?) -> Report? {
     lines.push(Line { number: lines.size + 1, at, who, what: describe(event), running, limit })
   }
 
-  Report { period, until: period.ended else now.round_up(1m), lines }
+  Report { period, until: period.ended else now, lines }
 }
 
 fn describe(event: Event) -> Text {

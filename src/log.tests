@@ -1,9 +1,13 @@
 import calls { Seen }
-import server/scenarios { TestClient }
+import test_tabs { css }
+import server/scenarios { TestClient, wait }
+import ./board { text_of }
 import ./circuits { revise }
 import ./main { play }
-import ./people { technician }
-import ./station { add, end_blackout, in_blackout, measure, off, on, restore, set_limit, trip }
+import ./people { crew, technician }
+import ./station {
+  add, end_blackout, in_blackout, measure, off, on, restore, set_limit, small_station, trip,
+}
 import ./blackout
 
 with scenarios
@@ -56,5 +60,42 @@ test "each blackout has a log of its own" {
     expect current.ended is none and first.ended is not none
     expect lines_of(ingrid).size == 1 and lines_of(ingrid, id: first.id).size == 3
     expect lines_of(ingrid, id: "made up") fails e and e.kind is :not_found
+  })
+}
+
+test "the crew read the log, its totals and its chart" with test_tabs {
+  play(() => {
+    ingrid = in_blackout(minutes_ago: 10)
+    wait(15m + 1s)
+    ingrid.send(on(ingrid, "Lab heater"))
+    wait(25m + 2s)
+    ingrid.send(measure(ingrid, "Lab heater", 12_500))
+    wait(25m + 1s)
+    ingrid.send(off(ingrid, "Lab heater"))
+    wait(25m)
+    end_blackout(ingrid)
+
+    tab = crew("Di").open_tab("/log")
+    expect text_of(tab, ".stats dd") == "1 h 40 min|12,500 W"
+    expect text_of(tab, "tbody td:last-child") == "0 W|0 W|overload 12,500 W|4,000 W|0 W"
+    expect tab.texts(css("tbody td:first-child"))[1] == "Switched off Lab heater"
+    expect tab.attribute(css("path.load"), "d")
+      == "M0,200 H250 V136 H500 V0 H750 V200 H1000 V200 H1000 V200"
+    expect tab.attribute(css("path.limit"), "d")?.starts_with("M0,40 H250 V40") == true
+  })
+}
+
+test "the log opens at the latest blackout, and an earlier one can be chosen" with test_tabs {
+  play(() => {
+    ingrid = small_station()
+    expect ingrid.open_tab("/log").is_visible("There hasn't been a blackout yet.")
+    ingrid.send(Server.blackout.declare(90))
+    end_blackout(ingrid)
+    ingrid.send(Server.blackout.declare(5))
+
+    tab = ingrid.open_tab("/log")
+    expect text_of(tab, ".stats div:first-child > *") == "So far|5 min"
+    tab.type("Blackout", ingrid.send(Server.log.periods())[1].id)
+    expect text_of(tab, ".stats div:first-child > *") == "Lasted|1 h 30 min"
   })
 }

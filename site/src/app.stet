@@ -7,6 +7,7 @@ import ./account_screen
 import ./board/screen
 import ./circuit_form
 import ./circuits_screen
+import ./log_screen
 import ./people_screen
 import ./welcome_screen
 import ./sign_in { SignInForm }

@@ -36,6 +36,7 @@ pub view Shell(children: view()) in Layout {
       <nav>
         <NavLink section="" href="/"><Icon name={icons.gauge}/>"Board"</NavLink>
         <NavLink section="circuits" href="/circuits"><Icon name={icons.cable}/>"Circuits"</NavLink>
+        <NavLink section="log" href="/log"><Icon name={icons.scroll_text}/>"Log"</NavLink>
         if @me.rights.may_manage {
           <NavLink section="people" href="/people"><Icon name={icons.users}/>"People"</NavLink>
         }
