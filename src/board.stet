@@ -1,6 +1,7 @@
 // What everyone sees of a blackout.
 import fields
 import server/backend { Now, User }
+import ./account
 import ./circuit { Circuit }
 import ./circuits
 import ./freezing { Building }
@@ -24,6 +25,7 @@ pub data Row {
   needs: Text?,
   freezes_at: Moment?,
   status: Status,
+  switched_by: Text?,
   breaker: Breaker,
 }
 
@@ -72,6 +74,7 @@ fn row_for(
     needs: circuits.prerequisite_of(db, circuit.details)?.name(),
     freezes_at: freezing.time_left(circuit, blackout.began, now).map(left => now + left),
     status: status_of(circuit, db.has_prerequisite(circuit), load, now),
+    switched_by: circuit.last_switch.map(switch => account.name_of(db, switch.by)),
     breaker: Breaker(id, circuit, blackout),
   }
 }

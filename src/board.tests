@@ -47,7 +47,9 @@ test "a technician switches circuits, and the board shows what each leaves room 
   play(() => {
     (_, tab) = (in_blackout(), technician("Bo").open_tab("/"))
     expect not tab.is_visible("Switch on Boiler")
+    expect states(tab)[1] == "Off, fits but isn't in the plan"
     tab.click("Switch on Garage heater")
+    expect text_of(tab, ".starting > *") == "Garage heater is starting|Bo, 30 s"
     expect tab.is_visible("Garage heater is recorded as on. Close its breaker now.")
     expect spare(tab) == "4,000 W spare"
     expect text_of(tab, ".legend dd") == "3,500 W|2,500 W|10,000 W"
@@ -62,7 +64,7 @@ test "a technician switches circuits, and the board shows what each leaves room 
     ]
 
     wait(33s)
-    expect spare(tab) == "6,500 W spare"
+    expect spare(tab) == "6,500 W spare" and tab.count(css(".starting")) == 0
     tab.click("Switch on Lab heater")
     wait(33s)
     expect states(tab) == ["Off, needs Pump", "On", "On", "Off, 500 W short", "Off, and can start"]
@@ -76,7 +78,8 @@ test "the crew see the spare watts change, and have no buttons" {
     (ingrid, tab) = (in_blackout(), crew("Di").open_tab("/"))
     restore(ingrid, ["Radio", "Pump"])
     expect becomes_true(3s, () => spare(tab) == "8,500 W spare")
-    expect tab.count(css("main tbody button")) == 0 and not tab.is_visible("Generator tripped")
+    expect tab.count(css("main tbody button")) == 0
+      and not tab.is_visible("Report a generator trip")
   })
 }
 
@@ -147,9 +150,9 @@ test "when the generator trips, everything is off and the buildings cool from wh
     restore(in_blackout(minutes_ago: 60), ["Radio", "Pump", "Boiler"])
     wait(20m)
     tab = technician("Bo").open_tab("/")
-    tab.click("Generator tripped")
+    tab.click("Report a generator trip")
     tab.click("It has tripped")
-    expect spare(tab) == "10,000 W spare" and not tab.is_visible("Generator tripped")
+    expect spare(tab) == "10,000 W spare" and not tab.is_visible("Report a generator trip")
     expect text_of(tab, ".countdown") == "2 h 19 min left|4 h 38 min left|10 h 38 min left"
   })
 }

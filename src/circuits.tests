@@ -49,6 +49,8 @@ test "the engineer lists a circuit, and everyone sees it" with scenarios, test_t
       "Pump|Power house|800 W|2,400 W||No heating",
     ]
     expect not bo.is_visible("Add a circuit") and bo.count(css("tbody a")) == 0
+    bo.visit("/circuits/new")
+    expect bo.is_visible("Only an engineer can change the circuits.")
   })
 }
 

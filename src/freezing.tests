@@ -75,6 +75,8 @@ test "before a blackout, each building has all of its time" with scenarios, test
     _ = add(ingrid, "Trace", "Water plant", 10, 10, hours: 0.75)
     tab = ingrid.open_tab("/")
     wait(95s)
-    expect text_of(tab, ".countdown") == "45 min left|3 h left|6 h left|12 h left"
+    expect text_of(tab, ".countdown") == "45 min|3 h|6 h|12 h"
+    expect tab.attribute(css("li:nth-child(3) .warmth span"), "style") == "width: 50%;"
+    expect tab.is_visible("Heated by Boiler") and tab.count(css(".at-risk")) == 0
   })
 }

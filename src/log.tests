@@ -80,7 +80,7 @@ test "the crew read the log, its totals and its chart" with test_tabs {
     expect text_of(tab, "tbody td:last-child") == "0 W|0 W|overload 12,500 W|4,000 W|0 W"
     expect tab.texts(css("tbody td:first-child"))[1] == "Switched off Lab heater"
     expect tab.attribute(css("path.load"), "d")
-      == "M0,200 H250 V136 H500 V0 H750 V200 H1000 V200 H1000 V200"
+      == "M0,200 H250 V136 H500 V0 H750 V200 H1000 V200 H1000"
     expect tab.attribute(css("path.limit"), "d")?.starts_with("M0,40 H250 V40") == true
   })
 }

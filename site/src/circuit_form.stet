@@ -7,11 +7,23 @@ import widgets/combobox
 import widgets/dialog
 import widgets/toasts
 import ../../share/words
+import ../../src/account
 import ../../src/circuit { Details, Name }
 import ../../src/circuits { Listed }
 import ./layout { Field, Shell, WattsField }
 
-view NewCircuitScreen() at "/circuits/new" in Shell {
+// The server would refuse anyone else's save, so they aren't shown a form to fill in.
+view EngineersOnly(children: view()) in Shell {
+  live me = await Server.account.me()
+
+  if @me.rights.may_manage {
+    children()
+  } else {
+    <main class="flow narrow"><h1>"Only an engineer can change the circuits."</h1></main>
+  }
+}
+
+view NewCircuitScreen() at "/circuits/new" in EngineersOnly {
   live others = await Server.circuits.list()
   var draft = Draft<Details>.blank()
 
@@ -19,6 +31,7 @@ view NewCircuitScreen() at "/circuits/new" in Shell {
   <main class="flow narrow">
     <h1>"Add a circuit"</h1>
     <form
+      class="card"
       edits={edit @draft}
       key={1}
       on.submit={
@@ -36,7 +49,7 @@ view NewCircuitScreen() at "/circuits/new" in Shell {
   </main>
 }
 
-view CircuitScreen(id: Text) at "/circuits/{id}" in Shell {
+view CircuitScreen(id: Text) at "/circuits/{id}" in EngineersOnly {
   live saved = await Server.circuits.details_of(id)
   live all = await Server.circuits.list()
   live decision = calls.deciding_on(@saved)
@@ -56,6 +69,7 @@ view CircuitScreen(id: Text) at "/circuits/{id}" in Shell {
       <button class="ghost danger" on.click={await remove()}>"Remove"</button>
     </header>
     <form
+      class="card"
       edits={edit @draft}
       key={id}
       on.submit={
@@ -100,7 +114,7 @@ view CircuitFields(edit draft: Draft<Details>, others: List<Listed>) {
       "How long its building can go unheated"
       <span class="input">
         <input aria-label="Hours unheated" inputmode="decimal" value={edit @draft.hours_unheated}/>
-        "hours"
+        <span>"hours"</span>
       </span>
       <small>"Leave this blank only if no building depends on the circuit for heat."</small>
     </label>

@@ -52,7 +52,7 @@ view GeneratorDialog(generator: Generator?, on.close) {
           "Surge time"
           <span class="input">
             <input aria-label="Surge time" inputmode="numeric" value={edit @draft.surge_seconds}/>
-            "seconds"
+            <span>"seconds"</span>
           </span>
           <small>"Long enough to close a breaker and for the slowest motor to start."</small>
         </label>

@@ -67,7 +67,9 @@ pub view WattsField(label: Str, hint: Str, ...input) {
   <div>
     <label>
       {label}
-      <span class="input"><input aria-label={label} inputmode="numeric" required .../>"W"</span>
+      <span class="input">
+        <input aria-label={label} inputmode="numeric" required .../><span>"W"</span>
+      </span>
       <small>{hint}</small>
     </label>
   </div>

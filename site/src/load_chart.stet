@@ -8,6 +8,7 @@ const height = 200
 
 pub view LoadChart(report: Report) {
   live top = report.lines.map(line => max(line.running, line.limit)).max() else 1
+  live load = steps(report, @top, line => line.running)
 
   <figure class="load-chart">
     <figcaption class="row">
@@ -21,7 +22,8 @@ pub view LoadChart(report: Report) {
       role="img"
       aria-label="The generator's load over time, which the table below lists"
     >
-      <path class="load" d="{steps(report, @top, line => line.running)} V{height}"/>
+      <path class="area" d="{@load} V{height}"/>
+      <path class="load" d="{@load}"/>
       <path class="limit" d="{steps(report, @top, line => line.limit)}"/>
     </svg>
     <div class="axis along">

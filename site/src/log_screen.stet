@@ -1,7 +1,7 @@
 // The log of a blackout, which is the latest unless another is chosen.
-import extra/data_table { column }
 import icons { Icon }
 import locale
+import extra/data_table { column }
 import ../../share/words
 import ../../src/log { Line, Period, Report }
 import ./layout { Shell }
@@ -44,7 +44,9 @@ view Totals(report: Report) {
 
   <dl class="stats">
     <div>
-      <dt>if report.period.ended is none { "So far" } else { "Lasted" }</dt>
+      <dt>
+        if report.period.ended is none { "So far" } else { "Lasted" }
+      </dt>
       <dd>{words.duration(report.until - report.period.began)}</dd>
     </div>
     <div><dt>"Highest running load"</dt><dd>{words.watts(@peak)}</dd></div>

@@ -3,12 +3,13 @@ import calls { Seen }
 import extra/data_table { column, Query }
 import widgets/toasts
 import ../../../share/words
-import ../../../src/board { Row }
+import ../../../src/board { Board, Row }
 import ../../../src/switching
 import ../layout { RunningLoad }
 import ./measuring { MeasureDialog }
 
-pub view BreakerTable(rows: List<Row>, now: Moment, may_switch: Bool) {
+pub view BreakerTable(board: Board, now: Moment, may_switch: Bool) {
+  live planned = Set.of(board.steps.map(step => board.rows[step.circuit].id))
   var measured_id: Text? = none
 
   // The rows go by name, so that none moves from under a finger when another is switched.
@@ -21,7 +22,7 @@ pub view BreakerTable(rows: List<Row>, now: Moment, may_switch: Bool) {
     column("actions", "Record", hidden: not may_switch, cell_class: "record", has_data: false),
   ]
   live table = data_table.table(
-    rows,
+    board.rows,
     row => row.id,
     @columns,
     @query,
@@ -30,16 +31,20 @@ pub view BreakerTable(rows: List<Row>, now: Moment, may_switch: Bool) {
   )
 
   <section class="breakers">
-    <header><h2>"All circuits"</h2><data_table.Search table={@table}/></header>
+    <header class="row"><h2>"All circuits"</h2><data_table.Search table={@table}/></header>
     <data_table.Table table={@table} label="All circuits">
       view cell(row, field) {
         match field {
           "name" => <div><strong>{row.name}</strong><small>{row.building}</small></div>
-          "state" => <StatusText row={row} now={now}/>
+          "state" => <StatusText row={row} is_planned={@planned.has(row.id)} now={now}/>
           "running" => <RunningLoad watts={row.running} is_measured={row.is_measured}/>
           "surge" => "{words.watts(row.surge)}"
           else => <div class="row">
-            <button class="ghost" aria-label="Measure {row.name}" on.click={@measured_id = row.id}>
+            <button
+              class="ghost measure"
+              aria-label="Measure {row.name}"
+              on.click={@measured_id = row.id}
+            >
               "Measure"
             </button>
             <SwitchButton row={row}/>
@@ -49,18 +54,19 @@ pub view BreakerTable(rows: List<Row>, now: Moment, may_switch: Bool) {
     </data_table.Table>
     if @table.page_count > 1 { <data_table.Footer table={@table}/> }
   </section>
-  if rows.first_where(row => row.id == @measured_id) is some(row) {
+  if board.rows.first_where(row => row.id == @measured_id) is some(row) {
     <MeasureDialog row={row} on.close={@measured_id = none}/>
   }
 }
 
-view StatusText(row: Row, now: Moment) {
+view StatusText(row: Row, is_planned: Bool, now: Moment) {
   match row.status {
     :on => <span class="status success">"On"</span>
     :starting(until) => <span class="status warning">
       "Starting, {seconds_until(until, now)} s"
     </span>
-    :offered => <span class="status primary">"Off, and can start"</span>
+    :offered if is_planned => <span class="status primary">"Off, and can start"</span>
+    :offered => <span class="status">"Off, fits but isn't in the plan"</span>
     :blocked(:prerequisite_is_off) => <span class="status">"Off, needs {row.needs else ""}"</span>
     :blocked(:no_room(short)) => <span class="status">"Off, {words.watts(short)} short"</span>
     :blocked(:another_is_starting) => <span class="status">"Off, waiting for a surge"</span>
@@ -94,7 +100,7 @@ view SwitchButton(row: Row) {
 pub fn switch_on(take row: Row) {
   // allow(unchecked-edit): the board keeps changing, and the button names its circuit.
   await Server.switching.switch_on(Seen.of(row.breaker))
-  toasts.show("{row.name} is recorded as on. Close its breaker now.", kind: :success)
+  toasts.show("{row.name} is recorded as on. Close its breaker now.", kind: :success, duration: 12s)
 }
 
 pub fn switch_off(take row: Row) {

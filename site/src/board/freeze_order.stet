@@ -4,16 +4,38 @@ import ../../../share/risk { risk_window }
 import ../../../share/words
 import ../../../src/freezing { Building }
 
-pub view FreezeOrder(buildings: List<Building>, now: Moment) {
+// In a rehearsal the power is still on, so nothing is counting down.
+pub view FreezeOrder(buildings: List<Building>, now: Moment, is_rehearsal: Bool = false) {
+  live longest = (buildings.last()?.freezes_at else now) - now
+
   <section class="freeze-order">
     <h2>"Which buildings freeze first"</h2>
     if buildings.is_empty() {
       <p class="empty">"No circuit says how long its building can go unheated."</p>
     }
     <ol>
-      for building in buildings { <BuildingRow building={building} now={now}/> }
+      for building in buildings {
+        if is_rehearsal {
+          <RehearsalRow building={building} now={now} longest={@longest}/>
+        } else {
+          <BuildingRow building={building} now={now}/>
+        }
+      }
     </ol>
   </section>
+}
+
+view RehearsalRow(building: Building, now: Moment, longest: Duration) {
+  live time = (building.freezes_at else now) - now
+
+  <li class="cooling">
+    <strong>{building.name}</strong>
+    <span class="countdown">{words.duration(@time)}</span>
+    <div class="warmth" aria-hidden="true">
+      <span style.width="{@time * 100 / max(1s, longest)}%"></span>
+    </div>
+    <small>"Heated by {building.circuit}"</small>
+  </li>
 }
 
 view BuildingRow(building: Building, now: Moment) {

@@ -2,8 +2,9 @@
 import ../../../share/words
 import ../../../src/board { Row }
 import ../../../src/generator { Load }
+import ./breakers { seconds_until }
 
-pub view Gauge(load: Load, rows: List<Row>) {
+pub view Gauge(load: Load, rows: List<Row>, now: Moment) {
   live held = load.drawn - load.running
   live spare = load.limit - load.drawn
   live is_over = @spare < 0
@@ -32,6 +33,15 @@ pub view Gauge(load: Load, rows: List<Row>) {
       <div><dt class="held">"Held for surges"</dt><dd>{words.watts(@held)}</dd></div>
       <div><dt>"Limit"</dt><dd>{words.watts(load.limit)}</dd></div>
     </dl>
+    // The guide has moved on by the time that a technician reaches for the breaker.
+    for row in rows {
+      if row.status is :starting(until) {
+        <p class="starting">
+          <span class="status warning"><strong>"{row.name} is starting"</strong></span>
+          <small>"{row.switched_by else ""}, {seconds_until(until, now)} s"</small>
+        </p>
+      }
+    }
   </section>
 }
 

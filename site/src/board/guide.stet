@@ -14,7 +14,7 @@ pub view NextStep(board: Board, now: Moment, may_switch: Bool) {
       <h2 class="eyebrow">
         if step.to_on { "Restore next" } else { "Switch off next" }
       </h2>
-      <p class="headline"><strong>{row.name}</strong> " {row.building}"</p>
+      <p class="headline"><strong>{row.name}</strong> <span>{row.building}</span></p>
       <p class="reason">{reason(step, board.rows, now)}</p>
       <StepAction
         key={(row.id, step.to_on)}

@@ -43,7 +43,7 @@ view DeclareDialog(on.close) {
               value="0"
               required
             />
-            "minutes ago"
+            <span>"minutes ago"</span>
           </span>
           <small>"The buildings have been cooling since then."</small>
         </label>
@@ -89,7 +89,7 @@ pub view BlackoutHeader(blackout: Blackout, rows: List<Row>, now: Moment, rights
       <p>"Main power failed on {locale.date_time(blackout.began)}."</p>
     </hgroup>
     if rights.may_switch and not @closed.is_empty() {
-      <button on.click={await trip()}>"Generator tripped"</button>
+      <button on.click={await trip()}>"Report a generator trip"</button>
     }
     if rights.may_manage { <button on.click={await end()}>"End the blackout"</button> }
   </header>

@@ -42,15 +42,15 @@ view LiveBoard(board: Board, rights: Rights) {
     <BlackoutHeader blackout={blackout} rows={board.rows} now={@now} rights={rights}/>
     <div class="panels">
       <NextStep board={board} now={@now} may_switch={rights.may_switch}/>
-      <Gauge load={board.load} rows={board.rows}/>
+      <Gauge load={board.load} rows={board.rows} now={@now}/>
       <FreezeOrder buildings={board.buildings} now={@now}/>
       <StepList title="After that" board={board} first={1} now={@now}/>
     </div>
-    <BreakerTable rows={board.rows} now={@now} may_switch={rights.may_switch}/>
+    <BreakerTable board={board} now={@now} may_switch={rights.may_switch}/>
   } else {
     <StandbyHeader may_declare={rights.may_manage}/>
     <div class="panels">
-      <FreezeOrder buildings={board.buildings} now={board.now}/>
+      <FreezeOrder buildings={board.buildings} now={board.now} is_rehearsal/>
       <StepList title="The order of restoration" board={board} first={0} now={board.now}/>
     </div>
   }
