@@ -1,9 +1,9 @@
 import test_tabs { css }
-import server/scenarios
+import server/scenarios { wait }
 import ./account { engineer }
 import ./main { play }
 import ./people { technician }
-import ./station { board_of, row_of, set_limit }
+import ./station { board_of, off, on, row_of, set_limit }
 import ./blackout
 
 test "the engineer loads the sample, but only into an empty list" with scenarios, test_tabs {
@@ -34,5 +34,29 @@ test "made-up circuits can't go into a real blackout" with scenarios {
     set_limit(ingrid, 9_000)
     ingrid.send(Server.blackout.declare(0))
     expect ingrid.send(Server.sample.load()) fails e and e.message.contains("in a blackout")
+  })
+}
+
+// The generator can't heat every building at once, so this takes the guide's swaps.
+test "a crew that follows the guide for two days lets nothing freeze" with scenarios {
+  set_time_limit(2m)
+  play(() => {
+    ingrid = engineer()
+    ingrid.send(Server.sample.load())
+    ingrid.send(Server.blackout.declare(30))
+    end = board_of(ingrid).now + 48h
+    loop {
+      board = board_of(ingrid)
+      if board.now > end { break }
+      expect board.load.spare() >= 0
+      expect board.buildings.all(it => (it.freezes_at else end + 1h) > board.now)
+      if board.steps.first() is some(step) {
+        name = board.rows[step.circuit].name
+        ingrid.send(if step.to_on { on(ingrid, name) } else { off(ingrid, name) })
+        wait(1m)
+      } else {
+        wait(20m)
+      }
+    }
   })
 }

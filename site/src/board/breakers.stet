@@ -74,7 +74,7 @@ view StatusText(row: Row, is_planned: Bool, now: Moment) {
 }
 
 pub fn seconds_until(moment: Moment, now: Moment) -> Int {
-  max(0, (moment - now).ms().ceil_div(1_000))
+  max(1, (moment - now).ms().ceil_div(1_000))
 }
 
 view SwitchButton(row: Row) {
