@@ -4,7 +4,7 @@ import test_tabs { BrowserTab, css }
 import server/scenarios { becomes_true, wait }
 import ./account { engineer }
 import ./main { play }
-import ./people { crew, technician }
+import ./people { crew, id_of, technician }
 import ./station { board_of, in_blackout, measure, on, restore, small_station }
 
 with scenarios, test_tabs
@@ -154,5 +154,16 @@ test "when the generator trips, everything is off and the buildings cool from wh
     tab.click("It has tripped")
     expect spare(tab) == "10,000 W spare" and not tab.is_visible("Report a generator trip")
     expect text_of(tab, ".countdown") == "2 h 19 min left|4 h 38 min left|10 h 38 min left"
+  })
+}
+
+test "someone who is made a technician mid-blackout gets the buttons at once" {
+  play(() => {
+    (ingrid, tab) = (in_blackout(), crew("Di").open_tab("/"))
+    ingrid.send(Server.people.set_role(id_of("Di"), :technician))
+    expect becomes_true(
+      5s,
+      () => tab.is_visible("Switch on Pump") and tab.is_visible("Record Pump as on"),
+    )
   })
 }

@@ -76,6 +76,21 @@ test "in an overload, the guide says what to switch off" {
   })
 }
 
+test "the guide says so when it can't save a building" {
+  play(() => {
+    ingrid = in_blackout(minutes_ago: 200)
+    set_limit(ingrid, 4_500)
+    restore(ingrid, ["Lab heater", "Radio"])
+    tab = ingrid.open_tab("/")
+    expect next_step(tab).ends_with("would make room to heat Quarters. Tell the engineer.")
+
+    set_limit(ingrid, 6_000)
+    tab.reload()
+    expect next_step(tab)
+      == "Switch off next|Radio|This makes room for Boiler. Quarters is freezing now."
+  })
+}
+
 test "the guide says when every circuit is on" {
   play(() => {
     ingrid = in_blackout()

@@ -67,6 +67,7 @@ export mutation new_link(staff: Staff, edit _db: State, edit tx: Tx, id: Text) -
     fail calls.forbidden("To reset an engineer's password, make them a technician first.")
   }
 
+  if member.disabled { fail calls.invalid("Enable their account first.") }
   email = copy member.name
   members.set_password(edit tx, id, members.no_password(), members.as_staff(staff), database)
   (_, code) = password_reset.invite_by_hand(edit tx, email, members.as_staff(staff), database)

@@ -51,6 +51,8 @@ test "an engineer changes someone's role, and then disables them" with scenarios
     office.click("Manage Bo")
     office.click("Disable")
     expect bo.send(Server.account.me()) fails e and e.kind is :signed_out
+    expect engineer().send(Server.people.new_link(id_of("Bo"))) fails e
+      and e.message == "Enable their account first."
   })
 }
 

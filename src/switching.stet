@@ -8,7 +8,7 @@ import ./account
 import ./circuit { Circuit, Position, Switch, Watts }
 import ./circuits
 import ./freezing
-import ./generator { Generator, Obstacle }
+import ./generator { Obstacle }
 import ./log
 import ./state { Blackout, State }
 
@@ -120,7 +120,7 @@ fn record(edit circuit: Circuit, position: Position, edit tx: Tx, began: Moment)
   circuit.last_switch = Switch { id: tx.new_id(), position, at: tx.now, by: tx.user_id, chill }
 }
 
-pub fn current_blackout(db: State) -> Blackout {
+fn current_blackout(db: State) -> Blackout {
   db.blackout else fail calls.invalid("There's no blackout now, so nothing was recorded.")
 }
 
@@ -139,8 +139,9 @@ fn circuit_to_switch(db: State, seen: Seen<Breaker>, to_on: Bool) -> Circuit {
 }
 
 fn explain(db: State, circuit: Circuit, obstacle: Obstacle) -> Text {
+  prerequisite = circuits.prerequisite_of(db, circuit.details)?.name() else "another circuit"
   reason = match obstacle {
-    :prerequisite_is_off => "It needs {circuits.prerequisite_of(db, circuit.details)?.name() else "another circuit"} first."
+    :prerequisite_is_off => "It needs {prerequisite} first."
     :no_room(short) => "Its surge would put the generator {words.watts(short)} over its limit."
     :another_is_starting => "Another circuit is still starting, and both surges won't fit."
   }

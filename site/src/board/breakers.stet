@@ -40,11 +40,7 @@ pub view BreakerTable(board: Board, now: Moment, may_switch: Bool) {
           "running" => <RunningLoad watts={row.running} is_measured={row.is_measured}/>
           "surge" => "{words.watts(row.surge)}"
           else => <div class="row">
-            <button
-              class="ghost measure"
-              aria-label="Measure {row.name}"
-              on.click={@measured_id = row.id}
-            >
+            <button class="ghost" aria-label="Measure {row.name}" on.click={@measured_id = row.id}>
               "Measure"
             </button>
             <SwitchButton row={row}/>

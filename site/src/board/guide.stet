@@ -24,20 +24,32 @@ pub view NextStep(board: Board, now: Moment, may_switch: Bool) {
         may_switch={may_switch}
       />
     } else {
-      <h2 class="eyebrow">"Nothing to switch"</h2>
-      is_all_on = board.rows.all(row => row.status is :on | :starting(_))
-      <p class="headline">
-        <strong>
-          if is_all_on { "Every circuit is on" } else { "No more will fit" }
-        </strong>
-      </p>
-      if not is_all_on {
-        <p class="reason">
-          "Measuring loads may find more room. If a building gets within {words.duration(risk_window)} of freezing, this will say what could be switched off for it."
-        </p>
-      }
+      <NothingToSwitch board={board} now={now}/>
     }
   </section>
+}
+
+view NothingToSwitch(board: Board, now: Moment) {
+  live at_risk = board.buildings
+    .filter(building => building.freezes_at is some(moment) and moment - now <= risk_window)
+    .map(building => building.name)
+
+  <h2 class="eyebrow">"Nothing to switch"</h2>
+  if board.rows.all(row => row.status is :on | :starting(_)) {
+    <p class="headline"><strong>"Every circuit is on"</strong></p>
+  } else {
+    <p class="headline"><strong>"No more will fit"</strong></p>
+    if @at_risk.is_empty() {
+      <p class="reason">
+        "Measuring loads may find more room. "
+        "Once a building is within {words.duration(risk_window)} of freezing, the guide looks for something to switch off for it."
+      </p>
+    } else {
+      <p class="reason alert danger">
+        "Nothing that can be spared would make room to heat {locale.list(@at_risk)}. Tell the engineer."
+      </p>
+    }
+  }
 }
 
 view StepAction(row: Row, rows: List<Row>, now: Moment, may_switch: Bool) {
@@ -112,12 +124,11 @@ fn left_off_names(board: Board) -> List<Text> {
 }
 
 fn reason(step: Step, rows: [Row], now: Moment) -> Text {
-  goal = rows[
-    step.goal else return "The generator is overloaded, and this is the least urgent that helps."
-  ]
+  position = step.goal else return "The generator is overloaded, and this can best be spared."
+  goal = rows[position]
   purpose = if not step.to_on {
     "This makes room for {goal.name}. "
-  } else if step.goal != step.circuit {
+  } else if position != step.circuit {
     "{goal.name} needs it first. "
   } else {
     ""
