@@ -47,6 +47,8 @@ test "a technician switches circuits, and the board shows what each leaves room 
   play(() => {
     (_, tab) = (in_blackout(), technician("Bo").open_tab("/"))
     expect not tab.is_visible("Switch on Boiler")
+    expect text_of(tab, "tbody td:nth-child(3)") == "3,000 W|3,500 W|4,000 W|1,000 W|500 W"
+    expect text_of(tab, "tbody td:nth-child(4)") == "5,000 W|6,000 W|4,500 W|3,000 W|500 W"
     expect states(tab)[1] == "Off, fits but isn't in the plan"
     tab.click("Switch on Garage heater")
     expect text_of(tab, ".starting > *") == "Garage heater is starting|Bo, 30 s"
@@ -121,7 +123,7 @@ test "a technician types a measured load, and is asked about one that's far off"
     restore(in_blackout(), ["Lab heater"])
     tab = technician("Bo").open_tab("/")
     tab.click("Measure Lab heater")
-    tab.type("Measured load", "44")
+    tab.type("Measured load", each("44", "44000"))
     tab.click("Save")
     expect tab.is_visible("That's far from the 4,000 W that Lab heater counts as now.")
     tab.press("escape")

@@ -51,6 +51,10 @@ test "everyone sees which buildings freeze first" with scenarios, test_tabs {
 
     restore(ingrid, ["Pump", "Boiler"])
     expect countdowns(tab) == "Lab|4 h 29 min left|Garage|10 h 29 min left|Quarters|Heated"
+    expect text_of(tab, ".heated small") == "Warming up again"
+    tab.close()
+    wait(2h)
+    expect text_of(ingrid.open_tab("/"), ".heated small") == "Fully warm"
   })
 }
 

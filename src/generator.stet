@@ -9,7 +9,12 @@ pub data Generator { limit: Watts, surge_seconds: SurgeSeconds = 30 }
 
 pub Generator is Json
 
-pub fn Generator.surge_time(self) -> Duration { 1s * @surge_seconds }
+pub fn Generator.surge_time(self) -> Duration {
+  // The rules and the mutation both call this, so only this claim would notice a slip in it.
+  claim result.ms() == @surge_seconds * 1_000
+
+  1s * @surge_seconds
+}
 
 // What the generator is carrying. `drawn` counts each circuit that's still starting at its surge,
 // and `running` is what that will settle to.

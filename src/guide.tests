@@ -20,6 +20,7 @@ test "a technician follows the guide until no more will fit" {
       == "Restore next|Pump|Boiler needs it first. Quarters freezes in 2 h 59 min."
     expect later_steps(tab) == "Boiler|Lab heater|Radio"
     expect tab.is_visible("There's no room for Garage heater.")
+    expect text_of(tab, ".action small").starts_with("It surges to 3,000 W.")
     tab.click("Record Pump as on")
     wait(1s)
     tab.click("Record Boiler as on")
@@ -72,6 +73,7 @@ test "in an overload, the guide says what to switch off" {
     )
     set_limit(ingrid, 9_000)
     expect becomes_true(3s, () => text_of(tab, ".next strong") == "Lab heater")
+    expect text_of(tab, ".action small").starts_with("That frees 4,000 W.")
     expect tab.count(css(".next button")) == 0
   })
 }
@@ -88,6 +90,17 @@ test "the guide says so when it can't save a building" {
     tab.reload()
     expect next_step(tab)
       == "Switch off next|Radio|This makes room for Boiler. Quarters is freezing now."
+  })
+}
+
+test "the plan goes by a measured load, even one that's above the listed surge" {
+  play(() => {
+    ingrid = in_blackout()
+    ingrid.send(measure(ingrid, "Radio", 2_001))
+    tab = ingrid.open_tab("/")
+    expect later_steps(tab) == "Boiler|Lab heater"
+    expect text_of(tab, ".breakers tbody tr:last-child td:nth-child(n+3):nth-child(-n+4)")
+      == "measured 2,001 W|2,001 W"
   })
 }
 

@@ -1,6 +1,8 @@
+import calls { Edit }
 import tasks
 import server/scenarios { anonymous, kill, start, wait }
 import ./circuits { revise }
+import ./generator { Generator }
 import ./main { play }
 import ./people { crew, technician }
 import ./station {
@@ -54,7 +56,23 @@ test "a surge is counted until it has passed, even through a restart" {
   })
 }
 
-// Any two of these heaters' surges are over the limit, though both could run.
+test "a surge is counted for as long as the engineer has said" {
+  play(() => {
+    ingrid = in_blackout()
+    slower = Edit.of(
+      some(Generator { limit: 10_000 }),
+      some(Generator { limit: 10_000, surge_seconds: 90 }),
+    )
+    _ = ingrid.send(Server.blackout.set_generator(slower))
+    ingrid.send(on(ingrid, "Pump"))
+    wait(89s)
+    expect board_of(ingrid).load.drawn == 3_000
+    wait(1s)
+    expect board_of(ingrid).load.drawn == 1_000
+  })
+}
+
+// These two heaters could run together, but their surges come to more than the limit.
 test "of two technicians who act at once, only one gets the last of the headroom" {
   play(() => {
     _ = in_blackout()
