@@ -25,7 +25,7 @@ The generator:
 The records:
 - A circuit's prerequisite exists, and no circuit needs itself, however indirectly.
 - There's one blackout at a time.
-- Every switch is logged under the name of whoever recorded it, and the log is never rewritten.
+- Every switch is logged under the account of whoever recorded it, and the log is never rewritten.
 
 ## Other rules
 - A password link works once, for a week. Making a new one signs that person out and ends their password. An engineer has to be given a lower role first.
