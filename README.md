@@ -16,7 +16,7 @@ It sends no mail, since a dark station can't count on any. An engineer hands eac
 
 ## What's proved
 `stet prove` shows these for every change that the server can make. They're also checked as each is saved.
-- A circuit is only recorded as on during a blackout, when its surge fits on top of all that's running or still starting. No switch leaves the generator over its limit, whoever else is acting at the time. A measurement, a corrected circuit or a lowered limit can.
+- A circuit is only recorded as on during a blackout, when its surge fits on top of all that's running or still starting. No switch-on leaves the generator over its limit, whoever else is acting at the time. A measurement, a corrected circuit or a lowered limit can.
 - A circuit is never on while its prerequisite is off, and its prerequisite exists.
 - Only an engineer changes the circuits' details or the generator's limit, or declares or ends a blackout. The crew can't record a switch or a load.
 - Each change to a circuit during a blackout adds to the log, under the account that made it, and no entry is changed or removed. What the entry says is only tested.

@@ -20,7 +20,8 @@ test "a technician follows the guide until no more will fit" {
       == "Restore next|Pump|Boiler needs it first. Quarters freezes in 2 h 59 min."
     expect later_steps(tab) == "Boiler|Lab heater|Radio"
     expect tab.is_visible("There's no room for Garage heater.")
-    expect text_of(tab, ".action small").starts_with("It surges to 3,000 W.")
+    expect text_of(tab, ".action small")
+      == "It surges to 3,000 W. Record it first, then close the breaker."
     tab.click("Record Pump as on")
     wait(1s)
     tab.click("Record Boiler as on")
@@ -73,7 +74,7 @@ test "in an overload, the guide says what to switch off" {
     )
     set_limit(ingrid, 9_000)
     expect becomes_true(3s, () => text_of(tab, ".next strong") == "Lab heater")
-    expect text_of(tab, ".action small").starts_with("That frees 4,000 W.")
+    expect text_of(tab, ".action small") == "That frees 4,000 W."
     expect tab.count(css(".next button")) == 0
   })
 }

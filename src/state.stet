@@ -122,7 +122,7 @@ pub State is saved_state.Stored {
     proved require kept_surges
 
     kept_limit = tx.keeps_rule(
-      "no switch leaves the generator over its limit",
+      "no switch-on leaves the generator over its limit",
       rules.stays_within_limit(before, after, tx.now),
     )
     proved require kept_limit

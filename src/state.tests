@@ -95,7 +95,7 @@ test "a surge is counted for its whole time" {
   expect broken_rule(:technician, db => force_on(edit db, "boiler"), before: before) != ""
 }
 
-test "no switch leaves the generator over its limit" {
+test "no switch-on leaves the generator over its limit" {
   expect broken_rule(:technician, db => force_both_on(edit db), before: in_blackout(7_000)) == ""
   expect broken_rule(:technician, db => force_both_on(edit db), before: in_blackout(6_999))
     .contains("over its limit")

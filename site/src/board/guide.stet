@@ -62,7 +62,8 @@ view StepAction(row: Row, rows: List<Row>, now: Moment, may_switch: Bool) {
           </button>
         }
         <small>
-          "It surges to {words.watts(row.surge)}. Record it first, then close the breaker."
+          "It surges to {words.watts(row.surge)}."
+          if may_switch { " Record it first, then close the breaker." }
         </small>
       }
       :on | :starting(_) => {
@@ -72,7 +73,8 @@ view StepAction(row: Row, rows: List<Row>, now: Moment, may_switch: Bool) {
           </button>
         }
         <small>
-          "That frees {words.watts(row.running)}. Open the breaker first, then record it."
+          "That frees {words.watts(row.running)}."
+          if may_switch { " Open the breaker first, then record it." }
         </small>
       }
       :blocked(_) => <p class="alert warning">
