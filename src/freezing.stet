@@ -7,6 +7,14 @@ import ./circuit { Circuit }
 pub fn chill(circuit: Circuit, began: Moment, now: Moment) -> Duration {
   claim result >= 0s
 
+  // The rules and the mutations both rest on this, so only this claim would notice a slip in it.
+  claim match circuit.last_switch {
+    none => result == max(0s, now - began)
+    some(last) if now < last.at => result == max(0s, last.chill)
+    some(last) if last.position is :off => result == max(0s, last.chill + (now - last.at))
+    some(last) => result == max(0s, last.chill - (now - last.at))
+  }
+
   switch = circuit.last_switch else return elapsed(began, now)
   change = elapsed(switch.at, now)
   max(0s, if circuit.is_on() { switch.chill - change } else { switch.chill + change })

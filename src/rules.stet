@@ -1,6 +1,7 @@
 // The conditions behind the rules in state.stet. Each compares the State before a change with the
 // State after it. The mutations make their own checks, so that one slip can't get past both.
 import ./circuit { Circuit }
+import ./freezing
 import ./state { State }
 
 // ## Who may change what
@@ -49,11 +50,55 @@ pub fn stays_within_limit(before: State, after: State, now: Moment) -> Bool {
   after.generator is some(generator) and i128(total_draw(before, now)) + added <= generator.limit
 }
 
+// Its load would still be on the generator, but in none of the sums.
+pub fn no_live_circuit_is_removed(before: State, after: State) -> Bool {
+  after.circuits.all_changes(before.circuits, (_, was, now) => not is_on(was) or now is not none)
+}
+
 fn total_draw(db: State, now: Moment) -> Int {
   db.circuits.all().values().sum(circuit => circuit.draw(now))
 }
 
 fn is_on(row: Circuit?) -> Bool { row is some(circuit) and circuit.is_on() }
+
+// ## The blackout
+
+// Every building's clock runs from `began`, so a later one would give them time that they haven't.
+pub fn blackout_keeps_its_start(before: State, after: State, now: Moment) -> Bool {
+  match (before.blackout, after.blackout) {
+    (none, none) => true
+    (none, some(declared)) => declared.began <= now
+    (some(current), some(next)) => next == current
+    (some(current), none) => after.past_blackouts.get(current.id)?.began == current.began
+  }
+}
+
+pub fn blackout_has_generator(before: State, after: State) -> Bool {
+  is_unchanged = after.blackout == before.blackout and after.generator == before.generator
+  is_unchanged or after.blackout is none or after.generator is not none
+}
+
+// Even a switch-off that was left over would carry its building's clock into the next blackout.
+pub fn switches_end_with_blackout(before: State, after: State) -> Bool {
+  if after.blackout is not none { return true }
+  if before.blackout is not none {
+    return after.circuits.all().values().all(circuit => circuit.last_switch is none)
+  }
+
+  after.circuits.all_new_values(before.circuits, it => it.last_switch, switch => switch is none)
+}
+
+// A circuit's last switch holds its building's clock, so a new one has to take over from the old.
+pub fn clocks_run_on(before: State, after: State, now: Moment) -> Bool {
+  blackout = after.blackout else return true
+  after.circuits.all_changes(before.circuits, (_, old_row, new_row) => {
+    circuit = new_row else return true
+    if circuit.last_switch == old_row?.last_switch { return true }
+
+    (some(was), some(switch)) = (old_row, circuit.last_switch) else return false
+    switch.at == now and switch.chill == freezing.chill(was, blackout.began, now)
+  })
+}
 
 // ## The log
 

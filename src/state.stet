@@ -127,6 +127,24 @@ pub State is saved_state.Stored {
     )
     proved require kept_limit
 
+    kept_loads = tx.keeps_rule(
+      "a circuit that's on isn't removed",
+      rules.no_live_circuit_is_removed(before, after),
+    )
+    proved require kept_loads
+
+    kept_start = tx.keeps_rule(
+      "a blackout begins in the past, and isn't replaced or forgotten",
+      rules.blackout_keeps_its_start(before, after, tx.now),
+    )
+    proved require kept_start
+
+    kept_clocks = tx.keeps_rule(
+      "a building's clock isn't reset during a blackout",
+      rules.clocks_run_on(before, after, tx.now),
+    )
+    proved require kept_clocks
+
     kept_log = tx.keeps_rule(
       "the log is only added to, in one's own name",
       rules.log_only_grows(before, after, tx.user_id),
@@ -151,6 +169,16 @@ pub State is saved_state.Stored {
       rules.prerequisites_are_on(before, after),
     )
     proved require kept_order
+
+    kept_generator =
+      checks.keeps_rule("a blackout has a generator", rules.blackout_has_generator(before, after))
+    proved require kept_generator
+
+    kept_switches = checks.keeps_rule(
+      "no switch outlasts its blackout",
+      rules.switches_end_with_blackout(before, after),
+    )
+    proved require kept_switches
 
     checks.guard_rule("no circuit needs itself", rules.nothing_needs_itself(before, after))
   }

@@ -23,11 +23,22 @@ fn in_blackout(limit: Watts) -> State {
 }
 
 // Records a switch without any of the mutation's checks.
-fn force_on(edit db: State, id: Str, surge_time: Duration = 30s) {
+fn force_on(edit db: State, id: Str, surge_time: Duration = 30s, chill: Duration = 0s) {
   now = Moment.epoch()
-  switch = Switch { id: "2", position: :on(now + surge_time), at: now, by: "ann", chill: 0s }
+  switch = Switch { id: "2", position: :on(now + surge_time), at: now, by: "ann", chill }
   _ = db.circuits.update(id, row => row.last_switch = switch)
   db.log.put(("1", "{db.log.size()}"), entry_by("ann"))
+}
+
+fn force_off(edit db: State, id: Str, chill: Duration = 0s, at: Moment = Moment.epoch()) {
+  switch = Switch { id: "3", position: :off, at, by: "ann", chill }
+  _ = db.circuits.update(id, row => row.last_switch = switch)
+  db.log.put(("1", "{db.log.size()}"), entry_by("ann"))
+}
+
+fn force_end(edit db: State, began: Moment = Moment.epoch()) {
+  db.past_blackouts.put("1", PastBlackout { began, ended: Moment.epoch() })
+  db.blackout = none
 }
 
 fn entry_by(by: Str) -> Entry {
@@ -106,9 +117,61 @@ test "a circuit is never on while its prerequisite is off" {
   expect broken_rule(:technician, db => force_on(edit db, "boiler"), before: before)
     .contains("prerequisite is off")
   force_both_on(edit before)
-  before.blackout = none  // so that the change needn't be logged
-  expect broken_rule(:technician, db => db.circuits.put("pump", pump), before: before)
+  expect broken_rule(:technician, db => force_off(edit db, "pump"), before: before)
     .contains("prerequisite is off")
+}
+
+test "a circuit that's on isn't removed" {
+  var before = in_blackout(9_000)
+  force_both_on(edit before)
+  expect broken_rule(:engineer, db => db.circuits.remove("boiler"), before: before)
+    == "a circuit that's on isn't removed"
+}
+
+test "a blackout begins in the past, and isn't replaced or forgotten" {
+  (rule, now, before) = ("replaced or forgotten", Moment.epoch(), in_blackout(9_000))
+  quiet = State { ..in_blackout(9_000), blackout: none }
+  earlier = Blackout { id: "1", began: now - 1s }
+  later = Blackout { id: "1", began: now + 1s }
+  expect broken_rule(:engineer, db => db.blackout = earlier, before: quiet) == ""
+  expect broken_rule(:engineer, db => db.blackout = later, before: quiet).contains(rule)
+
+  other = each(some(earlier), some(later), some(Blackout { id: "2", began: now }), none)
+  expect broken_rule(:engineer, db => db.blackout = other, before: before).contains(rule)
+  expect broken_rule(:engineer, db => force_end(edit db), before: before) == ""
+  expect broken_rule(:engineer, db => force_end(edit db, began: now - 1s), before: before)
+    .contains(rule)
+}
+
+test "a blackout has a generator" {
+  expect broken_rule(:engineer, db => db.generator = none, before: in_blackout(9_000))
+    == "a blackout has a generator"
+}
+
+test "no switch outlasts its blackout" {
+  var before = in_blackout(9_000)
+  if each(true, false) { force_on(edit before, "pump") } else { force_off(edit before, "pump") }
+  expect broken_rule(:engineer, db => force_end(edit db), before: before).contains("outlasts")
+  expect broken_rule(:engineer, db => force_off(edit db, "pump")).contains("outlasts")
+}
+
+test "a building's clock isn't reset during a blackout" {
+  // The pump went off an hour ago, when its building had already cooled for 10 minutes.
+  (rule, an_hour_ago) = ("clock isn't reset", Moment.epoch() - 1h)
+  var before = in_blackout(9_000)
+  force_off(edit before, "pump", chill: 10m, at: an_hour_ago)
+  expect broken_rule(:technician, db => force_on(edit db, "pump", chill: 70m), before: before) == ""
+  expect broken_rule(:technician, db => force_on(edit db, "pump", chill: 69m), before: before)
+    .contains(rule)
+  expect broken_rule(:engineer, db => db.circuits.put("pump", pump), before: before).contains(rule)
+
+  // A switch that was dated ahead would stop the clock until then.
+  at = Moment.epoch() + 1h
+  expect broken_rule(
+    :engineer,
+    db => force_off(edit db, "pump", chill: 70m, at: at),
+    before: before,
+  ).contains(rule)
 }
 
 test "the crew record nothing" {

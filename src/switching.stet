@@ -78,6 +78,8 @@ fn switch_all_off(edit db: State, edit tx: Tx, began: Moment) {
       and db.circuits.row(id)?.is_on() != true
   }
 
+  claim every circuit in db.circuits.all().values() { not circuit.is_on() }
+
   ids = db.circuits.keys_in(:all)
   for done, id in ids {
     invariant every i in 0..done { db.circuits.row(ids[i])?.is_on() != true }
