@@ -2,7 +2,7 @@
 // State after it. The mutations make their own checks, so that one slip can't get past both.
 import ./circuit { Circuit }
 import ./freezing
-import ./state { State }
+import ./state { Event, State }
 
 // ## Who may change what
 
@@ -112,6 +112,49 @@ pub fn changes_are_logged(before: State, after: State) -> Bool {
   before.blackout is none
     or circuits_are_unchanged(before, after)
     or after.log.size() > before.log.size()
+}
+
+// A trip and the end of a blackout each have one entry for all of the circuits that they take off.
+pub fn switches_are_logged(before: State, after: State) -> Bool {
+  after.circuits.all_changes(before.circuits, (_, was, new_row) => {
+    circuit = new_row else return true
+    if is_on(was) == circuit.is_on() { return true }
+    if circuit.is_on() { return logs(before, after, :switched_on(circuit.name())) }
+
+    before.blackout is none
+      or logs(before, after, :switched_off(circuit.name()))
+      or logs(before, after, :tripped)
+      or logs(before, after, :ended)
+  })
+}
+
+fn logs(before: State, after: State, event: Event) -> Bool {
+  not after.log.all_changes(before.log, (_, _, entry) => entry?.event != event)
+}
+
+pub fn entries_are_true(before: State, after: State, now: Moment) -> Bool {
+  blackout_id = before.blackout?.id else after.blackout?.id
+  after.log.all_changes(before.log, (key, _, new_row) => {
+    entry = new_row else return true
+    key.0 == blackout_id and entry.at == now and has_happened(before, after, entry.event)
+  })
+}
+
+fn has_happened(before: State, after: State, event: Event) -> Bool {
+  match event {
+    :switched_on(name) => is_switched(before, after, name, to_on: true)
+    :switched_off(name) => is_switched(before, after, name, to_on: false)
+    :tripped => after.circuits.all().values().all(circuit => not circuit.is_on())
+    :declared => before.blackout is none
+    :ended => after.blackout is none
+    :measured(_, _) | :set_generator(_, _) | :added(_) | :corrected(_) | :removed(_) => true
+  }
+}
+
+fn is_switched(before: State, after: State, name: Str, to_on: Bool) -> Bool {
+  not after.circuits.all_changes(before.circuits, (_, was, circuit) => {
+    not (circuit?.name() == name and is_on(circuit) == to_on and is_on(was) != to_on)
+  })
 }
 
 // ## Prerequisites

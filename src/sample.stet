@@ -21,6 +21,8 @@ export mutation load(_user: User, edit db: State, edit tx: Tx) {
 
   var ids = Map<Sample, Text>()
   for sample in Sample.all {
+    invariant db.blackout is none and identical(db.log, (old db).log)
+
     needs = prerequisite(sample).map(earlier => copy ids[earlier])
     ids[sample] = circuits.insert(edit db, edit tx, sample.details(needs))
   }

@@ -156,6 +156,18 @@ pub State is saved_state.Stored {
       rules.changes_are_logged(before, after),
     )
     proved require kept_logging
+
+    kept_entries = tx.keeps_rule(
+      "a log entry says what happened, when, and in which blackout",
+      rules.entries_are_true(before, after, tx.now),
+    )
+    proved require kept_entries
+
+    kept_switch_log = tx.keeps_rule(
+      "each switch is logged with its circuit and which way it went",
+      rules.switches_are_logged(before, after),
+    )
+    proved require kept_switch_log
   }
 
   // These are also tested on the rows that a new release starts with.

@@ -27,13 +27,17 @@ fn force_on(edit db: State, id: Str, surge_time: Duration = 30s, chill: Duration
   now = Moment.epoch()
   switch = Switch { id: "2", position: :on(now + surge_time), at: now, by: "ann", chill }
   _ = db.circuits.update(id, row => row.last_switch = switch)
-  db.log.put(("1", "{db.log.size()}"), entry_by("ann"))
+  force_entry(edit db, :switched_on(db.circuits.get(id)?.name() else ""))
 }
 
 fn force_off(edit db: State, id: Str, chill: Duration = 0s, at: Moment = Moment.epoch()) {
   switch = Switch { id: "3", position: :off, at, by: "ann", chill }
   _ = db.circuits.update(id, row => row.last_switch = switch)
-  db.log.put(("1", "{db.log.size()}"), entry_by("ann"))
+  force_entry(edit db, :switched_off(db.circuits.get(id)?.name() else ""))
+}
+
+fn force_entry(edit db: State, event: Event) {
+  db.log.put(("1", "{db.log.size()}"), Entry { ..entry_by("ann"), event })
 }
 
 fn force_end(edit db: State, began: Moment = Moment.epoch()) {
@@ -42,7 +46,7 @@ fn force_end(edit db: State, began: Moment = Moment.epoch()) {
 }
 
 fn entry_by(by: Str) -> Entry {
-  Entry { at: Moment.epoch(), by, event: :switched_on("Pump"), running: 0, limit: 0 }
+  Entry { at: Moment.epoch(), by, event: :corrected("Pump"), running: 0, limit: 0 }
 }
 
 fn force_both_on(edit db: State) {
@@ -152,7 +156,9 @@ test "no switch outlasts its blackout" {
   var before = in_blackout(9_000)
   if each(true, false) { force_on(edit before, "pump") } else { force_off(edit before, "pump") }
   expect broken_rule(:engineer, db => force_end(edit db), before: before).contains("outlasts")
-  expect broken_rule(:engineer, db => force_off(edit db, "pump")).contains("outlasts")
+  stray = Circuit { ..pump, last_switch: before.circuits.get("pump")?.last_switch }
+  expect broken_rule(:engineer, db => db.circuits.put("pump", stray))
+    .contains(if stray.is_on() { "only comes on in a blackout" } else { "outlasts" })
 }
 
 test "a building's clock isn't reset during a blackout" {
@@ -198,4 +204,44 @@ test "a change to a circuit during a blackout is logged" {
   measured = Circuit { ..pump, measured: 900 }
   expect broken_rule(:technician, db => db.circuits.put("pump", measured), before: in_blackout(1))
     .contains("is logged")
+}
+
+// Switches the pump the other way, and logs `events` in place of the right entry.
+fn misreport(edit db: State, events: [Event]) {
+  var switched = copy db
+  is_on = db.circuits.get("pump")?.is_on() == true
+  if is_on { force_off(edit switched, "pump") } else { force_on(edit switched, "pump") }
+  db.circuits.put("pump", switched.circuits.get("pump") else never)
+  for event in events { force_entry(edit db, event) }
+}
+
+fn rule_against(events: [Event], before: State) -> Text {
+  broken_rule(:technician, db => misreport(edit db, events), before: before)
+}
+
+test "each switch is logged with its circuit and which way it went" {
+  var before = in_blackout(9_000)
+  expect rule_against([:switched_on("Pump")], before) == ""
+  expect rule_against([:switched_on("Boiler")], before).contains("says what happened")
+  expect rule_against([:switched_off("Pump")], before).contains("says what happened")
+  expect rule_against([:corrected("Pump")], before).contains("which way it went")
+
+  force_on(edit before, "pump")
+  expect rule_against([each(:switched_off("Pump"), :tripped)], before) == ""
+  expect rule_against([:switched_off("Boiler")], before).contains("says what happened")
+  expect rule_against([:switched_on("Pump")], before).contains("says what happened")
+  expect rule_against([:corrected("Pump")], before).contains("which way it went")
+}
+
+test "a log entry says what happened, when, and in which blackout" {
+  (rule, entry) = ("says what happened", entry_by("ann"))
+  var before = in_blackout(9_000)
+  force_on(edit before, "pump")
+  late = Entry { ..entry_by("ann"), at: Moment.epoch() + 1s }
+  expect broken_rule(:engineer, db => db.log.put(("1", "new"), late), before: before).contains(rule)
+  expect broken_rule(:engineer, db => db.log.put(("0", "new"), entry), before: before)
+    .contains(rule)
+
+  made_up: Event = each(:switched_on("Pump"), :switched_off("Boiler"), :tripped, :declared, :ended)
+  expect broken_rule(:engineer, db => force_entry(edit db, made_up), before: before).contains(rule)
 }

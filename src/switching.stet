@@ -49,6 +49,7 @@ export mutation switch_off(_user: User, edit db: State, edit tx: Tx, seen: Seen<
 
   record(edit circuit, :off, edit tx, current_blackout(db).began)
   db.circuits.put(id, circuit)
+  prove every it in db.circuits.all().values() { not it.is_on() or it.details.needs != id }
   log.write(edit db, edit tx, :switched_off(circuit.name()))
 }
 
