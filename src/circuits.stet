@@ -5,6 +5,7 @@ import time
 import unicode
 import server/backend { Tx, User }
 import ./access
+import ./chains
 import ./circuit { Circuit, Details }
 import ./log
 import ./state { State }
@@ -49,9 +50,15 @@ export mutation add(_user: User, edit db: State, edit tx: Tx, details: Details) 
 
 // Returns the new circuit's id.
 pub fn insert(edit db: State, edit tx: Tx, details: Details) -> Text {
+  // The sample station, which inserts many in one change, is proved from this.
+  claim if succeeds and chains.all_end((old db).circuits.contents()) {
+    chains.all_end(db.circuits.contents())
+  }
+
   id = tx.new_id()
   check_details(db, id, details)
   db.circuits.insert(id, Circuit { details })
+  proof chains.saving_makes_no_loop((old db).circuits.contents(), db.circuits.contents(), id)
   log.write(edit db, edit tx, :added(details.name))
   id
 }
@@ -76,6 +83,7 @@ export mutation update(
   }
 
   db.circuits.put(id, circuit)
+  proof chains.saving_makes_no_loop((old db).circuits.contents(), db.circuits.contents(), id)
   log.write(edit db, edit tx, :corrected(details.name))
   details
 }
@@ -120,7 +128,7 @@ fn check_prerequisite(db: State, id: Str, prerequisite: Str) {
     fail calls.invalid("That circuit isn't on the list any more.", field: "needs")
   }
 
-  if leads_to(db, prerequisite, id) {
+  if not ends_without(db, prerequisite, id) {
     fail calls.invalid(
       "That would make a loop, in which nothing could start first.",
       field: "needs",
@@ -128,10 +136,19 @@ fn check_prerequisite(db: State, id: Str, prerequisite: Str) {
   }
 }
 
-// Whether `first` is `wanted`, or needs it, however indirectly.
-fn leads_to(db: State, first: Str, wanted: Str) -> Bool {
-  var id = Text(first)
-  while id != wanted { id = db.circuits.get(id)?.details.needs else return false }
+// Whether the chain of prerequisites from `first` comes to an end without reaching `avoided`.
+fn ends_without(db: State, first: Str, avoided: Str) -> Bool {
+  claim result == chains.ends_within(db.circuits.contents(), first, db.circuits.size(), avoided)
 
-  true
+  var id = Text(first)
+  for done in 0..db.circuits.size() {
+    invariant chains.ends_within(db.circuits.contents(), first, db.circuits.size(), avoided)
+      == chains.ends_within(db.circuits.contents(), id, db.circuits.size() - done, avoided)
+
+    if id == avoided { return false }
+    circuit = db.circuits.get(id) else return false
+    id = circuit.details.needs else return true
+  }
+
+  false
 }

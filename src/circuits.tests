@@ -108,6 +108,24 @@ test "a prerequisite can't be missing, removed or part of a loop" with scenarios
   })
 }
 
+test "one chain of prerequisites may take in every circuit, in any order" with scenarios {
+  play(() => {
+    ingrid = engineer()
+    ids = ["A", "B", "C", "D"].map(name => ingrid.send(Server.circuits.add(Details {
+      ..pump,
+      name,
+    })))
+
+    for i in [1, 2, 0] {
+      revise(ingrid, ids[i], details => details.needs = ids[i + 1])
+    }
+
+    _ = ingrid.send(Server.circuits.add(boiler(ids[0])))
+    expect ingrid.send(Server.circuits.list()).map(row => row.needs else "")
+      == ["B", "C", "D", "", "A"]
+  })
+}
+
 test "a screen that's out of date can't overwrite or remove a corrected circuit" with scenarios {
   play(() => {
     ingrid = engineer()

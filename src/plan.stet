@@ -19,6 +19,9 @@ const swap_margin = 1h
 pub data Step { circuit: Size, to_on: Bool = true, goal: Size?, is_early: Bool = false }
 
 pub fn steps(nodes: [Node], limit: Int) -> List<Step> {
+  // Everyone's board waits for this, so it ends even if it's given prerequisites that loop.
+  claim terminates
+
   var plan = Plan { nodes, limit }
   goals = plan.positions(is_on: false).sorted_by(i => urgency(nodes[i]))
   pressing = goals.count(i => nodes[i].time_left is some(left) and left <= cannot_wait)
@@ -81,6 +84,9 @@ fn Plan.restore(edit self, goals: [Size]) {
 fn Plan.chain_to(self, goal: Size) -> List<Size> {
   var chain = List<Size>(), next: Size? = goal
   while next is some(i) and not @nodes[i].is_on {
+    decreases @nodes.size - chain.size
+
+    if chain.size >= @nodes.size { panic("no circuit needs itself") }
     chain.push(i)
     next = @nodes[i].needs
   }

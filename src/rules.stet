@@ -1,5 +1,6 @@
 // The conditions behind the rules in state.stet. Each compares the State before a change with the
 // State after it. The mutations make their own checks, so that one slip can't get past both.
+import ./chains
 import ./circuit { Circuit }
 import ./freezing
 import ./state { Event, State }
@@ -191,14 +192,25 @@ pub fn prerequisites_are_on(before: State, after: State) -> Bool {
   none_starts_early and none_stops_early
 }
 
+// A new loop would have to go through a circuit that has just been given a prerequisite.
 pub fn nothing_needs_itself(before: State, after: State) -> Bool {
-  after.circuits.all_changes(before.circuits, (id, _, _) => chain_ends(after, id))
+  after.circuits.all_changes(before.circuits, (id, was, now) => {
+    now?.details.needs is none or now?.details.needs == was?.details.needs or chain_ends(after, id)
+  })
 }
 
 // A chain of prerequisites that's longer than the list of circuits has gone round a loop.
 fn chain_ends(db: State, first: Str) -> Bool {
+  claim result == chains.ends(db.circuits.contents(), first)
+
   var id = Text(first)
-  for _ in 0..=db.circuits.size() { id = db.circuits.get(id)?.details.needs else return true }
+  for done in 0..db.circuits.size() + 1 {
+    invariant chains.ends(db.circuits.contents(), first)
+      == chains.ends_within(db.circuits.contents(), id, db.circuits.size() + 1 - done, none)
+
+    circuit = db.circuits.get(id) else return false
+    id = circuit.details.needs else return true
+  }
 
   false
 }

@@ -2,6 +2,7 @@
 import calls
 import server/backend { Tx, User }
 import ./access
+import ./chains
 import ./circuit { Details, Hours, Name, Watts }
 import ./circuits
 import ./generator { Generator }
@@ -22,6 +23,7 @@ export mutation load(_user: User, edit db: State, edit tx: Tx) {
   var ids = Map<Sample, Text>()
   for sample in Sample.all {
     invariant db.blackout is none and identical(db.log, (old db).log)
+    invariant chains.all_end(db.circuits.contents())
 
     needs = prerequisite(sample).map(earlier => copy ids[earlier])
     ids[sample] = circuits.insert(edit db, edit tx, sample.details(needs))

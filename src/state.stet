@@ -192,6 +192,8 @@ pub State is saved_state.Stored {
     )
     proved require kept_switches
 
-    checks.guard_rule("no circuit needs itself", rules.nothing_needs_itself(before, after))
+    kept_chains =
+      checks.keeps_rule("no circuit needs itself", rules.nothing_needs_itself(before, after))
+    proved require kept_chains
   }
 }

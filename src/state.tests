@@ -87,6 +87,8 @@ test "a prerequisite exists" {
 test "no circuit needs itself" {
   looped = circuit("Pump", 1_000, 3_000, needs: each("pump", "boiler"))
   expect broken_rule(:engineer, db => db.circuits.put("pump", looped)).contains("needs itself")
+  fan = circuit("Fan", 100, 300, needs: "boiler")
+  expect broken_rule(:engineer, db => db.circuits.put("fan", fan)) == ""
 }
 
 test "a circuit only comes on in a blackout, when its surge fits" {
