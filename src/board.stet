@@ -1,12 +1,15 @@
 // What everyone sees of a blackout.
+import calls { Seen }
 import fields
-import server/backend { Now, User }
+import server/backend { Now, Tx, User }
 import ./account
 import ./circuit { Circuit }
 import ./circuits
 import ./freezing { Building }
 import ./generator { Load, Obstacle }
+import ./headroom
 import ./plan { Step }
+import ./roles { Role }
 import ./state { Blackout, State }
 import ./switching { Breaker }
 import ./wiring { Node }
@@ -43,6 +46,32 @@ pub data Board {
 
 // Returns none until the generator's limit has been set.
 export query current(_user: User, db: State, now: Now) -> Board? {
+  claim succeeds and result?.load.limit == db.generator?.limit
+  claim if succeeds and result is some(board) { board.blackout == db.blackout and board.now == now }
+  claim if succeeds and result is some(board) {
+    board.load.running == headroom.running_load(db)
+      and board.load.drawn == headroom.drawn_load(db, now)
+  }
+
+  // Every circuit has a row, which offers it just when the brief says to.
+  claim if succeeds and result is some(board) {
+    every id: Text {
+      if db.circuits.row(id) is not none {
+        any row in board.rows { row.id == id }
+      }
+    }
+  }
+
+  claim if succeeds and result is some(board) {
+    every row in board.rows {
+      db.circuits.row(row.id) is some(circuit)
+        and row.running == headroom.running_watts(circuit)
+        and row.surge == headroom.surge_watts(circuit)
+        and (row.status is :offered) == headroom.may_start(db, circuit, now)
+        and (if db.blackout is some(blackout) { row.breaker == Breaker(row.id, circuit, blackout) })
+    }
+  }
+
   load = db.load(try db.generator, now)
   blackout = db.blackout else Blackout { id: "", began: now }
   saved = db.circuits.all().to_map()
@@ -103,4 +132,26 @@ fn nodes_for(saved: Map<Text, Circuit>, began: Moment, now: Moment) -> List<Node
     time_left: freezing.time_left(circuit, began, now),
     is_on: circuit.is_on(),
   })
+}
+
+// Nothing calls this. It proves that a technician who presses a button that the board offered is
+// never refused, then or later, unless someone has changed the station in between.
+pub fn offer_is_accepted(
+  user: User,
+  edit db: State,
+  edit tx: Tx,
+  shown_at: Now,
+  position: Size,
+) -> Bool fails nothing {
+  claim result
+
+  if tx.role < Role.technician.rank or tx.now < shown_at { return true }
+  shown = current(user, db, shown_at) catch _ { return false }
+  board = shown else return true
+  row = board.rows.get(position) else return true
+  if board.blackout is none or row.status is not :offered { return true }
+
+  proof headroom.waiting_adds_no_load(db, shown_at, tx.now)
+  switching.switch_on(user, edit db, edit tx, Seen.of(row.breaker)) catch _ { return false }
+  db.circuits.get(row.id)?.is_on() == true
 }

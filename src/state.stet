@@ -7,6 +7,7 @@ import server/saved_state
 import server/store
 import ./circuit { Circuit }
 import ./generator { Generator, Load }
+import ./headroom
 import ./roles { Role }
 import ./rules
 
@@ -64,6 +65,11 @@ pub type State {
 pub State is store.Tables
 
 pub fn State.load(self, generator: Generator, now: Moment) -> Load {
+  claim result.limit == generator.limit
+  claim result.running == headroom.running_load(self)
+  claim result.drawn == headroom.drawn_load(self, now)
+  claim result.running <= result.drawn
+
   circuits = @circuits.all().values()
   Load {
     limit: generator.limit,

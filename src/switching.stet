@@ -9,7 +9,9 @@ import ./circuit { Circuit, Position, Switch, Watts }
 import ./circuits
 import ./freezing
 import ./generator { Obstacle }
+import ./headroom
 import ./log
+import ./roles { Role }
 import ./state { Blackout, State }
 
 // A circuit's breaker as a screen showed it. Its `revision` is new with each switch and each
@@ -21,6 +23,19 @@ pub fn Breaker.new(id: Str, circuit: Circuit, blackout: Blackout) -> Breaker {
 }
 
 export mutation switch_on(_user: User, edit db: State, edit tx: Tx, seen: Seen<Breaker>) {
+  spec wanted = seen.value.circuit_id
+  claim succeeds
+    == (old tx.role >= Role.technician.rank
+      and (old db).blackout is some(blackout)
+      and (old db).circuits.row(wanted) is some(saved)
+      and seen.value == Breaker(wanted, saved, blackout)
+      and headroom.may_start(old db, saved, old tx.now))
+  claim if succeeds {
+    db.circuits.row(wanted) is some(saved) and headroom.is_on(saved)
+  }
+
+  claim db.circuits.differs_only_at((old db).circuits, wanted)
+
   access.check_technician(tx)
   id = seen.value.circuit_id
   var circuit = circuit_to_switch(db, seen, to_on: true)
