@@ -72,6 +72,10 @@ export query current(_user: User, db: State, now: Now) -> Board? {
     }
   }
 
+  claim if succeeds and result is some(board) {
+    freezing.is_freeze_order(board.buildings, headroom.listed(db), db.blackout?.began else now, now)
+  }
+
   load = db.load(try db.generator, now)
   blackout = db.blackout else Blackout { id: "", began: now }
   saved = db.circuits.all().to_map()

@@ -17,7 +17,15 @@ pub data Details {
 }
 
 // How long its building can go without it, starting from warm.
-pub fn Details.endurance(self) -> Duration? { @hours_unheated.map(hours => 36s * hours.units) }
+pub fn Details.endurance(self) -> Duration? {
+  // `units` are hundredths of an hour.
+  claim match @hours_unheated {
+    some(hours) => result is some(time) and time.ms() * 100 == hours.units * 3_600_000
+    none => result is none
+  }
+
+  @hours_unheated.map(hours => 36s * hours.units)
+}
 
 pub type Position = off | on(surge_ends: Moment)
 

@@ -11,7 +11,7 @@ pub spec fn surge_watts(circuit: Circuit) -> Int {
   max(circuit.details.surge, running_watts(circuit))
 }
 
-spec fn listed(db: State) -> List<Circuit> { db.circuits.entries().map(entry => entry.1) }
+pub spec fn listed(db: State) -> List<Circuit> { db.circuits.entries().map(entry => entry.1) }
 
 pub spec fn running_load(db: State) -> Int {
   listed(db).sum(circuit => if is_on(circuit) { running_watts(circuit) } else { 0 })
