@@ -1,0 +1,86 @@
+// Calls the exports on a State with no server around it, which is quick enough for long generated
+// runs. Each change still has to pass the State's rules.
+import calls { Edit, Seen }
+import server/backend { Tx, User }
+import server/saved_state
+import ./blackout
+import ./board { Board, Row }
+import ./circuit { Details, Watts }
+import ./circuits
+import ./generator { Generator }
+import ./roles { Role }
+import ./state { State }
+import ./switching
+
+// The changes that are made at one moment share a Tx, since two fake ones would give the same ids.
+pub type Desk { db: State, tx: Tx }
+
+fn tx_at(now: Moment) -> Tx { saved_state.fake_tx("ann", now, Role.engineer.rank) }
+
+pub fn Desk.new() -> Desk { Desk { db: State {}, tx: tx_at(Moment.from_seconds(1_800_000_000)) } }
+pub fn Desk.wait(edit self, time: Duration) { @tx = tx_at(@tx.now + time) }
+
+pub fn Desk.board(self) -> Board {
+  board.current(backend.fake_user("ann"), @db, @tx.now) else panic("there's no generator")
+}
+
+pub fn Desk.row(self, name: Str) -> Row? { copy @board().rows.first_where(row => row.name == name) }
+
+// Makes one change as an engineer, and returns false if it's refused.
+fn Desk.change<E>(edit self, call: fn(User, edit State, edit Tx) fails E) -> Bool {
+  var after = copy @db
+  call(backend.fake_user("ann"), edit after, edit @tx) catch _ { return false }
+  saved_state.run_rules(@db, after, edit @tx)
+  expect @tx.broken_rule is none
+  @db = after
+  true
+}
+
+pub fn Desk.set_limit(edit self, limit: Watts) -> Bool {
+  change = Edit.of(@db.generator, some(Generator { limit }))
+  @change((user, db, tx) => { _ = blackout.set_generator(user, edit db, edit tx, change) })
+}
+
+pub fn Desk.declare(edit self, minutes_ago: Int) -> Bool {
+  @change((user, db, tx) => blackout.declare(user, edit db, edit tx, minutes_ago))
+}
+
+pub fn Desk.end(edit self) -> Bool {
+  id = Text(@db.blackout?.id else "")
+  @change((user, db, tx) => blackout.end(user, edit db, edit tx, id))
+}
+
+// Adds the circuit, or corrects the one that has its name.
+pub fn Desk.save(edit self, details: Details) -> Bool {
+  row = @row(details.name) else {
+    return @change((user, db, tx) => { _ = circuits.add(user, edit db, edit tx, details) })
+  }
+
+  change = Edit.of(circuits.find(@db, row.id).details, details)
+  @change((user, db, tx) => { _ = circuits.update(user, edit db, edit tx, row.id, change) })
+}
+
+pub fn Desk.remove(edit self, row: Row) -> Bool {
+  seen = Seen.of(circuits.find(@db, row.id).details)
+  @change((user, db, tx) => circuits.remove(user, edit db, edit tx, row.id, seen))
+}
+
+pub fn Desk.switch(edit self, row: Row, to_on: Bool) -> Bool {
+  seen = Seen.of(row.breaker)
+  @change((user, db, tx) => if to_on {
+    switching.switch_on(user, edit db, edit tx, seen)
+  } else {
+    switching.switch_off(user, edit db, edit tx, seen)
+  })
+}
+
+pub fn Desk.trip(edit self) -> Bool {
+  closed = @board().rows.filter(row => row.status is :on | :starting(_))
+  seen = Seen.of(closed.map(row => row.breaker))
+  @change((user, db, tx) => switching.trip(user, edit db, edit tx, seen))
+}
+
+pub fn Desk.measure(edit self, row: Row, watts: Watts) -> Bool {
+  seen = Seen.of(row.running)
+  @change((user, db, tx) => switching.measure(user, edit db, edit tx, row.id, seen, watts))
+}

@@ -1,0 +1,204 @@
+// Compares the server with a plain model of SPEC.md and NOTES.md, through generated runs of all
+// that people can record. The model shares no code with the server. It has no dates, and ticks
+// instead.
+import ./board { Board }
+import ./circuit { Details, Hours }
+import ./desk { Desk }
+
+type Slot = a | b | c | d
+type Small = Int where 1 <= it <= 4
+
+// Two of these are one building, spelled differently.
+table Site    | spelling: Str | building: Str {
+  hut         | "Hut"         | "hut"
+  shouted_hut | "HUT"         | "hut"
+  lab         | "Lab"         | "lab"
+  store       | "Store"       | "store"
+}
+
+table Pause | seconds: Int {
+  moment    | 10
+  surge     | 30
+  short     | 1_200
+  long      | 7_200
+}
+
+data Listing { site: Site, running: Small, extra_surge: Small, needs: Slot?, hours: Small? }
+
+type Action =
+  | save(Slot, Listing)
+  | remove(Slot)
+  | switch(Slot, to_on: Bool)
+  | switch_all_on
+  | measure(Slot, Small)
+  | trip
+  | set_limit(Small)
+  | declare(hours_ago: Small)
+  | end
+  | wait(Pause)
+
+// Times are in seconds. `cold` is how much of its building's time is used up.
+data Plain { listing: Listing, running: Int, is_on: Bool = false, surge_left: Int = 0, cold: Int }
+
+fn Plain.surge(self) -> Int { max(@running, @listing.running + @listing.extra_surge) }
+
+// `dark_for` is none while there's no blackout.
+type Model { circuits: Map<Slot, Plain> = Map(), limit: Int, dark_for: Int? = none }
+
+fn Model.lit(self) -> List<Plain> { @circuits.values().filter(it => it.is_on) }
+fn Model.is_on(self, slot: Slot) -> Bool { @circuits.get(slot)?.is_on == true }
+
+fn Model.drawn(self) -> Int {
+  @lit().sum(it => if it.surge_left > 0 { it.surge() } else { it.running })
+}
+
+fn Model.fits(self, slot: Slot) -> Bool {
+  it = @circuits[slot]
+  not it.is_on
+    and (it.listing.needs.map(first => @is_on(first)) else true)
+    and @drawn() + it.surge() <= @limit
+}
+
+fn Model.depends_on(self, slot: Slot, other: Slot) -> Bool {
+  slot == other or (@circuits[slot].listing.needs is some(next) and @depends_on(next, other))
+}
+
+fn Model.tick(edit self) {
+  @dark_for = (@dark_for else return) + 10
+  for _, edit it in @circuits {
+    it.surge_left = max(0, it.surge_left - 10)
+    it.cold = max(0, it.cold + if it.is_on { -10 } else { 10 })
+  }
+}
+
+fn Model.save(edit self, slot: Slot, listing: Listing) -> Bool {
+  if listing.needs is some(first) {
+    if not @circuits.has(first) or @depends_on(first, slot) { return false }
+    if @is_on(slot) and not @is_on(first) { return false }
+  }
+
+  fresh = Plain { listing, running: listing.running, cold: @dark_for else 0 }
+  edit it = @circuits.get_or_insert(slot, fresh)
+  if it.listing.running != listing.running { it.running = listing.running }
+  it.listing = listing
+  true
+}
+
+fn Model.switch(edit self, slot: Slot, to_on: Bool) -> Bool {
+  may_stop = @is_on(slot) and not @lit().any(it => it.listing.needs == slot)
+  if @dark_for is none or not (if to_on { @fits(slot) } else { may_stop }) { return false }
+  @circuits[slot].is_on = to_on
+  @circuits[slot].surge_left = 30
+  true
+}
+
+fn details_of(slot: Slot, listing: Listing, desk: Desk) -> Details {
+  Details {
+    name: slot.name,
+    building: listing.site.spelling,
+    running: listing.running,
+    surge: listing.running + listing.extra_surge,
+    needs: listing.needs.map(first => desk.row(first.name)?.id else "gone"),
+    hours_unheated: listing.hours.map(hours => Hours.units(hours * 100)),
+  }
+}
+
+// Takes the action in both, and expects the server to accept it just when the model does.
+fn act(edit desk: Desk, edit model: Model, action: Action) {
+  is_dark = model.dark_for is not none
+  match action {
+    :save(slot, listing) => {
+      details = details_of(slot, listing, desk)
+      expect desk.save(details) == model.save(slot, listing)
+    }
+    :remove(slot) => if desk.row(slot.name) is some(row) {
+      is_free =
+        not model.is_on(slot) and not model.circuits.any((_, it) => it.listing.needs == slot)
+      expect desk.remove(row) == is_free
+      if is_free { _ = model.circuits.swap_remove(slot) }
+    }
+    :switch(slot, to_on) => if desk.row(slot.name) is some(row) {
+      expect desk.switch(row, to_on) == model.switch(slot, to_on)
+    }
+    :switch_all_on => for slot in Slot.all { act(edit desk, edit model, :switch(slot, true)) }
+    :measure(slot, small) => if desk.row(slot.name) is some(row) {
+      expect desk.measure(row, small * 2) == is_dark
+      if is_dark { model.circuits[slot].running = small * 2 }
+    }
+    :trip => {
+      expect desk.trip() == not model.lit().is_empty()
+      for _, edit it in model.circuits { it.is_on = false }
+    }
+    :set_limit(small) => {
+      expect desk.set_limit(small * 5)
+      model.limit = small * 5
+    }
+    :declare(hours_ago) => {
+      expect desk.declare(hours_ago * 60) == not is_dark
+      if is_dark { return }
+      model.dark_for = hours_ago * 3_600
+      for _, edit it in model.circuits { it.cold = hours_ago * 3_600 }
+    }
+    :end => {
+      expect desk.end() == is_dark
+      model.dark_for = none
+      for _, edit it in model.circuits {
+        it = Plain { listing: it.listing, running: it.running, cold: 0 }
+      }
+    }
+    :wait(pause) => {
+      desk.wait(1s * pause.seconds)
+      for _ in 0..pause.seconds / 10 { model.tick() }
+    }
+  }
+}
+
+// Each heated building, with the seconds that it has left, or none if all its heaters are on.
+fn Model.countdowns(self) -> Map<Text, Int?> {
+  var countdowns = Map<Text, Int?>()
+  for _, it in @circuits {
+    left = (it.listing.hours else continue) * 3_600 - it.cold
+    edit least = countdowns.get_or_insert(it.listing.site.building, none)
+    if not it.is_on { least = min(left, least else left) }
+  }
+
+  countdowns
+}
+
+fn compare(board: Board, model: Model) {
+  expect (board.blackout is none) == (model.dark_for is none)
+  expect board.load.running == model.lit().sum(it => it.running)
+  expect board.load.spare() == model.limit - model.drawn()
+  expect board.rows.size == model.circuits.size
+  for row in board.rows {
+    slot = Slot.from_name(row.name) else never
+    it = model.circuits[slot]
+    expect (row.status is :on | :starting(_)) == it.is_on
+    expect (row.status is :offered) == model.fits(slot)
+    expect row.freezes_at == it.listing.hours.map(hours => board.now + 1h * hours - 1s * it.cold)
+  }
+
+  shown = board.buildings.map(it => {
+    (it.name.lower_ascii(), it.freezes_at.map(moment => (moment - board.now).seconds()))
+  })
+
+  expect Map.of(shown, it => it) == model.countdowns() and shown.size == model.countdowns().size
+  expect shown == shown.sorted_by(it => it.1 else Int.max_value())
+}
+
+type Run = List<Action> where 20 <= it.size <= 60
+
+test "the board agrees with a plain model after all that's recorded" (
+  listings: [Listing; 4],
+  run: Run,
+) {
+  set_time_limit(2m)
+  var desk = Desk(), model = Model { limit: 0 }
+  act(edit desk, edit model, :set_limit(3))
+  for slot in Slot.all { act(edit desk, edit model, :save(slot, listings[Int(slot)])) }
+  act(edit desk, edit model, :declare(1))
+  for action in run {
+    act(edit desk, edit model, action)
+    compare(desk.board(), model)
+  }
+}
