@@ -8,6 +8,7 @@ The brief doesn't settle these. Each has the answer that the app gives today.
 3. **How fast does a building warm up again?** A minute of heat wins back a minute of cold, up to its full time. A real building may be slower.
 4. **What if a measurement, a corrected circuit or a lowered limit puts the load over the limit?** It's saved, since it's the truth. Everyone sees the overload and what to switch off, and nothing can be switched on until it's gone.
 5. **What if a building has several heating circuits?** It counts as heated only when all of them are on, and freezes when the first of them runs out.
+6. **Should a building with 15 minutes or less always go first, even if another then freezes?** It does. If it can only ever go an hour or so unheated, it also never has heat to spare, so a large surge that would have fitted before it may be kept out until that building freezes. Starting the surge first would have cost it one surge time. The board says to tell the engineer, and a technician may still switch them in the other order.
 
 ## Rules that always hold
 Who may do what:

@@ -1,0 +1,160 @@
+// A crew follow the guide on generated stations, with the buildings' clocks running.
+import ../share/risk { risk_window }
+import ./board { Board, Row }
+import ./circuit { Details, Hours }
+import ./desk { Desk }
+
+type Small = Int where 0 <= it <= 11
+data Drawn { needs: Small?, running: Small, extra: Small, half_hours: Small? }
+type Station = List<Drawn> where 2 <= it.size <= 6
+
+// Each circuit has a building of its own, which can go from 30 minutes to 6 hours unheated.
+fn in_blackout(station: [Drawn], limit: Int) -> Desk {
+  var desk = Desk()
+  expect desk.set_limit(limit)
+  for i, it in station {
+    needs = if i > 0 and it.needs is some(earlier) { desk.row("{earlier % i}")?.id } else { none }
+    expect desk.save(Details {
+      name: "{i}",
+      building: "{i}",
+      running: it.running + 1,
+      surge: it.running + 1 + it.extra,
+      needs,
+      hours_unheated: it.half_hours.map(n => Hours.units(50 * (n + 1))),
+    })
+  }
+
+  expect desk.declare(0)
+  desk
+}
+
+fn is_on(row: Row) -> Bool { row.status is :on | :starting(_) }
+
+fn is_frozen(board: Board) -> Bool {
+  board.buildings.any(it => it.freezes_at is some(moment) and moment <= board.now)
+}
+
+// A switch takes the crew 20 s, which is less than a surge. With none to make, they look again in
+// five minutes. Returns how many they made.
+fn follow(edit desk: Desk, time: Duration, check: fn(Board)) -> Int {
+  end = desk.board().now + time
+  var switches = 0
+  loop {
+    board = desk.board()
+    if board.now >= end { return switches }
+    check(board)
+    step = board.steps.first() else {
+      expect board.load.running <= board.load.limit
+      desk.wait(5m)
+      continue
+    }
+
+    row = board.rows[step.circuit]
+    if row.status is not :blocked(:another_is_starting) {
+      expect desk.switch(row, step.to_on)
+      switches += 1
+    }
+
+    desk.wait(20s)
+  }
+}
+
+// Tries every order of starting `wanted`, on top of `load`. `on` has the names of those that are
+// on.
+fn can_start_all(wanted: [Row], on: [Text], load: Int, limit: Int) -> Bool {
+  wanted.is_empty() or wanted.any(row => {
+    (row.needs.map(first => on.has(first)) else true)
+      and load + row.surge <= limit
+      and can_start_all(
+        wanted.filter(it => it.id != row.id),
+        on + [copy row.name],
+        load + row.running,
+        limit,
+      )
+  })
+}
+
+// The circuits that `is_wanted` picks, and all that they need.
+fn with_prerequisites(rows: [Row], is_wanted: fn(Row) -> Bool) -> List<Row> {
+  var found = List<Row>()
+  for row in reverse rows {
+    if is_wanted(row) or found.any(it => it.needs == row.name) { found.push(row) }
+  }
+
+  found
+}
+
+test "if the generator can start all of the heating, nothing freezes" (
+  station: Station,
+  spare: Small,
+) {
+  set_time_limit(2m)
+  heating =
+    with_prerequisites(in_blackout(station, 1).board().rows, row => row.freezes_at is not none)
+  var least = 1
+  while not can_start_all(heating, [], 0, least) { least += 1 }
+
+  var desk = in_blackout(station, least + spare / 4)
+  _ = follow(edit desk, 12h, board => { expect not is_frozen(board) })
+}
+
+// The guide only rests once nothing that can be spared would make room for a building at risk.
+fn check_nothing_is_neglected(board: Board) {
+  if not board.steps.is_empty() { return }
+  for goal in board.rows.filter(row => not is_on(row)) {
+    freezes_at = goal.freezes_at else continue
+    if freezes_at - board.now > risk_window { continue }
+
+    can_spare_from = max(freezes_at, board.now) + 1h
+    kept = with_prerequisites(board.rows, row => {
+      row.id == goal.id
+        or (is_on(row) and row.freezes_at is some(moment) and moment < can_spare_from)
+    })
+
+    (staying, starting) = (kept.filter(is_on), kept.filter(row => not is_on(row)))
+    load = staying.sum(row => row.running)
+    expect not can_start_all(starting, staying.map(row => row.name), load, board.load.limit)
+  }
+}
+
+type Upset =
+  | trip
+  | set_limit(Small)
+  | measure(circuit: Small, watts: Small)
+  | switch(circuit: Small)
+
+type Upsets = List<Upset> where 1 <= it.size <= 4
+
+test "through upsets, each step is accepted, no building is neglected, and the crew get to rest" (
+  station: Station,
+  limit: Small,
+  upsets: Upsets,
+) {
+  set_time_limit(2m)
+  var desk = in_blackout(station, 8 + limit * 3)
+  for upset in upsets {
+    switches = follow(edit desk, 4h, check_nothing_is_neglected)
+    expect switches <= 8 * station.size
+
+    rows = desk.board().rows
+    _ = match upset {
+      :trip => desk.trip()
+      :set_limit(small) => desk.set_limit(8 + small * 3)
+      :measure(i, watts) => desk.measure(rows[i % rows.size], watts * 2 + 1)
+      :switch(i) => desk.switch(rows[i % rows.size], to_on: not is_on(rows[i % rows.size]))
+    }
+  }
+}
+
+// NOTES.md asks the owner about this. Starting the fan first would have heated both buildings.
+test "a building that can't wait, and can't spare an hour, keeps a large surge out for good" {
+  var desk = Desk()
+  trace = Details { name: "Trace", building: "Tank", running: 3, surge: 3, hours_unheated: 0.75 }
+  fan = Details { name: "Fan", building: "Galley", running: 2, surge: 9, hours_unheated: 3.0 }
+  expect desk.set_limit(10) and desk.save(trace) and desk.save(fan)
+
+  minutes_ago = each(29, 30)
+  expect desk.declare(minutes_ago)
+  _ = follow(edit desk, 4h, check_nothing_is_neglected)
+  expect is_frozen(desk.board()) == (minutes_ago == 30)
+}
