@@ -1,9 +1,13 @@
 import server/access_test { Customer }
-import server/scenarios { anonymous }
+import server/scenarios { Reply, TestClient, anonymous, as_user }
 import server/two_worlds
 import ./account { engineer }
+import ./circuits { revise }
 import ./main { play }
 import ./people { crew, id_of, technician }
+import ./station { add, board_of, end_blackout, measure, off, on, set_limit, trip }
+import ./blackout
+import ./sample
 
 // Everyone at the station works on the same data, so this is about roles, and about people who have
 // signed out or left. It finds each export by itself.
@@ -25,6 +29,8 @@ fn set_up_users(name: Str) -> Customer {
   (ingrid, tech, watcher) = (engineer(), technician("tech-{name}"), crew("crew-{name}"))
   (signed_out, leaver) = (technician("old-{name}"), technician("left-{name}"))
   expect signed_out.post("/_calls/sign_out", "").status() == 204
+  pump = add(ingrid, "Pump {name}", "Hut", 100, 100)
+  revise(ingrid, add(ingrid, "Fan {name}", "Hut", 100, 100), details => details.needs = pump)
   Customer {
     people: [copy tech, copy watcher],
     staff: [copy ingrid],
@@ -50,5 +56,70 @@ test "only an engineer can tell what someone's email address is" with scenarios 
       () => ingrid.post_call(Server.people.invite("Ann", "ann@example.com", :crew)),
       () => ingrid.post_call(Server.people.invite("Ann", "amy@example.com", :crew)),
     )
+    record_one_of_everything(ingrid, bo, [copy bo, anonymous()])
   })
+}
+
+// Returns the reply that signs her in.
+fn ann_joins(ingrid: TestClient, email: Str) -> Reply {
+  code = ingrid.send(Server.people.invite("Ann", email, :engineer))
+  anonymous().send(Server.account.choose_password(code, "known only to Ann"))
+  anonymous().post_call(Server.account.sign_in(email, "known only to Ann"))
+}
+
+// The board, the log and some refusals name whoever acted, so here the secret is her address.
+test "nothing that someone records gives their email address away" with scenarios {
+  set_time_limit(5m)
+  two_worlds.run(
+    play,
+    worlds => {
+      (ingrid, bo, di) = (engineer(), technician("Bo"), crew("Di"))
+      outsiders = [copy bo, di, anonymous()]
+      ann = as_user("Ann").with_login(
+        worlds.secretly_either(
+          owner: ingrid,
+          outsiders: outsiders,
+          () => ann_joins(ingrid, "ann@example.com"),
+          () => ann_joins(ingrid, "amy@example.com"),
+        )
+      )
+
+      record_one_of_everything(ann, bo, outsiders)
+
+      // two_worlds would send Ann's own password here, which is meant to sign her in.
+      expect anonymous().send(Server.account.sign_in("ann@example.com", "a wrong guess")) fails _
+    },
+    except: ["POST /_calls/account/sign_in"],
+  )
+}
+
+// two_worlds can't make up the arguments for these calls, so the outsiders send each one here.
+// Those that are out of date draw the refusals that say who got there first.
+fn record_one_of_everything(actor: TestClient, bo: TestClient, outsiders: [TestClient]) {
+  actor.send(Server.sample.load())
+  actor.send(Server.blackout.declare(0))
+  late_presses = [on(bo, "HF radio"), off(bo, "Fuel pump"), measure(bo, "HF radio", 500), trip(bo)]
+  for name in ["HF radio", "Fuel pump"] { actor.send(on(actor, name)) }
+  actor.send(off(actor, "Fuel pump"))
+  actor.send(measure(actor, "HF radio", 700))
+  engineers_calls = [
+    Server.sample.load(),
+    Server.blackout.declare(0),
+    Server.blackout.end(board_of(bo).blackout?.id else ""),
+  ]
+  for outsider in outsiders {
+    for call in late_presses[..] + engineers_calls { expect outsider.send(call) fails _ }
+  }
+
+  expect set_limit(bo, 30_000) fails _
+  set_limit(actor, 30_000)
+  bo.send(off(bo, "HF radio"))
+  bo.send(on(bo, "HF radio"))
+  bo.send(measure(bo, "HF radio", 500))
+  bo.send(trip(bo))
+  actor.send(on(actor, "Fuel pump"))
+  actor.send(trip(actor))
+  end_blackout(actor)
+  actor.send(Server.blackout.declare(0))
+  actor.send(on(actor, "Fuel pump"))
 }

@@ -1,6 +1,7 @@
 // The server's routes.
 import server/backend
 import server/http
+import server/members
 import ./account
 import ./blackout
 import ./board
@@ -21,14 +22,24 @@ pub fn config() -> http.Config {
 // A file's add_routes serves its queries and mutations.
 pub fn add(edit router: backend.Router) {
   account.add_routes(edit router)
+  people.add_routes(edit router)
+  backend.add_sign_out(edit router, database)
+  add_station_routes(edit router)
+}
+
+fn add_station_routes(edit router: backend.Router) {
+  // An account holds its owner's email address, which only engineers may see.
+  claim never uses members.Members.get
+  claim never uses members.Members.list
+  claim never uses members.Members.by_name
+  claim never uses members.Members.any_by_name
+
   blackout.add_routes(edit router)
   board.add_routes(edit router)
   circuits.add_routes(edit router)
   log.add_routes(edit router)
-  people.add_routes(edit router)
   sample.add_routes(edit router)
   switching.add_routes(edit router)
-  backend.add_sign_out(edit router, database)
 }
 
 // Says who sent each request.
