@@ -15,9 +15,14 @@ pub fn setup_is_unchanged(before: State, after: State) -> Bool {
   after.circuits.all_changes(before.circuits, (_, was, now) => was?.details == now?.details)
     and after.generator == before.generator
     and after.blackout == before.blackout
+    and after.past_blackouts.all_changes(before.past_blackouts, (_, _, _) => false)
 }
 
-pub fn circuits_are_unchanged(before: State, after: State) -> Bool {
+pub fn nothing_is_recorded(before: State, after: State) -> Bool {
+  circuits_are_unchanged(before, after) and after.log.all_changes(before.log, (_, _, _) => false)
+}
+
+fn circuits_are_unchanged(before: State, after: State) -> Bool {
   after.circuits.all_changes(before.circuits, (_, was, now) => was == now)
 }
 

@@ -104,10 +104,11 @@ pub State is saved_state.Stored {
   fn rules(before: State, after: State, edit tx: saved_state.Tx) {
     is_engineer = tx.role >= Role.engineer.rank
 
-    tx.guard_rule(
+    kept_names = tx.keeps_rule(
       "only an engineer can set someone else's name",
       is_engineer or rules.only_own_name_changes(before, after, tx.user_id),
     )
+    proved require kept_names
 
     kept_setup = tx.keeps_rule(
       "only an engineer sets up the station, and declares or ends a blackout",
@@ -117,7 +118,7 @@ pub State is saved_state.Stored {
 
     kept_switchers = tx.keeps_rule(
       "the crew record nothing",
-      tx.role >= Role.technician.rank or rules.circuits_are_unchanged(before, after),
+      tx.role >= Role.technician.rank or rules.nothing_is_recorded(before, after),
     )
     proved require kept_switchers
 

@@ -76,6 +76,8 @@ test "only an engineer sets up the station" {
   expect broken_rule(:technician, db => db.circuits.remove("boiler")).contains("sets up")
   expect broken_rule(:technician, db => db.generator = Generator { limit: 1 }).contains("sets up")
   expect broken_rule(:technician, db => db.blackout = none, before: in_blackout(1)).contains("ends")
+  past = PastBlackout { began: Moment.epoch(), ended: Moment.epoch() }
+  expect broken_rule(:technician, db => db.past_blackouts.put("0", past)).contains("ends")
 }
 
 test "a prerequisite exists" {
@@ -184,6 +186,8 @@ test "a building's clock isn't reset during a blackout" {
 
 test "the crew record nothing" {
   expect broken_rule(:crew, db => force_on(edit db, "pump"), before: in_blackout(9_000))
+    == "the crew record nothing"
+  expect broken_rule(:crew, db => force_entry(edit db, :tripped), before: in_blackout(9_000))
     == "the crew record nothing"
 }
 
