@@ -155,6 +155,7 @@ pub fn offer_is_accepted(
   row = board.rows.get(position) else return true
   if board.blackout is none or row.status is not :offered { return true }
 
+  // The offer was worked out when it was shown, and still holds now.
   proof headroom.waiting_adds_no_load(db, shown_at, tx.now)
   switching.switch_on(user, edit db, edit tx, Seen.of(row.breaker)) catch _ { return false }
   db.circuits.get(row.id)?.is_on() == true

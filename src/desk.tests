@@ -17,7 +17,10 @@ pub type Desk { db: State, tx: Tx }
 
 fn tx_at(now: Moment) -> Tx { saved_state.fake_tx("ann", now, Role.engineer.rank) }
 
-pub fn Desk.new() -> Desk { Desk { db: State {}, tx: tx_at(Moment.from_seconds(1_800_000_000)) } }
+pub fn Desk.new() -> Desk {
+  Desk { db: State {}, tx: tx_at(Moment.from_seconds(1_800_000_000)) }
+}
+
 pub fn Desk.wait(edit self, time: Duration) { @tx = tx_at(@tx.now + time) }
 
 pub fn Desk.board(self) -> Board {
@@ -52,9 +55,8 @@ pub fn Desk.end(edit self) -> Bool {
 
 // Adds the circuit, or corrects the one that has its name.
 pub fn Desk.save(edit self, details: Details) -> Bool {
-  row = @row(details.name) else {
-    return @change((user, db, tx) => { _ = circuits.add(user, edit db, edit tx, details) })
-  }
+  row = @row(details.name)
+    else return @change((user, db, tx) => { _ = circuits.add(user, edit db, edit tx, details) })
 
   change = Edit.of(circuits.find(@db, row.id).details, details)
   @change((user, db, tx) => { _ = circuits.update(user, edit db, edit tx, row.id, change) })

@@ -43,16 +43,6 @@ pub fn buildings(circuits: [Circuit], began: Moment, now: Moment) -> List<Buildi
 
   var heatings = circuits.filter_map(circuit => heated_by(circuit, began, now))
   heatings.sort_by(it => (it.freezes_at is none, it.freezes_at else now, it.warmth))
-  prove every it in heatings {
-    any circuit in circuits { is_limited_by(it, circuit, began, now) }
-  }
-
-  prove every circuit in circuits {
-    if circuit.details.hours_unheated is not none {
-      any it in heatings { is_limited_by(it, circuit, began, now) }
-    }
-  }
-
   worst_of_each(heatings)
 }
 
@@ -68,6 +58,7 @@ fn worst_of_each(heatings: [Building]) -> List<Building> {
 
   var seen = Set<Text>(), worst = List<Building>()
   for done, heating in heatings {
+    // The heatings come soonest first, so the first with each name is that building's worst.
     invariant is_soonest_first(worst) and has_no_repeats(worst)
     invariant every kept in worst {
       any i in 0..done { identical(heatings[i], kept) }

@@ -4,7 +4,6 @@ import calls { Edit, ExportCall }
 import tasks
 import server/scenarios { TestClient }
 import ./blackout
-import ./circuits
 import ./generator { Generator }
 import ./log
 import ./main { play }
