@@ -20,20 +20,27 @@ Who may do what:
 The generator:
 - A circuit is only offered, or recorded as on, during a blackout, when its prerequisite is on and its surge fits on top of the running load.
 - No switch takes the generator over its limit, even if two technicians act at once. A circuit that's still starting counts at its surge.
-- A circuit is never on while its prerequisite is off.
+- A circuit is never on while its prerequisite is off, or while there's no blackout.
+- A circuit that's on can't be removed.
 - A measured load replaces the estimate in every sum.
+
+The buildings:
+- Every building that a circuit heats is listed once, in the order that they'll freeze, and never with more time than it has.
+- Nothing that's recorded during a blackout resets a building's clock.
 
 The records:
 - A circuit's prerequisite exists, and no circuit needs itself, however indirectly.
-- There's one blackout at a time.
-- Every switch is logged under the account of whoever recorded it, and the log is never rewritten.
+- There's one blackout at a time, and its start never changes.
+- Every switch is logged with its circuit and which way it went, under the account of whoever recorded it, and the log is never rewritten.
 
 ## Other rules
 - A password link works once, for a week. Making a new one signs that person out and ends their password. An engineer has to be given a lower role first.
 - An engineer can't change their own role or disable themselves.
 - No two circuits have the same name, whatever its case. A circuit needs at most one other first, and can't be removed while another needs it.
 - A circuit whose hours are left blank heats nothing.
-- A circuit can't be switched off until those that need it are, and can't be removed while it's on.
+- A circuit can't be switched off until those that need it are.
+- A building's clock belongs to its heater. One that's added in a blackout counts as off since that began, a corrected one keeps its clock, and a removed one takes its clock with it.
+- The countdowns and surges go by the server's clock. If that's set back past a circuit's last switch, its countdown stands still until the clock catches up.
 - A blackout can be dated up to a week back. Ending it takes every circuit off the generator.
 - An engineer can load a sample station while the list is empty and there's no blackout. It keeps a limit that has already been set.
 - Technicians record a switch-on before they close the breaker, and a switch-off after they've opened it.

@@ -15,28 +15,45 @@ Open http://127.0.0.1:8081 and sign in with those, as the engineer. On Circuits,
 It sends no mail, since a dark station can't count on any. An engineer hands each person a link for choosing a password, so could sign in as someone else. Engineers can demote or disable each other.
 
 ## What's proved
-`stet prove` shows these for every change that the server can make. They're also checked as each is saved.
-- A circuit is only recorded as on during a blackout, when its surge fits on top of all that's running or still starting. No switch-on leaves the generator over its limit, whoever else is acting at the time. A measurement, a corrected circuit or a lowered limit can.
-- A circuit is never on while its prerequisite is off, and its prerequisite exists.
-- Only an engineer changes the circuits' details or the generator's limit, or declares or ends a blackout. The crew can't record a switch or a load.
-- Each change to a circuit during a blackout adds to the log, under the account that made it, and no entry is changed or removed. What the entry says is only tested.
+`stet prove` shows these for every change that the server can make, including any that's added later. They're also checked as each is saved.
+- **The limit.** A circuit is only recorded as on during a blackout, when its surge fits on top of all that's running or still starting. No switch-on leaves the generator over its limit, whoever else is acting at the time. A measurement, a corrected circuit or a lowered limit can. A circuit that's on is never removed.
+- **Prerequisites.** A circuit is never on while its prerequisite is off. Its prerequisite exists, and it's never given one that leads round a loop.
+- **The blackout.** It has a generator, and isn't dated in the future, replaced or re-dated. When it ends, it's kept on record and no circuit is left on.
+- **The buildings' clocks.** During a blackout, no switch, trip, measurement or correction resets how long a circuit's building has gone cold. The engineer can still correct its hours or its building, or remove a heater that's off.
+- **Roles.** Only an engineer changes the circuits' details, the generator's limit or someone else's name, or declares or ends a blackout. The crew can't record a switch or a load, or add to the log.
+- **The log.** Each switch is logged with its circuit's name and which way it went, apart from a trip or the end of the blackout, which has one entry for all. No entry tells of a switch, a trip, a declaration or an end that didn't happen. Any other change to a circuit during a blackout adds an entry too. Each has the right time, account and blackout, and none is changed or removed.
 
-It also shows these of the functions that decide them. That each is given the right values is only tested.
-- A circuit that's off is offered exactly when its prerequisite is on and its surge fits.
-- A measured load replaces the estimate as a circuit's running load.
-- Switching a circuit doesn't change how cold its building is at that moment.
+It shows these of what the server sends the board, whatever rows are saved.
+- **The watts.** The running load is the sum over the circuits that are on, with measured loads in place of estimates. The load that the spare watts are taken from also counts each circuit that's starting at its surge.
+- **The offers.** Every circuit is listed, and is offered exactly when it's off, its prerequisite is on and its surge fits. In a blackout, a technician's press on an offer is accepted, then or later, unless the station has been changed in between.
+- **Which buildings freeze first.** Every building that a circuit heats is listed once, soonest first. Its time is that of the first of its heaters to run out, among those that are off, and is never more than the engineer listed. Waiting never puts off the time at which a heater that's off runs out.
+- **The planner always stops,** even if it were given a loop, on which it panics.
+
+The compiler also checks that the routes for the board, the circuits, the switches, the blackout, the sample and the log never look up an account, which is where email addresses are kept.
+
+Where the proofs stop:
+- They're about calls that return, so they don't rule out a panic, and they take the store's library at its word.
+- They go by the server's clock. If that's set back, the countdowns may show too much time.
+- The rules are about changes. Rows that another release saved are checked when the server starts, and only for prerequisites, a blackout's generator and leftover switches.
+- They end at the server's reply, and cover none of the page.
 
 ## What's only tested
-- **The plan.** On generated stations, each step can be taken, following it comes to an end, and while no building is at risk it leaves out just what a search of every order does. Following it for two days keeps the sample station from freezing. It doesn't promise that for every station where that's possible.
-- **The countdowns and all of the page,** against figures that were worked out by hand.
-- **Who may see what,** and people acting at once, screens that are out of date, lost replies, crashes and restarts.
-- **That prerequisites never form a loop,** and that only an engineer sets someone else's name. Both are checked on every save.
+- **What the plan advises.** On generated stations, each step can be taken, following it comes to an end, and while no building is at risk it leaves out just what a search of every order does. With the clocks running, and through trips, measurements and new limits, the crew aren't kept switching, and it never rests while it could make room for a building at risk. If the generator can start all of the heating, nothing freezes in those runs, in which the blackout is declared at once and each building lasts 30 minutes or more. The sample station, which takes a rotation, lasts two days. **It can let a building freeze that another order would have saved** (NOTES.md, question 6).
+- **That every other valid request is accepted, and saves what was sent.** Generated runs of switches, trips, corrections, measurements and waits are compared with a plain model, along with the countdowns.
+- **The log's figures,** and what it says of a measurement, a new limit or a change to the list.
+- **All of the page,** including its subtraction for the spare watts, and each building's bar of warmth, against figures that were worked out by hand.
+- **Who may see what.** Two scenes are played twice, with one email address changed, and nobody but an engineer is sent anything different.
+- **People acting at once.** A switch-on is raced against another, a measurement, a lowered limit, a trip, its prerequisite's switch-off and the end of the blackout.
+- **Screens that are out of date,** lost replies, crashes and restarts.
+
+That no two circuits have the same name is checked on every save.
 
 `stet test --scripts` also opens the built server in Chromium, and runs it with 500 circuits, which needs Python 3.
 
 ## Where things are
 - src/state.stet has the saved data and its rules, whose conditions are in src/rules.stet. src/access.stet says who may do what.
 - src/switching.stet records switches, src/freezing.stet keeps the buildings' clocks, and src/plan.stet and src/wiring.stet plan.
+- src/headroom.stet and src/chains.stet are only for the proofs, and src/model.tests is the plain model.
 - site/src/ is the page, with the board in site/src/board/.
 
 The page uses Stet's look, data tables, dialogs, menus, comboboxes, toasts and tooltips. It leaves extra/tree_view, since a prerequisite is one column among a circuit's figures, and widgets/relative_time, since the countdowns have to go by the server's clock and to the minute. Stet has no part for charts, so the gauge and the log's chart are drawn here.
