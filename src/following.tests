@@ -117,6 +117,11 @@ fn check_nothing_is_neglected(board: Board) {
   }
 }
 
+fn follow_for_a_shift(edit desk: Desk) {
+  switches = follow(edit desk, 4h, check_nothing_is_neglected)
+  expect switches <= 8 * desk.board().rows.size
+}
+
 type Upset =
   | trip
   | set_limit(Small)
@@ -132,10 +137,8 @@ test "through upsets, each step is accepted, no building is neglected, and the c
 ) {
   set_time_limit(2m)
   var desk = in_blackout(station, 8 + limit * 3)
+  follow_for_a_shift(edit desk)
   for upset in upsets {
-    switches = follow(edit desk, 4h, check_nothing_is_neglected)
-    expect switches <= 8 * station.size
-
     rows = desk.board().rows
     _ = match upset {
       :trip => desk.trip()
@@ -143,6 +146,8 @@ test "through upsets, each step is accepted, no building is neglected, and the c
       :measure(i, watts) => desk.measure(rows[i % rows.size], watts * 2 + 1)
       :switch(i) => desk.switch(rows[i % rows.size], to_on: not is_on(rows[i % rows.size]))
     }
+
+    follow_for_a_shift(edit desk)
   }
 }
 
