@@ -21,7 +21,7 @@ It sends no mail, since a dark station can't count on any. An engineer hands eac
 - **The blackout.** It has a generator, and isn't dated in the future, replaced or re-dated. When it ends, it's kept on record and no circuit is left on.
 - **The buildings' clocks.** During a blackout, no switch, trip, measurement or correction resets how long a circuit's building has gone cold. The engineer can still correct its hours or its building, or remove a heater that's off.
 - **Roles.** Only an engineer changes the circuits' details, the generator's limit or someone else's name, or declares or ends a blackout. The crew can't record a switch or a load, or add to the log.
-- **The log.** Each switch is logged with its circuit's name and which way it went, apart from a trip or the end of the blackout, which has one entry for all. No entry tells of a switch, a trip, a declaration or an end that didn't happen. Any other change to a circuit during a blackout adds an entry too. Each has the right time, account and blackout, and none is changed or removed.
+- **The log.** Each switch is logged with its circuit's name and which way it went, apart from a trip or the end of the blackout, which has one entry for all. No entry tells of a switch, a declaration or an end that wasn't saved with it, or of a trip that left a circuit on. Any other change to a circuit during a blackout adds an entry too. Each has the right time, account and blackout, and none is changed or removed.
 
 It shows these of what the server sends the board, whatever rows are saved.
 - **The watts.** The running load is the sum over the circuits that are on, with measured loads in place of estimates. The load that the spare watts are taken from also counts each circuit that's starting at its surge.
@@ -38,12 +38,12 @@ Where the proofs stop:
 - They end at the server's reply, and cover none of the page.
 
 ## What's only tested
-- **What the plan advises.** On generated stations, each step can be taken, following it comes to an end, and while no building is at risk it leaves out just what a search of every order does. With the clocks running, and through trips, measurements and new limits, the crew aren't kept switching, and it never rests while it could make room for a building at risk. If the generator can start all of the heating, nothing freezes in those runs, in which the blackout is declared at once and each building lasts 30 minutes or more. The sample station, which takes a rotation, lasts two days. **It can let a building freeze that another order would have saved** (NOTES.md, question 6).
+- **What the plan advises.** On generated stations, each step can be taken, following it comes to an end, and while no building is at risk it leaves out just what a search of every order does. With the clocks running, and through trips, measurements and new limits, it asks for at most two switches an hour for each circuit, on average, and it never rests while it could make room for a building at risk. If the generator can start all of the heating, nothing freezes in those runs, in which the blackout is declared at once and each building lasts 30 minutes or more. The sample station, which takes a rotation, lasts two days. **It can let a building freeze that another order would have saved** (NOTES.md, question 6).
 - **That every other valid request is accepted, and saves what was sent.** Generated runs of switches, trips, corrections, measurements and waits are compared with a plain model, along with the countdowns.
 - **The log's figures,** and what it says of a measurement, a new limit or a change to the list.
 - **All of the page,** including its subtraction for the spare watts, and each building's bar of warmth, against figures that were worked out by hand.
 - **Who may see what.** Two scenes are played twice, with one email address changed, and nobody but an engineer is sent anything different.
-- **People acting at once.** A switch-on is raced against another, a measurement, a lowered limit, a trip, its prerequisite's switch-off and the end of the blackout.
+- **People acting at once.** A switch-on is raced against another, a measurement, a lowered limit, a trip, its prerequisite's switch-off and the end of the blackout, each in about ten orders.
 - **Screens that are out of date,** lost replies, crashes and restarts.
 
 That no two circuits have the same name is checked on every save.
