@@ -7,7 +7,7 @@ import ./blackout
 import ./board { Board, Row }
 import ./circuit { Details, Watts }
 import ./circuits
-import ./generator { Generator }
+import ./generator { Generator, SurgeSeconds }
 import ./roles { Role }
 import ./state { State }
 import ./switching
@@ -39,8 +39,8 @@ fn Desk.change<E>(edit self, call: fn(User, edit State, edit Tx) fails E) -> Boo
   true
 }
 
-pub fn Desk.set_limit(edit self, limit: Watts) -> Bool {
-  change = Edit.of(@db.generator, some(Generator { limit }))
+pub fn Desk.set_limit(edit self, limit: Watts, surge_seconds: SurgeSeconds = 30) -> Bool {
+  change = Edit.of(@db.generator, some(Generator { limit, surge_seconds }))
   @change((user, db, tx) => { _ = blackout.set_generator(user, edit db, edit tx, change) })
 }
 

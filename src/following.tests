@@ -151,15 +151,27 @@ test "through upsets, each step is accepted, no building is neglected, and the c
   }
 }
 
-// NOTES.md asks the owner about this. Starting the fan first would have heated both buildings.
-test "a building that can't wait, and can't spare an hour, keeps a large surge out for good" {
+// The tank can never spare an hour, so once its heater is on, the fan's surge never has room.
+test "a large surge isn't kept out for good by a building that could have waited for it" {
   var desk = Desk()
   trace = Details { name: "Trace", building: "Tank", running: 3, surge: 3, hours_unheated: 0.75 }
   fan = Details { name: "Fan", building: "Galley", running: 2, surge: 9, hours_unheated: 3.0 }
   expect desk.set_limit(10) and desk.save(trace) and desk.save(fan)
 
-  minutes_ago = each(29, 30)
-  expect desk.declare(minutes_ago)
-  _ = follow(edit desk, 4h, check_nothing_is_neglected)
-  expect is_frozen(desk.board()) == (minutes_ago == 30)
+  expect desk.declare(each(29, 30, 44))
+  _ = follow(edit desk, 4h, board => { expect not is_frozen(board) })
+}
+
+// Each of these surges takes ten minutes, and leaves no room for the next until it has passed.
+test "a circuit that heats nothing doesn't go early if a building would freeze meanwhile" {
+  var desk = Desk()
+  pump = Details { name: "Fuel", building: "Hut", running: 2, surge: 6 }
+  expect desk.set_limit(11, surge_seconds: 600) and desk.save(pump)
+  expect desk.save(Details { ..pump, name: "Glycol", needs: desk.row("Fuel")?.id })
+  boiler = Details { ..pump, name: "Boiler", needs: desk.row("Glycol")?.id, hours_unheated: 0.4 }
+  expect desk.save(boiler)
+  expect desk.save(Details { name: "Melter", building: "Shed", running: 1, surge: 11 })
+
+  expect desk.declare(0)
+  _ = follow(edit desk, 4h, board => { expect not is_frozen(board) })
 }
