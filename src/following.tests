@@ -5,11 +5,11 @@ import ./circuit { Details, Hours }
 import ./desk { Desk }
 
 type Small = Int where 0 <= it <= 11
-data Drawn { needs: Small?, running: Small, extra: Small, half_hours: Small? }
+data Drawn { needs: Small?, running: Small, extra: Small, periods: Small? }
 type Station = List<Drawn> where 2 <= it.size <= 6
 
-// Each circuit has a building of its own, which can go from 30 minutes to 6 hours unheated.
-fn in_blackout(station: [Drawn], limit: Int) -> Desk {
+// Each circuit has a building of its own, which can go from 1 to 12 of `period` unheated.
+fn set_up(station: [Drawn], limit: Int, period: Hours = 0.5) -> Desk {
   var desk = Desk()
   expect desk.set_limit(limit)
   for i, it in station {
@@ -20,10 +20,15 @@ fn in_blackout(station: [Drawn], limit: Int) -> Desk {
       running: it.running + 1,
       surge: it.running + 1 + it.extra,
       needs,
-      hours_unheated: it.half_hours.map(n => Hours.units(50 * (n + 1))),
+      hours_unheated: it.periods.map(n => Hours.units(period.units * (n + 1))),
     })
   }
 
+  desk
+}
+
+fn in_blackout(station: [Drawn], limit: Int) -> Desk {
+  var desk = set_up(station, limit)
   expect desk.declare(0)
   desk
 }
@@ -84,18 +89,51 @@ fn with_prerequisites(rows: [Row], is_wanted: fn(Row) -> Bool) -> List<Row> {
   found
 }
 
+fn heating_of(station: [Drawn]) -> List<Row> {
+  with_prerequisites(set_up(station, 1).board().rows, row => row.freezes_at is not none)
+}
+
+fn least_limit_for(wanted: [Row]) -> Int {
+  var least = 1
+  while not can_start_all(wanted, [], 0, least) { least += 1 }
+
+  least
+}
+
 test "if the generator can start all of the heating, nothing freezes" (
   station: Station,
   spare: Small,
 ) {
   set_time_limit(2m)
-  heating =
-    with_prerequisites(in_blackout(station, 1).board().rows, row => row.freezes_at is not none)
-  var least = 1
-  while not can_start_all(heating, [], 0, least) { least += 1 }
-
-  var desk = in_blackout(station, least + spare / 4)
+  var desk = in_blackout(station, least_limit_for(heating_of(station)) + spare / 4)
   _ = follow(edit desk, 12h, board => { expect not is_frozen(board) })
+}
+
+// These buildings last from 6 to 72 minutes, so few of them could ever give up their heat.
+test "however late the start and long the surges, heating that the generator can start is started" (
+  station: Station,
+  spare: Small,
+  lateness: Small,
+) {
+  set_time_limit(2m)
+  heating = heating_of(station)
+  (limit, surge_seconds) = (least_limit_for(heating) + spare / 4, each(30, 600))
+  var desk = set_up(station, limit, period: 0.1)
+  expect desk.set_limit(limit, surge_seconds: surge_seconds) and desk.declare(lateness * 5)
+
+  // A building that can't last until the last turn may have to be saved at another's cost.
+  start = desk.board()
+  last_turn = start.now + (1s * surge_seconds + 1m) * (heating.size - 1)
+  in_time = start.buildings.filter(it => (it.freezes_at else never) > start.now)
+  if in_time.any(it => (it.freezes_at else never) <= last_turn) { return }
+
+  _ = follow(edit desk, 90m, board => {
+    for building in board.buildings.filter(it => in_time.any(saved => saved.name == it.name)) {
+      expect building.freezes_at.map(moment => moment > board.now) else true
+    }
+  })
+
+  expect desk.board().buildings.all(it => it.freezes_at is none)
 }
 
 // The guide only rests once nothing that can be spared would make room for a building at risk.
