@@ -8,7 +8,7 @@ The brief doesn't settle these. Each has the answer that the app gives today.
 3. **How fast does a building warm up again?** A minute of heat wins back a minute of cold, up to its full time. A real building may be slower.
 4. **What if a measurement, a corrected circuit or a lowered limit puts the load over the limit?** It's saved, since it's the truth. Everyone sees the overload and what to switch off, and nothing can be switched on until it's gone.
 5. **What if a building has several heating circuits?** It counts as heated only when all of them are on, and freezes when the first of them runs out.
-6. **Should a building with 15 minutes or less always go first, even if another then freezes?** It does. If it can only ever go an hour or so unheated, it also never has heat to spare, so a large surge that would have fitted before it may be kept out until that building freezes. Starting the surge first would have cost it one surge time. The board says to tell the engineer, and a technician may still switch them in the other order.
+6. **May a heater be switched off for a moment, to let another's surge in?** Only if its building would last an hour longer than the other. So a heater whose building can only ever go an hour or so keeps a large surge out for good once it's on, and the other building freezes. The plan starts that surge first, but not if the first building would run out during the wait, and a technician may switch them in the other order. The board then says to tell the engineer. The alternative is to advise a short break in the heat, however little time that building has.
 
 ## Rules that always hold
 Who may do what:
@@ -47,7 +47,8 @@ The records:
 - Loads are measured during a blackout. A measurement lasts into later ones, until there's another or the engineer changes the estimate. The page asks about one that's under half or over twice the load that it replaces.
 - A building is at risk, and shown in red, in its last two hours. Its name is matched whatever its case.
 - The plan takes buildings in the order that they'll freeze, and then the circuits that heat nothing, in the order that they were listed. It leaves one out only if no order of starting has room for it beside the more urgent ones.
-- A large surge is planned ahead of a more urgent circuit if it wouldn't fit afterward, but never ahead of a building with 15 minutes or less.
+- A large surge is planned ahead of a more urgent circuit if it wouldn't fit afterward. It only goes ahead of a building with 15 minutes or less if that gets another building heated. Unless both have that little, it doesn't if the first would run out during the wait, though one that's already overdue does wait.
+- A circuit that heats nothing doesn't go early if a building would then have under 15 minutes left at its turn. Each step is reckoned to take the whole surge time.
 - For a building that's at risk and doesn't fit, the plan switches off circuits that heat nothing, and then heaters whose buildings would last at least an hour longer. In an overload it switches off whichever are least urgent.
 - The plan is advice. A technician may record any switch that the rules allow.
 - A technician can record that the generator has tripped, which marks every circuit as off.

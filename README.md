@@ -38,7 +38,7 @@ Where the proofs stop:
 - They end at the server's reply, and cover none of the page.
 
 ## What's only tested
-- **What the plan advises.** On generated stations, each step can be taken, following it comes to an end, and while no building is at risk it leaves out just what a search of every order does. With the clocks running, and through trips, measurements and new limits, it asks for at most two switches an hour for each circuit, on average, and it never rests while it could make room for a building at risk. If the generator can start all of the heating, nothing freezes in those runs, in which the blackout is declared at once and each building lasts 30 minutes or more. The sample station, which takes a rotation, lasts two days. **It can let a building freeze that another order would have saved** (NOTES.md, question 6).
+- **What the plan advises.** On generated stations, each step can be taken, following it comes to an end, and while no building is at risk it leaves out just what a search of every order does. With the clocks running, and through trips, measurements and new limits, it asks for at most two switches an hour for each circuit, on average, and it never rests while it could make room for a building at risk. If the generator can start all of the heating, nothing freezes in those runs, in which the blackout is declared at once and each building lasts 30 minutes or more. With a late declaration, ten-minute surges or buildings that last only minutes, every building is still heated, and none freezes on the way, provided that each is either overdue already or can last until the last turn. The sample station, which takes a rotation, lasts two days. **It can let a building freeze that a short break in another's heat would have saved** (NOTES.md, question 6).
 - **That every other valid request is accepted, and saves what was sent.** Generated runs of switches, trips, corrections, measurements and waits are compared with a plain model, along with the countdowns.
 - **The log's figures,** and what it says of a measurement, a new limit or a change to the list.
 - **All of the page,** including its subtraction for the spare watts, and each building's bar of warmth, against figures that were worked out by hand.

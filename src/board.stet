@@ -76,7 +76,8 @@ export query current(_user: User, db: State, now: Now) -> Board? {
     freezing.is_freeze_order(board.buildings, headroom.listed(db), db.blackout?.began else now, now)
   }
 
-  load = db.load(try db.generator, now)
+  generator = try db.generator
+  load = db.load(generator, now)
   blackout = db.blackout else Blackout { id: "", began: now }
   saved = db.circuits.all().to_map()
   Board {
@@ -85,7 +86,7 @@ export query current(_user: User, db: State, now: Now) -> Board? {
     load,
     rows: saved.map((id, circuit) => row_for(db, id, circuit, load, blackout, now)),
     buildings: freezing.buildings(saved.values(), blackout.began, now),
-    steps: plan.steps(nodes_for(saved, blackout.began, now), load.limit),
+    steps: plan.steps(nodes_for(saved, blackout.began, now), load.limit, generator.surge_time()),
   }
 }
 

@@ -7,8 +7,8 @@
 import ../share/risk { risk_window }
 import ./wiring { Node }
 
-// A building with this long left isn't kept waiting while a less urgent circuit's surge passes.
-const cannot_wait = 15m
+// A building with this long left goes before all the rest, unless that would cost another its heat.
+const pressing_window = 15m
 
 // A building only gives up its heat if it would last this much longer than the one that gets it.
 // Otherwise the two would be swapped back and forth.
@@ -18,17 +18,24 @@ const swap_margin = 1h
 // overload. `is_early` says that it comes before a more urgent one, since it wouldn't fit later.
 pub data Step { circuit: Size, to_on: Bool = true, goal: Size?, is_early: Bool = false }
 
-pub fn steps(nodes: [Node], limit: Int) -> List<Step> {
+pub fn steps(nodes: [Node], limit: Int, surge_time: Duration) -> List<Step> {
   // Everyone's board waits for this, so it ends even if it's given prerequisites that loop.
   claim terminates
 
   var plan = Plan { nodes, limit }
   goals = plan.positions(is_on: false).sorted_by(i => urgency(nodes[i]))
-  pressing = goals.count(i => nodes[i].time_left is some(left) and left <= cannot_wait)
+  pressing = goals.count(i => nodes[i].time_left is some(left) and left <= pressing_window)
+  heaters = goals.count(i => nodes[i].time_left is not none)
   _ = plan.make_room(-plan.spare(), goal: none, starting: [])
-  plan.restore(goals[..pressing])
-  plan.restore(goals[pressing..])
-  plan.steps
+
+  // The first of these can keep a heater's large surge out for good, or a building waiting behind
+  // circuits that heat nothing. The second is followed if it serves the buildings better.
+  pressing_first = plan.restored(goals[..pressing], goals[pressing..])
+  heating_first = plan.restored(goals[..heaters], goals[heaters..])
+  is_better = heating_first.merit(goals[..heaters], surge_time)
+    > pressing_first.merit(goals[..heaters], surge_time)
+
+  if is_better { heating_first.steps } else { pressing_first.steps }
 }
 
 // The most urgent sorts first.
@@ -61,7 +68,32 @@ fn Plan.add(edit self, step: Step) {
   @steps.push(step)
 }
 
+// ## Comparing plans
+
+// How long a heater's building will have left when its turn comes, if each step before it takes a
+// whole surge. That's none if it gets no turn.
+fn Plan.margin(self, heater: Size, surge_time: Duration) -> Duration? {
+  turn = try @steps.find_where(step => step.circuit == heater and step.to_on)
+  (@nodes[heater].time_left else panic("a heater has a building")) - surge_time * turn
+}
+
+// Greater is better. What counts is that each building, from the most urgent on, is heated, and in
+// time. After that, it's that none is made to run closer than `pressing_window`.
+fn Plan.merit(self, heaters: [Size], surge_time: Duration) -> (List<(Bool, Bool)>, List<Duration>) {
+  margins = heaters.map(i => @margin(i, surge_time))
+  fates = margins.map(margin => (margin is not none, margin is some(left) and left > 0s))
+  (fates, margins.filter_map(margin => margin.map(left => min(left, pressing_window))))
+}
+
 // ## Switching on
+
+// No surge for the second group of goals goes ahead of the first group.
+fn Plan.restored(self, first: [Size], second: [Size]) -> Plan {
+  var plan = copy self
+  plan.restore(first)
+  plan.restore(second)
+  plan
+}
 
 fn Plan.restore(edit self, goals: [Size]) {
   var chosen = List<Size>(), goal_of = Map<Size, Size>()

@@ -2,7 +2,9 @@ fn node(running: Int, surge: Int, left: Duration? = none, needs: Size? = none) -
   Node { needs, running, surge, time_left: left, is_on: false }
 }
 
-fn order(nodes: [Node], limit: Int) -> List<Size> { steps(nodes, limit).map(step => step.circuit) }
+fn order(nodes: [Node], limit: Int) -> List<Size> {
+  steps(nodes, limit, 30s).map(step => step.circuit)
+}
 
 test "the building that freezes first comes first, and circuits that heat nothing come last" {
   nodes = [node(1, 1), node(1, 1, left: 5h), node(1, 1, left: -1h), node(1, 1, left: 5h)]
@@ -12,7 +14,7 @@ test "the building that freezes first comes first, and circuits that heat nothin
 
 test "a prerequisite is as urgent as the building that it's for" {
   nodes = [node(1, 1, left: 2h), node(1, 1, left: 1h, needs: 2), node(1, 1)]
-  expect steps(nodes, 10)
+  expect steps(nodes, 10, 30s)
     == [Step { circuit: 2, goal: 1 }, Step { circuit: 1, goal: 1 }, Step { circuit: 0, goal: 0 }]
 }
 
@@ -25,12 +27,17 @@ test "a large surge goes early if that lets both buildings be heated" {
   nodes = [node(1, 1, left: 1h), node(3, 3, left: 2h), node(2, 9, left: 3h)]
   expect order(nodes, 13) == [0, 1, 2]
   expect order(nodes, 10) == [0, 2, 1]
-  expect steps(nodes, 10).map(step => step.is_early) == [false, true, false]
+  expect steps(nodes, 10, 30s).map(step => step.is_early) == [false, true, false]
 }
 
-test "but not ahead of a building that can't wait" {
-  expect order([node(3, 3, left: 16m), node(2, 9, left: 3h)], 10) == [1, 0]
-  expect order([node(3, 3, left: 15m), node(2, 9, left: 3h)], 10) == [0]
+test "but not if the building that it goes ahead of would run out meanwhile" {
+  expect order([node(3, 3, left: each(16m, 15m, 31s, -1h)), node(2, 9, left: 3h)], 10) == [1, 0]
+  expect order([node(3, 3, left: each(30s, 1s)), node(2, 9, left: 3h)], 10) == [0]
+}
+
+test "a surge that heats nothing doesn't go ahead of a building with 15 minutes or less" {
+  expect order([node(3, 3, left: 16m), node(2, 9)], 10) == [1, 0]
+  expect order([node(3, 3, left: each(15m, -1h)), node(2, 9)], 10) == [0]
 }
 
 // ## Switching off
@@ -40,7 +47,7 @@ fn running(watts: Int, left: Duration? = none, needs: Size? = none) -> Node {
 }
 
 fn script(nodes: [Node], limit: Int) -> Text {
-  steps(nodes, limit)
+  steps(nodes, limit, 30s)
     .map(step => "{if step.to_on { "on" } else { "off" }} {step.circuit}")
     .join(", ")
 }
@@ -139,7 +146,7 @@ test "each step can be taken when its turn comes, and no overload is left" (
 ) {
   var nodes = station_of(drawn)
   limit = a * 4 + b
-  for step in steps(copy nodes, limit) { follow(edit nodes, step, limit) }
+  for step in steps(copy nodes, limit, 30s) { follow(edit nodes, step, limit) }
   expect load_of(nodes) <= limit
 }
 
@@ -150,7 +157,7 @@ test "technicians who always take the first step come to an end" (
 ) {
   var nodes = station_of(drawn), taken = 0
   limit = a * 4 + b
-  while steps(copy nodes, limit).first() is some(step) {
+  while steps(copy nodes, limit, 30s).first() is some(step) {
     follow(edit nodes, step, limit)
     taken += 1
     expect taken <= nodes.size * 4
@@ -162,7 +169,7 @@ test "without an overload, a building only loses its heat to one that would free
   extra: Small,
 ) {
   nodes = station_of(drawn)
-  plan = steps(nodes, load_of(nodes) + extra)
+  plan = steps(nodes, load_of(nodes) + extra, 30s)
   for step in plan.filter(it => not it.to_on) {
     goal = step.goal else never
     expect (nodes[step.circuit].time_left else 1_000h) > (nodes[goal].time_left else never)
