@@ -4,7 +4,7 @@ import test_tabs { BrowserTab, css }
 import server/scenarios { wait }
 import ./main { play }
 import ./people { technician }
-import ./station { in_blackout, on }
+import ./station { board_of, end_blackout, in_blackout, off, on, row_of, set_limit, trip }
 
 with scenarios, test_tabs
 
@@ -26,5 +26,50 @@ test "a technician whose reply comes after the surge time isn't told to close th
     }
 
     expect tab.has_text(css("body"), "Leave the breaker of Garage heater open.")
+  })
+}
+
+type Meanwhile = nothing | trip | switch_off | lower_limit | end
+
+test "whatever delays a reply, the page only says to close a breaker while its room is held" {
+  set_time_limit(3m)
+  (outage, meanwhile): (Duration, Meanwhile) = each(
+    (0s, :nothing),
+    (10s, :nothing),
+    (22s, :nothing),
+    (28s, :nothing),
+    (90s, :nothing),
+    (5s, :trip),
+    (5s, :switch_off),
+    (5s, :lower_limit),
+    (5s, :end),
+  )
+
+  play(() => {
+    (ingrid, tab) = (in_blackout(), technician("Bo").open_tab("/"))
+    tab.set_network(each(:lost_reply(1), :late_reply(1m)))
+    tab.click(each("Switch on Pump", "Record Pump as on"))
+    tab.set_network(:offline)
+    wait(outage)
+    match meanwhile {
+      :nothing => {}
+      :trip => ingrid.send(trip(ingrid))
+      :switch_off => ingrid.send(off(ingrid, "Pump"))
+      :lower_limit => set_limit(ingrid, 2_999)
+      :end => end_blackout(ingrid)
+    }
+
+    tab.set_network(:ok)
+    var was_told_to_close = false
+    for _ in 0..35 {
+      wait(1s)
+      if not says_to_close(tab) { continue }
+      was_told_to_close = true
+      expect row_of(ingrid, "Pump").status is :starting(_) and board_of(ingrid).load.spare() >= 0
+    }
+
+    // The technician is always told one or the other.
+    expect was_told_to_close != tab.has_text(css("body"), "Leave the breaker of Pump open.")
+    if meanwhile is :nothing and outage <= 10s { expect was_told_to_close }
   })
 }
