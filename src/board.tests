@@ -52,7 +52,7 @@ test "a technician switches circuits, and the board shows what each leaves room 
     expect states(tab)[1] == "Off, fits but isn't in the plan"
     tab.click("Switch on Garage heater")
     expect text_of(tab, ".starting > *") == "Garage heater is starting|Bo, 30 s"
-    expect tab.is_visible("Garage heater is recorded as on. Close its breaker now.")
+    expect tab.is_visible("Garage heater is recorded as on. Close its breaker now, within 29 s.")
     expect spare(tab) == "4,000 W spare"
     expect text_of(tab, ".legend dd") == "3,500 W|2,500 W|10,000 W"
     expect tab.attribute(css(".bar .running"), "style") == "width: 35%;"

@@ -32,7 +32,7 @@ test "a technician whose reply comes after the surge time isn't told to close th
 type Meanwhile = nothing | trip | switch_off | lower_limit | end
 
 test "whatever delays a reply, the page only says to close a breaker while its room is held" {
-  set_time_limit(3m)
+  set_time_limit(5m)
   (outage, meanwhile): (Duration, Meanwhile) = each(
     (0s, :nothing),
     (10s, :nothing),

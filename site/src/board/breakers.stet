@@ -96,7 +96,34 @@ view SwitchButton(row: Row) {
 pub fn switch_on(take row: Row) {
   // allow(unchecked-edit): the board keeps changing, and the button names its circuit.
   await Server.switching.switch_on(Seen.of(row.breaker))
-  toasts.show("{row.name} is recorded as on. Close its breaker now.", kind: :success, duration: 12s)
+  held = await time_held_for(row.id)
+  if held < time_to_close {
+    toasts.show(
+      "Leave the breaker of {row.name} open. There may no longer be room for its surge. If it shows as on, record it as off and start again.",
+      kind: :error,
+      duration: 0s,
+    )
+  } else {
+    toasts.show(
+      "{row.name} is recorded as on. Close its breaker now, within {held.seconds()} s.",
+      kind: :success,
+      duration: min(12s, held),
+    )
+  }
+}
+
+// The least that's any use to someone who has a hand on the breaker.
+const time_to_close = 3s
+
+// How much longer the server is sure to hold room for this circuit's surge. A switch's reply may
+// come long after it was saved, so this asks afresh.
+fn time_held_for(id: Str) -> Duration {
+  // A phone's monotonic clock may stop while it's locked.
+  asked = Clock.now()
+  board = (await Server.board.current() catch _ { return 0s }) else return 0s
+  :starting(until) = board.rows.first_where(row => row.id == id)?.status else return 0s
+  if board.load.drawn > board.load.limit { return 0s }
+  until - board.now - max(0s, Clock.now() - asked)
 }
 
 pub fn switch_off(take row: Row) {
