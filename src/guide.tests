@@ -5,8 +5,9 @@ import ./account { engineer }
 import ./board { spare, text_of }
 import ./main { play }
 import ./people { crew, technician }
-import ./station { in_blackout, measure, restore, set_limit, small_station }
+import ./station { add, in_blackout, measure, restore, set_limit, small_station }
 import ./sample
+import ./blackout
 
 with scenarios, test_tabs
 
@@ -130,5 +131,16 @@ test "before a blackout, the board rehearses the plan, and offers no switches" {
     expect tab.is_visible("Galley freezes in 7 h. It goes early, while there's room for the surge.")
     expect tab.is_visible("There's no room for Garage heater and Snow melter.")
     expect tab.texts(css("main button")) == ["Declare a blackout"]
+  })
+}
+
+test "the guide doesn't give a building more time than its other heater leaves it" {
+  play(() => {
+    ingrid = engineer()
+    set_limit(ingrid, 1_000)
+    _ = add(ingrid, "Stove", "Hut", 2_000, 2_000, hours: 1.0)
+    _ = add(ingrid, "Floor", "Hut", 200, 200, hours: 8.0)
+    ingrid.send(Server.blackout.declare(0))
+    expect next_step(ingrid.open_tab("/")) == "Restore next|Floor|Hut freezes in 59 min."
   })
 }
