@@ -175,7 +175,17 @@ fn compare(board: Board, model: Model) {
     it = model.circuits[slot]
     expect (row.status is :on | :starting(_)) == it.is_on
     expect (row.status is :offered) == model.fits(slot)
-    expect row.freezes_at == it.listing.hours.map(hours => board.now + 1h * hours - 1s * it.cold)
+
+    // A row gives the countdown that its building would have with this circuit off.
+    var without = copy model
+    without.circuits[slot].is_on = false
+    left = if it.listing.hours is none {
+      none
+    } else {
+      without.countdowns()[it.listing.site.building]
+    }
+
+    expect row.freezes_at == left.map(seconds => board.now + 1s * seconds)
   }
 
   shown = board.buildings.map(it => {
