@@ -1,6 +1,7 @@
 // What everyone sees of a blackout.
 import calls { Seen }
 import fields
+import unicode
 import server/backend { Now, Tx, User }
 import ./account
 import ./circuit { Circuit }
@@ -80,24 +81,39 @@ export query current(_user: User, db: State, now: Now) -> Board? {
   load = db.load(generator, now)
   blackout = db.blackout else Blackout { id: "", began: now }
   saved = db.circuits.all().to_map()
+  buildings = freeze_order(db, blackout.began, now)
+  deadlines = Map.of(buildings, it => (unicode.name_key(it.name), it.freezes_at))
   Board {
     now,
     blackout: db.blackout,
     load,
-    rows: saved.map((id, circuit) => row_for(db, id, circuit, load, blackout, now)),
-    buildings: freezing.buildings(saved.values(), blackout.began, now),
+    rows: saved.map((id, circuit) => row_for(db, id, circuit, load, deadlines, blackout, now)),
+    buildings,
     steps: plan.steps(nodes_for(saved, blackout.began, now), load.limit, generator.surge_time()),
   }
 }
 
+fn freeze_order(db: State, began: Moment, now: Moment) -> List<Building> {
+  claim freezing.is_freeze_order(result, headroom.listed(db), began, now)
+
+  freezing.buildings(db.circuits.all().values(), began, now)
+}
+
+// `deadlines` has when each building will freeze as things stand, by its name's key.
 fn row_for(
   db: State,
   id: Str,
   circuit: Circuit,
   load: Load,
+  deadlines: Map<Text, Moment?>,
   blackout: Blackout,
   now: Moment,
 ) -> Row {
+  // Another of its building's heaters may run out sooner.
+  freezes_at = freezing.time_left(circuit, blackout.began, now).map(left => {
+    min(now + left, deadlines[unicode.name_key(circuit.details.building)] else now + left)
+  })
+
   Row {
     id,
     name: circuit.name(),
@@ -106,7 +122,7 @@ fn row_for(
     is_measured: circuit.measured is not none,
     surge: circuit.surge(),
     needs: circuits.prerequisite_of(db, circuit.details)?.name(),
-    freezes_at: freezing.time_left(circuit, blackout.began, now).map(left => now + left),
+    freezes_at,
     status: status_of(circuit, db.has_prerequisite(circuit), load, now),
     switched_by: circuit.last_switch.map(switch => account.name_of(db, switch.by)),
     breaker: Breaker(id, circuit, blackout),
