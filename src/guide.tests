@@ -5,7 +5,7 @@ import ./account { engineer }
 import ./board { spare, text_of }
 import ./main { play }
 import ./people { crew, technician }
-import ./station { add, in_blackout, measure, restore, set_limit, small_station }
+import ./station { add, in_blackout, measure, on, restore, set_limit, small_station }
 import ./sample
 import ./blackout
 
@@ -142,5 +142,20 @@ test "the guide doesn't give a building more time than its other heater leaves i
     _ = add(ingrid, "Floor", "Hut", 200, 200, hours: 8.0)
     ingrid.send(Server.blackout.declare(0))
     expect next_step(ingrid.open_tab("/")) == "Restore next|Floor|Hut freezes in 59 min."
+  })
+}
+
+// The heater will run at 3,500 W, but surges to 6,000 W.
+test "when only a surge is over the limit, the guide says to leave that breaker open" {
+  play(() => {
+    ingrid = in_blackout()
+    ingrid.send(on(ingrid, "Garage heater"))
+    set_limit(ingrid, 4_000)
+    tab = ingrid.open_tab("/")
+    expect spare(tab) == "2,000 W over the limit"
+    expect next_step(tab)
+      == "Leave open|Garage heater|The generator has no room for the surge. If a breaker is still open, leave it so, and record it as off. Otherwise wait up to 30 s."
+    wait(33s)
+    expect text_of(tab, ".next :is(h2, strong)") == "Restore next|Radio"
   })
 }
