@@ -3,9 +3,10 @@ import test_tabs { BrowserTab, css }
 import server/scenarios { becomes_true, wait }
 import ./account { engineer }
 import ./board { spare, text_of }
+import ./circuits { revise }
 import ./main { play }
 import ./people { crew, technician }
-import ./station { add, in_blackout, measure, on, restore, set_limit, small_station }
+import ./station { add, in_blackout, measure, on, restore, row_of, set_limit, small_station }
 import ./sample
 import ./blackout
 
@@ -157,5 +158,31 @@ test "when only a surge is over the limit, the guide says to leave that breaker 
       == "Leave open|Garage heater|The generator has no room for the surge. If a breaker is still open, leave it so, and record it as off. Otherwise wait up to 30 s."
     wait(33s)
     expect text_of(tab, ".next :is(h2, strong)") == "Restore next|Radio"
+  })
+}
+
+type Cause = limit | measurement | correction
+
+// The lab heater runs at 4,000 W, and the garage's takes the other 6,000 W while it starts.
+test "whatever causes an overload, the guide deals with it for just as long as the gauge shows it" {
+  set_time_limit(3m)
+  play(() => {
+    ingrid = in_blackout()
+    restore(ingrid, ["Lab heater"])
+    ingrid.send(on(ingrid, "Garage heater"))
+    excess = each(0, 1, 2_500, 2_501)
+    match each(Cause.all) {
+      :limit => set_limit(ingrid, 10_000 - excess)
+      :measurement => ingrid.send(measure(ingrid, "Lab heater", 4_000 + excess))
+      :correction => revise(ingrid, row_of(ingrid, "Garage heater").id, it => it.surge += excess)
+    }
+
+    tab = ingrid.open_tab("/")
+    for _ in 0..2 {
+      is_over = spare(tab).ends_with("over the limit")
+      advice = next_step(tab)
+      expect is_over == (advice.starts_with("Leave open") or advice.contains("is overloaded"))
+      wait(33s)
+    }
   })
 }
