@@ -6,7 +6,7 @@ The brief doesn't settle these. Each has the answer that the app gives today.
 1. **Does a surge include the circuit's own running load?** Yes. It's the whole draw while the circuit starts, so it can't be entered as less than the running load. If a measured load is higher than the surge, that is used as the surge too.
 2. **How long is a "brief" surge?** The engineer sets one time for the station, 30 seconds at first. It runs from when the switch is recorded, so technicians record first and then close the breaker.
 3. **How fast does a building warm up again?** A minute of heat wins back a minute of cold, up to its full time. A real building may be slower.
-4. **What if a measurement, a corrected circuit or a lowered limit puts the load over the limit?** It's saved, since it's the truth. Everyone sees the overload and what to switch off, and nothing can be switched on until it's gone.
+4. **What if a measurement, a corrected circuit or a lowered limit puts the load over the limit?** It's saved, since it's the truth. Everyone sees the overload and what to switch off, and nothing can be switched on until it's gone. If only a surge is over, they're told to leave that breaker open, or to wait if it's already closed.
 5. **What if a building has several heating circuits?** It counts as heated only when all of them are on, and freezes when the first of them runs out.
 6. **May a heater be switched off for a moment, to let another's surge in?** Only if its building would last an hour longer than the other. So a heater whose building can only ever go an hour or so keeps a large surge out for good once it's on, and the other building freezes. The plan starts that surge first, but not if the first building would run out during the wait, and a technician may switch them in the other order. The board then says to tell the engineer. The alternative is to advise a short break in the heat, however little time that building has.
 

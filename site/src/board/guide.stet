@@ -9,7 +9,10 @@ import ./breakers { seconds_until, switch_off, switch_on }
 
 pub view NextStep(board: Board, now: Moment, may_switch: Bool) {
   <section class="card stack next" aria-label="Next step">
-    if board.steps.first() is some(step) {
+    // The plan goes by running loads, so it has no step for an overload that will pass.
+    if board.load.running <= board.load.limit < board.load.drawn {
+      <SurgeWarning rows={board.rows} now={now}/>
+    } else if board.steps.first() is some(step) {
       row = board.rows[step.circuit]
       <h2 class="eyebrow">
         if step.to_on { "Restore next" } else { "Switch off next" }
@@ -27,6 +30,16 @@ pub view NextStep(board: Board, now: Moment, may_switch: Bool) {
       <NothingToSwitch board={board} now={now}/>
     }
   </section>
+}
+
+view SurgeWarning(rows: List<Row>, now: Moment) {
+  live names = rows.filter(it => it.status is :starting(_) and it.surge > it.running).map(it => it.name)
+
+  <h2 class="eyebrow">"Leave open"</h2>
+  <p class="headline"><strong>{locale.list(@names)}</strong></p>
+  <p class="reason alert danger">
+    "The generator has no room for the surge. If a breaker is still open, leave it so, and record it as off. Otherwise wait up to {seconds_until(last_surge_ends(rows, now), now)} s."
+  </p>
 }
 
 view NothingToSwitch(board: Board, now: Moment) {
