@@ -4,7 +4,8 @@ import ./board { text_of }
 import ./circuit { Details, Hours, Switch }
 import ./main { play }
 import ./people { crew }
-import ./station { add, in_blackout, off, on, restore, small_station }
+import ./station { add, end_blackout, in_blackout, off, on, restore, small_station }
+import ./blackout
 
 const began = Moment.epoch()
 
@@ -82,5 +83,18 @@ test "before a blackout, each building has all of its time" with scenarios, test
     expect text_of(tab, ".countdown") == "45 min|3 h|6 h|12 h"
     expect tab.attribute(css("li:nth-child(3) .warmth span"), "style") == "width: 50%;"
     expect tab.is_visible("Heated by Boiler") and tab.count(css(".at-risk")) == 0
+  })
+}
+
+// The quarters had 10 minutes left, and win back 5 while main power is on.
+test "if main power fails again, the buildings are as cold as it left them"
+    with scenarios, test_tabs {
+  play(() => {
+    ingrid = in_blackout(minutes_ago: 170)
+    end_blackout(ingrid)
+    wait(5m + 30s)
+    ingrid.send(Server.blackout.declare(0))
+    expect countdowns(ingrid.open_tab("/"))
+      == "Quarters|15 min left|Lab|3 h 15 min left|Garage|9 h 15 min left"
   })
 }
