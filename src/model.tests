@@ -37,13 +37,26 @@ type Action =
   | end
   | wait(Pause)
 
-// Times are in seconds. `cold` is how much of its building's time is used up.
-data Plain { listing: Listing, running: Int, is_on: Bool = false, surge_left: Int = 0, cold: Int }
+// Times are in seconds. `cold` is how much of its building's time is used up, and `left_cold` is
+// what that was when main power came back.
+data Plain {
+  listing: Listing,
+  running: Int,
+  is_on: Bool = false,
+  surge_left: Int = 0,
+  cold: Int,
+  left_cold: Int = 0,
+}
 
 fn Plain.surge(self) -> Int { max(@running, @listing.running + @listing.extra_surge) }
 
-// `dark_for` is none while there's no blackout.
-type Model { circuits: Map<Slot, Plain> = Map(), limit: Int, dark_for: Int? = none }
+// `dark_for` is none while there's no blackout. `mains_for` is how long ago the last one ended.
+type Model {
+  circuits: Map<Slot, Plain> = Map(),
+  limit: Int,
+  dark_for: Int? = none,
+  mains_for: Int = 0,
+}
 
 fn Model.lit(self) -> List<Plain> { @circuits.values().filter(it => it.is_on) }
 fn Model.is_on(self, slot: Slot) -> Bool { @circuits.get(slot)?.is_on == true }
@@ -64,10 +77,11 @@ fn Model.depends_on(self, slot: Slot, other: Slot) -> Bool {
 }
 
 fn Model.tick(edit self) {
-  @dark_for = (@dark_for else return) + 10
+  @dark_for = @dark_for.map(seconds => seconds + 10)
+  @mains_for += 10
   for _, edit it in @circuits {
     it.surge_left = max(0, it.surge_left - 10)
-    it.cold = max(0, it.cold + if it.is_on { -10 } else { 10 })
+    it.cold = max(0, it.cold + if it.is_on or @dark_for is none { -10 } else { 10 })
   }
 }
 
@@ -136,14 +150,23 @@ fn act(edit desk: Desk, edit model: Model, action: Action) {
     :declare(hours_ago) => {
       expect desk.declare(hours_ago * 60) == not is_dark
       if is_dark { return }
-      model.dark_for = hours_ago * 3_600
-      for _, edit it in model.circuits { it.cold = hours_ago * 3_600 }
+      dark_for = hours_ago * 3_600
+      model.dark_for = dark_for
+
+      // The time since the last blackout is gone through again, now that part of it was dark.
+      unheated = min(dark_for, model.mains_for)
+      heated = model.mains_for - unheated
+      for _, edit it in model.circuits {
+        it.cold = max(dark_for, max(0, it.left_cold - heated) + unheated)
+      }
     }
     :end => {
       expect desk.end() == is_dark
+      if not is_dark { return }
       model.dark_for = none
+      model.mains_for = 0
       for _, edit it in model.circuits {
-        it = Plain { listing: it.listing, running: it.running, cold: 0 }
+        it = Plain { listing: it.listing, running: it.running, cold: it.cold, left_cold: it.cold }
       }
     }
     :wait(pause) => {
