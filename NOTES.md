@@ -5,7 +5,7 @@ The brief doesn't settle these. Each has the answer that the app gives today.
 
 1. **Does a surge include the circuit's own running load?** Yes. It's the whole draw while the circuit starts, so it can't be entered as less than the running load. If a measured load is higher than the surge, that is used as the surge too.
 2. **How long is a "brief" surge?** The engineer sets one time for the station, 30 seconds at first. It runs from when the switch is recorded, so technicians record first and then close the breaker.
-3. **How fast does a building warm up again?** A minute of heat wins back a minute of cold, up to its full time. A real building may be slower.
+3. **How fast does a building warm up again?** A minute of heat wins back a minute of cold, up to its full time. Main power counts as heat, so a blackout that follows soon after another starts with cold buildings. A real building may be slower.
 4. **What if a measurement, a corrected circuit or a lowered limit puts the load over the limit?** It's saved, since it's the truth. Everyone sees the overload and what to switch off, and nothing can be switched on until it's gone. If only a surge is over, they're told to leave that breaker open, or to wait if it's already closed.
 5. **What if a building has several heating circuits?** It counts as heated only when all of them are on, and freezes when the first of them runs out.
 6. **May a heater be switched off for a moment, to let another's surge in?** Only if its building would last an hour longer than the other. So a heater whose building can only ever go an hour or so keeps a large surge out for good once it's on, and the other building freezes. The plan starts that surge first, but not if the first building would run out during the wait, and a technician may switch them in the other order. The board then says to tell the engineer. The alternative is to advise a short break in the heat, however little time that building has.
@@ -26,7 +26,7 @@ The generator:
 
 The buildings:
 - Every building that a circuit heats is listed once, in the order that they'll freeze, and never with more time than it has.
-- Nothing that's recorded during a blackout resets a building's clock.
+- Nothing that's recorded during a blackout resets a building's clock, and nor does its end.
 
 The records:
 - A circuit's prerequisite exists, and no circuit needs itself, however indirectly.
@@ -41,7 +41,8 @@ The records:
 - A circuit can't be switched off until those that need it are.
 - A building's clock belongs to its heater. One that's added in a blackout counts as off since that began, a corrected one keeps its clock, and a removed one takes its clock with it.
 - The countdowns and surges go by the server's clock. If that's set back past a circuit's last switch, its countdown stands still until the clock catches up.
-- A blackout can be dated up to a week back. Ending it takes every circuit off the generator.
+- A blackout can be dated up to a week back. Ending it takes every circuit off the generator. If it's dated before the last one's end, the minutes that they share count once.
+- After a drill or a mistaken blackout, an engineer can mark all the buildings as warm. That can't be done during a blackout, and isn't logged.
 - An engineer can load a sample station while the list is empty and there's no blackout. It keeps a limit that has already been set.
 - Technicians record a switch-on before they close the breaker, and a switch-off after they've opened it.
 - After a switch-on, the page asks the server how long the surge's room is still held, and says to close the breaker within that time. If that's under 3 seconds, the generator is over its limit or the server can't be reached, it says to leave the breaker open.

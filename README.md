@@ -19,7 +19,7 @@ It sends no mail, since a dark station can't count on any. An engineer hands eac
 - **The limit.** A circuit is only recorded as on during a blackout, when its surge fits on top of all that's running or still starting. No switch-on leaves the generator over its limit, whoever else is acting at the time. A measurement, a corrected circuit or a lowered limit can. A circuit that's on is never removed.
 - **Prerequisites.** A circuit is never on while its prerequisite is off. Its prerequisite exists, and it's never given one that leads round a loop.
 - **The blackout.** It has a generator, and isn't dated in the future, replaced or re-dated. When it ends, it's kept on record and no circuit is left on.
-- **The buildings' clocks.** During a blackout, no switch, trip, measurement or correction resets how long a circuit's building has gone cold. The engineer can still correct its hours or its building, or remove a heater that's off.
+- **The buildings' clocks.** During a blackout, no switch, trip, measurement or correction resets how long a circuit's building has gone cold. The engineer can still correct its hours or its building, or remove a heater that's off. The end of a blackout saves how cold each building is, and the next one starts from that, less the time on main power. Only an engineer can clear it, between blackouts.
 - **Roles.** Only an engineer changes the circuits' details, the generator's limit or someone else's name, or declares or ends a blackout. The crew can't record a switch or a load, or add to the log.
 - **The log.** Each switch is logged with its circuit's name and which way it went, apart from a trip or the end of the blackout, which has one entry for all. No entry tells of a switch, a declaration or an end that wasn't saved with it, or of a trip that left a circuit on. Any other change to a circuit during a blackout adds an entry too. Each has the right time, account and blackout, and none is changed or removed.
 

@@ -105,6 +105,7 @@ fn record_one_of_everything(actor: TestClient, bo: TestClient, outsiders: [TestC
   engineers_calls = [
     Server.sample.load(),
     Server.blackout.declare(0),
+    Server.blackout.mark_warm(),
     Server.blackout.end(board_of(bo).blackout?.id else ""),
   ]
   for outsider in outsiders {

@@ -2,6 +2,8 @@
 import calls { Edit }
 import server/backend { Tx, User }
 import ./access
+import ./circuit { Circuit, LeftCold }
+import ./freezing
 import ./generator { Generator }
 import ./log
 import ./state { Blackout, PastBlackout, State }
@@ -45,26 +47,59 @@ export mutation end(_user: User, edit db: State, edit tx: Tx, id: Text) {
     fail calls.invalid("That blackout has already ended.")
   }
 
-  clear_switches(edit db)
+  clear_switches(edit db, began, tx.now)
   log.write(edit db, edit tx, :ended)
   db.past_blackouts.insert(id, PastBlackout { began, ended: tx.now })
   db.blackout = none
 }
 
-fn clear_switches(edit db: State) {
-  // The rules about prerequisites are proved from this.
+// Each building's clock is kept, since main power may fail again before it has warmed up.
+fn clear_switches(edit db: State, began: Moment, now: Moment) {
+  // The rules about prerequisites and clocks are proved from this.
   claim every id: Text {
-    db.circuits.row(id)?.details == (old db).circuits.row(id)?.details
-      and db.circuits.row(id)?.last_switch is none
+    db.circuits.row(id) == (old db).circuits.row(id).map(was => on_main_power(was, began, now))
   }
 
   ids = db.circuits.keys_in(:all)
   for done, id in ids {
-    invariant every i in 0..done { db.circuits.row(ids[i])?.last_switch is none }
-    invariant every other: Text {
-      db.circuits.row(other)?.details == (old db).circuits.row(other)?.details
+    invariant every i in 0..done {
+      db.circuits.row(ids[i])
+        == (old db).circuits.row(ids[i]).map(was => on_main_power(was, began, now))
     }
 
-    _ = db.circuits.update(id, circuit => circuit.last_switch = none)
+    invariant every other: Text {
+      ids[..done].has(other) or db.circuits.row(other) == (old db).circuits.row(other)
+    }
+
+    _ = db.circuits.update(id, circuit => circuit = on_main_power(circuit, began, now))
+  }
+}
+
+fn on_main_power(circuit: Circuit, began: Moment, now: Moment) -> Circuit {
+  left_cold = LeftCold { at: now, chill: freezing.chill(circuit, began, now) }
+  Circuit { ..circuit, last_switch: none, left_cold }
+}
+
+// For after a drill, or a blackout that was declared by mistake.
+export mutation mark_warm(_user: User, edit db: State, edit tx: Tx) {
+  access.check_engineer(tx)
+  if db.blackout is not none { fail calls.invalid("That can't be done during a blackout.") }
+  forget_cold(edit db)
+}
+
+fn forget_cold(edit db: State) {
+  // The rules are proved from this.
+  claim every id: Text {
+    db.circuits.row(id)?.details == (old db).circuits.row(id)?.details
+      and db.circuits.row(id)?.last_switch == (old db).circuits.row(id)?.last_switch
+  }
+
+  for id in db.circuits.keys_in(:all) {
+    invariant every other: Text {
+      db.circuits.row(other)?.details == (old db).circuits.row(other)?.details
+        and db.circuits.row(other)?.last_switch == (old db).circuits.row(other)?.last_switch
+    }
+
+    _ = db.circuits.update(id, circuit => circuit.left_cold = none)
   }
 }

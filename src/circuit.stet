@@ -33,8 +33,16 @@ pub type Position = off | on(surge_ends: Moment)
 // (freezing.stet).
 pub data Switch { id: Text, position: Position, at: Moment, by: Text, chill: Duration }
 
+// How cold its building was when the last blackout ended.
+pub data LeftCold { at: Moment, chill: Duration }
+
 // A circuit that has no `last_switch` has been off since the blackout began.
-pub data Circuit { details: Details, measured: Watts? = none, last_switch: Switch? = none }
+pub data Circuit {
+  details: Details,
+  measured: Watts? = none,
+  last_switch: Switch? = none,
+  left_cold: LeftCold? = none,
+}
 
 pub fn Circuit.name(self) -> Text { @details.name }
 pub fn Circuit.is_on(self) -> Bool { @last_switch?.position is some(:on(_)) }

@@ -53,6 +53,10 @@ pub fn Desk.end(edit self) -> Bool {
   @change((user, db, tx) => blackout.end(user, edit db, edit tx, id))
 }
 
+pub fn Desk.mark_warm(edit self) -> Bool {
+  @change((user, db, tx) => blackout.mark_warm(user, edit db, edit tx))
+}
+
 // Adds the circuit, or corrects the one that has its name.
 pub fn Desk.save(edit self, details: Details) -> Bool {
   row = @row(details.name)

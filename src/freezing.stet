@@ -10,15 +10,28 @@ pub fn chill(circuit: Circuit, began: Moment, now: Moment) -> Duration {
 
   // The rules and the mutations both rest on this, so only this claim would notice a slip in it.
   claim match circuit.last_switch {
-    none => result == max(0s, now - began)
+    none => result == chill_at_start(circuit, began) + max(0s, now - began)
     some(last) if now < last.at => result == max(0s, last.chill)
     some(last) if last.position is :off => result == max(0s, last.chill + (now - last.at))
     some(last) => result == max(0s, last.chill - (now - last.at))
   }
 
-  switch = circuit.last_switch else return elapsed(began, now)
+  switch = circuit.last_switch else return chill_at_start(circuit, began) + elapsed(began, now)
   change = elapsed(switch.at, now)
   max(0s, if circuit.is_on() { switch.chill - change } else { switch.chill + change })
+}
+
+// Main power warms a building like any other heat. A blackout that's dated before the last one's
+// end shares some of its minutes, which only count once.
+fn chill_at_start(circuit: Circuit, began: Moment) -> Duration {
+  claim match circuit.left_cold {
+    none => result == 0s
+    some(cold) if began >= cold.at => result == max(0s, cold.chill - (began - cold.at))
+    some(cold) => result == max(0s, cold.chill - (cold.at - began))
+  }
+
+  cold = circuit.left_cold else return 0s
+  max(0s, cold.chill - elapsed(cold.at, began) - elapsed(began, cold.at))
 }
 
 // The server's clock may be set back.

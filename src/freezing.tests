@@ -98,3 +98,22 @@ test "if main power fails again, the buildings are as cold as it left them"
       == "Quarters|15 min left|Lab|3 h 15 min left|Garage|9 h 15 min left"
   })
 }
+
+test "between blackouts the buildings are warming up, unless the engineer says that they're warm"
+    with scenarios, test_tabs {
+  play(() => {
+    ingrid = in_blackout(minutes_ago: 240)
+    end_blackout(ingrid)
+    wait(30s)
+    (office, di) = (ingrid.open_tab("/"), crew("Di"))
+    expect text_of(office, ".countdown") == "under 1 min|2 h|8 h"
+    expect office.count(css(".freeze-order small", text: "Warming up again")) == 3
+    expect not di.open_tab("/").is_visible("Mark the buildings as warm")
+    expect di.send(Server.blackout.mark_warm()) fails e and e.kind is :forbidden
+
+    office.click("Mark the buildings as warm")
+    office.click("They're warm")
+    expect text_of(office, ".countdown") == "3 h|6 h|12 h"
+    expect not office.is_visible("Mark the buildings as warm")
+  })
+}

@@ -35,6 +35,7 @@ type Action =
   | set_limit(Small)
   | declare(hours_ago: Small)
   | end
+  | mark_warm
   | wait(Pause)
 
 // Times are in seconds. `cold` is how much of its building's time is used up, and `left_cold` is
@@ -167,6 +168,14 @@ fn act(edit desk: Desk, edit model: Model, action: Action) {
       model.mains_for = 0
       for _, edit it in model.circuits {
         it = Plain { listing: it.listing, running: it.running, cold: it.cold, left_cold: it.cold }
+      }
+    }
+    :mark_warm => {
+      expect desk.mark_warm() == not is_dark
+      if is_dark { return }
+      for _, edit it in model.circuits {
+        it.cold = 0
+        it.left_cold = 0
       }
     }
     :wait(pause) => {

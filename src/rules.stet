@@ -1,7 +1,7 @@
 // The conditions behind the rules in state.stet. Each compares the State before a change with the
 // State after it. The mutations make their own checks, so that one slip can't get past both.
 import ./chains
-import ./circuit { Circuit }
+import ./circuit { Circuit, LeftCold }
 import ./freezing
 import ./state { Event, State }
 
@@ -84,7 +84,7 @@ pub fn blackout_has_generator(before: State, after: State) -> Bool {
   is_unchanged or after.blackout is none or after.generator is not none
 }
 
-// Even a switch-off that was left over would carry its building's clock into the next blackout.
+// Even a switch-off that was left over would have its building go on cooling under main power.
 pub fn switches_end_with_blackout(before: State, after: State) -> Bool {
   if after.blackout is not none { return true }
   if before.blackout is not none {
@@ -104,6 +104,23 @@ pub fn clocks_run_on(before: State, after: State, now: Moment) -> Bool {
     (some(was), some(switch)) = (old_row, circuit.last_switch) else return false
     switch.at == now and switch.chill == freezing.chill(was, blackout.began, now)
   })
+}
+
+// The end of a blackout saves each building's clock. Only an engineer can clear that, and not
+// during a blackout.
+pub fn cold_is_kept(before: State, after: State, now: Moment, is_engineer: Bool) -> Bool {
+  if before.blackout is some(ended) and after.blackout is none {
+    return before.circuits.keys_in(:all).all(id => {
+      (some(was), some(circuit)) =
+        (before.circuits.get(id), after.circuits.get(id)) else return true
+      circuit.left_cold == LeftCold { at: now, chill: freezing.chill(was, ended.began, now) }
+    })
+  }
+
+  (is_engineer and after.blackout is none)
+    or after.circuits.all_changes(before.circuits, (_, was, circuit) => {
+      circuit is none or circuit?.left_cold == was?.left_cold
+    })
 }
 
 // ## The log

@@ -152,6 +152,12 @@ pub State is saved_state.Stored {
     )
     proved require kept_clocks
 
+    kept_cold = tx.keeps_rule(
+      "a building's cold is kept after a blackout",
+      rules.cold_is_kept(before, after, tx.now, is_engineer),
+    )
+    proved require kept_cold
+
     kept_log = tx.keeps_rule(
       "the log is only added to, in one's own name",
       rules.log_only_grows(before, after, tx.user_id),

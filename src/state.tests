@@ -1,6 +1,6 @@
 // These tests break each rule on purpose. The mutations never do, so nothing else would notice if a
 // rule were weakened or removed.
-import ./circuit { Details, Switch, Watts }
+import ./circuit { Details, LeftCold, Switch, Watts }
 
 fn circuit(name: Str, running: Watts, surge: Watts, needs: Text? = none) -> Circuit {
   Circuit { details: Details { name, building: "Hut", running, surge, needs } }
@@ -40,9 +40,16 @@ fn force_entry(edit db: State, event: Event) {
   db.log.put(("1", "{db.log.size()}"), Entry { ..entry_by("ann"), event })
 }
 
-fn force_end(edit db: State, began: Moment = Moment.epoch()) {
+fn force_end(edit db: State, began: Moment = Moment.epoch(), chill: Duration = 0s) {
+  for id in db.circuits.keys_in(:all) { force_cold(edit db, id, chill) }
+
+  force_entry(edit db, :ended)
   db.past_blackouts.put("1", PastBlackout { began, ended: Moment.epoch() })
   db.blackout = none
+}
+
+fn force_cold(edit db: State, id: Str, chill: Duration) {
+  _ = db.circuits.update(id, row => row.left_cold = LeftCold { at: Moment.epoch(), chill })
 }
 
 fn entry_by(by: Str) -> Entry {
@@ -182,6 +189,23 @@ test "a building's clock isn't reset during a blackout" {
     db => force_off(edit db, "pump", chill: 70m, at: at),
     before: before,
   ).contains(rule)
+}
+
+test "a building's cold is kept after a blackout" {
+  (rule, began) = ("cold is kept", Moment.epoch() - 1h)
+  var before = in_blackout(9_000)
+  before.blackout = Blackout { id: "1", began }
+  expect broken_rule(:engineer, db => force_end(edit db, began: began, chill: 1h), before: before)
+    == ""
+  expect broken_rule(:engineer, db => force_end(edit db, began: began, chill: 59m), before: before)
+    .contains(rule)
+
+  force_cold(edit before, "pump", 1h)
+  expect broken_rule(:engineer, db => db.circuits.put("pump", pump), before: before).contains(rule)
+  before.blackout = none
+  expect broken_rule(:technician, db => db.circuits.put("pump", pump), before: before)
+    .contains(rule)
+  expect broken_rule(:engineer, db => db.circuits.put("pump", pump), before: before) == ""
 }
 
 test "the crew record nothing" {

@@ -26,7 +26,7 @@ pub view FreezeOrder(buildings: List<Building>, now: Moment, is_rehearsal: Bool 
 }
 
 view RehearsalRow(building: Building, now: Moment, longest: Duration) {
-  live time = (building.freezes_at else now) - now
+  live time = max(0s, (building.freezes_at else now) - now)
 
   <li class="cooling">
     <strong>{building.name}</strong>
@@ -35,6 +35,7 @@ view RehearsalRow(building: Building, now: Moment, longest: Duration) {
       <span style.width="{@time * 100 / max(1s, longest)}%"></span>
     </div>
     <small>"Heated by {building.circuit}"</small>
+    if building.warmth < 100 { <small>"Warming up again"</small> }
   </li>
 }
 

@@ -33,7 +33,8 @@ pub view NextStep(board: Board, now: Moment, may_switch: Bool) {
 }
 
 view SurgeWarning(rows: List<Row>, now: Moment) {
-  live names = rows.filter(it => it.status is :starting(_) and it.surge > it.running).map(it => it.name)
+  live names =
+    rows.filter(it => it.status is :starting(_) and it.surge > it.running).map(it => it.name)
 
   <h2 class="eyebrow">"Leave open"</h2>
   <p class="headline"><strong>{locale.list(@names)}</strong></p>

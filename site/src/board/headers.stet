@@ -10,8 +10,16 @@ import ../../../src/board { Row }
 import ../../../src/state { Blackout }
 import ../../../src/switching
 
-pub view StandbyHeader(may_declare: Bool) {
+pub view StandbyHeader(may_manage: Bool, is_warming: Bool) {
   var is_declaring = false
+
+  fn mark_warm() {
+    detail =
+      "Do this after a drill or a mistaken blackout. Each building gets all of its time back."
+    if await dialog.confirm("Are all the buildings warm?", detail: detail, accept: "They're warm") {
+      await Server.blackout.mark_warm()
+    }
+  }
 
   <title>"Main power is on"</title>
   <header class="banner">
@@ -20,7 +28,10 @@ pub view StandbyHeader(may_declare: Bool) {
       <h1>"Main power is on"</h1>
       <p>"This is what would happen if it failed now."</p>
     </hgroup>
-    if may_declare {
+    if may_manage and is_warming {
+      <button on.click={await mark_warm()}>"Mark the buildings as warm"</button>
+    }
+    if may_manage {
       <button class="danger" on.click={@is_declaring = true}>"Declare a blackout"</button>
     }
   </header>

@@ -48,7 +48,10 @@ view LiveBoard(board: Board, rights: Rights) {
     </div>
     <BreakerTable board={board} now={@now} may_switch={rights.may_switch}/>
   } else {
-    <StandbyHeader may_declare={rights.may_manage}/>
+    <StandbyHeader
+      may_manage={rights.may_manage}
+      is_warming={board.buildings.any(it => it.warmth < 100)}
+    />
     <div class="panels">
       <FreezeOrder buildings={board.buildings} now={board.now} is_rehearsal/>
       <StepList title="The order of restoration" board={board} first={0} now={board.now}/>
