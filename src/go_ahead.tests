@@ -29,6 +29,19 @@ test "a technician whose reply comes after the surge time isn't told to close th
   })
 }
 
+// A toast's own timer stops while the pointer is on it, and it appears over the table's buttons.
+test "the go-ahead doesn't outlast the surge time under a resting pointer" {
+  play(() => {
+    tab = in_blackout().open_tab("/")
+    tab.click("Switch on Pump")
+    tab.hover("Dismiss")
+    wait(5s)
+    expect says_to_close(tab)
+    wait(25s)
+    expect not says_to_close(tab)
+  })
+}
+
 type Meanwhile = nothing | trip | switch_off | lower_limit | end
 
 test "whatever delays a reply, the page only says to close a breaker while its room is held" {
