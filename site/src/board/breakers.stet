@@ -104,12 +104,19 @@ pub fn switch_on(take row: Row) {
       duration: 0s,
     )
   } else {
-    toasts.show(
-      "{row.name} is recorded as on. Close its breaker now, within {held.seconds()} s.",
-      kind: :success,
-      duration: min(12s, held),
-    )
+    show_go_ahead(row.name, held)
   }
+}
+
+// A toast's own timer stops under the pointer. One that has a button goes when its caller is stopped.
+action show_go_ahead(name: Text, held: Duration) {
+  overlap if running
+
+  text = "{name} is recorded as on. Close its breaker now, within {held.seconds()} s."
+  await race(
+    () => { _ = await toasts.show_with_button(text, "OK", kind: :success, duration: 12s) },
+    () => await sleep(held),
+  )
 }
 
 // The least that's any use to someone who has a hand on the breaker.
