@@ -39,7 +39,7 @@ Where the proofs stop:
 
 ## What's only tested
 - **What the plan advises.** On generated stations, each step can be taken, following it comes to an end, and while no building is at risk it leaves out just what a search of every order does. With the clocks running, and through trips, measurements and new limits, it asks for at most two switches an hour for each circuit, on average, and it never rests while it could make room for a building at risk. If the generator can start all of the heating, nothing freezes in those runs, in which the blackout is declared at once and each building lasts 30 minutes or more. With a late declaration, ten-minute surges or buildings that last only minutes, every building is still heated, and none freezes on the way, provided that each is either overdue already or can last until the last turn. The sample station, which takes a rotation, lasts two days. **It can let a building freeze that a short break in another's heat would have saved** (NOTES.md, question 6).
-- **That every other valid request is accepted, and saves what was sent.** Generated runs of switches, trips, corrections, measurements and waits are compared with a plain model, along with the countdowns.
+- **That every other valid request is accepted, and saves what was sent.** Generated runs of switches, trips, corrections, measurements and waits are compared with a plain model, along with the countdowns and the time that the guide quotes for each building.
 - **The log's figures,** and what it says of a measurement, a new limit or a change to the list.
 - **All of the page,** including its subtraction for the spare watts, and each building's bar of warmth, against figures that were worked out by hand.
 - **Who may see what.** Two scenes are played twice, with one email address changed, and nobody but an engineer is sent anything different.
@@ -48,7 +48,7 @@ Where the proofs stop:
 
 That no two circuits have the same name is checked on every save.
 
-`stet test --scripts` also opens the built server in Chromium, and runs it with 500 circuits, which needs Python 3.
+`stet test --scripts` also opens the built server in Chromium, and runs it with 500 circuits, which needs Python 3. Planning takes time that grows with the cube of the number of circuits, so it isn't meant for many more than that.
 
 ## Where things are
 - src/state.stet has the saved data and its rules, whose conditions are in src/rules.stet. src/access.stet says who may do what.
