@@ -108,13 +108,16 @@ pub fn switch_on(take row: Row) {
   }
 }
 
-// A toast's own timer stops under the pointer. One that has a button goes when its caller is stopped.
+// A toast's own timer stops under the pointer. One that has a button goes when its caller is
+// stopped.
 action show_go_ahead(name: Text, held: Duration) {
   overlap if running
 
   text = "{name} is recorded as on. Close its breaker now, within {held.seconds()} s."
   await race(
-    () => { _ = await toasts.show_with_button(text, "OK", kind: :success, duration: 12s) },
+    () => {
+      _ = await toasts.show_with_button(text, "OK", kind: :success, duration: 12s)
+    },
     () => await sleep(held),
   )
 }
