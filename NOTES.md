@@ -3,16 +3,10 @@
 ## Open questions
 The brief doesn't settle these. Each has the answer that the app gives today.
 
-1. **Does a surge include the circuit's own running load?** Yes. It's the whole draw while the circuit starts, so it can't be entered as less than the running load. If a measured load is higher than the surge, that is used as the surge too.
-2. **How long is a "brief" surge?** The engineer sets one time for the station, 30 seconds at first. It runs from when the switch is recorded, so technicians record first and then close the breaker.
-3. **How fast does a building warm up again?** A minute of heat wins back a minute of cold, up to its full time. Main power counts as heat, so a blackout that follows soon after another starts with cold buildings. A real building may be slower.
-4. **What if a measurement, a corrected circuit or a lowered limit puts the load over the limit?** It's saved, since it's the truth. Everyone sees the overload and what to switch off, and nothing can be switched on until it's gone. If only a surge is over, they're told to leave that breaker open, or to wait if it's already closed.
-5. **What if a building has several heating circuits?** It counts as heated only when all of them are on, and freezes when the first of them runs out.
 6. **May a heater be switched off for a moment, to let another's surge in?** Only if its building would last an hour longer than the other. So a heater whose building can only ever go an hour or so keeps a large surge out for good once it's on, and the other building freezes. The plan starts that surge first, but not if the first building would run out during the wait, and a technician may switch them in the other order. The board then says to tell the engineer. The alternative is to advise a short break in the heat, however little time that building has.
 7. **Can the server's clock be trusted through a blackout?** It's assumed so. If the machine restarts with its clock set back, a building with 10 minutes left can show all of its time, with no warning. The alternative is to warn on the board whenever the clock is behind the log.
 8. **Is a prerequisite on as soon as it's recorded?** Yes, though its breaker may not be closed yet, so another technician could start the boiler before its pump is turning. The alternative is to wait out its surge time, at each link of a chain.
 9. **Should a new estimate discard a measurement?** It does, and the form says so. If a circuit that's on was measured at 9,000 W, changing its estimate from 4,000 to 4,001 shows 4,999 W of room that may not be there. The alternative is to keep the measurement until there's another.
-10. **May people choose any name?** Yes, so a technician who takes a colleague's name appears as them throughout the log. The alternative is for only engineers to set names.
 11. **Should disabling an engineer cancel the links that she made?** It doesn't, so she can use one that's outstanding and come back as that person, even as an engineer. Until that's settled, also disable anyone whom she invited and who hasn't joined.
 
 ## Rules that always hold
@@ -42,7 +36,12 @@ The records:
 - A password link works once, for a week. Making a new one signs that person out and ends their password. An engineer has to be given a lower role first.
 - An engineer can't change their own role or disable themselves.
 - No two circuits have the same name, whatever its case. A circuit needs at most one other first, and can't be removed while another needs it.
+- A surge is the whole draw while a circuit starts, so it can't be entered as less than the running load. A measured load that's higher than the surge is used as the surge too.
+- The engineer sets one surge time for the station, 30 seconds at first. It runs from when the switch is recorded.
+- A measurement, a corrected circuit or a lowered limit is saved even if it puts the load over the limit. Everyone sees the overload and what to switch off, and nothing can be switched on until it's gone. If only a surge is over, they're told to leave that breaker open, or to wait if it's already closed.
 - A circuit whose hours are left blank heats nothing.
+- A minute of heat wins back a minute of cold, up to a building's full time. Main power counts as heat, so a blackout that follows soon after another starts with cold buildings.
+- A building with several heating circuits counts as heated only when all of them are on, and freezes when the first of them runs out.
 - A circuit can't be switched off until those that need it are.
 - A building's clock belongs to its heater. One that's added in a blackout counts as off since that began, a corrected one keeps its clock, and a removed one takes its clock with it.
 - The countdowns and surges go by the server's clock. If that's set back, the countdowns go back with it, as far as each circuit's last switch, and stand still there until the clock catches up.
@@ -59,4 +58,4 @@ The records:
 - For a building that's at risk and doesn't fit, the plan switches off circuits that heat nothing, and then heaters whose buildings would last at least an hour longer. In an overload it switches off whichever are least urgent.
 - The plan is advice. A technician may record any switch that the rules allow.
 - A technician can record that the generator has tripped, which marks every circuit as off.
-- People can change their own names, and the log shows each person's present one.
+- People can change their own names to any other, even a colleague's, and the log shows each person's present one.
