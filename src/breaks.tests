@@ -1,0 +1,84 @@
+// The guide advises a short break in other heat, if that's the only way to start a large surge.
+import test_tabs { BrowserTab }
+import server/scenarios { TestClient, wait }
+import ./account { engineer }
+import ./blackout
+import ./board { Board, text_of }
+import ./circuit { Hours, Watts }
+import ./main { play }
+import ./people { technician }
+import ./station { add, board_of, off, on, set_limit }
+
+with scenarios, test_tabs
+
+// The tank can never spare an hour, and the fan's surge has no room while its trace is on.
+fn trace_is_on(tank_hours: Hours = 0.75, fan_running: Watts = 2_000) -> TestClient {
+  ingrid = engineer()
+  set_limit(ingrid, 10_000)
+  _ = add(ingrid, "Trace", "Tank", 3_000, 3_000, hours: tank_hours)
+  _ = add(ingrid, "Fan", "Galley", fan_running, 9_000, hours: 3.0)
+  bo = technician("Bo")
+  ingrid.send(Server.blackout.declare(0))
+  bo.send(on(bo, "Trace"))
+  bo
+}
+
+fn plan_of(board: Board) -> List<Text> {
+  board.steps.map(step => "{if step.to_on { "on" } else { "off" }} {board.rows[step.circuit].name}")
+}
+
+fn next_step(tab: BrowserTab) -> Text { text_of(tab, ".next :is(h2, strong, .reason)") }
+
+test "a short break in the tank's heat saves the galley" {
+  play(() => {
+    bo = trace_is_on()
+    wait(59m)
+    expect plan_of(board_of(bo)).is_empty()
+    wait(2m)
+    expect plan_of(board_of(bo)) == ["off Trace", "on Fan", "on Trace"]
+
+    var made = List<Text>()
+    end = board_of(bo).now + 4h
+    while board_of(bo).now < end {
+      board = board_of(bo)
+      expect board.buildings.all(it => it.freezes_at.map(moment => moment > board.now) else true)
+      step = board.steps.first() else {
+        wait(10m)
+        continue
+      }
+
+      row = board.rows[step.circuit]
+      if row.status is not :blocked(_) {
+        bo.send(if step.to_on { on(bo, row.name) } else { off(bo, row.name) })
+        made.push(plan_of(board)[0])
+      }
+
+      wait(20s)
+    }
+
+    expect made == ["off Trace", "on Fan", "on Trace"] and board_of(bo).load.running == 5_000
+  })
+}
+
+test "there's no break if the trace wouldn't fit again, or the tank would be under five minutes" {
+  play(() => {
+    bo = match each(0..3) {
+      0 => trace_is_on(fan_running: 8_000)
+      1 => trace_is_on(tank_hours: 0.05)
+      else => trace_is_on(tank_hours: 0.09)
+    }
+
+    wait(61m)
+    expect plan_of(board_of(bo)).is_empty()
+    expect next_step(bo.open_tab("/")).ends_with("to heat Galley. Tell the engineer.")
+  })
+}
+
+// Six minutes, less two steps of 30 s.
+test "five minutes left at its turn is enough" {
+  play(() => {
+    bo = trace_is_on(tank_hours: 0.1)
+    wait(61m)
+    expect plan_of(board_of(bo)) == ["off Trace", "on Fan", "on Trace"]
+  })
+}
