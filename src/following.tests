@@ -3,6 +3,7 @@ import ../share/risk { risk_window }
 import ./board { Board, Row }
 import ./circuit { Details, Hours }
 import ./desk { Desk }
+import ./plan { Step }
 
 type Small = Int where 0 <= it <= 11
 data Drawn { needs: Small?, running: Small, extra: Small, periods: Small? }
@@ -39,15 +40,45 @@ fn is_frozen(board: Board) -> Bool {
   board.buildings.any(it => it.freezes_at is some(moment) and moment <= board.now)
 }
 
-// A switch takes the crew 20 s, which is less than a surge. With none to make, they look again in
-// five minutes. Returns how many they made.
-fn follow(edit desk: Desk, time: Duration, check: fn(Board)) -> Int {
+// Whether this circuit heats a building that wouldn't last an hour longer than the goal's.
+fn can_only_pause(row: Row, goal: Row, now: Moment) -> Bool {
+  row.freezes_at is some(moment) and moment < max(goal.freezes_at else never, now) + 1h
+}
+
+// If the first step pauses a heater, returns the steps until all that are paused are on again.
+fn break_at_start(board: Board, surge_time: Duration) -> List<Step> {
+  var length = 0
+  for turn, step in board.steps {
+    goal = board.rows[step.goal else break]
+    row = board.rows[step.circuit]
+    if step.to_on or not can_only_pause(row, goal, board.now) {
+      if turn >= length { break }
+      continue
+    }
+
+    back = board.steps.find_where(it => it.to_on and it.circuit == step.circuit) else never
+    expect (goal.freezes_at else never) - board.now <= risk_window
+    expect (row.freezes_at else never) - board.now - surge_time * (back - turn) >= 5m
+    length = max(length, back + 1)
+  }
+
+  board.steps[..length]
+}
+
+// A switch takes the crew 20 s. With none to make, they look again in five minutes. Returns how
+// many they made. Once they've paused a heater, the guide has to keep to the steps that it showed.
+fn follow(edit desk: Desk, time: Duration, surge_time: Duration = 30s, check: fn(Board)) -> Int {
   end = desk.board().now + time
-  var switches = 0
+  var switches = 0, promised = List<Step>()
   loop {
     board = desk.board()
     if board.now >= end { return switches }
     check(board)
+    if promised.is_empty() { promised = break_at_start(board, surge_time) }
+    if promised.first() is some(next) {
+      expect board.steps.first().map(it => (it.circuit, it.to_on)) == (next.circuit, next.to_on)
+    }
+
     step = board.steps.first() else {
       expect board.load.running <= board.load.limit
       desk.wait(5m)
@@ -58,6 +89,7 @@ fn follow(edit desk: Desk, time: Duration, check: fn(Board)) -> Int {
     if row.status is not :blocked(:another_is_starting) {
       expect desk.switch(row, step.to_on)
       switches += 1
+      if not promised.is_empty() { _ = promised.remove(0) }
     }
 
     desk.wait(20s)
@@ -127,7 +159,7 @@ test "however late the start and long the surges, heating that the generator can
   in_time = start.buildings.filter(it => (it.freezes_at else never) > start.now)
   if in_time.any(it => (it.freezes_at else never) <= last_turn) { return }
 
-  _ = follow(edit desk, 90m, board => {
+  _ = follow(edit desk, 90m, surge_time: 1s * surge_seconds, board => {
     for building in board.buildings.filter(it => in_time.any(saved => saved.name == it.name)) {
       expect building.freezes_at.map(moment => moment > board.now) else true
     }
@@ -136,28 +168,66 @@ test "however late the start and long the surges, heating that the generator can
   expect desk.board().buildings.all(it => it.freezes_at is none)
 }
 
-// The guide only rests once nothing that can be spared would make room for a building at risk.
-fn check_nothing_is_neglected(board: Board) {
+// Tries every choice of the circuits that are `running` to pause, and every order of starting.
+fn can_make_room(board: Board, running: [Row], starting: [Row], surge_time: Duration) -> Bool {
+  for choice in 0..(1 << running.size) {
+    var paused = List<Row>(), staying = List<Row>()
+    for i, row in running {
+      is_paused = ((choice >> i) & 1) == 1 or paused.any(it => row.needs == it.name)
+      if is_paused { paused.push(row) } else { staying.push(row) }
+    }
+
+    last_turn = board.now + surge_time * (paused.size * 2 + starting.size - 1)
+    if paused.any(it => it.freezes_at is some(moment) and moment < last_turn + 5m) { continue }
+    (names, load) = (staying.map(row => row.name), staying.sum(row => row.running))
+    if can_start_all(starting + paused, names, load, board.load.limit) { return true }
+  }
+
+  false
+}
+
+// The guide only rests once nothing that can be spared, or paused, would make room for a building
+// at risk.
+fn check_nothing_is_neglected(board: Board, surge_time: Duration) {
   if not board.steps.is_empty() { return }
   for goal in board.rows.filter(row => not is_on(row)) {
     freezes_at = goal.freezes_at else continue
     if freezes_at - board.now > risk_window { continue }
 
-    can_spare_from = max(freezes_at, board.now) + 1h
     kept = with_prerequisites(board.rows, row => {
-      row.id == goal.id
-        or (is_on(row) and row.freezes_at is some(moment) and moment < can_spare_from)
+      row.id == goal.id or (is_on(row) and can_only_pause(row, goal, board.now))
     })
 
-    (staying, starting) = (kept.filter(is_on), kept.filter(row => not is_on(row)))
-    load = staying.sum(row => row.running)
-    expect not can_start_all(starting, staying.map(row => row.name), load, board.load.limit)
+    (running, starting) = (kept.filter(is_on), kept.filter(row => not is_on(row)))
+    expect not can_make_room(board, running, starting, surge_time)
   }
 }
 
-fn follow_for_a_shift(edit desk: Desk) {
-  switches = follow(edit desk, 4h, check_nothing_is_neglected)
+fn follow_for_a_shift(edit desk: Desk, surge_time: Duration = 30s) {
+  switches = follow(edit desk, 4h, surge_time: surge_time, board => {
+    check_nothing_is_neglected(board, surge_time)
+  })
+
   expect switches <= 8 * desk.board().rows.size
+}
+
+// These buildings last from 3 to 36 minutes or from 15 minutes to 3 hours. A technician has started
+// the small surges first, which is what keeps a large one out.
+test "after switches out of order, the guide advises any break that's safe, and sees it through" (
+  station: Station,
+  limit: Small,
+  lateness: Small,
+) {
+  set_time_limit(4m)
+  (period, surge_seconds): (Hours, Int) = each((0.05, 30), (0.25, 5), (0.25, 30), (0.25, 600))
+  heaters = station.map(it => Drawn { ..it, running: it.running / 3, periods: it.periods else 11 })
+  var desk = set_up(each(station, heaters), 10 + limit, period: period)
+  expect desk.set_limit(10 + limit, surge_seconds: surge_seconds) and desk.declare(lateness)
+  for row in desk.board().rows.sorted_by(it => it.surge) {
+    if desk.switch(row, to_on: true) { desk.wait(1s * surge_seconds) }
+  }
+
+  follow_for_a_shift(edit desk, surge_time: 1s * surge_seconds)
 }
 
 type Upset =
