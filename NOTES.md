@@ -3,7 +3,6 @@
 ## Open questions
 The brief doesn't settle these. Each has the answer that the app gives today.
 
-6. **May a heater be switched off for a moment, to let another's surge in?** Only if its building would last an hour longer than the other. So a heater whose building can only ever go an hour or so keeps a large surge out for good once it's on, and the other building freezes. The plan starts that surge first, but not if the first building would run out during the wait, and a technician may switch them in the other order. The board then says to tell the engineer. The alternative is to advise a short break in the heat, however little time that building has.
 7. **Can the server's clock be trusted through a blackout?** It's assumed so. If the machine restarts with its clock set back, a building with 10 minutes left can show all of its time, with no warning. The alternative is to warn on the board whenever the clock is behind the log.
 8. **Is a prerequisite on as soon as it's recorded?** Yes, though its breaker may not be closed yet, so another technician could start the boiler before its pump is turning. The alternative is to wait out its surge time, at each link of a chain.
 9. **Should a new estimate discard a measurement?** It does, and the form says so. If a circuit that's on was measured at 9,000 W, changing its estimate from 4,000 to 4,001 shows 4,999 W of room that may not be there. The alternative is to keep the measurement until there's another.
@@ -56,6 +55,9 @@ The records:
 - A large surge is planned ahead of a more urgent circuit if it wouldn't fit afterward. It only goes ahead of a building with 15 minutes or less if that gets another building heated. Unless both have that little, it doesn't if the first would run out during the wait, though one that's already overdue does wait.
 - A circuit that heats nothing doesn't go early if a building would then have under 15 minutes left at its turn. Each step is reckoned to take the whole surge time.
 - For a building that's at risk and doesn't fit, the plan switches off circuits that heat nothing, and then heaters whose buildings would last at least an hour longer. In an overload it switches off whichever are least urgent.
+- If that doesn't make room, the plan advises a short break: other heaters go off, with any prerequisites that have to, the surge starts, and they go on again. Each has to fit again, and its building has to have five minutes left at its turn, by the first of its heaters to run out. Otherwise the board says to tell the engineer.
+- One break serves as many buildings at risk as it can. It waits for an overload to end, and for any other heater that it would leave with under five minutes.
+- Once a step of a break has been recorded, the guide keeps to the rest, however slow the crew are. It only plans afresh after a trip, if a step can no longer be taken, or if a paused heater's building would run out.
 - The plan is advice. A technician may record any switch that the rules allow.
 - A technician can record that the generator has tripped, which marks every circuit as off.
 - People can change their own names to any other, even a colleague's, and the log shows each person's present one.

@@ -2,7 +2,7 @@
 
 A guide to restoring power at an Antarctic station, one circuit at a time, on one small generator.
 
-The engineer lists the circuits and declares a blackout. The board then shows everyone the spare watts and which buildings will freeze first, and tells technicians what to restore next and why. They record each switch and type in measured loads, and it plans again. It starts a large motor early if its surge wouldn't fit later, says what to switch off in an overload or for a building that's about to freeze, and keeps a log. Between blackouts it shows what would happen if the power failed now.
+The engineer lists the circuits and declares a blackout. The board then shows everyone the spare watts and which buildings will freeze first, and tells technicians what to restore next and why. They record each switch and type in measured loads, and it plans again. It starts a large motor early if its surge wouldn't fit later, says what to switch off in an overload or for a building that's about to freeze, advises a short break in other heat if only that lets a surge in, and keeps a log. Between blackouts it shows what would happen if the power failed now.
 
 It only knows what people record, and isn't connected to any breaker or meter. NOTES.md has the rules, and the assumptions that an engineer should check before relying on it.
 
@@ -38,7 +38,8 @@ Where the proofs stop:
 - They end at the server's reply, and cover none of the page.
 
 ## What's only tested
-- **What the plan advises.** On generated stations, each step can be taken, following it comes to an end, and while no building is at risk it leaves out just what a search of every order does. With the clocks running, and through trips, measurements and new limits, it asks for at most two switches an hour for each circuit, on average, and it never rests while it could make room for a building at risk. If the generator can start all of the heating, nothing freezes in those runs, in which the blackout is declared at once and each building lasts 30 minutes or more. With a late declaration, ten-minute surges or buildings that last only minutes, every building is still heated, and none freezes on the way, provided that each is either overdue already or can last until the last turn. The sample station, which takes a rotation, lasts two days. **It can let a building freeze that a short break in another's heat would have saved** (NOTES.md, question 6).
+- **What the plan advises.** On generated stations, each step can be taken, following it comes to an end, and while no building is at risk it leaves out just what a search of every order does. With the clocks running, and through trips, measurements and new limits, it asks for at most two switches an hour for each circuit, on average, and it never rests while it could make room for a building at risk. If the generator can start all of the heating, nothing freezes in those runs, in which the blackout is declared at once and each building lasts 30 minutes or more. With a late declaration, ten-minute surges or buildings that last only minutes, every building is still heated, and none freezes on the way, provided that each is either overdue already or can last until the last turn. The sample station, which takes a rotation, lasts two days.
+- **Short breaks.** On generated stations whose small surges were started first, each paused heater is reckoned to have five minutes left at its turn, and the guide keeps to the steps that it showed until all are on again. It never rests while a search of every choice finds heaters to pause that could each last the whole break with five minutes over. The plan itself tries only some choices, so it could miss a break that's tighter than that.
 - **That every other valid request is accepted, and saves what was sent.** Generated runs of switches, trips, corrections, measurements and waits are compared with a plain model, along with the countdowns and the time that the guide quotes for each building.
 - **The log's figures,** and what it says of a measurement, a new limit or a change to the list.
 - **All of the page,** including its subtraction for the spare watts, and each building's bar of warmth, against figures that were worked out by hand.
@@ -52,7 +53,7 @@ That no two circuits have the same name is checked on every save.
 
 ## Where things are
 - src/state.stet has the saved data and its rules, whose conditions are in src/rules.stet. src/access.stet says who may do what.
-- src/switching.stet records switches, src/freezing.stet keeps the buildings' clocks, and src/plan.stet and src/wiring.stet plan.
+- src/switching.stet records switches, src/freezing.stet keeps the buildings' clocks, and src/plan.stet, src/breaks.stet and src/wiring.stet plan. src/advice.stet keeps track of a break that's under way.
 - src/headroom.stet and src/chains.stet are only for the proofs, and src/model.tests is the plain model.
 - site/src/ is the page, with the board in site/src/board/.
 

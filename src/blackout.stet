@@ -51,6 +51,7 @@ export mutation end(_user: User, edit db: State, edit tx: Tx, id: Text) {
   log.write(edit db, edit tx, :ended)
   db.past_blackouts.insert(id, PastBlackout { began, ended: tx.now })
   db.blackout = none
+  db.rest_of_break = []
 }
 
 // Each building's clock is kept, since main power may fail again before it has warmed up.

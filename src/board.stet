@@ -4,6 +4,7 @@ import fields
 import unicode
 import server/backend { Now, Tx, User }
 import ./account
+import ./advice
 import ./circuit { Circuit }
 import ./circuits
 import ./freezing { Building }
@@ -13,7 +14,6 @@ import ./plan { Step }
 import ./roles { Role }
 import ./state { Blackout, State }
 import ./switching { Breaker }
-import ./wiring { Node }
 
 pub type Status = offered | blocked(Obstacle) | starting(until: Moment) | on
 
@@ -89,7 +89,7 @@ export query current(_user: User, db: State, now: Now) -> Board? {
     load,
     rows: saved.map((id, circuit) => row_for(db, id, circuit, load, deadlines, blackout, now)),
     buildings,
-    steps: plan.steps(nodes_for(saved, blackout.began, now), load.limit, generator.surge_time()),
+    steps: advice.steps(db, generator, blackout.began, now),
   }
 }
 
@@ -143,16 +143,6 @@ fn status_of(circuit: Circuit, has_prerequisite: Bool, load: Load, now: Moment) 
     some(obstacle) => :blocked(obstacle)
     none => :offered
   }
-}
-
-fn nodes_for(saved: Map<Text, Circuit>, began: Moment, now: Moment) -> List<Node> {
-  saved.map((_, circuit) => Node {
-    needs: circuit.details.needs.map(id => saved.position(id) else panic("a prerequisite exists")),
-    running: circuit.running(),
-    surge: circuit.surge(),
-    time_left: freezing.time_left(circuit, began, now),
-    is_on: circuit.is_on(),
-  })
 }
 
 // Nothing calls this. It proves that a technician who presses a button that the board offered is

@@ -1,13 +1,13 @@
 // The guide advises a short break in other heat, if that's the only way to start a large surge.
 import test_tabs { BrowserTab }
-import server/scenarios { TestClient, wait }
+import server/scenarios { TestClient, kill, start, wait }
 import ./account { engineer }
 import ./blackout
 import ./board { Board, text_of }
 import ./circuit { Hours, Watts }
 import ./main { play }
 import ./people { technician }
-import ./station { add, board_of, off, on, set_limit }
+import ./station { add, board_of, measure, off, on, set_limit, trip }
 
 with scenarios, test_tabs
 
@@ -80,5 +80,83 @@ test "five minutes left at its turn is enough" {
     bo = trace_is_on(tank_hours: 0.1)
     wait(61m)
     expect plan_of(board_of(bo)) == ["off Trace", "on Fan", "on Trace"]
+  })
+}
+
+test "the guide says that it's a short break, and leads a technician through it" {
+  play(() => {
+    bo = trace_is_on()
+    wait(61m)
+    tab = bo.open_tab("/")
+    expect next_step(tab)
+      == "Switch off next|Trace|This is a short break, to let Fan start. Galley freezes in 1 h 58 min."
+    expect text_of(tab, ".steps strong") == "Fan|Trace"
+    tab.click("Record Trace as off")
+    wait(1s)
+    expect next_step(tab)
+      == "Restore next|Fan|Galley freezes in 1 h 58 min. This is part of a short break."
+    tab.click("Record Fan as on")
+    wait(33s)
+    expect next_step(tab)
+      == "Restore next|Trace|Tank freezes in 44 min. This is part of a short break."
+    tab.click("Record Trace as on")
+    expect next_step(tab) == "Nothing to switch|Every circuit is on"
+  })
+}
+
+// The shed is more urgent than the tank, and its stove would fit in the trace's place.
+test "a paused heater gets its room back, even after a restart or another technician's switch" {
+  play(() => {
+    (bo, ingrid) = (trace_is_on(), engineer())
+    _ = add(ingrid, "Stove", "Shed", 8_000, 8_000, hours: each(1.0, 1.02))
+    _ = add(ingrid, "Radio", "Hut", 100, 100)
+    bo.send(on(bo, "Radio"))
+    wait(61m)
+    bo.send(off(bo, "Trace"))
+    if each(true, false) {
+      kill()
+      start([])
+    } else {
+      ingrid.send(off(ingrid, "Radio"))
+    }
+
+    expect plan_of(board_of(bo))[..2] == ["on Fan", "on Trace"]
+    bo.send(on(bo, "Fan"))
+    wait(31s)
+    expect plan_of(board_of(bo))[0] == "on Trace"
+  })
+}
+
+// Each of these two buildings has just the five minutes to spare, if the crew keep to time.
+test "a slow crew aren't turned back, until a paused heater's building would run out" {
+  play(() => {
+    (bo, ingrid) = (trace_is_on(tank_hours: 0.1), engineer())
+    _ = add(ingrid, "Tape", "Pipes", 2_000, 2_000, hours: 0.12)
+    bo.send(on(bo, "Tape"))
+    wait(61m)
+    expect plan_of(board_of(bo)) == ["off Tape", "off Trace", "on Fan", "on Trace", "on Tape"]
+    bo.send(off(bo, "Tape"))
+    wait(5m + 30s)
+    expect plan_of(board_of(bo)) == ["off Trace", "on Fan", "on Trace", "on Tape"]
+    wait(20s)
+    expect plan_of(board_of(bo)) == ["on Tape"]
+  })
+}
+
+test "a trip, or a load that no longer fits, ends a break" {
+  play(() => {
+    bo = trace_is_on()
+    wait(61m)
+    bo.send(off(bo, "Trace"))
+    if each(true, false) {
+      bo.send(measure(bo, "Fan", 8_000))
+      expect plan_of(board_of(bo)) == ["on Trace"]
+    } else {
+      bo.send(on(bo, "Fan"))
+      bo.send(trip(bo))
+      expect plan_of(board_of(bo)) == ["on Fan", "on Trace"]
+    }
+
+    expect not board_of(bo).steps.any(step => step.is_break)
   })
 }

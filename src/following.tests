@@ -173,10 +173,10 @@ fn can_make_room(board: Board, running: [Row], starting: [Row], surge_time: Dura
   for choice in 0..(1 << running.size) {
     var paused = List<Row>(), staying = List<Row>()
     for i, row in running {
-      is_paused = ((choice >> i) & 1) == 1 or paused.any(it => row.needs == it.name)
-      if is_paused { paused.push(row) } else { staying.push(row) }
+      if ((choice >> i) & 1) == 1 { paused.push(row) } else { staying.push(row) }
     }
 
+    if staying.any(row => paused.any(it => row.needs == it.name)) { continue }
     last_turn = board.now + surge_time * (paused.size * 2 + starting.size - 1)
     if paused.any(it => it.freezes_at is some(moment) and moment < last_turn + 5m) { continue }
     (names, load) = (staying.map(row => row.name), staying.sum(row => row.running))
@@ -282,4 +282,25 @@ test "a circuit that heats nothing doesn't go early if a building would freeze m
 
   expect desk.declare(0)
   _ = follow(edit desk, 4h, board => { expect not is_frozen(board) })
+}
+
+// Once the pump is on, the hut's heater could start in time, but the tank's trace would never fit.
+test "a break is finished even if its own goal then has to wait" {
+  var desk = Desk()
+  expect desk.set_limit(12, surge_seconds: 600)
+  expect desk.save(Details {
+    name: "Trace",
+    building: "Tank",
+    running: 2,
+    surge: 7,
+    hours_unheated: 0.5,
+  })
+
+  expect desk.save(Details { name: "Pump", building: "Hut", running: 5, surge: 11 })
+  heater = Details { name: "Heater", building: "Hut", running: 1, surge: 1, hours_unheated: 0.3 }
+  expect desk.save(Details { ..heater, needs: desk.row("Pump")?.id }) and desk.declare(0)
+  expect desk.switch(desk.row("Trace") else never, to_on: true)
+  desk.wait(10m)
+
+  expect follow(edit desk, 1h, surge_time: 10m, _ => {}) == 4 and desk.board().rows.all(is_on)
 }

@@ -3,8 +3,10 @@
 //
 // It takes the circuits in the order that their buildings will freeze, and then those that heat
 // nothing. Each gets a place, with its prerequisites, if some order of starting has room for it and
-// for all that are more urgent. For a building that's at risk, it also makes room.
+// for all that are more urgent. For a building that's at risk, it also makes room, or failing that
+// begins with a short break in other heat (breaks.stet).
 import ../share/risk { risk_window }
+import ./breaks
 import ./wiring { Node }
 
 // A building with this long left goes before all the rest, unless that would cost another its heat.
@@ -16,12 +18,32 @@ const swap_margin = 1h
 
 // `goal` is the circuit that the step is for, which may be itself, and is none if it's to end an
 // overload. `is_early` says that it comes before a more urgent one, since it wouldn't fit later.
-pub data Step { circuit: Size, to_on: Bool = true, goal: Size?, is_early: Bool = false }
+// `is_break` says that it's a step of a short break, and `is_paused` that the break switches this
+// circuit both off and on.
+pub data Step {
+  circuit: Size,
+  to_on: Bool = true,
+  goal: Size?,
+  is_early: Bool = false,
+  is_break: Bool = false,
+  is_paused: Bool = false,
+}
 
-pub fn steps(nodes: [Node], limit: Int, surge_time: Duration) -> List<Step> {
+// `begun` is what's left of a break that the crew have started on.
+pub fn steps(nodes: [Node], limit: Int, surge_time: Duration, begun: [Step] = []) -> List<Step> {
   // Everyone's board waits for this, so it ends even if it's given prerequisites that loop.
   claim terminates
 
+  usual = without_break(nodes, limit, surge_time)
+  short_break = breaks.steps(nodes, limit, surge_time, usual, begun)
+  if short_break.is_empty() { return usual }
+
+  var plan = Plan { nodes, limit }
+  for step in short_break { plan.add(step) }
+  short_break + without_break(plan.nodes, limit, surge_time)
+}
+
+fn without_break(nodes: [Node], limit: Int, surge_time: Duration) -> List<Step> {
   var plan = Plan { nodes, limit }
   goals = plan.positions(is_on: false).sorted_by(i => urgency(nodes[i]))
   pressing = goals.count(i => nodes[i].time_left is some(left) and left <= pressing_window)
@@ -39,9 +61,9 @@ pub fn steps(nodes: [Node], limit: Int, surge_time: Duration) -> List<Step> {
 }
 
 // The most urgent sorts first.
-fn urgency(node: Node) -> (Bool, Duration) { (node.time_left is none, node.time_left else 0s) }
+pub fn urgency(node: Node) -> (Bool, Duration) { (node.time_left is none, node.time_left else 0s) }
 
-fn may_give_way(node: Node, goal: Node) -> Bool {
+pub fn may_give_way(node: Node, goal: Node) -> Bool {
   goal_left = goal.time_left else return false
   goal_left <= risk_window
     and (node.time_left.map(left => left >= max(0s, goal_left) + swap_margin) else true)

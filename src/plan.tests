@@ -80,6 +80,49 @@ test "making room spares the goal's prerequisite, and isn't begun if it can't su
   expect script([running(4), running(3, left: 9h), node(7, 7, left: 1h, needs: 0)], 10) == ""
 }
 
+// ## Short breaks
+
+test "a break pauses as few heaters as it can, and those with the most time" {
+  fan = node(2, 8, left: 1h)
+  expect script([running(1, left: 50m), running(2, left: 20m), running(1, left: 50m), fan], 10)
+    == "off 1, on 3, on 1"
+  expect script([running(2, left: 20m), running(2, left: 50m), fan], 10) == "off 1, on 2, on 1"
+  expect script([running(3, left: 3m), running(2, left: 50m), running(1, left: 9m), fan], 11)
+    == "off 1, off 2, on 3, on 2, on 1"
+}
+
+test "there's no break for a building that isn't at risk, or that room can be made for" {
+  expect script([running(3, left: 45m), node(2, 9, left: 121m)], 10) == ""
+  expect script([running(3, left: 45m), running(3), node(2, 7, left: 1h)], 10) == "off 1, on 2"
+}
+
+test "what can be spared goes off before the break, and a paused heater's pump comes back first" {
+  expect script([running(2, left: 45m), running(2), node(2, 9, left: 1h)], 10)
+    == "off 1, off 0, on 2, on 0, on 1"
+  expect script([running(2), running(2, left: 45m, needs: 0), node(2, 9, left: 1h)], 10)
+    == "off 1, off 0, on 2, on 0, on 1"
+}
+
+test "a heater isn't paused if its own surge wouldn't fit afterward" {
+  expect script([Node { ..running(3, left: 45m), surge: 8 }, node(2, 9, left: 1h)], 10)
+    == "off 0, on 1, on 0"
+  expect script([Node { ..running(3, left: 45m), surge: 9 }, node(2, 9, left: 1h)], 10) == ""
+}
+
+test "a heater isn't paused while another leaves its building under five minutes" {
+  (stove, fan) = (Node { ..running(3, left: 45m), building: "hut" }, node(2, 9, left: 1h))
+  floor = Node { ..node(11, 11, left: 6m), building: "hut" }
+  expect script([copy stove, copy fan, copy floor], 10) == "off 0, on 1, on 0"
+  expect script([stove, fan, Node { ..floor, time_left: 359s }], 10) == ""
+}
+
+test "one break takes in all the heaters that are waiting, unless one of them can't wait" {
+  (trace, fan) = (running(2, left: 45m), node(1, 9, left: 1h))
+  expect script([copy trace, copy fan, node(1, 9, left: 90m)], 10) == "off 0, on 1, on 2, on 0"
+  expect script([copy trace, copy fan, node(2, 2, left: 9m)], 10) == "off 0, on 1, on 2, on 0"
+  expect script([trace, fan, node(2, 2, left: 4m)], 10) == "on 2"
+}
+
 // ## Generated stations
 
 type Small = Int where 0 <= it <= 11
@@ -164,7 +207,7 @@ test "technicians who always take the first step come to an end" (
   }
 }
 
-test "without an overload, a building only loses its heat to one that would freeze sooner" (
+test "without an overload, heat is only lost to a building that would freeze sooner, or for a break" (
   drawn: List<Drawn>,
   extra: Small,
 ) {
@@ -172,7 +215,9 @@ test "without an overload, a building only loses its heat to one that would free
   plan = steps(nodes, load_of(nodes) + extra, 30s)
   for step in plan.filter(it => not it.to_on) {
     goal = step.goal else never
-    expect (nodes[step.circuit].time_left else 1_000h) > (nodes[goal].time_left else never)
+    expect (step.is_paused
+        and plan.any(it => it.is_break and it.to_on and it.circuit == step.circuit))
+      or (nodes[step.circuit].time_left else 1_000h) > (nodes[goal].time_left else never)
     expect plan.any(later => later.to_on and later.circuit == goal)
   }
 }

@@ -19,7 +19,9 @@ pub fn setup_is_unchanged(before: State, after: State) -> Bool {
 }
 
 pub fn nothing_is_recorded(before: State, after: State) -> Bool {
-  circuits_are_unchanged(before, after) and after.log.all_changes(before.log, (_, _, _) => false)
+  circuits_are_unchanged(before, after)
+    and after.log.all_changes(before.log, (_, _, _) => false)
+    and after.rest_of_break == before.rest_of_break
 }
 
 fn circuits_are_unchanged(before: State, after: State) -> Bool {

@@ -22,6 +22,11 @@ pub Blackout is Json
 
 pub data PastBlackout { began: Moment, ended: Moment }
 
+// A step of a short break in the heat, as in plan.stet but with circuits' ids.
+pub data BreakStep { circuit: Text, to_on: Bool, goal: Text, is_paused: Bool }
+
+pub BreakStep is Json
+
 // These keep a circuit's name as it was, so that the log outlasts a new name or a removal.
 pub type Event =
   | declared
@@ -57,6 +62,7 @@ pub type State {
   pub generator: Generator? = none,  // none until the engineer has set its limit
   pub blackout: Blackout? = none,  // the one that's under way
   pub past_blackouts: store.Table<Text, PastBlackout> = store.Table(),  // by id
+  pub rest_of_break: List<BreakStep> = [],  // the steps left of one that the crew have begun
 
   // By the blackout's id and the entry's.
   pub log: store.Table<(Text, Text), Entry> = store.Table(),

@@ -213,6 +213,9 @@ test "the crew record nothing" {
     == "the crew record nothing"
   expect broken_rule(:crew, db => force_entry(edit db, :tripped), before: in_blackout(9_000))
     == "the crew record nothing"
+  step = BreakStep { circuit: "pump", to_on: true, goal: "pump", is_paused: true }
+  expect broken_rule(:crew, db => db.rest_of_break.push(step), before: in_blackout(9_000))
+    == "the crew record nothing"
 }
 
 test "the log is only added to, in one's own name" {

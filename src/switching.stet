@@ -5,6 +5,7 @@ import server/backend { Tx, User }
 import ../share/words
 import ./access
 import ./account
+import ./advice
 import ./circuit { Circuit, Position, Switch, Watts }
 import ./circuits
 import ./freezing
@@ -47,6 +48,7 @@ export mutation switch_on(_user: User, edit db: State, edit tx: Tx, seen: Seen<B
 
   record(edit circuit, :on(tx.now + generator.surge_time()), edit tx, current_blackout(db).began)
   db.circuits.put(id, circuit)
+  db.rest_of_break.retain(step => step.circuit != id)
   log.write(edit db, edit tx, :switched_on(circuit.name()))
 }
 
@@ -62,7 +64,9 @@ export mutation switch_off(_user: User, edit db: State, edit tx: Tx, seen: Seen<
     fail calls.invalid("{circuit.name()} is still needed. First switch off {names.join(", ")}.")
   }
 
-  record(edit circuit, :off, edit tx, current_blackout(db).began)
+  began = current_blackout(db).began
+  db.rest_of_break = advice.break_after_switch_off(db, id, began, tx.now)
+  record(edit circuit, :off, edit tx, began)
   db.circuits.put(id, circuit)
   prove every it in db.circuits.all().values() { not it.is_on() or it.details.needs != id }
   log.write(edit db, edit tx, :switched_off(circuit.name()))
@@ -84,6 +88,7 @@ export mutation trip(_user: User, edit db: State, edit tx: Tx, seen: Seen<List<B
     message: message,
   )
   switch_all_off(edit db, edit tx, blackout.began)
+  db.rest_of_break = []
   log.write(edit db, edit tx, :tripped)
 }
 

@@ -1,10 +1,18 @@
 // The circuits as the planner sees them, and the order in which a group of them can be started. A
 // circuit is known here by its position in the list.
 
-// `time_left` is how long its building would last with this circuit off, if it heats one.
-pub data Node { needs: Size?, running: Int, surge: Int, time_left: Duration?, is_on: Bool }
+// `time_left` is how long its building would last with this circuit off, if it heats one. The
+// heaters of one building have the same `building`.
+pub data Node {
+  needs: Size?,
+  running: Int,
+  surge: Int,
+  time_left: Duration?,
+  is_on: Bool,
+  building: Text? = none,
+}
 
-fn Node.extra_surge(self) -> Int { @surge - @running }
+pub fn Node.extra_surge(self) -> Int { @surge - @running }
 
 pub fn total_running(nodes: [Node], group: [Size]) -> Int { group.sum(i => nodes[i].running) }
 

@@ -142,7 +142,9 @@ fn left_off_names(board: Board) -> List<Text> {
 fn reason(step: Step, rows: [Row], now: Moment) -> Text {
   position = step.goal else return "The generator is overloaded, and this can best be spared."
   goal = rows[position]
-  purpose = if not step.to_on {
+  purpose = if not step.to_on and step.is_paused {
+    "This is a short break, to let {goal.name} start. "
+  } else if not step.to_on {
     "This makes room for {goal.name}. "
   } else if position != step.circuit {
     "{goal.name} needs it first. "
@@ -150,7 +152,14 @@ fn reason(step: Step, rows: [Row], now: Moment) -> Text {
     ""
   }
 
-  hurry = if step.is_early { " It goes early, while there's room for the surge." } else { "" }
+  hurry = if step.is_break and step.to_on {
+    " This is part of a short break."
+  } else if step.is_early {
+    " It goes early, while there's room for the surge."
+  } else {
+    ""
+  }
+
   "{purpose}{stakes(goal, now)}{hurry}"
 }
 

@@ -1,0 +1,58 @@
+// Gives the saved station to the planner, and keeps track of a break that the crew have begun.
+//
+// The circuits alone don't show that a heater is only paused. Planning afresh could switch it
+// straight back on, or give its room to another.
+import unicode
+import ../share/risk { risk_window }
+import ./circuit { Circuit }
+import ./freezing
+import ./generator { Generator }
+import ./plan { Step }
+import ./state { BreakStep, State }
+import ./wiring { Node }
+
+// These name circuits by their positions in `db.circuits`.
+pub fn steps(db: State, generator: Generator, began: Moment, now: Moment) -> List<Step> {
+  saved = db.circuits.all().to_map()
+  begun = db.rest_of_break.filter_map(step => {
+    (circuit, goal) = (try saved.position(step.circuit), try saved.position(step.goal))
+    some(Step { circuit, to_on: step.to_on, goal, is_break: true, is_paused: step.is_paused })
+  })
+
+  plan.steps(nodes_for(saved, began, now), generator.limit, generator.surge_time(), begun: begun)
+}
+
+fn nodes_for(saved: Map<Text, Circuit>, began: Moment, now: Moment) -> List<Node> {
+  saved.map((_, circuit) => Node {
+    needs: circuit.details.needs.map(id => saved.position(id) else panic("a prerequisite exists")),
+    running: circuit.running(),
+    surge: circuit.surge(),
+    time_left: freezing.time_left(circuit, began, now),
+    is_on: circuit.is_on(),
+    building: circuit.details.hours_unheated.map(_ => unicode.name_key(circuit.details.building)),
+  })
+}
+
+// What will be left of the advised break once this circuit is off. It's begun by taking one of its
+// steps.
+pub fn break_after_switch_off(db: State, id: Str, began: Moment, now: Moment) -> List<BreakStep> {
+  // Other changes wait for this one, so it only plans if there could be a break.
+  is_begun = not db.rest_of_break.is_empty()
+  is_any_at_risk = db.circuits.all().values().any(it => {
+    not it.is_on() and freezing.time_left(it, began, now) is some(left) and left <= risk_window
+  })
+
+  if not is_begun and not is_any_at_risk { return [] }
+
+  generator = db.generator else panic("a blackout is only declared once there's a generator")
+  ids = db.circuits.keys_in(:all)
+  advised = steps(db, generator, began, now).filter(step => step.is_break).map(step => BreakStep {
+    circuit: ids[step.circuit],
+    to_on: step.to_on,
+    goal: ids[step.goal else panic("a break is for a building")],
+    is_paused: step.is_paused,
+  })
+
+  rest = advised.filter(step => step.to_on or step.circuit != id)
+  if is_begun or rest.size < advised.size { rest } else { [] }
+}

@@ -1,0 +1,248 @@
+// Works out a short break in the heat. Heaters that can't give up their room go off while a large
+// surge starts, and then go on again. Each step is reckoned to take the whole surge time.
+import ../share/risk { risk_window }
+import ./plan { Step, may_give_way, urgency }
+import ./wiring { Node }
+
+// A break is only begun if it leaves each building that waits for it this long.
+const reserve = 5m
+
+// Returns no steps unless a break is called for. `usual` is the plan without one, and `begun` is
+// what's left of one that the crew have started on.
+pub fn steps(
+  nodes: [Node],
+  limit: Int,
+  surge_time: Duration,
+  usual: [Step],
+  begun: [Step],
+) -> List<Step> {
+  station = Station { nodes, limit, surge_time }
+  if station.load() > limit { return [] }
+  if not begun.is_empty() and station.may_finish(begun) { return begun }
+
+  (planned, left_out) = station.heaters_that_are_off(usual)
+  var goals = List<Size>(), best = List<Step>()
+  for goal in left_out {
+    // One break serves as many buildings as it can, so that no heater is paused twice running.
+    found = station.break_for(copy goals + [goal], planned) else continue
+    if station.endangers(found, usual) or station.endangers(found, best) { continue }
+    goals.push(goal)
+    best = found
+  }
+
+  best
+}
+
+type Station { nodes: [Node], limit: Int, surge_time: Duration }
+
+fn Station.positions(self) -> List<Size> { List.filled_by(@nodes.size, i => Size(i)) }
+
+fn Station.load(self) -> Int {
+  @nodes.sum(node => if node.is_on { node.running } else { 0 })
+}
+
+// Returns those that `usual` starts, and then those at risk that it doesn't, most urgent first.
+fn Station.heaters_that_are_off(self, usual: [Step]) -> (List<Size>, List<Size>) {
+  var planned = List<Size>(), left_out = List<Size>()
+  for i in @positions().sorted_by(i => urgency(@nodes[i])) {
+    left = @nodes[i].time_left else continue
+    if @nodes[i].is_on { continue }
+    if turn_of(usual, i) is not none {
+      planned.push(i)
+    } else if left <= risk_window {
+      left_out.push(i)
+    }
+  }
+
+  (planned, left_out)
+}
+
+// ## Choosing the steps
+
+// The break starts `goals`, of which the last is the least urgent. Every heater that's on or
+// `planned` is on at its end too, unless it may give way.
+fn Station.break_for(self, goals: [Size], planned: [Size]) -> List<Step>? {
+  least_urgent = @nodes[try goals.last()]
+  others = @positions().filter(i => @nodes[i].is_on) + planned
+  goal_of =
+    @with_prerequisites(others.filter(i => not may_give_way(@nodes[i], least_urgent)) + goals)
+  kept = goal_of.keys()
+  var pausable = kept.filter(i => @nodes[i].is_on)
+  loop {
+    decreases pausable.size
+
+    paused = try @choose_pauses(kept, pausable)
+    if paused.is_empty() { return none }
+    found = @without_extras(@steps_around(paused, goal_of, goals[0]))
+    (heater, time_off) = @first_to_run_short(found, reserve) else return found
+
+    // Others may do instead, but hardly in less time.
+    fewer = pausable.filter(i => {
+      i != heater and (@nodes[i].time_left.map(left => left >= time_off + reserve) else true)
+    })
+
+    if fewer.size >= pausable.size { return none }
+    pausable = fewer
+  }
+}
+
+// Returns these heaters and all that they need, each with the heater that it's for. Those that can
+// still be in time come first, by urgency.
+fn Station.with_prerequisites(self, heaters: [Size]) -> Map<Size, Size> {
+  var goal_of = Map<Size, Size>()
+  for heater in heaters.sorted_by(i => (@left_at(i, 0) <= 0s, @left_at(i, 0))) {
+    var circuit = heater
+    for _ in @nodes {
+      if goal_of.has(circuit) { break }
+      goal_of[circuit] = heater
+      circuit = @nodes[circuit].needs else break
+    }
+  }
+
+  goal_of
+}
+
+// Picks circuits to pause, so that all of `kept` can end up on. Like `wiring.room_needed`, it works
+// back from the one that starts last, and only takes one that's on when no other would fit.
+fn Station.choose_pauses(self, kept: [Size], pausable: [Size]) -> List<Size>? {
+  var rest: List<Size> = kept, paused = List<Size>()
+  may_pause = Set.of(pausable)
+  for _ in kept {
+    room = @limit - wiring.total_running(@nodes, rest)
+    ends = wiring.unneeded(@nodes, rest)
+    waiting =
+      copy (ends.filter(i => not @nodes[i].is_on).min_by(i => @nodes[i].extra_surge()) else break)
+    shortfall = @nodes[waiting].extra_surge() - room
+    if shortfall <= 0 {
+      rest.retain(i => i != waiting)
+      continue
+    }
+
+    // The fewer are paused, the shorter the break.
+    choices = ends.filter(i => may_pause.has(i) and @nodes[i].extra_surge() <= room)
+    next = copy try choices.max_by(i => (min(@nodes[i].running, shortfall), urgency(@nodes[i])))
+    paused.push(next)
+    rest.retain(i => i != next)
+  }
+
+  paused
+}
+
+// Switches off all that isn't kept and then `paused`, and starts all that's kept and off.
+fn Station.steps_around(self, paused: [Size], goal_of: Map<Size, Size>, goal: Size) -> List<Step> {
+  spared = @positions().filter(i => @nodes[i].is_on and not goal_of.has(i))
+  starting = goal_of.keys().filter(i => not @nodes[i].is_on or paused.has(i))
+  spare = @limit - @load() + wiring.total_running(@nodes, spared + paused)
+  offs = @stop_order(spared) + @stop_order(paused)
+  ons = wiring.start_order(@nodes, starting, spare)
+  offs.map(circuit => Step {
+    circuit,
+    to_on: false,
+    goal,
+    is_break: true,
+    is_paused: paused.has(circuit),
+  })
+    + ons.map(circuit => Step {
+      circuit,
+      goal: goal_of[circuit],
+      is_break: true,
+      is_paused: paused.has(circuit),
+    })
+}
+
+// The least urgent goes first, but never before one that needs it.
+fn Station.stop_order(self, group: [Size]) -> List<Size> {
+  wiring.start_order(@nodes, group.sorted_by(i => urgency(@nodes[i])), Int.max_value()).reversed()
+}
+
+// Leaves on each circuit that the other steps have room for, from the most urgent on.
+fn Station.without_extras(self, all: [Step]) -> List<Step> {
+  var needed: List<Step> = all
+  for extra in all.filter(step => not step.to_on).reversed() {
+    fewer = needed.filter(step => step.circuit != extra.circuit)
+    if @can_take(fewer) { needed = fewer }
+  }
+
+  needed
+}
+
+// ## Judging the steps
+
+// A slow crew may use up the reserve, since turning back would only mean another break.
+fn Station.may_finish(self, begun: [Step]) -> Bool {
+  @can_take(begun) and @first_to_run_short(begun, 0s) is none
+}
+
+// Whether the generator's rules allow each step when its turn comes.
+fn Station.can_take(self, steps: [Step]) -> Bool {
+  var is_on = @nodes.map(node => node.is_on), load = @load()
+  var dependents = List.filled(@nodes.size, 0)
+  for node in @nodes {
+    if node.is_on and node.needs is some(first) { dependents[first] += 1 }
+  }
+
+  for step in steps {
+    node = @nodes[step.circuit]
+    is_allowed = if step.to_on {
+      load + node.surge <= @limit and (node.needs.map(first => is_on[first]) else true)
+    } else {
+      dependents[step.circuit] == 0
+    }
+
+    if not is_allowed or is_on[step.circuit] == step.to_on { return false }
+    is_on[step.circuit] = step.to_on
+    change = if step.to_on { 1 } else { -1 }
+    load += change * node.running
+    if node.needs is some(first) { dependents[first] += change }
+  }
+
+  true
+}
+
+// Finds a heater that these steps pause, and whose building would have under `least` at its turn.
+// Returns it with how long it would have been off.
+fn Station.first_to_run_short(self, steps: [Step], least: Duration) -> (Size, Duration)? {
+  var off_since: List<Int?> = @nodes.map(node => if node.is_on { none } else { some(0) })
+  for turn, step in steps {
+    node = @nodes[step.circuit]
+    if step.to_on and step.is_paused and node.time_left is not none {
+      // Another of its building's heaters may run out sooner.
+      for i, other in @nodes {
+        is_same =
+          i == step.circuit or (other.building is not none and other.building == node.building)
+        if is_same and off_since[i] is some(since) and @left_at(i, turn - since) < least {
+          paused_at = off_since[step.circuit] else panic("it's off before it's switched on")
+          return (step.circuit, @surge_time * (turn - paused_at))
+        }
+      }
+    }
+
+    off_since[step.circuit] = if step.to_on { none } else { turn }
+  }
+
+  none
+}
+
+// Whether `other` would start a heater in time, which these steps would put off until it had less
+// than the reserve.
+fn Station.endangers(self, steps: [Step], other: [Step]) -> Bool {
+  for turn, step in other {
+    heater = step.circuit
+    if @nodes[heater].is_on or @nodes[heater].time_left is none { continue }
+    later = turn_of(steps, heater) else steps.size
+    if later > turn and @left_at(heater, turn) > 0s and @left_at(heater, later) < reserve {
+      return true
+    }
+  }
+
+  false
+}
+
+// How long a heater's building would have left, with it off for this many steps.
+fn Station.left_at(self, heater: Size, turns: Int) -> Duration {
+  (@nodes[heater].time_left else panic("a heater has a building")) - @surge_time * turns
+}
+
+fn turn_of(steps: [Step], circuit: Size) -> Size? {
+  steps.find_where(step => step.circuit == circuit and step.to_on)
+}
