@@ -10,6 +10,10 @@ with scenarios, test_tabs
 
 fn says_to_close(tab: BrowserTab) -> Bool { tab.has_text(css("body"), "Close its breaker") }
 
+fn says_to_leave_open(tab: BrowserTab) -> Bool {
+  tab.has_text(css("body"), "Leave the breaker of Pump open.")
+}
+
 // These two surges come to 10,500 W.
 test "a technician whose reply comes after the surge time isn't told to close the breaker" {
   play(() => {
@@ -82,7 +86,19 @@ test "whatever delays a reply, the page only says to close a breaker while its r
     }
 
     // The technician is always told one or the other.
-    expect was_told_to_close != tab.has_text(css("body"), "Leave the breaker of Pump open.")
+    expect was_told_to_close != says_to_leave_open(tab)
     if meanwhile is :nothing and outage <= 10s { expect was_told_to_close }
+  })
+}
+
+test "a trip withdraws a go-ahead that's showing" {
+  play(() => {
+    (ingrid, tab) = (in_blackout(), technician("Bo").open_tab("/"))
+    tab.click("Switch on Pump")
+    expect says_to_close(tab)
+    wait(1s)
+    ingrid.send(trip(ingrid))
+    wait(5s)
+    expect not says_to_close(tab) and says_to_leave_open(tab)
   })
 }
