@@ -1,10 +1,17 @@
 // The page tells a technician when to close a breaker. That's only safe while the server still
 // counts the circuit at its surge, since after that it gives the room to others.
+import calls { Edit }
 import test_tabs { BrowserTab, css }
-import server/scenarios { wait }
+import server/scenarios { TestClient, wait }
+import ./account
+import ./blackout
+import ./board { spare }
+import ./circuits { revise }
 import ./main { play }
 import ./people { technician }
-import ./station { board_of, end_blackout, in_blackout, off, on, row_of, set_limit, trip }
+import ./station {
+  board_of, end_blackout, in_blackout, measure, off, on, restore, row_of, set_limit, trip,
+}
 
 with scenarios, test_tabs
 
@@ -100,5 +107,103 @@ test "a trip withdraws a go-ahead that's showing" {
     ingrid.send(trip(ingrid))
     wait(5s)
     expect not says_to_close(tab) and says_to_leave_open(tab)
+  })
+}
+
+// The radio runs at 500 W, and the pump surges to 3,000 W.
+table Record        | takes_room: Bool {
+  trip              | true
+  pump_off          | true
+  end               | true
+  limit_under_surge | true
+  measurement       | true
+  correction        | true
+  limit_at_surge    | false
+  radio_off         | false
+  another_on        | false
+}
+
+fn make(ingrid: TestClient, record: Record) {
+  match record {
+    :trip => ingrid.send(trip(ingrid))
+    :pump_off => ingrid.send(off(ingrid, "Pump"))
+    :end => end_blackout(ingrid)
+    :limit_under_surge => set_limit(ingrid, 3_499)
+    :measurement => ingrid.send(measure(ingrid, "Radio", 7_001))
+    :correction => revise(ingrid, row_of(ingrid, "Pump").id, it => it.surge = 9_501)
+    :limit_at_surge => set_limit(ingrid, 3_500)
+    :radio_off => ingrid.send(off(ingrid, "Radio"))
+    :another_on => ingrid.send(on(ingrid, "Lab heater"))
+  }
+}
+
+fn shows_room_for_pump(tab: BrowserTab) -> Bool {
+  tab.is_visible("Pump is starting") and spare(tab).ends_with("spare")
+}
+
+// After 15 s the toast has faded, but a technician may still be on the way to the breaker.
+test "whatever is recorded, the go-ahead lasts only while the board shows its room" {
+  set_time_limit(5m)
+  (record, delay) = (each(Record.all), each(1s, 15s))
+  play(() => {
+    ingrid = in_blackout()
+    restore(ingrid, ["Radio"])
+    tab = technician("Bo").open_tab("/")
+    tab.click("Switch on Pump")
+    wait(delay)
+    make(ingrid, record)
+    for _ in 0..20 {
+      wait(100ms)
+      expect shows_room_for_pump(tab) == not says_to_leave_open(tab)
+      expect says_to_close(tab) == (delay == 1s and shows_room_for_pump(tab))
+    }
+
+    expect says_to_leave_open(tab) == record.takes_room
+    if not record.takes_room { return }
+
+    // It doesn't return with the room.
+    set_limit(ingrid, 20_000)
+    if record is :end { ingrid.send(Server.blackout.declare(0)) }
+    if row_of(ingrid, "Pump").status is :offered { ingrid.send(on(ingrid, "Pump")) }
+    wait(2s)
+    expect shows_room_for_pump(tab) and not says_to_close(tab) and says_to_leave_open(tab)
+  })
+}
+
+test "a go-ahead is withdrawn on any screen, even by someone who has the same name" {
+  play(() => {
+    (ingrid, tab) = (in_blackout(), technician("Bo").open_tab("/"))
+    _ = ingrid.send(Server.account.rename(Edit.of("Station engineer", "Bo")))
+    tab.click("Switch on Pump")
+    tab.click(each("Board", "Log"))
+    wait(1s)
+    expect says_to_close(tab)
+    ingrid.send(off(ingrid, "Pump"))
+    wait(3s)
+    expect not says_to_close(tab) and says_to_leave_open(tab)
+  })
+}
+
+type OwnAct = ok | dismiss | switch_off | switch_off_elsewhere | trip
+
+test "a technician who has dismissed the go-ahead, or recorded the circuit as off, isn't warned" {
+  play(() => {
+    (ingrid, bo) = (in_blackout(), technician("Bo"))
+    tab = bo.open_tab("/")
+    tab.click("Switch on Pump")
+    wait(1s)
+    match each(OwnAct.all) {
+      :ok => tab.click("OK")
+      :dismiss => tab.click("Dismiss")
+      :switch_off => tab.click("Switch off Pump")
+      :switch_off_elsewhere => bo.send(off(bo, "Pump"))
+      :trip => bo.send(trip(bo))
+    }
+
+    wait(2s)
+    expect not says_to_close(tab)
+    end_blackout(ingrid)
+    wait(3s)
+    expect not says_to_leave_open(tab)
   })
 }
