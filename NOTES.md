@@ -49,6 +49,7 @@ The records:
 - An engineer can load a sample station while the list is empty and there's no blackout. It keeps a limit that has already been set.
 - Technicians record a switch-on before they close the breaker, and a switch-off after they've opened it.
 - After a switch-on, the page asks the server how long the surge's room is still held, and says to close the breaker within that time. If that's under 3 seconds, the generator is over its limit or the server can't be reached, it says to leave the breaker open.
+- The go-ahead goes for good once the technician's board shows that circuit as off or switched again, the generator over its limit or the blackout ended. It does so on any screen. They're then told to leave the breaker open, even if it had faded by itself, unless they dismissed it, or recorded the circuit as off or the trip themselves.
 - Loads are measured during a blackout. A measurement lasts into later ones, until there's another or the engineer changes the estimate. The page asks about one that's under half or over twice the load that it replaces.
 - A building is at risk, and shown in red, in its last two hours. Its name is matched whatever its case.
 - The plan takes buildings in the order that they'll freeze, and then the circuits that heat nothing, in the order that they were listed. It leaves one out only if no order of starting has room for it beside the more urgent ones.

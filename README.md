@@ -45,7 +45,7 @@ Where the proofs stop:
 - **All of the page,** including its subtraction for the spare watts, and each building's bar of warmth, against figures that were worked out by hand.
 - **Who may see what.** Two scenes are played twice, with one email address changed, and nobody but an engineer is sent anything different.
 - **People acting at once.** A switch-on is raced against another, a measurement, a lowered limit, a trip, its prerequisite's switch-off and the end of the blackout, each in about ten orders.
-- **Screens that are out of date,** lost replies, crashes and restarts. A reply that comes late doesn't tell a technician to close a breaker once its surge is no longer counted.
+- **Screens that are out of date,** lost replies, crashes and restarts. A reply that comes late doesn't tell a technician to close a breaker once its surge is no longer counted, and a go-ahead is withdrawn as soon as the board shows that its room has gone. A page that can't reach the server can't learn of that.
 
 That no two circuits have the same name is checked on every save.
 

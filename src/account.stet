@@ -10,11 +10,11 @@ pub type UserName = state.UserName
 
 pub fn name_of(db: State, user_id: Str) -> Text { db.names.get(user_id) else "Someone" }
 
-pub data Me { name: UserName, role: Role, rights: Rights }
+pub data Me { id: Text, name: UserName, role: Role, rights: Rights }
 
 export query me(user: User, db: State) -> Me {
   name = db.names.get(user.id) else panic("every account is given a name")
-  Me { name, role: roles.with_rank(user.role), rights: access.rights(user) }
+  Me { id: user.id, name, role: roles.with_rank(user.role), rights: access.rights(user) }
 }
 
 // This lets the sign-in form say why nobody can sign in to a new server.

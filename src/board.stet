@@ -30,6 +30,7 @@ pub data Row {
   freezes_at: Moment?,
   status: Status,
   switched_by: Text?,
+  switched_by_id: Text?,  // Two people may have the same name.
   breaker: Breaker,
 }
 
@@ -125,6 +126,7 @@ fn row_for(
     freezes_at,
     status: status_of(circuit, db.has_prerequisite(circuit), load, now),
     switched_by: circuit.last_switch.map(switch => account.name_of(db, switch.by)),
+    switched_by_id: circuit.last_switch?.by,
     breaker: Breaker(id, circuit, blackout),
   }
 }

@@ -55,6 +55,16 @@ test "the go-ahead doesn't outlast the surge time under a resting pointer" {
 
 type Meanwhile = nothing | trip | switch_off | lower_limit | end
 
+fn interrupt(ingrid: TestClient, meanwhile: Meanwhile) {
+  match meanwhile {
+    :nothing => {}
+    :trip => ingrid.send(trip(ingrid))
+    :switch_off => ingrid.send(off(ingrid, "Pump"))
+    :lower_limit => set_limit(ingrid, 2_999)
+    :end => end_blackout(ingrid)
+  }
+}
+
 test "whatever delays a reply, the page only says to close a breaker while its room is held" {
   set_time_limit(5m)
   (outage, meanwhile): (Duration, Meanwhile) = each(
@@ -75,14 +85,7 @@ test "whatever delays a reply, the page only says to close a breaker while its r
     tab.click(each("Switch on Pump", "Record Pump as on"))
     tab.set_network(:offline)
     wait(outage)
-    match meanwhile {
-      :nothing => {}
-      :trip => ingrid.send(trip(ingrid))
-      :switch_off => ingrid.send(off(ingrid, "Pump"))
-      :lower_limit => set_limit(ingrid, 2_999)
-      :end => end_blackout(ingrid)
-    }
-
+    interrupt(ingrid, meanwhile)
     tab.set_network(:ok)
     var was_told_to_close = false
     for _ in 0..35 {
@@ -98,15 +101,18 @@ test "whatever delays a reply, the page only says to close a breaker while its r
   })
 }
 
-test "a trip withdraws a go-ahead that's showing" {
+test "a go-ahead that's showing is withdrawn, unless its surge still fits" {
   play(() => {
     (ingrid, tab) = (in_blackout(), technician("Bo").open_tab("/"))
     tab.click("Switch on Pump")
     expect says_to_close(tab)
     wait(1s)
-    ingrid.send(trip(ingrid))
+    meanwhile = each(Meanwhile.all)
+    set_limit(ingrid, 3_000)
+    interrupt(ingrid, meanwhile)
     wait(5s)
-    expect not says_to_close(tab) and says_to_leave_open(tab)
+    expect says_to_close(tab) == (meanwhile is :nothing)
+    expect says_to_leave_open(tab) == (meanwhile is not :nothing)
   })
 }
 

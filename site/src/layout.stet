@@ -7,6 +7,7 @@ import widgets/toasts
 import widgets/tooltips
 import ../../share/words
 import ../../src/account
+import ./board/go_ahead { GoAheadWatch }
 import ./sign_in { SignInAgain }
 
 // Goes around every screen, including the sign-in form.
@@ -48,6 +49,7 @@ pub view Shell(children: view()) in Layout {
     </header>
     children()
   </div>
+  <GoAheadWatch user_id={@me.id}/>
 }
 
 // `section` is the first part of the address of each screen that the link stands for.

@@ -6,6 +6,7 @@ import ../../../share/words
 import ../../../src/board { Board, Row }
 import ../../../src/switching
 import ../layout { RunningLoad }
+import ./go_ahead
 import ./measuring { MeasureDialog }
 
 pub view BreakerTable(board: Board, now: Moment, may_switch: Bool) {
@@ -96,44 +97,7 @@ view SwitchButton(row: Row) {
 pub fn switch_on(take row: Row) {
   // allow(unchecked-edit): the board keeps changing, and the button names its circuit.
   await Server.switching.switch_on(Seen.of(row.breaker))
-  held = await time_held_for(row.id)
-  if held < time_to_close {
-    toasts.show(
-      "Leave the breaker of {row.name} open. There may no longer be room for its surge. If it shows as on, record it as off and start again.",
-      kind: :error,
-      duration: 0s,
-    )
-  } else {
-    show_go_ahead(row.name, held)
-  }
-}
-
-// A toast's own timer stops under the pointer. One that has a button goes when its caller is
-// stopped.
-action show_go_ahead(name: Text, held: Duration) {
-  overlap if running
-
-  text = "{name} is recorded as on. Close its breaker now, within {held.seconds()} s."
-  await race(
-    () => {
-      _ = await toasts.show_with_button(text, "OK", kind: :success, duration: 12s)
-    },
-    () => await sleep(held),
-  )
-}
-
-// The least that's any use to someone who has a hand on the breaker.
-const time_to_close = 3s
-
-// How much longer the server is sure to hold room for this circuit's surge. A switch's reply may
-// come long after it was saved, so this asks afresh.
-fn time_held_for(id: Str) -> Duration {
-  // A phone's monotonic clock may stop while it's locked.
-  asked = Clock.now()
-  board = (await Server.board.current() catch _ { return 0s }) else return 0s
-  :starting(until) = board.rows.first_where(row => row.id == id)?.status else return 0s
-  if board.load.drawn > board.load.limit { return 0s }
-  until - board.now - max(0s, Clock.now() - asked)
+  await go_ahead.give(row)
 }
 
 pub fn switch_off(take row: Row) {

@@ -1,0 +1,95 @@
+// Tells a technician when to close a breaker, and takes that back if its room is lost.
+import widgets/toasts
+import ../../../src/board { Board, Row }
+import ../../../src/switching { Breaker }
+
+// The least that's any use to someone who has a hand on the breaker.
+const time_to_close = 3s
+
+const toast_time = 12s
+
+// While there's a go-ahead, these are the page's latest board and who is looking at it.
+var latest: Board? = none
+var viewer_id = ""
+
+// `pressed` is the row as it was before it was recorded as on. That reply may come long after it
+// was saved, so this asks afresh how much longer the server is sure to hold room for the surge.
+pub fn give(pressed: Row) {
+  // A phone's monotonic clock may stop while it's locked.
+  asked = Clock.now()
+  fresh = await Server.board.current() catch _ { none }
+  if fresh is some(board)
+      and board.load.drawn <= board.load.limit
+      and board.rows.first_where(row => row.id == pressed.id) is some(row)
+      and row.status is :starting(until) {
+    held = until - board.now - max(0s, Clock.now() - asked)
+    if held >= time_to_close {
+      @latest = board
+      show(pressed, row.breaker, held)
+      return
+    }
+  }
+
+  warn(
+    pressed,
+    "There may no longer be room for its surge. If it shows as on, record it as off and start again.",
+  )
+}
+
+fn warn(row: Row, reason: Str) {
+  toasts.show("Leave the breaker of {row.name} open. {reason}", kind: :error, duration: 0s)
+}
+
+// A toast's own timer stops under the pointer. One that has a button goes when its caller is
+// stopped.
+action show(pressed: Row, granted: Breaker, held: Duration) {
+  overlap if running
+
+  text = "{pressed.name} is recorded as on. Close its breaker now, within {held.seconds()} s."
+  needs_warning = await race(
+    () => {
+      shown_at = Clock.monotonic()
+      is_pressed = await toasts.show_with_button(text, "OK", kind: :success, duration: toast_time)
+
+      // If it faded by itself, the technician may still be on the way to the breaker.
+      if not is_pressed and Clock.monotonic() - shown_at >= toast_time { await sleep(held) }
+      false
+    },
+    () => {
+      await sleep(held)
+      false
+    },
+    () => {
+      await until @latest is some(board) and has_lost_room(board, pressed.breaker, granted)
+      row = @latest?.rows.first_where(it => it.id == pressed.id) else return true
+      row.status is :on | :starting(_) or row.switched_by_id != @viewer_id
+    },
+  )
+
+  if needs_warning {
+    warn(pressed, "Its go-ahead no longer holds. Check that the board shows it as it really is.")
+  }
+}
+
+// A breaker changes with each switch, and when the blackout ends.
+fn has_lost_room(board: Board, pressed: Breaker, granted: Breaker) -> Bool {
+  breaker = board.rows.first_where(row => row.id == granted.circuit_id)?.breaker
+  is_out_of_date = breaker == pressed
+  not is_out_of_date and (breaker != granted or board.load.drawn > board.load.limit)
+}
+
+// Draw this around every screen, since a toast stays when the technician leaves the board.
+pub view GoAheadWatch(user_id: Text) {
+  if show.running { <BoardFollower user_id={user_id}/> }
+}
+
+view BoardFollower(user_id: Text) {
+  live board = Server.board.current()
+
+  task pass_on {
+    restart on @board
+
+    @viewer_id = user_id
+    if @board is some(board) { @latest = board }
+  }
+}
