@@ -31,6 +31,16 @@ fn set_up_users(name: Str) -> Customer {
   expect signed_out.post("/_calls/sign_out", "").status() == 204
   pump = add(ingrid, "Pump {name}", "Hut", 100, 100)
   revise(ingrid, add(ingrid, "Fan {name}", "Hut", 100, 100), details => details.needs = pump)
+
+  // The test may sign the technician out before it has found requests that these routes accept.
+  set_limit(ingrid, 10_000)
+  ingrid.send(Server.blackout.declare(0))
+  tech.send(on(tech, "Pump {name}"))
+  tech.send(measure(tech, "Pump {name}", 90))
+  tech.send(off(tech, "Pump {name}"))
+  tech.send(on(tech, "Pump {name}"))
+  tech.send(trip(tech))
+  end_blackout(ingrid)
   Customer {
     people: [copy tech, copy watcher],
     staff: [copy ingrid],
