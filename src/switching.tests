@@ -1,12 +1,13 @@
 import calls { Edit }
 import tasks
 import server/scenarios { anonymous, kill, start, wait }
+import ./account { engineer }
 import ./circuits { revise }
 import ./generator { Generator }
 import ./main { play }
 import ./people { crew, technician }
 import ./station {
-  board_of, end_blackout, in_blackout, measure, off, on, restore, row_of, set_limit, trip,
+  add, board_of, end_blackout, in_blackout, measure, off, on, restore, row_of, set_limit, trip,
 }
 import ./blackout
 import ./board
@@ -24,6 +25,27 @@ test "a circuit waits for its prerequisite, which then has to stay on" {
     bo.send(off(bo, "Boiler"))
     bo.send(off(bo, "Pump"))
     expect board_of(bo).load.spare() == 10_000
+  })
+}
+
+test "a circuit waits until its prerequisite has finished starting" {
+  play(() => {
+    (ingrid, bo) = (engineer(), technician("Bo"))
+    set_limit(ingrid, 10_000)
+    pump = add(ingrid, "Pump", "Power house", 1_000, 3_000)
+    _ = add(ingrid, "Boiler", "Quarters", 4_000, 5_000, needs: pump, hours: 4.0)
+    _ = add(ingrid, "Radio", "Comms hut", 500, 500)
+    ingrid.send(Server.blackout.declare(0))
+    ingrid.send(on(ingrid, "Pump"))
+    wait(29s)
+    board = board_of(bo)
+    expect board.steps.map(step => board.rows[step.circuit].name) == ["Boiler", "Radio"]
+    expect row_of(bo, "Radio").status is :offered and row_of(bo, "Boiler").status is not :offered
+    expect bo.send(on(bo, "Boiler")) fails e
+      and e.message == "Leave Boiler off. It's waiting for Pump to finish starting."
+    wait(1s)
+    expect row_of(bo, "Boiler").status is :offered
+    bo.send(on(bo, "Boiler"))
   })
 }
 
