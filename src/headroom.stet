@@ -29,7 +29,9 @@ pub spec fn drawn_load(db: State, now: Moment) -> Int {
 pub spec fn may_start(db: State, circuit: Circuit, now: Moment) -> Bool {
   not is_on(circuit)
     and (if circuit.details.needs is some(id) {
-      db.circuits.contents().get(id) is some(first) and is_on(first)
+      db.circuits.contents().get(id) is some(first)
+        and first.last_switch?.position is some(:on(surge_ends))
+        and surge_ends <= now
     })
     and db.generator is some(generator)
     and drawn_load(db, now) + surge_watts(circuit) <= generator.limit

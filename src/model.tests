@@ -69,7 +69,8 @@ fn Model.drawn(self) -> Int {
 fn Model.fits(self, slot: Slot) -> Bool {
   it = @circuits[slot]
   not it.is_on
-    and (it.listing.needs.map(first => @is_on(first)) else true)
+    and (it.listing.needs.map(first => @is_on(first) and @circuits[first].surge_left == 0)
+      else true)
     and @drawn() + it.surge() <= @limit
 }
 

@@ -216,6 +216,17 @@ pub fn prerequisites_are_on(before: State, after: State) -> Bool {
   none_starts_early and none_stops_early
 }
 
+// A circuit is recorded before its breaker is closed, so it may not be running until its surge time
+// has passed. `prerequisites_are_on` deals with one that's off.
+pub fn prerequisites_have_started(before: State, after: State, now: Moment) -> Bool {
+  after.circuits.all_changes(before.circuits, (_, was, circuit) => {
+    if is_on(was) or not is_on(circuit) { return true }
+    first = circuit?.details.needs else return true
+    :on(surge_ends) = after.circuits.get(first)?.last_switch?.position else return true
+    surge_ends <= now
+  })
+}
+
 // A new loop would have to go through a circuit that has just been given a prerequisite.
 pub fn nothing_needs_itself(before: State, after: State) -> Bool {
   after.circuits.all_changes(before.circuits, (id, was, now) => {

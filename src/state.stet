@@ -134,6 +134,12 @@ pub State is saved_state.Stored {
     )
     proved require kept_surges
 
+    kept_waits = tx.keeps_rule(
+      "a circuit only comes on once its prerequisite has finished starting",
+      rules.prerequisites_have_started(before, after, tx.now),
+    )
+    proved require kept_waits
+
     kept_limit = tx.keeps_rule(
       "no switch-on leaves the generator over its limit",
       rules.stays_within_limit(before, after, tx.now),

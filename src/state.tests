@@ -118,13 +118,26 @@ test "a surge is counted for its whole time" {
   force_on(edit before, "pump")
   expect broken_rule(:technician, db => force_on(edit db, "pump", surge_time: 0s), before: before)
     != ""
-  expect broken_rule(:technician, db => force_on(edit db, "boiler"), before: before) != ""
+  expect broken_rule(:technician, db => force_on(edit db, "boiler"), before: before)
+    .contains("its surge fits")
 }
 
 test "no switch-on leaves the generator over its limit" {
-  expect broken_rule(:technician, db => force_both_on(edit db), before: in_blackout(7_000)) == ""
-  expect broken_rule(:technician, db => force_both_on(edit db), before: in_blackout(6_999))
-    .contains("over its limit")
+  limit = each(7_000, 6_999)
+  var before = in_blackout(limit)
+  before.circuits.put("boiler", circuit("Boiler", 2_000, 4_000))
+  expect broken_rule(:technician, db => force_both_on(edit db), before: before)
+    == if limit == 7_000 { "" } else { "no switch-on leaves the generator over its limit" }
+}
+
+test "a circuit only comes on once its prerequisite has finished starting" {
+  rule = "finished starting"
+  var before = in_blackout(9_000)
+  expect broken_rule(:technician, db => force_both_on(edit db), before: before).contains(rule)
+  force_on(edit before, "pump", surge_time: 1ms)
+  expect broken_rule(:technician, db => force_on(edit db, "boiler"), before: before).contains(rule)
+  force_on(edit before, "pump", surge_time: 0s)
+  expect broken_rule(:technician, db => force_on(edit db, "boiler"), before: before) == ""
 }
 
 test "a circuit is never on while its prerequisite is off" {
