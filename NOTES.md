@@ -4,7 +4,6 @@
 The brief doesn't settle these. Each has the answer that the app gives today.
 
 7. **Can the server's clock be trusted through a blackout?** It's assumed so. If the machine restarts with its clock set back, a building with 10 minutes left can show all of its time, with no warning. The alternative is to warn on the board whenever the clock is behind the log.
-8. **Is a prerequisite on as soon as it's recorded?** Yes, though its breaker may not be closed yet, so another technician could start the boiler before its pump is turning. The alternative is to wait out its surge time, at each link of a chain.
 9. **Should a new estimate discard a measurement?** It does, and the form says so. If a circuit that's on was measured at 9,000 W, changing its estimate from 4,000 to 4,001 shows 4,999 W of room that may not be there. The alternative is to keep the measurement until there's another.
 11. **Should disabling an engineer cancel the links that she made?** It doesn't, so she can use one that's outstanding and come back as that person, even as an engineer. Until that's settled, also disable anyone whom she invited and who hasn't joined.
 
@@ -16,7 +15,7 @@ Who may do what:
 - **Engineers** also list the circuits, set the generator's limit, declare and end a blackout, and manage people. Only they see email addresses. Nothing else is private.
 
 The generator:
-- A circuit is only offered, or recorded as on, during a blackout, when its prerequisite is on and its surge fits on top of the running load.
+- A circuit is only offered, or recorded as on, during a blackout, when its prerequisite is on and has finished starting, and its surge fits on top of the running load.
 - No switch takes the generator over its limit, even if two technicians act at once. A circuit that's still starting counts at its surge.
 - A circuit is never on while its prerequisite is off, or while there's no blackout.
 - A circuit that's on can't be removed.
@@ -41,6 +40,7 @@ The records:
 - A circuit whose hours are left blank heats nothing.
 - A minute of heat wins back a minute of cold, up to a building's full time. Main power counts as heat, so a blackout that follows soon after another starts with cold buildings.
 - A building with several heating circuits counts as heated only when all of them are on, and freezes when the first of them runs out.
+- A prerequisite has finished starting once its surge time has passed. Until then, the row and the refusal of a circuit that needs it name it, and the guide gives the seconds to wait. A circuit that's already on can be corrected to need one that's still starting.
 - A circuit can't be switched off until those that need it are.
 - A building's clock belongs to its heater. One that's added in a blackout counts as off since that began, a corrected one keeps its clock, and a removed one takes its clock with it.
 - The countdowns and surges go by the server's clock. If that's set back, the countdowns go back with it, as far as each circuit's last switch, and stand still there until the clock catches up.

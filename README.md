@@ -17,7 +17,7 @@ It sends no mail, since a dark station can't count on any. An engineer hands eac
 ## What's proved
 `stet prove` shows these for every change that the server can make, including any that's added later. They're also checked as each is saved.
 - **The limit.** A circuit is only recorded as on during a blackout, when its surge fits on top of all that's running or still starting. No switch-on leaves the generator over its limit, whoever else is acting at the time. A measurement, a corrected circuit or a lowered limit can. A circuit that's on is never removed.
-- **Prerequisites.** A circuit is never on while its prerequisite is off. Its prerequisite exists, and it's never given one that leads round a loop.
+- **Prerequisites.** A circuit is never on while its prerequisite is off, and is only recorded as on once that one's surge time has passed. Its prerequisite exists, and it's never given one that leads round a loop.
 - **The blackout.** It has a generator, and isn't dated in the future, replaced or re-dated. When it ends, it's kept on record and no circuit is left on.
 - **The buildings' clocks.** During a blackout, no switch, trip, measurement or correction resets how long a circuit's building has gone cold. The engineer can still correct its hours or its building, or remove a heater that's off. The end of a blackout saves how cold each building is, and the next one starts from that, less the time on main power. Only an engineer can clear it, between blackouts.
 - **Roles.** Only an engineer changes the circuits' details, the generator's limit or someone else's name, or declares or ends a blackout. The crew can't record a switch or a load, or add to the log.
@@ -25,7 +25,7 @@ It sends no mail, since a dark station can't count on any. An engineer hands eac
 
 It shows these of what the server sends the board, whatever rows are saved.
 - **The watts.** The running load is the sum over the circuits that are on, with measured loads in place of estimates. The load that the spare watts are taken from also counts each circuit that's starting at its surge.
-- **The offers.** Every circuit is listed, and is offered exactly when it's off, its prerequisite is on and its surge fits. In a blackout, a technician's press on an offer is accepted, then or later, unless the station has been changed in between.
+- **The offers.** Every circuit is listed, and is offered exactly when it's off, its prerequisite is on and has finished starting, and its surge fits. In a blackout, a technician's press on an offer is accepted, then or later, unless the station has been changed in between.
 - **Which buildings freeze first.** Every building that a circuit heats is listed once, soonest first. Its time is that of the first of its heaters to run out, among those that are off, and is never more than the engineer listed. Waiting never puts off the time at which a heater that's off runs out.
 - **The planner always stops,** even if it were given a loop, on which it panics.
 

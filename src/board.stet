@@ -5,7 +5,7 @@ import unicode
 import server/backend { Now, Tx, User }
 import ./account
 import ./advice
-import ./circuit { Circuit }
+import ./circuit { Circuit, Position }
 import ./circuits
 import ./freezing { Building }
 import ./generator { Load, Obstacle }
@@ -124,24 +124,24 @@ fn row_for(
     surge: circuit.surge(),
     needs: circuits.prerequisite_of(db, circuit.details)?.name(),
     freezes_at,
-    status: status_of(circuit, db.has_prerequisite(circuit), load, now),
+    status: status_of(circuit, db.prerequisite_position(circuit), load, now),
     switched_by: circuit.last_switch.map(switch => account.name_of(db, switch.by)),
     switched_by_id: circuit.last_switch?.by,
     breaker: Breaker(id, circuit, blackout),
   }
 }
 
-fn status_of(circuit: Circuit, has_prerequisite: Bool, load: Load, now: Moment) -> Status {
+fn status_of(circuit: Circuit, prerequisite: Position?, load: Load, now: Moment) -> Status {
   claim (result is :offered)
     == (not circuit.is_on()
-      and has_prerequisite
+      and (prerequisite is none or (prerequisite is some(:on(ends)) and ends <= now))
       and max(load.running, load.drawn) + circuit.surge() <= load.limit)
 
   if circuit.last_switch?.position is some(:on(surge_ends)) {
     return if now < surge_ends { :starting(surge_ends) } else { :on }
   }
 
-  match load.obstacle(circuit.surge(), has_prerequisite) {
+  match load.obstacle(circuit.surge(), prerequisite, now) {
     some(obstacle) => :blocked(obstacle)
     none => :offered
   }

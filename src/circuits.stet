@@ -78,7 +78,7 @@ export mutation update(
   // A new estimate means that the equipment has changed, or that the measurement was wrong.
   if details.running != circuit.details.running { circuit.measured = none }
   circuit.details = details
-  if circuit.is_on() and not db.has_prerequisite(circuit) {
+  if circuit.is_on() and db.prerequisite_position(circuit) is some(:off) {
     fail calls.invalid("This circuit is on, so it can't need one that's off.", field: "needs")
   }
 

@@ -86,7 +86,7 @@ fn follow(edit desk: Desk, time: Duration, surge_time: Duration = 30s, check: fn
     }
 
     row = board.rows[step.circuit]
-    if row.status is not :blocked(:another_is_starting) {
+    if row.status is not :blocked(:another_is_starting | :prerequisite_is_starting(_)) {
       expect desk.switch(row, step.to_on)
       switches += 1
       if not promised.is_empty() { _ = promised.remove(0) }

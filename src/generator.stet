@@ -1,6 +1,6 @@
 // The one generator, and the sum that decides whether it can start a circuit.
 import json { Json }
-import ./circuit { Watts }
+import ./circuit { Position, Watts }
 
 pub type SurgeSeconds = Int where 5 <= it <= 600, "Enter from 5 to 600 seconds."
 
@@ -24,15 +24,21 @@ pub data Load { limit: Int, running: Int, drawn: Int }
 pub fn Load.spare(self) -> Int { @limit - @drawn }
 
 // Why a circuit that's off isn't offered.
-pub type Obstacle = prerequisite_is_off | no_room(watts_short: Int) | another_is_starting
+pub type Obstacle =
+  | prerequisite_is_off
+  | prerequisite_is_starting(until: Moment)
+  | no_room(watts_short: Int)
+  | another_is_starting
 
 // Returns none if a circuit with this surge may be switched on. The board and the mutation both ask
-// this, so the board offers just what the server would accept.
-pub fn Load.obstacle(self, surge: Watts, has_prerequisite: Bool) -> Obstacle? {
-  claim (result is none)
-    == (has_prerequisite and @running + surge <= @limit and @drawn + surge <= @limit)
+// this, so the board offers just what the server would accept. `prerequisite` is that circuit's
+// position, if it needs one.
+pub fn Load.obstacle(self, surge: Watts, prerequisite: Position?, now: Moment) -> Obstacle? {
+  spec is_ready = prerequisite is none or (prerequisite is some(:on(ends)) and ends <= now)
+  claim (result is none) == (is_ready and @running + surge <= @limit and @drawn + surge <= @limit)
 
-  if not has_prerequisite { return :prerequisite_is_off }
+  if prerequisite is some(:off) { return :prerequisite_is_off }
+  if prerequisite is some(:on(until)) and now < until { return :prerequisite_is_starting(until) }
   if @running + surge > @limit { return :no_room(@running + surge - @limit) }
   if surge > @spare() { return :another_is_starting }
   none

@@ -25,10 +25,16 @@ test "a technician follows the guide until no more will fit" {
     expect text_of(tab, ".action small")
       == "It surges to 3,000 W. Record it first, then close the breaker."
     tab.click("Record Pump as on")
-    wait(1s)
+    expect next_step(tab) == "Restore next|Boiler|Quarters freezes in 2 h 59 min."
+    expect tab.is_visible("Wait 30 s for Pump to finish starting.")
+    expect tab.count(css(".next button")) == 0 and not tab.is_visible("Switch on Boiler")
+    expect tab.is_visible("Off, waiting for Pump")
+    wait(10s + 500ms)
+    expect tab.is_visible("Wait 20 s for Pump to finish starting.")
+    wait(23s)
     tab.click("Record Boiler as on")
 
-    // The two surges come to 8,000 W, which leaves too little for the lab's.
+    // The pump and the boiler's surge come to 6,000 W, which leaves too little for the lab's.
     expect next_step(tab) == "Restore next|Lab heater|Lab freezes in 5 h 59 min."
     expect tab.is_visible("Wait up to 30 s for the last surge to pass.")
     expect tab.count(css(".next button")) == 0

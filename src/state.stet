@@ -5,7 +5,7 @@ import unicode
 import server/members
 import server/saved_state
 import server/store
-import ./circuit { Circuit }
+import ./circuit { Circuit, Position }
 import ./generator { Generator, Load }
 import ./headroom
 import ./roles { Role }
@@ -84,10 +84,10 @@ pub fn State.load(self, generator: Generator, now: Moment) -> Load {
   }
 }
 
-// Whether the circuit that this one needs is on, if it needs one.
-pub fn State.has_prerequisite(self, circuit: Circuit) -> Bool {
-  prerequisite = circuit.details.needs else return true
-  @circuits.get(prerequisite)?.is_on() else false
+// The position of the circuit that this one needs, if it needs one.
+pub fn State.prerequisite_position(self, circuit: Circuit) -> Position? {
+  prerequisite = try circuit.details.needs
+  some(@circuits.get(prerequisite)?.last_switch?.position else :off)
 }
 
 pub const database = saved_state.Database<State>.new()

@@ -42,7 +42,7 @@ export mutation switch_on(_user: User, edit db: State, edit tx: Tx, seen: Seen<B
   var circuit = circuit_to_switch(db, seen, to_on: true)
   generator = db.generator else panic("a blackout is only declared once there's a generator")
   load = db.load(generator, tx.now)
-  if load.obstacle(circuit.surge(), db.has_prerequisite(circuit)) is some(obstacle) {
+  if load.obstacle(circuit.surge(), db.prerequisite_position(circuit), tx.now) is some(obstacle) {
     fail calls.invalid(explain(db, circuit, obstacle))
   }
 
@@ -165,6 +165,7 @@ fn explain(db: State, circuit: Circuit, obstacle: Obstacle) -> Text {
   prerequisite = circuits.prerequisite_of(db, circuit.details)?.name() else "another circuit"
   reason = match obstacle {
     :prerequisite_is_off => "It needs {prerequisite} first."
+    :prerequisite_is_starting(_) => "It's waiting for {prerequisite} to finish starting."
     :no_room(short) => "Its surge would put the generator {words.watts(short)} over its limit."
     :another_is_starting => "Another circuit is still starting, and both surges won't fit."
   }

@@ -65,6 +65,9 @@ view StatusText(row: Row, is_planned: Bool, now: Moment) {
     :offered if is_planned => <span class="status primary">"Off, and can start"</span>
     :offered => <span class="status">"Off, fits but isn't in the plan"</span>
     :blocked(:prerequisite_is_off) => <span class="status">"Off, needs {row.needs else ""}"</span>
+    :blocked(:prerequisite_is_starting(_)) => <span class="status">
+      "Off, waiting for {row.needs else ""}"
+    </span>
     :blocked(:no_room(short)) => <span class="status">"Off, {words.watts(short)} short"</span>
     :blocked(:another_is_starting) => <span class="status">"Off, waiting for a surge"</span>
   }

@@ -91,6 +91,9 @@ view StepAction(row: Row, rows: List<Row>, now: Moment, may_switch: Bool) {
           if may_switch { " Open the breaker first, then record it." }
         </small>
       }
+      :blocked(:prerequisite_is_starting(until)) => <p class="alert warning">
+        "Wait {seconds_until(until, now)} s for {row.needs else ""} to finish starting."
+      </p>
       :blocked(_) => <p class="alert warning">
         "Wait up to {seconds_until(last_surge_ends(rows, now), now)} s for the last surge to pass."
       </p>
