@@ -2,7 +2,7 @@ import calls { Edit }
 import tasks
 import server/scenarios { anonymous, kill, start, wait }
 import ./account { engineer }
-import ./circuits { revise }
+import ./circuits { Listed, revise }
 import ./generator { Generator }
 import ./main { play }
 import ./people { crew, technician }
@@ -206,6 +206,29 @@ test "a measurement outlasts its blackout, until the engineer changes the estima
     expect row_of(ingrid, "Pump").running == 1_200
     revise(ingrid, row_of(ingrid, "Pump").id, details => details.running = 1_500)
     expect row_of(ingrid, "Pump").running == 1_500
+  })
+}
+
+test "during a blackout, a corrected estimate doesn't hide a measured load" {
+  play(() => {
+    ingrid = engineer()
+    set_limit(ingrid, 10_000)
+    heater = add(ingrid, "Heater", "Lab", 4_000, 4_000)
+    _ = add(ingrid, "Melter", "Water plant", 5_000, 5_000)
+    ingrid.send(Server.blackout.declare(0))
+    restore(ingrid, ["Heater"])
+    ingrid.send(measure(ingrid, "Heater", 9_000))
+    revise(ingrid, heater, details => details.running = 3_900)
+    expect board_of(ingrid).load.running == 9_000 and board_of(ingrid).load.spare() == 1_000
+    expect row_of(ingrid, "Melter").status == :blocked(:no_room(4_000))
+    expect ingrid.send(on(ingrid, "Melter")) fails e and e.message.contains("4,000 W over")
+
+    end_blackout(ingrid)
+    expect ingrid.send(Server.circuits.list())[0]
+      is Listed { running: 9_000, is_measured: true, .. }
+    revise(ingrid, heater, details => details.running = 3_800)
+    expect ingrid.send(Server.circuits.list())[0]
+      is Listed { running: 3_800, is_measured: false, .. }
   })
 }
 
