@@ -43,6 +43,7 @@ type Action =
 data Plain {
   listing: Listing,
   running: Int,
+  is_measured: Bool = false,
   is_on: Bool = false,
   surge_left: Int = 0,
   cold: Int,
@@ -95,7 +96,8 @@ fn Model.save(edit self, slot: Slot, listing: Listing) -> Bool {
 
   fresh = Plain { listing, running: listing.running, cold: @dark_for else 0 }
   edit it = @circuits.get_or_insert(slot, fresh)
-  if it.listing.running != listing.running { it.running = listing.running }
+  if it.listing.running != listing.running and @dark_for is none { it.is_measured = false }
+  if not it.is_measured { it.running = listing.running }
   it.listing = listing
   true
 }
@@ -139,7 +141,9 @@ fn act(edit desk: Desk, edit model: Model, action: Action) {
     :switch_all_on => for slot in Slot.all { act(edit desk, edit model, :switch(slot, true)) }
     :measure(slot, small) => if desk.row(slot.name) is some(row) {
       expect desk.measure(row, small * 2) == is_dark
-      if is_dark { model.circuits[slot].running = small * 2 }
+      if not is_dark { return }
+      model.circuits[slot].running = small * 2
+      model.circuits[slot].is_measured = true
     }
     :trip => {
       expect desk.trip() == not model.lit().is_empty()
@@ -168,7 +172,7 @@ fn act(edit desk: Desk, edit model: Model, action: Action) {
       model.dark_for = none
       model.mains_for = 0
       for _, edit it in model.circuits {
-        it = Plain { listing: it.listing, running: it.running, cold: it.cold, left_cold: it.cold }
+        it = Plain { ..it, is_on: false, surge_left: 0, left_cold: it.cold }
       }
     }
     :mark_warm => {
@@ -208,6 +212,7 @@ fn compare(board: Board, model: Model) {
     it = model.circuits[slot]
     expect (row.status is :on | :starting(_)) == it.is_on
     expect (row.status is :offered) == model.fits(slot)
+    expect row.running == it.running and row.is_measured == it.is_measured
 
     // A row gives the countdown that its building would have with this circuit off.
     var without = copy model

@@ -152,6 +152,12 @@ pub State is saved_state.Stored {
     )
     proved require kept_loads
 
+    kept_measurements = tx.keeps_rule(
+      "during a blackout, only a measurement changes a measured load",
+      rules.measurements_are_kept(before, after),
+    )
+    proved require kept_measurements
+
     kept_start = tx.keeps_rule(
       "a blackout begins in the past, and isn't replaced or forgotten",
       rules.blackout_keeps_its_start(before, after, tx.now),

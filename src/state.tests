@@ -156,6 +156,30 @@ test "a circuit that's on isn't removed" {
     == "a circuit that's on isn't removed"
 }
 
+// Gives the pump this measured load, and logs `event`.
+fn force_load(edit db: State, measured: Watts?, event: Event) {
+  db.circuits.put("pump", Circuit { ..pump, measured })
+  force_entry(edit db, event)
+}
+
+test "during a blackout, only a measurement changes a measured load" {
+  var before = in_blackout(9_000)
+  before.circuits.put("pump", Circuit { ..pump, measured: 2_000 })
+  expect broken_rule(
+    :engineer,
+    db => force_load(edit db, 900, :measured("Pump", 900)),
+    before: before,
+  ) == ""
+
+  load: Watts? = each(none, some(900))
+  event: Event = each(:corrected("Pump"), :measured("Pump", 901), :measured("Boiler", 900))
+  expect broken_rule(:engineer, db => force_load(edit db, load, event), before: before)
+    .contains("only a measurement")
+
+  before.blackout = none
+  expect broken_rule(:engineer, db => db.circuits.put("pump", pump), before: before) == ""
+}
+
 test "a blackout begins in the past, and isn't replaced or forgotten" {
   (rule, now, before) = ("replaced or forgotten", Moment.epoch(), in_blackout(9_000))
   quiet = State { ..in_blackout(9_000), blackout: none }
@@ -247,8 +271,8 @@ test "the log is only added to, in one's own name" {
 }
 
 test "a change to a circuit during a blackout is logged" {
-  measured = Circuit { ..pump, measured: 900 }
-  expect broken_rule(:technician, db => db.circuits.put("pump", measured), before: in_blackout(1))
+  corrected = circuit("Pump", 900, 3_000)
+  expect broken_rule(:engineer, db => db.circuits.put("pump", corrected), before: in_blackout(1))
     .contains("is logged")
 }
 
