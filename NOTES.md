@@ -4,7 +4,6 @@
 The brief doesn't settle these. Each has the answer that the app gives today.
 
 7. **Can the server's clock be trusted through a blackout?** It's assumed so. If the machine restarts with its clock set back, a building with 10 minutes left can show all of its time, with no warning. The alternative is to warn on the board whenever the clock is behind the log.
-9. **Should a new estimate discard a measurement?** It does, and the form says so. If a circuit that's on was measured at 9,000 W, changing its estimate from 4,000 to 4,001 shows 4,999 W of room that may not be there. The alternative is to keep the measurement until there's another.
 11. **Should disabling an engineer cancel the links that she made?** It doesn't, so she can use one that's outstanding and come back as that person, even as an engineer. Until that's settled, also disable anyone whom she invited and who hasn't joined.
 
 ## Rules that always hold
@@ -19,7 +18,7 @@ The generator:
 - No switch takes the generator over its limit, even if two technicians act at once. A circuit that's still starting counts at its surge.
 - A circuit is never on while its prerequisite is off, or while there's no blackout.
 - A circuit that's on can't be removed.
-- A measured load replaces the estimate in every sum.
+- A measured load replaces the estimate in every sum. During a blackout, nothing but a measurement changes it.
 
 The buildings:
 - Every building that a circuit heats is listed once, in the order that they'll freeze, and never with more time than it has.
@@ -50,7 +49,7 @@ The records:
 - Technicians record a switch-on before they close the breaker, and a switch-off after they've opened it.
 - After a switch-on, the page asks the server how long the surge's room is still held, and says to close the breaker within that time. If that's under 3 seconds, the generator is over its limit or the server can't be reached, it says to leave the breaker open.
 - The go-ahead goes for good once the technician's board shows that circuit as off or switched again, the generator over its limit or the blackout ended. It does so on any screen. They're then told to leave the breaker open, even if it had faded by itself, unless they dismissed it, or recorded the circuit as off or the trip themselves.
-- Loads are measured during a blackout. A measurement lasts into later ones, until there's another or the engineer changes the estimate. The page asks about one that's under half or over twice the load that it replaces.
+- Loads are measured during a blackout. A measurement lasts into later ones, until there's another or the engineer changes the estimate between blackouts. The circuit's form says whether a new estimate will discard it. A circuit that's removed takes its measurement with it. The page asks about one that's under half or over twice the load that it replaces.
 - A building is at risk, and shown in red, in its last two hours. Its name is matched whatever its case.
 - The plan takes buildings in the order that they'll freeze, and then the circuits that heat nothing, in the order that they were listed. It leaves one out only if no order of starting has room for it beside the more urgent ones.
 - A large surge is planned ahead of a more urgent circuit if it wouldn't fit afterward. It only goes ahead of a building with 15 minutes or less if that gets another building heated. Unless both have that little, it doesn't if the first would run out during the wait, though one that's already overdue does wait.

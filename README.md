@@ -17,6 +17,7 @@ It sends no mail, since a dark station can't count on any. An engineer hands eac
 ## What's proved
 `stet prove` shows these for every change that the server can make, including any that's added later. They're also checked as each is saved.
 - **The limit.** A circuit is only recorded as on during a blackout, when its surge fits on top of all that's running or still starting. No switch-on leaves the generator over its limit, whoever else is acting at the time. A measurement, a corrected circuit or a lowered limit can. A circuit that's on is never removed.
+- **Measurements.** During a blackout, a listed circuit's measured load only changes in a save that logs a measurement of that circuit at the new figure. The engineer can still remove a circuit that's off.
 - **Prerequisites.** A circuit is never on while its prerequisite is off, and is only recorded as on once that one's surge time has passed. Its prerequisite exists, and it's never given one that leads round a loop.
 - **The blackout.** It has a generator, and isn't dated in the future, replaced or re-dated. When it ends, it's kept on record and no circuit is left on.
 - **The buildings' clocks.** During a blackout, no switch, trip, measurement or correction resets how long a circuit's building has gone cold. The engineer can still correct its hours or its building, or remove a heater that's off. The end of a blackout saves how cold each building is, and the next one starts from that, less the time on main power. Only an engineer can clear it, between blackouts.

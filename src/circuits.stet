@@ -75,8 +75,9 @@ export mutation update(
   details = change.over(circuit.details)
   check_details(db, id, details)
 
-  // A new estimate means that the equipment has changed, or that the measurement was wrong.
-  if details.running != circuit.details.running { circuit.measured = none }
+  // A new estimate means that the equipment has changed, or that the measurement was wrong. During
+  // a blackout that takes another measurement, or the board could show room that isn't there.
+  if db.blackout is none and details.running != circuit.details.running { circuit.measured = none }
   circuit.details = details
   if circuit.is_on() and db.prerequisite_position(circuit) is some(:off) {
     fail calls.invalid("This circuit is on, so it can't need one that's off.", field: "needs")

@@ -1,8 +1,9 @@
 import test_tabs { BrowserTab, css, role }
-import server/scenarios { TestClient }
+import server/scenarios { TestClient, becomes_true }
 import ./account { engineer }
 import ./main { play }
 import ./people { technician }
+import ./station { end_blackout, in_blackout, measure, row_of }
 
 const pump = Details { name: "Pump", building: "Power house", running: 800, surge: 2_400 }
 
@@ -88,6 +89,22 @@ test "the engineer corrects a circuit, and then removes it" with scenarios, test
     tab.click("Remove")
     tab.click("Remove it")
     expect tab.texts(css("tbody a")) == ["Pump"]
+  })
+}
+
+test "the form says whether a new estimate will discard a measurement" with scenarios, test_tabs {
+  play(() => {
+    ingrid = in_blackout()
+    ingrid.send(measure(ingrid, "Pump", 1_200))
+    tab = ingrid.open_tab("/circuits/{row_of(ingrid, "Pump").id}")
+    expect tab.texts(css("form .alert")) == [
+      "It was measured at 1,200 W. During a blackout, that still counts if you change the running load. Only another measurement replaces it.",
+    ]
+
+    end_blackout(ingrid)
+    discards =
+      "It was measured at 1,200 W. Changing the running load will discard that measurement."
+    expect becomes_true(3s, () => tab.is_visible(discards))
   })
 }
 

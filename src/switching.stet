@@ -93,9 +93,10 @@ export mutation trip(_user: User, edit db: State, edit tx: Tx, seen: Seen<List<B
 }
 
 fn switch_all_off(edit db: State, edit tx: Tx, began: Moment) {
-  // The rules about prerequisites are proved from this.
+  // The rules about prerequisites and measurements are proved from this.
   claim every id: Text {
     db.circuits.row(id)?.details == (old db).circuits.row(id)?.details
+      and db.circuits.row(id)?.measured == (old db).circuits.row(id)?.measured
       and db.circuits.row(id)?.is_on() != true
   }
 
@@ -106,6 +107,7 @@ fn switch_all_off(edit db: State, edit tx: Tx, began: Moment) {
     invariant every i in 0..done { db.circuits.row(ids[i])?.is_on() != true }
     invariant every other: Text {
       db.circuits.row(other)?.details == (old db).circuits.row(other)?.details
+        and db.circuits.row(other)?.measured == (old db).circuits.row(other)?.measured
     }
 
     var circuit = db.circuits.get(id) else continue

@@ -10,6 +10,7 @@ import ../../share/words
 import ../../src/account
 import ../../src/circuit { Details, Name }
 import ../../src/circuits { Listed }
+import ../../src/log
 import ./layout { Field, Shell, WattsField }
 
 // The server would refuse anyone else's save, so they aren't shown a form to fill in.
@@ -52,6 +53,7 @@ view NewCircuitScreen() at "/circuits/new" in EngineersOnly {
 view CircuitScreen(id: Text) at "/circuits/{id}" in EngineersOnly {
   live saved = await Server.circuits.details_of(id)
   live all = await Server.circuits.list()
+  live blackouts = await Server.log.periods()
   live decision = calls.deciding_on(@saved)
   var draft = Draft.of(@saved)
 
@@ -79,7 +81,12 @@ view CircuitScreen(id: Text) at "/circuits/{id}" in EngineersOnly {
     >
       if @all.first_where(it => it.id == id and it.is_measured) is some(measured) {
         <p class="alert">
-          "It was measured at {words.watts(measured.running)}, which counts until you change the running load."
+          "It was measured at {words.watts(measured.running)}. "
+          if @blackouts.any(it => it.ended is none) {
+            "During a blackout, that still counts if you change the running load. Only another measurement replaces it."
+          } else {
+            "Changing the running load will discard that measurement."
+          }
         </p>
       }
       <CircuitFields draft={edit @draft} others={@all.filter(other => other.id != id)}/>
