@@ -4,7 +4,6 @@
 The brief doesn't settle these. Each has the answer that the app gives today.
 
 7. **Can the server's clock be trusted through a blackout?** It's assumed so. If the machine restarts with its clock set back, a building with 10 minutes left can show all of its time, with no warning. The alternative is to warn on the board whenever the clock is behind the log.
-11. **Should disabling an engineer cancel the links that she made?** It doesn't, so she can use one that's outstanding and come back as that person, even as an engineer. Until that's settled, also disable anyone whom she invited and who hasn't joined.
 
 ## Rules that always hold
 Who may do what:
@@ -12,6 +11,7 @@ Who may do what:
 - The **crew** see the board, the circuits and the log, and change none of them.
 - **Technicians** also record switches and measured loads.
 - **Engineers** also list the circuits, set the generator's limit, declare and end a blackout, and manage people. Only they see email addresses. Nothing else is private.
+- An unused password link stops working, for good, once the engineer who made it is disabled or demoted.
 
 The generator:
 - A circuit is only offered, or recorded as on, during a blackout, when its prerequisite is on and has finished starting, and its surge fits on top of the running load.
@@ -31,6 +31,7 @@ The records:
 
 ## Other rules
 - A password link works once, for a week. Making a new one signs that person out and ends their password. An engineer has to be given a lower role first.
+- A link that's cancelled is refused as an expired one is, and that person is still listed as invited. Links from before their makers were recorded run out their week.
 - An engineer can't change their own role or disable themselves.
 - No two circuits have the same name, whatever its case. A circuit needs at most one other first, and can't be removed while another needs it.
 - A surge is the whole draw while a circuit starts, so it can't be entered as less than the running load. A measured load that's higher than the surge is used as the surge too.

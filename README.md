@@ -12,7 +12,7 @@ It only knows what people record, and isn't connected to any breaker or meter. N
 
 Open http://127.0.0.1:8081 and sign in with those, as the engineer. On Circuits, list the station or press "Try a sample station". On People, invite the technicians and the crew. This needs Node 22.15 or later.
 
-It sends no mail, since a dark station can't count on any. An engineer hands each person a link for choosing a password, so could sign in as someone else. Engineers can demote or disable each other.
+It sends no mail, since a dark station can't count on any. An engineer hands each person a link for choosing a password, so could sign in as someone else. Engineers can demote or disable each other, which cancels that engineer's unused links. It doesn't touch an account that has already joined, even if she joined it herself.
 
 ## What's proved
 `stet prove` shows these for every change that the server can make, including any that's added later. They're also checked as each is saved.
@@ -45,6 +45,7 @@ Where the proofs stop:
 - **The log's figures,** and what it says of a measurement, a new limit or a change to the list.
 - **All of the page,** including its subtraction for the spare watts, and each building's bar of warmth, against figures that were worked out by hand.
 - **Who may see what.** Two scenes are played twice, with one email address changed, and nobody but an engineer is sent anything different.
+- **Password links.** In generated runs, a link works just while it's that person's newest, is unused, and its maker has stayed an engineer. Making one and using one are each raced against her removal.
 - **People acting at once.** A switch-on is raced against another, a measurement, a lowered limit, a trip, its prerequisite's switch-off and the end of the blackout, each in about ten orders.
 - **Screens that are out of date,** lost replies, crashes and restarts. A reply that comes late doesn't tell a technician to close a breaker once its surge is no longer counted, and a go-ahead is withdrawn as soon as the board shows that its room has gone. A page that can't reach the server can't learn of that.
 

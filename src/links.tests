@@ -59,8 +59,20 @@ test "disabling or demoting an engineer cancels her unused links for good, and n
 
     expect tom.send(Server.account.me()).name == "Tom"
     expect signed_in("Tom").send(Server.account.me()).role is :technician
+    waiting = ingrid.send(Server.people.list()).filter(it => it.is_invited).map(it => it.name)
+    expect waiting.sorted() == ["Al", "Di", "Max", "Una"]
     expect refusal_of(for_di) is none
     expect refusal_of(ingrid.send(Server.people.new_link(id_of("Una")))) is none
+  })
+}
+
+test "an engineer can be removed after someone whom she invited has been" {
+  removal = each(Removal.all)
+  play(() => {
+    code = invited("Eve", :engineer).send(Server.people.invite("Max", email_of("Max"), :engineer))
+    for name in ["Max", "Eve"] { set_standing(name, removal, is_removed: true) }
+    set_standing("Max", removal, is_removed: false)
+    expect refusal_of(code) is not none
   })
 }
 

@@ -57,11 +57,12 @@ export mutation invite(
   (member, code) = password_reset.invite_by_hand(edit tx, email, members.as_staff(staff), database)
   members.set_role(edit tx, member.id, role.rank, members.as_staff(staff), database)
   db.names.put(member.id, name)
+  db.link_makers.put(member.id, tx.user_id)
   backend.show_once(code)
 }
 
 // For someone who has lost their password or their link. Neither works after this.
-export mutation new_link(staff: Staff, edit _db: State, edit tx: Tx, id: Text) -> ShownOnce {
+export mutation new_link(staff: Staff, edit db: State, edit tx: Tx, id: Text) -> ShownOnce {
   member = tx.members.get(id) else fail calls.not_found("That account no longer exists.")
   if member.role >= staff.role {
     fail calls.forbidden("To reset an engineer's password, make them a technician first.")
@@ -71,24 +72,40 @@ export mutation new_link(staff: Staff, edit _db: State, edit tx: Tx, id: Text) -
   email = copy member.name
   members.set_password(edit tx, id, members.no_password(), members.as_staff(staff), database)
   (_, code) = password_reset.invite_by_hand(edit tx, email, members.as_staff(staff), database)
+  db.link_makers.put(id, tx.user_id)
   backend.show_once(code)
 }
 
-export mutation set_role(staff: Staff, edit _db: State, edit tx: Tx, id: Text, role: Role) {
+export mutation set_role(staff: Staff, edit db: State, edit tx: Tx, id: Text, role: Role) {
   members.set_role(edit tx, id, role.rank, members.as_staff(staff), database)
+  if role is not :engineer { cancel_links_made_by(id, staff, edit db, edit tx) }
 }
 
 // For someone who has left. They're signed out and can't sign in, and the log keeps their name.
 export mutation set_disabled(
   staff: Staff,
-  edit _db: State,
+  edit db: State,
   edit tx: Tx,
   id: Text,
   is_disabled: Bool,
 ) {
   if is_disabled {
     members.disable(edit tx, id, members.as_staff(staff), database)
+    cancel_links_made_by(id, staff, edit db, edit tx)
   } else {
     members.enable(edit tx, id, members.as_staff(staff), database)
+  }
+}
+
+// An engineer may have kept any link that she made, and could come back as that person.
+fn cancel_links_made_by(maker: Str, staff: Staff, edit db: State, edit tx: Tx) {
+  for id in db.link_makers.keys_in(:all) {
+    if db.link_makers.get(id) != maker { continue }
+    db.link_makers.remove(id)
+
+    // Someone who is still invited has no sessions, but signing them out also ends their link.
+    if tx.members.get(id)?.invited == true {
+      members.end_sessions(edit tx, id, members.as_staff(staff), database)
+    }
   }
 }

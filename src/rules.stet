@@ -65,12 +65,11 @@ pub fn no_live_circuit_is_removed(before: State, after: State) -> Bool {
 
 // Losing a measurement could show room that isn't there. Each new one has its entry in the log.
 pub fn measurements_are_kept(before: State, after: State) -> Bool {
-  before.blackout is none
-    or after.circuits.all_changes(before.circuits, (_, was, new_row) => {
-      circuit = new_row else return true
-      circuit.measured == was?.measured
-        or (circuit.measured is some(watts) and logs(before, after, :measured(circuit.name(), watts)))
-    })
+  before.blackout is none or after.circuits.all_changes(before.circuits, (_, was, new_row) => {
+    circuit = new_row else return true
+    circuit.measured == was?.measured
+      or (circuit.measured is some(watts) and logs(before, after, :measured(circuit.name(), watts)))
+  })
 }
 
 fn total_draw(db: State, now: Moment) -> Int {

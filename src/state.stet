@@ -57,6 +57,9 @@ pub type State {
   // By user id. Show these to others, and not email addresses.
   pub names: store.Table<Text, UserName> = store.Table(),
 
+  // By user id, the id of the engineer who made their latest password link.
+  pub link_makers: store.Table<Text, Text> = store.Table(),
+
   // By id.
   pub circuits: store.Table<Text, Circuit, store.InMemory, CircuitIndexes> = store.Table(),
   pub generator: Generator? = none,  // none until the engineer has set its limit
