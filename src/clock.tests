@@ -1,0 +1,47 @@
+// The server's clock may be set back, as when its machine restarts in the dark.
+import test_tabs { BrowserTab, css }
+import server/scenarios { becomes_true, kill, move_clock, start, wait }
+import ./main { play }
+import ./people { crew, technician }
+import ./station { in_blackout, on }
+
+with scenarios, test_tabs
+
+fn warns(tab: BrowserTab) -> Bool {
+  tab.has_text(css("main"), "The server's clock is wrong")
+    and tab.has_text(css("main"), "may show too much time")
+}
+
+// The times in the comments are for a blackout that's declared at 12:00.
+test "the board warns while the clock is more than a minute behind the log" {
+  play(() => {
+    (bo, di, _) = (technician("Bo"), crew("Di"), in_blackout(minutes_ago: 170))
+    tab = di.open_tab("/")
+    expect not warns(tab)
+    move_clock(-5h)  // 07:00
+    if each(true, false) {
+      kill()
+      start([])
+    }
+
+    expect becomes_true(10s, () => warns(tab))
+    tab.close()
+    wait(1m)
+    bo.send(on(bo, "Radio"))
+    expect warns(di.open_tab("/")) and warns(bo.open_tab("/"))
+
+    move_clock(4h + 57m)  // 11:58
+    later = di.open_tab("/")
+    expect warns(later)
+    wait(90s)
+    expect not warns(later)
+  })
+}
+
+test "a clock that's set back half a minute gives no warning" {
+  play(() => {
+    (di, _) = (crew("Di"), in_blackout(minutes_ago: 170))
+    move_clock(-30s)
+    expect not warns(di.open_tab("/"))
+  })
+}
