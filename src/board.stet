@@ -39,6 +39,7 @@ pub Row is fields.Fields
 // With no blackout, this is what the board would show if the power failed now.
 pub data Board {
   now: Moment,  // The countdowns go by the server's time, since a device's clock may be wrong.
+  is_clock_behind: Bool = false,
   blackout: Blackout?,
   load: Load,
   rows: List<Row>,
@@ -53,6 +54,13 @@ export query current(_user: User, db: State, now: Now) -> Board? {
   claim if succeeds and result is some(board) {
     board.load.running == headroom.running_load(db)
       and board.load.drawn == headroom.drawn_load(db, now)
+  }
+
+  // It warns just when any entry in this blackout's log is more than a minute ahead of the clock.
+  claim if succeeds and result is some(board) {
+    board.is_clock_behind == any key: (Text, Text) {
+      key.0 == db.blackout?.id and db.log.row(key) is some(entry) and entry.at - now > 1m
+    }
   }
 
   // Every circuit has a row, which offers it just when the brief says to.
