@@ -3,7 +3,7 @@
 ## Open questions
 The brief doesn't settle these. Each has the answer that the app gives today.
 
-7. **Can the server's clock be trusted through a blackout?** It's assumed so. If the machine restarts with its clock set back, a building with 10 minutes left can show all of its time, with no warning. The alternative is to warn on the board whenever the clock is behind the log.
+1. **Should a circuit wait for its prerequisite while the clock is wrong?** It does. A clock that's set back to before a prerequisite's surge ended makes that count as starting again, and the server can't tell that it had finished. So what needs it is refused until the clock is put right or catches up, or the prerequisite is recorded as off and on again. The alternative is to skip the wait while the board warns of the clock, which could fire a boiler before its pump is turning.
 
 ## Rules that always hold
 Who may do what:
@@ -44,6 +44,7 @@ The records:
 - A circuit can't be switched off until those that need it are.
 - A building's clock belongs to its heater. One that's added in a blackout counts as off since that began, a corrected one keeps its clock, and a removed one takes its clock with it.
 - The countdowns and surges go by the server's clock. If that's set back, the countdowns go back with it, as far as each circuit's last switch, and stand still there until the clock catches up.
+- While the server's clock is more than a minute earlier than the latest time in this blackout's log, everyone's board warns that it's wrong, and that the countdowns may show too much time.
 - A blackout can be dated up to a week back. Ending it takes every circuit off the generator. If it's dated before the last one's end, the minutes that they share count once.
 - After a drill or a mistaken blackout, an engineer can mark all the buildings as warm. That can't be done during a blackout, and isn't logged.
 - An engineer can load a sample station while the list is empty and there's no blackout. It keeps a limit that has already been set.

@@ -28,13 +28,14 @@ It shows these of what the server sends the board, whatever rows are saved.
 - **The watts.** The running load is the sum over the circuits that are on, with measured loads in place of estimates. The load that the spare watts are taken from also counts each circuit that's starting at its surge.
 - **The offers.** Every circuit is listed, and is offered exactly when it's off, its prerequisite is on and has finished starting, and its surge fits. In a blackout, a technician's press on an offer is accepted, then or later, unless the station has been changed in between.
 - **Which buildings freeze first.** Every building that a circuit heats is listed once, soonest first. Its time is that of the first of its heaters to run out, among those that are off, and is never more than the engineer listed. Waiting never puts off the time at which a heater that's off runs out.
+- **The clock.** The board is told to warn exactly while the server's clock is more than a minute earlier than some entry in this blackout's log.
 - **The planner always stops,** even if it were given a loop, on which it panics.
 
 The compiler also checks that the routes for the board, the circuits, the switches, the blackout, the sample and the log never look up an account, which is where email addresses are kept.
 
 Where the proofs stop:
 - They're about calls that return, so they don't rule out a panic, and they take the store's library at its word.
-- They go by the server's clock. If that's set back, the countdowns may show too much time.
+- They go by the server's clock. If that's set back, the countdowns may show too much time, and the board's warning only compares it with this blackout's log. So it can't notice a clock that's set back to a time after the latest entry, or to within a minute of it, which after a quiet spell can hide hours. Nor can it notice one that was already wrong when the blackout was declared, runs slow, stops or jumps ahead. The warning goes once the clock catches up with the log, though it may be as wrong as before. It also shows if a clock that was fast is put right.
 - The rules are about changes. Rows that another release saved are checked when the server starts, and only for prerequisites, a blackout's generator and leftover switches.
 - They end at the server's reply, and cover none of the page.
 

@@ -10,6 +10,7 @@ import ./circuits
 import ./freezing { Building }
 import ./generator { Load, Obstacle }
 import ./headroom
+import ./log
 import ./plan { Step }
 import ./roles { Role }
 import ./state { Blackout, State }
@@ -39,7 +40,7 @@ pub Row is fields.Fields
 // With no blackout, this is what the board would show if the power failed now.
 pub data Board {
   now: Moment,  // The countdowns go by the server's time, since a device's clock may be wrong.
-  is_clock_behind: Bool = false,
+  is_clock_behind: Bool,
   blackout: Blackout?,
   load: Load,
   rows: List<Row>,
@@ -89,14 +90,14 @@ export query current(_user: User, db: State, now: Now) -> Board? {
   generator = try db.generator
   load = db.load(generator, now)
   blackout = db.blackout else Blackout { id: "", began: now }
-  saved = db.circuits.all().to_map()
   buildings = freeze_order(db, blackout.began, now)
   deadlines = Map.of(buildings, it => (unicode.name_key(it.name), it.freezes_at))
   Board {
     now,
+    is_clock_behind: log.is_ahead_of_clock(db, now),
     blackout: db.blackout,
     load,
-    rows: saved.map((id, circuit) => row_for(db, id, circuit, load, deadlines, blackout, now)),
+    rows: rows_for(db, load, deadlines, blackout, now),
     buildings,
     steps: advice.steps(db, generator, blackout.began, now),
   }
@@ -109,6 +110,35 @@ fn freeze_order(db: State, began: Moment, now: Moment) -> List<Building> {
 }
 
 // `deadlines` has when each building will freeze as things stand, by its name's key.
+fn rows_for(
+  db: State,
+  load: Load,
+  deadlines: Map<Text, Moment?>,
+  blackout: Blackout,
+  now: Moment,
+) -> List<Row> {
+  proved require db.generator?.limit == load.limit
+  proved require load.running <= load.drawn and load.drawn == headroom.drawn_load(db, now)
+
+  // The board's claims about its rows are proved from these.
+  claim every id: Text {
+    if db.circuits.row(id) is not none {
+      any row in result { row.id == id }
+    }
+  }
+
+  claim every row in result {
+    db.circuits.row(row.id) is some(circuit)
+      and row.running == headroom.running_watts(circuit)
+      and row.surge == headroom.surge_watts(circuit)
+      and (row.status is :offered) == headroom.may_start(db, circuit, now)
+      and row.breaker == Breaker(row.id, circuit, blackout)
+  }
+
+  saved = db.circuits.all().to_map()
+  saved.map((id, circuit) => row_for(db, id, circuit, load, deadlines, blackout, now))
+}
+
 fn row_for(
   db: State,
   id: Str,

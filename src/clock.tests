@@ -1,9 +1,10 @@
 // The server's clock may be set back, as when its machine restarts in the dark.
 import test_tabs { BrowserTab, css }
 import server/scenarios { becomes_true, kill, move_clock, start, wait }
+import ./blackout
 import ./main { play }
 import ./people { crew, technician }
-import ./station { in_blackout, on }
+import ./station { end_blackout, in_blackout, off, on, restore }
 
 with scenarios, test_tabs
 
@@ -43,5 +44,28 @@ test "a clock that's set back half a minute gives no warning" {
     (di, _) = (crew("Di"), in_blackout(minutes_ago: 170))
     move_clock(-30s)
     expect not warns(di.open_tab("/"))
+  })
+}
+
+test "an earlier blackout's log gives no warning" {
+  play(() => {
+    ingrid = in_blackout()
+    end_blackout(ingrid)
+    move_clock(-5h)
+    expect not warns(ingrid.open_tab("/"))
+    ingrid.send(Server.blackout.declare(0))
+    expect not warns(ingrid.open_tab("/"))
+  })
+}
+
+// The server can't tell whether the pump's surge had passed before the clock went back.
+test "a prerequisite that the clock has put back to starting can be recorded afresh" {
+  play(() => {
+    ingrid = in_blackout()
+    restore(ingrid, ["Pump"])
+    move_clock(-5h)
+    expect ingrid.send(on(ingrid, "Boiler")) fails e and e.message.contains("waiting for Pump")
+    ingrid.send(off(ingrid, "Pump"))
+    restore(ingrid, ["Pump", "Boiler"])
   })
 }

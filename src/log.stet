@@ -15,6 +15,13 @@ pub fn write(edit db: State, edit tx: Tx, event: Event) {
   db.log.insert((blackout.id, tx.new_id()), entry)
 }
 
+// The server can't know the true time, but a clock that's well behind this blackout's log has been
+// set back. The newest entry needn't have the latest time.
+pub fn is_ahead_of_clock(db: State, now: Moment) -> Bool {
+  blackout = db.blackout else return false
+  db.log.all().under(blackout.id).values().any(entry => entry.at - now > 1m)
+}
+
 // `ended` is none for the blackout that's under way.
 pub data Period { key id: Text, began: Moment, ended: Moment? }
 

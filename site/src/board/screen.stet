@@ -40,6 +40,12 @@ view LiveBoard(board: Board, rights: Rights) {
 
   if board.blackout is some(blackout) {
     <BlackoutHeader blackout={blackout} rows={board.rows} now={@now} rights={rights}/>
+    if board.is_clock_behind {
+      <p class="alert danger" role="alert">
+        <strong>"The server's clock is wrong."</strong>
+        " It's earlier than this blackout's log, so the countdowns may show too much time."
+      </p>
+    }
     <div class="panels">
       <NextStep board={board} now={@now} may_switch={rights.may_switch}/>
       <Gauge load={board.load} rows={board.rows} now={@now}/>
