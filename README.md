@@ -52,7 +52,7 @@ Where the proofs stop:
 
 That no two circuits have the same name is checked on every save.
 
-`stet test --scripts` also opens the built server in Chromium, and runs it with 500 circuits, which needs Python 3. Planning takes time that grows with the cube of the number of circuits, so it isn't meant for many more than that.
+`stet test --scripts` also opens the built server in Chromium, and runs it with 500 circuits, which needs Python 3. Planning takes time that grows with the cube of the number of circuits, so it isn't meant for many more than that. While a building is at risk, recording a switch-off plans too.
 
 ## Where things are
 - src/state.stet has the saved data and its rules, whose conditions are in src/rules.stet. src/access.stet says who may do what.

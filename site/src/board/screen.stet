@@ -41,9 +41,8 @@ view LiveBoard(board: Board, rights: Rights) {
   if board.blackout is some(blackout) {
     <BlackoutHeader blackout={blackout} rows={board.rows} now={@now} rights={rights}/>
     if board.is_clock_behind {
-      <p class="alert danger" role="alert">
-        <strong>"The server's clock is wrong."</strong>
-        " It's earlier than this blackout's log, so the countdowns may show too much time."
+      <p class="alert danger clock-warning" role="alert">
+        "The server's clock is wrong. It's earlier than this blackout's log, so the countdowns may show too much time."
       </p>
     }
     <div class="panels">
