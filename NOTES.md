@@ -3,14 +3,14 @@
 ## Open questions
 The brief doesn't settle these. Each has the answer that the app gives today.
 
-1. **Should a circuit wait for its prerequisite while the clock is wrong?** It does. A clock that's set back to before a prerequisite's surge ended makes that count as starting again, and the server can't tell that it had finished. So what needs it is refused until the clock is put right or catches up, or the prerequisite is recorded as off and on again. The alternative is to skip the wait while the board warns of the clock, which could fire a boiler before its pump is turning.
+1. **May an ordinary heater start during a break in vital heat?** It doesn't, since the vital heater would stay off longer for its sake. So a break serves vital buildings or ordinary ones, and never both. An ordinary building whose surge only fits while a vital heater is off is left to freeze, and the board says to tell the engineer.
 
 ## Rules that always hold
 Who may do what:
 - Only people whom an engineer has invited can see anything.
-- The **crew** see the board, the circuits and the log, and change none of them.
+- The **crew** see the board, the outlook, the circuits and the log, and change none of them.
 - **Technicians** also record switches and measured loads.
-- **Engineers** also list the circuits, set the generator's limit, declare and end a blackout, and manage people. Only they see email addresses. Nothing else is private.
+- **Engineers** also list the circuits and mark them as vital, set the generator's limit, declare and end a blackout, give up buildings and take them back, and manage people. Only they see email addresses. Nothing else is private.
 - An unused password link stops working, for good, once the engineer who made it is disabled or demoted.
 
 The generator:
@@ -24,10 +24,18 @@ The buildings:
 - Every building that a circuit heats is listed once, in the order that they'll freeze, and never with more time than it has.
 - Nothing that's recorded during a blackout resets a building's clock, and nor does its end.
 
+Triage:
+- A circuit counts as vital if it's marked, if a vital circuit needs it, or if it heats a building that a vital circuit heats. The rest are ordinary.
+- The guide only advises switching off a vital circuit for another vital one or an overload, and only when switching off every ordinary one wouldn't do.
+- A given-up building never has a vital heater. It's only given up during a blackout, and while it has a heater.
+- Neither mark changes a countdown, or what a technician may record. With nothing marked, neither has any effect on the plan.
+- The outlook saves nothing, and no switch waits for it.
+
 The records:
 - A circuit's prerequisite exists, and no circuit needs itself, however indirectly.
 - There's one blackout at a time, and its start never changes.
 - Every switch is logged with its circuit and which way it went, under the account of whoever recorded it, and the log is never rewritten.
+- Giving up a building and taking it back are both logged.
 
 ## Other rules
 - A password link works once, for a week. Making a new one signs that person out and ends their password. An engineer has to be given a lower role first.
@@ -41,6 +49,7 @@ The records:
 - A minute of heat wins back a minute of cold, up to a building's full time. Main power counts as heat, so a blackout that follows soon after another starts with cold buildings.
 - A building with several heating circuits counts as heated only when all of them are on, and freezes when the first of them runs out.
 - A prerequisite has finished starting once its surge time has passed. Until then, the row and the refusal of a circuit that needs it name it, and the guide gives the seconds to wait. A circuit that's already on can be corrected to need one that's still starting.
+- A circuit waits for its prerequisite even while the clock is wrong. If that's set back to before the prerequisite's surge ended, what needs it is refused until the clock is put right or catches up, or the prerequisite is recorded as off and on again.
 - A circuit can't be switched off until those that need it are.
 - A building's clock belongs to its heater. One that's added in a blackout counts as off since that began, a corrected one keeps its clock, and a removed one takes its clock with it.
 - The countdowns and surges go by the server's clock. If that's set back, the countdowns go back with it, as far as each circuit's last switch, and stand still there until the clock catches up.
@@ -52,14 +61,23 @@ The records:
 - After a switch-on, the page asks the server how long the surge's room is still held, and says to close the breaker within that time. If that's under 3 seconds, the generator is over its limit or the server can't be reached, it says to leave the breaker open.
 - The go-ahead goes for good once the technician's board shows that circuit as off or switched again, the generator over its limit or the blackout ended. It does so on any screen. They're then told to leave the breaker open, even if it had faded by itself, unless they dismissed it, or recorded the circuit as off or the trip themselves.
 - Loads are measured during a blackout. A measurement lasts into later ones, until there's another or the engineer changes the estimate between blackouts. The circuit's form says whether a new estimate will discard it. A circuit that's removed takes its measurement with it. The page asks about one that's under half or over twice the load that it replaces.
-- A building is at risk, and shown in red, in its last two hours. Its name is matched whatever its case.
+- A building is at risk, and shown in red, in its last two hours, unless it's given up. Its name is matched whatever its case.
 - The plan takes buildings in the order that they'll freeze, and then the circuits that heat nothing, in the order that they were listed. It leaves one out only if no order of starting has room for it beside the more urgent ones.
 - A large surge is planned ahead of a more urgent circuit if it wouldn't fit afterward. It only goes ahead of a building with 15 minutes or less if that gets another building heated. Unless both have that little, it doesn't if the first would run out during the wait, though one that's already overdue does wait.
 - A circuit that heats nothing doesn't go early if a building would then have under 15 minutes left at its turn. Each step is reckoned to take the whole surge time.
 - For a building that's at risk and doesn't fit, the plan switches off circuits that heat nothing, and then heaters whose buildings would last at least an hour longer. In an overload it switches off whichever are least urgent.
 - If that doesn't make room, the plan advises a short break: other heaters go off, with any prerequisites that have to, the surge starts, and they go on again. Each has to fit again, and its building has to have five minutes left at its turn, by the first of its heaters to run out. Otherwise the board says to tell the engineer.
 - One break serves as many buildings at risk as it can. It waits for an overload to end, and for any other heater that it would leave with under five minutes.
-- Once a step of a break has been recorded, the guide keeps to the rest, however slow the crew are. It only plans afresh after a trip, if a step can no longer be taken, or if a paused heater's building would run out.
+- Once a step of a break has been recorded, the guide keeps to the rest, however slow the crew are. It only plans afresh after a trip, if a step can no longer be taken, if a paused heater's building would run out, or if the marks rule out a step. They rule out one that's for a given-up building, that switches off a vital circuit against the rule above, or that starts an ordinary circuit which would then go off for a vital one.
+- Those rules for the plan apply among the vital circuits, and among the ordinary ones. The vital ones get their room first. Ordinary ones go off for them at once, least urgent first and no more than it takes, even if a building then freezes, and come back if they fit. In an overload the vital ones go last.
+- Whatever gets room starts in the usual order, so an urgent ordinary heater can start before a vital circuit, provided that the vital ones still fit.
+- If the plan has no room for a vital circuit, nothing goes off for it. The board names it and says to tell the engineer, between blackouts too.
+- The engineer can mark a circuit as vital at any time, and none starts marked. In a blackout that's logged as a correction.
+- A building is given up by its name, whatever its case, after the engineer confirms. The mark lapses, with no entry of its own in the log, when the blackout ends or the building has no heater left.
+- Giving up a building that has a vital heater is refused, as is any change to the list that would make a given-up building's heater vital. Both refusals name the heater and the building.
+- A given-up building keeps its clock and its place in the freeze order. Its heaters are only planned as prerequisites, and aren't named as having no room. Any that nothing on or planned needs goes off first, unless a building that's short of time can be started without waiting for that.
+- The outlook follows the guide for 48 hours from when it's asked for, or between blackouts from a failure at that moment. Each step takes the surge time, and with nothing to do it looks again in five minutes. It declines a station of more than 50 circuits.
+- The outlook lists each building once, at the first time that the board would show it as freezing. It stays as it was worked out until it's asked for again, and goes when a blackout is declared or ended.
 - The plan is advice. A technician may record any switch that the rules allow.
 - A technician can record that the generator has tripped, which marks every circuit as off.
 - People can change their own names to any other, even a colleague's, and the log shows each person's present one.
