@@ -2,7 +2,6 @@
 //
 // The circuits alone don't show that a heater is only paused. Planning afresh could switch it
 // straight back on, or give its room to another.
-import unicode
 import ../share/risk { risk_window }
 import ./circuit { Circuit }
 import ./freezing
@@ -29,7 +28,7 @@ fn nodes_for(saved: Map<Text, Circuit>, began: Moment, now: Moment) -> List<Node
     surge: circuit.surge(),
     time_left: freezing.time_left(circuit, began, now),
     is_on: circuit.is_on(),
-    building: circuit.details.hours_unheated.map(_ => unicode.name_key(circuit.details.building)),
+    building: circuit.details.heats(),
   })
 }
 

@@ -15,6 +15,7 @@ import ./plan { Step }
 import ./roles { Role }
 import ./state { Blackout, State }
 import ./switching { Breaker }
+import ./vital
 
 pub type Status = offered | blocked(Obstacle) | starting(until: Moment) | on
 
@@ -29,6 +30,7 @@ pub data Row {
   surge: Int,
   needs: Text?,
   freezes_at: Moment?,
+  is_vital: Bool,
   status: Status,
   switched_by: Text?,
   switched_by_id: Text?,  // Two people may have the same name.
@@ -136,13 +138,15 @@ fn rows_for(
   }
 
   saved = db.circuits.all().to_map()
-  saved.map((id, circuit) => row_for(db, id, circuit, load, deadlines, blackout, now))
+  vital_ids = vital.counted(saved)
+  saved.map((id, circuit) => row_for(db, id, circuit, vital_ids, load, deadlines, blackout, now))
 }
 
 fn row_for(
   db: State,
   id: Str,
   circuit: Circuit,
+  vital_ids: Set<Text>,
   load: Load,
   deadlines: Map<Text, Moment?>,
   blackout: Blackout,
@@ -162,6 +166,7 @@ fn row_for(
     surge: circuit.surge(),
     needs: circuits.prerequisite_of(db, circuit.details)?.name(),
     freezes_at,
+    is_vital: vital_ids.has(id),
     status: status_of(circuit, db.prerequisite_position(circuit), load, now),
     switched_by: circuit.last_switch.map(switch => account.name_of(db, switch.by)),
     switched_by_id: circuit.last_switch?.by,

@@ -1,4 +1,5 @@
 // One circuit, as it's saved. A form shows the message that follows each `where`.
+import unicode
 
 pub type Name = Text
   where not it.is_blank() and it.char_count() <= 60, "Enter a name of up to 60 characters."
@@ -14,7 +15,11 @@ pub data Details {
   surge: Watts,                   // all that it draws while it starts
   needs: Text? = none,            // its prerequisite's id
   hours_unheated: Hours? = none,  // none if no building depends on it for heat
+  is_vital: Bool = false,  // her own mark, which makes others count too (vital.stet)
 }
+
+// The key of the name of the building that it heats, if it heats one.
+pub fn Details.heats(self) -> Text? { @hours_unheated.map(_ => unicode.name_key(@building)) }
 
 // How long its building can go without it, starting from warm.
 pub fn Details.endurance(self) -> Duration? {

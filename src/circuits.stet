@@ -9,8 +9,10 @@ import ./chains
 import ./circuit { Circuit, Details }
 import ./log
 import ./state { State }
+import ./vital
 
-// A row of the list. `needs` is its prerequisite's name.
+// A row of the list. `needs` is its prerequisite's name. It may count as vital without being
+// marked.
 pub data Listed {
   key id: Text,
   name: Text,
@@ -20,15 +22,19 @@ pub data Listed {
   surge: Int,
   needs: Text?,
   endurance: time.Seconds?,
+  is_marked: Bool,
+  is_vital: Bool,
 }
 
 pub Listed is fields.Fields
 
 export query list(_user: User, db: State) -> List<Listed> {
-  db.circuits.all().map(row => listed(db, row.key(), row.value()))
+  saved = db.circuits.all().to_map()
+  vital_ids = vital.counted(saved)
+  saved.map((id, circuit) => listed(db, id, circuit, is_vital: vital_ids.has(id)))
 }
 
-fn listed(db: State, id: Str, circuit: Circuit) -> Listed {
+fn listed(db: State, id: Str, circuit: Circuit, is_vital: Bool) -> Listed {
   Listed {
     id,
     name: circuit.name(),
@@ -38,6 +44,8 @@ fn listed(db: State, id: Str, circuit: Circuit) -> Listed {
     surge: circuit.surge(),
     needs: prerequisite_of(db, circuit.details)?.name(),
     endurance: circuit.details.endurance(),
+    is_marked: circuit.details.is_vital,
+    is_vital,
   }
 }
 

@@ -23,7 +23,21 @@ table Pause | seconds: Int {
   long      | 7_200
 }
 
-data Listing { site: Site, running: Small, extra_surge: Small, needs: Slot?, hours: Small? }
+// One in four is marked as vital.
+data Listing {
+  site: Site,
+  running: Small,
+  extra_surge: Small,
+  needs: Slot?,
+  hours: Small?,
+  rank: Small,
+}
+
+fn Listing.is_marked(self) -> Bool { @rank == 4 }
+
+fn Listing.heats(self, site: Site) -> Bool {
+  @hours is not none and @site.building == site.building
+}
 
 type Action =
   | save(Slot, Listing)
@@ -79,6 +93,16 @@ fn Model.depends_on(self, slot: Slot, other: Slot) -> Bool {
   slot == other or (@circuits[slot].listing.needs is some(next) and @depends_on(next, other))
 }
 
+// Whether a marked circuit leads to this one within so many links.
+fn Model.is_vital(self, slot: Slot, links: Int = 3) -> Bool {
+  own = @circuits[slot].listing
+  own.is_marked()
+    or (links > 0 and @circuits.any((other, it) => {
+      is_linked = it.listing.needs == slot or (own.hours is not none and it.listing.heats(own.site))
+      is_linked and @is_vital(other, links: links - 1)
+    }))
+}
+
 fn Model.tick(edit self) {
   @dark_for = @dark_for.map(seconds => seconds + 10)
   @mains_for += 10
@@ -118,6 +142,7 @@ fn details_of(slot: Slot, listing: Listing, desk: Desk) -> Details {
     surge: listing.running + listing.extra_surge,
     needs: listing.needs.map(first => desk.row(first.name)?.id else "gone"),
     hours_unheated: listing.hours.map(hours => Hours.units(hours * 100)),
+    is_vital: listing.is_marked(),
   }
 }
 
@@ -213,6 +238,7 @@ fn compare(board: Board, model: Model) {
     expect (row.status is :on | :starting(_)) == it.is_on
     expect (row.status is :offered) == model.fits(slot)
     expect row.running == it.running and row.is_measured == it.is_measured
+    expect row.is_vital == model.is_vital(slot)
 
     // A row gives the countdown that its building would have with this circuit off.
     var without = copy model

@@ -6,7 +6,7 @@ import ./board { Board, Row }
 import ./circuit { Details, Hours, Name, Watts }
 import ./generator { Generator }
 import ./blackout
-import ./circuits
+import ./circuits { revise }
 import ./switching
 
 // The generator carries 10,000 W. Returns the engineer.
@@ -45,6 +45,10 @@ pub fn add(
 ) -> Text {
   details = Details { name, building, running, surge, needs, hours_unheated: hours }
   client.send(Server.circuits.add(details))
+}
+
+pub fn mark(client: TestClient, name: Str, is_vital: Bool = true) {
+  revise(client, row_of(client, name).id, details => details.is_vital = is_vital)
 }
 
 pub fn set_limit(client: TestClient, limit: Watts) {

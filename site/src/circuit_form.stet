@@ -126,6 +126,12 @@ view CircuitFields(edit draft: Draft<Details>, others: List<Listed>) {
       <small>"Leave this blank only if no building depends on the circuit for heat."</small>
     </label>
   </div>
+  <div>
+    <label><input type="checkbox" checked={edit @draft.is_vital}/> "Vital"</label>
+    <small class="muted">
+      "It gets its room first, even if another building then freezes. So does whatever it needs, and any other heater of a building that it heats."
+    </small>
+  </div>
 }
 
 // This suggests the buildings that other circuits are in, so that each keeps one spelling.

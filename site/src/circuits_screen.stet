@@ -53,7 +53,7 @@ view CircuitTable(circuits: List<Listed>, may_edit: Bool) {
   <data_table.DataTable table={@table} label="Circuits">
     view cell(circuit, field) {
       match field {
-        "name" if may_edit => <a class="row-link" href="/circuits/{circuit.id}">{circuit.name}</a>
+        "name" => <CircuitName circuit={circuit} may_edit={may_edit}/>
         "running" => <RunningLoad watts={circuit.running} is_measured={circuit.is_measured}/>
         "surge" => "{words.watts(circuit.surge)}"
         "endurance" => if circuit.endurance is some(time) {
@@ -65,4 +65,16 @@ view CircuitTable(circuits: List<Listed>, may_edit: Bool) {
       }
     }
   </data_table.DataTable>
+}
+
+view CircuitName(circuit: Listed, may_edit: Bool) {
+  if may_edit {
+    <a class="row-link" href="/circuits/{circuit.id}">{circuit.name}</a>
+  } else {
+    "{circuit.name}"
+  }
+  if circuit.is_vital {
+    " "
+    <span class="badge primary">if circuit.is_marked { "vital" } else { "counts as vital" }</span>
+  }
 }

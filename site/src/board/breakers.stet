@@ -36,7 +36,11 @@ pub view BreakerTable(board: Board, now: Moment, may_switch: Bool) {
     <data_table.Table table={@table} label="All circuits">
       view cell(row, field) {
         match field {
-          "name" => <div><strong>{row.name}</strong><small>{row.building}</small></div>
+          "name" => <div>
+            <strong>{row.name}</strong>
+            if row.is_vital { " " <span class="badge primary">"vital"</span> }
+            <small>{row.building}</small>
+          </div>
           "state" => <StatusText row={row} is_planned={@planned.has(row.id)} now={now}/>
           "running" => <RunningLoad watts={row.running} is_measured={row.is_measured}/>
           "surge" => "{words.watts(row.surge)}"
