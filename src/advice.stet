@@ -8,6 +8,7 @@ import ./freezing
 import ./generator { Generator }
 import ./plan { Step }
 import ./state { BreakStep, State }
+import ./vital
 import ./wiring { Node }
 
 // These name circuits by their positions in `db.circuits`.
@@ -22,13 +23,15 @@ pub fn steps(db: State, generator: Generator, began: Moment, now: Moment) -> Lis
 }
 
 fn nodes_for(saved: Map<Text, Circuit>, began: Moment, now: Moment) -> List<Node> {
-  saved.map((_, circuit) => Node {
+  vital_ids = vital.counted(saved)
+  saved.map((own_id, circuit) => Node {
     needs: circuit.details.needs.map(id => saved.position(id) else panic("a prerequisite exists")),
     running: circuit.running(),
     surge: circuit.surge(),
     time_left: freezing.time_left(circuit, began, now),
     is_on: circuit.is_on(),
     building: circuit.details.heats(),
+    is_vital: vital_ids.has(own_id),
   })
 }
 

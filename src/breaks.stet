@@ -1,7 +1,7 @@
 // Works out a short break in the heat. Heaters that can't give up their room go off while a large
 // surge starts, and then go on again. Each step is reckoned to take the whole surge time.
 import ../share/risk { risk_window }
-import ./plan { Step, may_give_way, urgency }
+import ./plan { Step, can_take, may_give_way, priority, urgency }
 import ./wiring { Node }
 
 // A break is only begun if it leaves each building that waits for it this long.
@@ -17,15 +17,23 @@ pub fn steps(
   begun: [Step],
 ) -> List<Step> {
   station = Station { nodes, limit, surge_time }
-  if station.load() > limit { return [] }
+  if wiring.load(nodes) > limit { return [] }
   if not begun.is_empty() and station.may_finish(begun) { return begun }
 
-  (planned, left_out) = station.heaters_that_are_off(usual)
+  planned =
+    usual.filter(it => it.to_on and not nodes[it.circuit].is_on).map(it => it.circuit).sorted()
+  for_vital = usual.filter(step => step.is_for_vital(nodes))
   var goals = List<Size>(), best = List<Step>()
-  for goal in left_out {
+  for goal in station.left_out(usual) {
+    // An ordinary building waits while room is being made for a vital circuit.
+    is_vital = nodes[goal].is_vital
+    is_busy = for_vital.any(step => not step.to_on) or goals.any(i => nodes[i].is_vital)
+    if is_busy and not is_vital { break }
+
     // One break serves as many buildings as it can, so that no heater is paused twice running.
     found = station.break_for(copy goals + [goal], planned) else continue
-    if station.endangers(found, usual) or station.endangers(found, best) { continue }
+    rivals = if is_vital { for_vital[..] } else { usual }
+    if station.endangers(found, rivals) or station.endangers(found, best) { continue }
     goals.push(goal)
     best = found
   }
@@ -37,37 +45,28 @@ type Station { nodes: [Node], limit: Int, surge_time: Duration }
 
 fn Station.positions(self) -> List<Size> { List.filled_by(@nodes.size, i => Size(i)) }
 
-fn Station.load(self) -> Int {
-  @nodes.sum(node => if node.is_on { node.running } else { 0 })
-}
+// Returns the heaters at risk that `usual` doesn't start, the vital and the most urgent first.
+fn Station.left_out(self, usual: [Step]) -> List<Size> {
+  at_risk = @positions().filter(i => {
+    not @nodes[i].is_on and @nodes[i].time_left is some(left) and left <= risk_window
+  })
 
-// Returns those that `usual` starts, and then those at risk that it doesn't, most urgent first.
-fn Station.heaters_that_are_off(self, usual: [Step]) -> (List<Size>, List<Size>) {
-  var planned = List<Size>(), left_out = List<Size>()
-  for i in @positions().sorted_by(i => urgency(@nodes[i])) {
-    left = @nodes[i].time_left else continue
-    if @nodes[i].is_on { continue }
-    if turn_of(usual, i) is not none {
-      planned.push(i)
-    } else if left <= risk_window {
-      left_out.push(i)
-    }
-  }
-
-  (planned, left_out)
+  at_risk.filter(i => turn_of(usual, i) is none).sorted_by(i => priority(@nodes[i]))
 }
 
 // ## Choosing the steps
 
-// The break starts `goals`, of which the last is the least urgent. Every heater that's on or
-// `planned` is on at its end too, unless it may give way.
+// The break starts `goals`, of which the last is the least urgent. Every circuit that's on or
+// `planned` is on at its end too, unless it may give way. No vital one is paused for an ordinary
+// one.
 fn Station.break_for(self, goals: [Size], planned: [Size]) -> List<Step>? {
   least_urgent = @nodes[try goals.last()]
   others = @positions().filter(i => @nodes[i].is_on) + planned
   goal_of =
     @with_prerequisites(others.filter(i => not may_give_way(@nodes[i], least_urgent)) + goals)
   kept = goal_of.keys()
-  var pausable = kept.filter(i => @nodes[i].is_on)
+  var pausable =
+    kept.filter(i => @nodes[i].is_on and (least_urgent.is_vital or not @nodes[i].is_vital))
   loop {
     decreases pausable.size
 
@@ -86,15 +85,15 @@ fn Station.break_for(self, goals: [Size], planned: [Size]) -> List<Step>? {
   }
 }
 
-// Returns these heaters and all that they need, each with the heater that it's for. Those that can
-// still be in time come first, by urgency.
-fn Station.with_prerequisites(self, heaters: [Size]) -> Map<Size, Size> {
+// Returns these circuits and all that they need, each with the one that it's for. The heaters that
+// can still be in time come first, by urgency, and the circuits that heat nothing come last.
+fn Station.with_prerequisites(self, goals: [Size]) -> Map<Size, Size> {
   var goal_of = Map<Size, Size>()
-  for heater in heaters.sorted_by(i => (@left_at(i, 0) <= 0s, @left_at(i, 0))) {
-    var circuit = heater
+  for goal in goals.sorted_by(i => ((@nodes[i].time_left else 0s) <= 0s, urgency(@nodes[i]))) {
+    var circuit = goal
     for _ in @nodes {
       if goal_of.has(circuit) { break }
-      goal_of[circuit] = heater
+      goal_of[circuit] = goal
       circuit = @nodes[circuit].needs else break
     }
   }
@@ -132,7 +131,7 @@ fn Station.choose_pauses(self, kept: [Size], pausable: [Size]) -> List<Size>? {
 fn Station.steps_around(self, paused: [Size], goal_of: Map<Size, Size>, goal: Size) -> List<Step> {
   spared = @positions().filter(i => @nodes[i].is_on and not goal_of.has(i))
   starting = goal_of.keys().filter(i => not @nodes[i].is_on or paused.has(i))
-  spare = @limit - @load() + wiring.total_running(@nodes, spared + paused)
+  spare = @limit - wiring.load(@nodes) + wiring.total_running(@nodes, spared + paused)
   offs = @stop_order(spared) + @stop_order(paused)
   ons = wiring.start_order(@nodes, starting, spare)
   offs.map(circuit => Step {
@@ -150,9 +149,9 @@ fn Station.steps_around(self, paused: [Size], goal_of: Map<Size, Size>, goal: Si
     })
 }
 
-// The least urgent goes first, but never before one that needs it.
+// The one that can best be spared goes first, but never before one that needs it.
 fn Station.stop_order(self, group: [Size]) -> List<Size> {
-  wiring.start_order(@nodes, group.sorted_by(i => urgency(@nodes[i])), Int.max_value()).reversed()
+  wiring.stop_order(@nodes, group.sorted_by(i => priority(@nodes[i])))
 }
 
 // Leaves on each circuit that the other steps have room for, from the most urgent on.
@@ -160,7 +159,7 @@ fn Station.without_extras(self, all: [Step]) -> List<Step> {
   var needed: List<Step> = all
   for extra in all.filter(step => not step.to_on).reversed() {
     fewer = needed.filter(step => step.circuit != extra.circuit)
-    if @can_take(fewer) { needed = fewer }
+    if can_take(fewer, @nodes, @limit) { needed = fewer }
   }
 
   needed
@@ -170,33 +169,7 @@ fn Station.without_extras(self, all: [Step]) -> List<Step> {
 
 // A slow crew may use up the reserve, since turning back would only mean another break.
 fn Station.may_finish(self, begun: [Step]) -> Bool {
-  @can_take(begun) and @first_to_run_short(begun, 0s) is none
-}
-
-// Whether the generator's rules allow each step when its turn comes.
-fn Station.can_take(self, steps: [Step]) -> Bool {
-  var is_on = @nodes.map(node => node.is_on), load = @load()
-  var dependents = List.filled(@nodes.size, 0)
-  for node in @nodes {
-    if node.is_on and node.needs is some(first) { dependents[first] += 1 }
-  }
-
-  for step in steps {
-    node = @nodes[step.circuit]
-    is_allowed = if step.to_on {
-      load + node.surge <= @limit and (node.needs.map(first => is_on[first]) else true)
-    } else {
-      dependents[step.circuit] == 0
-    }
-
-    if not is_allowed or is_on[step.circuit] == step.to_on { return false }
-    is_on[step.circuit] = step.to_on
-    change = if step.to_on { 1 } else { -1 }
-    load += change * node.running
-    if node.needs is some(first) { dependents[first] += change }
-  }
-
-  true
+  can_take(begun, @nodes, @limit) and @first_to_run_short(begun, 0s) is none
 }
 
 // Finds a heater that these steps pause, and whose building would have under `least` at its turn.

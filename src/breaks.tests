@@ -12,7 +12,7 @@ import ./station { add, board_of, measure, off, on, set_limit, trip }
 with scenarios, test_tabs
 
 // The tank can never spare an hour, and the fan's surge has no room while its trace is on.
-fn trace_is_on(tank_hours: Hours = 0.75, fan_running: Watts = 2_000) -> TestClient {
+pub fn trace_is_on(tank_hours: Hours = 0.75, fan_running: Watts = 2_000) -> TestClient {
   ingrid = engineer()
   set_limit(ingrid, 10_000)
   _ = add(ingrid, "Trace", "Tank", 3_000, 3_000, hours: tank_hours)
@@ -23,11 +23,11 @@ fn trace_is_on(tank_hours: Hours = 0.75, fan_running: Watts = 2_000) -> TestClie
   bo
 }
 
-fn plan_of(board: Board) -> List<Text> {
+pub fn plan_of(board: Board) -> List<Text> {
   board.steps.map(step => "{if step.to_on { "on" } else { "off" }} {board.rows[step.circuit].name}")
 }
 
-fn next_step(tab: BrowserTab) -> Text { text_of(tab, ".next :is(h2, strong, .reason)") }
+pub fn next_step(tab: BrowserTab) -> Text { text_of(tab, ".next :is(h2, strong, .reason)") }
 
 test "a short break in the tank's heat saves the galley" {
   play(() => {

@@ -5,6 +5,9 @@
 // nothing. Each gets a place, with its prerequisites, if some order of starting has room for it and
 // for all that are more urgent. For a building that's at risk, it also makes room, or failing that
 // begins with a short break in other heat (breaks.stet).
+//
+// It does that for the vital circuits first, and holds their room while it places the ordinary
+// ones.
 import ../share/risk { risk_window }
 import ./breaks
 import ./wiring { Node }
@@ -29,6 +32,10 @@ pub data Step {
   is_paused: Bool = false,
 }
 
+pub fn Step.is_for_vital(self, nodes: [Node]) -> Bool {
+  @goal is some(goal) and nodes[goal].is_vital
+}
+
 // `begun` is what's left of a break that the crew have started on.
 pub fn steps(nodes: [Node], limit: Int, surge_time: Duration, begun: [Step] = []) -> List<Step> {
   // Everyone's board waits for this, so it ends even if it's given prerequisites that loop.
@@ -45,32 +52,42 @@ pub fn steps(nodes: [Node], limit: Int, surge_time: Duration, begun: [Step] = []
 
 fn without_break(nodes: [Node], limit: Int, surge_time: Duration) -> List<Step> {
   var plan = Plan { nodes, limit }
-  goals = plan.positions(is_on: false).sorted_by(i => urgency(nodes[i]))
-  pressing = goals.count(i => nodes[i].time_left is some(left) and left <= pressing_window)
-  heaters = goals.count(i => nodes[i].time_left is not none)
+  waiting = plan.positions(is_on: false)
   _ = plan.make_room(-plan.spare(), goal: none, starting: [])
 
-  // The first of these can keep a heater's large surge out for good, or a building waiting behind
-  // circuits that heat nothing. The second is followed if it serves the buildings better.
-  pressing_first = plan.restored(goals[..pressing], goals[pressing..])
-  heating_first = plan.restored(goals[..heaters], goals[heaters..])
-  is_better = heating_first.merit(goals[..heaters], surge_time)
-    > pressing_first.merit(goals[..heaters], surge_time)
+  // No ordinary circuit has any say in which vital ones get room.
+  vital_only = Plan { ..copy plan, nodes: wiring.without_ordinary(plan.nodes) }
+  vital = vital_only.best_for(waiting.filter(i => nodes[i].is_vital), surge_time)
 
-  if is_better { heating_first.steps } else { pressing_first.steps }
+  displaced = plan.hold_room_for(vital)
+
+  // An ordinary circuit that only goes off for a vital one's surge may fit again afterward.
+  goals = (waiting + displaced).filter(i => not nodes[i].is_vital or plan.held.has(i))
+  for_both = plan.best_for(goals, surge_time).steps
+  is_mixed = for_both.any(step => step.goal is not none and not nodes[step.circuit].is_vital)
+  if is_mixed or not can_take(vital.steps, nodes, limit) { for_both } else { vital.steps }
 }
 
 // The most urgent sorts first.
 pub fn urgency(node: Node) -> (Bool, Duration) { (node.time_left is none, node.time_left else 0s) }
 
+// The one that can best be spared sorts last.
+pub fn priority(node: Node) -> (Bool, (Bool, Duration)) { (not node.is_vital, urgency(node)) }
+
 pub fn may_give_way(node: Node, goal: Node) -> Bool {
+  if node.is_vital != goal.is_vital { return goal.is_vital }
   goal_left = goal.time_left else return false
   goal_left <= risk_window
     and (node.time_left.map(left => left >= max(0s, goal_left) + swap_margin) else true)
 }
 
-// `nodes` are as they'll be after `steps`.
-type Plan { nodes: List<Node>, limit: Int, steps: List<Step> = [] }
+type Plan {
+  nodes: List<Node>,  // as they'll be after `steps`
+  limit: Int,
+  steps: List<Step> = [],
+  held: Map<Size, Size> = Map(),  // the circuits that have been promised room, each with its goal
+  first_group: List<Size> = [],   // the circuits that were started for the first group of goals
+}
 
 fn Plan.positions(self, is_on: Bool) -> List<Size> {
   var found = List<Size>()
@@ -81,9 +98,7 @@ fn Plan.positions(self, is_on: Bool) -> List<Size> {
   found
 }
 
-fn Plan.spare(self) -> Int {
-  @limit - wiring.total_running(@nodes, @positions(is_on: true))
-}
+fn Plan.spare(self) -> Int { @limit - wiring.load(@nodes) }
 
 fn Plan.add(edit self, step: Step) {
   @nodes[step.circuit].is_on = step.to_on
@@ -109,28 +124,52 @@ fn Plan.merit(self, heaters: [Size], surge_time: Duration) -> (List<(Bool, Bool)
 
 // ## Switching on
 
-// No surge for the second group of goals goes ahead of the first group.
+fn Plan.best_for(self, wanted: [Size], surge_time: Duration) -> Plan {
+  goals = wanted.sorted_by(i => (urgency(@nodes[i]), i))
+  pressing = goals.count(i => @nodes[i].time_left is some(left) and left <= pressing_window)
+  heaters = goals.count(i => @nodes[i].time_left is not none)
+
+  // The first of these can keep a heater's large surge out for good, or a building waiting behind
+  // circuits that heat nothing. The second is followed if it serves the buildings better.
+  pressing_first = @restored(goals[..pressing], goals[pressing..])
+  heating_first = @restored(goals[..heaters], goals[heaters..])
+  is_better = heating_first.merit(goals[..heaters], surge_time)
+    > pressing_first.merit(goals[..heaters], surge_time)
+
+  if is_better { heating_first } else { pressing_first }
+}
+
+// No surge for the second group of goals goes ahead of the first group, unless its room is held.
 fn Plan.restored(self, first: [Size], second: [Size]) -> Plan {
   var plan = copy self
   plan.restore(first)
+  plan.first_group = plan.steps.filter(step => step.to_on).map(step => step.circuit)
+  plan.put_off(@offs_that_can_wait())
   plan.restore(second)
   plan
 }
 
 fn Plan.restore(edit self, goals: [Size]) {
   var chosen = List<Size>(), goal_of = Map<Size, Size>()
+  var held = @held.keys().filter(i => not @nodes[i].is_on)
   for goal in goals {
     added = @chain_to(goal).filter(i => not goal_of.has(i))
-    group = chosen + added
-    shortfall = wiring.room_needed(@nodes, group) - @spare()
-    if not @make_room(shortfall, goal: goal, starting: group) { continue }
+    still_held = held.filter(i => not added.has(i))
+    if not @held.has(goal) {
+      group = copy chosen + added + still_held
+      shortfall = wiring.room_needed(@nodes, group) - @spare()
+      if not @make_room(shortfall, goal: goal, starting: group) { continue }
+    }
+
     for i in added { goal_of[i] = goal }
-    chosen = group
+    chosen += added
+    held = still_held
   }
 
-  for circuit in wiring.start_order(@nodes, chosen, @spare()) {
-    is_early = chosen.first_where(i => not @nodes[i].is_on) != circuit
-    @add(Step { circuit, goal: goal_of[circuit], is_early })
+  for circuit in wiring.start_order(@nodes, chosen + held, @spare()) {
+    most_urgent = chosen.first_where(i => not @nodes[i].is_on) else break
+    goal = goal_of.get(circuit) else @held[circuit]
+    @add(Step { circuit, goal, is_early: most_urgent != circuit })
   }
 }
 
@@ -167,7 +206,7 @@ fn Plan.least_urgent(self, watts: Int, goal: Size?, starting: [Size]) -> List<Si
       @nodes[i].is_on and (goal.map(it => may_give_way(@nodes[i], @nodes[it])) else true)
     })
 
-    next = copy try choices.max_by(i => (urgency(@nodes[i]), @nodes[i].running))
+    next = copy try choices.max_by(i => (priority(@nodes[i]), @nodes[i].running))
     picked.push(next)
     staying.retain(i => i != next)
   }
@@ -175,9 +214,10 @@ fn Plan.least_urgent(self, watts: Int, goal: Size?, starting: [Size]) -> List<Si
   picked
 }
 
-// A large circuit that was picked late may have made the earlier ones unnecessary.
-fn Plan.without_extras(self, picked: [Size], watts: Int) -> List<Size> {
-  var needed: List<Size> = picked
+// A large circuit that was picked late may have made the earlier ones unnecessary. Those that are
+// `certain` go off after them in any case.
+fn Plan.without_extras(self, picked: [Size], watts: Int, certain: [Size] = []) -> List<Size> {
+  var needed = picked + certain
   for i in reverse picked {
     loses_prerequisite = @nodes[i].needs is some(prerequisite) and needed.has(prerequisite)
     others_suffice = wiring.total_running(@nodes, needed) - @nodes[i].running >= watts
@@ -185,4 +225,116 @@ fn Plan.without_extras(self, picked: [Size], watts: Int) -> List<Size> {
   }
 
   needed
+}
+
+// ## Room for the vital circuits
+
+// Makes room for all that `vital` starts, with its first group still ahead of the rest. Returns the
+// circuits that go off for them.
+fn Plan.hold_room_for(edit self, vital: Plan) -> List<Size> {
+  promised = vital.steps[@steps.size..]
+  last_swap = promised.find_last_where(step => not step.to_on) else 0
+  last_before = promised[..last_swap].find_last_where(step => step.to_on)
+    else return @hold(promised, vital.first_group)
+
+  // A vital circuit goes off once the first group is on. Holding all the room at once could have it
+  // go off sooner, for an ordinary circuit's sake.
+  displaced = @hold(promised[..last_before + 1], vital.first_group)
+  @restore(@held.values())
+  @held.clear()
+  displaced + @hold(promised[last_before + 1..], vital.first_group)
+}
+
+// Takes the switch-offs that are `promised`, after any ordinary ones that its switch-ons call for.
+fn Plan.hold(edit self, promised: [Step], sooner: [Size]) -> List<Size> {
+  var swaps = Map<Size, Step>()
+  for step in promised {
+    if step.to_on {
+      @held[step.circuit] = step.goal else panic("a switch-on has a goal")
+      @nodes[step.circuit].starts = if sooner.has(step.circuit) { :sooner } else { :later }
+    } else {
+      swaps[step.circuit] = step
+    }
+  }
+
+  if @held.is_empty() { return [] }
+
+  ordinary_load = wiring.load(@nodes) - wiring.load(wiring.without_ordinary(@nodes))
+  ordinary =
+    @least_urgent(ordinary_load, goal: none, starting: []) else panic("they draw that much")
+  shortfall = wiring.room_needed(@nodes, @held.keys()) - @spare()
+  displaced = @without_extras(ordinary, shortfall, certain: swaps.keys())
+  swapped = wiring.total_running(@nodes, swaps.keys())
+  for circuit in displaced {
+    // If none lacks room, this one goes off because its prerequisite is swapped out.
+    goal = @first_without_room(@spare() + swapped) else swaps.values().first()?.goal
+    @add(swaps.get(circuit) else Step { circuit, to_on: false, goal })
+  }
+
+  displaced
+}
+
+// The goal of the first held circuit that these watts wouldn't start.
+fn Plan.first_without_room(self, watts: Int) -> Size? {
+  var spare = watts
+  for circuit, goal in @held {
+    if @nodes[circuit].surge > spare { return goal }
+    spare -= @nodes[circuit].running
+  }
+
+  none
+}
+
+// The steps at the end that only make room for vital circuits which start later.
+fn Plan.offs_that_can_wait(self) -> List<Step> {
+  last_urgent = @steps.find_last_where(
+    step => step.to_on or step.goal.map(i => @nodes[i].starts) != some(:later)
+  )
+  @steps[(last_urgent.map(turn => turn + 1) else 0)..]
+}
+
+// Has each of these switch-offs wait until a step needs it, so that a building that's short of time
+// doesn't wait for it instead.
+fn Plan.put_off(edit self, offs: [Step]) {
+  if offs.is_empty() or @first_group.is_empty() { return }
+  var at_start = copy @nodes, waiting = offs.reversed(), order = List<Step>()
+  for step in reverse @steps { at_start[step.circuit].is_on = not step.to_on }
+  for step in @steps.filter(it => not offs.has(it)) {
+    while waiting.any(it => it.goal == step.circuit)
+        or not can_take(copy order + [step], at_start, @limit) {
+      order.push(waiting.pop() else panic("it could be taken after all of them"))
+    }
+
+    order.push(step)
+  }
+
+  @steps = order + waiting.reversed()
+}
+
+// ## Checking steps
+
+// Whether the generator's rules allow each step when its turn comes.
+pub fn can_take(all: [Step], nodes: [Node], limit: Int) -> Bool {
+  var is_on = nodes.map(node => node.is_on), load = wiring.load(nodes)
+  var dependents = List.filled(nodes.size, 0)
+  for node in nodes {
+    if node.is_on and node.needs is some(first) { dependents[first] += 1 }
+  }
+
+  for step in all {
+    node = nodes[step.circuit]
+    is_allowed = if step.to_on {
+      load + node.surge <= limit and (node.needs.map(first => is_on[first]) else true)
+    } else {
+      dependents[step.circuit] == 0
+    }
+
+    if not is_allowed or is_on[step.circuit] == step.to_on { return false }
+    is_on[step.circuit] = step.to_on
+    change = if step.to_on { 1 } else { -1 }
+    load += change * node.running
+    if node.needs is some(first) { dependents[first] += change }
+  }
+
+  true
 }

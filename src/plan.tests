@@ -123,6 +123,51 @@ test "one break takes in all the heaters that are waiting, unless one of them ca
   expect script([trace, fan, node(2, 2, left: 4m)], 10) == "on 2"
 }
 
+// ## Vital circuits
+
+fn vital(circuit: Node) -> Node { Node { ..circuit, is_vital: true } }
+
+test "ordinary circuits go off for a vital one at once, the least urgent first" {
+  (tank, lab, lights) = (running(3, left: 1m), running(3, left: 9h), running(3))
+  expect script([copy tank, copy lab, copy lights, vital(node(6, 6))], 10) == "off 2, off 1, on 3"
+  expect script([copy tank, copy lab, copy lights, vital(node(9, 9))], 10)
+    == "off 2, off 1, off 0, on 3"
+  expect script([tank, lab, lights, vital(node(9, 11))], 10) == ""
+}
+
+test "a building that's nearly out of time starts first, provided that the vital circuits fit" {
+  tank = node(3, 3, left: 20s)
+  expect script([copy tank, vital(node(2, 7))], 10) == "on 0, on 1"
+  expect script([copy tank, vital(node(2, 8))], 10) == "on 1, on 0"
+  expect script([tank, vital(node(8, 8))], 10) == "on 1"
+}
+
+test "a building that's nearly out of time doesn't wait while room is made for a vital radio" {
+  nodes = [vital(node(1, 1, left: 9m)), node(1, 1, left: 20s), running(5), vital(node(6, 6))]
+  expect script(nodes, 10) == "on 1, on 0, off 2, on 3"
+}
+
+test "in an overload a vital circuit goes last, and only if all the ordinary ones wouldn't do" {
+  nodes = [vital(running(4)), running(2, left: 1m), vital(running(3, left: 9h))]
+  expect script(nodes, 7) == "off 1"
+  expect script(nodes, 6) == "off 0"
+  expect script(nodes, 4) == "off 1, off 0"
+}
+
+test "a vital heater is only paused or swapped for another if the ordinary ones wouldn't do" {
+  (trace, fan) = (vital(running(2, left: each(45m, 9h))), vital(node(2, 8, left: 1h)))
+  expect script([copy trace, running(2, left: 1m), copy fan], 10) == "off 1, on 2, on 1"
+  expect script([trace, running(2, left: 1m), fan], 9).starts_with("off 1, off 0, on 2")
+}
+
+test "a break for an ordinary building goes round the vital circuits, and leaves them room" {
+  (trace, fan) = (running(3, left: 45m), node(2, 9, left: 1h))
+  expect script([copy trace, copy fan, vital(running(1))], 10) == "off 0, on 1, on 0"
+  expect script([copy trace, copy fan, vital(running(2))], 10) == ""
+  expect script([copy trace, copy fan, vital(node(5, 5))], 10) == "off 0, on 1, on 0, on 2"
+  expect script([trace, fan, vital(node(6, 6))], 10) == "on 2"
+}
+
 // ## Generated stations
 
 type Small = Int where 0 <= it <= 11
@@ -145,7 +190,7 @@ fn station_of(drawn: [Drawn]) -> List<Node> {
   nodes
 }
 
-fn load_of(nodes: [Node]) -> Int {
+pub fn load_of(nodes: [Node]) -> Int {
   nodes.sum(it => if it.is_on { it.running } else { 0 })
 }
 
@@ -156,7 +201,7 @@ fn can_start(nodes: [Node], i: Size, limit: Int) -> Bool {
 }
 
 // Tries every order.
-fn can_start_all(nodes: [Node], group: [Size], limit: Int) -> Bool {
+pub fn can_start_all(nodes: [Node], group: [Size], limit: Int) -> Bool {
   waiting = group.filter(i => not nodes[i].is_on)
   for i in waiting.filter(i => can_start(nodes, i, limit)) {
     var after: List<Node> = copy nodes
@@ -167,12 +212,12 @@ fn can_start_all(nodes: [Node], group: [Size], limit: Int) -> Bool {
   waiting.is_empty()
 }
 
-fn with_prerequisites(nodes: [Node], i: Size) -> List<Size> {
+pub fn with_prerequisites(nodes: [Node], i: Size) -> List<Size> {
   if nodes[i].needs is some(earlier) { with_prerequisites(nodes, earlier) + [i] } else { [i] }
 }
 
 // Takes a step, and fails the test if the server would refuse it.
-fn follow(edit nodes: List<Node>, step: Step, limit: Int) {
+pub fn follow(edit nodes: List<Node>, step: Step, limit: Int) {
   if step.to_on {
     expect can_start(nodes, step.circuit, limit)
   } else {
