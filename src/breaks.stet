@@ -7,18 +7,10 @@ import ./wiring { Node }
 // A break is only begun if it leaves each building that waits for it this long.
 const reserve = 5m
 
-// Returns no steps unless a break is called for. `usual` is the plan without one, and `begun` is
-// what's left of one that the crew have started on.
-pub fn steps(
-  nodes: [Node],
-  limit: Int,
-  surge_time: Duration,
-  usual: [Step],
-  begun: [Step],
-) -> List<Step> {
+// Returns no steps unless a break is called for. `usual` is the plan without one.
+pub fn steps(nodes: [Node], limit: Int, surge_time: Duration, usual: [Step]) -> List<Step> {
   station = Station { nodes, limit, surge_time }
   if wiring.load(nodes) > limit { return [] }
-  if not begun.is_empty() and station.may_finish(begun) { return begun }
 
   planned =
     usual.filter(it => it.to_on and not nodes[it.circuit].is_on).map(it => it.circuit).sorted()
@@ -167,9 +159,29 @@ fn Station.without_extras(self, all: [Step]) -> List<Step> {
 
 // ## Judging the steps
 
-// A slow crew may use up the reserve, since turning back would only mean another break.
-fn Station.may_finish(self, begun: [Step]) -> Bool {
-  can_take(begun, @nodes, @limit) and @first_to_run_short(begun, 0s) is none
+// Whether the crew may go on with what's left of a break. A slow crew may use up the reserve, since
+// turning back would only mean another break.
+pub fn may_finish(nodes: [Node], limit: Int, surge_time: Duration, begun: [Step]) -> Bool {
+  station = Station { nodes, limit, surge_time }
+  wiring.load(nodes) <= limit
+    and can_take(begun, nodes, limit)
+    and station.first_to_run_short(begun, 0s) is none
+    and station.spares_vital_circuits(begun)
+}
+
+// Whether each vital circuit that goes off does so for another, and would have to even with every
+// ordinary one off. The marks may have changed since the break was planned.
+fn Station.spares_vital_circuits(self, begun: [Step]) -> Bool {
+  vital = begun.filter(step => @nodes[step.circuit].is_vital)
+  offs = vital.filter(step => not step.to_on)
+  if offs.is_empty() { return true }
+
+  nodes = wiring.without_ordinary(@nodes)
+  alone = Station { nodes, limit: @limit, surge_time: @surge_time }
+  waiting = vital.map(step => step.circuit).filter(i => not nodes[i].is_on)
+  offs.all(step => step.is_for_vital(nodes))
+    and wiring.room_needed(nodes, waiting) > @limit - wiring.load(nodes)
+    and alone.without_extras(vital) == vital
 }
 
 // Finds a heater that these steps pause, and whose building would have under `least` at its turn.

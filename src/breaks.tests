@@ -7,7 +7,7 @@ import ./board { Board, text_of }
 import ./circuit { Hours, Watts }
 import ./main { play }
 import ./people { technician }
-import ./station { add, board_of, measure, off, on, set_limit, trip }
+import ./station { add, board_of, mark, measure, off, on, set_limit, trip }
 
 with scenarios, test_tabs
 
@@ -158,5 +158,24 @@ test "a trip, or a load that no longer fits, ends a break" {
     }
 
     expect not board_of(bo).steps.any(step => step.is_break)
+  })
+}
+
+test "a break is planned afresh if a new vital mark rules out a step, and otherwise goes on" {
+  play(() => {
+    (bo, ingrid) = (trace_is_on(), engineer())
+    _ = add(ingrid, "Tape", "Pipes", 2_000, 2_000, hours: 0.8)
+    _ = add(ingrid, "Radio", "Hut", 4_000, 4_000)
+    bo.send(on(bo, "Tape"))
+    wait(61m)
+    bo.send(off(bo, "Tape"))
+    (name, expected) = each(
+      ("Tape", "off Trace, on Fan, on Trace, on Tape"),
+      ("Trace", "on Tape, on Radio"),
+      ("Radio", "on Tape, on Radio"),
+    )
+
+    mark(ingrid, name)
+    expect plan_of(board_of(bo)).join(", ") == expected
   })
 }

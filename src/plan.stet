@@ -42,12 +42,26 @@ pub fn steps(nodes: [Node], limit: Int, surge_time: Duration, begun: [Step] = []
   claim terminates
 
   usual = without_break(nodes, limit, surge_time)
-  short_break = breaks.steps(nodes, limit, surge_time, usual, begun)
-  if short_break.is_empty() { return usual }
+  if not begun.is_empty() and breaks.may_finish(nodes, limit, surge_time, begun) {
+    rest = after_break(begun, nodes, limit, surge_time)
+    if not takes_vital_room(begun, rest, nodes) { return begun + rest }
+  }
 
+  short_break = breaks.steps(nodes, limit, surge_time, usual)
+  if short_break.is_empty() { return usual }
+  copy short_break + after_break(short_break, nodes, limit, surge_time)
+}
+
+fn after_break(short_break: [Step], nodes: [Node], limit: Int, surge_time: Duration) -> List<Step> {
   var plan = Plan { nodes, limit }
   for step in short_break { plan.add(step) }
-  short_break + without_break(plan.nodes, limit, surge_time)
+  without_break(plan.nodes, limit, surge_time)
+}
+
+// Whether a break starts an ordinary circuit that would then have to go off for a vital one.
+fn takes_vital_room(begun: [Step], afterward: [Step], nodes: [Node]) -> Bool {
+  started = begun.filter(it => it.to_on and not nodes[it.circuit].is_vital).map(it => it.circuit)
+  afterward.any(step => started.has(step.circuit) and step.is_for_vital(nodes))
 }
 
 fn without_break(nodes: [Node], limit: Int, surge_time: Duration) -> List<Step> {
@@ -58,7 +72,6 @@ fn without_break(nodes: [Node], limit: Int, surge_time: Duration) -> List<Step> 
   // No ordinary circuit has any say in which vital ones get room.
   vital_only = Plan { ..copy plan, nodes: wiring.without_ordinary(plan.nodes) }
   vital = vital_only.best_for(waiting.filter(i => nodes[i].is_vital), surge_time)
-
   displaced = plan.hold_room_for(vital)
 
   // An ordinary circuit that only goes off for a vital one's surge may fit again afterward.

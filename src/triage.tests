@@ -51,8 +51,8 @@ fn Station.check_steps(self, steps: [Step]) {
 
 // Takes the first step of each plan until there's none, and returns the circuits as that leaves
 // them.
-fn settled(start: Station) -> List<Node> {
-  var station = copy start, begun = List<Step>(), taken = 0
+fn settled(start: Station, rest_of_break: [Step] = []) -> List<Node> {
+  var station = copy start, begun: List<Step> = rest_of_break, taken = 0
   loop {
     steps = station.plan(begun: begun)
     station.check_steps(steps)
@@ -73,6 +73,17 @@ test "a vital circuit only goes off if the ordinary ones wouldn't do, and none i
       if node.is_on or not node.is_vital { continue }
       expect not can_start_all(bare, with_prerequisites(bare, i), station.limit)
     }
+  }
+}
+
+test "nor does a break that was begun before the marks were made switch one off needlessly" {
+  set_time_limit(4m)
+  for seed in 0..50_000 {
+    var station = marked_station(seed)
+    (unmarked, limit) = seeded_station(seed)
+    short_break = plan.steps(unmarked, limit, station.surge_time).filter(it => it.is_break)
+    follow(edit station.nodes, short_break.first() else continue, limit)
+    _ = settled(station, rest_of_break: short_break[1..])
   }
 }
 
