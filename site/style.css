@@ -34,7 +34,7 @@ label input[role=combobox] { width: 100% }
 .banner button { background: #fff; color: #15202b }
 .banner.alarm button { border: 1px solid #ffffff99; background: none; color: #fff }
 .banner.alarm button:hover { background: #ffffff26 }
-.clock-warning { max-width: none; font-weight: 600 }
+.clock-warning, .vital-warning { max-width: none; font-weight: 600 }
 
 .eyebrow { font-size: 0.8rem; font-weight: 600; letter-spacing: 0.06em; text-transform: uppercase; color: var(--muted-foreground) }
 .headline { color: var(--muted-foreground) }

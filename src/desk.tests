@@ -9,6 +9,7 @@ import ./circuit { Details, Watts }
 import ./circuits
 import ./generator { Generator, SurgeSeconds }
 import ./roles { Role }
+import ./sample
 import ./state { State }
 import ./switching
 
@@ -89,4 +90,35 @@ pub fn Desk.trip(edit self) -> Bool {
 pub fn Desk.measure(edit self, row: Row, watts: Watts) -> Bool {
   seen = Seen.of(row.running)
   @change((user, db, tx) => switching.measure(user, edit db, edit tx, row.id, seen, watts))
+}
+
+pub fn Desk.load_sample(edit self) -> Bool {
+  @change((user, db, tx) => sample.load(user, edit db, edit tx))
+}
+
+pub fn Desk.mark(edit self, name: Str, is_vital: Bool = true) -> Bool {
+  details = circuits.find(@db, @row(name)?.id else "").details
+  @save(Details { ..details, is_vital })
+}
+
+// A crew take each step in `step_time`, and with none to take look again in five minutes. Returns
+// the switches that they made.
+pub fn Desk.follow_guide(edit self, time: Duration, step_time: Duration, check: fn(Board)) -> List<Text> {
+  end = @tx.now + time
+  var made = List<Text>()
+  while @tx.now < end {
+    shown = @board()
+    check(shown)
+    step = shown.steps.first() else {
+      @wait(5m)
+      continue
+    }
+
+    row = shown.rows[step.circuit]
+    expect @switch(row, step.to_on)
+    made.push("{if step.to_on { "on" } else { "off" }} {row.name}")
+    @wait(step_time)
+  }
+
+  made
 }

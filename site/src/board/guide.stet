@@ -107,7 +107,7 @@ fn last_surge_ends(rows: [Row], now: Moment) -> Moment {
 
 // Lists the steps from `first` on.
 pub view StepList(title: Str, board: Board, first: Size, now: Moment) {
-  live left_off = left_off_names(board)
+  live left_off = left_out(board).map(row => row.name)
 
   <section class="steps">
     <h2>{title}</h2>
@@ -132,14 +132,27 @@ pub view StepList(title: Str, board: Board, first: Size, now: Moment) {
   </section>
 }
 
-fn left_off_names(board: Board) -> List<Text> {
-  var names = List<Text>()
+// This shows whatever else there is to switch, since only the engineer can do anything about it.
+pub view VitalWarning(board: Board) {
+  live names = left_out(board).filter(row => row.is_vital).map(row => row.name)
+
+  if not @names.is_empty() {
+    (verb, pronoun) = if @names.size == 1 { ("is", "it") } else { ("are", "them") }
+    <p class="alert danger vital-warning" role="alert">
+      "{locale.list(@names)} {verb} vital, but there's no room for {pronoun}. Tell the engineer."
+    </p>
+  }
+}
+
+// The circuits that are off, and that the plan has no room for.
+fn left_out(board: Board) -> List<Row> {
+  var found = List<Row>()
   for i, row in board.rows {
     is_planned = board.steps.any(step => step.circuit == i)
-    if row.status is :offered | :blocked(_) and not is_planned { names.push(row.name) }
+    if row.status is :offered | :blocked(_) and not is_planned { found.push(row) }
   }
 
-  names
+  found
 }
 
 fn reason(step: Step, rows: [Row], now: Moment) -> Text {
@@ -167,10 +180,12 @@ fn reason(step: Step, rows: [Row], now: Moment) -> Text {
 }
 
 fn stakes(goal: Row, now: Moment) -> Text {
-  left = (goal.freezes_at else return "No heating depends on it, but there's room.") - now
-  if left > 0s {
-    "{goal.building} freezes in {words.duration(left)}."
+  cold = goal.freezes_at.map(moment => if moment > now {
+    "{goal.building} freezes in {words.duration(moment - now)}."
   } else {
     "{goal.building} is freezing now."
-  }
+  })
+
+  if not goal.is_vital { return cold else "No heating depends on it, but there's room." }
+  if cold is some(text) { "{goal.name} is vital. {text}" } else { "{goal.name} is vital." }
 }

@@ -7,7 +7,7 @@ import ../layout { Shell }
 import ./breakers { BreakerTable }
 import ./freeze_order { FreezeOrder }
 import ./gauge { Gauge }
-import ./guide { NextStep, StepList }
+import ./guide { NextStep, StepList, VitalWarning }
 import ./headers { BlackoutHeader, StandbyHeader }
 
 view BoardScreen() at "/" in Shell {
@@ -45,6 +45,7 @@ view LiveBoard(board: Board, rights: Rights) {
         "The server's clock is wrong. It's earlier than this blackout's log, so the countdowns may show too much time."
       </p>
     }
+    <VitalWarning board={board}/>
     <div class="panels">
       <NextStep board={board} now={@now} may_switch={rights.may_switch}/>
       <Gauge load={board.load} rows={board.rows} now={@now}/>
@@ -57,6 +58,7 @@ view LiveBoard(board: Board, rights: Rights) {
       may_manage={rights.may_manage}
       is_warming={board.buildings.any(it => it.warmth < 100)}
     />
+    <VitalWarning board={board}/>
     <div class="panels">
       <FreezeOrder buildings={board.buildings} now={board.now} is_rehearsal/>
       <StepList title="The order of restoration" board={board} first={0} now={board.now}/>
