@@ -5,7 +5,9 @@ import ./account { engineer }
 import ./circuits { revise }
 import ./main { play }
 import ./people { crew, id_of, technician }
-import ./station { add, board_of, end_blackout, measure, off, on, set_limit, trip }
+import ./station {
+  add, board_of, end_blackout, give_up, measure, off, on, set_limit, take_back, trip,
+}
 import ./blackout
 import ./sample
 
@@ -29,7 +31,7 @@ fn set_up_users(name: Str) -> Customer {
   (ingrid, tech, watcher) = (engineer(), technician("tech-{name}"), crew("crew-{name}"))
   (signed_out, leaver) = (technician("old-{name}"), technician("left-{name}"))
   expect signed_out.post("/_calls/sign_out", "").status() == 204
-  pump = add(ingrid, "Pump {name}", "Hut", 100, 100)
+  pump = add(ingrid, "Pump {name}", "Hut", 100, 100, hours: 5.0)
   revise(ingrid, add(ingrid, "Fan {name}", "Hut", 100, 100), details => details.needs = pump)
 
   // The test may sign the technician out before it has found requests that these routes accept.
@@ -40,6 +42,8 @@ fn set_up_users(name: Str) -> Customer {
   tech.send(off(tech, "Pump {name}"))
   tech.send(on(tech, "Pump {name}"))
   tech.send(trip(tech))
+  ingrid.send(give_up(ingrid, "Hut"))
+  ingrid.send(take_back(ingrid, "Hut"))
   end_blackout(ingrid)
   Customer {
     people: [copy tech, copy watcher],
@@ -112,7 +116,10 @@ fn record_one_of_everything(actor: TestClient, bo: TestClient, outsiders: [TestC
   for name in ["HF radio", "Fuel pump"] { actor.send(on(actor, name)) }
   actor.send(off(actor, "Fuel pump"))
   actor.send(measure(actor, "HF radio", 700))
+  actor.send(give_up(actor, "Galley"))
   engineers_calls = [
+    give_up(bo, "Science lab"),
+    take_back(bo, "Galley"),
     Server.sample.load(),
     Server.blackout.declare(0),
     Server.blackout.mark_warm(),
@@ -124,6 +131,7 @@ fn record_one_of_everything(actor: TestClient, bo: TestClient, outsiders: [TestC
 
   expect set_limit(bo, 30_000) fails _
   set_limit(actor, 30_000)
+  actor.send(take_back(actor, "Galley"))
   bo.send(off(bo, "HF radio"))
   bo.send(on(bo, "HF radio"))
   bo.send(measure(bo, "HF radio", 500))

@@ -52,6 +52,7 @@ export mutation end(_user: User, edit db: State, edit tx: Tx, id: Text) {
   db.past_blackouts.insert(id, PastBlackout { began, ended: tx.now })
   db.blackout = none
   db.rest_of_break = []
+  db.given_up = []
 }
 
 // Each building's clock is kept, since main power may fail again before it has warmed up.

@@ -31,6 +31,7 @@ pub data Row {
   needs: Text?,
   freezes_at: Moment?,
   is_vital: Bool,
+  is_given_up: Bool,  // whether it heats a building that is
   status: Status,
   switched_by: Text?,
   switched_by_id: Text?,  // Two people may have the same name.
@@ -47,6 +48,7 @@ pub data Board {
   load: Load,
   rows: List<Row>,
   buildings: List<Building>,
+  given_up: List<Text>,  // as they're named in `buildings`
   steps: List<Step>,  // These name circuits by their positions in `rows`.
 }
 
@@ -100,6 +102,7 @@ export query current(_user: User, db: State, now: Now) -> Board? {
     blackout: db.blackout,
     load,
     rows: rows_for(db, load, deadlines, blackout, now),
+    given_up: buildings.map(it => it.name).filter(name => db.given_up.has(unicode.name_key(name))),
     buildings,
     steps: advice.steps(db, generator, blackout.began, now),
   }
@@ -167,6 +170,7 @@ fn row_for(
     needs: circuits.prerequisite_of(db, circuit.details)?.name(),
     freezes_at,
     is_vital: vital_ids.has(id),
+    is_given_up: db.heats_given_up(circuit),
     status: status_of(circuit, db.prerequisite_position(circuit), load, now),
     switched_by: circuit.last_switch.map(switch => account.name_of(db, switch.by)),
     switched_by_id: circuit.last_switch?.by,

@@ -7,6 +7,7 @@ import server/backend { Tx, User }
 import ./access
 import ./chains
 import ./circuit { Circuit, Details }
+import ./giving_up
 import ./log
 import ./state { State }
 import ./vital
@@ -67,6 +68,7 @@ pub fn insert(edit db: State, edit tx: Tx, details: Details) -> Text {
   check_details(db, id, details)
   db.circuits.insert(id, Circuit { details })
   proof chains.saving_makes_no_loop((old db).circuits.contents(), db.circuits.contents(), id)
+  giving_up.follow_list(edit db)
   log.write(edit db, edit tx, :added(details.name))
   id
 }
@@ -93,6 +95,7 @@ export mutation update(
 
   db.circuits.put(id, circuit)
   proof chains.saving_makes_no_loop((old db).circuits.contents(), db.circuits.contents(), id)
+  giving_up.follow_list(edit db)
   log.write(edit db, edit tx, :corrected(details.name))
   details
 }
@@ -108,6 +111,7 @@ export mutation remove(_user: User, edit db: State, edit tx: Tx, id: Text, seen:
   }
 
   db.circuits.remove(id)
+  giving_up.follow_list(edit db)
   log.write(edit db, edit tx, :removed(circuit.name()))
 }
 

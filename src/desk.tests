@@ -8,6 +8,7 @@ import ./board { Board, Row }
 import ./circuit { Details, Watts }
 import ./circuits
 import ./generator { Generator, SurgeSeconds }
+import ./giving_up
 import ./roles { Role }
 import ./sample
 import ./state { State }
@@ -99,6 +100,16 @@ pub fn Desk.load_sample(edit self) -> Bool {
 pub fn Desk.mark(edit self, name: Str, is_vital: Bool = true) -> Bool {
   details = circuits.find(@db, @row(name)?.id else "").details
   @save(Details { ..details, is_vital })
+}
+
+pub fn Desk.give_up(edit self, building: Str) -> Bool {
+  id = Text(@db.blackout?.id else "")
+  @change((user, db, tx) => giving_up.give_up(user, edit db, edit tx, id, building))
+}
+
+pub fn Desk.take_back(edit self, building: Str) -> Bool {
+  id = Text(@db.blackout?.id else "")
+  @change((user, db, tx) => giving_up.take_back(user, edit db, edit tx, id, building))
 }
 
 // A crew take each step in `step_time`, and with none to take look again in five minutes. Returns

@@ -77,5 +77,7 @@ fn describe(event: Event) -> Text {
     :added(name) => "Added {name} to the list"
     :corrected(name) => "Corrected {name}"
     :removed(name) => "Removed {name} from the list"
+    :gave_up(name) => "Gave up {name}"
+    :took_back(name) => "Took back {name}"
   }
 }

@@ -50,6 +50,8 @@ type Action =
   | declare(hours_ago: Small)
   | end
   | mark_warm
+  | give_up(Site)
+  | take_back(Site)
   | wait(Pause)
 
 // Times are in seconds. `cold` is how much of its building's time is used up, and `left_cold` is
@@ -72,6 +74,7 @@ type Model {
   limit: Int,
   dark_for: Int? = none,
   mains_for: Int = 0,
+  given_up: List<Site> = [],
 }
 
 fn Model.lit(self) -> List<Plain> { @circuits.values().filter(it => it.is_on) }
@@ -101,6 +104,23 @@ fn Model.is_vital(self, slot: Slot, links: Int = 3) -> Bool {
       is_linked = it.listing.needs == slot or (own.hours is not none and it.listing.heats(own.site))
       is_linked and @is_vital(other, links: links - 1)
     }))
+}
+
+fn Model.is_heated(self, site: Site) -> Bool { @circuits.any((_, it) => it.listing.heats(site)) }
+fn Model.is_given_up(self, site: Site) -> Bool { @given_up.any(it => it.building == site.building) }
+
+fn Model.heats_given_up(self, slot: Slot) -> Bool {
+  @given_up.any(site => @circuits[slot].listing.heats(site))
+}
+
+// Becomes `next`, unless that gives up a vital heater.
+fn Model.accept(edit self, take next: Model) -> Bool {
+  if next.circuits.any((slot, _) => next.is_vital(slot) and next.heats_given_up(slot)) {
+    return false
+  }
+
+  self = next
+  true
 }
 
 fn Model.tick(edit self) {
@@ -152,7 +172,9 @@ fn act(edit desk: Desk, edit model: Model, action: Action) {
   match action {
     :save(slot, listing) => {
       details = details_of(slot, listing, desk)
-      expect desk.save(details) == model.save(slot, listing)
+      var next = copy model
+      is_valid = next.save(slot, listing)
+      expect desk.save(details) == (is_valid and model.accept(next))
     }
     :remove(slot) => if desk.row(slot.name) is some(row) {
       is_free =
@@ -208,11 +230,24 @@ fn act(edit desk: Desk, edit model: Model, action: Action) {
         it.left_cold = 0
       }
     }
+    :give_up(site) => {
+      var next = copy model
+      next.given_up.push(site)
+      is_valid = is_dark and model.is_heated(site) and not model.is_given_up(site)
+      expect desk.give_up(site.spelling) == (is_valid and model.accept(next))
+    }
+    :take_back(site) => {
+      expect desk.take_back(site.spelling) == model.is_given_up(site)
+      model.given_up.retain(it => it.building != site.building)
+    }
     :wait(pause) => {
       desk.wait(1s * pause.seconds)
       for _ in 0..pause.seconds / 10 { model.tick() }
     }
   }
+
+  model.given_up =
+    model.given_up.filter(site => model.dark_for is not none and model.is_heated(site))
 }
 
 // Each heated building, with the seconds that it has left, or none if all its heaters are on.
@@ -238,7 +273,7 @@ fn compare(board: Board, model: Model) {
     expect (row.status is :on | :starting(_)) == it.is_on
     expect (row.status is :offered) == model.fits(slot)
     expect row.running == it.running and row.is_measured == it.is_measured
-    expect row.is_vital == model.is_vital(slot)
+    expect row.is_vital == model.is_vital(slot) and row.is_given_up == model.heats_given_up(slot)
 
     // A row gives the countdown that its building would have with this circuit off.
     var without = copy model
@@ -257,6 +292,8 @@ fn compare(board: Board, model: Model) {
   })
 
   expect Map.of(shown, it => it) == model.countdowns() and shown.size == model.countdowns().size
+  expect board.given_up.map(name => name.lower_ascii()).sorted()
+    == model.given_up.map(site => Text(site.building)).sorted()
   expect shown == shown.sorted_by(it => it.1 else Int.max_value())
 }
 

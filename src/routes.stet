@@ -6,6 +6,7 @@ import ./account
 import ./blackout
 import ./board
 import ./circuits
+import ./giving_up
 import ./log
 import ./people
 import ./sample
@@ -37,6 +38,7 @@ fn add_station_routes(edit router: backend.Router) {
   blackout.add_routes(edit router)
   board.add_routes(edit router)
   circuits.add_routes(edit router)
+  giving_up.add_routes(edit router)
   log.add_routes(edit router)
   sample.add_routes(edit router)
   switching.add_routes(edit router)

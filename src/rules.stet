@@ -1,9 +1,11 @@
 // The conditions behind the rules in state.stet. Each compares the State before a change with the
 // State after it. The mutations make their own checks, so that one slip can't get past both.
+import unicode
 import ./chains
 import ./circuit { Circuit, LeftCold }
 import ./freezing
 import ./state { Event, State }
+import ./vital
 
 // ## Who may change what
 
@@ -12,10 +14,14 @@ pub fn only_own_name_changes(before: State, after: State, user_id: Str) -> Bool 
 }
 
 pub fn setup_is_unchanged(before: State, after: State) -> Bool {
-  after.circuits.all_changes(before.circuits, (_, was, now) => was?.details == now?.details)
+  list_is_unchanged(before, after)
     and after.generator == before.generator
     and after.blackout == before.blackout
     and after.past_blackouts.all_changes(before.past_blackouts, (_, _, _) => false)
+}
+
+fn list_is_unchanged(before: State, after: State) -> Bool {
+  after.circuits.all_changes(before.circuits, (_, was, now) => was?.details == now?.details)
 }
 
 pub fn nothing_is_recorded(before: State, after: State) -> Bool {
@@ -181,6 +187,8 @@ fn has_happened(before: State, after: State, event: Event) -> Bool {
     :tripped => after.circuits.all().values().all(circuit => not circuit.is_on())
     :declared => before.blackout is none
     :ended => after.blackout is none
+    :gave_up(name) => is_given_up(after, name) and not is_given_up(before, name)
+    :took_back(name) => is_given_up(before, name) and not is_given_up(after, name)
     :measured(_, _) | :set_generator(_, _) | :added(_) | :corrected(_) | :removed(_) => true
   }
 }
@@ -189,6 +197,57 @@ fn is_switched(before: State, after: State, name: Str, to_on: Bool) -> Bool {
   not after.circuits.all_changes(before.circuits, (_, was, circuit) => {
     not (circuit?.name() == name and is_on(circuit) == to_on and is_on(was) != to_on)
   })
+}
+
+// ## Given-up buildings
+
+fn is_given_up(db: State, name: Str) -> Bool { db.given_up.has(unicode.name_key(name)) }
+
+fn has_heater(db: State, key: Str) -> Bool {
+  db.circuits.all().values().any(circuit => circuit.details.heats() == key)
+}
+
+// A mark that lapses has no entry of its own.
+pub fn decisions_are_logged(before: State, after: State) -> Bool {
+  after.given_up.all(key => before.given_up.has(key) or logs_decision(before, after, key))
+    and before.given_up.all(key => {
+      after.given_up.has(key)
+        or logs_decision(before, after, key)
+        or after.blackout is none
+        or not has_heater(after, key)
+    })
+}
+
+// `entries_are_true` checks which way it went.
+fn logs_decision(before: State, after: State, key: Str) -> Bool {
+  not after.log.all_changes(before.log, (_, _, entry) => match entry?.event {
+    some(:gave_up(name)) | some(:took_back(name)) => unicode.name_key(name) != key
+    else => true
+  })
+}
+
+pub fn given_up_marks_lapse(before: State, after: State) -> Bool {
+  if after.blackout is none {
+    return after.given_up.all(key => before.blackout is none and before.given_up.has(key))
+  }
+
+  adds_no_clash(before, after) or after.given_up.all(key => has_heater(after, key))
+}
+
+pub fn no_vital_heater_is_given_up(before: State, after: State) -> Bool {
+  if after.given_up.is_empty() or adds_no_clash(before, after) { return true }
+  circuits = after.circuits.all().to_map()
+  vital_ids = vital.counted(circuits)
+  not circuits.any((id, circuit) => {
+    vital_ids.has(id)
+      and circuit.details.hours_unheated is not none
+      and is_given_up(after, circuit.details.building)
+  })
+}
+
+// The marks and the list agree as well as they did, if the list is the same and no mark is new.
+fn adds_no_clash(before: State, after: State) -> Bool {
+  list_is_unchanged(before, after) and after.given_up.all(key => before.given_up.has(key))
 }
 
 // ## Prerequisites

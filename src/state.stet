@@ -39,6 +39,8 @@ pub type Event =
   | added(circuit: Text)
   | corrected(circuit: Text)
   | removed(circuit: Text)
+  | gave_up(building: Text)
+  | took_back(building: Text)
 
 // `running` and `limit` are the generator's, just after the event.
 pub data Entry { at: Moment, by: Text, event: Event, running: Int, limit: Int }
@@ -66,6 +68,7 @@ pub type State {
   pub blackout: Blackout? = none,  // the one that's under way
   pub past_blackouts: store.Table<Text, PastBlackout> = store.Table(),  // by id
   pub rest_of_break: List<BreakStep> = [],  // the steps left of one that the crew have begun
+  pub given_up: List<Text> = [],  // the keys of those buildings' names
 
   // By the blackout's id and the entry's.
   pub log: store.Table<(Text, Text), Entry> = store.Table(),
@@ -91,6 +94,10 @@ pub fn State.load(self, generator: Generator, now: Moment) -> Load {
 pub fn State.prerequisite_position(self, circuit: Circuit) -> Position? {
   prerequisite = try circuit.details.needs
   some(@circuits.get(prerequisite)?.last_switch?.position else :off)
+}
+
+pub fn State.heats_given_up(self, circuit: Circuit) -> Bool {
+  circuit.details.heats() is some(key) and @given_up.has(key)
 }
 
 pub const database = saved_state.Database<State>.new()
@@ -124,6 +131,12 @@ pub State is saved_state.Stored {
       is_engineer or rules.setup_is_unchanged(before, after),
     )
     proved require kept_setup
+
+    kept_deciders = tx.keeps_rule(
+      "only an engineer gives up a building or takes it back",
+      is_engineer or after.given_up == before.given_up,
+    )
+    proved require kept_deciders
 
     kept_switchers = tx.keeps_rule(
       "the crew record nothing",
@@ -202,6 +215,12 @@ pub State is saved_state.Stored {
       rules.switches_are_logged(before, after),
     )
     proved require kept_switch_log
+
+    kept_decision_log = tx.keeps_rule(
+      "giving up a building and taking it back are logged",
+      rules.decisions_are_logged(before, after),
+    )
+    proved require kept_decision_log
   }
 
   // These are also tested on the rows that a new release starts with.
@@ -229,5 +248,17 @@ pub State is saved_state.Stored {
     kept_chains =
       checks.keeps_rule("no circuit needs itself", rules.nothing_needs_itself(before, after))
     proved require kept_chains
+
+    kept_marks = checks.keeps_rule(
+      "a building is only given up in a blackout, and while it has a heater",
+      rules.given_up_marks_lapse(before, after),
+    )
+    proved require kept_marks
+
+    kept_vital_heat = checks.keeps_rule(
+      "a given-up building has no vital heater",
+      rules.no_vital_heater_is_given_up(before, after),
+    )
+    proved require kept_vital_heat
   }
 }

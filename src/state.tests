@@ -315,3 +315,59 @@ test "a log entry says what happened, when, and in which blackout" {
   made_up: Event = each(:switched_on("Pump"), :switched_off("Boiler"), :tripped, :declared, :ended)
   expect broken_rule(:engineer, db => force_entry(edit db, made_up), before: before).contains(rule)
 }
+
+// The pump heats the hut, and the boiler needs the pump.
+fn heated_hut() -> State {
+  var db = in_blackout(9_000)
+  _ = db.circuits.update("pump", row => row.details.hours_unheated = 1.0)
+  db
+}
+
+fn force_give_up(edit db: State) {
+  db.given_up = ["hut"]
+  force_entry(edit db, :gave_up("Hut"))
+}
+
+fn force_correction(edit db: State, id: Str, change: fn(edit Details)) {
+  _ = db.circuits.update(id, row => change(edit row.details))
+  force_entry(edit db, :corrected(id))
+}
+
+test "only an engineer gives up a building, in a blackout, and while it has a heater" {
+  var before = heated_hut()
+  expect broken_rule(:engineer, force_give_up, before: before) == ""
+  expect broken_rule(:technician, force_give_up, before: before).contains("only an engineer gives")
+  expect broken_rule(:engineer, force_give_up, before: in_blackout(1)).contains("has a heater")
+
+  force_give_up(edit before)
+  expect broken_rule(:engineer, db => force_end(edit db), before: before).contains("only given up")
+  expect broken_rule(
+    :engineer,
+    db => force_correction(edit db, "pump", it => it.hours_unheated = none),
+    before: before,
+  ).contains("has a heater")
+}
+
+test "a given-up building has no vital heater" {
+  id = each("pump", "boiler")
+  var marked = heated_hut(), given_up = heated_hut()
+  force_correction(edit marked, id, it => it.is_vital = true)
+  force_give_up(edit given_up)
+  expect broken_rule(:engineer, force_give_up, before: marked).contains("no vital heater")
+  expect broken_rule(
+    :engineer,
+    db => force_correction(edit db, id, it => it.is_vital = true),
+    before: given_up,
+  ).contains("no vital heater")
+}
+
+test "giving up a building and taking it back are logged, and only if they happened" {
+  var before = heated_hut()
+  (is_given_up, event): (Bool, Event) =
+    (each(true, false), each(:gave_up("Hut"), :took_back("Hut")))
+  if is_given_up { force_give_up(edit before) }
+  other: List<Text> = if is_given_up { [] } else { ["hut"] }
+  expect broken_rule(:engineer, db => db.given_up = other, before: before).contains("are logged")
+  expect broken_rule(:engineer, db => force_entry(edit db, event), before: before)
+    .contains("says what happened")
+}

@@ -7,6 +7,7 @@ import ./circuit { Details, Hours, Name, Watts }
 import ./generator { Generator }
 import ./blackout
 import ./circuits { revise }
+import ./giving_up
 import ./switching
 
 // The generator carries 10,000 W. Returns the engineer.
@@ -81,6 +82,14 @@ pub fn trip(client: TestClient) -> ExportCall<()> {
 pub fn measure(client: TestClient, name: Str, watts: Watts) -> ExportCall<()> {
   row = row_of(client, name)
   Server.switching.measure(row.id, Seen.of(row.running), watts)
+}
+
+pub fn give_up(client: TestClient, building: Str) -> ExportCall<()> {
+  Server.giving_up.give_up(board_of(client).blackout?.id else "", building)
+}
+
+pub fn take_back(client: TestClient, building: Str) -> ExportCall<()> {
+  Server.giving_up.take_back(board_of(client).blackout?.id else "", building)
 }
 
 // Switches these on one after another, and lets each surge pass.

@@ -1,0 +1,75 @@
+// Giving up a building during a blackout, and taking it back. That changes only the advice.
+import calls
+import unicode
+import server/backend { Tx, User }
+import ./access
+import ./circuit { Circuit }
+import ./log
+import ./state { State }
+import ./vital
+
+// These take the blackout's id, so that a screen that's out of date can't decide for a later one.
+export mutation give_up(
+  _user: User,
+  edit db: State,
+  edit tx: Tx,
+  blackout_id: Text,
+  building: Text,
+) {
+  access.check_engineer(tx)
+  (key, name) = find(db, blackout_id, building)
+  if db.given_up.has(key) { fail calls.invalid("{name} has already been given up.") }
+  db.given_up.push(key)
+  heaters = vital_heaters_given_up(db)
+  if not heaters.is_empty() {
+    fail calls.invalid("{name} can't be given up, since it has vital heating: {names_of(heaters)}.")
+  }
+
+  log.write(edit db, edit tx, :gave_up(name))
+}
+
+export mutation take_back(
+  _user: User,
+  edit db: State,
+  edit tx: Tx,
+  blackout_id: Text,
+  building: Text,
+) {
+  access.check_engineer(tx)
+  (key, name) = find(db, blackout_id, building)
+  if not db.given_up.has(key) { fail calls.invalid("{name} isn't given up.") }
+  db.given_up.retain(other => other != key)
+  log.write(edit db, edit tx, :took_back(name))
+}
+
+// Call this after each change to the list of circuits, which it may refuse.
+pub fn follow_list(edit db: State) {
+  db.given_up = db.given_up.filter(key => heater_of(db, key) is not none)
+  heaters = vital_heaters_given_up(db)
+  first = heaters.first() else return
+  names = names_of(heaters.filter(it => it.details.heats() == first.details.heats()))
+  fail calls.invalid(
+    "{first.details.building} has been given up, and that would make its heating vital: {names}."
+  )
+}
+
+fn names_of(circuits: [Circuit]) -> Text { circuits.map(circuit => circuit.name()).join(", ") }
+
+// Returns the building's key, and its name as the list spells it.
+fn find(db: State, blackout_id: Str, building: Str) -> (Text, Text) {
+  if db.blackout?.id != blackout_id { fail calls.invalid("That blackout isn't under way.") }
+  key = unicode.name_key(building)
+  heater = heater_of(db, key) else fail calls.invalid("No circuit on the list heats that building.")
+  (key, heater.details.building)
+}
+
+fn heater_of(db: State, key: Str) -> Circuit? {
+  copy db.circuits.all().values().first_where(circuit => circuit.details.heats() == key)
+}
+
+fn vital_heaters_given_up(db: State) -> List<Circuit> {
+  if db.given_up.is_empty() { return [] }
+  circuits = db.circuits.all().to_map()
+  vital_ids = vital.counted(circuits)
+  circuits.filter((id, circuit) => vital_ids.has(id) and db.heats_given_up(circuit)).values()
+}
