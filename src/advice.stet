@@ -19,20 +19,25 @@ pub fn steps(db: State, generator: Generator, began: Moment, now: Moment) -> Lis
     some(Step { circuit, to_on: step.to_on, goal, is_break: true, is_paused: step.is_paused })
   })
 
-  plan.steps(nodes_for(saved, began, now), generator.limit, generator.surge_time(), begun: begun)
+  plan.steps(nodes_for(db, saved, began, now), generator.limit, generator.surge_time(), begun: begun)
 }
 
-fn nodes_for(saved: Map<Text, Circuit>, began: Moment, now: Moment) -> List<Node> {
+fn nodes_for(db: State, saved: Map<Text, Circuit>, began: Moment, now: Moment) -> List<Node> {
   vital_ids = vital.counted(saved)
   saved.map((own_id, circuit) => Node {
     needs: circuit.details.needs.map(id => saved.position(id) else panic("a prerequisite exists")),
     running: circuit.running(),
     surge: circuit.surge(),
-    time_left: freezing.time_left(circuit, began, now),
+    time_left: time_to_save(db, circuit, began, now),
     is_on: circuit.is_on(),
     building: circuit.details.heats(),
     is_vital: vital_ids.has(own_id),
+    is_given_up: db.heats_given_up(circuit),
   })
+}
+
+fn time_to_save(db: State, circuit: Circuit, began: Moment, now: Moment) -> Duration? {
+  if db.heats_given_up(circuit) { none } else { freezing.time_left(circuit, began, now) }
 }
 
 // What will be left of the advised break once this circuit is off. It's begun by taking one of its
@@ -41,7 +46,7 @@ pub fn break_after_switch_off(db: State, id: Str, began: Moment, now: Moment) ->
   // Other changes wait for this one, so it only plans if there could be a break.
   is_begun = not db.rest_of_break.is_empty()
   is_any_at_risk = db.circuits.all().values().any(it => {
-    not it.is_on() and freezing.time_left(it, began, now) is some(left) and left <= risk_window
+    not it.is_on() and time_to_save(db, it, began, now) is some(left) and left <= risk_window
   })
 
   if not is_begun and not is_any_at_risk { return [] }

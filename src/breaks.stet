@@ -1,7 +1,7 @@
 // Works out a short break in the heat. Heaters that can't give up their room go off while a large
 // surge starts, and then go on again. Each step is reckoned to take the whole surge time.
 import ../share/risk { risk_window }
-import ./plan { Step, can_take, may_give_way, priority, urgency }
+import ./plan { Step, can_take, may_give_way, priority, turn_of, urgency }
 import ./wiring { Node }
 
 // A break is only begun if it leaves each building that waits for it this long.
@@ -166,6 +166,7 @@ pub fn may_finish(nodes: [Node], limit: Int, surge_time: Duration, begun: [Step]
   wiring.load(nodes) <= limit
     and can_take(begun, nodes, limit)
     and station.first_to_run_short(begun, 0s) is none
+    and not begun.any(step => step.goal is some(goal) and nodes[goal].is_given_up)
     and station.spares_vital_circuits(begun)
 }
 
@@ -176,12 +177,14 @@ fn Station.spares_vital_circuits(self, begun: [Step]) -> Bool {
   offs = vital.filter(step => not step.to_on)
   if offs.is_empty() { return true }
 
-  nodes = wiring.without_ordinary(@nodes)
-  alone = Station { nodes, limit: @limit, surge_time: @surge_time }
-  waiting = vital.map(step => step.circuit).filter(i => not nodes[i].is_on)
-  offs.all(step => step.is_for_vital(nodes))
-    and wiring.room_needed(nodes, waiting) > @limit - wiring.load(nodes)
-    and alone.without_extras(vital) == vital
+  var nodes = wiring.without_ordinary(@nodes)
+  needed = Station { ..self, nodes }.without_extras(vital)
+  if needed != vital or not offs.all(step => step.is_for_vital(nodes)) { return false }
+
+  // Nor would another order of starting do without the last of them.
+  for step in offs[..offs.size - 1] { nodes[step.circuit].is_on = false }
+  waiting = vital.filter(it => it.to_on and not nodes[it.circuit].is_on).map(it => it.circuit)
+  wiring.room_needed(nodes, waiting) > @limit - wiring.load(nodes)
 }
 
 // Finds a heater that these steps pause, and whose building would have under `least` at its turn.
@@ -226,8 +229,4 @@ fn Station.endangers(self, steps: [Step], other: [Step]) -> Bool {
 // How long a heater's building would have left, with it off for this many steps.
 fn Station.left_at(self, heater: Size, turns: Int) -> Duration {
   (@nodes[heater].time_left else panic("a heater has a building")) - @surge_time * turns
-}
-
-fn turn_of(steps: [Step], circuit: Size) -> Size? {
-  steps.find_where(step => step.circuit == circuit and step.to_on)
 }

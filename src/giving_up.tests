@@ -1,13 +1,18 @@
 import calls { Edit, Seen }
 import tasks
-import server/scenarios { TestClient }
+import server/scenarios { TestClient, wait }
 import ./account { engineer }
 import ./blackout
+import ./breaks { trace_is_on }
 import ./circuit { Details }
 import ./circuits { revise }
 import ./main { play }
 import ./people { technician }
-import ./station { add, board_of, end_blackout, give_up, mark, row_of, set_limit, take_back }
+import ./station {
+  add, board_of, end_blackout, give_up, mark, measure, off, on, restore, row_of, set_limit,
+  take_back,
+}
+import ./vital { advice }
 
 with scenarios
 
@@ -99,5 +104,34 @@ test "only an engineer decides, once, about a heated building in the blackout th
     if each(true, false) { ingrid.send(Server.blackout.declare(0)) }
     expect ingrid.send(giving) fails e and e.message == "That blackout isn't under way."
     expect board_of(ingrid).given_up.is_empty()
+  })
+}
+
+// ## The plan
+
+test "a given-up building's heater stays on just while something needs it" {
+  play(() => {
+    (ingrid, bo) = (tank_and_melter(), technician("Bo"))
+    restore(bo, ["Trace", "Melter"])
+    ingrid.send(give_up(ingrid, "Tank"))
+    expect advice(bo) == ""
+    bo.send(measure(bo, "Melter", 8_000))
+    expect advice(bo) == "off Melter, off Trace"
+    bo.send(off(bo, "Melter"))
+    expect advice(bo) == "off Trace"
+    bo.send(off(bo, "Trace"))
+    expect advice(bo) == ""
+    expect bo.send(on(bo, "Trace")) succeeds
+  })
+}
+
+test "giving up a building ends a break that's for it, or that has paused its heater" {
+  play(() => {
+    (bo, ingrid) = (trace_is_on(), engineer())
+    wait(61m)
+    bo.send(off(bo, "Trace"))
+    (building, expected) = each(("Galley", "on Trace"), ("Tank", "on Fan"))
+    ingrid.send(give_up(ingrid, building))
+    expect advice(bo) == expected and not board_of(bo).steps[0].is_break
   })
 }

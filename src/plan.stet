@@ -20,9 +20,10 @@ const pressing_window = 15m
 const swap_margin = 1h
 
 // `goal` is the circuit that the step is for, which may be itself, and is none if it's to end an
-// overload. `is_early` says that it comes before a more urgent one, since it wouldn't fit later.
-// `is_break` says that it's a step of a short break, and `is_paused` that the break switches this
-// circuit both off and on.
+// overload or `is_unwanted`, which says that it heats a given-up building and nothing needs it.
+// `is_early` says that it comes before a more urgent one, since it wouldn't fit later. `is_break`
+// says that it's a step of a short break, and `is_paused` that the break switches this circuit both
+// off and on.
 pub data Step {
   circuit: Size,
   to_on: Bool = true,
@@ -30,10 +31,15 @@ pub data Step {
   is_early: Bool = false,
   is_break: Bool = false,
   is_paused: Bool = false,
+  is_unwanted: Bool = false,
 }
 
 pub fn Step.is_for_vital(self, nodes: [Node]) -> Bool {
   @goal is some(goal) and nodes[goal].is_vital
+}
+
+pub fn turn_of(all: [Step], circuit: Size) -> Size? {
+  all.find_where(step => step.circuit == circuit and step.to_on)
 }
 
 // `begun` is what's left of a break that the crew have started on.
@@ -64,10 +70,36 @@ fn takes_vital_room(begun: [Step], afterward: [Step], nodes: [Node]) -> Bool {
   afterward.any(step => started.has(step.circuit) and step.is_for_vital(nodes))
 }
 
+// Which given-up heaters are unwanted depends on the plan, so it's made again with those off first.
 fn without_break(nodes: [Node], limit: Int, surge_time: Duration) -> List<Step> {
+  first = tidied(without_unwanted(nodes, limit, surge_time, []), nodes, limit)
+  unwanted =
+    first.map(it => it.circuit).filter(i => nodes[i].is_given_up and turn_of(first, i) is none)
+  if unwanted.is_empty() { return first }
+
+  second = tidied(without_unwanted(nodes, limit, surge_time, unwanted), nodes, limit)
+  if unwanted.all(i => turn_of(second, i) is none) { second } else { first }
+}
+
+// Ends these steps by switching off any given-up heater that they leave unneeded.
+fn tidied(taken: [Step], nodes: [Node], limit: Int) -> List<Step> {
+  var plan = Plan { nodes, limit }
+  for step in taken { plan.add(step) }
+  plan.release(plan.positions(is_on: true).filter(i => nodes[i].is_given_up))
+  plan.steps
+}
+
+fn without_unwanted(
+  nodes: [Node],
+  limit: Int,
+  surge_time: Duration,
+  unwanted: [Size],
+) -> List<Step> {
   var plan = Plan { nodes, limit }
   waiting = plan.positions(is_on: false)
+  plan.release(unwanted)
   _ = plan.make_room(-plan.spare(), goal: none, starting: [])
+  plan.release(unwanted)
 
   // No ordinary circuit has any say in which vital ones get room.
   vital_only = Plan { ..copy plan, nodes: wiring.without_ordinary(plan.nodes) }
@@ -75,7 +107,9 @@ fn without_break(nodes: [Node], limit: Int, surge_time: Duration) -> List<Step> 
   displaced = plan.hold_room_for(vital)
 
   // An ordinary circuit that only goes off for a vital one's surge may fit again afterward.
-  goals = (waiting + displaced).filter(i => not nodes[i].is_vital or plan.held.has(i))
+  goals = (waiting + displaced).filter(
+    i => plan.held.has(i) or not (nodes[i].is_vital or nodes[i].is_given_up)
+  )
   for_both = plan.best_for(goals, surge_time).steps
   is_mixed = for_both.any(step => step.goal is not none and not nodes[step.circuit].is_vital)
   if is_mixed or not can_take(vital.steps, nodes, limit) { for_both } else { vital.steps }
@@ -85,9 +119,12 @@ fn without_break(nodes: [Node], limit: Int, surge_time: Duration) -> List<Step> 
 pub fn urgency(node: Node) -> (Bool, Duration) { (node.time_left is none, node.time_left else 0s) }
 
 // The one that can best be spared sorts last.
-pub fn priority(node: Node) -> (Bool, (Bool, Duration)) { (not node.is_vital, urgency(node)) }
+pub fn priority(node: Node) -> (Bool, Bool, (Bool, Duration)) {
+  (not node.is_vital, node.is_given_up, urgency(node))
+}
 
 pub fn may_give_way(node: Node, goal: Node) -> Bool {
+  if node.is_given_up { return true }
   if node.is_vital != goal.is_vital { return goal.is_vital }
   goal_left = goal.time_left else return false
   goal_left <= risk_window
@@ -123,7 +160,7 @@ fn Plan.add(edit self, step: Step) {
 // How long a heater's building will have left when its turn comes, if each step before it takes a
 // whole surge. That's none if it gets no turn.
 fn Plan.margin(self, heater: Size, surge_time: Duration) -> Duration? {
-  turn = try @steps.find_where(step => step.circuit == heater and step.to_on)
+  turn = try turn_of(@steps, heater)
   (@nodes[heater].time_left else panic("a heater has a building")) - surge_time * turn
 }
 
@@ -202,6 +239,17 @@ fn Plan.chain_to(self, goal: Size) -> List<Size> {
 
 // ## Switching off
 
+// Switches off those of these given-up heaters that nothing else needs.
+fn Plan.release(edit self, heaters: [Size]) {
+  for _ in heaters {
+    unneeded = wiring.unneeded(@nodes, @positions(is_on: true)).filter(i => heaters.has(i))
+    if unneeded.is_empty() { return }
+    for circuit in unneeded {
+      @add(Step { circuit, to_on: false, goal: none, is_unwanted: true })
+    }
+  }
+}
+
 // Frees `watts`, or changes nothing and returns false.
 fn Plan.make_room(edit self, watts: Int, goal: Size?, starting: [Size]) -> Bool {
   enough = @least_urgent(watts, goal, starting) else return false
@@ -245,7 +293,7 @@ fn Plan.without_extras(self, picked: [Size], watts: Int, certain: [Size] = []) -
 // Makes room for all that `vital` starts, with its first group still ahead of the rest. Returns the
 // circuits that go off for them.
 fn Plan.hold_room_for(edit self, vital: Plan) -> List<Size> {
-  promised = vital.steps[@steps.size..]
+  promised = vital.steps.filter(step => step.goal is not none)
   last_swap = promised.find_last_where(step => not step.to_on) else 0
   last_before = promised[..last_swap].find_last_where(step => step.to_on)
     else return @hold(promised, vital.first_group)
@@ -298,11 +346,13 @@ fn Plan.first_without_room(self, watts: Int) -> Size? {
   none
 }
 
-// The steps at the end that only make room for vital circuits which start later.
+// The switch-offs at the end that are of unwanted heaters, or for vital circuits which start later.
 fn Plan.offs_that_can_wait(self) -> List<Step> {
-  last_urgent = @steps.find_last_where(
-    step => step.to_on or step.goal.map(i => @nodes[i].starts) != some(:later)
-  )
+  last_urgent = @steps.find_last_where(step => {
+    is_for_later = step.goal is some(goal) and @nodes[goal].starts is :later
+    step.to_on or not (step.is_unwanted or is_for_later)
+  })
+
   @steps[(last_urgent.map(turn => turn + 1) else 0)..]
 }
 

@@ -168,6 +168,38 @@ test "a break for an ordinary building goes round the vital circuits, and leaves
   expect script([trace, fan, vital(node(6, 6))], 10) == "on 2"
 }
 
+// ## Given-up buildings
+
+fn given_up(heater: Node) -> Node { Node { ..heater, is_given_up: true } }
+
+test "a given-up building's heater goes off, and its room goes to others" {
+  expect script([given_up(node(1, 1))], 10) == ""
+  expect script([given_up(running(1)), given_up(running(1, needs: 0))], 10) == "off 1, off 0"
+  expect script([given_up(running(6)), node(6, 6)], 10) == "off 0, on 1"
+  expect script([running(6), given_up(running(5))], 10) == "off 1"
+}
+
+test "but it's started, or left on, for a circuit that needs it and has room" {
+  expect script([given_up(node(3, 3)), node(7, 7, needs: 0)], 10) == "on 0, on 1"
+  expect script([given_up(running(3)), node(7, 7, needs: 0)], 10) == "on 1"
+  expect script([given_up(running(3)), node(8, 8, needs: 0)], 10) == "off 0"
+  expect script([given_up(running(3)), node(1, 1, needs: 0), node(8, 8, left: 9h)], 10)
+    == "off 0, on 2"
+}
+
+// Reckoning with its switch-off would leave the lab too little time to start it again.
+test "one that has just been started early for another circuit isn't switched straight off" {
+  (lab, melter) = (vital(node(5, 5, left: 16m)), node(3, 6, needs: 1))
+  expect script([copy lab, given_up(node(2, 4)), copy melter], 10) == "on 1, on 2, on 0"
+  expect script([lab, given_up(Node { ..running(2), surge: 4 }), melter], 10) == "on 2, on 0"
+}
+
+test "a building that's nearly out of time only waits for the switch-offs that it needs" {
+  unwanted = [given_up(running(4)), given_up(running(4))]
+  expect script(unwanted[..] + [node(2, 2, left: 1m)], 10) == "on 2, off 0, off 1"
+  expect script(unwanted[..] + [node(6, 6, left: 1m)], 10) == "off 0, on 2, off 1"
+}
+
 // ## Generated stations
 
 type Small = Int where 0 <= it <= 11

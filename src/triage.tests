@@ -14,6 +14,16 @@ fn marked_station(seed: Int) -> Station {
     for needed in with_prerequisites(unmarked, i) { nodes[needed].is_vital = true }
   }
 
+  for building in unmarked.filter_map(it => copy it.building) {
+    if rng.below(5) >= seed % 5 or nodes.any(it => it.is_vital and it.building == building) {
+      continue
+    }
+
+    for edit node in nodes {
+      if node.building == building { node = Node { ..node, time_left: none, is_given_up: true } }
+    }
+  }
+
   Station { nodes, limit, surge_time: [5s, 30s, 10m][seed % 3] }
 }
 
@@ -33,6 +43,14 @@ fn Station.check_steps(self, steps: [Step]) {
       expect steps[turn..].any(it => it.to_on and it.circuit == goal)
     }
 
+    if step.to_on and nodes[step.circuit].is_given_up {
+      expect steps[turn..].any(it => it.to_on and nodes[it.circuit].needs == step.circuit)
+    }
+
+    if step.is_unwanted {
+      expect not steps[turn..].any(it => it.to_on and it.circuit == step.circuit)
+    }
+
     if not step.to_on and nodes[step.circuit].is_vital {
       if step.goal is some(goal) {
         wanted = steps[turn..].filter(it => it.to_on and nodes[it.circuit].is_vital)
@@ -47,6 +65,10 @@ fn Station.check_steps(self, steps: [Step]) {
   }
 
   expect load_of(nodes) <= @limit
+  for i, node in nodes {
+    if not node.is_on or not node.is_given_up { continue }
+    expect nodes.any(it => it.is_on and it.needs == i)
+  }
 }
 
 // Takes the first step of each plan until there's none, and returns the circuits as that leaves

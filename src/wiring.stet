@@ -14,6 +14,7 @@ pub data Node {
   is_on: Bool,
   building: Text? = none,
   is_vital: Bool = false,  // If it is, so is its prerequisite.
+  is_given_up: Bool = false,  // If its building is, it has no `time_left`.
   starts: Timing = :any_time,
 }
 
