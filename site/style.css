@@ -86,6 +86,8 @@ label input[role=combobox] { width: 100% }
 .freeze-order li:not(.cooling) .countdown { color: var(--tone) }
 .freeze-order small { color: var(--muted-foreground) }
 .freeze-order small + small { text-align: end }
+.freeze-order .given-up { --tone: var(--muted-foreground) }
+.freeze-order button { grid-area: 1 / 3 / 4; align-self: center; width: 5.5rem; min-height: 2.75rem; padding-inline: 0 }
 .warmth { grid-column: 1 / -1; height: 0.4rem; border-radius: 1rem; background: var(--muted); overflow: hidden }
 .warmth span { display: block; height: 100%; background: var(--tone) }
 

@@ -1,11 +1,14 @@
 import calls { Edit, Seen }
 import tasks
-import server/scenarios { TestClient, wait }
+import test_tabs { css }
+import server/scenarios { TestClient, kill, start, wait }
 import ./account { engineer }
 import ./blackout
-import ./breaks { trace_is_on }
+import ./board { text_of }
+import ./breaks { next_step, trace_is_on }
 import ./circuit { Details }
 import ./circuits { revise }
+import ./log
 import ./main { play }
 import ./people { technician }
 import ./station {
@@ -14,7 +17,7 @@ import ./station {
 }
 import ./vital { advice }
 
-with scenarios
+with scenarios, test_tabs
 
 fn tank_and_melter() -> TestClient {
   ingrid = engineer()
@@ -133,5 +136,88 @@ test "giving up a building ends a break that's for it, or that has paused its he
     (building, expected) = each(("Galley", "on Trace"), ("Tank", "on Fan"))
     ingrid.send(give_up(ingrid, building))
     expect advice(bo) == expected and not board_of(bo).steps[0].is_break
+  })
+}
+
+// ## On the board
+
+// The generator can heat one or the other.
+pub fn quarters_and_garage() -> TestClient {
+  ingrid = engineer()
+  set_limit(ingrid, 10_000)
+  _ = add(ingrid, "Stove", "Quarters", 6_000, 6_000, hours: 1.0)
+  _ = add(ingrid, "Blower", "Garage", 6_000, 6_000, hours: 3.0)
+  ingrid
+}
+
+test "the engineer gives up the garage, whose clock runs on, and takes it back" {
+  play(() => {
+    (ingrid, bo) = (quarters_and_garage(), technician("Bo"))
+    ingrid.send(Server.blackout.declare(0))
+    bo.send(on(bo, "Stove"))
+    wait(2h)
+    office = ingrid.open_tab("/")
+    office.click("Give up Garage")
+    office.click("Cancel")
+    expect board_of(bo).given_up.is_empty()
+    wait(1s)
+    office.click("Give up Garage")
+    office.click("Give it up")
+    office.close()
+    wait(70m)
+    kill()
+    start([])
+
+    (tab, first) =
+      (bo.open_tab("/"), ".freeze-order li:first-child :is(strong, .badge, .countdown)")
+    expect text_of(tab, first) == "Garage|given up|Freezing for 10 min"
+    expect next_step(tab)
+      == "Nothing to switch|All that's wanted is on|Only the heaters of given-up buildings are off."
+    expect tab.count(css(".at-risk, .left-off, .freeze-order button")) == 0
+    expect not tab.screen().contains("Tell the engineer")
+
+    again = ingrid.open_tab("/")
+    again.click("Take back Garage")
+    expect text_of(again, first) == "Garage|Freezing for 10 min"
+      and advice(bo) == "off Stove, on Blower"
+    lines = bo.send(Server.log.report(none))?.lines else []
+    expect lines[2..].map(line => line.what) == ["Gave up Garage", "Took back Garage"]
+
+    ingrid.send(give_up(ingrid, "Garage"))
+    end_blackout(ingrid)
+    ingrid.send(Server.blackout.declare(0))
+    expect board_of(bo).given_up.is_empty()
+  })
+}
+
+test "the guide says why a given-up building's heater goes off" {
+  play(() => {
+    ingrid = quarters_and_garage()
+    ingrid.send(Server.blackout.declare(0))
+    restore(ingrid, ["Blower"])
+    ingrid.send(give_up(ingrid, "Garage"))
+    tab = ingrid.open_tab("/")
+    expect next_step(tab)
+      == "Switch off next|Blower|Garage has been given up, and nothing else needs this."
+    expect text_of(tab, ".breakers td:first-child :is(strong, .badge)") == "Blower|given up|Stove"
+  })
+}
+
+test "she's shown both refusals" {
+  play(() => {
+    ingrid = quarters_and_garage()
+    ingrid.send(Server.blackout.declare(0))
+    mark(ingrid, "Stove")
+    ingrid.send(give_up(ingrid, "Garage"))
+    tab = ingrid.open_tab("/")
+    tab.click("Give up Quarters")
+    tab.click("Give it up")
+    expect tab.is_visible("Quarters can't be given up, since it has vital heating: Stove.")
+    tab.visit("/circuits/{row_of(ingrid, "Blower").id}")
+    tab.click("Vital")
+    tab.click("Save")
+    expect tab.is_visible(
+      "Garage has been given up, and that would make its heating vital: Blower."
+    )
   })
 }

@@ -39,6 +39,7 @@ pub view BreakerTable(board: Board, now: Moment, may_switch: Bool) {
           "name" => <div>
             <strong>{row.name}</strong>
             if row.is_vital { " " <span class="badge primary">"vital"</span> }
+            if row.is_given_up { " " <span class="badge">"given up"</span> }
             <small>{row.building}</small>
           </div>
           "state" => <StatusText row={row} is_planned={@planned.has(row.id)} now={now}/>

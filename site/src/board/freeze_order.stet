@@ -1,24 +1,32 @@
 // The buildings, in the order that they'll freeze.
 import locale
+import widgets/dialog
 import ../../../share/risk { risk_window }
 import ../../../share/words
+import ../../../src/board { Board }
 import ../../../src/freezing { Building }
+import ../../../src/giving_up
 
-// In a rehearsal the power is still on, so nothing is counting down.
-pub view FreezeOrder(buildings: List<Building>, now: Moment, is_rehearsal: Bool = false) {
-  live longest = (buildings.last()?.freezes_at else now) - now
+// Between blackouts this is a rehearsal, so nothing is counting down.
+pub view FreezeOrder(board: Board, now: Moment, may_manage: Bool = false) {
+  live longest = (board.buildings.last()?.freezes_at else now) - now
 
   <section class="freeze-order">
     <h2>"Which buildings freeze first"</h2>
-    if buildings.is_empty() {
+    if board.buildings.is_empty() {
       <p class="empty">"No circuit says how long its building can go unheated."</p>
     }
     <ol>
-      for building in buildings {
-        if is_rehearsal {
-          <RehearsalRow building={building} now={now} longest={@longest}/>
+      for building in board.buildings {
+        if board.blackout is some(blackout) {
+          is_given_up = board.given_up.has(building.name)
+          <BuildingRow building={building} is_given_up={is_given_up} now={now}>
+            if may_manage {
+              <GiveUpButton blackout_id={blackout.id} name={building.name} is_given_up={is_given_up}/>
+            }
+          </BuildingRow>
         } else {
-          <BuildingRow building={building} now={now}/>
+          <RehearsalRow building={building} now={now} longest={@longest}/>
         }
       }
     </ol>
@@ -39,11 +47,14 @@ view RehearsalRow(building: Building, now: Moment, longest: Duration) {
   </li>
 }
 
-view BuildingRow(building: Building, now: Moment) {
+view BuildingRow(building: Building, is_given_up: Bool, now: Moment, children: view()) {
   live left = building.freezes_at.map(moment => moment - now)
 
-  <li class={tone(@left)}>
-    <strong>{building.name}</strong>
+  <li class={if is_given_up { "given-up" } else { tone(@left) }}>
+    <div>
+      <strong>{building.name}</strong>
+      if is_given_up { " " <span class="badge">"given up"</span> }
+    </div>
     <span class="countdown">{@left.map(time => countdown(time)) else "Heated"}</span>
     <div class="warmth" aria-hidden="true"><span style.width="{building.warmth}%"></span></div>
     if building.freezes_at is some(moment) {
@@ -54,7 +65,24 @@ view BuildingRow(building: Building, now: Moment) {
         if building.warmth < 100 { "Warming up again" } else { "Fully warm" }
       </small>
     }
+    children()
   </li>
+}
+
+view GiveUpButton(blackout_id: Text, name: Text, is_given_up: Bool) {
+  fn give_up() {
+    (id, building) = (copy blackout_id, copy name)
+    detail = "The guide will stop heating it, so it will freeze. You can take it back, but its clock runs on."
+    if await dialog.confirm("Give up {building}?", detail: detail, accept: "Give it up", is_destructive: true) {
+      await Server.giving_up.give_up(id, building)
+    }
+  }
+
+  if is_given_up {
+    <button aria-label="Take back {name}" on.click={await Server.giving_up.take_back(blackout_id, name)}>"Take back"</button>
+  } else {
+    <button aria-label="Give up {name}" on.click={await give_up()}>"Give up"</button>
+  }
 }
 
 fn tone(left: Duration?) -> Literal {

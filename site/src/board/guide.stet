@@ -47,10 +47,14 @@ view NothingToSwitch(board: Board, now: Moment) {
   live at_risk = board.buildings
     .filter(building => building.freezes_at is some(moment) and moment - now <= risk_window)
     .map(building => building.name)
+    .filter(name => not board.given_up.has(name))
 
   <h2 class="eyebrow">"Nothing to switch"</h2>
   if board.rows.all(row => row.status is :on | :starting(_)) {
     <p class="headline"><strong>"Every circuit is on"</strong></p>
+  } else if left_out(board).is_empty() {
+    <p class="headline"><strong>"All that's wanted is on"</strong></p>
+    <p class="reason">"Only the heaters of given-up buildings are off."</p>
   } else {
     <p class="headline"><strong>"No more will fit"</strong></p>
     if @at_risk.is_empty() {
@@ -144,18 +148,25 @@ pub view VitalWarning(board: Board) {
   }
 }
 
-// The circuits that are off, and that the plan has no room for.
+// The circuits that are off and wanted, and that the plan has no room for.
 fn left_out(board: Board) -> List<Row> {
   var found = List<Row>()
   for i, row in board.rows {
     is_planned = board.steps.any(step => step.circuit == i)
-    if row.status is :offered | :blocked(_) and not is_planned { found.push(row) }
+    if row.status is :offered | :blocked(_) and not is_planned and not row.is_given_up { found.push(row) }
   }
 
   found
 }
 
 fn reason(step: Step, rows: [Row], now: Moment) -> Text {
+  row = rows[step.circuit]
+  if step.is_unwanted { return "{row.building} has been given up, and nothing else needs this." }
+  given_up = if row.is_given_up { "{row.building} has been given up. " } else { "" }
+  given_up + purpose_of(step, rows, now)
+}
+
+fn purpose_of(step: Step, rows: [Row], now: Moment) -> Text {
   position = step.goal else return "The generator is overloaded, and this can best be spared."
   goal = rows[position]
   purpose = if not step.to_on and step.is_paused {

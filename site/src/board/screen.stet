@@ -49,7 +49,7 @@ view LiveBoard(board: Board, rights: Rights) {
     <div class="panels">
       <NextStep board={board} now={@now} may_switch={rights.may_switch}/>
       <Gauge load={board.load} rows={board.rows} now={@now}/>
-      <FreezeOrder buildings={board.buildings} now={@now}/>
+      <FreezeOrder board={board} now={@now} may_manage={rights.may_manage}/>
       <StepList title="After that" board={board} first={1} now={@now}/>
     </div>
     <BreakerTable board={board} now={@now} may_switch={rights.may_switch}/>
@@ -60,7 +60,7 @@ view LiveBoard(board: Board, rights: Rights) {
     />
     <VitalWarning board={board}/>
     <div class="panels">
-      <FreezeOrder buildings={board.buildings} now={board.now} is_rehearsal/>
+      <FreezeOrder board={board} now={board.now}/>
       <StepList title="The order of restoration" board={board} first={0} now={board.now}/>
     </div>
   }
