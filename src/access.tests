@@ -22,6 +22,7 @@ test "each route refuses the people who may not use it" with scenarios {
 const not_for_crew = """
   /_calls/* except /_calls/account/* /_calls/session /_calls/sign_out /_calls/board/* /_calls/log/*
   /_calls/circuits/list /_calls/circuits/details_of /_calls/blackout/generator_of_station
+  /_calls/outlook/work_out
   """
 
 const not_for_technicians = "{not_for_crew} /_calls/switching/*"

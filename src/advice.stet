@@ -14,15 +14,18 @@ import ./wiring { Node }
 // These name circuits by their positions in `db.circuits`.
 pub fn steps(db: State, generator: Generator, began: Moment, now: Moment) -> List<Step> {
   saved = db.circuits.all().to_map()
-  begun = db.rest_of_break.filter_map(step => {
+  nodes = nodes_for(db, saved, began, now)
+  plan.steps(nodes, generator.limit, generator.surge_time(), begun: begun_break(db, saved))
+}
+
+pub fn begun_break(db: State, saved: Map<Text, Circuit>) -> List<Step> {
+  db.rest_of_break.filter_map(step => {
     (circuit, goal) = (try saved.position(step.circuit), try saved.position(step.goal))
     some(Step { circuit, to_on: step.to_on, goal, is_break: true, is_paused: step.is_paused })
   })
-
-  plan.steps(nodes_for(db, saved, began, now), generator.limit, generator.surge_time(), begun: begun)
 }
 
-fn nodes_for(db: State, saved: Map<Text, Circuit>, began: Moment, now: Moment) -> List<Node> {
+pub fn nodes_for(db: State, saved: Map<Text, Circuit>, began: Moment, now: Moment) -> List<Node> {
   vital_ids = vital.counted(saved)
   saved.map((own_id, circuit) => Node {
     needs: circuit.details.needs.map(id => saved.position(id) else panic("a prerequisite exists")),

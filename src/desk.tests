@@ -9,6 +9,7 @@ import ./circuit { Details, Watts }
 import ./circuits
 import ./generator { Generator, SurgeSeconds }
 import ./giving_up
+import ./outlook { Outlook }
 import ./roles { Role }
 import ./sample
 import ./state { State }
@@ -28,6 +29,8 @@ pub fn Desk.wait(edit self, time: Duration) { @tx = tx_at(@tx.now + time) }
 pub fn Desk.board(self) -> Board {
   board.current(backend.fake_user("ann"), @db, @tx.now) else panic("there's no generator")
 }
+
+pub fn Desk.outlook(self) -> Outlook { outlook.work_out(backend.fake_user("ann"), @db, @tx.now) }
 
 pub fn Desk.row(self, name: Str) -> Row? { copy @board().rows.first_where(row => row.name == name) }
 

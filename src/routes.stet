@@ -8,6 +8,7 @@ import ./board
 import ./circuits
 import ./giving_up
 import ./log
+import ./outlook
 import ./people
 import ./sample
 import ./state { database }
@@ -40,6 +41,7 @@ fn add_station_routes(edit router: backend.Router) {
   circuits.add_routes(edit router)
   giving_up.add_routes(edit router)
   log.add_routes(edit router)
+  outlook.add_routes(edit router)
   sample.add_routes(edit router)
   switching.add_routes(edit router)
 }

@@ -1,0 +1,127 @@
+import ./circuit { Details, Hours }
+import ./desk { Desk }
+
+fn fates(outlook: Outlook) -> List<(Text, Duration, Bool)> {
+  outlook.freezes.map(it => (copy it.building, it.at - outlook.at, it.is_given_up))
+}
+
+test "with three of the sample's buildings given up, eight switches save the rest" {
+  set_time_limit(2m)
+  var desk = Desk()
+  expect desk.set_limit(20_000) and desk.load_sample() and desk.declare(0)
+  for name in ["Galley", "Science lab", "Vehicle garage"] { expect desk.give_up(name) }
+
+  outlook = desk.outlook()
+  expect outlook.switches == 8
+  expect fates(outlook)
+    == [("Galley", 7h, true), ("Science lab", 10h, true), ("Vehicle garage", 18h, true)]
+  expect desk.follow_guide(48h, 2m, _ => {}).size == 8 and desk.board().load.running == 19_600
+}
+
+fn heater(name: Str, watts: Int, hours: Hours) -> Details {
+  Details { name, building: name, running: watts, surge: watts, hours_unheated: hours }
+}
+
+test "it looks just 48 hours ahead" {
+  var desk = Desk()
+  expect desk.set_limit(1)
+  expect desk.outlook().switches == 0 and desk.outlook().freezes.is_empty()
+  expect desk.save(heater("Hut", 2, 48.0)) and desk.save(heater("Shed", 2, 48.01))
+  expect fates(desk.outlook()) == [("Hut", 48h, false)]
+}
+
+test "it declines a station with no generator, or with more than 50 circuits" {
+  set_time_limit(2m)
+  var desk = Desk()
+  expect desk.outlook() fails calls.CallError(e) and e.message.contains("hasn't been set")
+  expect desk.set_limit(100)
+  for i in 0..50 { expect desk.save(heater("{i}", 1, 9.0)) }
+  expect desk.outlook().switches == 50
+  expect desk.save(heater("50", 1, 9.0))
+  expect desk.outlook() fails calls.CallError(e) and e.message.contains("too large")
+}
+
+// ## Against a crew who record each switch
+
+type Small = Int where 0 <= it <= 11
+type Mark = plain | on | also_on | vital | given_up
+
+data Drawn {
+  needs: Small?,
+  running: Small,
+  extra: Small,
+  building: Small,
+  periods: Small?,
+  mark: Mark,
+}
+
+type Station = List<Drawn> where 2 <= it.size <= 5
+
+// It may be overdue, in the middle of a break, or still starting a circuit.
+fn partway_through(station: [Drawn], limit: Int, lateness: Int) -> Desk {
+  var desk = Desk()
+  expect desk.set_limit(limit, surge_seconds: 120) and desk.declare(lateness * 10)
+  for i, it in station {
+    needs = if i > 0 and it.needs is some(earlier) { desk.row("{earlier % i}")?.id } else { none }
+    expect desk.save(Details {
+      name: "{i}",
+      building: "Hut {it.building}",
+      running: it.running / 2 + 1,
+      surge: it.running / 2 + 1 + it.extra,
+      needs,
+      hours_unheated: it.periods.map(n => Hours.units(25 * (n + 1))),
+      is_vital: it.mark is :vital,
+    })
+  }
+
+  for i, it in station {
+    if it.mark is :given_up { _ = desk.give_up("Hut {it.building}") }
+    if it.mark is :on | :also_on and desk.switch(desk.row("{i}") else never, to_on: true) {
+      desk.wait(2m)
+    }
+  }
+
+  _ = desk.follow_guide(1s, 1s, _ => {})
+  desk
+}
+
+test "the outlook is just what a crew who follow the board would see" (
+  station: Station,
+  limit: Small,
+  lateness: Small,
+) {
+  set_time_limit(4m)
+  var desk = partway_through(station, 8 + limit, lateness)
+  outlook = desk.outlook()
+  end = outlook.at + 48h
+  var switches = 0, frozen = Map<Text, Moment>()
+  for it in desk.board().buildings {
+    if it.freezes_at is some(at) and at <= outlook.at { frozen[it.name] = at }
+  }
+
+  expect outlook.freezes.filter(it => it.is_already).map(it => it.building) == frozen.keys()
+  loop {
+    board = desk.board()
+    if board.now >= end { break }
+    surge_ends =
+      board.rows.filter_map(it => if it.status is :starting(until) { some(until) } else { none })
+    var next = min(surge_ends.min() else end, board.now + 5m)
+    if board.steps.first() is some(step) and desk.switch(board.rows[step.circuit], step.to_on) {
+      switches += 1
+      next = min(end, board.now + 2m)
+    }
+
+    for it in desk.board().buildings {
+      if it.freezes_at is some(at) and at <= next {
+        _ = frozen.get_or_insert(it.name, max(at, board.now))
+      }
+    }
+
+    desk.wait(next - board.now)
+  }
+
+  expect outlook.switches == switches and outlook.freezes.size == frozen.size
+  expect Map.of(outlook.freezes, it => (copy it.building, it.at)) == frozen
+  expect outlook.freezes.map(it => it.at) == frozen.values().sorted()
+  expect outlook.freezes.all(it => it.is_given_up == desk.board().given_up.has(it.building))
+}
