@@ -182,6 +182,7 @@ fn Plan.best_for(self, wanted: [Size], surge_time: Duration) -> Plan {
   // The first of these can keep a heater's large surge out for good, or a building waiting behind
   // circuits that heat nothing. The second is followed if it serves the buildings better.
   pressing_first = @restored(goals[..pressing], goals[pressing..])
+  if pressing == heaters { return pressing_first }
   heating_first = @restored(goals[..heaters], goals[heaters..])
   is_better = heating_first.merit(goals[..heaters], surge_time)
     > pressing_first.merit(goals[..heaters], surge_time)
@@ -261,15 +262,29 @@ fn Plan.make_room(edit self, watts: Int, goal: Size?, starting: [Size]) -> Bool 
 // Picks circuits to switch off until they free `watts`. None is picked while another that's on, or
 // about to be, still needs it.
 fn Plan.least_urgent(self, watts: Int, goal: Size?, starting: [Size]) -> List<Size>? {
-  var staying = @positions(is_on: true) + starting, picked = List<Size>()
-  while wiring.total_running(@nodes, picked) < watts {
-    choices = wiring.unneeded(@nodes, staying).filter(i => {
-      @nodes[i].is_on and (goal.map(it => may_give_way(@nodes[i], @nodes[it])) else true)
-    })
+  if watts <= 0 { return [] }
 
-    next = copy try choices.max_by(i => (priority(@nodes[i]), @nodes[i].running))
+  // Of two that are equal, the one that was listed first is picked.
+  var choices = List<Size>(), others = List<Size>()
+  for i, node in reverse @nodes {
+    if not node.is_on { continue }
+    if goal.map(it => may_give_way(node, @nodes[it])) else true {
+      choices.push(i)
+    } else {
+      others.push(i)
+    }
+  }
+
+  if wiring.total_running(@nodes, choices) < watts { return none }
+  ranked = choices.sorted_by(i => (priority(@nodes[i]), @nodes[i].running))
+  var staying = wiring.Group(@nodes, ranked, beside: others + starting)
+  var picked = List<Size>()
+  var freed = 0
+  for _ in choices {
+    next = try staying.remove_last(_ => true)
     picked.push(next)
-    staying.retain(i => i != next)
+    freed += @nodes[next].running
+    if freed >= watts { break }
   }
 
   picked

@@ -39,10 +39,37 @@ pub fn unneeded(nodes: [Node], group: [Size]) -> List<Size> {
   group.filter(i => not is_needed[i])
 }
 
-fn may_start_last(nodes: [Node], group: [Size]) -> List<Size> {
-  var ends = unneeded(nodes, group)
-  if group.any(i => nodes[i].starts is :later) { ends.retain(i => nodes[i].starts is not :sooner) }
-  ends
+// A group that's taken apart from its end, so a member only leaves once no other has to follow it.
+pub type Group {
+  nodes: [Node],
+  members: List<Size>,
+  dependents: List<Int>,  // how many members need each circuit
+  later: Int,  // how many members start later
+  pub readonly running: Int,
+}
+
+// Nor does one leave if it's needed by a circuit that's `beside` the group.
+pub fn Group.new(nodes: [Node], take members: List<Size>, beside: [Size] = []) -> Group {
+  var dependents = List.filled(nodes.size, 0)
+  for i in members[..] + beside {
+    if nodes[i].needs is some(first) { dependents[first] += 1 }
+  }
+
+  (later, running) = (members.count(i => nodes[i].starts is :later), total_running(nodes, members))
+  Group { nodes, members, dependents, later, running }
+}
+
+// Removes the last member that can leave and that `is_fit` accepts.
+pub fn Group.remove_last(edit self, is_fit: fn(Node) -> Bool) -> Size? {
+  at = try @members.find_last_where(i => {
+    @dependents[i] == 0 and (@later == 0 or @nodes[i].starts is not :sooner) and is_fit(@nodes[i])
+  })
+
+  last = @members.remove(at)
+  if @nodes[last].needs is some(first) { @dependents[first] -= 1 }
+  if @nodes[last].starts is :later { @later -= 1 }
+  @running -= @nodes[last].running
+  last
 }
 
 // Both of these work back from the circuit that starts last, whose surge comes on top of all the
@@ -51,10 +78,10 @@ fn may_start_last(nodes: [Node], group: [Size]) -> List<Size> {
 
 // The fewest spare watts with which the whole group can be started, in the best order.
 pub fn room_needed(nodes: [Node], group: [Size]) -> Int {
-  var rest: List<Size> = group, needed = 0
-  while may_start_last(nodes, rest).min_by(i => nodes[i].extra_surge()) is some(last) {
-    needed = max(needed, total_running(nodes, rest) + nodes[last].extra_surge())
-    rest.retain(i => i != last)
+  var rest = Group(nodes, group.sorted_by(i => -nodes[i].extra_surge())), needed = 0
+  for _ in group {
+    last = rest.remove_last(_ => true) else panic("no circuit needs itself")
+    needed = max(needed, rest.running + nodes[last].surge)
   }
 
   needed
@@ -63,13 +90,11 @@ pub fn room_needed(nodes: [Node], group: [Size]) -> Int {
 // Keeps the group in its order, except where a surge only fits if it comes sooner. `spare` has to
 // be at least `room_needed`.
 pub fn start_order(nodes: [Node], group: [Size], spare: Int) -> List<Size> {
-  var rest: List<Size> = group, order = List<Size>()
-  while not rest.is_empty() {
-    room = spare - total_running(nodes, rest)
-    last = copy (may_start_last(nodes, rest).last_where(i => nodes[i].extra_surge() <= room)
-      else panic("the group needs more room"))
-    order.push(last)
-    rest.retain(i => i != last)
+  var rest = Group(nodes, group), order = List<Size>()
+  for _ in group {
+    room = spare - rest.running
+    last = rest.remove_last(node => node.extra_surge() <= room)
+    order.push(last else panic("the group needs more room"))
   }
 
   order.reversed()
