@@ -87,11 +87,16 @@ label input[role=combobox] { width: 100% }
 .freeze-order small { color: var(--muted-foreground) }
 .freeze-order small + small { text-align: end }
 .freeze-order .given-up { --tone: var(--muted-foreground) }
+.freeze-order li:has(button) { grid-template-columns: 1fr fit-content(40%); column-gap: 0.6rem }
 .freeze-order button { grid-area: 1 / 3 / 4; align-self: center; width: 5.5rem; min-height: 2.75rem; padding-inline: 0 }
 .warmth { grid-column: 1 / -1; height: 0.4rem; border-radius: 1rem; background: var(--muted); overflow: hidden }
 .warmth span { display: block; height: 100%; background: var(--tone) }
 
-.breakers > header { justify-content: space-between }
+.outlook button { min-height: 2.75rem }
+.outlook .list { max-width: 36rem }
+.outlook .when { flex: none; text-align: end }
+
+:is(.outlook, .breakers) > header { justify-content: space-between }
 .breakers > header > :last-child { flex: 0 1 18rem }
 .breakers .status { white-space: normal }
 .breakers .status:is(.success, .warning) { padding: 0.2rem 0.7rem; border-radius: 1rem; font-weight: 600; background: color-mix(in srgb, var(--green) 16%, transparent) }

@@ -49,7 +49,7 @@ pub data Board {
   rows: List<Row>,
   buildings: List<Building>,
   given_up: List<Text>,  // as they're named in `buildings`
-  steps: List<Step>,  // These name circuits by their positions in `rows`.
+  steps: List<Step>,     // These name circuits by their positions in `rows`.
 }
 
 // Returns none until the generator's limit has been set.

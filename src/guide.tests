@@ -137,7 +137,7 @@ test "before a blackout, the board rehearses the plan, and offers no switches" {
     ]
     expect tab.is_visible("Galley freezes in 7 h. It goes early, while there's room for the surge.")
     expect tab.is_visible("There's no room for Garage heater and Snow melter.")
-    expect tab.texts(css("main button")) == ["Declare a blackout"]
+    expect tab.texts(css("main button")) == ["Declare a blackout", "Show the outlook"]
   })
 }
 

@@ -1,5 +1,14 @@
+import test_tabs { BrowserTab, css }
+import server/scenarios { becomes_true, wait }
+import ./blackout
+import ./board { Board, text_of }
 import ./circuit { Details, Hours }
 import ./desk { Desk }
+import ./giving_up { quarters_and_garage }
+import ./log
+import ./main { play }
+import ./people { crew }
+import ./station { add, board_of, give_up, restore, set_limit }
 
 fn fates(outlook: Outlook) -> List<(Text, Duration, Bool)> {
   outlook.freezes.map(it => (copy it.building, it.at - outlook.at, it.is_given_up))
@@ -39,6 +48,102 @@ test "it declines a station with no generator, or with more than 50 circuits" {
   expect desk.outlook().switches == 50
   expect desk.save(heater("50", 1, 9.0))
   expect desk.outlook() fails calls.CallError(e) and e.message.contains("too large")
+}
+
+// ## On the board
+
+fn findings(tab: BrowserTab) -> Text { text_of(tab, ".outlook :is(strong, span, .alert)") }
+
+fn standing(shown: Board) -> Text {
+  breakers = shown.rows.map(row => row.breaker.revision)
+  deadlines = shown.buildings.filter_map(it => it.freezes_at.map(at => "{at}"))
+  (breakers + deadlines + shown.given_up).join(" ")
+}
+
+test "anyone can ask for the outlook, which changes nothing" with scenarios, test_tabs {
+  play(() => {
+    (ingrid, di) = (quarters_and_garage(), crew("Di"))
+    tab = di.open_tab("/")
+    tab.click("Show the outlook")
+    expect findings(tab).ends_with(" switches|Garage|Freezes in 3 h|Quarters|Freezes in 4 h")
+    note = text_of(tab, ".outlook .muted")
+    expect note.starts_with("This was worked out on Mar 1, 2027, 9:00")
+    expect note.ends_with(
+      "the power failed then. It's an estimate, for a crew who never fall behind."
+    )
+
+    ingrid.send(Server.blackout.declare(0))
+    restore(ingrid, ["Stove"])
+    ingrid.send(give_up(ingrid, "Garage"))
+    expect becomes_true(3s, () => findings(tab) == "")
+    (before, lines) = (standing(board_of(di)), di.send(Server.log.report(none))?.lines)
+    wait(2s)
+    tab.click("Show the outlook")
+    expect findings(tab) == "0 switches|Garage|given up|Freezes in 2 h 59 min"
+    expect tab.has_text(css(".outlook small"), "12:00")
+    expect standing(board_of(di)) == before and di.send(Server.log.report(none))?.lines == lines
+  })
+}
+
+test "it says which are already freezing, or that none would" with scenarios, test_tabs {
+  play(() => {
+    ingrid = quarters_and_garage()
+    set_limit(ingrid, 12_000)
+    (minutes_ago, expected) =
+      each((59, "No building would freeze."), (61, "Quarters|Already freezing"))
+    ingrid.send(Server.blackout.declare(minutes_ago))
+    tab = ingrid.open_tab("/")
+    tab.click("Show the outlook")
+    expect findings(tab) == "2 switches|{expected}"
+
+    restore(ingrid, ["Stove"])
+    expect findings(tab) == "2 switches|{expected}"
+    tab.click("Update the outlook")
+    expect findings(tab) == "1 switch|No building would freeze."
+  })
+}
+
+test "an outlook that's left on the screen counts down" with scenarios, test_tabs {
+  play(() => {
+    ingrid = quarters_and_garage()
+    set_limit(ingrid, 1)
+    ingrid.send(Server.blackout.declare(59))
+    tab = ingrid.open_tab("/")
+    tab.click("Show the outlook")
+    wait(90s)
+    expect findings(tab) == "0 switches|Quarters|Was due to freeze|Garage|Freezes in 1 h 59 min"
+  })
+}
+
+test "a switch doesn't wait for an outlook that the same page has asked for"
+    with scenarios, test_tabs {
+  play(() => {
+    ingrid = quarters_and_garage()
+    ingrid.send(Server.blackout.declare(0))
+    tab = ingrid.open_tab("/")
+    asked = board_of(ingrid).now
+    tab.set_network(:late_request(5s), only: "/_calls/outlook/")
+    tab.click("Show the outlook")
+    tab.set_network(:ok)
+    expect findings(tab) == ""
+    tab.click("Record Stove as on")
+    expect tab.has_text(css("body"), "Close its breaker now") and board_of(ingrid).now - asked < 1s
+    wait(6s)
+    expect findings(tab).contains("Garage")
+  })
+}
+
+test "the board says so when the station is too large" with scenarios, test_tabs {
+  set_time_limit(2m)
+  play(() => {
+    ingrid = quarters_and_garage()
+    for i in 0..49 { _ = add(ingrid, "Lamp {i}", "Hut", 1, 1) }
+    tab = ingrid.open_tab("/")
+    tab.click("Show the outlook")
+    expect tab.is_visible(
+      "This station is too large for the outlook, which takes up to 50 circuits."
+    )
+  })
 }
 
 // ## Against a crew who record each switch
@@ -101,23 +206,23 @@ test "the outlook is just what a crew who follow the board would see" (
 
   expect outlook.freezes.filter(it => it.is_already).map(it => it.building) == frozen.keys()
   loop {
-    board = desk.board()
-    if board.now >= end { break }
+    shown = desk.board()
+    if shown.now >= end { break }
     surge_ends =
-      board.rows.filter_map(it => if it.status is :starting(until) { some(until) } else { none })
-    var next = min(surge_ends.min() else end, board.now + 5m)
-    if board.steps.first() is some(step) and desk.switch(board.rows[step.circuit], step.to_on) {
+      shown.rows.filter_map(it => if it.status is :starting(until) { some(until) } else { none })
+    var next = min(surge_ends.min() else end, shown.now + 5m)
+    if shown.steps.first() is some(step) and desk.switch(shown.rows[step.circuit], step.to_on) {
       switches += 1
-      next = min(end, board.now + 2m)
+      next = min(end, shown.now + 2m)
     }
 
     for it in desk.board().buildings {
       if it.freezes_at is some(at) and at <= next {
-        _ = frozen.get_or_insert(it.name, max(at, board.now))
+        _ = frozen.get_or_insert(it.name, max(at, shown.now))
       }
     }
 
-    desk.wait(next - board.now)
+    desk.wait(next - shown.now)
   }
 
   expect outlook.switches == switches and outlook.freezes.size == frozen.size

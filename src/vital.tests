@@ -125,8 +125,9 @@ test "the board names them while it has other steps, and before a blackout too" 
     ingrid.send(Server.sample.load())
     mark(ingrid, "Quarters boiler")
     if each(true, false) { ingrid.send(Server.blackout.declare(0)) }
-    expect advice(ingrid) != ""
-    expect text_of(ingrid.open_tab("/"), ".vital-warning")
+    tab = ingrid.open_tab("/")
+    expect text_of(tab, ".steps li:has(.badge) strong") == "Fuel pump"
+    expect text_of(tab, ".vital-warning")
       == "Glycol pump and Quarters boiler are vital, but there's no room for them. Tell the engineer."
   })
 }

@@ -1,7 +1,8 @@
 #!/usr/bin/env python3
 # Runs the built server with a station far larger than a real one. It checks that the board is still
-# planned, and that switches which arrive together, on several cores, stay within the limit.
-import json, os, subprocess, tempfile, time, urllib.error, urllib.request
+# planned, and that switches which arrive together, on several cores, stay within the limit. Then it
+# times the outlook on 50 circuits that take thousands of switches.
+import json, os, random, subprocess, tempfile, time, urllib.error, urllib.request
 from concurrent.futures import ThreadPoolExecutor
 
 CIRCUITS = int(os.environ.get("CIRCUITS", 500))
@@ -57,8 +58,7 @@ def switch_on(row):
         return 0
 
 
-def check():
-    call("account/sign_in", email="ingrid@example.com", password="a long password")
+def check_switches():
     generator = {"limit": LIMIT, "surge_seconds": 600}
     call("blackout/set_generator", change={"was": None, "now": generator})
     list_circuits()
@@ -70,12 +70,65 @@ def check():
     assert timed_board()["load"]["drawn"] == taken
 
 
-with tempfile.TemporaryDirectory() as data:
-    settings = {"DATA": data, "ADMIN_EMAIL": "ingrid@example.com", "ADMIN_PASSWORD": "a long password"}
-    server = subprocess.Popen([os.environ["PROGRAM"]], env=os.environ | settings, stderr=subprocess.DEVNULL)
-    try:
-        wait_for_server()
-        check()
-    finally:
-        server.terminate()
-        server.wait()
+def check_marks():
+    board = call("board/current")
+    for row in board["rows"][:12]:
+        was = call("circuits/details_of", id=row["id"])
+        call("circuits/update", id=row["id"], change={"was": was, "now": was | {"is_vital": True}})
+
+    ordinary = sorted({row["building"] for row in timed_board()["rows"] if not row["is_vital"]})
+    for building in ordinary[::2]:
+        call("giving_up/give_up", blackout_id=board["blackout"]["id"], building=building)
+
+    assert ordinary and sorted(timed_board()["given_up"]) == ordinary[::2]
+
+
+def check_outlook():
+    draw = random.Random(1)
+    for i in range(50):
+        running = draw.randint(200, 3000)
+        details = {
+            "name": f"Heater {i}",
+            "building": f"Hut {i}",
+            "running": running,
+            "surge": running * draw.randint(1, 30),
+            "hours_unheated": f"{draw.uniform(0.1, 4):.2f}",
+        }
+        call("circuits/add", details=details)
+
+    call("blackout/set_generator", change={"was": None, "now": {"limit": 60_000, "surge_seconds": 5}})
+    call("blackout/declare", minutes_ago=0)
+    board = call("board/current")
+    with ThreadPoolExecutor(1) as engineer:
+        start = time.monotonic()
+        asked = engineer.submit(call, "outlook/work_out")
+        time.sleep(0.05)
+        assert switch_on(board["rows"][board["steps"][0]["circuit"]]) > 0
+        assert not asked.done(), "the switch waited for the outlook"
+        print(f"switched after {time.monotonic() - start:.2f} s")
+        switches = asked.result()["switches"]
+
+    took = time.monotonic() - start
+    print(f"foresaw {switches} switches in {took:.2f} s")
+    assert took <= 5 and switches > 5000
+
+
+def on_new_server(checks, **more_settings):
+    with tempfile.TemporaryDirectory() as data:
+        settings = {"DATA": data, "ADMIN_EMAIL": "ingrid@example.com", "ADMIN_PASSWORD": "a long password"}
+        environment = os.environ | settings | more_settings
+        server = subprocess.Popen([os.environ["PROGRAM"]], env=environment, stderr=subprocess.DEVNULL)
+        try:
+            wait_for_server()
+            call("account/sign_in", email="ingrid@example.com", password="a long password")
+            for check in checks:
+                check()
+        finally:
+            server.terminate()
+            server.wait()
+
+
+on_new_server([check_switches, check_marks])
+
+# With one core, the switch can't get by just because another is serving it.
+on_new_server([check_outlook], STET_CORES="1")

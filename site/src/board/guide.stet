@@ -125,6 +125,7 @@ pub view StepList(title: Str, board: Board, first: Size, now: Moment) {
             <strong>
               if step.to_on { "{name}" } else { "Switch off {name}" }
             </strong>
+            if board.rows[step.circuit].is_vital { " " <span class="badge primary">"vital"</span> }
             <small>{reason(step, board.rows, now)}</small>
           </div>
         </li>

@@ -9,6 +9,7 @@ import ./freeze_order { FreezeOrder }
 import ./gauge { Gauge }
 import ./guide { NextStep, StepList, VitalWarning }
 import ./headers { BlackoutHeader, StandbyHeader }
+import ./outlook_panel { OutlookPanel }
 
 view BoardScreen() at "/" in Shell {
   live me = await Server.account.me()
@@ -52,6 +53,7 @@ view LiveBoard(board: Board, rights: Rights) {
       <FreezeOrder board={board} now={@now} may_manage={rights.may_manage}/>
       <StepList title="After that" board={board} first={1} now={@now}/>
     </div>
+    <OutlookPanel key={blackout.id} now={@now}/>
     <BreakerTable board={board} now={@now} may_switch={rights.may_switch}/>
   } else {
     <StandbyHeader
@@ -63,6 +65,7 @@ view LiveBoard(board: Board, rights: Rights) {
       <FreezeOrder board={board} now={board.now}/>
       <StepList title="The order of restoration" board={board} first={0} now={board.now}/>
     </div>
+    <OutlookPanel now={board.now} is_rehearsal/>
   }
 }
 
