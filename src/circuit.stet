@@ -15,7 +15,7 @@ pub data Details {
   surge: Watts,                   // all that it draws while it starts
   needs: Text? = none,            // its prerequisite's id
   hours_unheated: Hours? = none,  // none if no building depends on it for heat
-  is_vital: Bool = false,  // her own mark, which makes others count too (vital.stet)
+  is_vital: Bool = false,         // her own mark, which makes others count too (vital.stet)
 }
 
 // The key of the name of the building that it heats, if it heats one.

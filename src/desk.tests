@@ -117,7 +117,12 @@ pub fn Desk.take_back(edit self, building: Str) -> Bool {
 
 // A crew take each step in `step_time`, and with none to take look again in five minutes. Returns
 // the switches that they made.
-pub fn Desk.follow_guide(edit self, time: Duration, step_time: Duration, check: fn(Board)) -> List<Text> {
+pub fn Desk.follow_guide(
+  edit self,
+  time: Duration,
+  step_time: Duration,
+  check: fn(Board),
+) -> List<Text> {
   end = @tx.now + time
   var made = List<Text>()
   while @tx.now < end {

@@ -75,6 +75,8 @@ view CircuitName(circuit: Listed, may_edit: Bool) {
   }
   if circuit.is_vital {
     " "
-    <span class="badge primary">if circuit.is_marked { "vital" } else { "counts as vital" }</span>
+    <span class="badge primary">
+      if circuit.is_marked { "vital" } else { "counts as vital" }
+    </span>
   }
 }

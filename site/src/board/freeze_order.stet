@@ -22,7 +22,11 @@ pub view FreezeOrder(board: Board, now: Moment, may_manage: Bool = false) {
           is_given_up = board.given_up.has(building.name)
           <BuildingRow building={building} is_given_up={is_given_up} now={now}>
             if may_manage {
-              <GiveUpButton blackout_id={blackout.id} name={building.name} is_given_up={is_given_up}/>
+              <GiveUpButton
+                blackout_id={blackout.id}
+                name={building.name}
+                is_given_up={is_given_up}
+              />
             }
           </BuildingRow>
         } else {
@@ -73,13 +77,23 @@ view GiveUpButton(blackout_id: Text, name: Text, is_given_up: Bool) {
   fn give_up() {
     (id, building) = (copy blackout_id, copy name)
     detail = "The guide will stop heating it, so it will freeze. You can take it back, but its clock runs on."
-    if await dialog.confirm("Give up {building}?", detail: detail, accept: "Give it up", is_destructive: true) {
+    if await dialog.confirm(
+      "Give up {building}?",
+      detail: detail,
+      accept: "Give it up",
+      is_destructive: true,
+    ) {
       await Server.giving_up.give_up(id, building)
     }
   }
 
   if is_given_up {
-    <button aria-label="Take back {name}" on.click={await Server.giving_up.take_back(blackout_id, name)}>"Take back"</button>
+    <button
+      aria-label="Take back {name}"
+      on.click={await Server.giving_up.take_back(blackout_id, name)}
+    >
+      "Take back"
+    </button>
   } else {
     <button aria-label="Give up {name}" on.click={await give_up()}>"Give up"</button>
   }

@@ -154,7 +154,9 @@ fn left_out(board: Board) -> List<Row> {
   var found = List<Row>()
   for i, row in board.rows {
     is_planned = board.steps.any(step => step.circuit == i)
-    if row.status is :offered | :blocked(_) and not is_planned and not row.is_given_up { found.push(row) }
+    if row.status is :offered | :blocked(_) and not is_planned and not row.is_given_up {
+      found.push(row)
+    }
   }
 
   found
@@ -162,7 +164,10 @@ fn left_out(board: Board) -> List<Row> {
 
 fn reason(step: Step, rows: [Row], now: Moment) -> Text {
   row = rows[step.circuit]
-  if step.is_unwanted { return "{row.building} has been given up, and nothing else needs this." }
+  if step.is_unwanted {
+    return "{row.building} has been given up, and nothing else needs this."
+  }
+
   given_up = if row.is_given_up { "{row.building} has been given up. " } else { "" }
   given_up + purpose_of(step, rows, now)
 }
@@ -198,6 +203,9 @@ fn stakes(goal: Row, now: Moment) -> Text {
     "{goal.building} is freezing now."
   })
 
-  if not goal.is_vital { return cold else "No heating depends on it, but there's room." }
+  if not goal.is_vital {
+    return cold else "No heating depends on it, but there's room."
+  }
+
   if cold is some(text) { "{goal.name} is vital. {text}" } else { "{goal.name} is vital." }
 }

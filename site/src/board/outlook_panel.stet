@@ -16,7 +16,11 @@ pub view OutlookPanel(now: Moment, is_rehearsal: Bool = false) {
     </header>
     <div class="stack" aria-live="polite">
       if @shown is some(shown) {
-        <Findings findings={shown} now={if is_rehearsal { shown.at } else { max(now, shown.at) }} is_rehearsal={is_rehearsal}/>
+        <Findings
+          findings={shown}
+          now={if is_rehearsal { shown.at } else { max(now, shown.at) }}
+          is_rehearsal={is_rehearsal}
+        />
       } else {
         <p class="muted">"See which buildings would freeze if the crew followed the guide."</p>
       }
@@ -26,7 +30,8 @@ pub view OutlookPanel(now: Moment, is_rehearsal: Bool = false) {
 
 view Findings(findings: Outlook, now: Moment, is_rehearsal: Bool) {
   <p>
-    "Following the guide would take " <strong>{findings.switches.with_noun("switch", "switches")}</strong> "."
+    "Following the guide would take "
+    <strong>{findings.switches.with_noun("switch", "switches")}</strong> "."
   </p>
   if findings.freezes.is_empty() {
     <p class="alert success">"No building would freeze."</p>
