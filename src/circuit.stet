@@ -19,7 +19,12 @@ pub data Details {
 }
 
 // The key of the name of the building that it heats, if it heats one.
-pub fn Details.heats(self) -> Text? { @hours_unheated.map(_ => unicode.name_key(@building)) }
+pub fn Details.heats(self) -> Text? {
+  // The rules and the mutations both rest on this, so only this claim would notice a slip in it.
+  claim if @hours_unheated is none { result is none } else { result == unicode.name_key(@building) }
+
+  @hours_unheated.map(_ => unicode.name_key(@building))
+}
 
 // How long its building can go without it, starting from warm.
 pub fn Details.endurance(self) -> Duration? {

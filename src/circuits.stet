@@ -64,6 +64,8 @@ pub fn insert(edit db: State, edit tx: Tx, details: Details) -> Text {
     chains.all_end(db.circuits.contents())
   }
 
+  claim every key in db.given_up { (old db).given_up.has(key) }
+
   id = tx.new_id()
   check_details(db, id, details)
   db.circuits.insert(id, Circuit { details })

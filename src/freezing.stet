@@ -2,7 +2,7 @@
 // shrinks at the same rate with it. It freezes when that reaches the time that it can go unheated.
 import unicode
 import server/backend { Now }
-import ./circuit { Circuit }
+import ./circuit { Circuit, Details }
 
 // `began` is when the power failed.
 pub fn chill(circuit: Circuit, began: Moment, now: Moment) -> Duration {
@@ -168,4 +168,14 @@ pub proof fn waiting_wins_no_time(circuit: Circuit, began: Now, earlier: Now, la
   require (circuit.last_switch?.chill else 0s) >= 0s  // `State.rules` saves only what `chill` gave.
 
   claim is_no_later(deadline(circuit, began, later), deadline(circuit, began, earlier))
+}
+
+pub proof fn vital_mark_changes_no_countdown(
+  circuit: Circuit,
+  is_vital: Bool,
+  began: Now,
+  now: Now,
+) {
+  spec marked = Circuit { ..circuit, details: Details { ..circuit.details, is_vital } }
+  claim deadline(marked, began, now) == deadline(circuit, began, now)
 }

@@ -16,6 +16,8 @@ export mutation give_up(
   blackout_id: Text,
   building: Text,
 ) {
+  claim leaves_clocks_alone(old db, db)
+
   access.check_engineer(tx)
   (key, name) = find(db, blackout_id, building)
   if db.given_up.has(key) { fail calls.invalid("{name} has already been given up.") }
@@ -35,11 +37,20 @@ export mutation take_back(
   blackout_id: Text,
   building: Text,
 ) {
+  claim leaves_clocks_alone(old db, db)
+
   access.check_engineer(tx)
   (key, name) = find(db, blackout_id, building)
   if not db.given_up.has(key) { fail calls.invalid("{name} isn't given up.") }
   db.given_up.retain(other => other != key)
   log.write(edit db, edit tx, :took_back(name))
+}
+
+// The countdowns, and what a technician may record, are worked out from just these.
+spec fn leaves_clocks_alone(before: State, after: State) -> Bool {
+  identical(after.circuits, before.circuits)
+    and after.blackout == before.blackout
+    and after.generator == before.generator
 }
 
 // Call this after each change to the list of circuits, which it may refuse.
@@ -57,6 +68,14 @@ fn names_of(circuits: [Circuit]) -> Text { circuits.map(circuit => circuit.name(
 
 // Returns the building's key, and its name as the list spells it.
 fn find(db: State, blackout_id: Str, building: Str) -> (Text, Text) {
+  claim if succeeds {
+    db.blackout is not none and result.0 == unicode.name_key(result.1)
+  }
+
+  claim if succeeds {
+    db.circuits.all().values().any(it => it.details.heats() == result.0)
+  }
+
   if db.blackout?.id != blackout_id { fail calls.invalid("That blackout isn't under way.") }
   key = unicode.name_key(building)
   heater = heater_of(db, key) else fail calls.invalid("No circuit on the list heats that building.")
@@ -64,10 +83,21 @@ fn find(db: State, blackout_id: Str, building: Str) -> (Text, Text) {
 }
 
 fn heater_of(db: State, key: Str) -> Circuit? {
+  claim if result is some(heater) { heater.details.heats() == key }
+  claim (result is none)
+    == db.circuits.all().values().all(circuit => circuit.details.heats() != key)
+
   copy db.circuits.all().values().first_where(circuit => circuit.details.heats() == key)
 }
 
 fn vital_heaters_given_up(db: State) -> List<Circuit> {
+  spec saved = db.circuits.all().to_map()
+  claim if result.is_empty() and not db.given_up.is_empty() {
+    every id, circuit in saved {
+      not (vital.counted(saved).has(id) and db.heats_given_up(circuit))
+    }
+  }
+
   if db.given_up.is_empty() { return [] }
   circuits = db.circuits.all().to_map()
   vital_ids = vital.counted(circuits)

@@ -209,20 +209,13 @@ fn has_heater(db: State, key: Str) -> Bool {
 
 // A mark that lapses has no entry of its own.
 pub fn decisions_are_logged(before: State, after: State) -> Bool {
-  after.given_up.all(key => before.given_up.has(key) or logs_decision(before, after, key))
-    and before.given_up.all(key => {
-      after.given_up.has(key)
-        or logs_decision(before, after, key)
-        or after.blackout is none
-        or not has_heater(after, key)
-    })
-}
+  only_lapses = after.given_up.all(key => before.given_up.has(key)) and before.given_up.all(key => {
+    after.given_up.has(key) or after.blackout is none or not has_heater(after, key)
+  })
 
-// `entries_are_true` checks which way it went.
-fn logs_decision(before: State, after: State, key: Str) -> Bool {
-  not after.log.all_changes(before.log, (_, _, entry) => match entry?.event {
-    some(:gave_up(name)) | some(:took_back(name)) => unicode.name_key(name) != key
-    else => true
+  // `entries_are_true` checks the entry's building, and which way it went.
+  only_lapses or not after.log.all_changes(before.log, (_, _, entry) => {
+    entry?.event is not some(:gave_up(_) | :took_back(_))
   })
 }
 
@@ -231,11 +224,17 @@ pub fn given_up_marks_lapse(before: State, after: State) -> Bool {
     return after.given_up.all(key => before.blackout is none and before.given_up.has(key))
   }
 
-  adds_no_clash(before, after) or after.given_up.all(key => has_heater(after, key))
+  is_same_list = list_is_unchanged(before, after)
+  after.given_up.all(key => (is_same_list and before.given_up.has(key)) or has_heater(after, key))
 }
 
 pub fn no_vital_heater_is_given_up(before: State, after: State) -> Bool {
-  if after.given_up.is_empty() or adds_no_clash(before, after) { return true }
+  if after.blackout is none { return true }  // `given_up_marks_lapse` deals with that.
+  has_new_mark = after.given_up.any(key => not before.given_up.has(key))
+  if after.given_up.is_empty() or (list_is_unchanged(before, after) and not has_new_mark) {
+    return true
+  }
+
   circuits = after.circuits.all().to_map()
   vital_ids = vital.counted(circuits)
   not circuits.any((id, circuit) => {
@@ -243,11 +242,6 @@ pub fn no_vital_heater_is_given_up(before: State, after: State) -> Bool {
       and circuit.details.hours_unheated is not none
       and is_given_up(after, circuit.details.building)
   })
-}
-
-// The marks and the list agree as well as they did, if the list is the same and no mark is new.
-fn adds_no_clash(before: State, after: State) -> Bool {
-  list_is_unchanged(before, after) and after.given_up.all(key => before.given_up.has(key))
 }
 
 // ## Prerequisites

@@ -23,6 +23,7 @@ export mutation load(_user: User, edit db: State, edit tx: Tx) {
   var ids = Map<Sample, Text>()
   for sample in Sample.all {
     invariant db.blackout is none and identical(db.log, (old db).log)
+    invariant every key in db.given_up { (old db).given_up.has(key) }
     invariant chains.all_end(db.circuits.contents())
 
     needs = prerequisite(sample).map(earlier => copy ids[earlier])

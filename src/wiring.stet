@@ -13,7 +13,7 @@ pub data Node {
   time_left: Duration?,
   is_on: Bool,
   building: Text? = none,
-  is_vital: Bool = false,  // If it is, so is its prerequisite.
+  is_vital: Bool = false,     // If it is, so is its prerequisite.
   is_given_up: Bool = false,  // If its building is, it has no `time_left`.
   starts: Timing = :any_time,
 }
@@ -22,7 +22,9 @@ pub fn Node.extra_surge(self) -> Int { @surge - @running }
 
 pub fn total_running(nodes: [Node], group: [Size]) -> Int { group.sum(i => nodes[i].running) }
 
-pub fn load(nodes: [Node]) -> Int { nodes.sum(node => if node.is_on { node.running } else { 0 }) }
+pub fn load(nodes: [Node]) -> Int {
+  nodes.sum(node => if node.is_on { node.running } else { 0 })
+}
 
 // The station as it would be with every ordinary circuit switched off.
 pub fn without_ordinary(nodes: [Node]) -> List<Node> {
@@ -44,7 +46,7 @@ pub type Group {
   nodes: [Node],
   members: List<Size>,
   dependents: List<Int>,  // how many members need each circuit
-  later: Int,  // how many members start later
+  later: Int,             // how many members start later
   pub readonly running: Int,
 }
 
