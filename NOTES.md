@@ -75,9 +75,9 @@ The records:
 - The engineer can mark a circuit as vital at any time, and none starts marked. In a blackout that's logged as a correction.
 - A building is given up by its name, whatever its case, after the engineer confirms. The mark lapses, with no entry of its own in the log, when the blackout ends or the building has no heater left.
 - Giving up a building that has a vital heater is refused, as is any change to the list that would make a given-up building's heater vital. Both refusals name the heater and the building.
-- A given-up building keeps its clock and its place in the freeze order. Its heaters are only planned as prerequisites, and aren't named as having no room. Any that nothing on or planned needs goes off first, unless a building that's short of time can be started without waiting for that.
+- A given-up building keeps its clock and its place in the freeze order. Its heaters are only planned as prerequisites, and aren't named as having no room. Any that nothing on or planned needs goes off first, unless a building that's short of time can be started without waiting for that. One that nothing on needs also gives its room to any circuit that comes sooner in the plan.
 - The outlook follows the guide for 48 hours from when it's asked for, or between blackouts from a failure at that moment. Each step takes the surge time, and with nothing to do it looks again in five minutes. It declines a station of more than 50 circuits.
-- The outlook lists each building once, at the first time that the board would show it as freezing. It stays as it was worked out until it's asked for again, and goes when a blackout is declared or ended.
+- The outlook lists each building once, at the first time that the board would show it as freezing. It's only worked out again on request, though in a blackout its times count down. It goes when a blackout is declared or ended.
 - The plan is advice. A technician may record any switch that the rules allow.
 - A technician can record that the generator has tripped, which marks every circuit as off.
 - People can change their own names to any other, even a colleague's, and the log shows each person's present one.

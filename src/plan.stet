@@ -111,6 +111,8 @@ fn without_unwanted(
     i => plan.held.has(i) or not (nodes[i].is_vital or nodes[i].is_given_up)
   )
   for_both = plan.best_for(goals, surge_time).steps
+
+  // If no ordinary circuit comes into it, the vital ones keep just the order that they had alone.
   is_mixed = for_both.any(step => step.goal is not none and not nodes[step.circuit].is_vital)
   if is_mixed or not can_take(vital.steps, nodes, limit) { for_both } else { vital.steps }
 }
