@@ -18,6 +18,11 @@ pub fn write(edit db: State, edit tx: Tx, event: Event) {
 // The server can't know the true time, but a clock that's well behind this blackout's log has been
 // set back. The newest entry needn't have the latest time.
 pub fn is_ahead_of_clock(db: State, now: Moment) -> Bool {
+  // The board's claim about its warning is proved from this.
+  claim result == any key: (Text, Text) {
+    key.0 == db.blackout?.id and db.log.row(key) is some(entry) and entry.at - now > 1m
+  }
+
   blackout = db.blackout else return false
   db.log.all().under(blackout.id).values().any(entry => entry.at - now > 1m)
 }
