@@ -3,19 +3,20 @@
 ## Open questions
 The brief doesn't settle these. Each has the answer that the app gives today.
 
-1. **May an ordinary heater start during a break in vital heat?** It doesn't, since the vital heater would stay off longer for its sake. So a break serves vital buildings or ordinary ones, and never both. An ordinary building whose surge only fits while a vital heater is off is left to freeze, and the board says to tell the engineer.
+1. **May an undo put the generator over its limit, or a circuit on before its prerequisite?** It may not, since the rules below outrank it. So it's refused if the circuit's room has gone since the switch-off, if the generator was already overloaded, or if its prerequisite is off or still starting. The breaker is then closed while the board shows it as off, so the refusal says to open it. The alternative is to save the undo as a measurement is saved, and show the overload.
 
 ## Rules that always hold
 Who may do what:
 - Only people whom an engineer has invited can see anything.
 - The **crew** see the board, the outlook, the circuits and the log, and change none of them.
-- **Technicians** also record switches and measured loads.
+- **Technicians** also record switches and measured loads, and undo their own switch-offs.
+- Only the person who recorded a switch-off can undo it, once, and within five minutes. Not even an engineer can undo someone else's.
 - **Engineers** also list the circuits and mark them as vital, set the generator's limit, declare and end a blackout, give up buildings and take them back, and manage people. Only they see email addresses. Nothing else is private.
 - An unused password link stops working, for good, once the engineer who made it is disabled or demoted.
 
 The generator:
-- A circuit is only offered, or recorded as on, during a blackout, when its prerequisite is on and has finished starting, and its surge fits on top of the running load.
-- No switch takes the generator over its limit, even if two technicians act at once. A circuit that's still starting counts at its surge.
+- A circuit is only offered, or recorded as on, during a blackout, when its prerequisite is on and has finished starting, and its surge fits on top of the running load. An undo starts no new surge, so it only needs room for what the circuit is already drawing.
+- No switch or undo takes the generator over its limit, even if two technicians act at once. A circuit that's still starting counts at its surge.
 - A circuit is never on while its prerequisite is off, or while there's no blackout.
 - A circuit that's on can't be removed.
 - A measured load replaces the estimate in every sum. During a blackout, nothing but a measurement changes it.
@@ -35,6 +36,7 @@ The records:
 - A circuit's prerequisite exists, and no circuit needs itself, however indirectly.
 - There's one blackout at a time, and its start never changes.
 - Every switch is logged with its circuit and which way it went, under the account of whoever recorded it, and the log is never rewritten.
+- Every undo is logged, under the account of whoever made it.
 - Giving up a building and taking it back are both logged.
 
 ## Other rules
@@ -58,6 +60,9 @@ The records:
 - After a drill or a mistaken blackout, an engineer can mark all the buildings as warm. That can't be done during a blackout, and isn't logged.
 - An engineer can load a sample station while the list is empty and there's no blackout. It keeps a limit that has already been set.
 - Technicians record a switch-on before they close the breaker, and a switch-off after they've opened it.
+- For five minutes after a switch-off, its row has an Undo button for whoever recorded it, on any device and through a restart. They confirm that the breaker was never opened, and aren't told to close it. Nothing else can be undone, and nor can a switch-off that an earlier release recorded.
+- The chance to undo ends once that circuit is switched again, a trip is reported or the blackout ends. There's none while the server's clock is earlier than the switch-off. An undo that's refused says why, and doesn't use up the chance.
+- After an undo, the building counts as heated from the undo, and not from the switch-off. A circuit that was switched off while it was starting counts at its surge until that would have ended, and needs room for it.
 - After a switch-on, the page asks the server how long the surge's room is still held, and says to close the breaker within that time. If that's under 3 seconds, the generator is over its limit or the server can't be reached, it says to leave the breaker open.
 - The go-ahead goes for good once the technician's board shows that circuit as off or switched again, the generator over its limit or the blackout ended. It does so on any screen. They're then told to leave the breaker open, even if it had faded by itself, unless they dismissed it, or recorded the circuit as off or the trip themselves.
 - Loads are measured during a blackout. A measurement lasts into later ones, until there's another or the engineer changes the estimate between blackouts. The circuit's form says whether a new estimate will discard it. A circuit that's removed takes its measurement with it. The page asks about one that's under half or over twice the load that it replaces.
@@ -68,7 +73,8 @@ The records:
 - For a building that's at risk and doesn't fit, the plan switches off circuits that heat nothing, and then heaters whose buildings would last at least an hour longer. In an overload it switches off whichever are least urgent.
 - If that doesn't make room, the plan advises a short break: other heaters go off, with any prerequisites that have to, the surge starts, and they go on again. Each has to fit again, and its building has to have five minutes left at its turn, by the first of its heaters to run out. Otherwise the board says to tell the engineer.
 - One break serves as many buildings at risk as it can. It waits for an overload to end, and for any other heater that it would leave with under five minutes.
-- Once a step of a break has been recorded, the guide keeps to the rest, however slow the crew are. It only plans afresh after a trip, if a step can no longer be taken, if a paused heater's building would run out, or if the marks rule out a step. They rule out one that's for a given-up building, that switches off a vital circuit against the rule above, or that starts an ordinary circuit which would then go off for a vital one.
+- A break serves vital buildings or ordinary ones, and never both, so no ordinary heater starts during a break in vital heat. An ordinary building whose surge only fits while a vital heater is off is left to freeze, and the board says to tell the engineer.
+- Once a step of a break has been recorded, the guide keeps to the rest, however slow the crew are. It only plans afresh after a trip, if one of that break's own switch-offs is undone, if a step can no longer be taken, if a paused heater's building would run out, or if the marks rule out a step. They rule out one that's for a given-up building, that switches off a vital circuit against the rule above, or that starts an ordinary circuit which would then go off for a vital one.
 - Those rules for the plan apply among the vital circuits, and among the ordinary ones. The vital ones get their room first. Ordinary ones go off for them at once, least urgent first and no more than it takes, even if a building then freezes, and come back if they fit. In an overload the vital ones go last.
 - Whatever gets room starts in the usual order, so an urgent ordinary heater can start before a vital circuit, provided that the vital ones still fit.
 - If the plan has no room for a vital circuit, nothing goes off for it. The board names it and says to tell the engineer, between blackouts too.
