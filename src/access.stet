@@ -2,6 +2,7 @@
 // changing it. Exports ask here, and don't test the user themselves.
 import calls
 import server/backend { Tx, User }
+import ./circuit { Switch }
 import ./roles { Role }
 
 // The page offers only what these allow.
@@ -21,4 +22,11 @@ pub fn check_engineer(tx: Tx) {
 
 pub fn check_technician(tx: Tx) {
   if not is_technician(tx.role) { fail calls.forbidden("Only a technician can record that.") }
+}
+
+// Not even an engineer can know that someone else's breaker was never opened.
+pub fn check_recorded_by_caller(tx: Tx, switch: Switch) {
+  if switch.by != tx.user_id {
+    fail calls.forbidden("Only the person who recorded a switch-off can undo it.")
+  }
 }

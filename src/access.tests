@@ -6,7 +6,7 @@ import ./circuits { revise }
 import ./main { play }
 import ./people { crew, id_of, technician }
 import ./station {
-  add, board_of, end_blackout, give_up, measure, off, on, set_limit, take_back, trip,
+  add, board_of, end_blackout, give_up, measure, off, on, set_limit, take_back, trip, undo,
 }
 import ./blackout
 import ./sample
@@ -40,6 +40,8 @@ fn set_up_users(name: Str) -> Customer {
   ingrid.send(Server.blackout.declare(0))
   tech.send(on(tech, "Pump {name}"))
   tech.send(measure(tech, "Pump {name}", 90))
+  tech.send(off(tech, "Pump {name}"))
+  tech.send(undo(tech, "Pump {name}"))
   tech.send(off(tech, "Pump {name}"))
   tech.send(on(tech, "Pump {name}"))
   tech.send(trip(tech))
@@ -116,6 +118,11 @@ fn record_one_of_everything(actor: TestClient, bo: TestClient, outsiders: [TestC
   late_presses = [on(bo, "HF radio"), off(bo, "Fuel pump"), measure(bo, "HF radio", 500), trip(bo)]
   for name in ["HF radio", "Fuel pump"] { actor.send(on(actor, name)) }
   actor.send(off(actor, "Fuel pump"))
+  late_undo = undo(bo, "Fuel pump")
+  for outsider in outsiders { expect outsider.send(late_undo) fails _ }
+  actor.send(late_undo)
+  for outsider in outsiders { expect outsider.send(late_undo) fails _ }
+  actor.send(off(actor, "Fuel pump"))
   actor.send(measure(actor, "HF radio", 700))
   actor.send(give_up(actor, "Galley"))
   engineers_calls = [
@@ -133,6 +140,8 @@ fn record_one_of_everything(actor: TestClient, bo: TestClient, outsiders: [TestC
   expect set_limit(bo, 30_000) fails _
   set_limit(actor, 30_000)
   actor.send(take_back(actor, "Galley"))
+  bo.send(off(bo, "HF radio"))
+  bo.send(undo(bo, "HF radio"))
   bo.send(off(bo, "HF radio"))
   bo.send(on(bo, "HF radio"))
   bo.send(measure(bo, "HF radio", 500))

@@ -79,7 +79,7 @@ fn clear_switches(edit db: State, began: Moment, now: Moment) {
 
 fn on_main_power(circuit: Circuit, began: Moment, now: Moment) -> Circuit {
   left_cold = LeftCold { at: now, chill: freezing.chill(circuit, began, now) }
-  Circuit { ..circuit, last_switch: none, left_cold }
+  Circuit { ..circuit, last_switch: none, left_cold, undo_chance: none }
 }
 
 // For after a drill, or a blackout that was declared by mistake.

@@ -46,12 +46,18 @@ pub data Switch { id: Text, position: Position, at: Moment, by: Text, chill: Dur
 // How cold its building was when the last blackout ended.
 pub data LeftCold { at: Moment, chill: Duration }
 
+// What it takes to put a circuit back as it was before a switch-off.
+pub data UndoChance { surge_ends: Moment }
+
+pub const undo_window = 5m
+
 // A circuit that has no `last_switch` has been off since the blackout began.
 pub data Circuit {
   details: Details,
   measured: Watts? = none,
   last_switch: Switch? = none,
   left_cold: LeftCold? = none,
+  undo_chance: UndoChance? = none,  // from a switch-off until the next switch, or a trip
 }
 
 pub fn Circuit.name(self) -> Text { @details.name }

@@ -75,6 +75,7 @@ fn describe(event: Event) -> Text {
     :ended => "Ended the blackout"
     :switched_on(name) => "Switched on {name}"
     :switched_off(name) => "Switched off {name}"
+    :undid_switch_off(name) => "Undid the switch-off of {name}"
     :measured(name, watts) => "Measured {name} at {words.watts(watts)}"
     :tripped => "Reported that the generator tripped"
     :set_generator(limit, seconds) =>

@@ -37,12 +37,14 @@ fn circuits_are_unchanged(before: State, after: State) -> Bool {
 // ## The generator
 
 // A circuit that comes on fits on top of all that was drawn before. It then counts at its surge for
-// the whole of the generator's surge time, which no later change can cut short while it's on.
+// the whole of the generator's surge time, which no later change can cut short while it's on. An
+// undo starts no surge, and `stays_within_limit` sees that there's room for it.
 pub fn surges_fit(before: State, after: State, now: Moment) -> Bool {
   after.circuits.all_changes(before.circuits, (_, old_row, new_row) => {
     circuit = new_row else return true
     if not circuit.is_on() { return true }
     if is_on(old_row) { return old_row?.last_switch == circuit.last_switch }
+    if logs_undo(before, after, circuit) { return true }
 
     generator = before.generator else return false
     before.blackout is not none
@@ -83,6 +85,40 @@ fn total_draw(db: State, now: Moment) -> Int {
 }
 
 fn is_on(row: Circuit?) -> Bool { row is some(circuit) and circuit.is_on() }
+
+// ## Undoing a switch-off
+
+// The circuit goes back to the position that it had, so what's left of its surge still counts.
+pub fn undos_are_own_and_prompt(before: State, after: State, user_id: Str, now: Moment) -> Bool {
+  after.circuits.all_changes(before.circuits, (_, was, new_row) => {
+    circuit = new_row else return true
+    if is_on(was) or not circuit.is_on() or not logs_undo(before, after, circuit) { return true }
+
+    (some(switch_off), some(chance)) = (was?.last_switch, was?.undo_chance) else return false
+    before.blackout is not none
+      and switch_off.by == user_id
+      and 0s <= now - switch_off.at < 5m
+      and circuit.last_switch?.position == some(:on(chance.surge_ends))
+  })
+}
+
+// An undo is a switch too, so it uses up its chance. `entries_are_true` has a trip end them all.
+pub fn undo_chances_follow_switch_offs(before: State, after: State, user_id: Str) -> Bool {
+  after.circuits.all_changes(before.circuits, (_, was, new_row) => {
+    circuit = new_row else return true
+    chance = circuit.undo_chance else return true
+    if circuit.last_switch == was?.last_switch { return was?.undo_chance == chance }
+
+    was?.last_switch?.position == some(:on(chance.surge_ends))
+      and not circuit.is_on()
+      and circuit.last_switch?.by == user_id
+      and logs(before, after, :switched_off(circuit.name()))
+  })
+}
+
+fn logs_undo(before: State, after: State, circuit: Circuit) -> Bool {
+  logs(before, after, :undid_switch_off(circuit.name()))
+}
 
 // ## The blackout
 
@@ -159,7 +195,9 @@ pub fn switches_are_logged(before: State, after: State) -> Bool {
   after.circuits.all_changes(before.circuits, (_, was, new_row) => {
     circuit = new_row else return true
     if is_on(was) == circuit.is_on() { return true }
-    if circuit.is_on() { return logs(before, after, :switched_on(circuit.name())) }
+    if circuit.is_on() {
+      return logs(before, after, :switched_on(circuit.name())) or logs_undo(before, after, circuit)
+    }
 
     before.blackout is none
       or logs(before, after, :switched_off(circuit.name()))
@@ -182,9 +220,9 @@ pub fn entries_are_true(before: State, after: State, now: Moment) -> Bool {
 
 fn has_happened(before: State, after: State, event: Event) -> Bool {
   match event {
-    :switched_on(name) => is_switched(before, after, name, to_on: true)
+    :switched_on(name) | :undid_switch_off(name) => is_switched(before, after, name, to_on: true)
     :switched_off(name) => is_switched(before, after, name, to_on: false)
-    :tripped => after.circuits.all().values().all(circuit => not circuit.is_on())
+    :tripped => after.circuits.all().values().all(it => not it.is_on() and it.undo_chance is none)
     :declared => before.blackout is none
     :ended => after.blackout is none
     :gave_up(name) => is_given_up(after, name) and not is_given_up(before, name)

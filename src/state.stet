@@ -41,6 +41,7 @@ pub type Event =
   | removed(circuit: Text)
   | gave_up(building: Text)
   | took_back(building: Text)
+  | undid_switch_off(circuit: Text)
 
 // `running` and `limit` are the generator's, just after the event.
 pub data Entry { at: Moment, by: Text, event: Event, running: Int, limit: Int }
@@ -149,6 +150,18 @@ pub State is saved_state.Stored {
       rules.surges_fit(before, after, tx.now),
     )
     proved require kept_surges
+
+    kept_undos = tx.keeps_rule(
+      "a switch-off is only undone by whoever recorded it, within five minutes",
+      rules.undos_are_own_and_prompt(before, after, tx.user_id, tx.now),
+    )
+    proved require kept_undos
+
+    kept_chances = tx.keeps_rule(
+      "only a switch-off can be undone, and only until the next switch",
+      rules.undo_chances_follow_switch_offs(before, after, tx.user_id),
+    )
+    proved require kept_chances
 
     kept_waits = tx.keeps_rule(
       "a circuit only comes on once its prerequisite has finished starting",

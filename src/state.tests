@@ -1,6 +1,6 @@
 // These tests break each rule on purpose. The mutations never do, so nothing else would notice if a
 // rule were weakened or removed.
-import ./circuit { Details, LeftCold, Switch, Watts }
+import ./circuit { Details, LeftCold, Switch, UndoChance, Watts }
 
 fn circuit(name: Str, running: Watts, surge: Watts, needs: Text? = none) -> Circuit {
   Circuit { details: Details { name, building: "Hut", running, surge, needs } }
@@ -369,5 +369,105 @@ test "giving up a building and taking it back are logged, and only if they happe
   other: List<Text> = if is_given_up { [] } else { ["hut"] }
   expect broken_rule(:engineer, db => db.given_up = other, before: before).contains("are logged")
   expect broken_rule(:engineer, db => force_entry(edit db, event), before: before)
+    .contains("says what happened")
+}
+
+// The pump was switched off `ago`, long after its surge.
+fn pump_off(by: Str = "ann", ago: Duration = 0s, limit: Watts = 1_000) -> State {
+  var db = in_blackout(limit)
+  last_switch = Switch { id: "3", position: :off, at: Moment.epoch() - ago, by, chill: 0s }
+  undo_chance = UndoChance { surge_ends: Moment.epoch() - 1h }
+  db.circuits.put("pump", Circuit { ..pump, last_switch, undo_chance })
+  db
+}
+
+// Undoes that without any of the mutation's checks.
+fn force_undo(
+  edit db: State,
+  surge_ends: Moment = Moment.epoch() - 1h,
+  event: Event = :undid_switch_off("Pump"),
+) {
+  now = Moment.epoch()
+  chill = max(0s, now - (db.circuits.get("pump")?.last_switch?.at else now))
+  last_switch = Switch { id: "4", position: :on(surge_ends), at: now, by: "ann", chill }
+  db.circuits.put("pump", Circuit { ..pump, last_switch })
+  force_entry(edit db, event)
+}
+
+fn rule_against_undo(before: State) -> Text {
+  broken_rule(:engineer, db => force_undo(edit db), before: before)
+}
+
+fn force_chance(edit db: State, chance: UndoChance?) {
+  _ = db.circuits.update("pump", row => row.undo_chance = chance)
+}
+
+test "a switch-off is only undone by whoever recorded it, within five minutes" {
+  rule = "by whoever recorded it"
+  expect rule_against_undo(pump_off(ago: each(0s, 5m - 1ms))) == ""
+  expect rule_against_undo(pump_off(ago: each(5m, -1ms))).contains(rule)
+  expect rule_against_undo(pump_off(by: "bo")).contains(rule)
+  expect rule_against_undo(in_blackout(9_000)).contains(rule)
+
+  var before = pump_off()
+  force_chance(edit before, none)
+  expect rule_against_undo(before).contains(rule)
+}
+
+test "an undo needs room for its load, and doesn't cut a surge short" {
+  expect rule_against_undo(pump_off(limit: 999)).contains("over its limit")
+  var before = pump_off(limit: 2_999)
+  surge_ends = Moment.epoch() + 1s
+  force_chance(edit before, UndoChance { surge_ends })
+  expect rule_against_undo(before).contains("by whoever recorded it")
+  expect broken_rule(:engineer, db => force_undo(edit db, surge_ends: surge_ends), before: before)
+    .contains("over its limit")
+}
+
+test "an undo is logged as one, and only if it happened" {
+  event: Event = each(:switched_on("Pump"), :undid_switch_off("Boiler"), :corrected("Pump"))
+  expect broken_rule(:engineer, db => force_undo(edit db, event: event), before: pump_off())
+    .contains("its surge fits")
+  expect broken_rule(
+    :engineer,
+    db => force_entry(edit db, :undid_switch_off("Pump")),
+    before: pump_off(),
+  ).contains("says what happened")
+}
+
+// Takes the pump off, leaves a chance to put it back until `surge_ends`, and logs `event`.
+fn force_off_with_chance(
+  edit db: State,
+  surge_ends: Moment = Moment.epoch() + 30s,
+  by: Str = "ann",
+  event: Event = :switched_off("Pump"),
+) {
+  last_switch = Switch { id: "5", position: :off, at: Moment.epoch(), by, chill: 0s }
+  db.circuits.put("pump", Circuit { ..pump, last_switch, undo_chance: UndoChance { surge_ends } })
+  force_entry(edit db, event)
+}
+
+test "only a switch-off gives a chance to undo, which is its own recorder's" {
+  rule = "only a switch-off can be undone"
+  var before = in_blackout(9_000)
+  force_on(edit before, "pump")
+  expect broken_rule(:engineer, db => force_off_with_chance(edit db), before: before) == ""
+  expect broken_rule(
+    :engineer,
+    db => match each(0..4) {
+      0 => force_off_with_chance(edit db, surge_ends: Moment.epoch())
+      1 => force_off_with_chance(edit db, by: "bo")
+      2 => force_off_with_chance(edit db, event: :tripped)
+      else => force_chance(edit db, UndoChance { surge_ends: Moment.epoch() })
+    },
+    before: before,
+  ).contains(rule)
+}
+
+test "the chance to undo ends with the next switch or a trip" {
+  before = pump_off(limit: 9_000)
+  expect broken_rule(:engineer, db => force_on(edit db, "pump"), before: before)
+    .contains("until the next switch")
+  expect broken_rule(:engineer, db => force_entry(edit db, :tripped), before: before)
     .contains("says what happened")
 }

@@ -74,6 +74,10 @@ pub fn off(client: TestClient, name: Str) -> ExportCall<()> {
   Server.switching.switch_off(Seen.of(row_of(client, name).breaker))
 }
 
+pub fn undo(client: TestClient, name: Str) -> ExportCall<()> {
+  Server.switching.undo_switch_off(Seen.of(row_of(client, name).breaker))
+}
+
 pub fn trip(client: TestClient) -> ExportCall<()> {
   closed = board_of(client).rows.filter(row => row.status is :on | :starting(_))
   Server.switching.trip(Seen.of(closed.map(row => row.breaker)))

@@ -6,7 +6,7 @@ import ../share/words
 import ./access
 import ./account
 import ./advice
-import ./circuit { Circuit, Position, Switch, Watts }
+import ./circuit { Circuit, Position, Switch, UndoChance, Watts, undo_window }
 import ./circuits
 import ./freezing
 import ./generator { Obstacle }
@@ -66,10 +66,53 @@ export mutation switch_off(_user: User, edit db: State, edit tx: Tx, seen: Seen<
 
   began = current_blackout(db).began
   db.rest_of_break = advice.break_after_switch_off(db, id, began, tx.now)
+  :on(surge_ends) = circuit.last_switch?.position else panic("it's on")
   record(edit circuit, :off, edit tx, began)
+  circuit.undo_chance = UndoChance { surge_ends }
   db.circuits.put(id, circuit)
   prove every it in db.circuits.all().values() { not it.is_on() or it.details.needs != id }
   log.write(edit db, edit tx, :switched_off(circuit.name()))
+}
+
+// The breaker was never opened, so there's no new surge, though the last one may not have passed.
+export mutation undo_switch_off(_user: User, edit db: State, edit tx: Tx, seen: Seen<Breaker>) {
+  access.check_technician(tx)
+  id = seen.value.circuit_id
+  var circuit = circuit_to_switch(db, seen, to_on: true)
+  chance = chance_to_undo(circuit, tx)
+  record(edit circuit, :on(chance.surge_ends), edit tx, current_blackout(db).began)
+
+  // While it was recorded as off, its room may have gone, or its prerequisite.
+  generator = db.generator else panic("a blackout is only declared once there's a generator")
+  (load, watts) = (db.load(generator, tx.now), circuit.draw(tx.now))
+  if load.obstacle(watts, db.prerequisite_position(circuit), tx.now) is some(obstacle) {
+    fail undo_refusal(circuit, explain_undo(db, circuit, obstacle))
+  }
+
+  db.circuits.put(id, circuit)
+  log.write(edit db, edit tx, :undid_switch_off(circuit.name()))
+}
+
+fn chance_to_undo(circuit: Circuit, tx: Tx) -> UndoChance {
+  (some(switch), some(chance)) = (circuit.last_switch, circuit.undo_chance) else fail calls.invalid(
+    "Only a switch-off can be undone, and not once a trip has been reported."
+  )
+
+  access.check_recorded_by_caller(tx, switch)
+  if tx.now < switch.at {
+    fail undo_refusal(circuit, "The server's clock has been set back since the switch-off.")
+  }
+
+  if tx.now >= switch.at + undo_window {
+    fail undo_refusal(circuit, "The five minutes for an undo have passed.")
+  }
+
+  chance
+}
+
+// Its load is on the generator, and in none of the sums.
+fn undo_refusal(circuit: Circuit, reason: Str) -> calls.CallError {
+  calls.invalid("{reason} {circuit.name()} is still recorded as off, so open its breaker.")
 }
 
 // When the generator trips, everything goes dark at once. `seen` has the circuits that were on, so
@@ -111,8 +154,9 @@ fn switch_all_off(edit db: State, edit tx: Tx, began: Moment) {
     }
 
     var circuit = db.circuits.get(id) else continue
-    if not circuit.is_on() { continue }
-    record(edit circuit, :off, edit tx, began)
+    if not circuit.is_on() and circuit.undo_chance is none { continue }
+    if circuit.is_on() { record(edit circuit, :off, edit tx, began) }
+    circuit.undo_chance = none
     db.circuits.put(id, circuit)
   }
 }
@@ -143,6 +187,7 @@ fn record(edit circuit: Circuit, position: Position, edit tx: Tx, began: Moment)
 
   chill = freezing.chill(circuit, began, tx.now)
   circuit.last_switch = Switch { id: tx.new_id(), position, at: tx.now, by: tx.user_id, chill }
+  circuit.undo_chance = none
 }
 
 fn current_blackout(db: State) -> Blackout {
@@ -173,4 +218,14 @@ fn explain(db: State, circuit: Circuit, obstacle: Obstacle) -> Text {
   }
 
   "Leave {circuit.name()} off. {reason}"
+}
+
+fn explain_undo(db: State, circuit: Circuit, obstacle: Obstacle) -> Text {
+  prerequisite = circuits.prerequisite_of(db, circuit.details)?.name() else "another circuit"
+  match obstacle {
+    :prerequisite_is_off => "It needs {prerequisite}, which is off."
+    :prerequisite_is_starting(_) => "It needs {prerequisite}, which is still starting."
+    :no_room(short) => "An undo would put the generator {words.watts(short)} over its limit."
+    :another_is_starting => "There's no room for an undo while another circuit is starting."
+  }
 }
