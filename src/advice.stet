@@ -43,16 +43,21 @@ fn time_to_save(db: State, circuit: Circuit, began: Moment, now: Moment) -> Dura
   if db.heats_given_up(circuit) { none } else { freezing.time_left(circuit, began, now) }
 }
 
-// What will be left of the advised break once this circuit is off. It's begun by taking one of its
-// steps.
-pub fn break_after_switch_off(db: State, id: Str, began: Moment, now: Moment) -> List<BreakStep> {
+// What will be left of the advised break once this circuit is off, and which circuits will have
+// gone off for it. It's begun by taking one of its steps.
+pub fn break_after_switch_off(
+  db: State,
+  id: Str,
+  began: Moment,
+  now: Moment,
+) -> (List<BreakStep>, List<Text>) {
   // Other changes wait for this one, so it only plans if there could be a break.
   is_begun = not db.rest_of_break.is_empty()
   is_any_at_risk = db.circuits.all().values().any(it => {
     not it.is_on() and time_to_save(db, it, began, now) is some(left) and left <= risk_window
   })
 
-  if not is_begun and not is_any_at_risk { return [] }
+  if not is_begun and not is_any_at_risk { return ([], []) }
 
   generator = db.generator else panic("a blackout is only declared once there's a generator")
   ids = db.circuits.keys_in(:all)
@@ -64,5 +69,11 @@ pub fn break_after_switch_off(db: State, id: Str, began: Moment, now: Moment) ->
   })
 
   rest = advised.filter(step => step.to_on or step.circuit != id)
-  if is_begun or rest.size < advised.size { rest } else { [] }
+  is_step = rest.size < advised.size
+  if not is_begun and not is_step { return ([], []) }
+
+  is_same_break = advised.all(step => db.rest_of_break.has(step))
+  var offs = db.offs_of_break.filter(other => is_same_break and other != id)
+  if is_step { offs.push(id) }
+  (rest, offs)
 }

@@ -7,7 +7,7 @@ import ./board { Board, text_of }
 import ./circuit { Hours, Watts }
 import ./main { play }
 import ./people { technician }
-import ./station { add, board_of, mark, measure, off, on, set_limit, trip }
+import ./station { add, board_of, mark, measure, off, on, restore, set_limit, trip, undo }
 
 with scenarios, test_tabs
 
@@ -177,5 +177,71 @@ test "a break is planned afresh if a new vital mark rules out a step, and otherw
 
     mark(ingrid, name)
     expect plan_of(board_of(bo)).join(", ") == expected
+  })
+}
+
+test "a break is planned afresh if its switch-off is undone" {
+  play(() => {
+    bo = trace_is_on()
+    wait(61m)
+    expect plan_of(board_of(bo)) == ["off Trace", "on Fan", "on Trace"]
+    bo.send(off(bo, "Trace"))
+    wait(10s)
+    bo.send(undo(bo, "Trace"))
+    expect plan_of(board_of(bo)) == ["off Trace", "on Fan", "on Trace"]
+  })
+}
+
+// The radio goes off for good, and the rest of the break could still be taken beside it.
+test "so is one whose undone step wasn't a pause" {
+  play(() => {
+    (bo, ingrid) = (trace_is_on(), engineer())
+    _ = add(ingrid, "Radio", "Hut", 1_500, 1_500)
+    bo.send(on(bo, "Radio"))
+    wait(61m)
+    expect plan_of(board_of(bo))[..4] == ["off Radio", "off Trace", "on Fan", "on Trace"]
+    bo.send(off(bo, "Radio"))
+    set_limit(ingrid, 12_000)
+    expect plan_of(board_of(bo))[..3] == ["off Trace", "on Fan", "on Trace"]
+    bo.send(undo(bo, "Radio"))
+    expect plan_of(board_of(bo)) == ["off Radio", "on Fan"]
+  })
+}
+
+// Planning afresh would give the trace's room to the stove, since the shed is more urgent.
+test "a break goes on if the switch-off that's undone wasn't one of its steps" {
+  play(() => {
+    (bo, ingrid) = (trace_is_on(), engineer())
+    _ = add(ingrid, "Stove", "Shed", 8_000, 8_000, hours: 1.0)
+    _ = add(ingrid, "Radio", "Hut", 100, 100)
+    bo.send(on(bo, "Radio"))
+    wait(61m)
+    for name in each(["Radio", "Trace"], ["Trace", "Radio"]) { bo.send(off(bo, name)) }
+    bo.send(undo(bo, "Radio"))
+    expect plan_of(board_of(bo))[..2] == ["on Fan", "on Trace"]
+
+    bo.send(on(bo, "Fan"))
+    wait(31s)
+    bo.send(off(bo, "Fan"))
+    bo.send(undo(bo, "Fan"))
+    expect plan_of(board_of(bo))[0] == "on Trace" and board_of(bo).steps[0].is_break
+  })
+}
+
+// The radio goes off for the fan's break. The stove is added later, and takes a break of its own.
+test "nor does undoing a step of an earlier break end the one that's under way" {
+  play(() => {
+    (bo, ingrid) = (trace_is_on(), engineer())
+    _ = add(ingrid, "Radio", "Hut", 1_500, 1_500)
+    bo.send(on(bo, "Radio"))
+    wait(61m)
+    for name in ["Radio", "Trace"] { bo.send(off(bo, name)) }
+    restore(bo, ["Fan", "Trace"])
+    _ = add(ingrid, "Stove", "Shed", 1_000, 6_000, hours: 2.5)
+    expect plan_of(board_of(bo))[..3] == ["off Trace", "on Stove", "on Trace"]
+    bo.send(off(bo, "Trace"))
+    bo.send(undo(bo, "Radio"))
+    expect plan_of(board_of(bo)) == ["on Stove", "on Trace"]
+    expect board_of(bo).steps.all(step => step.is_break)
   })
 }

@@ -28,6 +28,7 @@ pub fn nothing_is_recorded(before: State, after: State) -> Bool {
   circuits_are_unchanged(before, after)
     and after.log.all_changes(before.log, (_, _, _) => false)
     and after.rest_of_break == before.rest_of_break
+    and after.offs_of_break == before.offs_of_break
 }
 
 fn circuits_are_unchanged(before: State, after: State) -> Bool {

@@ -69,6 +69,7 @@ pub type State {
   pub blackout: Blackout? = none,  // the one that's under way
   pub past_blackouts: store.Table<Text, PastBlackout> = store.Table(),  // by id
   pub rest_of_break: List<BreakStep> = [],  // the steps left of one that the crew have begun
+  pub offs_of_break: List<Text> = [],  // the circuits whose last switch-offs were steps of that one
   pub given_up: List<Text> = [],  // the keys of those buildings' names
 
   // By the blackout's id and the entry's.

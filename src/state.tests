@@ -253,6 +253,8 @@ test "the crew record nothing" {
   step = BreakStep { circuit: "pump", to_on: true, goal: "pump", is_paused: true }
   expect broken_rule(:crew, db => db.rest_of_break.push(step), before: in_blackout(9_000))
     == "the crew record nothing"
+  expect broken_rule(:crew, db => db.offs_of_break.push("pump"), before: in_blackout(9_000))
+    == "the crew record nothing"
 }
 
 test "the log is only added to, in one's own name" {

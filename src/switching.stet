@@ -65,7 +65,7 @@ export mutation switch_off(_user: User, edit db: State, edit tx: Tx, seen: Seen<
   }
 
   began = current_blackout(db).began
-  db.rest_of_break = advice.break_after_switch_off(db, id, began, tx.now)
+  (db.rest_of_break, db.offs_of_break) = advice.break_after_switch_off(db, id, began, tx.now)
   :on(surge_ends) = circuit.last_switch?.position else panic("it's on")
   record(edit circuit, :off, edit tx, began)
   circuit.undo_chance = UndoChance { surge_ends }
@@ -90,6 +90,8 @@ export mutation undo_switch_off(_user: User, edit db: State, edit tx: Tx, seen: 
   }
 
   db.circuits.put(id, circuit)
+  if db.offs_of_break.has(id) { db.rest_of_break = [] }
+  db.rest_of_break.retain(step => step.circuit != id)
   log.write(edit db, edit tx, :undid_switch_off(circuit.name()))
 }
 
