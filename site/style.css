@@ -103,6 +103,12 @@ label input[role=combobox] { width: 100% }
 .breakers .status.warning { background: color-mix(in srgb, var(--amber) 18%, transparent) }
 .breakers td small { display: block; color: var(--muted-foreground) }
 .breakers .record .row { flex-wrap: nowrap }
+.undo { min-height: 2.75rem; min-width: 5.5rem }
+/* A phone has no room for a third button, even on its side, so Undo gets a line of its own. */
+@media (width < 64rem) {
+  .breakers .record .row:has(.undo) { flex-wrap: wrap }
+  .undo { flex-basis: 100% }
+}
 .offer { color: var(--primary-text) }
 
 /* The log */

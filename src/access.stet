@@ -25,8 +25,10 @@ pub fn check_technician(tx: Tx) {
 }
 
 // Not even an engineer can know that someone else's breaker was never opened.
-pub fn check_recorded_by_caller(tx: Tx, switch: Switch) {
-  if switch.by != tx.user_id {
+pub fn may_undo(user_id: Str, switch: Switch) -> Bool { switch.by == user_id }
+
+pub fn check_may_undo(tx: Tx, switch: Switch) {
+  if not may_undo(tx.user_id, switch) {
     fail calls.forbidden("Only the person who recorded a switch-off can undo it.")
   }
 }

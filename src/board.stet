@@ -3,9 +3,10 @@ import calls { Seen }
 import fields
 import unicode
 import server/backend { Now, Tx, User }
+import ./access
 import ./account
 import ./advice
-import ./circuit { Circuit, Position }
+import ./circuit { Circuit, Position, undo_window }
 import ./circuits
 import ./freezing { Building }
 import ./generator { Load, Obstacle }
@@ -36,6 +37,7 @@ pub data Row {
   switched_by: Text?,
   switched_by_id: Text?,  // Two people may have the same name.
   breaker: Breaker,
+  undo_until: Moment?,  // only for whoever can undo its switch-off
 }
 
 pub Row is fields.Fields
@@ -53,7 +55,7 @@ pub data Board {
 }
 
 // Returns none until the generator's limit has been set.
-export query current(_user: User, db: State, now: Now) -> Board? {
+export query current(user: User, db: State, now: Now) -> Board? {
   claim succeeds and result?.load.limit == db.generator?.limit
   claim if succeeds and result is some(board) { board.blackout == db.blackout and board.now == now }
   claim if succeeds and result is some(board) {
@@ -101,7 +103,7 @@ export query current(_user: User, db: State, now: Now) -> Board? {
     is_clock_behind: log.is_ahead_of_clock(db, now),
     blackout: db.blackout,
     load,
-    rows: rows_for(db, load, deadlines, blackout, now),
+    rows: rows_for(db, user.id, load, deadlines, blackout, now),
     given_up: buildings.map(it => it.name).filter(name => db.given_up.has(unicode.name_key(name))),
     buildings,
     steps: advice.steps(db, generator, blackout.began, now),
@@ -117,6 +119,7 @@ fn freeze_order(db: State, began: Moment, now: Moment) -> List<Building> {
 // `deadlines` has when each building will freeze as things stand, by its name's key.
 fn rows_for(
   db: State,
+  viewer_id: Str,
   load: Load,
   deadlines: Map<Text, Moment?>,
   blackout: Blackout,
@@ -142,11 +145,14 @@ fn rows_for(
 
   saved = db.circuits.all().to_map()
   vital_ids = vital.counted(saved)
-  saved.map((id, circuit) => row_for(db, id, circuit, vital_ids, load, deadlines, blackout, now))
+  saved.map(
+    (id, circuit) => row_for(db, viewer_id, id, circuit, vital_ids, load, deadlines, blackout, now)
+  )
 }
 
 fn row_for(
   db: State,
+  viewer_id: Str,
   id: Str,
   circuit: Circuit,
   vital_ids: Set<Text>,
@@ -175,7 +181,14 @@ fn row_for(
     switched_by: circuit.last_switch.map(switch => account.name_of(db, switch.by)),
     switched_by_id: circuit.last_switch?.by,
     breaker: Breaker(id, circuit, blackout),
+    undo_until: undo_deadline(circuit, viewer_id, now),
   }
+}
+
+fn undo_deadline(circuit: Circuit, viewer_id: Str, now: Moment) -> Moment? {
+  (switch, _) = (try circuit.last_switch, try circuit.undo_chance)
+  until = switch.at + undo_window
+  if access.may_undo(viewer_id, switch) and switch.at <= now < until { until } else { none }
 }
 
 fn status_of(circuit: Circuit, prerequisite: Position?, load: Load, now: Moment) -> Status {

@@ -100,7 +100,7 @@ fn chance_to_undo(circuit: Circuit, tx: Tx) -> UndoChance {
     "Only a switch-off can be undone, and not once a trip has been reported."
   )
 
-  access.check_recorded_by_caller(tx, switch)
+  access.check_may_undo(tx, switch)
   if tx.now < switch.at {
     fail undo_refusal(circuit, "The server's clock has been set back since the switch-off.")
   }

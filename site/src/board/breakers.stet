@@ -1,6 +1,7 @@
 // Every circuit's state, and the buttons that record a switch.
 import calls { Seen }
 import extra/data_table { column, Query }
+import widgets/dialog
 import widgets/toasts
 import ../../../share/words
 import ../../../src/board { Board, Row }
@@ -50,6 +51,15 @@ pub view BreakerTable(board: Board, now: Moment, may_switch: Bool) {
               "Measure"
             </button>
             <SwitchButton row={row}/>
+            if row.undo_until is some(until) and now < until {
+              <button
+                class="undo"
+                aria-label="Undo the switch-off of {row.name}"
+                on.click={await undo_switch_off(row)}
+              >
+                "Undo"
+              </button>
+            }
           </div>
         }
       }
@@ -112,4 +122,17 @@ pub fn switch_off(take row: Row) {
   // allow(unchecked-edit): as above.
   await Server.switching.switch_off(Seen.of(row.breaker))
   toasts.show("{row.name} is recorded as off.")
+}
+
+fn undo_switch_off(take row: Row) {
+  // allow(unchecked-edit): this is taken before the question, so a switch meanwhile is noticed.
+  seen = Seen.of(row.breaker)
+  if await dialog.confirm(
+    "Was the breaker of {row.name} never opened?",
+    detail: "Only undo the switch-off if it stayed closed. If it was opened, switch it on as usual.",
+    accept: "It was never opened",
+  ) {
+    await Server.switching.undo_switch_off(seen)
+    toasts.show("The switch-off of {row.name} is undone.")
+  }
 }
