@@ -18,26 +18,31 @@ import ./switching
 // The changes that are made at one moment share a Tx, since two fake ones would give the same ids.
 pub type Desk { db: State, tx: Tx }
 
-fn tx_at(now: Moment) -> Tx { saved_state.fake_tx("ann", now, Role.engineer.rank) }
+fn tx_at(now: Moment, who: Str) -> Tx { saved_state.fake_tx(who, now, Role.engineer.rank) }
 
 pub fn Desk.new() -> Desk {
-  Desk { db: State {}, tx: tx_at(Moment.from_seconds(1_800_000_000)) }
+  Desk { db: State {}, tx: tx_at(Moment.from_seconds(1_800_000_000), "ann") }
 }
 
-pub fn Desk.wait(edit self, time: Duration) { @tx = tx_at(@tx.now + time) }
+pub fn Desk.wait(edit self, time: Duration) { @tx = tx_at(@tx.now + time, @tx.user_id) }
+
+// Another engineer takes over, `time` later.
+pub fn Desk.hand_over(edit self, who: Str, time: Duration) { @tx = tx_at(@tx.now + time, who) }
+
+fn Desk.user(self) -> User { backend.fake_user(@tx.user_id) }
 
 pub fn Desk.board(self) -> Board {
-  board.current(backend.fake_user("ann"), @db, @tx.now) else panic("there's no generator")
+  board.current(@user(), @db, @tx.now) else panic("there's no generator")
 }
 
-pub fn Desk.outlook(self) -> Outlook { outlook.work_out(backend.fake_user("ann"), @db, @tx.now) }
+pub fn Desk.outlook(self) -> Outlook { outlook.work_out(@user(), @db, @tx.now) }
 
 pub fn Desk.row(self, name: Str) -> Row? { copy @board().rows.first_where(row => row.name == name) }
 
 // Makes one change as an engineer, and returns false if it's refused.
 fn Desk.change<E>(edit self, call: fn(User, edit State, edit Tx) fails E) -> Bool {
   var after = copy @db
-  call(backend.fake_user("ann"), edit after, edit @tx) catch _ { return false }
+  call(@user(), edit after, edit @tx) catch _ { return false }
   saved_state.run_rules(@db, after, edit @tx)
   expect @tx.broken_rule is none
   @db = after
@@ -83,6 +88,11 @@ pub fn Desk.switch(edit self, row: Row, to_on: Bool) -> Bool {
   } else {
     switching.switch_off(user, edit db, edit tx, seen)
   })
+}
+
+pub fn Desk.undo(edit self, row: Row) -> Bool {
+  seen = Seen.of(row.breaker)
+  @change((user, db, tx) => switching.undo_switch_off(user, edit db, edit tx, seen))
 }
 
 pub fn Desk.trip(edit self) -> Bool {

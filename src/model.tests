@@ -6,6 +6,7 @@ import ./circuit { Details, Hours }
 import ./desk { Desk }
 
 type Slot = a | b | c | d
+type Person = ann | bo
 type Small = Int where 1 <= it <= 4
 
 // Two of these are one building, spelled differently.
@@ -19,6 +20,7 @@ table Site    | spelling: Str | building: Str {
 table Pause | seconds: Int {
   moment    | 10
   surge     | 30
+  minutes   | 150
   short     | 1_200
   long      | 7_200
 }
@@ -44,6 +46,8 @@ type Action =
   | remove(Slot)
   | switch(Slot, to_on: Bool)
   | switch_all_on
+  | undo(Slot)
+  | hand_over(Person)
   | measure(Slot, Small)
   | trip
   | set_limit(Small)
@@ -55,7 +59,8 @@ type Action =
   | wait(Pause)
 
 // Times are in seconds. `cold` is how much of its building's time is used up, and `left_cold` is
-// what that was when main power came back.
+// what that was when main power came back. `undo_left` is how much longer `undoer` can undo its
+// switch-off.
 data Plain {
   listing: Listing,
   running: Int,
@@ -64,6 +69,8 @@ data Plain {
   surge_left: Int = 0,
   cold: Int,
   left_cold: Int = 0,
+  undoer: Person = :ann,
+  undo_left: Int = 0,
 }
 
 fn Plain.surge(self) -> Int { max(@running, @listing.running + @listing.extra_surge) }
@@ -75,6 +82,7 @@ type Model {
   dark_for: Int? = none,
   mains_for: Int = 0,
   given_up: List<Site> = [],
+  person: Person = :ann,
 }
 
 fn Model.lit(self) -> List<Plain> { @circuits.values().filter(it => it.is_on) }
@@ -84,12 +92,14 @@ fn Model.drawn(self) -> Int {
   @lit().sum(it => if it.surge_left > 0 { it.surge() } else { it.running })
 }
 
-fn Model.fits(self, slot: Slot) -> Bool {
+fn Model.fits(self, slot: Slot) -> Bool { @can_carry(slot, @circuits[slot].surge()) }
+
+fn Model.can_carry(self, slot: Slot, watts: Int) -> Bool {
   it = @circuits[slot]
   not it.is_on
     and (it.listing.needs.map(first => @is_on(first) and @circuits[first].surge_left == 0)
       else true)
-    and @drawn() + it.surge() <= @limit
+    and @drawn() + watts <= @limit
 }
 
 fn Model.depends_on(self, slot: Slot, other: Slot) -> Bool {
@@ -128,6 +138,7 @@ fn Model.tick(edit self) {
   @mains_for += 10
   for _, edit it in @circuits {
     it.surge_left = max(0, it.surge_left - 10)
+    it.undo_left = max(0, it.undo_left - 10)
     it.cold = max(0, it.cold + if it.is_on or @dark_for is none { -10 } else { 10 })
   }
 }
@@ -149,8 +160,22 @@ fn Model.save(edit self, slot: Slot, listing: Listing) -> Bool {
 fn Model.switch(edit self, slot: Slot, to_on: Bool) -> Bool {
   may_stop = @is_on(slot) and not @lit().any(it => it.listing.needs == slot)
   if @dark_for is none or not (if to_on { @fits(slot) } else { may_stop }) { return false }
-  @circuits[slot].is_on = to_on
-  @circuits[slot].surge_left = 30
+  edit it = @circuits[slot]
+  it = Plain { ..it, is_on: to_on, undoer: @person, undo_left: if to_on { 0 } else { 300 } }
+  if to_on { it.surge_left = 30 }
+  true
+}
+
+fn Model.undo_left(self, slot: Slot) -> Int? {
+  it = @circuits[slot]
+  if it.undoer == @person and it.undo_left > 0 { it.undo_left } else { none }
+}
+
+fn Model.undo(edit self, slot: Slot) -> Bool {
+  it = @circuits[slot]
+  watts = if it.surge_left > 0 { it.surge() } else { it.running }
+  if @undo_left(slot) is none or not @can_carry(slot, watts) { return false }
+  @circuits[slot] = Plain { ..it, is_on: true, undo_left: 0 }
   true
 }
 
@@ -186,6 +211,12 @@ fn act(edit desk: Desk, edit model: Model, action: Action) {
       expect desk.switch(row, to_on) == model.switch(slot, to_on)
     }
     :switch_all_on => for slot in Slot.all { act(edit desk, edit model, :switch(slot, true)) }
+    :undo(slot) => if desk.row(slot.name) is some(row) { expect desk.undo(row) == model.undo(slot) }
+    :hand_over(person) => {
+      desk.hand_over(person.name, 10s)
+      model.person = person
+      model.tick()
+    }
     :measure(slot, small) => if desk.row(slot.name) is some(row) {
       expect desk.measure(row, small * 2) == is_dark
       if not is_dark { return }
@@ -194,7 +225,8 @@ fn act(edit desk: Desk, edit model: Model, action: Action) {
     }
     :trip => {
       expect desk.trip() == not model.lit().is_empty()
-      for _, edit it in model.circuits { it.is_on = false }
+      if model.lit().is_empty() { return }
+      for _, edit it in model.circuits { it = Plain { ..it, is_on: false, undo_left: 0 } }
     }
     :set_limit(small) => {
       expect desk.set_limit(small * 5)
@@ -219,7 +251,7 @@ fn act(edit desk: Desk, edit model: Model, action: Action) {
       model.dark_for = none
       model.mains_for = 0
       for _, edit it in model.circuits {
-        it = Plain { ..it, is_on: false, surge_left: 0, left_cold: it.cold }
+        it = Plain { ..it, is_on: false, surge_left: 0, undo_left: 0, left_cold: it.cold }
       }
     }
     :mark_warm => {
@@ -272,6 +304,7 @@ fn compare(board: Board, model: Model) {
     it = model.circuits[slot]
     expect (row.status is :on | :starting(_)) == it.is_on
     expect (row.status is :offered) == model.fits(slot)
+    expect row.undo_until == model.undo_left(slot).map(seconds => board.now + 1s * seconds)
     expect row.running == it.running and row.is_measured == it.is_measured
     expect row.is_vital == model.is_vital(slot) and row.is_given_up == model.heats_given_up(slot)
 
@@ -304,6 +337,29 @@ test "the board agrees with a plain model after all that's recorded" (
   run: Run,
 ) {
   set_time_limit(2m)
+  play_through(listings, run)
+}
+
+// A switch-off, two other records and then an undo.
+data Slip { slot: Slot, meanwhile: [Action; 2] }
+type Slips = List<Slip> where 4 <= it.size <= 10
+
+test "so it does through many undos, whatever comes before each" (
+  listings: [Listing; 4],
+  slips: Slips,
+) {
+  set_time_limit(2m)
+  var run = List<Action>()
+  for slip in slips {
+    run.extend([:switch_all_on, :wait(:moment), :switch(slip.slot, false)])
+    run.extend(slip.meanwhile)
+    run.push(:undo(slip.slot))
+  }
+
+  play_through(listings, run)
+}
+
+fn play_through(listings: [Listing], run: [Action]) {
   var desk = Desk(), model = Model { limit: 0 }
   act(edit desk, edit model, :set_limit(3))
   for slot in Slot.all { act(edit desk, edit model, :save(slot, listings[Int(slot)])) }

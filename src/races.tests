@@ -1,5 +1,6 @@
-// A technician switches the boiler on just as someone else records something that rules it out.
-// Either may come first, and the replies, the log and the board have to agree on which did.
+// A technician switches the boiler on, or undoes a switch-off, just as someone else records
+// something that rules it out. Either may come first, and the replies, the log and the board have
+// to agree on which did.
 import calls { Edit, ExportCall }
 import tasks
 import server/scenarios { TestClient }
@@ -8,7 +9,7 @@ import ./generator { Generator }
 import ./log
 import ./main { play }
 import ./people { technician }
-import ./station { board_of, in_blackout, measure, off, on, restore, row_of, trip }
+import ./station { board_of, in_blackout, measure, off, on, restore, row_of, trip, undo }
 
 with scenarios
 
@@ -17,10 +18,19 @@ data Outcome { refusals: List<Text>, logged: List<Text>, running: Int, spare: In
 
 // The pump and the lab heater run at 5,000 W, so the boiler's surge fits to the watt.
 fn race<T: Copy + Owned>(rival_call: fn(TestClient) -> ExportCall<T>, check: fn(Outcome)) {
+  race_with(bo => on(bo, "Boiler"), rival_call, check)
+}
+
+fn race_with<T: Copy + Owned>(
+  bos_call: fn(TestClient) -> ExportCall<()>,
+  rival_call: fn(TestClient) -> ExportCall<T>,
+  check: fn(Outcome),
+) {
   play(() => {
     (ingrid, bo) = (in_blackout(), technician("Bo"))
     restore(ingrid, ["Pump", "Lab heater"])
-    (press, rival) = (on(bo, "Boiler"), rival_call(ingrid))
+    (press, rival) = (bos_call(bo), rival_call(ingrid))
+    earlier = (bo.send(Server.log.report(none))?.lines else []).size
     simulate(only: [], () => {
       replies =
         tasks.map_index(2, i => if i == 0 { bo.post_call(press) } else { ingrid.post_call(rival) })
@@ -28,7 +38,7 @@ fn race<T: Copy + Owned>(rival_call: fn(TestClient) -> ExportCall<T>, check: fn(
       load = board_of(bo).load
       check(Outcome {
         refusals: replies.filter(it => it.status() != 200).map(it => it.text_at("message")),
-        logged: lines[3..].map(line => line.what),
+        logged: lines[earlier..].map(line => line.what),
         running: load.running,
         spare: load.spare(),
       })
@@ -108,4 +118,60 @@ test "a switch-on against the end of the blackout" {
       expect outcome == Outcome { refusals: [too_late], logged: [ended], running: 0, spare: 10_000 }
     },
   )
+}
+
+const undone = "Undid the switch-off of Lab heater"
+
+fn slip_and_undo(bo: TestClient) -> ExportCall<()> {
+  bo.send(off(bo, "Lab heater"))
+  undo(bo, "Lab heater")
+}
+
+// Beside the pump, there's room for the lab heater or for the garage heater's surge.
+test "an undo against a switch-on that wants its room" {
+  started = "Switched on Garage heater"
+  too_large = "Leave Garage heater off. Its surge would put the generator 1,000 W over its limit."
+  taken = "There's no room for an undo while another circuit is starting. Lab heater is still recorded as off, so open its breaker."
+  race_with(
+    bo => slip_and_undo(bo),
+    ingrid => on(ingrid, "Garage heater"),
+    outcome => if outcome.logged.has(undone) {
+      expect outcome
+        == Outcome { refusals: [too_large], logged: [undone], running: 5_000, spare: 5_000 }
+    } else {
+      expect outcome
+        == Outcome { refusals: [taken], logged: [started], running: 4_500, spare: 3_000 }
+    },
+  )
+}
+
+test "an undo against a trip" {
+  overtaken = "Someone has switched a circuit since you saw the board. Check it, and try again."
+  too_late = "Only a switch-off can be undone, and not once a trip has been reported."
+  tripped = "Reported that the generator tripped"
+  race_with(
+    bo => slip_and_undo(bo),
+    ingrid => trip(ingrid),
+    outcome => if outcome.logged.has(undone) {
+      expect outcome
+        == Outcome { refusals: [overtaken], logged: [undone], running: 5_000, spare: 5_000 }
+    } else {
+      expect outcome
+        == Outcome { refusals: [too_late], logged: [tripped], running: 0, spare: 10_000 }
+    },
+  )
+}
+
+test "an undo against the same undo from another device" {
+  twice = "Bo has already switched Lab heater on."
+  play(() => {
+    (ingrid, bo) = (in_blackout(), technician("Bo"))
+    restore(ingrid, ["Lab heater"])
+    press = slip_and_undo(bo)
+    simulate(only: [], () => {
+      replies = tasks.map_index(2, _ => bo.post_call(press))
+      expect replies.filter(it => it.status() != 200).map(it => it.text_at("message")) == [twice]
+      expect (bo.send(Server.log.report(none))?.lines else []).count(it => it.what == undone) == 1
+    })
+  })
 }

@@ -70,6 +70,17 @@ def check_switches():
     assert timed_board()["load"]["drawn"] == taken
 
 
+def check_undo():
+    board = call("board/current")
+    index, row = next((i, row) for i, row in enumerate(board["rows"]) if "starting" in row["status"])
+    call("switching/switch_off", seen=row["breaker"])
+    breaker = call("board/current")["rows"][index]["breaker"]
+    start = time.monotonic()
+    call("switching/undo_switch_off", seen=breaker)
+    print(f"undid a switch-off in {time.monotonic() - start:.2f} s")
+    assert call("board/current")["load"] == board["load"]
+
+
 def check_marks():
     board = call("board/current")
     for row in board["rows"][:12]:
@@ -128,7 +139,7 @@ def on_new_server(checks, **more_settings):
             server.wait()
 
 
-on_new_server([check_switches, check_marks])
+on_new_server([check_switches, check_undo, check_marks])
 
 # With one core, the switch can't get by just because another is serving it.
 on_new_server([check_outlook], STET_CORES="1")
