@@ -94,12 +94,14 @@ fn forget_cold(edit db: State) {
   claim every id: Text {
     db.circuits.row(id)?.details == (old db).circuits.row(id)?.details
       and db.circuits.row(id)?.last_switch == (old db).circuits.row(id)?.last_switch
+      and db.circuits.row(id)?.undo_chance == (old db).circuits.row(id)?.undo_chance
   }
 
   for id in db.circuits.keys_in(:all) {
     invariant every other: Text {
       db.circuits.row(other)?.details == (old db).circuits.row(other)?.details
         and db.circuits.row(other)?.last_switch == (old db).circuits.row(other)?.last_switch
+        and db.circuits.row(other)?.undo_chance == (old db).circuits.row(other)?.undo_chance
     }
 
     _ = db.circuits.update(id, circuit => circuit.left_cold = none)

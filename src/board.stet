@@ -85,6 +85,7 @@ export query current(user: User, db: State, now: Now) -> Board? {
         and row.running == headroom.running_watts(circuit)
         and row.surge == headroom.surge_watts(circuit)
         and (row.status is :offered) == headroom.may_start(db, circuit, now)
+        and row.undo_until == headroom.undo_deadline(circuit, user.id, now)
         and (if db.blackout is some(blackout) { row.breaker == Breaker(row.id, circuit, blackout) })
     }
   }
@@ -140,6 +141,7 @@ fn rows_for(
       and row.running == headroom.running_watts(circuit)
       and row.surge == headroom.surge_watts(circuit)
       and (row.status is :offered) == headroom.may_start(db, circuit, now)
+      and row.undo_until == headroom.undo_deadline(circuit, viewer_id, now)
       and row.breaker == Breaker(row.id, circuit, blackout)
   }
 

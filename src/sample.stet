@@ -24,6 +24,11 @@ export mutation load(_user: User, edit db: State, edit tx: Tx) {
   for sample in Sample.all {
     invariant db.blackout is none and identical(db.log, (old db).log)
     invariant every key in db.given_up { (old db).given_up.has(key) }
+    invariant identical(db.past_blackouts, (old db).past_blackouts)
+    invariant every id: Text {
+      db.circuits.row(id)?.last_switch is none and db.circuits.row(id)?.undo_chance is none
+    }
+
     invariant chains.all_end(db.circuits.contents())
 
     needs = prerequisite(sample).map(earlier => copy ids[earlier])

@@ -76,6 +76,19 @@ export mutation switch_off(_user: User, edit db: State, edit tx: Tx, seen: Seen<
 
 // The breaker was never opened, so there's no new surge, though the last one may not have passed.
 export mutation undo_switch_off(_user: User, edit db: State, edit tx: Tx, seen: Seen<Breaker>) {
+  spec wanted = seen.value.circuit_id
+  claim succeeds
+    == (old tx.role >= Role.technician.rank
+      and (old db).blackout is some(blackout)
+      and (old db).circuits.row(wanted) is some(saved)
+      and seen.value == Breaker(wanted, saved, blackout)
+      and headroom.may_undo(old db, saved, old tx.user_id, old tx.now))
+  claim if succeeds {
+    db.circuits.row(wanted) is some(saved) and headroom.is_on(saved)
+  }
+
+  claim db.circuits.differs_only_at((old db).circuits, wanted)
+
   access.check_technician(tx)
   id = seen.value.circuit_id
   var circuit = circuit_to_switch(db, seen, to_on: true)
@@ -143,13 +156,15 @@ fn switch_all_off(edit db: State, edit tx: Tx, began: Moment) {
     db.circuits.row(id)?.details == (old db).circuits.row(id)?.details
       and db.circuits.row(id)?.measured == (old db).circuits.row(id)?.measured
       and db.circuits.row(id)?.is_on() != true
+      and db.circuits.row(id)?.undo_chance is none
   }
 
-  claim every circuit in db.circuits.all().values() { not circuit.is_on() }
+  claim every it in db.circuits.all().values() { not it.is_on() and it.undo_chance is none }
 
   ids = db.circuits.keys_in(:all)
   for done, id in ids {
     invariant every i in 0..done { db.circuits.row(ids[i])?.is_on() != true }
+    invariant every i in 0..done { db.circuits.row(ids[i])?.undo_chance is none }
     invariant every other: Text {
       db.circuits.row(other)?.details == (old db).circuits.row(other)?.details
         and db.circuits.row(other)?.measured == (old db).circuits.row(other)?.measured
