@@ -2,7 +2,7 @@
 
 A guide to restoring power at an Antarctic station, one circuit at a time, on one small generator.
 
-The engineer lists the circuits and declares a blackout. The board then shows everyone the spare watts and which buildings will freeze first, and tells technicians what to restore next and why. They record each switch and type in measured loads, and it plans again. It starts a large motor early if its surge wouldn't fit later, says what to switch off in an overload or for a building that's about to freeze, advises a short break in other heat if only that lets a surge in, and keeps a log. Between blackouts it shows what would happen if the power failed now.
+The engineer lists the circuits and declares a blackout. The board then shows everyone the spare watts and which buildings will freeze first, and tells technicians what to restore next and why. They record each switch and type in measured loads, and it plans again. Whoever taps "Switch off" by mistake has five minutes to undo it. The guide starts a large motor early if its surge wouldn't fit later, says what to switch off in an overload or for a building that's about to freeze, advises a short break in other heat if only that lets a surge in, and keeps a log. Between blackouts it shows what would happen if the power failed now.
 
 When the generator can't keep up, the engineer chooses what to save. She marks circuits as vital on their forms, and gives up buildings on the board. Anyone can ask the board for the outlook, which says which buildings would freeze in the next 48 hours if the crew followed the guide.
 
@@ -18,11 +18,12 @@ It sends no mail, since a dark station can't count on any. An engineer hands eac
 
 ## What's proved
 `stet prove` shows these for every change that the server can make, including any that's added later. They're also checked as each is saved.
-- **The limit.** A circuit is only recorded as on during a blackout, when its surge fits on top of all that's running or still starting. No switch-on leaves the generator over its limit, whoever else is acting at the time. A measurement, a corrected circuit or a lowered limit can. A circuit that's on is never removed.
+- **The limit.** A circuit is only recorded as on during a blackout, when its surge fits on top of all that's running or still starting, or else by an undo. No switch-on or undo leaves the generator over its limit, whoever else is acting at the time. A measurement, a corrected circuit or a lowered limit can. A circuit that's on is never removed.
+- **Undoing.** Only a switch-off can be undone, by whoever recorded it, once and within five minutes, and not after that circuit's next switch, a trip or the end of the blackout. An undo starts no surge, and doesn't cut short one that was under way. Each is logged with its circuit's name, and no entry tells of one that wasn't made.
 - **Measurements.** During a blackout, a listed circuit's measured load only changes in a save that logs a measurement of that circuit at the new figure. The engineer can still remove a circuit that's off.
 - **Prerequisites.** A circuit is never on while its prerequisite is off, and is only recorded as on once that one's surge time has passed. Its prerequisite exists, and it's never given one that leads round a loop.
 - **The blackout.** It has a generator, and isn't dated in the future, replaced or re-dated. When it ends, it's kept on record and no circuit is left on.
-- **The buildings' clocks.** During a blackout, no switch, trip, measurement or correction resets how long a circuit's building has gone cold. The engineer can still correct its hours or its building, or remove a heater that's off. The end of a blackout saves how cold each building is, and the next one starts from that, less the time on main power. Only an engineer can clear it, between blackouts.
+- **The buildings' clocks.** During a blackout, no switch, undo, trip, measurement or correction resets how long a circuit's building has gone cold. The engineer can still correct its hours or its building, or remove a heater that's off. The end of a blackout saves how cold each building is, and the next one starts from that, less the time on main power. Only an engineer can clear it, between blackouts.
 - **Given-up buildings.** No change gives one a vital heater, or leaves one given up after its blackout or its last heater has gone. The circuits that count as vital take in each that's marked, whatever a vital one needs, and the other heaters of a building that one heats. That they take in no others is only tested.
 - **Roles.** Only an engineer changes the circuits' details or vital marks, the generator's limit or someone else's name, declares or ends a blackout, or gives up a building or takes it back. The crew can't record a switch or a load, or add to the log.
 - **The log.** Each switch is logged with its circuit's name and which way it went, apart from a trip or the end of the blackout, which has one entry for all. No entry tells of a switch, a declaration or an end that wasn't saved with it, or of a trip that left a circuit on. Any other change to a circuit during a blackout adds an entry too. A save that gives up a building or takes one back logs such a decision, and no entry tells of one that wasn't made. Each has the right time, account and blackout, and none is changed or removed.
@@ -30,6 +31,7 @@ It sends no mail, since a dark station can't count on any. An engineer hands eac
 It shows these of what the server sends the board, whatever rows are saved.
 - **The watts.** The running load is the sum over the circuits that are on, with measured loads in place of estimates. The load that the spare watts are taken from also counts each circuit that's starting at its surge.
 - **The offers.** Every circuit is listed, and is offered exactly when it's off, its prerequisite is on and has finished starting, and its surge fits. In a blackout, a technician's press on an offer is accepted, then or later, unless the station has been changed in between.
+- **The Undo button.** The board offers it exactly to whoever recorded a switch-off whose chance is still saved, for five minutes. A technician's undo of that switch-off is accepted exactly when it's within that time, its prerequisite is on and has finished starting, and what it draws fits. That every switch-off saves a chance, and that nothing else ends one, is only tested.
 - **Which buildings freeze first.** Every building that a circuit heats is listed once, soonest first. Its time is that of the first of its heaters to run out, among those that are off, and is never more than the engineer listed. Waiting never puts off the time at which a heater that's off runs out.
 - **The clock.** The board is told to warn exactly while the server's clock is more than a minute earlier than some entry in this blackout's log.
 - **The marks leave the countdowns alone.** A heater's deadline doesn't depend on its vital mark, and giving up a building or taking it back changes no circuit, nor the blackout or the generator.
@@ -39,21 +41,21 @@ The compiler also checks that the routes for the board, the circuits, the switch
 
 Where the proofs stop:
 - They're about calls that return, so they don't rule out a panic, and they take the store's library at its word.
-- They go by the server's clock. If that's set back, the countdowns may show too much time, and the board's warning only compares it with this blackout's log. So it can't notice a clock that's set back to a time after the latest entry, or to within a minute of it, which after a quiet spell can hide hours. Nor can it notice one that was already wrong when the blackout was declared, runs slow, stops or jumps ahead. The warning goes once the clock catches up with the log, though it may be as wrong as before. It also shows if a clock that was fast is put right.
+- They go by the server's clock. If that's set back, the countdowns may show too much time, and the board's warning only compares it with this blackout's log. So it can't notice a clock that's set back to a time after the latest entry, or to within a minute of it, which after a quiet spell can hide hours. Nor can it notice one that was already wrong when the blackout was declared, runs slow, stops or jumps ahead. The warning goes once the clock catches up with the log, though it may be as wrong as before. It also shows if a clock that was fast is put right. The five minutes for an undo go by that clock too, so setting it back to within them opens them again.
 - The rules are about changes. Rows that another release saved are checked when the server starts, and only for prerequisites, a blackout's generator, leftover switches and given-up buildings.
 - They end at the server's reply, and cover none of the page.
 
 ## What's only tested
 - **What the plan advises.** On generated stations with nothing marked, each step can be taken, following it comes to an end, and while no building is at risk it leaves out just what a search of every order does. With the clocks running, and through trips, measurements and new limits, it asks for at most two switches an hour for each circuit, on average, and it never rests while it could make room for a building at risk. If the generator can start all of the heating, nothing freezes in those runs, in which the blackout is declared at once and each building lasts 30 minutes or more. With a late declaration, ten-minute surges or buildings that last only minutes, every building is still heated, and none freezes on the way, provided that each is either overdue already or can last until the last turn. The sample station, which takes a rotation, lasts two days.
-- **Short breaks.** On generated stations whose small surges were started first, each paused heater is reckoned to have five minutes left at its turn, and the guide keeps to the steps that it showed until all are on again. It never rests while a search of every choice finds heaters to pause that could each last the whole break with five minutes over. The plan itself tries only some choices, so it could miss a break that's tighter than that.
+- **Short breaks.** On generated stations whose small surges were started first, each paused heater is reckoned to have five minutes left at its turn, and the guide keeps to the steps that it showed until all are on again. It never rests while a search of every choice finds heaters to pause that could each last the whole break with five minutes over. The plan itself tries only some choices, so it could miss a break that's tighter than that. Scenes check that undoing one of a break's own switch-offs has it planned afresh, and that undoing any other doesn't.
 - **The plan with marks.** On 50,000 small stations, followed step by step with the clocks stopped, a vital circuit only goes off in an overload or for another vital one, and only if a search of every order finds that switching off all the ordinary ones wouldn't do. That includes breaks that were begun before the marks were made. The plan comes to an end, with no vital circuit off that could start in the ordinary ones' place, and no given-up heater on that nothing needs. On 5,000 stations with nothing marked, the plans are what they were before there were marks, and on as many the plan with everything vital is the same as with nothing.
 - **The outlook.** On generated stations with marks, its switches and times are exactly those of a crew who record each of the board's steps for 48 hours. It's a query, so it can't save anything.
-- **That every other valid request is accepted, and saves what was sent.** Generated runs of switches, trips, corrections, marks, measurements and waits are compared with a plain model, along with the countdowns and the time that the guide quotes for each building.
+- **That every other valid request is accepted, and saves what was sent.** Generated runs of switches, undos by two people, trips, corrections, marks, measurements and waits are compared with a plain model, along with the countdowns and the time that the guide quotes for each building.
 - **The log's figures,** and what it says of a measurement, a new limit or a change to the list.
-- **All of the page,** including its subtraction for the spare watts, and each building's bar of warmth, against figures that were worked out by hand.
+- **All of the page,** including its subtraction for the spare watts, and each building's bar of warmth, against figures that were worked out by hand. One test measures the Undo button at a phone's width, so `stet test` needs Chromium.
 - **Who may see what.** Two scenes are played twice, with one email address changed, and nobody but an engineer is sent anything different.
 - **Password links.** In generated runs, a link works just while it's that person's newest, is unused, and its maker has stayed an engineer. Making one and using one are each raced against her removal.
-- **People acting at once.** A switch-on is raced against another, a measurement, a lowered limit, a trip, its prerequisite's switch-off and the end of the blackout, each in about ten orders. Giving up a building is raced against making its heater vital.
+- **People acting at once.** A switch-on is raced against another, a measurement, a lowered limit, a trip, its prerequisite's switch-off and the end of the blackout, each in about ten orders. An undo is raced against a switch-on that wants its room, a trip and itself. Giving up a building is raced against making its heater vital.
 - **Screens that are out of date,** lost replies, crashes and restarts. A reply that comes late doesn't tell a technician to close a breaker once its surge is no longer counted, and a go-ahead is withdrawn as soon as the board shows that its room has gone. A page that can't reach the server can't learn of that.
 
 That no two circuits have the same name is checked on every save.
@@ -64,7 +66,7 @@ The same script times the outlook on 50 circuits that take some 11,000 switches,
 
 ## Where things are
 - src/state.stet has the saved data and its rules, whose conditions are in src/rules.stet. src/access.stet says who may do what.
-- src/switching.stet records switches, src/freezing.stet keeps the buildings' clocks, and src/plan.stet, src/breaks.stet and src/wiring.stet plan. src/advice.stet keeps track of a break that's under way.
+- src/switching.stet records switches and undos, src/freezing.stet keeps the buildings' clocks, and src/plan.stet, src/breaks.stet and src/wiring.stet plan. src/advice.stet keeps track of a break that's under way.
 - src/vital.stet finds which circuits count as vital, src/giving_up.stet keeps the given-up buildings, and src/outlook.stet follows the guide ahead.
 - src/headroom.stet and src/chains.stet are only for the proofs, and src/model.tests is the plain model.
 - site/src/ is the page, with the board in site/src/board/.
