@@ -17,33 +17,36 @@ Open http://127.0.0.1:8081 and sign in with those, as the engineer. On Circuits,
 It sends no mail, since a dark station can't count on any. An engineer hands each person a link for choosing a password, so could sign in as someone else. Engineers can demote or disable each other, which cancels that engineer's unused links. It doesn't touch an account that has already joined, even if she joined it herself.
 
 ## What's proved
-`stet prove` shows these for every change that the server can make, including any that's added later. They're also checked as each is saved.
-- **The limit.** A circuit is only recorded as on during a blackout, when its surge fits on top of all that's running or still starting, or else by an undo. No switch-on or undo leaves the generator over its limit, whoever else is acting at the time. A measurement, a corrected circuit or a lowered limit can. A circuit that's on is never removed.
-- **Undoing.** Only a switch-off can be undone, by whoever recorded it, once and within five minutes, and not after that circuit's next switch, a trip or the end of the blackout. An undo starts no surge, and doesn't cut short one that was under way. Each is logged with its circuit's name, and no entry tells of one that wasn't made.
-- **Measurements.** During a blackout, a listed circuit's measured load only changes in a save that logs a measurement of that circuit at the new figure. The engineer can still remove a circuit that's off.
-- **Prerequisites.** A circuit is never on while its prerequisite is off, and is only recorded as on once that one's surge time has passed. Its prerequisite exists, and it's never given one that leads round a loop.
+`stet prove` shows that these hold for every change that the server can make, including any that's added later. They're also checked as each change is saved.
+- **The limit.** A circuit is only recorded as on during a blackout. Its surge has to fit on top of all that's running or still starting, unless it's an undo, which starts no surge. No switch-on or undo leaves the generator over its limit, whoever else is acting at the time. A measurement, a corrected circuit or a lowered limit can. A circuit that's on is never removed.
+- **Undoing.** Only a switch-off can be undone: once, within five minutes, by whoever recorded it. It can't be undone after that circuit's next switch, a reported trip or the end of the blackout. If the circuit was still starting, the rest of its surge counts again.
+- **Measurements.** During a blackout, a circuit's measured load only changes by a new measurement, which is logged. The engineer can still remove a circuit that's off, and its measurement with it.
+- **Prerequisites.** A circuit is never on while its prerequisite is off, and is only recorded as on once that one's surge time has passed. Its prerequisite exists, and no circuit needs itself, however indirectly.
 - **The blackout.** It has a generator, and isn't dated in the future, replaced or re-dated. When it ends, it's kept on record and no circuit is left on.
-- **The buildings' clocks.** During a blackout, no switch, undo, trip, measurement or correction resets how long a circuit's building has gone cold. The engineer can still correct its hours or its building, or remove a heater that's off. The end of a blackout saves how cold each building is, and the next one starts from that, less the time on main power. Only an engineer can clear it, between blackouts.
-- **Given-up buildings.** No change gives one a vital heater, or leaves one given up after its blackout or its last heater has gone. The circuits that count as vital take in each that's marked, whatever a vital one needs, and the other heaters of a building that one heats. That they take in no others is only tested.
-- **Roles.** Only an engineer changes the circuits' details or vital marks, the generator's limit or someone else's name, declares or ends a blackout, or gives up a building or takes it back. The crew can't record a switch or a load, or add to the log.
-- **The log.** Each switch is logged with its circuit's name and which way it went, apart from a trip or the end of the blackout, which has one entry for all. No entry tells of a switch, a declaration or an end that wasn't saved with it, or of a trip that left a circuit on. Any other change to a circuit during a blackout adds an entry too. A save that gives up a building or takes one back logs such a decision, and no entry tells of one that wasn't made. Each has the right time, account and blackout, and none is changed or removed.
+- **The heaters' clocks.** Each heater has a clock for how long its building has gone without it. During a blackout, no switch, undo, trip, measurement or correction resets that clock. The next blackout starts from it, less the time on main power. Only an engineer can clear it, between blackouts.
+- **Given-up buildings.** A given-up building never has a vital heater, and is no longer given up once its blackout or its last heater has gone. A circuit counts as vital if it's marked, if a vital one needs it, or if it heats a building that a vital one heats. That no other circuit counts is only tested.
+- **Roles.** Only an engineer changes the list of circuits, the generator's limit or someone else's name, declares or ends a blackout, or gives up a building or takes it back. The crew can't record a switch or a load, or add to the log.
+- **The log.** Each switch and undo is logged with its circuit's name and which way it went. A trip or the end of the blackout has one entry for all of the circuits. Any other change to a circuit during a blackout adds an entry too, as does giving up a building or taking it back. Each entry has the right time, account and blackout, and is never changed or removed.
+- **No false entries.** If the log tells of a switch, an undo, a declaration, an end, or a building given up or taken back, that change was saved with it. If it tells of a trip, every circuit was left off.
 
-It shows these of what the server sends the board, whatever rows are saved.
-- **The watts.** The running load is the sum over the circuits that are on, with measured loads in place of estimates. The load that the spare watts are taken from also counts each circuit that's starting at its surge.
-- **The offers.** Every circuit is listed, and is offered exactly when it's off, its prerequisite is on and has finished starting, and its surge fits. In a blackout, a technician's press on an offer is accepted, then or later, unless the station has been changed in between.
-- **The Undo button.** The board offers it exactly to whoever recorded a switch-off whose chance is still saved, for five minutes. A technician's undo of that switch-off is accepted exactly when it's within that time, its prerequisite is on and has finished starting, and what it draws fits. That every switch-off saves a chance, and that nothing else ends one, is only tested.
-- **Which buildings freeze first.** Every building that a circuit heats is listed once, soonest first. Its time is that of the first of its heaters to run out, among those that are off, and is never more than the engineer listed. Waiting never puts off the time at which a heater that's off runs out.
-- **The clock.** The board is told to warn exactly while the server's clock is more than a minute earlier than some entry in this blackout's log.
-- **The marks leave the countdowns alone.** A heater's deadline doesn't depend on its vital mark, and giving up a building or taking it back changes no circuit, nor the blackout or the generator.
-- **The planner always stops,** even if it were given a loop, on which it panics.
+It also shows that these hold of what the server sends the board, whatever has been saved.
+- **The watts.** The running load is the sum of the circuits that are on, with measured loads in place of estimates. For the spare watts, a circuit that's still starting counts at its surge.
+- **The offers.** Every circuit is listed. It's offered exactly when it's off, its prerequisite is on and has finished starting, and its surge fits. In a blackout, a technician's press on an offer is accepted, then or later, unless the station has been changed in between. What the other rows say, such as "On" or why a circuit can't start, is only tested.
+- **The Undo button.** It's only offered to whoever recorded the switch-off, and only for five minutes. While it's offered, a technician's undo is accepted exactly when what the circuit draws fits, and its prerequisite is on and has finished starting. That it appears after every switch-off, and doesn't go early, is only tested.
+- **Which buildings freeze first.** Every building that a circuit heats is listed once, soonest first. Of its heaters that are off, the first to run out gives its time, which is never more than the engineer listed for that heater. Waiting never makes that moment later.
+- **The clock's warning.** The board warns exactly while the server's clock is more than a minute earlier than some entry in this blackout's log.
+- **Triage changes no countdown.** Marking a circuit as vital, giving up a building and taking it back all leave the countdowns as they were.
+- **The planner always stops.** Nothing else is proved about what the guide advises, or about the outlook.
 
 The compiler also checks that the routes for the board, the circuits, the switches, the blackout, giving up, the outlook, the sample and the log never look up an account, which is where email addresses are kept.
 
 Where the proofs stop:
-- They're about calls that return, so they don't rule out a panic, and they take the store's library at its word.
-- They go by the server's clock. If that's set back, the countdowns may show too much time, and the board's warning only compares it with this blackout's log. So it can't notice a clock that's set back to a time after the latest entry, or to within a minute of it, which after a quiet spell can hide hours. Nor can it notice one that was already wrong when the blackout was declared, runs slow, stops or jumps ahead. The warning goes once the clock catches up with the log, though it may be as wrong as before. It also shows if a clock that was fast is put right. The five minutes for an undo go by that clock too, so setting it back to within them opens them again.
-- The rules are about changes. Rows that another release saved are checked when the server starts, and only for prerequisites, a blackout's generator, leftover switches and given-up buildings.
-- They end at the server's reply, and cover none of the page.
+- **A building has no clock of its own.** So one with two heaters gets time back when the crew swap them, though it never counted as heated. Its time also changes if the engineer corrects a heater's hours or building, or removes a heater that's off.
+- **They go by the server's clock.** If that's set back, the countdowns may show too much time, and an undo's five minutes can open again. The board only warns while the clock is behind this blackout's log, so after a quiet spell it can miss hours. It also misses a clock that was wrong from the start, runs slow, stops or jumps ahead. The warning goes once the clock catches up with the log, though it may be as wrong as before, and it also shows if a fast clock is put right.
+- **They go by accounts.** Signing in, and who can give an account its role, are only tested. The log shows each account's present name, which its owner can change to a colleague's.
+- **They're about changes.** Data that another release saved is checked when the server starts, and only for prerequisites, a blackout's generator, leftover switches and given-up buildings.
+- **They don't rule out a panic,** which fails that request, and they trust Stet's store.
+- **They cover none of the page,** nor how the saved log is read back and worded for it.
 
 ## What's only tested
 - **What the plan advises.** On generated stations with nothing marked, each step can be taken, following it comes to an end, and while no building is at risk it leaves out just what a search of every order does. With the clocks running, and through trips, measurements and new limits, it asks for at most two switches an hour for each circuit, on average, and it never rests while it could make room for a building at risk. If the generator can start all of the heating, nothing freezes in those runs, in which the blackout is declared at once and each building lasts 30 minutes or more. With a late declaration, ten-minute surges or buildings that last only minutes, every building is still heated, and none freezes on the way, provided that each is either overdue already or can last until the last turn. The sample station, which takes a rotation, lasts two days.
