@@ -44,3 +44,48 @@ I saw each of these. README.md or NOTES.md allows it, but it could hurt someone.
 8. **A trip can't be reported while every circuit is recorded as off.** So the chance to undo outlasts it, and an undo then shows that circuit as on and its building as heated.
 9. **"Leave the breaker of Pump open" stays beside a later "Close its breaker now"** for the same circuit, until it's dismissed.
 10. **A technician who takes a colleague's name has all of their log entries shown under it,** including past ones.
+
+## 2027-01-09, of 8229954
+I looked where the review above didn't, and found three more bugs: two on a phone that has been asleep, and one in the guide's advice. The code hasn't changed since that review, so its bugs are still open, and the numbers here go on from its own.
+
+**What I tried**
+- On the built server: data that three earlier releases saved in mid-blackout, a new ADMIN_EMAIL, invitations to disabled and existing accounts, a second server on the same folder, a journal that's cut short, a log of 30,000 entries, and 398-step plans and a trip on 500 circuits. Nothing went wrong, beyond the cut journal's last lines being set aside, which the server's log reports.
+- In Chromium, with touch: a tap just as a colleague's switch changes the button, which is dropped for at least 0.6 s, a frozen tab, a sleeping device, and similar names in the form's lists. In scenes: leaving the board while a reply is late, hours typed in German and Spanish browsers, and a 200-day blackout.
+- On a copy of the planner, with marks and shared buildings: 150,000 stations followed for ten hours, and single plans for those of 3 million drawn states that weren't overloaded. Nothing froze where the generator could start all of the heating and vital circuits, no run took over 25 switches a circuit, and no plan was empty while a heater that's wanted could start. Searching for heaters that are planned too late found bug 4, and many cases like bug 1.
+
+The limit is 10,000 W and the surge time is 30 s. Loads are running/surge. Each bug was seen on the built server.
+
+I had no phone. For "asleep", I froze the tab, stopped Chromium, and kept that time out of its monotonic clock while its wall clock ran on. site/src/board/go_ahead.stet itself says that a locked phone may do that.
+
+### Bug 3. A phone that wakes says "Close its breaker now" after the room has gone to someone else
+**Input.** Fan 2,000/9,000 heats Galley (3 h), and Stove 6,000/6,000 heats Quarters (4 h). Bo records Fan as on and gets the go-ahead. Two seconds later his phone sleeps for 40 s, as it might while he walks to the breaker. After 31 s of that, Fan's surge is no longer counted, and Una records Stove as on.
+
+**Right answer.** The go-ahead has gone when he looks again. Closing the breaker now would draw 15,000 W. README.md says that a go-ahead is withdrawn as soon as the board shows that its room has gone. It does go if the tab is frozen for the same 40 s with its clock running.
+
+**What it did.** For about ten seconds after waking, it said "Fan is recorded as on. Close its breaker now, within 29 s." The board behind that was up to date, with 2,000 W spare and Stove starting. No warning followed.
+
+### Bug 4. An ordinary building freezes behind a break for a vital one that has two hours left
+**Input.** Traces A to D, each 1,500/1,500, heat Tanks A to D (1.5 h). Fan 2,000/9,000 heats Clinic (3 h). Those five are marked as vital. Stove 500/500 heats Hut (1.05 h). The blackout is declared 61 minutes late, and the four traces are recorded as on. Hut has 2 minutes left, Clinic has 119, and Stove is offered. The crew take 30 s a step.
+
+**Right answer.** On Stove, and then the break for Fan. A crew who do that take the same nine steps of the break, no vital building has under 25 minutes left, and nothing freezes. It's also what the guide advises with nothing marked. NOTES.md says that an urgent ordinary heater can start before a vital circuit, provided that the vital ones still fit, and that a break waits for any other heater that it would leave with under five minutes. It also applies the plan's rules within each group, but here the freeze gains Clinic only 30 s.
+
+**What it did.** The plan is: off the four traces, on Fan, on the four traces, on Stove. The guide keeps to that, and Hut has been freezing for 2 min 30 s when Stove comes on. The outlook foresees the freeze. Unlike in bug 1, it takes the marks, and the steps in the way are a break's.
+
+### Bug 5. Out of reach of the server, a phone's countdowns leave out the time that it slept
+**Input.** The station is as in bug 3, and the blackout is declared 177 minutes late, so Bo's board gives Galley 2 minutes. His phone sleeps for four minutes, and the server can't be reached when it wakes.
+
+**Right answer.** Galley is freezing, or else it has no countdown. NOTES.md says that a building is never listed with more time than it has.
+
+**What it did.** Twelve seconds after waking, it said "Galley 2 min left". The page did say that it couldn't be brought up to date.
+
+### For the owner to decide
+I saw each of these. README.md or NOTES.md allows it, but it could hurt someone. The worst is first.
+
+11. **Buildings that last an hour or less take turns only once they're freezing.** Three heaters of 4,000/4,000 each heat a building (1 h), so two fit at once. The outlook has all three freeze, after 60, 121 and 182 minutes, since a swap needs an hour's difference. At 1.25 h, none freezes in 48 hours.
+12. **One building loses its heat for half of another's heating, and both freeze.** East 6,000/6,000 and West 6,000/11,000 heat Clinic (3 h), which is vital. West can never start. Boiler 6,000/6,000 heats Quarters (4 h), and is on. The plan is: off Boiler, on East. The outlook then has Clinic freeze after 3 hours, as it would have anyway, and Quarters after 4.
+13. **Pressing OK on the go-ahead gives up its warning.** On a phone the go-ahead covers the links at the foot of the screen, so there's reason to press it before closing the breaker. Bo did, Una recorded Fan as off and Stove as on, and he got no warning.
+14. **The go-ahead's seconds don't count down.** It said "within 29 s" with 20 s left, and under a resting pointer with 3 s left.
+15. **Putting a wrong clock right can give a building hours of heat that it never had.** Lab (6 h) had 10 minutes left when the clock went back five hours. Its heater was recorded as on, the clock was put right 31 s later, and the heater was recorded as off. Lab then had 5 h 59 min, and the warning had gone.
+16. **A clock that's set back shows an overload that isn't there, and blocks every switch-on.** With 8,000 W running and the clock set back 150 minutes, three circuits counted as starting again. The board said "2,500 W over the limit" and "wait up to 8399 s", beside its warning about the clock, and a 500 W radio was refused.
+17. **Listing a spare heater makes a warm building "freeze".** After Quarters (4 h) had been heated for a day, the engineer added a second heater that didn't fit beside the rest. Quarters was then 20 hours overdue, and the guide said to switch off its working boiler for the spare.
+18. **Correcting a given-up building's spelling takes it back.** After "Garge" became "Garage", the guide said to switch off the boiler of Quarters for it. The outlook then had Quarters freeze, which it hadn't before. The log said only "Corrected Garage heater".
