@@ -1,9 +1,7 @@
 # Notes
 
 ## Open questions
-The brief doesn't settle these. Each has the answer that the app gives today.
-
-1. **May an undo put the generator over its limit, or a circuit on before its prerequisite?** It may not, since the rules below outrank it. So it's refused if the circuit's room has gone since the switch-off, if the generator was already overloaded, or if its prerequisite is off or still starting. The breaker is then closed while the board shows it as off, so the refusal says to open it. The alternative is to save the undo as a measurement is saved, and show the overload.
+There are none today.
 
 ## Rules that always hold
 Who may do what:
@@ -17,6 +15,7 @@ Who may do what:
 The generator:
 - A circuit is only offered, or recorded as on, during a blackout, when its prerequisite is on and has finished starting, and its surge fits on top of the running load. An undo starts no new surge, so it only needs room for what the circuit is already drawing.
 - No switch or undo takes the generator over its limit, even if two technicians act at once. A circuit that's still starting counts at its surge.
+- An undo that would put the generator over its limit, or a circuit on before its prerequisite is on and has finished starting, is refused. Its breaker is then closed while the board shows it as off, so the refusal says to open it.
 - A circuit is never on while its prerequisite is off, or while there's no blackout.
 - A circuit that's on can't be removed.
 - A measured load replaces the estimate in every sum. During a blackout, nothing but a measurement changes it.
