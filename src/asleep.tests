@@ -2,12 +2,13 @@
 // moves on.
 import test_tabs { BrowserTab, css }
 import server/scenarios { TestClient, move_clock, wait }
+import ../share/words
 import ./account { engineer }
 import ./blackout
 import ./board { text_of }
 import ./main { play }
 import ./people { technician }
-import ./station { add, on, set_limit }
+import ./station { add, board_of, on, row_of, set_limit }
 
 with scenarios, test_tabs
 
@@ -68,5 +69,72 @@ test "out of reach of the server, the countdowns include a sleep" {
     sleep_for(4m)
     wait(2s)
     expect galley(phone) == "Freezing for 1 min"
+  })
+}
+
+// ## Any sleep
+
+// The phone sleeps twice, at different points of the go-ahead and of the page's own ticks.
+test "whenever a phone sleeps, its go-ahead gives no time that the server isn't holding" {
+  set_time_limit(5m)
+  (awake, asleep) = each((0s, 3s), (300ms, 1500ms), (2s, 8s), (5s, 20s), (11s, 17s), (2s, 9h))
+  play(() => {
+    (ingrid, phone) = (galley_and_quarters(), technician("Bo").open_tab("/"))
+    phone.click("Switch on Fan")
+    :starting(until) = row_of(ingrid, "Fan").status else never
+
+    // A toast's own timer stops under the pointer.
+    match each(0..3) {
+      0 => phone.set_network(:offline)
+      1 => phone.hover("Dismiss")
+      else => phone.click("Log")
+    }
+
+    for _ in 0..2 {
+      wait(awake)
+      sleep_for(asleep)
+      wait(2s)
+      for _ in 0..5 {
+        left = until - board_of(ingrid).now
+        expect go_aheads(phone).all(seconds => 0s < 1s * seconds <= left)
+        wait(400ms)
+      }
+    }
+  })
+}
+
+// What the page has to go by when it wakes.
+type News = the_server | nothing | old_screen | old_reply
+
+test "whatever a phone hears after a sleep, its countdowns are the server's" {
+  set_time_limit(5m)
+  (news, asleep) = (each(News.all), each(40s, 4m, 9h))
+  play(() => {
+    (bo, ingrid) = (technician("Bo"), galley_and_quarters(minutes_ago: 177))
+    phone = bo.open_tab("/")
+    wait(30s)
+    match news {
+      :the_server => {}
+      :nothing => phone.set_network(:offline)
+      :old_screen => {
+        phone.click("Log")
+        phone.set_network(:offline)
+      }
+      :old_reply => {
+        phone.set_network(:hold_streams)
+        phone.set_network(:late_reply(3s), only: "/_calls/")
+        phone.hide()
+        phone.show()
+        wait(2s)
+      }
+    }
+
+    sleep_for(asleep)
+    if news is :old_screen { phone.back() }
+    wait(2s)
+    board = board_of(ingrid)
+    left = (board.buildings[0].freezes_at else never) - board.now
+    expect galley(phone).contains(words.duration(max(left, -left)))
+    expect galley(phone).starts_with("Freezing") == (left <= 0s)
   })
 }
