@@ -8,7 +8,7 @@ import ./blackout
 import ./board { text_of }
 import ./main { play }
 import ./people { technician }
-import ./station { add, board_of, on, row_of, set_limit }
+import ./station { add, board_of, on, row_of, set_limit, trip }
 
 with scenarios, test_tabs
 
@@ -55,6 +55,24 @@ test "after a shorter sleep, a go-ahead gives no more seconds than are left" {
     sleep_for(20s)
     wait(2s)
     expect go_aheads(phone).all(seconds => seconds <= 6)
+  })
+}
+
+test "one that hasn't faded yet counts down, and is still withdrawn by a trip during a sleep" {
+  play(() => {
+    (ingrid, phone) = (galley_and_quarters(), technician("Bo").open_tab("/"))
+    phone.click("Switch on Fan")
+    sleep_for(5s)
+    wait(2s)
+    expect go_aheads(phone) == [22]
+    wait(2s)
+    expect go_aheads(phone) == [20]
+
+    ingrid.send(trip(ingrid))
+    sleep_for(40s)
+    wait(2s)
+    expect go_aheads(phone).is_empty()
+    expect phone.has_text(css("body"), "Leave the breaker of Fan open.")
   })
 }
 
@@ -108,7 +126,10 @@ type News = the_server | nothing | old_screen | old_reply
 
 test "whatever a phone hears after a sleep, its countdowns are the server's" {
   set_time_limit(5m)
-  (news, asleep) = (each(News.all), each(40s, 4m, 9h))
+  news = each(News.all)
+
+  // After five minutes, Back waits for the server instead of showing the old screen.
+  asleep = each(40s, 4m, if news is :old_screen { 270s } else { 9h })
   play(() => {
     (bo, ingrid) = (technician("Bo"), galley_and_quarters(minutes_ago: 177))
     phone = bo.open_tab("/")
@@ -121,20 +142,20 @@ test "whatever a phone hears after a sleep, its countdowns are the server's" {
         phone.set_network(:offline)
       }
       :old_reply => {
-        phone.set_network(:hold_streams)
-        phone.set_network(:late_reply(3s), only: "/_calls/")
-        phone.hide()
-        phone.show()
-        wait(2s)
+        phone.set_network(:late_reply(7s), only: "/_calls/live")
+        wait(4s)
       }
     }
 
     sleep_for(asleep)
     if news is :old_screen { phone.back() }
     wait(2s)
-    board = board_of(ingrid)
-    left = (board.buildings[0].freezes_at else never) - board.now
-    expect galley(phone).contains(words.duration(max(left, -left)))
-    expect galley(phone).starts_with("Freezing") == (left <= 0s)
+    for _ in 0..12 {
+      board = board_of(ingrid)
+      left = (board.buildings[0].freezes_at else never) - board.now
+      expect galley(phone).contains(words.duration(max(left, -left)))
+      expect galley(phone).starts_with("Freezing") == (left <= 0s)
+      wait(500ms)
+    }
   })
 }

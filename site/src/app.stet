@@ -4,6 +4,7 @@ import calls { CallError }
 import site
 import ./layout { Layout }
 import ./account_screen
+import ./board/clocks
 import ./board/screen
 import ./circuit_form
 import ./circuits_screen
@@ -13,6 +14,10 @@ import ./welcome_screen
 import ./sign_in { SignInForm }
 
 const config = site.Config {}
+
+// The monotonic clock may leave out a sleep, and the date may be wrong.
+claim never uses Clock.monotonic except [clocks.elapsed]
+claim never uses Clock.now except [clocks.elapsed]
 
 // This takes a screen's place if there's no such address, or if a query that the screen awaits is
 // refused.

@@ -2,6 +2,7 @@
 import widgets/toasts
 import ../../../src/board { Board, Row }
 import ../../../src/switching { Breaker }
+import ./clocks
 
 // The least that's any use to someone who has a hand on the breaker.
 const time_to_close = 3s
@@ -15,14 +16,13 @@ var viewer_id = ""
 // `pressed` is the row as it was before it was recorded as on. That reply may come long after it
 // was saved, so this asks afresh how much longer the server is sure to hold room for the surge.
 pub fn give(pressed: Row) {
-  // A phone's monotonic clock may stop while it's locked.
-  asked = Clock.now()
+  asked = clocks.elapsed()
   fresh = await Server.board.current() catch _ { none }
   if fresh is some(board)
       and board.load.drawn <= board.load.limit
       and board.rows.first_where(row => row.id == pressed.id) is some(row)
       and row.status is :starting(until) {
-    held = until - board.now - max(0s, Clock.now() - asked)
+    held = until - board.now - (clocks.elapsed() - asked)
     if held >= time_to_close {
       @latest = board
       show(pressed, row.breaker, held)
@@ -40,19 +40,15 @@ fn warn(row: Row, reason: Str) {
   toasts.show("Leave the breaker of {row.name} open. {reason}", kind: :error, duration: 0s)
 }
 
-// A toast's own timer stops under the pointer. One that has a button goes when its caller is
-// stopped.
+// The watch for lost room lasts for `held` of the time that the phone is awake, so it still warns
+// of what happened during a sleep.
 action show(pressed: Row, granted: Breaker, held: Duration) {
   overlap if running
 
-  text = "{pressed.name} is recorded as on. Close its breaker now, within {held.seconds()} s."
   needs_warning = await race(
     () => {
-      shown_at = Clock.monotonic()
-      is_pressed = await toasts.show_with_button(text, "OK", kind: :success, duration: toast_time)
-
       // If it faded by itself, the technician may still be on the way to the breaker.
-      if not is_pressed and Clock.monotonic() - shown_at >= toast_time { await sleep(held) }
+      if not await say_to_close(pressed.name, held) { await sleep(held) }
       false
     },
     () => {
@@ -69,6 +65,46 @@ action show(pressed: Row, granted: Breaker, held: Duration) {
   if needs_warning {
     warn(pressed, "Its go-ahead no longer holds. Check that the board shows it as it really is.")
   }
+}
+
+// Returns whether the technician dismissed it. A toast that has a button goes when its caller is
+// stopped.
+fn say_to_close(name: Str, held: Duration) -> Bool {
+  shown_at = clocks.elapsed()
+  (fades, ends) = (shown_at + toast_time, shown_at + held)
+  first: Bool? = await race(
+    () => some(await toast(name, held) or clocks.elapsed() < fades),
+    () => {
+      await clocks.stay_awake_until(ends)
+      none
+    },
+  )
+
+  if first is some(is_dismissed) { return is_dismissed }
+
+  // A toast's text can't change, so after a sleep there's a new one each second.
+  while clocks.elapsed() < fades and ends - clocks.elapsed() >= time_to_close {
+    is_dismissed = await race(
+      () => {
+        _ = await toast(name, ends - clocks.elapsed() - 1s)
+        true
+      },
+      () => {
+        await sleep(1s)
+        false
+      },
+    )
+
+    if is_dismissed { return true }
+  }
+
+  false
+}
+
+// Returns true if its button was pressed. Its own timer stops under the pointer.
+fn toast(name: Str, left: Duration) -> Bool {
+  text = "{name} is recorded as on. Close its breaker now, within {left.seconds()} s."
+  await toasts.show_with_button(text, "OK", kind: :success, duration: toast_time)
 }
 
 // A breaker changes with each switch, and when the blackout ends.

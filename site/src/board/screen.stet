@@ -5,6 +5,7 @@ import ../../../src/account
 import ../../../src/board { Board }
 import ../layout { Shell }
 import ./breakers { BreakerTable }
+import ./clocks
 import ./freeze_order { FreezeOrder }
 import ./gauge { Gauge }
 import ./guide { NextStep, StepList, VitalWarning }
@@ -26,17 +27,12 @@ view BoardScreen() at "/" in Shell {
 
 view LiveBoard(board: Board, rights: Rights) {
   // This keeps the countdowns going while the server can't be reached.
-  var since_heard = 0s
-  live now = board.now + @since_heard
+  live now = clocks.server_now else board.now
 
   task keep_time {
     restart on board.now
 
-    heard = Clock.monotonic()
-    loop {
-      @since_heard = Clock.monotonic() - heard
-      await sleep(1s)
-    }
+    await clocks.follow(board.now)
   }
 
   if board.blackout is some(blackout) {
