@@ -34,6 +34,7 @@ pub fn nodes_for(db: State, saved: Map<Text, Circuit>, began: Moment, now: Momen
     time_left: time_to_save(db, circuit, began, now),
     is_on: circuit.is_on(),
     building: circuit.details.heats(),
+    endurance: circuit.details.endurance(),
     is_vital: vital_ids.has(own_id),
     is_given_up: db.heats_given_up(circuit),
   })

@@ -227,7 +227,7 @@ pub fn load_of(nodes: [Node]) -> Int {
 }
 
 // The brief's rule for offering a circuit.
-fn can_start(nodes: [Node], i: Size, limit: Int) -> Bool {
+pub fn can_start(nodes: [Node], i: Size, limit: Int) -> Bool {
   has_prerequisite = nodes[i].needs.map(earlier => nodes[earlier].is_on) else true
   not nodes[i].is_on and has_prerequisite and load_of(nodes) + nodes[i].surge <= limit
 }

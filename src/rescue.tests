@@ -1,7 +1,10 @@
 // A building isn't left to freeze behind other steps while its heater is on offer.
+import random
 import ./breaks { plan_of }
 import ./circuit { Details, Hours, Watts }
 import ./desk { Desk }
+import ./plan { Step, can_start, follow }
+import ./triage { Station, marked_station }
 
 pub fn heater(name: Str, building: Str, running: Watts, surge: Watts, hours: Hours) -> Details {
   Details { name, building, running, surge, hours_unheated: hours }
@@ -68,4 +71,88 @@ test "an ordinary hut with two minutes doesn't wait for a break for a vital buil
   desk = clinic_and([heater("Stove", "Hut", 500, 500, 1.05)])
   expect advice(desk) == "on Stove, {break_for_fan}"
   check_nothing_freezes(desk)
+}
+
+// ## Generated stations
+
+// About half of its buildings have only a few steps' time, or are already freezing.
+fn hurried_station(seed: Int) -> Station {
+  var station = marked_station(seed), rng = random.new(seed + 2_000_000_000)
+  for edit node in station.nodes {
+    left = node.time_left else continue
+    is_hurried = rng.below(if node.is_on { 6 } else { 2 }) == 0
+    time_left = if is_hurried { station.surge_time * (rng.below(16) - 2) / 2 } else { left }
+    node.time_left = time_left
+    node.endurance = max(time_left, 0s) + [1s, 1m, 3h][rng.below(3)]
+  }
+
+  station
+}
+
+// A crew take one step in each surge time, and note which buildings freeze.
+data Run { station: Station, frozen: Set<Text> = Set() }
+
+fn Run.take_turn(edit self, step: Step?) {
+  @note_freezes()
+  if step is some(it) { follow(edit @station.nodes, it, @station.limit) }
+  for edit node in @station.nodes {
+    left = node.time_left else continue
+    time = @station.surge_time
+    node.time_left = if node.is_on {
+      min(left + time, node.endurance else never)
+    } else {
+      left - time
+    }
+  }
+
+  @note_freezes()
+}
+
+fn Run.note_freezes(edit self) {
+  for node in @station.nodes {
+    if not node.is_on and node.time_left is some(left) and left <= 0s {
+      _ = @frozen.add(node.building else never)
+    }
+  }
+}
+
+fn run_of(station: Station, steps: [Step], turns: Int) -> Run {
+  var run = Run { station }
+  for turn in 0..turns { run.take_turn(copy steps.get(turn)) }
+
+  run
+}
+
+// Whether `steps` freeze no building, and leave off no heater or vital circuit, that `other` don't.
+fn is_no_worse(station: Station, steps: [Step], other: [Step]) -> Bool {
+  turns = max(steps.size, other.size)
+  (run, other_run) = (run_of(station, steps, turns), run_of(station, other, turns))
+  for i, node in other_run.station.nodes {
+    has_place = node.is_on and (node.is_vital or node.time_left is not none)
+    if has_place and not run.station.nodes[i].is_on { return false }
+  }
+
+  for building in run.frozen {
+    if not other_run.frozen.has(building) { return false }
+  }
+
+  true
+}
+
+test "no building runs out before its turn if starting its offered heater first would save it" {
+  set_time_limit(4m)
+  for seed in 0..20_000 {
+    station = hurried_station(seed)
+    advised = station.plan()
+    for heater, node in station.nodes {
+      if node.time_left is none or not can_start(station.nodes, heater, station.limit) { continue }
+      (building, turn) = (node.building else never, plan.turn_of(advised, heater) else continue)
+      if not run_of(station, advised, turn).frozen.has(building) { continue }
+
+      first = [Step { circuit: heater, goal: heater }]
+      instead = first[..] + run_of(station, first, 1).station.plan()
+      is_saved = not run_of(station, instead, max(instead.size, advised.size)).frozen.has(building)
+      expect not (is_saved and is_no_worse(station, instead, advised))
+    }
+  }
 }

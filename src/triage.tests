@@ -4,9 +4,9 @@ import ./plan { Step, can_start_all, follow, load_of, with_prerequisites }
 import ./unmarked { seeded_station }
 import ./wiring { Node }
 
-data Station { nodes: List<Node>, limit: Int, surge_time: Duration }
+pub data Station { nodes: List<Node>, limit: Int, surge_time: Duration }
 
-fn marked_station(seed: Int) -> Station {
+pub fn marked_station(seed: Int) -> Station {
   (unmarked, limit) = seeded_station(seed)
   var nodes = copy unmarked, rng = random.new(seed + 1_000_000_000)
   for i in 0..nodes.size {
@@ -27,7 +27,7 @@ fn marked_station(seed: Int) -> Station {
   Station { nodes, limit, surge_time: [5s, 30s, 10m][seed % 3] }
 }
 
-fn Station.plan(self, begun: [Step] = []) -> List<Step> {
+pub fn Station.plan(self, begun: [Step] = []) -> List<Step> {
   plan.steps(@nodes, @limit, @surge_time, begun: begun)
 }
 

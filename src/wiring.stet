@@ -13,6 +13,7 @@ pub data Node {
   time_left: Duration?,
   is_on: Bool,
   building: Text? = none,
+  endurance: Duration? = none,  // the most `time_left` that heat can give it
   is_vital: Bool = false,     // If it is, so is its prerequisite.
   is_given_up: Bool = false,  // If its building is, it has no `time_left`.
   starts: Timing = :any_time,
