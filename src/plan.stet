@@ -7,9 +7,10 @@
 // begins with a short break in other heat (breaks.stet).
 //
 // It does that for the vital circuits first, and holds their room while it places the ordinary
-// ones.
+// ones. Last, it puts a heater ahead of all that if its building can't wait (rescue.stet).
 import ../share/risk { risk_window }
 import ./breaks
+import ./rescue
 import ./wiring { Node }
 
 // A building with this long left goes before all the rest, unless that would cost another its heat.
@@ -47,12 +48,17 @@ pub fn steps(nodes: [Node], limit: Int, surge_time: Duration, begun: [Step] = []
   // Everyone's board waits for this, so it ends even if it's given prerequisites that loop.
   claim terminates
 
-  usual = without_break(nodes, limit, surge_time)
   if not begun.is_empty() and breaks.may_finish(nodes, limit, surge_time, begun) {
     rest = after_break(begun, nodes, limit, surge_time)
     if not takes_vital_room(begun, rest, nodes) { return begun + rest }
   }
 
+  rescue.steps(nodes, limit, surge_time)
+}
+
+// The plan before any heater is put ahead of it.
+pub fn usual_steps(nodes: [Node], limit: Int, surge_time: Duration) -> List<Step> {
+  usual = without_break(nodes, limit, surge_time)
   short_break = breaks.steps(nodes, limit, surge_time, usual)
   if short_break.is_empty() { return usual }
   copy short_break + after_break(short_break, nodes, limit, surge_time)

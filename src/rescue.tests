@@ -73,6 +73,62 @@ test "an ordinary hut with two minutes doesn't wait for a break for a vital buil
   check_nothing_freezes(desk)
 }
 
+test "of two, the sooner to freeze goes first" {
+  desk =
+    clinic_and([heater("Tape", "Shed", 500, 500, 1.06), heater("Stove", "Hut", 500, 500, 1.05)])
+  expect advice(desk) == "on Stove, on Tape, {break_for_fan}"
+  check_nothing_freezes(desk)
+}
+
+test "both heaters of one building go first, though neither would save it alone" {
+  desk =
+    clinic_and([heater("Stove", "Hut", 500, 500, 1.05), heater("Floor", "Hut", 500, 500, 1.06)])
+  expect advice(desk) == "on Stove, on Floor, {break_for_fan}"
+}
+
+// The hut has 300 s at first, and the break takes 270 s.
+test "a heater keeps its turn for as long as that's in time" {
+  var desk = clinic_and([heater("Stove", "Hut", 500, 500, 1.1)])
+  desk.wait(29s)
+  expect advice(desk) == "{break_for_fan}, on Stove"
+  desk.wait(1s)
+  expect advice(desk) == "on Stove, {break_for_fan}"
+}
+
+// The stove's surge only fits before the fan is on.
+test "one that would never get a turn goes first too, once its building is at risk" {
+  (hours, expected): (Hours, Text) = each((3.0, "on Stove, {break_for_fan}"), (3.1, break_for_fan))
+  expect advice(clinic_and([heater("Stove", "Hut", 500, 4_000, hours)])) == expected
+}
+
+test "a break that's under way isn't interrupted" {
+  var desk = clinic_and([heater("Stove", "Hut", 500, 500, 1.05)])
+  expect desk.switch(desk.row("D") else never, to_on: false)
+  expect "off D, {advice(desk)}" == "{break_for_fan}, on Stove"
+}
+
+// Starting the stove first delays the tape, which then goes second.
+test "buildings that are already freezing wait for those that can still be saved" {
+  lost = ["1", "2"].map(name => heater(name, name, 500, 500, 0.5))
+  var desk = in_blackout(
+    lost[..] + [heater("Tape", "Shed", 500, 500, 1.02), heater("Stove", "Hut", 500, 500, 1.02)],
+    on: [],
+    minutes_ago: 60,
+  )
+
+  expect advice(desk) == "on Stove, on Tape, on 1, on 2"
+  expect desk.outlook().freezes.all(it => it.is_already)
+}
+
+// With the stove on, the other surge would never fit, and the stove can't be paused for it.
+test "it doesn't go first if another heater or a vital circuit would lose its place" {
+  fan = heater("Fan", "Galley", 2_000, 9_000, 0.5)
+  other = each(fan, Details { ..fan, hours_unheated: none, is_vital: true })
+  var desk = in_blackout([other, heater("Stove", "Hut", 3_000, 3_000, 1.0)], on: [])
+  desk.wait(59m + 40s)
+  expect advice(desk) == "on Fan, on Stove"
+}
+
 // ## Generated stations
 
 // About half of its buildings have only a few steps' time, or are already freezing.
@@ -155,4 +211,20 @@ test "no building runs out before its turn if starting its offered heater first 
       expect not (is_saved and is_no_worse(station, instead, advised))
     }
   }
+}
+
+test "the usual plan is only changed to save a building or heat one, and at no cost to another" {
+  set_time_limit(4m)
+  var changed = 0
+  for seed in 0..20_000 {
+    station = hurried_station(seed)
+    (advised, usual) =
+      (station.plan(), plan.usual_steps(station.nodes, station.limit, station.surge_time))
+    if advised == usual { continue }
+    changed += 1
+    expect advised[0].to_on and is_no_worse(station, advised, usual)
+    expect not is_no_worse(station, usual, advised)
+  }
+
+  expect changed > 100
 }

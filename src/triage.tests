@@ -114,6 +114,10 @@ test "if every circuit is vital, the plan is as if none were" {
   for seed in 0..5_000 {
     (nodes, limit) = seeded_station(seed)
     all_vital = nodes.map(it => Node { ..it, is_vital: true })
+    expect plan.usual_steps(all_vital, limit, 30s) == plan.usual_steps(nodes, limit, 30s)
+
+    // A circuit that heats nothing only keeps its place against a heater if it's vital.
+    if nodes.any(it => it.time_left is none) { continue }
     expect plan.steps(all_vital, limit, 30s) == plan.steps(nodes, limit, 30s)
   }
 }

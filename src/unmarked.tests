@@ -38,13 +38,13 @@ fn fold(edit digest: Int, steps: [Step]) {
 }
 
 // These figures came from the planner as it was then. Only a change to its rules may change them.
-test "the plans for 5,000 unmarked stations, and the rest of each break, are as they were" {
+test "the usual plans for 5,000 unmarked stations, and the rest of each break, are as they were" {
   set_time_limit(2m)
   var digest = 0, breaks = 0
   for seed in 0..5_000 {
     (nodes, limit) = seeded_station(seed)
     surge_time = [5s, 30s, 10m][seed % 3]
-    steps = plan.steps(nodes, limit, surge_time)
+    steps = plan.usual_steps(nodes, limit, surge_time)
     fold(edit digest, steps)
     if steps.first() is some(first) and first.is_break {
       var after = copy nodes

@@ -14,12 +14,18 @@ pub data Node {
   is_on: Bool,
   building: Text? = none,
   endurance: Duration? = none,  // the most `time_left` that heat can give it
-  is_vital: Bool = false,     // If it is, so is its prerequisite.
-  is_given_up: Bool = false,  // If its building is, it has no `time_left`.
+  is_vital: Bool = false,       // If it is, so is its prerequisite.
+  is_given_up: Bool = false,    // If its building is, it has no `time_left`.
   starts: Timing = :any_time,
 }
 
 pub fn Node.extra_surge(self) -> Int { @surge - @running }
+
+// Lets its building warm up or cool down for this long.
+pub fn Node.wait(edit self, time: Duration) {
+  left = @time_left else return
+  @time_left = if @is_on { min(left + time, @endurance else left) } else { left - time }
+}
 
 pub fn total_running(nodes: [Node], group: [Size]) -> Int { group.sum(i => nodes[i].running) }
 
