@@ -10,6 +10,7 @@ import ./circuits
 import ./generator { Generator, SurgeSeconds }
 import ./giving_up
 import ./outlook { Outlook }
+import ./plan { Step }
 import ./roles { Role }
 import ./sample
 import ./state { State }
@@ -33,6 +34,13 @@ fn Desk.user(self) -> User { backend.fake_user(@tx.user_id) }
 
 pub fn Desk.board(self) -> Board {
   board.current(@user(), @db, @tx.now) else panic("there's no generator")
+}
+
+// The steps that the guide would advise if no break had ever been begun.
+pub fn Desk.fresh_steps(self) -> List<Step> {
+  var db = copy @db
+  db.rest_of_break = []
+  board.current(@user(), db, @tx.now)?.steps else panic("there's no generator")
 }
 
 pub fn Desk.outlook(self) -> Outlook { outlook.work_out(@user(), @db, @tx.now) }
@@ -110,9 +118,12 @@ pub fn Desk.load_sample(edit self) -> Bool {
   @change((user, db, tx) => sample.load(user, edit db, edit tx))
 }
 
+pub fn Desk.details(self, name: Str) -> Details {
+  circuits.find(@db, @row(name)?.id else "").details
+}
+
 pub fn Desk.mark(edit self, name: Str, is_vital: Bool = true) -> Bool {
-  details = circuits.find(@db, @row(name)?.id else "").details
-  @save(Details { ..details, is_vital })
+  @save(Details { ..@details(name), is_vital })
 }
 
 pub fn Desk.give_up(edit self, building: Str) -> Bool {

@@ -1,5 +1,11 @@
 // The guide doesn't follow a break that's over, or a part of one that isn't needed.
+import random { Rng }
+import ./board { Board }
+import ./circuit { Details, Hours }
 import ./desk { Desk }
+import ./plan { Step }
+import ./triage { marked_station }
+import ./wiring { Node }
 import ./rescue { advice, check_nothing_freezes, heater, in_blackout }
 
 fn record(edit desk: Desk, name: Str, to_on: Bool) {
@@ -63,4 +69,124 @@ test "a crew who do nothing for twenty minutes still finish the break" {
   var desk = b_is_paused()
   desk.wait(20m)
   expect advice(desk) == "off A, on Fan, on A, on B"
+}
+
+// ## Generated stations
+
+// Each of a break's switch-offs is for a circuit that's still to start, and the break couldn't be
+// taken without it.
+fn check_offs_are_needed(nodes: [Node], limit: Int, steps: [Step]) {
+  short_break = steps.filter(it => it.is_break)
+  for off in short_break.filter(it => not it.to_on) {
+    goal = off.goal else never
+    expect not nodes[goal].is_on and plan.turn_of(short_break, goal) is not none
+    others = steps[..(steps.find_last_where(it => it.is_break) else never) + 1]
+    expect not plan.can_take(
+      others.filter(it => it.circuit != off.circuit or not it.is_break),
+      nodes,
+      limit,
+    )
+  }
+}
+
+test "a new break switches nothing off that it doesn't need" {
+  set_time_limit(4m)
+  for seed in 0..50_000 {
+    station = marked_station(seed)
+    check_offs_are_needed(station.nodes, station.limit, station.plan())
+  }
+}
+
+fn nodes_of(board: Board) -> List<Node> {
+  board.rows.map(row => Node {
+    needs: board.rows.find_where(it => it.name == row.needs),
+    running: row.running,
+    surge: row.surge,
+    time_left: none,
+    is_on: row.status is :on | :starting(_),
+  })
+}
+
+// The figures come from short lists, so that a later change often puts back an earlier one.
+fn drawn_heater(edit rng: Rng, name: Str) -> Details {
+  hours: [Hours] = [0.02, 0.1, 0.12, 0.75, 0.75]
+  running = 1_000 * (1 + rng.below(3))
+  heater(name, name, running, running + [0, 0, 4_000][rng.below(3)], hours[rng.below(5)])
+}
+
+fn drawn_station(edit rng: Rng) -> Desk {
+  var circuits = [
+    heater("Fan", "Fan", 1_000 * (1 + rng.below(2)), 9_000, 3.0),
+    heater("Blower", "Blower", 1_000, 1_000 * (7 + rng.below(5)), 2.5),
+    Details { name: "Light", building: "Hall", running: 1_000, surge: 1_000 },
+  ].list()
+
+  for name in ["A", "B", "C"] { circuits.push(drawn_heater(edit rng, name)) }
+  var desk = in_blackout(circuits, on: [])
+  for name in ["A", "B", "C", "Light"] {
+    _ = desk.switch(desk.row(name) else never, to_on: true)
+    desk.wait(30s)
+  }
+
+  desk.wait(61m)
+  desk
+}
+
+// Makes one change, which may be refused, or lets time pass. Returns a circuit to switch off, if
+// that's what was drawn.
+fn upset(edit desk: Desk, edit rng: Rng) -> Size? {
+  board = desk.board()
+  (i, next) = (rng.below(board.rows.size), board.steps.first())
+  row = board.rows[i]
+  match rng.below(14) {
+    0 | 1 => _ = desk.set_limit(
+      [8_000, 10_000, 10_000, 12_000][rng.below(4)],
+      surge_seconds: [30, 30, 120][rng.below(3)],
+    )
+    2 => _ = desk.measure(row, [500, 2_000, 6_000][rng.below(3)])
+    3 => _ = desk.give_up(row.building) or desk.take_back(row.building)
+    4 => _ = desk.mark(row.name, is_vital: not row.is_vital)
+    5 => _ = desk.save(drawn_heater(edit rng, ["A", "B", "C"][rng.below(3)]))
+    6 => _ = desk.undo(row) or (board.rows.size > 4 and desk.remove(row))
+    7 | 8 => if not desk.switch(row, to_on: true) { return i }
+    9 | 10 => if next is some(step) and not desk.switch(board.rows[step.circuit], to_on: true) {
+      return step.circuit
+    }
+    else => desk.wait([30s, 1m, 6m, 50m][rng.below(4)])
+  }
+
+  none
+}
+
+fn break_shown(board: Board) -> List<(Text, Bool)> {
+  board.steps.filter(it => it.is_break).map(it => (copy board.rows[it.circuit].id, it.to_on))
+}
+
+test "whatever happens during a break, its switch-offs are needed, and once dropped it stays so" {
+  set_time_limit(8m)
+  var resumptions = 0
+  for seed in 0..600 {
+    var rng = random.new(seed)
+    var desk = drawn_station(edit rng), begun = List<(Text, Bool)>()
+    for turn in 0..25 {
+      before = desk.board()
+      to_stop = if turn == 0 { before.steps.first()?.circuit } else { upset(edit desk, edit rng) }
+      if to_stop is some(i) and desk.switch(before.rows[i], to_on: false) {
+        if begun.is_empty() and break_shown(before).has((copy before.rows[i].id, false)) {
+          begun = break_shown(before)
+        }
+      }
+
+      board = desk.board()
+      check_offs_are_needed(nodes_of(board), board.load.limit, board.steps)
+      shown = break_shown(board)
+      if shown.is_empty() or not shown.all(step => begun.has(step)) { begun = [] }
+      if board.steps != desk.fresh_steps() {
+        expect not begun.is_empty()
+        resumptions += 1
+      }
+    }
+  }
+
+  expect resumptions > 300
 }
