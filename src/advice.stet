@@ -44,6 +44,31 @@ fn time_to_save(db: State, circuit: Circuit, began: Moment, now: Moment) -> Dura
   if db.heats_given_up(circuit) { none } else { freezing.time_left(circuit, began, now) }
 }
 
+// Forgets a break that the guide has dropped, which might otherwise fit the station again one day.
+// Call this before each change, since time alone can end a break, and again after it.
+pub fn review_break(edit db: State, now: Moment) {
+  if db.rest_of_break.is_empty() { return }
+  (some(blackout), some(generator)) =
+    (db.blackout, db.generator) else panic("a break ends with its blackout")
+
+  saved = db.circuits.all().to_map()
+  nodes = nodes_for(db, saved, blackout.began, now)
+  rest = plan.rest_of_break(nodes, generator.limit, generator.surge_time(), begun_break(db, saved))
+  if rest.is_empty() { db.rest_of_break = [] }
+}
+
+// What will be left of the break once this circuit is on. It's over if that puts back the last one
+// that's paused, ahead of what it was paused for.
+pub fn break_after_switch_on(db: State, id: Str) -> List<BreakStep> {
+  turn = db.rest_of_break.find_where(step => step.circuit == id) else return db.rest_of_break
+  rest = db.rest_of_break.filter(step => step.circuit != id)
+  is_turned_back = db.rest_of_break[turn].is_paused
+    and db.rest_of_break[..turn].any(step => step.to_on and not step.is_paused)
+    and rest.all(step => not step.is_paused or db.circuits.get(step.circuit)?.is_on() == true)
+
+  if is_turned_back { [] } else { rest }
+}
+
 // What will be left of the advised break once this circuit is off, and which circuits will have
 // gone off for it. It's begun by taking one of its steps.
 pub fn break_after_switch_off(
@@ -52,29 +77,31 @@ pub fn break_after_switch_off(
   began: Moment,
   now: Moment,
 ) -> (List<BreakStep>, List<Text>) {
-  // Other changes wait for this one, so it only plans if there could be a break.
   is_begun = not db.rest_of_break.is_empty()
+  advised = if is_begun { db.rest_of_break } else { new_break(db, began, now) }
+  rest = advised.filter(step => step.to_on or step.circuit != id)
+  is_step = rest.size < advised.size
+  if not is_begun and not is_step { return ([], []) }
+
+  var offs = db.offs_of_break.filter(other => is_begun and other != id)
+  if is_step { offs.push(id) }
+  (rest, offs)
+}
+
+fn new_break(db: State, began: Moment, now: Moment) -> List<BreakStep> {
+  // Other changes wait for this one, so it only plans if there could be a break.
   is_any_at_risk = db.circuits.all().values().any(it => {
     not it.is_on() and time_to_save(db, it, began, now) is some(left) and left <= risk_window
   })
 
-  if not is_begun and not is_any_at_risk { return ([], []) }
+  if not is_any_at_risk { return [] }
 
   generator = db.generator else panic("a blackout is only declared once there's a generator")
   ids = db.circuits.keys_in(:all)
-  advised = steps(db, generator, began, now).filter(step => step.is_break).map(step => BreakStep {
+  steps(db, generator, began, now).filter(step => step.is_break).map(step => BreakStep {
     circuit: ids[step.circuit],
     to_on: step.to_on,
     goal: ids[step.goal else panic("a break is for a building")],
     is_paused: step.is_paused,
   })
-
-  rest = advised.filter(step => step.to_on or step.circuit != id)
-  is_step = rest.size < advised.size
-  if not is_begun and not is_step { return ([], []) }
-
-  is_same_break = advised.all(step => db.rest_of_break.has(step))
-  var offs = db.offs_of_break.filter(other => is_same_break and other != id)
-  if is_step { offs.push(id) }
-  (rest, offs)
 }

@@ -2,6 +2,7 @@
 import calls { Edit }
 import server/backend { Tx, User }
 import ./access
+import ./advice
 import ./circuit { Circuit, LeftCold }
 import ./freezing
 import ./generator { Generator }
@@ -23,8 +24,10 @@ export mutation set_generator(
   change: Edit<Generator?>,
 ) -> Generator? {
   access.check_engineer(tx)
+  advice.review_break(edit db, tx.now)
   generator = change.over(db.generator) else fail calls.invalid("Enter the generator's limit.")
   db.generator = generator
+  advice.review_break(edit db, tx.now)
   log.write(edit db, edit tx, :set_generator(generator.limit, generator.surge_seconds))
   generator
 }

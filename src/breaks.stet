@@ -146,15 +146,46 @@ fn Station.stop_order(self, group: [Size]) -> List<Size> {
   wiring.stop_order(@nodes, group.sorted_by(i => priority(@nodes[i])))
 }
 
-// Leaves on each circuit that the other steps have room for, from the most urgent on.
+// Leaves on each circuit that the other steps have room for, from the most urgent on. One that's
+// left on needs no room to start again, which may spare another.
 fn Station.without_extras(self, all: [Step]) -> List<Step> {
   var needed: List<Step> = all
-  for extra in all.filter(step => not step.to_on).reversed() {
-    fewer = needed.filter(step => step.circuit != extra.circuit)
-    if can_take(fewer, @nodes, @limit) { needed = fewer }
+  loop {
+    decreases needed.size
+
+    size = needed.size
+    for extra in needed.filter(step => not step.to_on).reversed() {
+      fewer = needed.filter(step => step.circuit != extra.circuit)
+      if can_take(fewer, @nodes, @limit) { needed = fewer }
+    }
+
+    if needed.size >= size { return needed }
+  }
+}
+
+// ## A break that has been begun
+
+// Leaves out the switch-offs that it no longer needs. If one was for a circuit that has started,
+// it's now for the first that still lacks room.
+pub fn still_needed(nodes: [Node], limit: Int, surge_time: Duration, begun: [Step]) -> List<Step> {
+  station = Station { nodes, limit, surge_time }
+  needed = station.without_extras(begun)
+  lacking = station.first_without_room(needed) else return needed
+  needed.map(step => {
+    has_started = not step.to_on and step.goal is some(goal) and turn_of(needed, goal) is none
+    Step { ..step, goal: if has_started { lacking } else { step.goal } }
+  })
+}
+
+// The goal of the first circuit that couldn't start if nothing were switched off.
+fn Station.first_without_room(self, all: [Step]) -> Size? {
+  var spare = @limit - wiring.load(@nodes)
+  for step in all.filter(it => not @nodes[it.circuit].is_on) {
+    if @nodes[step.circuit].surge > spare { return step.goal }
+    spare -= @nodes[step.circuit].running
   }
 
-  needed
+  none
 }
 
 // ## Judging the steps

@@ -202,7 +202,7 @@ test "so is one whose undone step wasn't a pause" {
     expect plan_of(board_of(bo))[..4] == ["off Radio", "off Trace", "on Fan", "on Trace"]
     bo.send(off(bo, "Radio"))
     set_limit(ingrid, 12_000)
-    expect plan_of(board_of(bo))[..3] == ["off Trace", "on Fan", "on Trace"]
+    expect plan_of(board_of(bo)) == ["on Fan", "on Radio"] and board_of(bo).steps[0].is_break
     bo.send(undo(bo, "Radio"))
     expect plan_of(board_of(bo)) == ["off Radio", "on Fan"]
   })

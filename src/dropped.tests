@@ -71,6 +71,71 @@ test "a crew who do nothing for twenty minutes still finish the break" {
   expect advice(desk) == "off A, on Fan, on A, on B"
 }
 
+test "a switch-off that was skipped is advised again if the break needs it after all" {
+  var desk = b_is_paused()
+  for watts in [1_000, 2_000] { expect desk.measure(desk.row("A") else never, watts) }
+  expect advice(desk) == "off A, on Fan, on A, on B"
+}
+
+// Tank B has 45 minutes, and then an hour. Planned afresh, it comes back first.
+test "a break that time has ended doesn't return when its paused building is given longer" {
+  var desk = b_is_paused()
+  desk.wait(44m)
+  expect advice(desk) == "on B"
+  expect desk.save(heater("B", "Tank B", 2_000, 2_000, 1.0))
+  expect advice(desk) == "off A, on Fan, on B, on A"
+}
+
+// The correction leaves Tank A 12 s, and its pause would take a minute.
+test "nor does one that a correction has ended, as the next building to be paused warms up" {
+  var desk = in_blackout(
+    [
+      heater("A", "Tank A", 2_000, 2_000, 1.2),
+      heater("B", "Tank B", 2_000, 2_000, 1.5),
+      heater("Fan", "Galley", 2_000, 9_000, 3.0),
+    ],
+    on: ["A", "B"],
+    minutes_ago: 61,
+  )
+
+  record(edit desk, "B", to_on: false)
+  expect advice(desk) == "off A, on Fan, on A, on B"
+  expect desk.save(heater("A", "Tank A", 2_000, 2_000, 1.02))
+  for _ in 0..3 {
+    expect advice(desk) == "on B"
+    desk.wait(1m)
+  }
+}
+
+test "a break is over once the crew put back all that it paused, without starting its surge" {
+  var desk = b_is_paused()
+  expect desk.set_limit(13_000)
+  expect advice(desk) == "on Fan, on B"
+  record(edit desk, "B", to_on: true)
+  expect advice(desk) == "on Fan" and not desk.board().steps[0].is_break
+}
+
+// B's own surge only fits beside the fan while A is off.
+test "a switch-off that's still needed once the fan is on is for what still lacks room" {
+  var desk = in_blackout(
+    [
+      heater("B", "Tank B", 2_000, 8_000, 0.7),
+      heater("A", "Tank A", 2_000, 2_000, 0.6),
+      heater("Fan", "Galley", 2_000, 9_000, 3.0),
+    ],
+    on: ["B", "A"],
+  )
+
+  desk.wait(61m)
+  expect advice(desk) == "off B, off A, on Fan, on B, on A"
+  record(edit desk, "B", to_on: false)
+  expect desk.measure(desk.row("A") else never, 1_000)
+  record(edit desk, "Fan", to_on: true)
+  board = desk.board()
+  expect advice(desk) == "off A, on B, on A"
+    and board.rows[board.steps[0].goal else never].name == "B"
+}
+
 // ## Generated stations
 
 // Each of a break's switch-offs is for a circuit that's still to start, and the break couldn't be
@@ -165,7 +230,7 @@ fn break_shown(board: Board) -> List<(Text, Bool)> {
 test "whatever happens during a break, its switch-offs are needed, and once dropped it stays so" {
   set_time_limit(8m)
   var resumptions = 0
-  for seed in 0..600 {
+  for seed in 0..2_000 {
     var rng = random.new(seed)
     var desk = drawn_station(edit rng), begun = List<(Text, Bool)>()
     for turn in 0..25 {

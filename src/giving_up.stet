@@ -3,6 +3,7 @@ import calls
 import unicode
 import server/backend { Tx, User }
 import ./access
+import ./advice
 import ./circuit { Circuit }
 import ./log
 import ./state { State }
@@ -19,6 +20,7 @@ export mutation give_up(
   claim leaves_clocks_alone(old db, db)
 
   access.check_engineer(tx)
+  advice.review_break(edit db, tx.now)
   (key, name) = find(db, blackout_id, building)
   if db.given_up.has(key) { fail calls.invalid("{name} has already been given up.") }
   db.given_up.push(key)
@@ -27,6 +29,7 @@ export mutation give_up(
     fail calls.invalid("{name} can't be given up, since it has vital heating: {names_of(heaters)}.")
   }
 
+  advice.review_break(edit db, tx.now)
   log.write(edit db, edit tx, :gave_up(name))
 }
 
@@ -40,9 +43,11 @@ export mutation take_back(
   claim leaves_clocks_alone(old db, db)
 
   access.check_engineer(tx)
+  advice.review_break(edit db, tx.now)
   (key, name) = find(db, blackout_id, building)
   if not db.given_up.has(key) { fail calls.invalid("{name} isn't given up.") }
   db.given_up.retain(other => other != key)
+  advice.review_break(edit db, tx.now)
   log.write(edit db, edit tx, :took_back(name))
 }
 

@@ -83,20 +83,26 @@ fn Trial.take_next_step(edit self) -> Bool {
   step = steps.first() else return false
   if @has_to_wait(step) { return false }
 
+  // As in switching.stet, only a switch-off begins a break.
+  @review_break()
+  if @begun.is_empty() and step.is_break and not step.to_on {
+    @begun = steps.filter(it => it.is_break)
+  }
+
+  @begun.retain(it => it.circuit != step.circuit or (it.to_on and not step.to_on))
+
   position: Position = if step.to_on { :on(@now + @generator.surge_time()) } else { :off }
   chill = freezing.chill(@circuits[step.circuit], @began, @now)
   @circuits[step.circuit].last_switch = Switch { id: "", position, at: @now, by: "", chill }
   @nodes[step.circuit].is_on = step.to_on
   @switches += 1
-
-  // As in switching.stet, only a switch-off begins a break.
-  if step.to_on {
-    @begun.retain(it => it.circuit != step.circuit)
-  } else {
-    @begun = steps[1..].filter(it => it.is_break)
-  }
-
+  @review_break()
   true
+}
+
+fn Trial.review_break(edit self) {
+  rest = plan.rest_of_break(@nodes, @generator.limit, @generator.surge_time(), @begun)
+  if rest.is_empty() { @begun = [] }
 }
 
 // The crew wait out their own surges, but there may be some from before they began.

@@ -48,12 +48,19 @@ pub fn steps(nodes: [Node], limit: Int, surge_time: Duration, begun: [Step] = []
   // Everyone's board waits for this, so it ends even if it's given prerequisites that loop.
   claim terminates
 
-  if not begun.is_empty() and breaks.may_finish(nodes, limit, surge_time, begun) {
-    rest = after_break(begun, nodes, limit, surge_time)
-    if not takes_vital_room(begun, rest, nodes) { return begun + rest }
-  }
+  rest = rest_of_break(nodes, limit, surge_time, begun)
+  if rest.is_empty() { return rescue.steps(nodes, limit, surge_time) }
+  copy rest + after_break(rest, nodes, limit, surge_time)
+}
 
-  rescue.steps(nodes, limit, surge_time)
+// The steps of `begun` that the guide still advises, which are none if it drops that break.
+pub fn rest_of_break(nodes: [Node], limit: Int, surge_time: Duration, begun: [Step]) -> List<Step> {
+  if begun.is_empty() { return [] }
+  rest = breaks.still_needed(nodes, limit, surge_time, begun)
+  may_go_on = breaks.may_finish(nodes, limit, surge_time, rest)
+    and not takes_vital_room(rest, nodes, limit, surge_time)
+
+  if may_go_on { rest } else { [] }
 }
 
 // The plan before any heater is put ahead of it.
@@ -71,7 +78,9 @@ fn after_break(short_break: [Step], nodes: [Node], limit: Int, surge_time: Durat
 }
 
 // Whether a break starts an ordinary circuit that would then have to go off for a vital one.
-fn takes_vital_room(begun: [Step], afterward: [Step], nodes: [Node]) -> Bool {
+fn takes_vital_room(begun: [Step], nodes: [Node], limit: Int, surge_time: Duration) -> Bool {
+  if not nodes.any(it => it.is_vital) { return false }
+  afterward = after_break(begun, nodes, limit, surge_time)
   started = begun.filter(it => it.to_on and not nodes[it.circuit].is_vital).map(it => it.circuit)
   afterward.any(step => started.has(step.circuit) and step.is_for_vital(nodes))
 }
