@@ -4,6 +4,7 @@ import calls { Edit }
 import test_tabs { BrowserTab, css }
 import server/scenarios { TestClient, wait }
 import ./account
+import ./asleep { galley_and_quarters }
 import ./blackout
 import ./board { spare }
 import ./circuits { revise }
@@ -211,5 +212,26 @@ test "a technician who has dismissed the go-ahead, or recorded the circuit as of
     end_blackout(ingrid)
     wait(3s)
     expect not says_to_leave_open(tab)
+  })
+}
+
+// ## Earlier warnings
+
+fn warns_of(tab: BrowserTab, name: Str) -> Bool {
+  tab.has_text(css("body"), "Leave the breaker of {name} open.")
+}
+
+test "a new go-ahead removes the warning about its own circuit, and no other" {
+  play(() => {
+    (_, una, tab) = (galley_and_quarters(), technician("Una"), technician("Bo").open_tab("/"))
+    tab.click("Switch on Fan")
+    wait(2s)
+    una.send(trip(una))
+    wait(1m)
+    expect warns_of(tab, "Fan") and not says_to_close(tab)
+    name = each("Fan", "Stove")
+    tab.click("Switch on {name}")
+    wait(1s)
+    expect says_to_close(tab) and warns_of(tab, "Fan") == (name == "Stove")
   })
 }
