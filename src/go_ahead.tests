@@ -235,3 +235,39 @@ test "a new go-ahead removes the warning about its own circuit, and no other" {
     expect says_to_close(tab) and warns_of(tab, "Fan") == (name == "Stove")
   })
 }
+
+// How a press ends: its go-ahead runs its course, is withdrawn, or is never given.
+type Outcome = kept | withdrawn | refused
+
+fn press(tab: BrowserTab, ingrid: TestClient, name: Str, outcome: Outcome) {
+  if outcome is :refused { tab.set_network(:lost_reply(1)) }
+  tab.click("Switch on {name}")
+  if outcome is :refused {
+    ingrid.send(off(ingrid, name))
+    wait(4s)
+    return
+  }
+
+  wait(1s)
+  expect tab.has_text(css("body"), "{name} is recorded as on. Close") and not warns_of(tab, name)
+  if outcome is :kept { wait(31s) }
+  ingrid.send(off(ingrid, name))
+  wait(2s)
+}
+
+test "in any run of presses, the page warns of just the circuits whose last go-ahead failed" (
+  presses: List<(Bool, Outcome)>,
+) {
+  set_time_limit(5m)
+  play(() => {
+    (ingrid, tab) = (galley_and_quarters(), technician("Bo").open_tab("/"))
+    var last: Map<Text, Outcome> = Map.of(["Fan", "Stove"], name => (Text(name), Outcome.kept))
+    for (is_fan, outcome) in presses[..min(presses.size, 5)] {
+      name = if is_fan { "Fan" } else { "Stove" }
+      press(tab, ingrid, name, outcome)
+      last[name] = outcome
+      for circuit, ending in last { expect warns_of(tab, circuit) == (ending is not :kept) }
+      expect not says_to_close(tab)
+    }
+  })
+}
