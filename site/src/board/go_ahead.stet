@@ -25,25 +25,32 @@ pub fn give(pressed: Row) {
     held = until - board.now - (clocks.elapsed() - asked)
     if held >= time_to_close {
       @latest = board
-      show(pressed, row.breaker, held)
+      warn.stop_for(pressed.id)
+      show(pressed.id, pressed, row.breaker, held)
       return
     }
   }
 
+  show.stop_for(pressed.id)
   warn(
-    pressed,
+    pressed.id,
+    pressed.name,
     "There may no longer be room for its surge. If it shows as on, record it as off and start again.",
   )
 }
 
-fn warn(row: Row, reason: Str) {
-  toasts.show("Leave the breaker of {row.name} open. {reason}", kind: :error, duration: 0s)
+// Only a toast that has a button can be taken back, by stopping its caller.
+action warn(id: Text, name: Text, reason: Text) {
+  restart if running for id
+
+  text = "Leave the breaker of {name} open. {reason}"
+  _ = await toasts.show_with_button(text, "Got it", kind: :error, duration: 0s)
 }
 
 // The watch for lost room lasts for `held` of the time that the phone is awake, so it still warns
 // of what happened during a sleep.
-action show(pressed: Row, granted: Breaker, held: Duration) {
-  overlap if running
+action show(id: Text, pressed: Row, granted: Breaker, held: Duration) {
+  restart if running for id
 
   needs_warning = await race(
     () => {
@@ -57,18 +64,21 @@ action show(pressed: Row, granted: Breaker, held: Duration) {
     },
     () => {
       await until @latest is some(board) and has_lost_room(board, pressed.breaker, granted)
-      row = @latest?.rows.first_where(it => it.id == pressed.id) else return true
+      row = @latest?.rows.first_where(it => it.id == id) else return true
       row.status is :on | :starting(_) or row.switched_by_id != @viewer_id
     },
   )
 
   if needs_warning {
-    warn(pressed, "Its go-ahead no longer holds. Check that the board shows it as it really is.")
+    warn(
+      id,
+      pressed.name,
+      "Its go-ahead no longer holds. Check that the board shows it as it really is.",
+    )
   }
 }
 
-// Returns whether the technician dismissed it. A toast that has a button goes when its caller is
-// stopped.
+// Returns whether the technician dismissed it.
 fn say_to_close(name: Str, held: Duration) -> Bool {
   shown_at = clocks.elapsed()
   (fades, ends) = (shown_at + toast_time, shown_at + held)
