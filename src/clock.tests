@@ -2,6 +2,7 @@
 import test_tabs { BrowserTab, css }
 import server/scenarios { becomes_true, kill, move_clock, start, wait }
 import ./blackout
+import ./board { text_of }
 import ./main { play }
 import ./people { crew, technician }
 import ./station { end_blackout, in_blackout, off, on, restore }
@@ -67,5 +68,19 @@ test "a prerequisite that the clock has put back to starting can be recorded afr
     expect ingrid.send(on(ingrid, "Boiler")) fails e and e.message.contains("waiting for Pump")
     ingrid.send(off(ingrid, "Pump"))
     restore(ingrid, ["Pump", "Boiler"])
+  })
+}
+
+test "the heading gives no length while the clock is earlier than the blackout's start" {
+  play(() => {
+    (di, _) = (crew("Di"), in_blackout(minutes_ago: 2))
+    tab = di.open_tab("/")
+    move_clock(-4h)
+    expect becomes_true(5s, () => warns(tab))
+    wait(1s)
+    expect text_of(tab, "h1") == "Blackout"
+    move_clock(4h)
+    wait(3s)
+    expect text_of(tab, "h1") == "Blackout for 2 min" and not warns(tab)
   })
 }
