@@ -4,6 +4,8 @@ pub fn watts(amount: Int) -> Text { "{amount.with_commas()} W" }
 
 // This rounds down to a minute, so that a countdown never promises more time than there is.
 pub fn duration(length: Duration) -> Text {
+  proved require length >= 0s
+
   match (length / 1h, length / 1m % 60) {
     (0, 0) => "under 1 min"
     (0, minutes) => "{minutes} min"
