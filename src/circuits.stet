@@ -13,6 +13,8 @@ import ./log
 import ./state { State }
 import ./vital
 
+pub type Endurance = time.Seconds where it >= 0s
+
 // A row of the list. `needs` is its prerequisite's name. It may count as vital without being
 // marked.
 pub data Listed {
@@ -23,7 +25,7 @@ pub data Listed {
   is_measured: Bool,
   surge: Int,
   needs: Text?,
-  endurance: time.Seconds?,
+  endurance: Endurance?,
   is_marked: Bool,
   is_vital: Bool,
 }

@@ -84,3 +84,14 @@ test "the heading gives no length while the clock is earlier than the blackout's
     expect text_of(tab, "h1") == "Blackout for 2 min" and not warns(tab)
   })
 }
+
+test "nor does the log, during that blackout or after it" {
+  play(() => {
+    ingrid = in_blackout(minutes_ago: 2)
+    tab = ingrid.open_tab("/log")
+    expect text_of(tab, ".stats dd") == "2 min|0 W"
+    move_clock(-4h)
+    if each(true, false) { end_blackout(ingrid) }
+    expect becomes_true(5s, () => text_of(tab, ".stats dd") == "Unknown|0 W")
+  })
+}

@@ -47,7 +47,11 @@ view Totals(report: Report) {
       <dt>
         if report.period.ended is none { "So far" } else { "Lasted" }
       </dt>
-      <dd>{words.duration(report.until - report.period.began)}</dd>
+      // The server's clock may have been set back.
+      length = report.until - report.period.began
+      <dd>
+        if length < 0s { "Unknown" } else { {words.duration(length)} }
+      </dd>
     </div>
     <div><dt>"Highest running load"</dt><dd>{words.watts(@peak)}</dd></div>
   </dl>

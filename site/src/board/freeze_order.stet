@@ -38,13 +38,13 @@ pub view FreezeOrder(board: Board, now: Moment, may_manage: Bool = false) {
 }
 
 view RehearsalRow(building: Building, now: Moment, longest: Duration) {
-  live time = max(0s, (building.freezes_at else now) - now)
+  time = max(0s, (building.freezes_at else now) - now)
 
   <li class="cooling">
     <strong>{building.name}</strong>
-    <span class="countdown">{words.duration(@time)}</span>
+    <span class="countdown">{words.duration(time)}</span>
     <div class="warmth" aria-hidden="true">
-      <span style.width="{@time * 100 / max(1s, longest)}%"></span>
+      <span style.width="{time * 100 / max(1s, longest)}%"></span>
     </div>
     <small>"Heated by {building.circuit}"</small>
     if building.warmth < 100 { <small>"Warming up again"</small> }

@@ -96,7 +96,13 @@ pub view BlackoutHeader(blackout: Blackout, rows: List<Row>, now: Moment, rights
   <header class="banner alarm">
     <Icon name={icons.zap_off}/>
     <hgroup>
-      <h1>"Blackout for {words.duration(now - blackout.began)}"</h1>
+      <h1>
+        if now < blackout.began {
+          "Blackout"
+        } else {
+          "Blackout for {words.duration(now - blackout.began)}"
+        }
+      </h1>
       <p>"Main power failed on {locale.date_time(blackout.began)}."</p>
     </hgroup>
     if rights.may_switch and not @closed.is_empty() {
