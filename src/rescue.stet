@@ -46,7 +46,9 @@ fn Station.improve(self, take usual: List<Step>, edit spent: Effort) -> List<Ste
 
     // allow(deep-input): each level starts a circuit and spends effort, so there are at most 100.
     instead = @with_returns([first] + after.improve(rest, edit spent))
-    if @failures(heater, instead, best).is_empty() { best = instead }
+    if @failures(heater, instead, best).is_empty() and not @goes_straight_off(heater) {
+      best = instead
+    }
   }
 
   best
@@ -80,6 +82,14 @@ fn Station.is_neglected(self, heater: Size, all: [Step]) -> Bool {
     and can_take([Step { circuit: heater, goal: heater }] + all, @nodes, @limit)
 }
 
+// The next step is shown at once, before its building has had any heat. If that were to switch it
+// off, a quick crew would go back and forth.
+fn Station.goes_straight_off(self, heater: Size) -> Bool {
+  var started = copy self
+  started.nodes[heater].is_on = true
+  started.usual_steps().first()?.circuit == heater
+}
+
 fn Station.after(self, all: [Step]) -> Station {
   Station { ..self, nodes: @fates(all, all.size).map(fate => fate.node) }
 }
@@ -91,7 +101,11 @@ fn Station.with_returns(self, all: [Step]) -> List<Step> {
     all.any(it => is_wanted(@nodes[it.circuit]) and turn_of(all, it.circuit) is none)
   if not is_any_left_off { return all }
   next = @after(all).usual_steps()
-  if next.all(step => step.to_on) { all + next } else { all }
+  if next.all(step => step.to_on and not @nodes[step.circuit].is_given_up) {
+    all + next
+  } else {
+    all
+  }
 }
 
 fn is_wanted(node: Node) -> Bool { node.is_vital or node.time_left is not none }

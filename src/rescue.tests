@@ -4,7 +4,8 @@ import ./breaks { plan_of }
 import ./circuit { Details, Hours, Watts }
 import ./desk { Desk }
 import ./plan { Step, can_start, follow }
-import ./triage { Station, marked_station }
+import ./triage { Station, marked_station, settled }
+import ./wiring { Node }
 
 pub fn heater(name: Str, building: Str, running: Watts, surge: Watts, hours: Hours) -> Details {
   Details { name, building, running, surge, hours_unheated: hours }
@@ -227,4 +228,25 @@ test "the usual plan is only changed to save a building or heat one, and at no c
   }
 
   expect changed > 100
+}
+
+test "the rules for marks still hold, and a crew who take no time at all come to an end" {
+  set_time_limit(4m)
+  for seed in 0..50_000 { _ = settled(hurried_station(seed)) }
+}
+
+fn waiting(building: Str, running: Int, surge: Int, left: Duration, needs: Size? = none) -> Node {
+  Node { needs, running, surge, time_left: left, is_on: false, building, endurance: 3h }
+}
+
+// The hut's heater has just gone off for the vital ones, and is offered again.
+test "a heater isn't started if the very next step would be to switch it off" {
+  vital = [
+    waiting("Lab", 5, 8, 10m),
+    waiting("Shed", 5, 5, 30s, needs: 0),
+    waiting("Clinic", 1, 4, 45s),
+  ].map(it => Node { ..it, is_vital: true })
+
+  steps = plan.steps(vital[..] + [waiting("Hut", 2, 2, 15s)], 9, 30s)
+  expect steps.map(it => it.circuit) == [2, 0, 3]
 }

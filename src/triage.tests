@@ -36,7 +36,7 @@ fn without_ordinary(nodes: [Node]) -> List<Node> {
 }
 
 // Takes all of the steps, and searches every order for a way round each vital switch-off.
-fn Station.check_steps(self, steps: [Step]) {
+pub fn Station.check_steps(self, steps: [Step]) {
   var nodes = copy @nodes
   for turn, step in steps {
     if not step.to_on and step.goal is some(goal) {
@@ -73,7 +73,7 @@ fn Station.check_steps(self, steps: [Step]) {
 
 // Takes the first step of each plan until there's none, and returns the circuits as that leaves
 // them.
-fn settled(start: Station, rest_of_break: [Step] = []) -> List<Node> {
+pub fn settled(start: Station, rest_of_break: [Step] = []) -> List<Node> {
   var station = copy start, begun: List<Step> = rest_of_break, taken = 0
   loop {
     steps = station.plan(begun: begun)
