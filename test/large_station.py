@@ -94,6 +94,19 @@ def check_marks():
     assert ordinary and sorted(timed_board()["given_up"]) == ordinary[::2]
 
 
+# Many of these heaters would run out before their turns, and each that's tried takes another plan.
+def check_hurry():
+    for i in range(CIRCUITS):
+        details = {"name": f"Heater {i}", "building": f"Hut {i}", "running": 1000, "surge": 1000 + i * 37 % 5000}
+        call("circuits/add", details=details | {"hours_unheated": f"{0.5 + i * 0.005:.2f}"})
+
+    call("blackout/set_generator", change={"was": None, "now": {"limit": CIRCUITS * 2000, "surge_seconds": 30}})
+    call("blackout/declare", minutes_ago=60)
+    start = time.monotonic()
+    assert len(timed_board()["steps"]) == CIRCUITS
+    assert time.monotonic() - start <= 5
+
+
 def check_outlook():
     draw = random.Random(1)
     for i in range(50):
@@ -140,6 +153,7 @@ def on_new_server(checks, **more_settings):
 
 
 on_new_server([check_switches, check_undo, check_marks])
+on_new_server([check_hurry])
 
 # With one core, the switch can't get by just because another is serving it.
 on_new_server([check_outlook], STET_CORES="1")
