@@ -1,7 +1,10 @@
 # Notes
 
 ## Open questions
-There are none today.
+The brief and the tickets don't settle these. Each has the answer that the app gives today.
+
+1. **Does an offered heater go first if the plan has no turn for it at all?** It does if its building would run out during the plan, or is at risk and every step could still be taken afterward. The alternative is to leave it out, and its building may then freeze.
+2. **Does a heater that's already on have a "place in the plan"?** It does. So another heater doesn't go first if that would have this one switched off and not brought back, even though its building has hours left. The alternative is to take its heat, and save the building that has minutes.
 
 ## Rules that always hold
 Who may do what:
@@ -23,6 +26,12 @@ The generator:
 The buildings:
 - Every building that a circuit heats is listed once, in the order that they'll freeze, and never with more time than it has.
 - Nothing that's recorded during a blackout resets a building's clock, and nor does its end.
+- A phone's sleep never lengthens a go-ahead, or gives a building more time than it has.
+
+The guide:
+- It never lets a building freeze where starting its offered heater first would save it, on the terms given below.
+- It never switches anything off for a break that doesn't need it.
+- Once it has dropped a break it never goes back to it, and only plans afresh.
 
 Triage:
 - A circuit counts as vital if it's marked, if a vital circuit needs it, or if it heats a building that a vital circuit heats. The rest are ordinary.
@@ -55,6 +64,8 @@ The records:
 - A building's clock belongs to its heater. One that's added in a blackout counts as off since that began, a corrected one keeps its clock, and a removed one takes its clock with it.
 - The countdowns and surges go by the server's clock. If that's set back, the countdowns go back with it, as far as each circuit's last switch, and stand still there until the clock catches up.
 - While the server's clock is more than a minute earlier than the latest time in this blackout's log, everyone's board warns that it's wrong, and that the countdowns may show too much time.
+- While the clock is earlier than the blackout's start, the board's heading is just "Blackout", and the log gives its length as "Unknown".
+- Within two seconds of a phone's waking, its countdowns include the sleep, with or without the server. A device's own date may be wrong. If that's put forward, the countdowns show too little time until the server answers.
 - A blackout can be dated up to a week back. Ending it takes every circuit off the generator. If it's dated before the last one's end, the minutes that they share count once.
 - After a drill or a mistaken blackout, an engineer can mark all the buildings as warm. That can't be done during a blackout, and isn't logged.
 - An engineer can load a sample station while the list is empty and there's no blackout. It keeps a limit that has already been set.
@@ -64,6 +75,8 @@ The records:
 - After an undo, the building counts as heated from the undo, and not from the switch-off. A circuit that was switched off while it was starting counts at its surge until that would have ended, and needs room for it.
 - After a switch-on, the page asks the server how long the surge's room is still held, and says to close the breaker within that time. If that's under 3 seconds, the generator is over its limit or the server can't be reached, it says to leave the breaker open.
 - The go-ahead goes for good once the technician's board shows that circuit as off or switched again, the generator over its limit or the blackout ended. It does so on any screen. They're then told to leave the breaker open, even if it had faded by itself, unless they dismissed it, or recorded the circuit as off or the trip themselves.
+- A go-ahead fades after 12 seconds, which include any sleep. One that's still showing after a sleep counts down, and goes when under 3 seconds are left. A phone that wakes is still warned of what happened while it slept.
+- A page has one go-ahead or one warning for each circuit, and the newer replaces the older. Those about other circuits stay.
 - Loads are measured during a blackout. A measurement lasts into later ones, until there's another or the engineer changes the estimate between blackouts. The circuit's form says whether a new estimate will discard it. A circuit that's removed takes its measurement with it. The page asks about one that's under half or over twice the load that it replaces.
 - A building is at risk, and shown in red, in its last two hours, unless it's given up. Its name is matched whatever its case.
 - The plan takes buildings in the order that they'll freeze, and then the circuits that heat nothing, in the order that they were listed. It leaves one out only if no order of starting has room for it beside the more urgent ones.
@@ -73,9 +86,12 @@ The records:
 - If that doesn't make room, the plan advises a short break: other heaters go off, with any prerequisites that have to, the surge starts, and they go on again. Each has to fit again, and its building has to have five minutes left at its turn, by the first of its heaters to run out. Otherwise the board says to tell the engineer.
 - One break serves as many buildings at risk as it can. It waits for an overload to end, and for any other heater that it would leave with under five minutes.
 - A break serves vital buildings or ordinary ones, and never both, so no ordinary heater starts during a break in vital heat. An ordinary building whose surge only fits while a vital heater is off is left to freeze, and the board says to tell the engineer.
-- Once a step of a break has been recorded, the guide keeps to the rest, however slow the crew are. It only plans afresh after a trip, if one of that break's own switch-offs is undone, if a step can no longer be taken, if a paused heater's building would run out, or if the marks rule out a step. They rule out one that's for a given-up building, that switches off a vital circuit against the rule above, or that starts an ordinary circuit which would then go off for a vital one.
+- Once a step of a break has been recorded, the guide keeps to the rest, however slow the crew are. It only plans afresh after a trip, if one of that break's own switch-offs is undone, if all that it paused is put back on ahead of its surge, if a step can no longer be taken, if a paused heater's building would run out, or if the marks rule out a step. They rule out one that's for a given-up building, that switches off a vital circuit against the rule above, or that starts an ordinary circuit which would then go off for a vital one.
+- A break skips any switch-off that its other steps, in the same order, don't need, and advises it again if they come to. If what a switch-off was for has started, the guide names the circuit that still lacks room.
 - Those rules for the plan apply among the vital circuits, and among the ordinary ones. The vital ones get their room first. Ordinary ones go off for them at once, least urgent first and no more than it takes, even if a building then freezes, and come back if they fit. In an overload the vital ones go last.
 - Whatever gets room starts in the usual order, so an urgent ordinary heater can start before a vital circuit, provided that the vital ones still fit.
+- Ahead of all that, if a building would run out before its turn, and starting its offered heater now would save it, that goes first, whether it's vital or ordinary. Of several, the soonest to freeze goes first. A heater that's only waiting for a surge to pass counts as offered.
+- It doesn't go first if another building would then run out, if another heater or a vital circuit would lose its place, or if the very next step would be to switch it off. A building that's already freezing can wait for it. A break that's under way isn't interrupted.
 - If the plan has no room for a vital circuit, nothing goes off for it. The board names it and says to tell the engineer, between blackouts too.
 - The engineer can mark a circuit as vital at any time, and none starts marked. In a blackout that's logged as a correction.
 - A building is given up by its name, whatever its case, after the engineer confirms. The mark lapses, with no entry of its own in the log, when the blackout ends or the building has no heater left.

@@ -2,7 +2,7 @@
 
 A guide to restoring power at an Antarctic station, one circuit at a time, on one small generator.
 
-The engineer lists the circuits and declares a blackout. The board then shows everyone the spare watts and which buildings will freeze first, and tells technicians what to restore next and why. They record each switch and type in measured loads, and it plans again. Whoever taps "Switch off" by mistake has five minutes to undo it. The guide starts a large motor early if its surge wouldn't fit later, says what to switch off in an overload or for a building that's about to freeze, advises a short break in other heat if only that lets a surge in, and keeps a log. Between blackouts it shows what would happen if the power failed now.
+The engineer lists the circuits and declares a blackout. The board then shows everyone the spare watts and which buildings will freeze first, and tells technicians what to restore next and why. They record each switch and type in measured loads, and it plans again. Whoever taps "Switch off" by mistake has five minutes to undo it. The guide starts a large motor early if its surge wouldn't fit later, puts a heater first if its building can't wait for its turn, says what to switch off in an overload or for a building that's about to freeze, advises a short break in other heat if only that lets a surge in, and keeps a log. Between blackouts it shows what would happen if the power failed now.
 
 When the generator can't keep up, the engineer chooses what to save. She marks circuits as vital on their forms, and gives up buildings on the board. Anyone can ask the board for the outlook, which says which buildings would freeze in the next 48 hours if the crew followed the guide.
 
@@ -38,6 +38,8 @@ It also shows that these hold of what the server sends the board, whatever has b
 - **Triage changes no countdown.** Marking a circuit as vital, giving up a building and taking it back all leave the countdowns as they were.
 - **The planner always stops.** Nothing else is proved about what the guide advises, or about the outlook.
 
+On the page, it shows that no length of time is negative when it's put in hours and minutes. The compiler checks that only one function there reads the device's clocks.
+
 The compiler also checks that the routes for the board, the circuits, the switches, the blackout, giving up, the outlook, the sample and the log never look up an account, which is where email addresses are kept.
 
 Where the proofs stop:
@@ -46,12 +48,14 @@ Where the proofs stop:
 - **They go by accounts.** Signing in, and who can give an account its role, are only tested. The log shows each account's present name, which its owner can change to a colleague's.
 - **They're about changes.** Data that another release saved is checked when the server starts, and only for prerequisites, a blackout's generator, leftover switches and given-up buildings.
 - **They don't rule out a panic,** which fails that request, and they trust Stet's store.
-- **They cover none of the page,** nor how the saved log is read back and worded for it.
+- **They cover nothing else on the page,** nor how the saved log is read back and worded for it.
 
 ## What's only tested
 - **What the plan advises.** On generated stations with nothing marked, each step can be taken, following it comes to an end, and while no building is at risk it leaves out just what a search of every order does. With the clocks running, and through trips, measurements and new limits, it asks for at most two switches an hour for each circuit, on average, and it never rests while it could make room for a building at risk. If the generator can start all of the heating, nothing freezes in those runs, in which the blackout is declared at once and each building lasts 30 minutes or more. With a late declaration, ten-minute surges or buildings that last only minutes, every building is still heated, and none freezes on the way, provided that each is either overdue already or can last until the last turn. The sample station, which takes a rotation, lasts two days.
 - **Short breaks.** On generated stations whose small surges were started first, each paused heater is reckoned to have five minutes left at its turn, and the guide keeps to the steps that it showed until all are on again. It never rests while a search of every choice finds heaters to pause that could each last the whole break with five minutes over. The plan itself tries only some choices, so it could miss a break that's tighter than that. Scenes check that undoing one of a break's own switch-offs has it planned afresh, and that undoing any other doesn't.
-- **The plan with marks.** On 50,000 small stations, followed step by step with the clocks stopped, a vital circuit only goes off in an overload or for another vital one, and only if a search of every order finds that switching off all the ordinary ones wouldn't do. That includes breaks that were begun before the marks were made. The plan comes to an end, with no vital circuit off that could start in the ordinary ones' place, and no given-up heater on that nothing needs. On 5,000 stations with nothing marked, the plans are what they were before there were marks, and on as many the plan with everything vital is the same as with nothing.
+- **Breaks that are upset.** In 2,000 generated runs of switches, undos, measurements, corrections, marks, limits and waits, a break couldn't be taken without any one of its switch-offs, each is for a circuit that's still to start, and a break that the board has stopped showing never returns. One that only time has ended is forgotten at the next change, so it could return if the server's clock were set back before that.
+- **Putting a heater first.** On 20,000 stations with marks and running clocks, no building runs out before its turn if starting its offered heater first would save it at no cost. The plan only changes to save or heat a building, and then no other runs out, and no heater or vital circuit is left off. Both are judged by the plans as they're shown, and the board plans again after each step, so it can miss a rescue that only a later plan would make work.
+- **The plan with marks.** On 50,000 small stations, followed step by step with the clocks stopped, a vital circuit only goes off in an overload or for another vital one, and only if a search of every order finds that switching off all the ordinary ones wouldn't do. That includes breaks that were begun before the marks were made. The plan comes to an end, with no vital circuit off that could start in the ordinary ones' place, and no given-up heater on that nothing needs. On 5,000 stations with nothing marked, the plans before any heater is put first are compared with saved figures, and on as many they're the same with everything vital as with nothing.
 - **The outlook.** On generated stations with marks, its switches and times are exactly those of a crew who record each of the board's steps for 48 hours. It's a query, so it can't save anything.
 - **That every other valid request is accepted, and saves what was sent.** Generated runs of switches, undos by two people, trips, corrections, marks, measurements and waits are compared with a plain model, along with the countdowns and the time that the guide quotes for each building.
 - **The log's figures,** and what it says of a measurement, a new limit or a change to the list.
@@ -60,19 +64,22 @@ Where the proofs stop:
 - **Password links.** In generated runs, a link works just while it's that person's newest, is unused, and its maker has stayed an engineer. Making one and using one are each raced against her removal.
 - **People acting at once.** A switch-on is raced against another, a measurement, a lowered limit, a trip, its prerequisite's switch-off and the end of the blackout, each in about ten orders. An undo is raced against a switch-on that wants its room, a trip and itself. Giving up a building is raced against making its heater vital.
 - **Screens that are out of date,** lost replies, crashes and restarts. A reply that comes late doesn't tell a technician to close a breaker once its surge is no longer counted, and a go-ahead is withdrawn as soon as the board shows that its room has gone. A page that can't reach the server can't learn of that.
+- **A phone that sleeps.** Scenes wake it at different points of a go-ahead, and to the server, to nothing, to an old screen and to a late reply. A script does it in Chromium, with a clock that's an hour out. None uses a real phone.
+
+The page knows of a sleep from the phone's date moving on. So it can't notice one during which that date stands still or is set back, or one that comes before the board has finished loading. The countdowns are then behind until the server is heard from, and a go-ahead can last too long.
 
 That no two circuits have the same name is checked on every save.
 
-`stet test --scripts` also opens the built server in Chromium, and runs it with 500 circuits, which needs Python 3. Planning takes time that grows with the cube of the number of circuits, so it isn't meant for many more than that. While a building is at risk, recording a switch-off plans too.
+`stet test --scripts` also opens the built server in Chromium, and runs it with 500 circuits, which needs Python 3. Planning takes time that grows with the cube of the number of circuits, so it isn't meant for many more than that. While a building is at risk, recording a switch-off plans too. Each heater that's tried first takes another plan, so the guide tries at most 10,000 divided by the number of circuits, the most urgent first, and all but the first twentieth less thoroughly. On a large station with many buildings about to freeze, it could miss one that it might have saved. With 500 circuits, the slowest of 300 such plans took 0.44 s.
 
-The same script times the outlook on 50 circuits that take some 11,000 switches, and records a switch meanwhile on a server with one core. The outlook plans after every switch, so its time depends on how many there are. The slowest of over 900 stations of that size took 1.7 s on a development machine, and most took under 0.3 s. It declines a larger station.
+The same script times the outlook on 50 circuits that take some 11,000 switches, and records a switch meanwhile on a server with one core. The outlook plans after every switch, so its time depends on how many there are. Following the guide on 2,500 stations of that size took 0.04 s on average on a development machine, and 2.3 s for the slowest. It declines a larger station.
 
 ## Where things are
 - src/state.stet has the saved data and its rules, whose conditions are in src/rules.stet. src/access.stet says who may do what.
-- src/switching.stet records switches and undos, src/freezing.stet keeps the buildings' clocks, and src/plan.stet, src/breaks.stet and src/wiring.stet plan. src/advice.stet keeps track of a break that's under way.
+- src/switching.stet records switches and undos, src/freezing.stet keeps the buildings' clocks, and src/plan.stet, src/breaks.stet, src/rescue.stet and src/wiring.stet plan. src/advice.stet keeps track of a break that's under way.
 - src/vital.stet finds which circuits count as vital, src/giving_up.stet keeps the given-up buildings, and src/outlook.stet follows the guide ahead.
 - src/headroom.stet and src/chains.stet are only for the proofs, and src/model.tests is the plain model.
-- site/src/ is the page, with the board in site/src/board/.
+- site/src/ is the page, with the board in site/src/board/. site/src/board/clocks.stet keeps its time.
 
 The page uses Stet's look, data tables, dialogs, menus, comboboxes, toasts and tooltips. It leaves extra/tree_view, since a prerequisite is one column among a circuit's figures, and widgets/relative_time, since the countdowns have to go by the server's clock and to the minute. Stet has no part for charts, so the gauge and the log's chart are drawn here.
 
