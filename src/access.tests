@@ -2,14 +2,13 @@ import server/access_test { Customer }
 import server/scenarios { Reply, TestClient, anonymous, as_user }
 import server/two_worlds
 import ./account { engineer }
-import ./circuits { revise }
 import ./main { play }
 import ./people { crew, id_of, technician }
-import ./station {
-  add, board_of, end_blackout, give_up, measure, off, on, set_limit, take_back, trip, undo,
-}
 import ./blackout
 import ./sample
+import ./testing/client {
+  add, board_of, end_blackout, give_up, measure, off, on, revise, set_limit, take_back, trip, undo,
+}
 
 // Everyone at the station works on the same data, so this is about roles, and about people who have
 // signed out or left. It finds each export by itself.

@@ -3,27 +3,16 @@
 import test_tabs { BrowserTab, css }
 import server/scenarios { TestClient, move_clock, wait }
 import ../share/words
-import ./account { engineer }
-import ./blackout
-import ./board { text_of }
 import ./main { play }
 import ./people { technician }
-import ./station { add, board_of, on, row_of, set_limit, trip }
+import ./testing/client { board_of, on, row_of, trip }
+import ./testing/page { text_of }
+import ./testing/stations { galley_and_quarters }
 
 with scenarios, test_tabs
 
 // This moves the server's date and the page's, and no timer.
 fn sleep_for(time: Duration) { move_clock(time) }
-
-// The fan's surge and the stove come to 15,000 W. Returns the engineer.
-pub fn galley_and_quarters(minutes_ago: Int = 0) -> TestClient {
-  ingrid = engineer()
-  set_limit(ingrid, 10_000)
-  _ = add(ingrid, "Fan", "Galley", 2_000, 9_000, hours: 3.0)
-  _ = add(ingrid, "Stove", "Quarters", 6_000, 6_000, hours: 4.0)
-  ingrid.send(Server.blackout.declare(minutes_ago))
-  ingrid
-}
 
 // The seconds that each go-ahead on the page gives.
 fn go_aheads(tab: BrowserTab) -> List<Int> {

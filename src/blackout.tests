@@ -3,7 +3,8 @@ import server/scenarios
 import ./account { engineer }
 import ./main { play }
 import ./people { technician }
-import ./station { board_of, end_blackout, in_blackout, restore, set_limit, small_station }
+import ./testing/client { board_of, end_blackout, restore, set_limit }
+import ./testing/stations { in_blackout, small_station }
 
 with scenarios
 

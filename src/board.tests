@@ -1,16 +1,15 @@
-// These read the board as people see it. station.tests has the figures that they're worked out
-// from.
+// These read the board as people see it. testing/stations.tests has the figures that they're worked
+// out from.
 import test_tabs { BrowserTab, css }
 import server/scenarios { becomes_true, wait }
 import ./account { engineer }
 import ./main { play }
 import ./people { crew, id_of, technician }
-import ./station { board_of, in_blackout, measure, on, restore, small_station }
+import ./testing/client { board_of, measure, on, restore }
+import ./testing/page { spare, text_of }
+import ./testing/stations { in_blackout, small_station }
 
 with scenarios, test_tabs
-
-pub fn text_of(tab: BrowserTab, selector: Str) -> Text { tab.texts(css(selector)).join("|") }
-pub fn spare(tab: BrowserTab) -> Text { text_of(tab, ".gauge .headline") }
 
 // By name: Boiler, Garage heater, Lab heater, Pump and Radio.
 fn states(tab: BrowserTab) -> List<Text> { tab.texts(css(".breakers .status")) }

@@ -2,32 +2,17 @@
 import test_tabs { BrowserTab }
 import server/scenarios { TestClient, kill, start, wait }
 import ./account { engineer }
-import ./blackout
-import ./board { Board, text_of }
-import ./circuit { Hours, Watts }
+import ./board { Board }
 import ./main { play }
-import ./people { technician }
-import ./station { add, board_of, mark, measure, off, on, restore, set_limit, trip, undo }
+import ./testing/client { add, board_of, mark, measure, off, on, restore, set_limit, trip, undo }
+import ./testing/page { next_step, text_of }
+import ./testing/stations { trace_is_on }
 
 with scenarios, test_tabs
-
-// The tank can never spare an hour, and the fan's surge has no room while its trace is on.
-pub fn trace_is_on(tank_hours: Hours = 0.75, fan_running: Watts = 2_000) -> TestClient {
-  ingrid = engineer()
-  set_limit(ingrid, 10_000)
-  _ = add(ingrid, "Trace", "Tank", 3_000, 3_000, hours: tank_hours)
-  _ = add(ingrid, "Fan", "Galley", fan_running, 9_000, hours: 3.0)
-  bo = technician("Bo")
-  ingrid.send(Server.blackout.declare(0))
-  bo.send(on(bo, "Trace"))
-  bo
-}
 
 pub fn plan_of(board: Board) -> List<Text> {
   board.steps.map(step => "{if step.to_on { "on" } else { "off" }} {board.rows[step.circuit].name}")
 }
-
-pub fn next_step(tab: BrowserTab) -> Text { text_of(tab, ".next :is(h2, strong, .reason)") }
 
 test "a short break in the tank's heat saves the galley" {
   play(() => {

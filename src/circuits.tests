@@ -3,7 +3,8 @@ import server/scenarios { TestClient, becomes_true }
 import ./account { engineer }
 import ./main { play }
 import ./people { technician }
-import ./station { end_blackout, in_blackout, measure, row_of }
+import ./testing/client { end_blackout, measure, revise, row_of }
+import ./testing/stations { in_blackout }
 
 const pump = Details { name: "Pump", building: "Power house", running: 800, surge: 2_400 }
 
@@ -16,14 +17,6 @@ fn boiler(needs: Text?) -> Details {
     needs,
     hours_unheated: 2.5,
   }
-}
-
-// Saves the form for a circuit, as `change` leaves it.
-pub fn revise(client: TestClient, id: Str, change: fn(edit Details)) {
-  saved = client.send(Server.circuits.details_of(id))
-  var details = copy saved
-  change(edit details)
-  _ = client.send(Server.circuits.update(id, Edit.of(saved, details)))
 }
 
 fn fill_in(tab: BrowserTab, name: Str, running: Str, surge: Str) {

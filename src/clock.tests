@@ -2,10 +2,11 @@
 import test_tabs { BrowserTab, css }
 import server/scenarios { becomes_true, kill, move_clock, start, wait }
 import ./blackout
-import ./board { text_of }
 import ./main { play }
 import ./people { crew, technician }
-import ./station { end_blackout, in_blackout, off, on, restore }
+import ./testing/client { end_blackout, off, on, restore }
+import ./testing/page { text_of }
+import ./testing/stations { in_blackout }
 
 with scenarios, test_tabs
 

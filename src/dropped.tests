@@ -2,18 +2,18 @@
 import random { Rng }
 import ./board { Board }
 import ./circuit { Details, Hours }
-import ./desk { Desk }
 import ./plan { Step }
+import ./testing/desk { Desk }
 import ./triage { marked_station }
 import ./wiring { Node }
-import ./rescue { advice, check_nothing_freezes, heater, in_blackout }
+import ./rescue { advice, check_nothing_freezes, desk_in_blackout, heater }
 
 fn record(edit desk: Desk, name: Str, to_on: Bool) {
   expect desk.switch(desk.row(name) else never, to_on)
 }
 
 test "the guide doesn't go back to a break that a lowered limit ended" {
-  var desk = in_blackout(
+  var desk = desk_in_blackout(
     [
       heater("Trace", "Tank", 3_000, 3_000, 0.75),
       heater("Fan", "Galley", 2_000, 9_000, 3.0),
@@ -33,7 +33,7 @@ test "the guide doesn't go back to a break that a lowered limit ended" {
 }
 
 fn b_is_paused() -> Desk {
-  var desk = in_blackout(
+  var desk = desk_in_blackout(
     [
       heater("A", "Tank A", 2_000, 2_000, 0.75),
       heater("B", "Tank B", 2_000, 2_000, 0.75),
@@ -88,7 +88,7 @@ test "a break that time has ended doesn't return when its paused building is giv
 
 // The correction leaves Tank A 12 s, and its pause would take a minute.
 test "nor does one that a correction has ended, as the next building to be paused warms up" {
-  var desk = in_blackout(
+  var desk = desk_in_blackout(
     [
       heater("A", "Tank A", 2_000, 2_000, 1.2),
       heater("B", "Tank B", 2_000, 2_000, 1.5),
@@ -117,7 +117,7 @@ test "a break is over once the crew put back all that it paused, without startin
 
 // B's own surge only fits beside the fan while A is off.
 test "a switch-off that's still needed once the fan is on is for what still lacks room" {
-  var desk = in_blackout(
+  var desk = desk_in_blackout(
     [
       heater("B", "Tank B", 2_000, 8_000, 0.7),
       heater("A", "Tank A", 2_000, 2_000, 0.6),
@@ -187,7 +187,7 @@ fn drawn_station(edit rng: Rng) -> Desk {
   ].list()
 
   for name in ["A", "B", "C"] { circuits.push(drawn_heater(edit rng, name)) }
-  var desk = in_blackout(circuits, on: [])
+  var desk = desk_in_blackout(circuits, on: [])
   for name in ["A", "B", "C", "Light"] {
     _ = desk.switch(desk.row(name) else never, to_on: true)
     desk.wait(30s)

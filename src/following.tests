@@ -2,8 +2,8 @@
 import ../share/risk { risk_window }
 import ./board { Board, Row }
 import ./circuit { Details, Hours }
-import ./desk { Desk }
 import ./plan { Step }
+import ./testing/desk { Desk }
 
 type Small = Int where 0 <= it <= 11
 data Drawn { needs: Small?, running: Small, extra: Small, periods: Small? }
@@ -28,7 +28,7 @@ fn set_up(station: [Drawn], limit: Int, period: Hours = 0.5) -> Desk {
   desk
 }
 
-fn in_blackout(station: [Drawn], limit: Int) -> Desk {
+fn set_up_and_declare(station: [Drawn], limit: Int) -> Desk {
   var desk = set_up(station, limit)
   expect desk.declare(0)
   desk
@@ -137,7 +137,7 @@ test "if the generator can start all of the heating, nothing freezes" (
   spare: Small,
 ) {
   set_time_limit(2m)
-  var desk = in_blackout(station, least_limit_for(heating_of(station)) + spare / 4)
+  var desk = set_up_and_declare(station, least_limit_for(heating_of(station)) + spare / 4)
   _ = follow(edit desk, 12h, board => { expect not is_frozen(board) })
 }
 
@@ -244,7 +244,7 @@ test "through upsets, each step is accepted, no building is neglected, and the c
   upsets: Upsets,
 ) {
   set_time_limit(2m)
-  var desk = in_blackout(station, 8 + limit * 3)
+  var desk = set_up_and_declare(station, 8 + limit * 3)
   follow_for_a_shift(edit desk)
   for upset in upsets {
     rows = desk.board().rows

@@ -1,11 +1,12 @@
 import test_tabs { BrowserTab, css }
 import server/scenarios { kill, start, wait }
-import ./board { text_of }
 import ./circuit { Details, Hours, Switch }
 import ./main { play }
 import ./people { crew }
-import ./station { add, end_blackout, in_blackout, off, on, restore, small_station }
 import ./blackout
+import ./testing/client { add, end_blackout, off, on, restore }
+import ./testing/page { text_of }
+import ./testing/stations { in_blackout, small_station }
 
 const began = Moment.epoch()
 

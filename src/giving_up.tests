@@ -4,18 +4,18 @@ import test_tabs { css }
 import server/scenarios { TestClient, kill, start, wait }
 import ./account { engineer }
 import ./blackout
-import ./board { text_of }
-import ./breaks { next_step, trace_is_on }
 import ./circuit { Details }
-import ./circuits { revise }
 import ./log
 import ./main { play }
 import ./people { technician }
-import ./station {
-  add, board_of, end_blackout, give_up, mark, measure, off, on, restore, row_of, set_limit,
+import ./testing/client {
+  add, board_of, end_blackout, give_up, mark, measure, off, on, restore, revise, row_of, set_limit,
   take_back,
 }
+import ./testing/page { next_step, text_of }
+import ./testing/stations { quarters_and_garage, trace_is_on }
 import ./vital { advice }
+import ./circuits
 
 with scenarios, test_tabs
 
@@ -140,15 +140,6 @@ test "giving up a building ends a break that's for it, or that has paused its he
 }
 
 // ## On the board
-
-// The generator can heat one or the other.
-pub fn quarters_and_garage() -> TestClient {
-  ingrid = engineer()
-  set_limit(ingrid, 10_000)
-  _ = add(ingrid, "Stove", "Quarters", 6_000, 6_000, hours: 1.0)
-  _ = add(ingrid, "Blower", "Garage", 6_000, 6_000, hours: 3.0)
-  ingrid
-}
 
 test "the engineer gives up the garage, whose clock runs on, and takes it back" {
   play(() => {

@@ -4,15 +4,14 @@ import calls { Edit }
 import test_tabs { BrowserTab, css }
 import server/scenarios { TestClient, wait }
 import ./account
-import ./asleep { galley_and_quarters }
 import ./blackout
-import ./board { spare }
-import ./circuits { revise }
 import ./main { play }
 import ./people { technician }
-import ./station {
-  board_of, end_blackout, in_blackout, measure, off, on, restore, row_of, set_limit, trip,
+import ./testing/client {
+  board_of, end_blackout, measure, off, on, restore, revise, row_of, set_limit, trip,
 }
+import ./testing/page { spare }
+import ./testing/stations { galley_and_quarters, in_blackout }
 
 with scenarios, test_tabs
 

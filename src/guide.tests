@@ -1,18 +1,18 @@
-// These follow the plan on the board. station.tests has the figures that they're worked out from.
+// These follow the plan on the board. testing/stations.tests has the figures that they're worked
+// out from.
 import test_tabs { BrowserTab, css }
 import server/scenarios { becomes_true, wait }
 import ./account { engineer }
-import ./board { spare, text_of }
-import ./circuits { revise }
 import ./main { play }
 import ./people { crew, technician }
-import ./station { add, in_blackout, measure, on, restore, row_of, set_limit, small_station }
 import ./sample
 import ./blackout
+import ./testing/client { add, measure, on, restore, revise, row_of, set_limit }
+import ./testing/page { next_step, spare, text_of }
+import ./testing/stations { in_blackout }
 
 with scenarios, test_tabs
 
-fn next_step(tab: BrowserTab) -> Text { text_of(tab, ".next :is(h2, strong, .reason)") }
 fn later_steps(tab: BrowserTab) -> Text { text_of(tab, ".steps strong") }
 
 test "a technician follows the guide until no more will fit" {

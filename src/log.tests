@@ -1,14 +1,13 @@
 import calls { Seen }
 import test_tabs { css }
 import server/scenarios { TestClient, wait }
-import ./board { text_of }
-import ./circuits { revise }
 import ./main { play }
 import ./people { crew, technician }
-import ./station {
-  add, end_blackout, in_blackout, measure, off, on, restore, set_limit, small_station, trip,
-}
 import ./blackout
+import ./testing/client { add, end_blackout, measure, off, on, restore, revise, set_limit, trip }
+import ./testing/page { text_of }
+import ./testing/stations { in_blackout, small_station }
+import ./circuits
 
 with scenarios
 

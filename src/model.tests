@@ -3,7 +3,7 @@
 // instead.
 import ./board { Board }
 import ./circuit { Details, Hours }
-import ./desk { Desk }
+import ./testing/desk { Desk }
 
 type Slot = a | b | c | d
 type Person = ann | bo

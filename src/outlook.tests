@@ -1,14 +1,15 @@
 import test_tabs { BrowserTab, css }
 import server/scenarios { becomes_true, wait }
 import ./blackout
-import ./board { Board, text_of }
+import ./board { Board }
 import ./circuit { Details, Hours }
-import ./desk { Desk }
-import ./giving_up { quarters_and_garage }
 import ./log
 import ./main { play }
 import ./people { crew }
-import ./station { add, board_of, give_up, restore, set_limit }
+import ./testing/client { add, board_of, give_up, restore, set_limit }
+import ./testing/desk { Desk }
+import ./testing/page { text_of }
+import ./testing/stations { quarters_and_garage }
 
 fn fates(outlook: Outlook) -> List<(Text, Duration, Bool)> {
   outlook.freezes.map(it => (copy it.building, it.at - outlook.at, it.is_given_up))

@@ -9,7 +9,8 @@ import ./generator { Generator }
 import ./log
 import ./main { play }
 import ./people { technician }
-import ./station { board_of, in_blackout, measure, off, on, restore, row_of, trip, undo }
+import ./testing/client { board_of, measure, off, on, restore, trip, undo }
+import ./testing/stations { in_blackout }
 
 with scenarios
 

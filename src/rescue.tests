@@ -2,8 +2,8 @@
 import random
 import ./breaks { plan_of }
 import ./circuit { Details, Hours, Watts }
-import ./desk { Desk }
 import ./plan { Step, can_start, follow }
+import ./testing/desk { Desk }
 import ./triage { Station, marked_station, settled }
 import ./wiring { Node }
 
@@ -12,7 +12,7 @@ pub fn heater(name: Str, building: Str, running: Watts, surge: Watts, hours: Hou
 }
 
 // The limit is 10,000 W, and the circuits that are `on` are recorded at once.
-pub fn in_blackout(circuits: [Details], on: [Text], minutes_ago: Int = 0) -> Desk {
+pub fn desk_in_blackout(circuits: [Details], on: [Text], minutes_ago: Int = 0) -> Desk {
   var desk = Desk()
   expect desk.set_limit(10_000)
   for details in circuits { expect desk.save(details) }
@@ -35,7 +35,7 @@ pub fn check_nothing_freezes(start: Desk) {
 fn with_eight_lights(heaters: [Details]) -> Desk {
   lights =
     List.filled_by(8, i => Details { name: "{i + 1}", building: "Hall", running: 750, surge: 750 })
-  in_blackout(heaters + lights, on: lights.map(it => it.name))
+  desk_in_blackout(heaters + lights, on: lights.map(it => it.name))
 }
 
 const seven_off = "off 1, off 2, off 3, off 4, off 5, off 6, off 7"
@@ -63,7 +63,7 @@ fn clinic_and(ordinary: [Details]) -> Desk {
     is_vital: true,
   })
 
-  in_blackout(vital + ordinary, on: traces.map(it => it.name), minutes_ago: 61)
+  desk_in_blackout(vital + ordinary, on: traces.map(it => it.name), minutes_ago: 61)
 }
 
 const break_for_fan = "off D, off C, off B, off A, on Fan, on A, on B, on C, on D"
@@ -111,7 +111,7 @@ test "a break that's under way isn't interrupted" {
 // Starting the stove first delays the tape, which then goes second.
 test "buildings that are already freezing wait for those that can still be saved" {
   lost = ["1", "2"].map(name => heater(name, name, 500, 500, 0.5))
-  var desk = in_blackout(
+  var desk = desk_in_blackout(
     lost[..] + [heater("Tape", "Shed", 500, 500, 1.02), heater("Stove", "Hut", 500, 500, 1.02)],
     on: [],
     minutes_ago: 60,
@@ -125,7 +125,7 @@ test "buildings that are already freezing wait for those that can still be saved
 test "it doesn't go first if another heater or a vital circuit would lose its place" {
   fan = heater("Fan", "Galley", 2_000, 9_000, 0.5)
   other = each(fan, Details { ..fan, hours_unheated: none, is_vital: true })
-  var desk = in_blackout([other, heater("Stove", "Hut", 3_000, 3_000, 1.0)], on: [])
+  var desk = desk_in_blackout([other, heater("Stove", "Hut", 3_000, 3_000, 1.0)], on: [])
   desk.wait(59m + 40s)
   expect advice(desk) == "on Fan, on Stove"
 }

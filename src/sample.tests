@@ -3,8 +3,8 @@ import server/scenarios { wait }
 import ./account { engineer }
 import ./main { play }
 import ./people { technician }
-import ./station { board_of, off, on, row_of, set_limit }
 import ./blackout
+import ./testing/client { board_of, off, on, row_of, set_limit }
 
 test "the engineer loads the sample, but only into an empty list" with scenarios, test_tabs {
   play(() => {

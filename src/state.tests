@@ -15,7 +15,7 @@ fn station() -> State {
   db
 }
 
-fn in_blackout(limit: Watts) -> State {
+fn blackout_state(limit: Watts) -> State {
   var db = station()
   db.generator = Generator { limit }
   db.blackout = Blackout { id: "1", began: Moment.epoch() }
@@ -82,7 +82,8 @@ test "only an engineer sets up the station" {
   expect broken_rule(:technician, db => db.circuits.put(id, fan)).contains("sets up")
   expect broken_rule(:technician, db => db.circuits.remove("boiler")).contains("sets up")
   expect broken_rule(:technician, db => db.generator = Generator { limit: 1 }).contains("sets up")
-  expect broken_rule(:technician, db => db.blackout = none, before: in_blackout(1)).contains("ends")
+  expect broken_rule(:technician, db => db.blackout = none, before: blackout_state(1))
+    .contains("ends")
   past = PastBlackout { began: Moment.epoch(), ended: Moment.epoch() }
   expect broken_rule(:technician, db => db.past_blackouts.put("0", past)).contains("ends")
 }
@@ -102,17 +103,18 @@ test "no circuit needs itself" {
 
 test "a circuit only comes on in a blackout, when its surge fits" {
   start = "its surge fits"
-  expect broken_rule(:technician, db => force_on(edit db, "pump"), before: in_blackout(3_000)) == ""
-  expect broken_rule(:technician, db => force_on(edit db, "pump"), before: in_blackout(2_999))
+  expect broken_rule(:technician, db => force_on(edit db, "pump"), before: blackout_state(3_000))
+    == ""
+  expect broken_rule(:technician, db => force_on(edit db, "pump"), before: blackout_state(2_999))
     .contains(start)
 
-  var quiet = in_blackout(3_000)
+  var quiet = blackout_state(3_000)
   quiet.blackout = none
   expect broken_rule(:technician, db => force_on(edit db, "pump"), before: quiet).contains(start)
 }
 
 test "a surge is counted for its whole time" {
-  var before = in_blackout(6_999)
+  var before = blackout_state(6_999)
   expect broken_rule(:technician, db => force_on(edit db, "pump", surge_time: 29s), before: before)
     != ""
   force_on(edit before, "pump")
@@ -124,7 +126,7 @@ test "a surge is counted for its whole time" {
 
 test "no switch-on leaves the generator over its limit" {
   limit = each(7_000, 6_999)
-  var before = in_blackout(limit)
+  var before = blackout_state(limit)
   before.circuits.put("boiler", circuit("Boiler", 2_000, 4_000))
   expect broken_rule(:technician, db => force_both_on(edit db), before: before)
     == if limit == 7_000 { "" } else { "no switch-on leaves the generator over its limit" }
@@ -132,7 +134,7 @@ test "no switch-on leaves the generator over its limit" {
 
 test "a circuit only comes on once its prerequisite has finished starting" {
   rule = "finished starting"
-  var before = in_blackout(9_000)
+  var before = blackout_state(9_000)
   expect broken_rule(:technician, db => force_both_on(edit db), before: before).contains(rule)
   force_on(edit before, "pump", surge_time: 1ms)
   expect broken_rule(:technician, db => force_on(edit db, "boiler"), before: before).contains(rule)
@@ -141,7 +143,7 @@ test "a circuit only comes on once its prerequisite has finished starting" {
 }
 
 test "a circuit is never on while its prerequisite is off" {
-  var before = in_blackout(9_000)
+  var before = blackout_state(9_000)
   expect broken_rule(:technician, db => force_on(edit db, "boiler"), before: before)
     .contains("prerequisite is off")
   force_both_on(edit before)
@@ -150,7 +152,7 @@ test "a circuit is never on while its prerequisite is off" {
 }
 
 test "a circuit that's on isn't removed" {
-  var before = in_blackout(9_000)
+  var before = blackout_state(9_000)
   force_both_on(edit before)
   expect broken_rule(:engineer, db => db.circuits.remove("boiler"), before: before)
     == "a circuit that's on isn't removed"
@@ -163,7 +165,7 @@ fn force_load(edit db: State, measured: Watts?, event: Event) {
 }
 
 test "during a blackout, only a measurement changes a measured load" {
-  var before = in_blackout(9_000)
+  var before = blackout_state(9_000)
   before.circuits.put("pump", Circuit { ..pump, measured: 2_000 })
   expect broken_rule(
     :engineer,
@@ -181,8 +183,8 @@ test "during a blackout, only a measurement changes a measured load" {
 }
 
 test "a blackout begins in the past, and isn't replaced or forgotten" {
-  (rule, now, before) = ("replaced or forgotten", Moment.epoch(), in_blackout(9_000))
-  quiet = State { ..in_blackout(9_000), blackout: none }
+  (rule, now, before) = ("replaced or forgotten", Moment.epoch(), blackout_state(9_000))
+  quiet = State { ..blackout_state(9_000), blackout: none }
   earlier = Blackout { id: "1", began: now - 1s }
   later = Blackout { id: "1", began: now + 1s }
   expect broken_rule(:engineer, db => db.blackout = earlier, before: quiet) == ""
@@ -196,12 +198,12 @@ test "a blackout begins in the past, and isn't replaced or forgotten" {
 }
 
 test "a blackout has a generator" {
-  expect broken_rule(:engineer, db => db.generator = none, before: in_blackout(9_000))
+  expect broken_rule(:engineer, db => db.generator = none, before: blackout_state(9_000))
     == "a blackout has a generator"
 }
 
 test "no switch outlasts its blackout" {
-  var before = in_blackout(9_000)
+  var before = blackout_state(9_000)
   if each(true, false) { force_on(edit before, "pump") } else { force_off(edit before, "pump") }
   expect broken_rule(:engineer, db => force_end(edit db), before: before).contains("outlasts")
   stray = Circuit { ..pump, last_switch: before.circuits.get("pump")?.last_switch }
@@ -212,7 +214,7 @@ test "no switch outlasts its blackout" {
 test "a building's clock isn't reset during a blackout" {
   // The pump went off an hour ago, when its building had already cooled for 10 minutes.
   (rule, an_hour_ago) = ("clock isn't reset", Moment.epoch() - 1h)
-  var before = in_blackout(9_000)
+  var before = blackout_state(9_000)
   force_off(edit before, "pump", chill: 10m, at: an_hour_ago)
   expect broken_rule(:technician, db => force_on(edit db, "pump", chill: 70m), before: before) == ""
   expect broken_rule(:technician, db => force_on(edit db, "pump", chill: 69m), before: before)
@@ -230,7 +232,7 @@ test "a building's clock isn't reset during a blackout" {
 
 test "a building's cold is kept after a blackout" {
   (rule, began) = ("cold is kept", Moment.epoch() - 1h)
-  var before = in_blackout(9_000)
+  var before = blackout_state(9_000)
   before.blackout = Blackout { id: "1", began }
   expect broken_rule(:engineer, db => force_end(edit db, began: began, chill: 1h), before: before)
     == ""
@@ -246,19 +248,19 @@ test "a building's cold is kept after a blackout" {
 }
 
 test "the crew record nothing" {
-  expect broken_rule(:crew, db => force_on(edit db, "pump"), before: in_blackout(9_000))
+  expect broken_rule(:crew, db => force_on(edit db, "pump"), before: blackout_state(9_000))
     == "the crew record nothing"
-  expect broken_rule(:crew, db => force_entry(edit db, :tripped), before: in_blackout(9_000))
+  expect broken_rule(:crew, db => force_entry(edit db, :tripped), before: blackout_state(9_000))
     == "the crew record nothing"
   step = BreakStep { circuit: "pump", to_on: true, goal: "pump", is_paused: true }
-  expect broken_rule(:crew, db => db.rest_of_break.push(step), before: in_blackout(9_000))
+  expect broken_rule(:crew, db => db.rest_of_break.push(step), before: blackout_state(9_000))
     == "the crew record nothing"
-  expect broken_rule(:crew, db => db.offs_of_break.push("pump"), before: in_blackout(9_000))
+  expect broken_rule(:crew, db => db.offs_of_break.push("pump"), before: blackout_state(9_000))
     == "the crew record nothing"
 }
 
 test "the log is only added to, in one's own name" {
-  var before = in_blackout(9_000)
+  var before = blackout_state(9_000)
   before.log.put(("1", "old"), entry_by("bo"))
   before.past_blackouts.put("0", PastBlackout { began: Moment.epoch(), ended: Moment.epoch() })
   rule = "the log is only added to, in one's own name"
@@ -274,7 +276,7 @@ test "the log is only added to, in one's own name" {
 
 test "a change to a circuit during a blackout is logged" {
   corrected = circuit("Pump", 900, 3_000)
-  expect broken_rule(:engineer, db => db.circuits.put("pump", corrected), before: in_blackout(1))
+  expect broken_rule(:engineer, db => db.circuits.put("pump", corrected), before: blackout_state(1))
     .contains("is logged")
 }
 
@@ -292,7 +294,7 @@ fn rule_against(events: [Event], before: State) -> Text {
 }
 
 test "each switch is logged with its circuit and which way it went" {
-  var before = in_blackout(9_000)
+  var before = blackout_state(9_000)
   expect rule_against([:switched_on("Pump")], before) == ""
   expect rule_against([:switched_on("Boiler")], before).contains("says what happened")
   expect rule_against([:switched_off("Pump")], before).contains("says what happened")
@@ -307,7 +309,7 @@ test "each switch is logged with its circuit and which way it went" {
 
 test "a log entry says what happened, when, and in which blackout" {
   (rule, entry) = ("says what happened", entry_by("ann"))
-  var before = in_blackout(9_000)
+  var before = blackout_state(9_000)
   force_on(edit before, "pump")
   late = Entry { ..entry_by("ann"), at: Moment.epoch() + 1s }
   expect broken_rule(:engineer, db => db.log.put(("1", "new"), late), before: before).contains(rule)
@@ -320,7 +322,7 @@ test "a log entry says what happened, when, and in which blackout" {
 
 // The pump heats the hut, and the boiler needs the pump.
 fn heated_hut() -> State {
-  var db = in_blackout(9_000)
+  var db = blackout_state(9_000)
   _ = db.circuits.update("pump", row => row.details.hours_unheated = 1.0)
   db
 }
@@ -339,7 +341,7 @@ test "only an engineer gives up a building, in a blackout, and while it has a he
   var before = heated_hut()
   expect broken_rule(:engineer, force_give_up, before: before) == ""
   expect broken_rule(:technician, force_give_up, before: before).contains("only an engineer gives")
-  expect broken_rule(:engineer, force_give_up, before: in_blackout(1)).contains("has a heater")
+  expect broken_rule(:engineer, force_give_up, before: blackout_state(1)).contains("has a heater")
 
   force_give_up(edit before)
   expect broken_rule(:engineer, db => force_end(edit db), before: before).contains("only given up")
@@ -376,7 +378,7 @@ test "giving up a building and taking it back are logged, and only if they happe
 
 // The pump was switched off `ago`, long after its surge.
 fn pump_off(by: Str = "ann", ago: Duration = 0s, limit: Watts = 1_000) -> State {
-  var db = in_blackout(limit)
+  var db = blackout_state(limit)
   last_switch = Switch { id: "3", position: :off, at: Moment.epoch() - ago, by, chill: 0s }
   undo_chance = UndoChance { surge_ends: Moment.epoch() - 1h }
   db.circuits.put("pump", Circuit { ..pump, last_switch, undo_chance })
@@ -409,7 +411,7 @@ test "a switch-off is only undone by whoever recorded it, within five minutes" {
   expect rule_against_undo(pump_off(ago: each(0s, 5m - 1ms))) == ""
   expect rule_against_undo(pump_off(ago: each(5m, -1ms))).contains(rule)
   expect rule_against_undo(pump_off(by: "bo")).contains(rule)
-  expect rule_against_undo(in_blackout(9_000)).contains(rule)
+  expect rule_against_undo(blackout_state(9_000)).contains(rule)
 
   var before = pump_off()
   force_chance(edit before, none)
@@ -451,7 +453,7 @@ fn force_off_with_chance(
 
 test "only a switch-off gives a chance to undo, which is its own recorder's" {
   rule = "only a switch-off can be undone"
-  var before = in_blackout(9_000)
+  var before = blackout_state(9_000)
   force_on(edit before, "pump")
   expect broken_rule(:engineer, db => force_off_with_chance(edit db), before: before) == ""
   expect broken_rule(

@@ -2,15 +2,16 @@ import calls { Edit }
 import tasks
 import server/scenarios { anonymous, kill, start, wait }
 import ./account { engineer }
-import ./circuits { Listed, revise }
+import ./circuits { Listed }
 import ./generator { Generator }
 import ./main { play }
 import ./people { crew, technician }
-import ./station {
-  add, board_of, end_blackout, in_blackout, measure, off, on, restore, row_of, set_limit, trip,
-}
 import ./blackout
 import ./board
+import ./testing/client {
+  add, board_of, end_blackout, measure, off, on, restore, revise, row_of, set_limit, trip,
+}
+import ./testing/stations { in_blackout }
 
 with scenarios
 

@@ -3,31 +3,14 @@ import calls { ExportCall }
 import server/scenarios { TestClient, kill, move_clock, start, wait }
 import ./account { engineer }
 import ./blackout
-import ./log
 import ./main { play }
 import ./people { crew, id_of, technician }
-import ./station {
-  add, board_of, end_blackout, in_blackout, measure, off, on, restore, row_of, set_limit, trip,
-  undo,
+import ./testing/client {
+  add, board_of, end_blackout, logged, measure, off, on, restore, row_of, trip, undo,
 }
+import ./testing/stations { fan_and_stove_are_on, in_blackout }
 
 with scenarios
-
-// The fan's surge has no room while the stove is on. Returns Bo, an hour after both came on.
-pub fn fan_and_stove() -> TestClient {
-  (ingrid, bo) = (engineer(), technician("Bo"))
-  set_limit(ingrid, 10_000)
-  _ = add(ingrid, "Fan", "Galley", 2_000, 9_000, hours: 3.0)
-  _ = add(ingrid, "Stove", "Quarters", 6_000, 6_000, hours: 4.0)
-  ingrid.send(Server.blackout.declare(0))
-  restore(bo, ["Fan", "Stove"])
-  wait(1h)
-  bo
-}
-
-pub fn logged(client: TestClient) -> List<Text> {
-  (client.send(Server.log.report(none))?.lines else []).map(line => "{line.who}: {line.what}")
-}
 
 // Expects the call to be refused and to change nothing, and returns why.
 fn refusal(client: TestClient, call: ExportCall<()>) -> Text {
@@ -43,7 +26,7 @@ const so_open_fan = "Fan is still recorded as off, so open its breaker."
 
 test "an undo within five minutes needs no room for a surge, and a later one is refused" {
   play(() => {
-    bo = fan_and_stove()
+    bo = fan_and_stove_are_on()
     bo.send(off(bo, "Fan"))
     press = undo(bo, "Fan")
     wait(4m + 50s)
@@ -60,7 +43,7 @@ test "an undo within five minutes needs no room for a surge, and a later one is 
 
 test "only whoever recorded a switch-off can undo it, once, and even after a restart" {
   play(() => {
-    (bo, una, di) = (fan_and_stove(), technician("Una"), crew("Di"))
+    (bo, una, di) = (fan_and_stove_are_on(), technician("Una"), crew("Di"))
     bo.send(off(bo, "Fan"))
     press = undo(bo, "Fan")
     for other in [una, engineer()] {
@@ -78,7 +61,7 @@ test "only whoever recorded a switch-off can undo it, once, and even after a res
 
 test "a technician who has been made crew can't undo their own switch-off" {
   play(() => {
-    bo = fan_and_stove()
+    bo = fan_and_stove_are_on()
     bo.send(off(bo, "Fan"))
     engineer().send(Server.people.set_role(id_of("Bo"), :crew))
     expect refusal(bo, undo(bo, "Fan")) == "Only a technician can record that."
@@ -87,7 +70,7 @@ test "a technician who has been made crew can't undo their own switch-off" {
 
 test "the building is heated from the undo, and a new switch-off can be undone too" {
   play(() => {
-    bo = fan_and_stove()
+    bo = fan_and_stove_are_on()
     bo.send(off(bo, "Fan"))
     first_press = undo(bo, "Fan")
     wait(4m)
@@ -111,7 +94,7 @@ test "the building is heated from the undo, and a new switch-off can be undone t
 
 test "once a circuit is switched again, the chance is whoever's switched it off last" {
   play(() => {
-    (bo, una) = (fan_and_stove(), technician("Una"))
+    (bo, una) = (fan_and_stove_are_on(), technician("Una"))
     bo.send(off(bo, "Stove"))
     old_press = undo(bo, "Stove")
     una.send(on(una, "Stove"))
@@ -128,7 +111,7 @@ const nothing_to_undo = "Only a switch-off can be undone, and not once a trip ha
 
 test "a trip ends the chance, and can't itself be undone" {
   play(() => {
-    bo = fan_and_stove()
+    bo = fan_and_stove_are_on()
     bo.send(off(bo, "Fan"))
     old_press = undo(bo, "Fan")
     bo.send(trip(bo))
@@ -140,7 +123,7 @@ test "a trip ends the chance, and can't itself be undone" {
 
 test "so does the end of the blackout, even if another is declared at once" {
   play(() => {
-    (bo, ingrid) = (fan_and_stove(), engineer())
+    (bo, ingrid) = (fan_and_stove_are_on(), engineer())
     bo.send(off(bo, "Fan"))
     old_press = undo(bo, "Fan")
     end_blackout(ingrid)
@@ -153,7 +136,7 @@ test "so does the end of the blackout, even if another is declared at once" {
 
 test "a clock that's set back doesn't stretch the five minutes" {
   play(() => {
-    bo = fan_and_stove()
+    bo = fan_and_stove_are_on()
     bo.send(off(bo, "Fan"))
     move_clock(-30m)
     wait(10m)
@@ -163,7 +146,7 @@ test "a clock that's set back doesn't stretch the five minutes" {
 
 test "an undo is refused while its room has gone, to the watt, and the chance remains" {
   play(() => {
-    (bo, ingrid) = (fan_and_stove(), engineer())
+    (bo, ingrid) = (fan_and_stove_are_on(), engineer())
     bo.send(off(bo, "Fan"))
     _ = add(ingrid, "Kettle", "Galley", 2_001, 2_001)
     restore(ingrid, ["Kettle"])
@@ -177,7 +160,7 @@ test "an undo is refused while its room has gone, to the watt, and the chance re
 
 test "an undo doesn't take the room that's held for another circuit's surge" {
   play(() => {
-    (bo, ingrid) = (fan_and_stove(), engineer())
+    (bo, ingrid) = (fan_and_stove_are_on(), engineer())
     bo.send(off(bo, "Fan"))
     _ = add(ingrid, "Drill", "Garage", 1_000, 2_001)
     ingrid.send(on(ingrid, "Drill"))

@@ -1,15 +1,14 @@
-// The Undo button on the board. undo.tests has the figures for the fan and the stove.
+// The Undo button on the board. testing/stations.tests has the figures.
 import test_tabs { BrowserTab, css }
 import server/scenarios { becomes_true, kill, start, wait }
 import ./account { engineer }
-import ./board { text_of }
-import ./breaks { next_step }
 import ./main { play }
 import ./people { crew, technician }
-import ./station { board_of, end_blackout, in_blackout, off, on, restore, row_of, set_limit, trip }
-import ./undo { fan_and_stove, logged }
 import ./blackout
 import ./sample
+import ./testing/client { board_of, end_blackout, logged, off, on, row_of, set_limit, trip }
+import ./testing/page { next_step, says, text_of }
+import ./testing/stations { fan_and_stove_are_on, in_blackout }
 
 with scenarios, test_tabs
 
@@ -17,7 +16,6 @@ const undo_fan = "Undo the switch-off of Fan"
 const confirm = "It was never opened"
 
 fn undo_buttons(tab: BrowserTab) -> Int { tab.count(css("button", text: "Undo")) }
-fn says(tab: BrowserTab, text: Str) -> Bool { tab.has_text(css("body"), text) }
 
 test "on the sample, an undo puts the boiler back on at once, though its surge wouldn't fit" {
   play(() => {
@@ -46,7 +44,7 @@ test "on the sample, an undo puts the boiler back on at once, though its surge w
 
 test "an undone circuit shows as on, and nobody is told to close its breaker" {
   play(() => {
-    tab = fan_and_stove().open_tab("/")
+    tab = fan_and_stove_are_on().open_tab("/")
     tab.click("Switch off Fan")
     wait(4m + 50s)
     tab.click(undo_fan)
@@ -66,7 +64,7 @@ test "an undone circuit shows as on, and nobody is told to close its breaker" {
 
 test "the button goes after five minutes, even if the server can't be reached" {
   play(() => {
-    tab = fan_and_stove().open_tab("/")
+    tab = fan_and_stove_are_on().open_tab("/")
     tab.click("Switch off Fan")
     tab.set_network(each(:ok, :offline), optional: true)
     wait(4m + 50s)
@@ -78,7 +76,7 @@ test "the button goes after five minutes, even if the server can't be reached" {
 
 test "only Bo has the button, which works on his phone after a restart, once he confirms" {
   play(() => {
-    bo = fan_and_stove()
+    bo = fan_and_stove_are_on()
     bo.send(off(bo, "Fan"))
     for other in [technician("Una"), engineer(), crew("Di")] {
       expect undo_buttons(other.open_tab("/")) == 0
@@ -104,7 +102,7 @@ test "only Bo has the button, which works on his phone after a restart, once he 
 
 test "after a trip, no circuit has the button" {
   play(() => {
-    tab = fan_and_stove().open_tab("/")
+    tab = fan_and_stove_are_on().open_tab("/")
     tab.click("Switch off Fan")
     expect undo_buttons(tab) == 1
     tab.click("Report a generator trip")
@@ -124,7 +122,7 @@ table Meanwhile | reason: Str {
 test "an undo that's overtaken on its way says why it was refused, though its button has gone" {
   meanwhile = each(Meanwhile.all)
   play(() => {
-    (bo, ingrid) = (fan_and_stove(), engineer())
+    (bo, ingrid) = (fan_and_stove_are_on(), engineer())
     tab = bo.open_tab("/")
     tab.click("Switch off Fan")
     if meanwhile is :wait { wait(4m + 57s) }
@@ -167,7 +165,7 @@ test "undoing a switch-off doesn't bring back the go-ahead that it ended" {
 
 test "a question that's left open can't undo a later switch-off" {
   play(() => {
-    bo = fan_and_stove()
+    bo = fan_and_stove_are_on()
     tab = bo.open_tab("/")
     tab.click("Switch off Stove")
     tab.click("Undo the switch-off of Stove")
@@ -185,7 +183,7 @@ test "a question that's left open can't undo a later switch-off" {
 test "on a phone, the button is large enough for a glove, and all of the row's buttons fit" {
   set_time_limit(3m)
   play(() => {
-    phone = fan_and_stove().open_tab("/")
+    phone = fan_and_stove_are_on().open_tab("/")
     phone.resize(360, 740)
     phone.tap("Switch off Stove")
     button = phone.bounding_box("Undo the switch-off of Stove")

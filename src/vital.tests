@@ -2,14 +2,15 @@ import test_tabs { css }
 import server/scenarios { TestClient, wait }
 import ./account { engineer }
 import ./blackout
-import ./board { text_of }
-import ./breaks { next_step, plan_of, trace_is_on }
+import ./breaks { plan_of }
 import ./circuit { Watts }
-import ./desk { Desk }
 import ./main { play }
 import ./people { crew, technician }
 import ./sample
-import ./station { add, board_of, mark, off, on, restore, set_limit }
+import ./testing/client { add, board_of, mark, off, on, restore, set_limit }
+import ./testing/desk { Desk }
+import ./testing/page { next_step, text_of }
+import ./testing/stations { trace_is_on }
 
 with scenarios, test_tabs
 

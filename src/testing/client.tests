@@ -1,39 +1,14 @@
-// The small station that most scenes use, and the calls that they make on it.
+// The calls that scenes make on the server.
 import calls { Edit, ExportCall, Seen }
 import server/scenarios { TestClient, wait }
-import ./account { engineer }
-import ./board { Board, Row }
-import ./circuit { Details, Hours, Name, Watts }
-import ./generator { Generator }
-import ./blackout
-import ./circuits { revise }
-import ./giving_up
-import ./switching
-
-// The generator carries 10,000 W. Returns the engineer.
-//
-//   Circuit         Running  Surge  Needs  Can go unheated
-//   Radio               500    500
-//   Garage heater     3,500  6,000         12 h
-//   Lab heater        4,000  4,500          6 h
-//   Pump              1,000  3,000
-//   Boiler            3,000  5,000  Pump    3 h (Quarters)
-pub fn small_station() -> TestClient {
-  ingrid = engineer()
-  set_limit(ingrid, 10_000)
-  _ = add(ingrid, "Radio", "Comms hut", 500, 500)
-  _ = add(ingrid, "Garage heater", "Garage", 3_500, 6_000, hours: 12.0)
-  _ = add(ingrid, "Lab heater", "Lab", 4_000, 4_500, hours: 6.0)
-  pump = add(ingrid, "Pump", "Power house", 1_000, 3_000)
-  _ = add(ingrid, "Boiler", "Quarters", 3_000, 5_000, needs: pump, hours: 3.0)
-  ingrid
-}
-
-pub fn in_blackout(minutes_ago: Int = 0) -> TestClient {
-  ingrid = small_station()
-  ingrid.send(Server.blackout.declare(minutes_ago))
-  ingrid
-}
+import ../board { Board, Row }
+import ../circuit { Details, Hours, Name, Watts }
+import ../generator { Generator }
+import ../blackout
+import ../circuits
+import ../giving_up
+import ../log
+import ../switching
 
 pub fn add(
   client: TestClient,
@@ -46,6 +21,14 @@ pub fn add(
 ) -> Text {
   details = Details { name, building, running, surge, needs, hours_unheated: hours }
   client.send(Server.circuits.add(details))
+}
+
+// Saves the form for a circuit, as `change` leaves it.
+pub fn revise(client: TestClient, id: Str, change: fn(edit Details)) {
+  saved = client.send(Server.circuits.details_of(id))
+  var details = copy saved
+  change(edit details)
+  _ = client.send(Server.circuits.update(id, Edit.of(saved, details)))
 }
 
 pub fn mark(client: TestClient, name: Str, is_vital: Bool = true) {
@@ -63,6 +46,10 @@ pub fn board_of(client: TestClient) -> Board {
 
 pub fn row_of(client: TestClient, name: Str) -> Row {
   copy (board_of(client).rows.first_where(row => row.name == name) else panic("not listed"))
+}
+
+pub fn logged(client: TestClient) -> List<Text> {
+  (client.send(Server.log.report(none))?.lines else []).map(line => "{line.who}: {line.what}")
 }
 
 // These make the call that a screen would, from what it shows now. It can be sent later.

@@ -3,18 +3,18 @@
 import calls { Edit, Seen }
 import server/backend { Tx, User }
 import server/saved_state
-import ./blackout
-import ./board { Board, Row }
-import ./circuit { Details, Watts }
-import ./circuits
-import ./generator { Generator, SurgeSeconds }
-import ./giving_up
-import ./outlook { Outlook }
-import ./plan { Step }
-import ./roles { Role }
-import ./sample
-import ./state { State }
-import ./switching
+import ../blackout
+import ../board { Board, Row }
+import ../circuit { Details, Watts }
+import ../circuits
+import ../generator { Generator, SurgeSeconds }
+import ../giving_up
+import ../outlook { Outlook }
+import ../plan { Step }
+import ../roles { Role }
+import ../sample
+import ../state { State }
+import ../switching
 
 // The changes that are made at one moment share a Tx, since two fake ones would give the same ids.
 pub type Desk { db: State, tx: Tx }
