@@ -1,18 +1,16 @@
 // The guide advises a short break in other heat, if that's the only way to start a large surge.
-import test_tabs { BrowserTab }
-import server/scenarios { TestClient, kill, start, wait }
+import test_tabs
+import server/scenarios { kill, start, wait }
 import ./account { engineer }
-import ./board { Board }
 import ./main { play }
-import ./testing/client { add, board_of, mark, measure, off, on, restore, set_limit, trip, undo }
+import ./testing/boards { is_any_freezing, plan_of }
+import ./testing/client {
+  add, board_of, follow_guide, mark, measure, off, on, restore, set_limit, trip, undo,
+}
 import ./testing/page { next_step, text_of }
 import ./testing/stations { trace_is_on }
 
 with scenarios, test_tabs
-
-pub fn plan_of(board: Board) -> List<Text> {
-  board.steps.map(step => "{if step.to_on { "on" } else { "off" }} {board.rows[step.circuit].name}")
-}
 
 test "a short break in the tank's heat saves the galley" {
   play(() => {
@@ -20,26 +18,11 @@ test "a short break in the tank's heat saves the galley" {
     wait(59m)
     expect plan_of(board_of(bo)).is_empty()
     wait(2m)
-    expect plan_of(board_of(bo)) == ["off Trace", "on Fan", "on Trace"]
+    expect plan_of(board_of(bo)) == "off Trace, on Fan, on Trace"
 
-    var made = List<Text>()
-    end = board_of(bo).now + 4h
-    while board_of(bo).now < end {
-      board = board_of(bo)
-      expect board.buildings.all(it => it.freezes_at.map(moment => moment > board.now) else true)
-      step = board.steps.first() else {
-        wait(10m)
-        continue
-      }
-
-      row = board.rows[step.circuit]
-      if row.status is not :blocked(_) {
-        bo.send(if step.to_on { on(bo, row.name) } else { off(bo, row.name) })
-        made.push(plan_of(board)[0])
-      }
-
-      wait(20s)
-    }
+    made = follow_guide(bo, 4h, step_time: 20s, rest_time: 10m, board => {
+      expect not is_any_freezing(board)
+    })
 
     expect made == ["off Trace", "on Fan", "on Trace"] and board_of(bo).load.running == 5_000
   })
@@ -64,7 +47,7 @@ test "five minutes left at its turn is enough" {
   play(() => {
     bo = trace_is_on(tank_hours: 0.1)
     wait(61m)
-    expect plan_of(board_of(bo)) == ["off Trace", "on Fan", "on Trace"]
+    expect plan_of(board_of(bo)) == "off Trace, on Fan, on Trace"
   })
 }
 
@@ -105,10 +88,10 @@ test "a paused heater gets its room back, even after a restart or another techni
       ingrid.send(off(ingrid, "Radio"))
     }
 
-    expect plan_of(board_of(bo))[..2] == ["on Fan", "on Trace"]
+    expect plan_of(board_of(bo)).starts_with("on Fan, on Trace")
     bo.send(on(bo, "Fan"))
     wait(31s)
-    expect plan_of(board_of(bo))[0] == "on Trace"
+    expect plan_of(board_of(bo)).starts_with("on Trace")
   })
 }
 
@@ -119,12 +102,12 @@ test "a slow crew aren't turned back, until a paused heater's building would run
     _ = add(ingrid, "Tape", "Pipes", 2_000, 2_000, hours: 0.12)
     bo.send(on(bo, "Tape"))
     wait(61m)
-    expect plan_of(board_of(bo)) == ["off Tape", "off Trace", "on Fan", "on Trace", "on Tape"]
+    expect plan_of(board_of(bo)) == "off Tape, off Trace, on Fan, on Trace, on Tape"
     bo.send(off(bo, "Tape"))
     wait(5m + 30s)
-    expect plan_of(board_of(bo)) == ["off Trace", "on Fan", "on Trace", "on Tape"]
+    expect plan_of(board_of(bo)) == "off Trace, on Fan, on Trace, on Tape"
     wait(20s)
-    expect plan_of(board_of(bo)) == ["on Tape"]
+    expect plan_of(board_of(bo)) == "on Tape"
   })
 }
 
@@ -135,11 +118,11 @@ test "a trip, or a load that no longer fits, ends a break" {
     bo.send(off(bo, "Trace"))
     if each(true, false) {
       bo.send(measure(bo, "Fan", 8_000))
-      expect plan_of(board_of(bo)) == ["on Trace"]
+      expect plan_of(board_of(bo)) == "on Trace"
     } else {
       bo.send(on(bo, "Fan"))
       bo.send(trip(bo))
-      expect plan_of(board_of(bo)) == ["on Fan", "on Trace"]
+      expect plan_of(board_of(bo)) == "on Fan, on Trace"
     }
 
     expect not board_of(bo).steps.any(step => step.is_break)
@@ -161,7 +144,7 @@ test "a break is planned afresh if a new vital mark rules out a step, and otherw
     )
 
     mark(ingrid, name)
-    expect plan_of(board_of(bo)).join(", ") == expected
+    expect plan_of(board_of(bo)) == expected
   })
 }
 
@@ -169,11 +152,11 @@ test "a break is planned afresh if its switch-off is undone" {
   play(() => {
     bo = trace_is_on()
     wait(61m)
-    expect plan_of(board_of(bo)) == ["off Trace", "on Fan", "on Trace"]
+    expect plan_of(board_of(bo)) == "off Trace, on Fan, on Trace"
     bo.send(off(bo, "Trace"))
     wait(10s)
     bo.send(undo(bo, "Trace"))
-    expect plan_of(board_of(bo)) == ["off Trace", "on Fan", "on Trace"]
+    expect plan_of(board_of(bo)) == "off Trace, on Fan, on Trace"
   })
 }
 
@@ -184,12 +167,12 @@ test "so is one whose undone step wasn't a pause" {
     _ = add(ingrid, "Radio", "Hut", 1_500, 1_500)
     bo.send(on(bo, "Radio"))
     wait(61m)
-    expect plan_of(board_of(bo))[..4] == ["off Radio", "off Trace", "on Fan", "on Trace"]
+    expect plan_of(board_of(bo)).starts_with("off Radio, off Trace, on Fan, on Trace")
     bo.send(off(bo, "Radio"))
     set_limit(ingrid, 12_000)
-    expect plan_of(board_of(bo)) == ["on Fan", "on Radio"] and board_of(bo).steps[0].is_break
+    expect plan_of(board_of(bo)) == "on Fan, on Radio" and board_of(bo).steps[0].is_break
     bo.send(undo(bo, "Radio"))
-    expect plan_of(board_of(bo)) == ["off Radio", "on Fan"]
+    expect plan_of(board_of(bo)) == "off Radio, on Fan"
   })
 }
 
@@ -203,13 +186,13 @@ test "a break goes on if the switch-off that's undone wasn't one of its steps" {
     wait(61m)
     for name in each(["Radio", "Trace"], ["Trace", "Radio"]) { bo.send(off(bo, name)) }
     bo.send(undo(bo, "Radio"))
-    expect plan_of(board_of(bo))[..2] == ["on Fan", "on Trace"]
+    expect plan_of(board_of(bo)).starts_with("on Fan, on Trace")
 
     bo.send(on(bo, "Fan"))
     wait(31s)
     bo.send(off(bo, "Fan"))
     bo.send(undo(bo, "Fan"))
-    expect plan_of(board_of(bo))[0] == "on Trace" and board_of(bo).steps[0].is_break
+    expect plan_of(board_of(bo)).starts_with("on Trace") and board_of(bo).steps[0].is_break
   })
 }
 
@@ -223,10 +206,10 @@ test "nor does undoing a step of an earlier break end the one that's under way" 
     for name in ["Radio", "Trace"] { bo.send(off(bo, name)) }
     restore(bo, ["Fan", "Trace"])
     _ = add(ingrid, "Stove", "Shed", 1_000, 6_000, hours: 2.5)
-    expect plan_of(board_of(bo))[..3] == ["off Trace", "on Stove", "on Trace"]
+    expect plan_of(board_of(bo)).starts_with("off Trace, on Stove, on Trace")
     bo.send(off(bo, "Trace"))
     bo.send(undo(bo, "Radio"))
-    expect plan_of(board_of(bo)) == ["on Stove", "on Trace"]
+    expect plan_of(board_of(bo)) == "on Stove, on Trace"
     expect board_of(bo).steps.all(step => step.is_break)
   })
 }

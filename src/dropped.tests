@@ -3,10 +3,10 @@ import random { Rng }
 import ./board { Board }
 import ./circuit { Details, Hours }
 import ./plan { Step }
-import ./testing/desk { Desk }
+import ./testing/boards { is_on, plan_of }
+import ./testing/desk { Desk, desk_in_blackout, heater }
 import ./triage { marked_station }
 import ./wiring { Node }
-import ./rescue { advice, check_nothing_freezes, desk_in_blackout, heater }
 
 fn record(edit desk: Desk, name: Str, to_on: Bool) {
   expect desk.switch(desk.row(name) else never, to_on)
@@ -28,8 +28,8 @@ test "the guide doesn't go back to a break that a lowered limit ended" {
   record(edit desk, "Trace", to_on: true)
   desk.wait(88m + 10s)
   expect desk.set_limit(14_000)
-  expect advice(desk) == "on Boiler, on Fan"
-  check_nothing_freezes(desk)
+  expect plan_of(desk.board()) == "on Boiler, on Fan"
+  desk.check_nothing_freezes()
 }
 
 fn b_is_paused() -> Desk {
@@ -43,7 +43,7 @@ fn b_is_paused() -> Desk {
   )
 
   desk.wait(61m)
-  expect advice(desk) == "off B, off A, on Fan, on A, on B"
+  expect plan_of(desk.board()) == "off B, off A, on Fan, on A, on B"
   record(edit desk, "B", to_on: false)
   desk
 }
@@ -51,9 +51,9 @@ fn b_is_paused() -> Desk {
 test "a break skips a switch-off that it no longer needs, and what was paused still comes back" {
   var desk = b_is_paused()
   expect desk.measure(desk.row("A") else never, 1_000)
-  expect advice(desk) == "on Fan, on B"
+  expect plan_of(desk.board()) == "on Fan, on B"
   record(edit desk, "Fan", to_on: true)
-  expect advice(desk) == "on B" and desk.board().steps[0].is_break
+  expect plan_of(desk.board()) == "on B" and desk.board().steps[0].is_break
 }
 
 test "taking a building back doesn't bring back the break that was for it" {
@@ -62,28 +62,28 @@ test "taking a building back doesn't bring back the break that was for it" {
   record(edit desk, "B", to_on: true)
   desk.wait(3h)
   expect desk.set_limit(20_000) and desk.take_back("Galley")
-  expect advice(desk) == "on Fan" and not desk.board().steps[0].is_break
+  expect plan_of(desk.board()) == "on Fan" and not desk.board().steps[0].is_break
 }
 
 test "a crew who do nothing for twenty minutes still finish the break" {
   var desk = b_is_paused()
   desk.wait(20m)
-  expect advice(desk) == "off A, on Fan, on A, on B"
+  expect plan_of(desk.board()) == "off A, on Fan, on A, on B"
 }
 
 test "a switch-off that was skipped is advised again if the break needs it after all" {
   var desk = b_is_paused()
   for watts in [1_000, 2_000] { expect desk.measure(desk.row("A") else never, watts) }
-  expect advice(desk) == "off A, on Fan, on A, on B"
+  expect plan_of(desk.board()) == "off A, on Fan, on A, on B"
 }
 
 // Tank B has 45 minutes, and then an hour. Planned afresh, it comes back first.
 test "a break that time has ended doesn't return when its paused building is given longer" {
   var desk = b_is_paused()
   desk.wait(44m)
-  expect advice(desk) == "on B"
+  expect plan_of(desk.board()) == "on B"
   expect desk.save(heater("B", "Tank B", 2_000, 2_000, 1.0))
-  expect advice(desk) == "off A, on Fan, on B, on A"
+  expect plan_of(desk.board()) == "off A, on Fan, on B, on A"
 }
 
 // The correction leaves Tank A 12 s, and its pause would take a minute.
@@ -99,10 +99,10 @@ test "nor does one that a correction has ended, as the next building to be pause
   )
 
   record(edit desk, "B", to_on: false)
-  expect advice(desk) == "off A, on Fan, on A, on B"
+  expect plan_of(desk.board()) == "off A, on Fan, on A, on B"
   expect desk.save(heater("A", "Tank A", 2_000, 2_000, 1.02))
   for _ in 0..3 {
-    expect advice(desk) == "on B"
+    expect plan_of(desk.board()) == "on B"
     desk.wait(1m)
   }
 }
@@ -110,9 +110,9 @@ test "nor does one that a correction has ended, as the next building to be pause
 test "a break is over once the crew put back all that it paused, without starting its surge" {
   var desk = b_is_paused()
   expect desk.set_limit(13_000)
-  expect advice(desk) == "on Fan, on B"
+  expect plan_of(desk.board()) == "on Fan, on B"
   record(edit desk, "B", to_on: true)
-  expect advice(desk) == "on Fan" and not desk.board().steps[0].is_break
+  expect plan_of(desk.board()) == "on Fan" and not desk.board().steps[0].is_break
 }
 
 // B's own surge only fits beside the fan while A is off.
@@ -127,12 +127,12 @@ test "a switch-off that's still needed once the fan is on is for what still lack
   )
 
   desk.wait(61m)
-  expect advice(desk) == "off B, off A, on Fan, on B, on A"
+  expect plan_of(desk.board()) == "off B, off A, on Fan, on B, on A"
   record(edit desk, "B", to_on: false)
   expect desk.measure(desk.row("A") else never, 1_000)
   record(edit desk, "Fan", to_on: true)
   board = desk.board()
-  expect advice(desk) == "off A, on B, on A"
+  expect plan_of(desk.board()) == "off A, on B, on A"
     and board.rows[board.steps[0].goal else never].name == "B"
 }
 
@@ -168,7 +168,7 @@ fn nodes_of(board: Board) -> List<Node> {
     running: row.running,
     surge: row.surge,
     time_left: none,
-    is_on: row.status is :on | :starting(_),
+    is_on: is_on(row),
   })
 }
 

@@ -3,6 +3,7 @@ import ../share/risk { risk_window }
 import ./board { Board, Row }
 import ./circuit { Details, Hours }
 import ./plan { Step }
+import ./testing/boards { is_any_freezing, is_on }
 import ./testing/desk { Desk }
 
 type Small = Int where 0 <= it <= 11
@@ -32,12 +33,6 @@ fn set_up_and_declare(station: [Drawn], limit: Int) -> Desk {
   var desk = set_up(station, limit)
   expect desk.declare(0)
   desk
-}
-
-fn is_on(row: Row) -> Bool { row.status is :on | :starting(_) }
-
-fn is_frozen(board: Board) -> Bool {
-  board.buildings.any(it => it.freezes_at is some(moment) and moment <= board.now)
 }
 
 // Whether this circuit heats a building that wouldn't last an hour longer than the goal's.
@@ -138,7 +133,7 @@ test "if the generator can start all of the heating, nothing freezes" (
 ) {
   set_time_limit(2m)
   var desk = set_up_and_declare(station, least_limit_for(heating_of(station)) + spare / 4)
-  _ = follow(edit desk, 12h, board => { expect not is_frozen(board) })
+  _ = follow(edit desk, 12h, board => { expect not is_any_freezing(board) })
 }
 
 // These buildings last from 6 to 72 minutes, so few of them could ever give up their heat.
@@ -267,7 +262,7 @@ test "a large surge isn't kept out for good by a building that could have waited
   expect desk.set_limit(10) and desk.save(trace) and desk.save(fan)
 
   expect desk.declare(each(29, 30, 44))
-  _ = follow(edit desk, 4h, board => { expect not is_frozen(board) })
+  _ = follow(edit desk, 4h, board => { expect not is_any_freezing(board) })
 }
 
 // Each of these surges takes ten minutes, and leaves no room for the next until it has passed.
@@ -281,7 +276,7 @@ test "a circuit that heats nothing doesn't go early if a building would freeze m
   expect desk.save(Details { name: "Melter", building: "Shed", running: 1, surge: 11 })
 
   expect desk.declare(0)
-  _ = follow(edit desk, 4h, board => { expect not is_frozen(board) })
+  _ = follow(edit desk, 4h, board => { expect not is_any_freezing(board) })
 }
 
 // Once the pump is on, the hut's heater could start in time, but the tank's trace would never fit.

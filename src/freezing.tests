@@ -10,28 +10,28 @@ import ./testing/stations { in_blackout, small_station }
 
 const began = Moment.epoch()
 
-fn heater(name: Str, building: Str, hours: Hours, is_on: Bool = false) -> Circuit {
+fn saved_heater(name: Str, building: Str, hours: Hours, is_on: Bool = false) -> Circuit {
   details = Details { name, building, running: 1, surge: 1, hours_unheated: hours }
   switch = Switch { id: "1", position: :on(began), at: began + 1h, by: "bo", chill: 1h }
   Circuit { details, last_switch: if is_on { switch } else { none } }
 }
 
 test "heat wins back the cold minute for minute, and no further than warm" {
-  stove = heater("Stove", "Hut", 3.0, is_on: true)
+  stove = saved_heater("Stove", "Hut", 3.0, is_on: true)
   expect time_left(stove, began, began + 80m) == 140m
   expect time_left(stove, began, began + 9_000h) == 3h
 }
 
 test "a clock that's set back doesn't warm a building" {
-  expect time_left(heater("Stove", "Hut", 3.0), began, began - 5h) == 3h
-  expect time_left(heater("Stove", "Hut", 3.0, is_on: true), began, began - 5h) == 2h
+  expect time_left(saved_heater("Stove", "Hut", 3.0), began, began - 5h) == 3h
+  expect time_left(saved_heater("Stove", "Hut", 3.0, is_on: true), began, began - 5h) == 2h
 }
 
 test "a building with several heaters goes by the first that will run out" {
   circuits = [
-    heater("Floor", "Hut", 8.0),
-    heater("Stove", "HUT ", 2.0, is_on: true),
-    heater("Pipes", "hut", 5.0),
+    saved_heater("Floor", "Hut", 8.0),
+    saved_heater("Stove", "HUT ", 2.0, is_on: true),
+    saved_heater("Pipes", "hut", 5.0),
   ]
   expect buildings(circuits, began, began + 1h)
     == [Building { name: "hut", freezes_at: began + 5h, warmth: 80, circuit: "Pipes" }]

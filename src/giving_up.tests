@@ -8,14 +8,14 @@ import ./circuit { Details }
 import ./log
 import ./main { play }
 import ./people { technician }
+import ./circuits
+import ./testing/boards { plan_of }
 import ./testing/client {
   add, board_of, end_blackout, give_up, mark, measure, off, on, restore, revise, row_of, set_limit,
   take_back,
 }
 import ./testing/page { next_step, text_of }
 import ./testing/stations { quarters_and_garage, trace_is_on }
-import ./vital { advice }
-import ./circuits
 
 with scenarios, test_tabs
 
@@ -117,13 +117,13 @@ test "a given-up building's heater stays on just while something needs it" {
     (ingrid, bo) = (tank_and_melter(), technician("Bo"))
     restore(bo, ["Trace", "Melter"])
     ingrid.send(give_up(ingrid, "Tank"))
-    expect advice(bo) == ""
+    expect plan_of(board_of(bo)) == ""
     bo.send(measure(bo, "Melter", 8_000))
-    expect advice(bo) == "off Melter, off Trace"
+    expect plan_of(board_of(bo)) == "off Melter, off Trace"
     bo.send(off(bo, "Melter"))
-    expect advice(bo) == "off Trace"
+    expect plan_of(board_of(bo)) == "off Trace"
     bo.send(off(bo, "Trace"))
-    expect advice(bo) == ""
+    expect plan_of(board_of(bo)) == ""
     expect bo.send(on(bo, "Trace")) succeeds
   })
 }
@@ -135,7 +135,7 @@ test "giving up a building ends a break that's for it, or that has paused its he
     bo.send(off(bo, "Trace"))
     (building, expected) = each(("Galley", "on Trace"), ("Tank", "on Fan"))
     ingrid.send(give_up(ingrid, building))
-    expect advice(bo) == expected and not board_of(bo).steps[0].is_break
+    expect plan_of(board_of(bo)) == expected and not board_of(bo).steps[0].is_break
   })
 }
 
@@ -170,7 +170,7 @@ test "the engineer gives up the garage, whose clock runs on, and takes it back" 
     again = ingrid.open_tab("/")
     again.click("Take back Garage")
     expect text_of(again, first) == "Garage|Freezing for 10 min"
-      and advice(bo) == "off Stove, on Blower"
+      and plan_of(board_of(bo)) == "off Stove, on Blower"
     lines = bo.send(Server.log.report(none))?.lines else []
     expect lines[2..].map(line => line.what) == ["Gave up Garage", "Took back Garage"]
 

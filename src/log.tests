@@ -4,10 +4,10 @@ import server/scenarios { TestClient, wait }
 import ./main { play }
 import ./people { crew, technician }
 import ./blackout
+import ./circuits
 import ./testing/client { add, end_blackout, measure, off, on, restore, revise, set_limit, trip }
 import ./testing/page { text_of }
 import ./testing/stations { in_blackout, small_station }
-import ./circuits
 
 with scenarios
 

@@ -7,7 +7,7 @@ import ./log
 import ./main { play }
 import ./people { crew }
 import ./testing/client { add, board_of, give_up, restore, set_limit }
-import ./testing/desk { Desk }
+import ./testing/desk { Desk, heater }
 import ./testing/page { text_of }
 import ./testing/stations { quarters_and_garage }
 
@@ -28,15 +28,12 @@ test "with three of the sample's buildings given up, eight switches save the res
   expect desk.follow_guide(48h, 2m, _ => {}).size == 8 and desk.board().load.running == 19_600
 }
 
-fn heater(name: Str, watts: Int, hours: Hours) -> Details {
-  Details { name, building: name, running: watts, surge: watts, hours_unheated: hours }
-}
-
 test "it looks just 48 hours ahead" {
   var desk = Desk()
   expect desk.set_limit(1)
   expect desk.outlook().switches == 0 and desk.outlook().freezes.is_empty()
-  expect desk.save(heater("Hut", 2, 48.0)) and desk.save(heater("Shed", 2, 48.01))
+  expect desk.save(heater("Hut", "Hut", 2, 2, 48.0))
+    and desk.save(heater("Shed", "Shed", 2, 2, 48.01))
   expect fates(desk.outlook()) == [("Hut", 48h, false)]
 }
 
@@ -45,9 +42,9 @@ test "it declines a station with no generator, or with more than 50 circuits" {
   var desk = Desk()
   expect desk.outlook() fails calls.CallError(e) and e.message.contains("hasn't been set")
   expect desk.set_limit(100)
-  for i in 0..50 { expect desk.save(heater("{i}", 1, 9.0)) }
+  for i in 0..50 { expect desk.save(heater("{i}", "{i}", 1, 1, 9.0)) }
   expect desk.outlook().switches == 50
-  expect desk.save(heater("50", 1, 9.0))
+  expect desk.save(heater("50", "50", 1, 1, 9.0))
   expect desk.outlook() fails calls.CallError(e) and e.message.contains("too large")
 }
 

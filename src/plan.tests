@@ -1,3 +1,5 @@
+import ./testing/boards { in_words }
+
 fn node(running: Int, surge: Int, left: Duration? = none, needs: Size? = none) -> Node {
   Node { needs, running, surge, time_left: left, is_on: false }
 }
@@ -46,81 +48,77 @@ fn running(watts: Int, left: Duration? = none, needs: Size? = none) -> Node {
   Node { ..node(watts, watts, left: left, needs: needs), is_on: true }
 }
 
-fn script(nodes: [Node], limit: Int) -> Text {
-  steps(nodes, limit, 30s)
-    .map(step => "{if step.to_on { "on" } else { "off" }} {step.circuit}")
-    .join(", ")
-}
+fn plan_for(nodes: [Node], limit: Int) -> Text { in_words(steps(nodes, limit, 30s), i => "{i}") }
 
 test "an overload is ended by switching off the least urgent, and no more than it takes" {
-  expect script([running(4, left: 1h), running(4, left: 9h), running(1)], 8) == "off 2"
-  expect script([running(4, left: 1h), running(4, left: 9h), running(1)], 7) == "off 1"
-  expect script([running(4, left: 1h), running(4, left: 9h), running(1)], 4) == "off 2, off 1"
+  expect plan_for([running(4, left: 1h), running(4, left: 9h), running(1)], 8) == "off 2"
+  expect plan_for([running(4, left: 1h), running(4, left: 9h), running(1)], 7) == "off 1"
+  expect plan_for([running(4, left: 1h), running(4, left: 9h), running(1)], 4) == "off 2, off 1"
 }
 
 test "a circuit goes off before the one that it needs" {
-  expect script([running(5), running(1, left: 9h, needs: 0), running(2, left: 1h)], 3)
+  expect plan_for([running(5), running(1, left: 9h, needs: 0), running(2, left: 1h)], 3)
     == "off 1, off 0"
 }
 
 test "room is made for a building once it's at risk" {
-  expect script([running(8, left: 9h), node(5, 5, left: 121m)], 10) == ""
-  expect script([running(8, left: 9h), node(5, 5, left: 120m)], 10) == "off 0, on 1"
+  expect plan_for([running(8, left: 9h), node(5, 5, left: 121m)], 10) == ""
+  expect plan_for([running(8, left: 9h), node(5, 5, left: 120m)], 10) == "off 0, on 1"
 }
 
 test "a building keeps its heat unless it would last an hour longer" {
-  expect script([running(8, left: 89m), node(5, 5, left: 30m)], 10) == ""
-  expect script([running(8, left: 90m), node(5, 5, left: 30m)], 10) == "off 0, on 1"
-  expect script([running(8, left: 59m), node(5, 5, left: -5h)], 10) == ""
+  expect plan_for([running(8, left: 89m), node(5, 5, left: 30m)], 10) == ""
+  expect plan_for([running(8, left: 90m), node(5, 5, left: 30m)], 10) == "off 0, on 1"
+  expect plan_for([running(8, left: 59m), node(5, 5, left: -5h)], 10) == ""
 }
 
 test "making room spares the goal's prerequisite, and isn't begun if it can't succeed" {
-  expect script([running(4), running(3, left: 9h), node(5, 5, left: 1h, needs: 0)], 10)
+  expect plan_for([running(4), running(3, left: 9h), node(5, 5, left: 1h, needs: 0)], 10)
     == "off 1, on 2"
-  expect script([running(4), running(3, left: 9h), node(7, 7, left: 1h, needs: 0)], 10) == ""
+  expect plan_for([running(4), running(3, left: 9h), node(7, 7, left: 1h, needs: 0)], 10) == ""
 }
 
 // ## Short breaks
 
 test "a break pauses as few heaters as it can, and those with the most time" {
   fan = node(2, 8, left: 1h)
-  expect script([running(1, left: 50m), running(2, left: 20m), running(1, left: 50m), fan], 10)
+  expect plan_for([running(1, left: 50m), running(2, left: 20m), running(1, left: 50m), fan], 10)
     == "off 1, on 3, on 1"
-  expect script([running(2, left: 20m), running(2, left: 50m), fan], 10) == "off 1, on 2, on 1"
-  expect script([running(3, left: 3m), running(2, left: 50m), running(1, left: 9m), fan], 11)
+  expect plan_for([running(2, left: 20m), running(2, left: 50m), fan], 10) == "off 1, on 2, on 1"
+  expect plan_for([running(3, left: 3m), running(2, left: 50m), running(1, left: 9m), fan], 11)
     == "off 1, off 2, on 3, on 2, on 1"
 }
 
 test "there's no break for a building that isn't at risk, or that room can be made for" {
-  expect script([running(3, left: 45m), node(2, 9, left: 121m)], 10) == ""
-  expect script([running(3, left: 45m), running(3), node(2, 7, left: 1h)], 10) == "off 1, on 2"
+  expect plan_for([running(3, left: 45m), node(2, 9, left: 121m)], 10) == ""
+  expect plan_for([running(3, left: 45m), running(3), node(2, 7, left: 1h)], 10) == "off 1, on 2"
 }
 
 test "what can be spared goes off before the break, and a paused heater's pump comes back first" {
-  expect script([running(2, left: 45m), running(2), node(2, 9, left: 1h)], 10)
+  expect plan_for([running(2, left: 45m), running(2), node(2, 9, left: 1h)], 10)
     == "off 1, off 0, on 2, on 0, on 1"
-  expect script([running(2), running(2, left: 45m, needs: 0), node(2, 9, left: 1h)], 10)
+  expect plan_for([running(2), running(2, left: 45m, needs: 0), node(2, 9, left: 1h)], 10)
     == "off 1, off 0, on 2, on 0, on 1"
 }
 
 test "a heater isn't paused if its own surge wouldn't fit afterward" {
-  expect script([Node { ..running(3, left: 45m), surge: 8 }, node(2, 9, left: 1h)], 10)
+  expect plan_for([Node { ..running(3, left: 45m), surge: 8 }, node(2, 9, left: 1h)], 10)
     == "off 0, on 1, on 0"
-  expect script([Node { ..running(3, left: 45m), surge: 9 }, node(2, 9, left: 1h)], 10) == ""
+  expect plan_for([Node { ..running(3, left: 45m), surge: 9 }, node(2, 9, left: 1h)], 10) == ""
 }
 
 test "a heater isn't paused while another leaves its building under five minutes" {
   (stove, fan) = (Node { ..running(3, left: 45m), building: "hut" }, node(2, 9, left: 1h))
   floor = Node { ..node(11, 11, left: 6m), building: "hut" }
-  expect script([copy stove, copy fan, copy floor], 10) == "off 0, on 1, on 0"
-  expect script([stove, fan, Node { ..floor, time_left: 359s }], 10) == ""
+  expect plan_for([copy stove, copy fan, copy floor], 10) == "off 0, on 1, on 0"
+  expect plan_for([stove, fan, Node { ..floor, time_left: 359s }], 10) == ""
 }
 
 test "one break takes in all the heaters that are waiting, unless one of them can't wait" {
   (trace, fan) = (running(2, left: 45m), node(1, 9, left: 1h))
-  expect script([copy trace, copy fan, node(1, 9, left: 90m)], 10) == "off 0, on 1, on 2, on 0"
-  expect script([copy trace, copy fan, node(2, 2, left: 9m)], 10) == "off 0, on 1, on 2, on 0"
-  expect script([trace, fan, node(2, 2, left: 4m)], 10) == "on 2"
+  expect plan_for([copy trace, copy fan, node(1, 9, left: 90m)], 10) == "off 0, on 1, on 2, on 0"
+  expect plan_for([copy trace, copy fan, node(2, 2, left: 9m)], 10) == "off 0, on 1, on 2, on 0"
+  expect plan_for([trace, fan, node(2, 2, left: 4m)], 10) == "on 2"
 }
 
 // ## Vital circuits
@@ -129,43 +127,43 @@ fn vital(circuit: Node) -> Node { Node { ..circuit, is_vital: true } }
 
 test "ordinary circuits go off for a vital one at once, the least urgent first" {
   (tank, lab, lights) = (running(3, left: 1m), running(3, left: 9h), running(3))
-  expect script([copy tank, copy lab, copy lights, vital(node(6, 6))], 10) == "off 2, off 1, on 3"
-  expect script([copy tank, copy lab, copy lights, vital(node(9, 9))], 10)
+  expect plan_for([copy tank, copy lab, copy lights, vital(node(6, 6))], 10) == "off 2, off 1, on 3"
+  expect plan_for([copy tank, copy lab, copy lights, vital(node(9, 9))], 10)
     == "off 2, off 1, off 0, on 3"
-  expect script([tank, lab, lights, vital(node(9, 11))], 10) == ""
+  expect plan_for([tank, lab, lights, vital(node(9, 11))], 10) == ""
 }
 
 test "a building that's nearly out of time starts first, provided that the vital circuits fit" {
   tank = node(3, 3, left: 20s)
-  expect script([copy tank, vital(node(2, 7))], 10) == "on 0, on 1"
-  expect script([copy tank, vital(node(2, 8))], 10) == "on 1, on 0"
-  expect script([tank, vital(node(8, 8))], 10) == "on 1"
+  expect plan_for([copy tank, vital(node(2, 7))], 10) == "on 0, on 1"
+  expect plan_for([copy tank, vital(node(2, 8))], 10) == "on 1, on 0"
+  expect plan_for([tank, vital(node(8, 8))], 10) == "on 1"
 }
 
 test "a building that's nearly out of time doesn't wait while room is made for a vital radio" {
   nodes = [vital(node(1, 1, left: 9m)), node(1, 1, left: 20s), running(5), vital(node(6, 6))]
-  expect script(nodes, 10) == "on 1, on 0, off 2, on 3"
+  expect plan_for(nodes, 10) == "on 1, on 0, off 2, on 3"
 }
 
 test "in an overload a vital circuit goes last, and only if all the ordinary ones wouldn't do" {
   nodes = [vital(running(4)), running(2, left: 1m), vital(running(3, left: 9h))]
-  expect script(nodes, 7) == "off 1"
-  expect script(nodes, 6) == "off 0"
-  expect script(nodes, 4) == "off 1, off 0"
+  expect plan_for(nodes, 7) == "off 1"
+  expect plan_for(nodes, 6) == "off 0"
+  expect plan_for(nodes, 4) == "off 1, off 0"
 }
 
 test "a vital heater is only paused or swapped for another if the ordinary ones wouldn't do" {
   (trace, fan) = (vital(running(2, left: each(45m, 9h))), vital(node(2, 8, left: 1h)))
-  expect script([copy trace, running(2, left: 1m), copy fan], 10) == "off 1, on 2, on 1"
-  expect script([trace, running(2, left: 1m), fan], 9).starts_with("off 1, off 0, on 2")
+  expect plan_for([copy trace, running(2, left: 1m), copy fan], 10) == "off 1, on 2, on 1"
+  expect plan_for([trace, running(2, left: 1m), fan], 9).starts_with("off 1, off 0, on 2")
 }
 
 test "a break for an ordinary building goes round the vital circuits, and leaves them room" {
   (trace, fan) = (running(3, left: 45m), node(2, 9, left: 1h))
-  expect script([copy trace, copy fan, vital(running(1))], 10) == "off 0, on 1, on 0"
-  expect script([copy trace, copy fan, vital(running(2))], 10) == ""
-  expect script([copy trace, copy fan, vital(node(5, 5))], 10) == "off 0, on 1, on 0, on 2"
-  expect script([trace, fan, vital(node(6, 6))], 10) == "on 2"
+  expect plan_for([copy trace, copy fan, vital(running(1))], 10) == "off 0, on 1, on 0"
+  expect plan_for([copy trace, copy fan, vital(running(2))], 10) == ""
+  expect plan_for([copy trace, copy fan, vital(node(5, 5))], 10) == "off 0, on 1, on 0, on 2"
+  expect plan_for([trace, fan, vital(node(6, 6))], 10) == "on 2"
 }
 
 // ## Given-up buildings
@@ -173,31 +171,31 @@ test "a break for an ordinary building goes round the vital circuits, and leaves
 fn given_up(heater: Node) -> Node { Node { ..heater, is_given_up: true } }
 
 test "a given-up building's heater goes off, and its room goes to others" {
-  expect script([given_up(node(1, 1))], 10) == ""
-  expect script([given_up(running(1)), given_up(running(1, needs: 0))], 10) == "off 1, off 0"
-  expect script([given_up(running(6)), node(6, 6)], 10) == "off 0, on 1"
-  expect script([running(6), given_up(running(5))], 10) == "off 1"
+  expect plan_for([given_up(node(1, 1))], 10) == ""
+  expect plan_for([given_up(running(1)), given_up(running(1, needs: 0))], 10) == "off 1, off 0"
+  expect plan_for([given_up(running(6)), node(6, 6)], 10) == "off 0, on 1"
+  expect plan_for([running(6), given_up(running(5))], 10) == "off 1"
 }
 
 test "but it's started, or left on, for a circuit that needs it and has room" {
-  expect script([given_up(node(3, 3)), node(7, 7, needs: 0)], 10) == "on 0, on 1"
-  expect script([given_up(running(3)), node(7, 7, needs: 0)], 10) == "on 1"
-  expect script([given_up(running(3)), node(8, 8, needs: 0)], 10) == "off 0"
-  expect script([given_up(running(3)), node(1, 1, needs: 0), node(8, 8, left: 9h)], 10)
+  expect plan_for([given_up(node(3, 3)), node(7, 7, needs: 0)], 10) == "on 0, on 1"
+  expect plan_for([given_up(running(3)), node(7, 7, needs: 0)], 10) == "on 1"
+  expect plan_for([given_up(running(3)), node(8, 8, needs: 0)], 10) == "off 0"
+  expect plan_for([given_up(running(3)), node(1, 1, needs: 0), node(8, 8, left: 9h)], 10)
     == "off 0, on 2"
 }
 
 // Reckoning with its switch-off would leave the lab too little time to start it again.
 test "one that has just been started early for another circuit isn't switched straight off" {
   (lab, melter) = (vital(node(5, 5, left: 16m)), node(3, 6, needs: 1))
-  expect script([copy lab, given_up(node(2, 4)), copy melter], 10) == "on 1, on 2, on 0"
-  expect script([lab, given_up(Node { ..running(2), surge: 4 }), melter], 10) == "on 2, on 0"
+  expect plan_for([copy lab, given_up(node(2, 4)), copy melter], 10) == "on 1, on 2, on 0"
+  expect plan_for([lab, given_up(Node { ..running(2), surge: 4 }), melter], 10) == "on 2, on 0"
 }
 
 test "a building that's nearly out of time only waits for the switch-offs that it needs" {
   unwanted = [given_up(running(4)), given_up(running(4))]
-  expect script(unwanted[..] + [node(2, 2, left: 1m)], 10) == "on 2, off 0, off 1"
-  expect script(unwanted[..] + [node(6, 6, left: 1m)], 10) == "off 0, on 2, off 1"
+  expect plan_for(unwanted[..] + [node(2, 2, left: 1m)], 10) == "on 2, off 0, off 1"
+  expect plan_for(unwanted[..] + [node(6, 6, left: 1m)], 10) == "off 0, on 2, off 1"
 }
 
 // ## Generated stations

@@ -1,36 +1,11 @@
 // A building isn't left to freeze behind other steps while its heater is on offer.
 import random
-import ./breaks { plan_of }
 import ./circuit { Details, Hours, Watts }
 import ./plan { Step, can_start, follow }
-import ./testing/desk { Desk }
+import ./testing/boards { plan_of }
+import ./testing/desk { Desk, desk_in_blackout, heater }
 import ./triage { Station, marked_station, settled }
 import ./wiring { Node }
-
-pub fn heater(name: Str, building: Str, running: Watts, surge: Watts, hours: Hours) -> Details {
-  Details { name, building, running, surge, hours_unheated: hours }
-}
-
-// The limit is 10,000 W, and the circuits that are `on` are recorded at once.
-pub fn desk_in_blackout(circuits: [Details], on: [Text], minutes_ago: Int = 0) -> Desk {
-  var desk = Desk()
-  expect desk.set_limit(10_000)
-  for details in circuits { expect desk.save(details) }
-  expect desk.declare(minutes_ago)
-  for name in on { expect desk.switch(desk.row(name) else never, to_on: true) }
-
-  desk
-}
-
-pub fn advice(desk: Desk) -> Text { plan_of(desk.board()).join(", ") }
-
-pub fn check_nothing_freezes(start: Desk) {
-  expect start.outlook().freezes.is_empty()
-  var desk = copy start
-  _ = desk.follow_guide(3h, 30s, board => {
-    expect board.buildings.all(it => it.freezes_at.map(moment => moment > board.now) else true)
-  })
-}
 
 fn with_eight_lights(heaters: [Details]) -> Desk {
   lights =
@@ -44,15 +19,15 @@ test "a tank with under three minutes doesn't wait while room is made for the qu
   trace = Details { ..heater("Trace", "Tank", 1_000, 1_000, 1.0), is_vital: each(false, true) }
   var desk = with_eight_lights([trace, heater("Boiler", "Quarters", 4_000, 9_000, 1.2)])
   desk.wait(57m + 10s)
-  expect advice(desk).starts_with("on Trace, {seven_off}, off 8, on Boiler")
-  check_nothing_freezes(desk)
+  expect plan_of(desk.board()).starts_with("on Trace, {seven_off}, off 8, on Boiler")
+  desk.check_nothing_freezes()
 }
 
 test "but it does if the quarters would then run out" {
   boiler = Details { ..heater("Boiler", "Quarters", 4_000, 9_000, 1.0), is_vital: true }
   var desk = with_eight_lights([heater("Trace", "Tank", 2_000, 2_000, 1.0), boiler])
   desk.wait(56m + 15s)
-  expect advice(desk).starts_with("{seven_off}, on Boiler, on Trace")
+  expect plan_of(desk.board()).starts_with("{seven_off}, on Boiler, on Trace")
 }
 
 // The clinic's fan takes a break of nine steps.
@@ -70,42 +45,42 @@ const break_for_fan = "off D, off C, off B, off A, on Fan, on A, on B, on C, on 
 
 test "an ordinary hut with two minutes doesn't wait for a break for a vital building" {
   desk = clinic_and([heater("Stove", "Hut", 500, 500, 1.05)])
-  expect advice(desk) == "on Stove, {break_for_fan}"
-  check_nothing_freezes(desk)
+  expect plan_of(desk.board()) == "on Stove, {break_for_fan}"
+  desk.check_nothing_freezes()
 }
 
 test "of two, the sooner to freeze goes first" {
   desk =
     clinic_and([heater("Tape", "Shed", 500, 500, 1.06), heater("Stove", "Hut", 500, 500, 1.05)])
-  expect advice(desk) == "on Stove, on Tape, {break_for_fan}"
-  check_nothing_freezes(desk)
+  expect plan_of(desk.board()) == "on Stove, on Tape, {break_for_fan}"
+  desk.check_nothing_freezes()
 }
 
 test "both heaters of one building go first, though neither would save it alone" {
   desk =
     clinic_and([heater("Stove", "Hut", 500, 500, 1.05), heater("Floor", "Hut", 500, 500, 1.06)])
-  expect advice(desk) == "on Stove, on Floor, {break_for_fan}"
+  expect plan_of(desk.board()) == "on Stove, on Floor, {break_for_fan}"
 }
 
 // The hut has 300 s at first, and the break takes 270 s.
 test "a heater keeps its turn for as long as that's in time" {
   var desk = clinic_and([heater("Stove", "Hut", 500, 500, 1.1)])
   desk.wait(29s)
-  expect advice(desk) == "{break_for_fan}, on Stove"
+  expect plan_of(desk.board()) == "{break_for_fan}, on Stove"
   desk.wait(1s)
-  expect advice(desk) == "on Stove, {break_for_fan}"
+  expect plan_of(desk.board()) == "on Stove, {break_for_fan}"
 }
 
 // The stove's surge only fits before the fan is on.
 test "one that would never get a turn goes first too, once its building is at risk" {
   (hours, expected): (Hours, Text) = each((3.0, "on Stove, {break_for_fan}"), (3.1, break_for_fan))
-  expect advice(clinic_and([heater("Stove", "Hut", 500, 4_000, hours)])) == expected
+  expect plan_of(clinic_and([heater("Stove", "Hut", 500, 4_000, hours)]).board()) == expected
 }
 
 test "a break that's under way isn't interrupted" {
   var desk = clinic_and([heater("Stove", "Hut", 500, 500, 1.05)])
   expect desk.switch(desk.row("D") else never, to_on: false)
-  expect "off D, {advice(desk)}" == "{break_for_fan}, on Stove"
+  expect "off D, {plan_of(desk.board())}" == "{break_for_fan}, on Stove"
 }
 
 // Starting the stove first delays the tape, which then goes second.
@@ -117,7 +92,7 @@ test "buildings that are already freezing wait for those that can still be saved
     minutes_ago: 60,
   )
 
-  expect advice(desk) == "on Stove, on Tape, on 1, on 2"
+  expect plan_of(desk.board()) == "on Stove, on Tape, on 1, on 2"
   expect desk.outlook().freezes.all(it => it.is_already)
 }
 
@@ -127,7 +102,7 @@ test "it doesn't go first if another heater or a vital circuit would lose its pl
   other = each(fan, Details { ..fan, hours_unheated: none, is_vital: true })
   var desk = desk_in_blackout([other, heater("Stove", "Hut", 3_000, 3_000, 1.0)], on: [])
   desk.wait(59m + 40s)
-  expect advice(desk) == "on Fan, on Stove"
+  expect plan_of(desk.board()) == "on Fan, on Stove"
 }
 
 // ## Generated stations

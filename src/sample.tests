@@ -4,7 +4,8 @@ import ./account { engineer }
 import ./main { play }
 import ./people { technician }
 import ./blackout
-import ./testing/client { board_of, off, on, row_of, set_limit }
+import ./testing/boards { is_any_freezing }
+import ./testing/client { board_of, follow_guide, row_of, set_limit }
 
 test "the engineer loads the sample, but only into an empty list" with scenarios, test_tabs {
   play(() => {
@@ -44,19 +45,13 @@ test "a crew that follows the guide for two days lets nothing freeze" with scena
     ingrid = engineer()
     ingrid.send(Server.sample.load())
     ingrid.send(Server.blackout.declare(30))
-    end = board_of(ingrid).now + 48h
-    loop {
-      board = board_of(ingrid)
-      if board.now > end { break }
-      expect board.load.spare() >= 0
-      expect board.buildings.all(it => (it.freezes_at else end + 1h) > board.now)
+    _ = follow_guide(ingrid, 48h, step_time: 1m, rest_time: 20m, board => {
+      expect board.load.spare() >= 0 and not is_any_freezing(board)
+
+      // Each surge has passed by the time that they look again, so they never have to wait.
       if board.steps.first() is some(step) {
-        name = board.rows[step.circuit].name
-        ingrid.send(if step.to_on { on(ingrid, name) } else { off(ingrid, name) })
-        wait(1m)
-      } else {
-        wait(20m)
+        expect board.rows[step.circuit].status is not :blocked(_)
       }
-    }
+    })
   })
 }

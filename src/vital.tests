@@ -2,11 +2,11 @@ import test_tabs { css }
 import server/scenarios { TestClient, wait }
 import ./account { engineer }
 import ./blackout
-import ./breaks { plan_of }
 import ./circuit { Watts }
 import ./main { play }
 import ./people { crew, technician }
 import ./sample
+import ./testing/boards { plan_of }
 import ./testing/client { add, board_of, mark, off, on, restore, set_limit }
 import ./testing/desk { Desk }
 import ./testing/page { next_step, text_of }
@@ -62,8 +62,6 @@ test "nothing in the sample is vital, and only an engineer can change that" {
 
 // ## The plan
 
-pub fn advice(client: TestClient) -> Text { plan_of(board_of(client)).join(", ") }
-
 fn radio_and_fan(fan_watts: Watts) -> TestClient {
   ingrid = engineer()
   set_limit(ingrid, 10_000)
@@ -77,9 +75,9 @@ fn radio_and_fan(fan_watts: Watts) -> TestClient {
 test "a vital radio gets its room and keeps it, though the lab then freezes" {
   play(() => {
     (ingrid, bo) = (radio_and_fan(9_000), technician("Bo"))
-    expect advice(bo) == "on Radio"
+    expect plan_of(board_of(bo)) == "on Radio"
     bo.send(on(bo, "Fan"))
-    expect advice(bo) == "off Fan, on Radio"
+    expect plan_of(board_of(bo)) == "off Fan, on Radio"
     tab = bo.open_tab("/")
     expect next_step(tab) == "Switch off next|Fan|This makes room for Radio. Radio is vital."
     tab.close()
@@ -87,15 +85,17 @@ test "a vital radio gets its room and keeps it, though the lab then freezes" {
     bo.send(on(bo, "Radio"))
 
     wait(170m)
-    expect advice(bo) == ""
+    expect plan_of(board_of(bo)) == ""
     expect next_step(bo.open_tab("/")).ends_with("to heat Lab. Tell the engineer.")
     mark(ingrid, "Radio", is_vital: false)
-    expect advice(bo) == "off Radio, on Fan"
+    expect plan_of(board_of(bo)) == "off Radio, on Fan"
   })
 }
 
 test "if there's room for both, the lab's heat still starts first" {
-  play(() => { expect advice(radio_and_fan(8_000)) == "on Fan, on Radio" })
+  play(() => {
+    expect plan_of(board_of(radio_and_fan(8_000))) == "on Fan, on Radio"
+  })
 }
 
 test "in an overload the vital circuits go last, and the board names one that has no room" {
@@ -105,15 +105,15 @@ test "in an overload the vital circuits go last, and the board names one that ha
     restore(ingrid, ["Trace", "Pump", "Boiler", "Stove", "Lights"])
     wait(1h)
     set_limit(ingrid, 6_000)
-    expect advice(ingrid) == "off Lights, off Trace"
+    expect plan_of(board_of(ingrid)) == "off Lights, off Trace"
     set_limit(ingrid, 4_000)
-    expect advice(ingrid) == "off Lights, off Trace, off Stove"
+    expect plan_of(board_of(ingrid)) == "off Lights, off Trace, off Stove"
     tab = crew("Di").open_tab("/")
     expect tab.count(css(".vital-warning")) == 0
 
     for name in ["Lights", "Trace", "Stove"] { ingrid.send(off(ingrid, name)) }
     tab.reload()
-    expect advice(ingrid) == ""
+    expect plan_of(board_of(ingrid)) == ""
     expect text_of(tab, ".vital-warning")
       == "Stove is vital, but there's no room for it. Tell the engineer."
   })
@@ -139,9 +139,9 @@ test "a vital heater is only paused for another vital one" {
     mark(ingrid, "Trace")
     mark(ingrid, "Fan", is_vital: is_fan_vital)
     wait(59m)
-    expect advice(bo) == ""
+    expect plan_of(board_of(bo)) == ""
     wait(2m)
-    expect advice(bo) == if is_fan_vital { "off Trace, on Fan, on Trace" } else { "" }
+    expect plan_of(board_of(bo)) == if is_fan_vital { "off Trace, on Fan, on Trace" } else { "" }
   })
 }
 
@@ -150,13 +150,13 @@ test "an ordinary heater goes off at once for a vital surge, and then comes back
     bo = trace_is_on()
     mark(engineer(), "Fan")
     wait(1m)
-    expect advice(bo) == "off Trace, on Fan, on Trace"
+    expect plan_of(board_of(bo)) == "off Trace, on Fan, on Trace"
     bo.send(off(bo, "Trace"))
-    expect advice(bo) == "on Fan, on Trace"
+    expect plan_of(board_of(bo)) == "on Fan, on Trace"
     restore(bo, ["Fan"])
-    expect advice(bo) == "on Trace"
+    expect plan_of(board_of(bo)) == "on Trace"
     restore(bo, ["Trace"])
-    expect advice(bo) == ""
+    expect plan_of(board_of(bo)) == ""
   })
 }
 

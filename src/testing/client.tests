@@ -9,6 +9,7 @@ import ../circuits
 import ../giving_up
 import ../log
 import ../switching
+import ./boards { is_on, step_in_words }
 
 pub fn add(
   client: TestClient,
@@ -66,7 +67,7 @@ pub fn undo(client: TestClient, name: Str) -> ExportCall<()> {
 }
 
 pub fn trip(client: TestClient) -> ExportCall<()> {
-  closed = board_of(client).rows.filter(row => row.status is :on | :starting(_))
+  closed = board_of(client).rows.filter(row => is_on(row))
   Server.switching.trip(Seen.of(closed.map(row => row.breaker)))
 }
 
@@ -93,4 +94,34 @@ pub fn restore(client: TestClient, names: [Str]) {
 
 pub fn end_blackout(client: TestClient) {
   client.send(Server.blackout.end(board_of(client).blackout?.id else ""))
+}
+
+// A crew look at the board every `step_time`, and take its first step unless it says to wait. With
+// no step, they look again in `rest_time`. Returns the switches that they made.
+pub fn follow_guide(
+  client: TestClient,
+  time: Duration,
+  step_time: Duration,
+  rest_time: Duration,
+  check: fn(Board),
+) -> List<Text> {
+  end = board_of(client).now + time
+  var made = List<Text>()
+  loop {
+    board = board_of(client)
+    if board.now > end { return made }
+    check(board)
+    step = board.steps.first() else {
+      wait(rest_time)
+      continue
+    }
+
+    row = board.rows[step.circuit]
+    if row.status is not :blocked(_) {
+      client.send(if step.to_on { on(client, row.name) } else { off(client, row.name) })
+      made.push(step_in_words(step, row.name))
+    }
+
+    wait(step_time)
+  }
 }

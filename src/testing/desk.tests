@@ -5,7 +5,7 @@ import server/backend { Tx, User }
 import server/saved_state
 import ../blackout
 import ../board { Board, Row }
-import ../circuit { Details, Watts }
+import ../circuit { Details, Hours, Watts }
 import ../circuits
 import ../generator { Generator, SurgeSeconds }
 import ../giving_up
@@ -15,6 +15,7 @@ import ../roles { Role }
 import ../sample
 import ../state { State }
 import ../switching
+import ./boards { is_any_freezing, is_on, step_in_words }
 
 // The changes that are made at one moment share a Tx, since two fake ones would give the same ids.
 pub type Desk { db: State, tx: Tx }
@@ -104,7 +105,7 @@ pub fn Desk.undo(edit self, row: Row) -> Bool {
 }
 
 pub fn Desk.trip(edit self) -> Bool {
-  closed = @board().rows.filter(row => row.status is :on | :starting(_))
+  closed = @board().rows.filter(row => is_on(row))
   seen = Seen.of(closed.map(row => row.breaker))
   @change((user, db, tx) => switching.trip(user, edit db, edit tx, seen))
 }
@@ -156,9 +157,32 @@ pub fn Desk.follow_guide(
 
     row = shown.rows[step.circuit]
     expect @switch(row, step.to_on)
-    made.push("{if step.to_on { "on" } else { "off" }} {row.name}")
+    made.push(step_in_words(step, row.name))
     @wait(step_time)
   }
 
   made
+}
+
+pub fn Desk.check_nothing_freezes(self) {
+  expect @outlook().freezes.is_empty()
+  var desk = copy self
+  _ = desk.follow_guide(3h, 30s, shown => { expect not is_any_freezing(shown) })
+}
+
+// ## Setting one up
+
+pub fn heater(name: Str, building: Str, running: Watts, surge: Watts, hours: Hours) -> Details {
+  Details { name, building, running, surge, hours_unheated: hours }
+}
+
+// The limit is 10,000 W, and the circuits that are `on` are recorded at once.
+pub fn desk_in_blackout(circuits: [Details], on: [Text], minutes_ago: Int = 0) -> Desk {
+  var desk = Desk()
+  expect desk.set_limit(10_000)
+  for details in circuits { expect desk.save(details) }
+  expect desk.declare(minutes_ago)
+  for name in on { expect desk.switch(desk.row(name) else never, to_on: true) }
+
+  desk
 }
