@@ -1,7 +1,7 @@
 // While a phone is asleep its page doesn't run and its timers stand still, but the time of day
 // moves on.
 import test_tabs { BrowserTab, css }
-import server/scenarios { TestClient, move_clock, wait }
+import server/scenarios { move_clock, wait }
 import ../share/words
 import ./main { play }
 import ./people { technician }

@@ -1,5 +1,5 @@
 import test_tabs { BrowserTab, css, role }
-import server/scenarios { TestClient, becomes_true }
+import server/scenarios { becomes_true }
 import ./account { engineer }
 import ./main { play }
 import ./people { technician }

@@ -1,4 +1,5 @@
 import ./testing/boards { in_words }
+import ./testing/replay { can_start_all, follow, load_of, with_prerequisites }
 
 fn node(running: Int, surge: Int, left: Duration? = none, needs: Size? = none) -> Node {
   Node { needs, running, surge, time_left: left, is_on: false }
@@ -218,43 +219,6 @@ fn station_of(drawn: [Drawn]) -> List<Node> {
   }
 
   nodes
-}
-
-pub fn load_of(nodes: [Node]) -> Int {
-  nodes.sum(it => if it.is_on { it.running } else { 0 })
-}
-
-// The brief's rule for offering a circuit.
-pub fn can_start(nodes: [Node], i: Size, limit: Int) -> Bool {
-  has_prerequisite = nodes[i].needs.map(earlier => nodes[earlier].is_on) else true
-  not nodes[i].is_on and has_prerequisite and load_of(nodes) + nodes[i].surge <= limit
-}
-
-// Tries every order.
-pub fn can_start_all(nodes: [Node], group: [Size], limit: Int) -> Bool {
-  waiting = group.filter(i => not nodes[i].is_on)
-  for i in waiting.filter(i => can_start(nodes, i, limit)) {
-    var after: List<Node> = copy nodes
-    after[i].is_on = true
-    if can_start_all(after, waiting, limit) { return true }
-  }
-
-  waiting.is_empty()
-}
-
-pub fn with_prerequisites(nodes: [Node], i: Size) -> List<Size> {
-  if nodes[i].needs is some(earlier) { with_prerequisites(nodes, earlier) + [i] } else { [i] }
-}
-
-// Takes a step, and fails the test if the server would refuse it.
-pub fn follow(edit nodes: List<Node>, step: Step, limit: Int) {
-  if step.to_on {
-    expect can_start(nodes, step.circuit, limit)
-  } else {
-    expect nodes[step.circuit].is_on and not nodes.any(it => it.is_on and it.needs == step.circuit)
-  }
-
-  nodes[step.circuit].is_on = step.to_on
 }
 
 test "each step can be taken when its turn comes, and no overload is left" (

@@ -1,10 +1,11 @@
 // A building isn't left to freeze behind other steps while its heater is on offer.
 import random
-import ./circuit { Details, Hours, Watts }
-import ./plan { Step, can_start, follow }
+import ./circuit { Details, Hours }
+import ./plan { Step }
 import ./testing/boards { plan_of }
 import ./testing/desk { Desk, desk_in_blackout, heater }
-import ./triage { Station, marked_station, settled }
+import ./testing/replay { can_start, follow, settled }
+import ./testing/seeded { Station, marked_station }
 import ./wiring { Node }
 
 fn with_eight_lights(heaters: [Details]) -> Desk {

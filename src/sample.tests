@@ -1,5 +1,5 @@
 import test_tabs { css }
-import server/scenarios { wait }
+import server/scenarios
 import ./account { engineer }
 import ./main { play }
 import ./people { technician }

@@ -1,11 +1,12 @@
-// The guide doesn't follow a break that's over, or a part of one that isn't needed.
+// When a break that the crew have begun goes on, and when it ends. The guide never follows one
+// that's over, or a part of one that isn't needed.
 import random { Rng }
 import ./board { Board }
 import ./circuit { Details, Hours }
 import ./plan { Step }
 import ./testing/boards { is_on, plan_of }
 import ./testing/desk { Desk, desk_in_blackout, heater }
-import ./triage { marked_station }
+import ./testing/seeded { marked_station }
 import ./wiring { Node }
 
 fn record(edit desk: Desk, name: Str, to_on: Bool) {

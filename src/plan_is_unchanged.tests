@@ -1,32 +1,6 @@
 // With nothing marked, no plan changes by accident.
-import random
 import ./plan { Step }
-import ./wiring { Node }
-
-// The same seed always gives the same circuits, with a limit that's near their load. Many of the
-// buildings are short of time, so that there are swaps and breaks.
-pub fn seeded_station(seed: Int) -> (List<Node>, Int) {
-  var rng = random.new(seed), nodes = List<Node>()
-  for i in 0..2 + rng.below(8) {
-    needs: Size? = if i > 0 and rng.below(3) == 0 { Size(rng.below(i)) } else { none }
-    running = 1 + rng.below(6)
-    minutes = [20, 70, 300][rng.below(3)]
-    time_left = if rng.below(4) > 0 { some(1m * (rng.below(minutes) - 3)) } else { none }
-    (extra, building) = (rng.below(2) * rng.below(12), rng.below(20))
-    nodes.push(Node {
-      needs,
-      running,
-      surge: running + extra,
-      time_left,
-      is_on: rng.below(2 + extra) < 1 + rng.below(2)
-        and (needs.map(it => nodes[it].is_on) else true),
-      building: time_left.map(_ => "{building}"),
-    })
-  }
-
-  load = nodes.sum(it => if it.is_on { it.running } else { 0 })
-  (nodes, max(1, load - 4 + rng.below(18)))
-}
+import ./testing/seeded { seeded_station }
 
 fn fold(edit digest: Int, steps: [Step]) {
   for step in steps {
