@@ -2,29 +2,13 @@
 # Runs the built server with a station far larger than a real one. It checks that the board is still
 # planned, and that switches which arrive together, on several cores, stay within the limit. Then it
 # times the outlook on 50 circuits that take thousands of switches.
-import json, os, random, subprocess, tempfile, time, urllib.error, urllib.request
+import json, os, random, time, urllib.error
 from concurrent.futures import ThreadPoolExecutor
+
+from built_server import call, new_server
 
 CIRCUITS = int(os.environ.get("CIRCUITS", 500))
 LIMIT = CIRCUITS * 800
-URL = os.environ["URL"]
-browser = urllib.request.build_opener(urllib.request.HTTPCookieProcessor())
-
-
-def call(export, **arguments):
-    headers = {"content-type": "application/json", "origin": URL}
-    request = urllib.request.Request(f"{URL}/_calls/{export}", json.dumps(arguments).encode(), headers)
-    with browser.open(request, timeout=30) as reply:
-        return json.loads(reply.read() or "null")
-
-
-def wait_for_server():
-    for _ in range(300):
-        try:
-            return urllib.request.urlopen(f"{URL}/healthz")
-        except OSError:
-            time.sleep(0.1)
-    raise SystemExit("the server didn't start")
 
 
 def list_circuits():
@@ -137,23 +121,14 @@ def check_outlook():
     assert took <= 5 and switches > 5000
 
 
-def on_new_server(checks, **more_settings):
-    with tempfile.TemporaryDirectory() as data:
-        settings = {"DATA": data, "ADMIN_EMAIL": "ingrid@example.com", "ADMIN_PASSWORD": "a long password"}
-        environment = os.environ | settings | more_settings
-        server = subprocess.Popen([os.environ["PROGRAM"]], env=environment, stderr=subprocess.DEVNULL)
-        try:
-            wait_for_server()
-            call("account/sign_in", email="ingrid@example.com", password="a long password")
-            for check in checks:
-                check()
-        finally:
-            server.terminate()
-            server.wait()
+with new_server():
+    check_switches()
+    check_undo()
+    check_marks()
 
-
-on_new_server([check_switches, check_undo, check_marks])
-on_new_server([check_hurry])
+with new_server():
+    check_hurry()
 
 # With one core, the switch can't get by just because another is serving it.
-on_new_server([check_outlook], STET_CORES="1")
+with new_server(STET_CORES="1"):
+    check_outlook()

@@ -1,38 +1,15 @@
 #!/usr/bin/env python3
 # Opens the built server in Chromium, on a phone whose clock isn't the server's. A scene can't, since
 # there the two share a date.
-import json, os, shutil, subprocess, tempfile, time, urllib.request
+import json, os, shutil, subprocess, tempfile, time
 
-URL = os.environ["URL"]
+from built_server import URL, call, cookies, new_server, wait_until
+
 CHROMIUM = os.environ.get("CHROME") or shutil.which("chromium") or shutil.which("google-chrome")
 HOUR = 3_600_000
-cookies = urllib.request.HTTPCookieProcessor()
-engineer = urllib.request.build_opener(cookies)
-
-
-def call(export, **arguments):
-    headers = {"content-type": "application/json", "origin": URL}
-    request = urllib.request.Request(f"{URL}/_calls/{export}", json.dumps(arguments).encode(), headers)
-    engineer.open(request, timeout=30).close()
-
-
-def wait_until(is_done, what):
-    for _ in range(300):
-        if is_done():
-            return
-        time.sleep(0.1)
-    raise SystemExit(f"gave up waiting for {what}")
-
-
-def is_serving():
-    try:
-        return urllib.request.urlopen(f"{URL}/healthz")
-    except OSError:
-        return False
 
 
 def start_blackout():
-    call("account/sign_in", email="ingrid@example.com", password="a long password")
     call("blackout/set_generator", change={"was": None, "now": {"limit": 10_000, "surge_seconds": 30}})
     fan = {"name": "Fan", "building": "Galley", "running": 2000, "surge": 9000, "hours_unheated": "3.00"}
     call("circuits/add", details=fan)
@@ -108,16 +85,9 @@ if not CHROMIUM:
     raise SystemExit
 
 for clock_error in HOUR, -HOUR:
-    with tempfile.TemporaryDirectory(ignore_cleanup_errors=True) as folder:
-        settings = {"DATA": f"{folder}/data", "ADMIN_EMAIL": "ingrid@example.com", "ADMIN_PASSWORD": "a long password"}
-        server = subprocess.Popen([os.environ["PROGRAM"]], env=os.environ | settings, stderr=subprocess.DEVNULL)
+    with new_server() as server, tempfile.TemporaryDirectory(ignore_cleanup_errors=True) as profile:
+        phone = Phone(profile)
         try:
-            wait_until(is_serving, "the server")
-            phone = Phone(f"{folder}/profile")
-            try:
-                check(phone, clock_error, server)
-            finally:
-                phone.close()
+            check(phone, clock_error, server)
         finally:
-            server.kill()
-            server.wait()
+            phone.close()
