@@ -5,9 +5,9 @@ import server/scenarios { becomes_true, wait }
 import ./account { engineer }
 import ./main { play }
 import ./people { crew, id_of, technician }
-import ./testing/client { board_of, measure, on, restore }
+import ./testing/client { board_of, measure, on, restore, row_of }
 import ./testing/page { spare, text_of }
-import ./testing/stations { in_blackout, small_station }
+import ./testing/stations { galley_and_quarters, in_blackout, small_station }
 
 with scenarios, test_tabs
 
@@ -132,6 +132,26 @@ test "a technician types a measured load, and is asked about one that's far off"
     expect spare(tab) == "5,600 W spare" and tab.is_visible("measured 4,400 W")
     tab.click("Circuits")
     expect tab.is_visible("measured 4,400 W")
+  })
+}
+
+test "the page only asks about a load that's under half or over twice the one that it replaces" {
+  (typed, shown, is_asked) = each(
+    ("1000", "1,000 W", false),
+    ("4000", "4,000 W", false),
+    ("999", "999 W", true),
+    ("4001", "4,001 W", true),
+  )
+
+  play(() => {
+    (ingrid, tab) = (galley_and_quarters(), technician("Bo").open_tab("/"))
+    tab.click("Measure Fan")
+    tab.type("Measured load", typed)
+    tab.click("Save")
+    expect tab.is_visible("Is {shown} right?") == is_asked
+    expect row_of(ingrid, "Fan").is_measured == not is_asked
+    if is_asked { tab.click("It's right") }
+    expect row_of(ingrid, "Fan").running == typed.to_int()
   })
 }
 

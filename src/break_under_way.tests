@@ -66,6 +66,26 @@ test "taking a building back doesn't bring back the break that was for it" {
   expect plan_of(desk.board()) == "on Fan" and not desk.board().steps[0].is_break
 }
 
+test "removing the circuit that a break is for ends it" {
+  var desk = b_is_paused()
+  expect desk.remove(desk.row("Fan") else never)
+  expect plan_of(desk.board()) == "on B" and not desk.board().steps[0].is_break
+}
+
+test "removing a heater that it has paused doesn't" {
+  var desk = b_is_paused()
+  expect desk.remove(desk.row("B") else never)
+  expect plan_of(desk.board()) == "off A, on Fan, on A"
+  expect desk.board().steps.all(it => it.is_break)
+}
+
+test "a break doesn't outlast its blackout" {
+  var desk = b_is_paused()
+  expect desk.end() and desk.declare(0)
+  expect plan_of(desk.board()) == "on Fan, on A, on B"
+  expect not desk.board().steps.any(it => it.is_break)
+}
+
 test "a crew who do nothing for twenty minutes still finish the break" {
   var desk = b_is_paused()
   desk.wait(20m)

@@ -1,25 +1,23 @@
 // The page tells a technician when to close a breaker. That's only safe while the server still
 // counts the circuit at its surge, since after that it gives the room to others.
 import calls { Edit }
-import test_tabs { BrowserTab, css }
+import test_tabs { BrowserTab }
 import server/scenarios { TestClient, wait }
 import ./account
 import ./blackout
 import ./main { play }
 import ./people { technician }
 import ./testing/client {
-  board_of, end_blackout, measure, off, on, restore, revise, row_of, set_limit, trip,
+  board_of, end_blackout, logged, measure, off, on, restore, revise, row_of, set_limit, trip,
 }
-import ./testing/page { spare }
+import ./testing/page { says, spare }
 import ./testing/stations { galley_and_quarters, in_blackout }
 
 with scenarios, test_tabs
 
-fn says_to_close(tab: BrowserTab) -> Bool { tab.has_text(css("body"), "Close its breaker") }
+fn says_to_close(tab: BrowserTab) -> Bool { says(tab, "Close its breaker") }
 
-fn says_to_leave_open(tab: BrowserTab) -> Bool {
-  tab.has_text(css("body"), "Leave the breaker of Pump open.")
-}
+fn says_to_leave_open(tab: BrowserTab) -> Bool { says(tab, "Leave the breaker of Pump open.") }
 
 // These two surges come to 10,500 W.
 test "a technician whose reply comes after the surge time isn't told to close the breaker" {
@@ -36,7 +34,7 @@ test "a technician whose reply comes after the surge time isn't told to close th
       expect not says_to_close(tab)
     }
 
-    expect tab.has_text(css("body"), "Leave the breaker of Garage heater open.")
+    expect says(tab, "Leave the breaker of Garage heater open.")
   })
 }
 
@@ -216,8 +214,10 @@ test "a technician who has dismissed the go-ahead, or recorded the circuit as of
 
 // ## Earlier warnings
 
-fn warns_of(tab: BrowserTab, name: Str) -> Bool {
-  tab.has_text(css("body"), "Leave the breaker of {name} open.")
+fn warns_of(tab: BrowserTab, name: Str) -> Bool { says(tab, "Leave the breaker of {name} open.") }
+
+fn says_to_close_for(tab: BrowserTab, name: Str) -> Bool {
+  says(tab, "{name} is recorded as on. Close its breaker now")
 }
 
 test "a new go-ahead removes the warning about its own circuit, and no other" {
@@ -235,6 +235,38 @@ test "a new go-ahead removes the warning about its own circuit, and no other" {
   })
 }
 
+test "withdrawing one go-ahead leaves another circuit's alone" {
+  play(() => {
+    (ingrid, tab) = (galley_and_quarters(), technician("Bo").open_tab("/"))
+    set_limit(ingrid, 15_000)
+    tab.click("Switch on Fan")
+    wait(1s)
+    tab.click("Switch on Stove")
+    expect says_to_close_for(tab, "Fan") and says_to_close_for(tab, "Stove")
+    wait(1s)
+    ingrid.send(off(ingrid, "Fan"))
+    wait(2s)
+    expect warns_of(tab, "Fan") and not says_to_close_for(tab, "Fan")
+    expect says_to_close_for(tab, "Stove") and not warns_of(tab, "Stove")
+  })
+}
+
+test "a warning stays on every screen until it's dismissed, which isn't logged" {
+  play(() => {
+    (ingrid, tab) = (galley_and_quarters(), technician("Bo").open_tab("/"))
+    tab.click("Switch on Fan")
+    wait(2s)
+    ingrid.send(trip(ingrid))
+    wait(10m)
+    tab.click("Log")
+    expect warns_of(tab, "Fan")
+    lines = logged(ingrid)
+    tab.click("Got it")
+    wait(1s)
+    expect not warns_of(tab, "Fan") and logged(ingrid) == lines
+  })
+}
+
 // How a press ends: its go-ahead runs its course, is withdrawn, or is never given.
 type Outcome = kept | withdrawn | refused
 
@@ -248,7 +280,7 @@ fn press(tab: BrowserTab, ingrid: TestClient, name: Str, outcome: Outcome) {
   }
 
   wait(1s)
-  expect tab.has_text(css("body"), "{name} is recorded as on. Close") and not warns_of(tab, name)
+  expect says_to_close_for(tab, name) and not warns_of(tab, name)
   if outcome is :kept { wait(31s) }
   ingrid.send(off(ingrid, name))
   wait(2s)

@@ -19,6 +19,15 @@ fn refusal_of(code: Str) -> Text? {
   none
 }
 
+test "a link lasts a week" {
+  (age, works) = each((167h, true), (169h, false))
+  play(() => {
+    code = engineer().send(Server.people.invite("Tom", email_of("Tom"), :crew))
+    wait(age)
+    expect (refusal_of(code) is none) == works
+  })
+}
+
 type Removal = disable | demote
 
 fn standing(name: Str, removal: Removal, is_removed: Bool) -> ExportCall<()> {

@@ -6,10 +6,10 @@ import ./circuit { Details, Hours }
 import ./log
 import ./main { play }
 import ./people { crew }
-import ./testing/client { add, board_of, give_up, restore, set_limit }
+import ./testing/client { add, board_of, end_blackout, give_up, logged, mark, restore, set_limit }
 import ./testing/desk { Desk, heater }
 import ./testing/page { text_of }
-import ./testing/stations { quarters_and_garage }
+import ./testing/stations { galley_and_quarters, quarters_and_garage }
 
 fn fates(outlook: Outlook) -> List<(Text, Duration, Bool)> {
   outlook.freezes.map(it => (copy it.building, it.at - outlook.at, it.is_given_up))
@@ -80,6 +80,20 @@ test "anyone can ask for the outlook, which changes nothing" with scenarios, tes
     expect findings(tab) == "0 switches|Garage|given up|Freezes in 2 h 59 min"
     expect tab.has_text(css(".outlook small"), "12:00")
     expect standing(board_of(di)) == before and di.send(Server.log.report(none))?.lines == lines
+  })
+}
+
+test "an outlook outlasts a correction, but not its blackout" with scenarios, test_tabs {
+  play(() => {
+    (ingrid, tab) = (galley_and_quarters(), crew("Di").open_tab("/"))
+    tab.click("Show the outlook")
+    expect findings(tab) == "2 switches|No building would freeze."
+    mark(ingrid, "Fan")
+    expect logged(ingrid).last() == "Station engineer: Corrected Fan"
+    wait(3s)
+    expect findings(tab) == "2 switches|No building would freeze."
+    end_blackout(ingrid)
+    expect becomes_true(3s, () => findings(tab) == "" and tab.is_visible("Show the outlook"))
   })
 }
 

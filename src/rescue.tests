@@ -1,8 +1,15 @@
 // A building isn't left to freeze behind other steps while its heater is on offer.
 import random
+import test_tabs { css }
+import server/scenarios { wait }
+import ./account { engineer }
+import ./blackout
 import ./circuit { Details, Hours }
+import ./main { play }
+import ./people { technician }
 import ./plan { Step }
 import ./testing/boards { plan_of }
+import ./testing/client { add, board_of, on, set_limit }
 import ./testing/desk { Desk, desk_in_blackout, heater }
 import ./testing/replay { can_start, follow, settled }
 import ./testing/seeded { Station, marked_station }
@@ -29,6 +36,27 @@ test "but it does if the quarters would then run out" {
   var desk = with_eight_lights([heater("Trace", "Tank", 2_000, 2_000, 1.0), boiler])
   desk.wait(56m + 15s)
   expect plan_of(desk.board()).starts_with("{seven_off}, on Boiler, on Trace")
+}
+
+// The eighth light's surge leaves 250 W.
+test "a heater that's only waiting for a surge still goes first" with scenarios, test_tabs {
+  play(() => {
+    (ingrid, bo) = (engineer(), technician("Bo"))
+    set_limit(ingrid, 10_000)
+    _ = add(ingrid, "Trace", "Tank", 1_000, 1_000, hours: 1.0)
+    _ = add(ingrid, "Boiler", "Quarters", 4_000, 9_000, hours: 1.2)
+    for i in 1..=8 {
+      _ = add(ingrid, "{i}", "Hall", 750, if i == 8 { 4_500 } else { 750 })
+    }
+
+    ingrid.send(Server.blackout.declare(57))
+    for i in 1..=8 { bo.send(on(bo, "{i}")) }
+    wait(10s)
+    expect plan_of(board_of(bo)) == "on Trace, {seven_off}, off 8, on Boiler"
+    tab = bo.open_tab("/")
+    expect tab.is_visible("Wait up to 20 s for the last surge to pass.")
+    expect tab.count(css(".next button")) == 0
+  })
 }
 
 // The clinic's fan takes a break of nine steps.

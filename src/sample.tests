@@ -1,11 +1,12 @@
 import test_tabs { css }
-import server/scenarios
+import server/scenarios { wait }
 import ./account { engineer }
 import ./main { play }
 import ./people { technician }
 import ./blackout
 import ./testing/boards { is_any_freezing }
 import ./testing/client { board_of, follow_guide, row_of, set_limit }
+import ./testing/page { next_step, says, spare, text_of }
 
 test "the engineer loads the sample, but only into an empty list" with scenarios, test_tabs {
   play(() => {
@@ -17,6 +18,24 @@ test "the engineer loads the sample, but only into an empty list" with scenarios
       and tab.is_visible("The generator carries up to 28,000 W")
     expect row_of(ingrid, "Quarters boiler").needs == "Glycol pump"
     expect ingrid.send(Server.sample.load()) fails e and e.kind is :invalid
+  })
+}
+
+test "the first steps of a blackout are as README.md tells them" with scenarios, test_tabs {
+  play(() => {
+    tab = engineer().open_tab("/circuits")
+    tab.click("Try a sample station")
+    tab.click("Board")
+    tab.click("Declare a blackout")
+    tab.click("Declare it")
+    wait(2s)
+    expect spare(tab) == "28,000 W spare"
+    expect next_step(tab) == "Restore next|Pipe heat trace|Water plant freezes in 1 h 29 min."
+    tab.click("Record Pipe heat trace as on")
+    expect says(tab, "Close its breaker now")
+    expect spare(tab) == "23,000 W spare" and text_of(tab, ".next strong") == "Medical heater"
+    wait(33s)
+    expect spare(tab) == "23,800 W spare"
   })
 }
 
