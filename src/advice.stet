@@ -6,8 +6,9 @@ import ../share/risk { risk_window }
 import ./circuit { Circuit }
 import ./freezing
 import ./generator { Generator }
-import ./plan { Step }
+import ./plan
 import ./state { BreakStep, State }
+import ./step { Step }
 import ./vital
 import ./wiring { Node }
 

@@ -12,9 +12,9 @@ import ./freezing { Building }
 import ./generator { Load, Obstacle }
 import ./headroom
 import ./log
-import ./plan { Step }
 import ./roles { Role }
 import ./state { Blackout, State }
+import ./step { Step }
 import ./switching { Breaker }
 import ./vital
 

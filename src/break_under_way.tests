@@ -3,7 +3,8 @@
 import random { Rng }
 import ./board { Board }
 import ./circuit { Details, Hours }
-import ./plan { Step }
+import ./plan
+import ./step { Step, turn_of }
 import ./testing/boards { is_on, plan_of }
 import ./testing/desk { Desk, desk_in_blackout, heater }
 import ./testing/seeded { marked_station }
@@ -165,7 +166,7 @@ fn check_offs_are_needed(nodes: [Node], limit: Int, steps: [Step]) {
   short_break = steps.filter(it => it.is_break)
   for off in short_break.filter(it => not it.to_on) {
     goal = off.goal else never
-    expect not nodes[goal].is_on and plan.turn_of(short_break, goal) is not none
+    expect not nodes[goal].is_on and turn_of(short_break, goal) is not none
     others = steps[..(steps.find_last_where(it => it.is_break) else never) + 1]
     expect not plan.can_take(
       others.filter(it => it.circuit != off.circuit or not it.is_break),

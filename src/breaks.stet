@@ -1,7 +1,9 @@
 // Works out a short break in the heat. Heaters that can't give up their room go off while a large
 // surge starts, and then go on again. Each step is reckoned to take the whole surge time.
 import ../share/risk { risk_window }
-import ./plan { Step, can_take, may_give_way, priority, turn_of, urgency }
+import ./plan { can_take }
+import ./ranking { may_give_way, priority, urgency }
+import ./step { Step, turn_of }
 import ./wiring { Node }
 
 // A break is only begun if it leaves each building that waits for it this long.

@@ -2,7 +2,7 @@
 import ../share/risk { risk_window }
 import ./board { Board, Row }
 import ./circuit { Details, Hours }
-import ./plan { Step }
+import ./step { Step }
 import ./testing/boards { is_any_freezing, is_on }
 import ./testing/desk { Desk }
 

@@ -6,8 +6,9 @@ import ./advice
 import ./circuit { Circuit, Position, Switch }
 import ./freezing
 import ./generator { Generator, Load }
-import ./plan { Step }
+import ./plan
 import ./state { State }
+import ./step { Step }
 import ./wiring { Node }
 
 const span = 48h

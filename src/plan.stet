@@ -8,40 +8,14 @@
 //
 // It does that for the vital circuits first, and holds their room while it places the ordinary
 // ones. Last, it puts a heater ahead of all that if its building can't wait (rescue.stet).
-import ../share/risk { risk_window }
 import ./breaks
+import ./ranking { may_give_way, priority, urgency }
 import ./rescue
+import ./step { Step, turn_of }
 import ./wiring { Node }
 
 // A building with this long left goes before all the rest, unless that would cost another its heat.
 const pressing_window = 15m
-
-// A building only gives up its heat if it would last this much longer than the one that gets it.
-// Otherwise the two would be swapped back and forth.
-const swap_margin = 1h
-
-// `goal` is the circuit that the step is for, which may be itself, and is none if it's to end an
-// overload or `is_unwanted`, which says that it heats a given-up building and nothing needs it.
-// `is_early` says that it comes before a more urgent one, since it wouldn't fit later. `is_break`
-// says that it's a step of a short break, and `is_paused` that the break switches this circuit both
-// off and on.
-pub data Step {
-  circuit: Size,
-  to_on: Bool = true,
-  goal: Size?,
-  is_early: Bool = false,
-  is_break: Bool = false,
-  is_paused: Bool = false,
-  is_unwanted: Bool = false,
-}
-
-pub fn Step.is_for_vital(self, nodes: [Node]) -> Bool {
-  @goal is some(goal) and nodes[goal].is_vital
-}
-
-pub fn turn_of(all: [Step], circuit: Size) -> Size? {
-  all.find_where(step => step.circuit == circuit and step.to_on)
-}
 
 // `begun` is what's left of a break that the crew have started on.
 pub fn steps(nodes: [Node], limit: Int, surge_time: Duration, begun: [Step] = []) -> List<Step> {
@@ -130,22 +104,6 @@ fn without_unwanted(
   // If no ordinary circuit comes into it, the vital ones keep just the order that they had alone.
   is_mixed = for_both.any(step => step.goal is not none and not nodes[step.circuit].is_vital)
   if is_mixed or not can_take(vital.steps, nodes, limit) { for_both } else { vital.steps }
-}
-
-// The most urgent sorts first.
-pub fn urgency(node: Node) -> (Bool, Duration) { (node.time_left is none, node.time_left else 0s) }
-
-// The one that can best be spared sorts last.
-pub fn priority(node: Node) -> (Bool, Bool, (Bool, Duration)) {
-  (not node.is_vital, node.is_given_up, urgency(node))
-}
-
-pub fn may_give_way(node: Node, goal: Node) -> Bool {
-  if node.is_given_up { return true }
-  if node.is_vital != goal.is_vital { return goal.is_vital }
-  goal_left = goal.time_left else return false
-  goal_left <= risk_window
-    and (node.time_left.map(left => left >= max(0s, goal_left) + swap_margin) else true)
 }
 
 type Plan {

@@ -1,5 +1,6 @@
 // With nothing marked, no plan changes by accident.
-import ./plan { Step }
+import ./plan
+import ./step { Step }
 import ./testing/seeded { seeded_station }
 
 fn fold(edit digest: Int, steps: [Step]) {

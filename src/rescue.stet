@@ -1,7 +1,9 @@
 // Puts an offered heater ahead of the usual plan, if that saves a building at no cost to another.
 // Each step is reckoned to take the whole surge time.
 import ../share/risk { risk_window }
-import ./plan { Step, can_take, turn_of, urgency }
+import ./plan { can_take }
+import ./ranking { urgency }
+import ./step { Step, turn_of }
 import ./wiring { Node }
 
 // Each heater that's tried takes another plan, and everyone's board waits for them all. A try costs

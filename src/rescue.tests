@@ -7,7 +7,8 @@ import ./blackout
 import ./circuit { Details, Hours }
 import ./main { play }
 import ./people { technician }
-import ./plan { Step }
+import ./plan
+import ./step { Step, turn_of }
 import ./testing/boards { plan_of }
 import ./testing/client { add, board_of, on, set_limit }
 import ./testing/desk { Desk, desk_in_blackout, heater }
@@ -207,7 +208,7 @@ test "no building runs out before its turn if starting its offered heater first 
     advised = station.plan()
     for heater, node in station.nodes {
       if node.time_left is none or not can_start(station.nodes, heater, station.limit) { continue }
-      (building, turn) = (node.building else never, plan.turn_of(advised, heater) else continue)
+      (building, turn) = (node.building else never, turn_of(advised, heater) else continue)
       if not run_of(station, advised, turn).frozen.has(building) { continue }
 
       first = [Step { circuit: heater, goal: heater }]

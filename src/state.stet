@@ -22,7 +22,7 @@ pub Blackout is Json
 
 pub data PastBlackout { began: Moment, ended: Moment }
 
-// A step of a short break in the heat, as in plan.stet but with circuits' ids.
+// A step of a short break in the heat, as in step.stet but with circuits' ids.
 pub data BreakStep { circuit: Text, to_on: Bool, goal: Text, is_paused: Bool }
 
 pub BreakStep is Json

@@ -1,6 +1,6 @@
 // Reads a board as the server sends it, and puts a plan in words.
 import ../board { Board, Row }
-import ../plan { Step }
+import ../step { Step }
 
 pub fn is_on(row: Row) -> Bool { row.status is :on | :starting(_) }
 

@@ -10,7 +10,7 @@ import ../circuits
 import ../generator { Generator, SurgeSeconds }
 import ../giving_up
 import ../outlook { Outlook }
-import ../plan { Step }
+import ../step { Step }
 import ../roles { Role }
 import ../sample
 import ../state { State }

@@ -1,6 +1,6 @@
 // The tests' own way to take a plan's steps, and to search for others. It restates the rules on
 // purpose, so don't merge it with the planner's.
-import ../plan { Step }
+import ../step { Step }
 import ../wiring { Node }
 import ./seeded { Station }
 

@@ -1,6 +1,7 @@
 // Small stations for the planner, each drawn from a seed.
 import random
-import ../plan { Step }
+import ../plan
+import ../step { Step }
 import ../wiring { Node }
 import ./replay { with_prerequisites }
 

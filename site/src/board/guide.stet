@@ -4,7 +4,7 @@ import locale
 import ../../../share/risk { risk_window }
 import ../../../share/words
 import ../../../src/board { Board, Row }
-import ../../../src/plan { Step }
+import ../../../src/step { Step }
 import ./breakers { seconds_until, switch_off, switch_on }
 
 pub view NextStep(board: Board, now: Moment, may_switch: Bool) {
