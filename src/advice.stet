@@ -8,6 +8,7 @@ import ./freezing
 import ./generator { Generator }
 import ./plan
 import ./state { BreakStep, State }
+import ./station { Station }
 import ./step { Step }
 import ./vital
 import ./wiring { Node }
@@ -15,8 +16,8 @@ import ./wiring { Node }
 // These name circuits by their positions in `db.circuits`.
 pub fn steps(db: State, generator: Generator, began: Moment, now: Moment) -> List<Step> {
   saved = db.circuits.all().to_map()
-  nodes = nodes_for(db, saved, began, now)
-  plan.steps(nodes, generator.limit, generator.surge_time(), begun: begun_break(db, saved))
+  station = station_of(db, saved, generator, began, now)
+  plan.steps(station, begun: begun_break(db, saved))
 }
 
 pub fn begun_break(db: State, saved: Map<Text, Circuit>) -> List<Step> {
@@ -26,9 +27,15 @@ pub fn begun_break(db: State, saved: Map<Text, Circuit>) -> List<Step> {
   })
 }
 
-pub fn nodes_for(db: State, saved: Map<Text, Circuit>, began: Moment, now: Moment) -> List<Node> {
+pub fn station_of(
+  db: State,
+  saved: Map<Text, Circuit>,
+  generator: Generator,
+  began: Moment,
+  now: Moment,
+) -> Station {
   vital_ids = vital.counted(saved)
-  saved.map((own_id, circuit) => Node {
+  nodes = saved.map((own_id, circuit) => Node {
     needs: circuit.details.needs.map(id => saved.position(id) else panic("a prerequisite exists")),
     running: circuit.running(),
     surge: circuit.surge(),
@@ -39,6 +46,8 @@ pub fn nodes_for(db: State, saved: Map<Text, Circuit>, began: Moment, now: Momen
     is_vital: vital_ids.has(own_id),
     is_given_up: db.heats_given_up(circuit),
   })
+
+  Station { nodes, limit: generator.limit, surge_time: generator.surge_time() }
 }
 
 fn time_to_save(db: State, circuit: Circuit, began: Moment, now: Moment) -> Duration? {
@@ -53,8 +62,8 @@ pub fn review_break(edit db: State, now: Moment) {
     (db.blackout, db.generator) else panic("a break ends with its blackout")
 
   saved = db.circuits.all().to_map()
-  nodes = nodes_for(db, saved, blackout.began, now)
-  rest = plan.rest_of_break(nodes, generator.limit, generator.surge_time(), begun_break(db, saved))
+  station = station_of(db, saved, generator, blackout.began, now)
+  rest = plan.rest_of_break(station, begun_break(db, saved))
   if rest.is_empty() { db.rest_of_break = [] }
 }
 

@@ -4,6 +4,7 @@ import random { Rng }
 import ./board { Board }
 import ./circuit { Details, Hours }
 import ./plan
+import ./station { Station }
 import ./step { Step, turn_of }
 import ./testing/boards { is_on, plan_of }
 import ./testing/desk { Desk, desk_in_blackout, heater }
@@ -162,17 +163,13 @@ test "a switch-off that's still needed once the fan is on is for what still lack
 
 // Each of a break's switch-offs is for a circuit that's still to start, and the break couldn't be
 // taken without it.
-fn check_offs_are_needed(nodes: [Node], limit: Int, steps: [Step]) {
+fn check_offs_are_needed(station: Station, steps: [Step]) {
   short_break = steps.filter(it => it.is_break)
   for off in short_break.filter(it => not it.to_on) {
     goal = off.goal else never
-    expect not nodes[goal].is_on and turn_of(short_break, goal) is not none
+    expect not station.nodes[goal].is_on and turn_of(short_break, goal) is not none
     others = steps[..(steps.find_last_where(it => it.is_break) else never) + 1]
-    expect not plan.can_take(
-      others.filter(it => it.circuit != off.circuit or not it.is_break),
-      nodes,
-      limit,
-    )
+    expect not station.can_take(others.filter(it => it.circuit != off.circuit or not it.is_break))
   }
 }
 
@@ -180,18 +177,21 @@ test "a new break switches nothing off that it doesn't need" {
   set_time_limit(4m)
   for seed in 0..50_000 {
     station = marked_station(seed)
-    check_offs_are_needed(station.nodes, station.limit, station.plan())
+    check_offs_are_needed(station, plan.steps(station))
   }
 }
 
-fn nodes_of(board: Board) -> List<Node> {
-  board.rows.map(row => Node {
+// This has just what it takes to tell whether a step is allowed.
+fn station_on(board: Board) -> Station {
+  nodes = board.rows.map(row => Node {
     needs: board.rows.find_where(it => it.name == row.needs),
     running: row.running,
     surge: row.surge,
     time_left: none,
     is_on: is_on(row),
   })
+
+  Station { nodes, limit: board.load.limit, surge_time: 0s }
 }
 
 // The figures come from short lists, so that a later change often puts back an earlier one.
@@ -265,7 +265,7 @@ test "whatever happens during a break, its switch-offs are needed, and once drop
       }
 
       board = desk.board()
-      check_offs_are_needed(nodes_of(board), board.load.limit, board.steps)
+      check_offs_are_needed(station_on(board), board.steps)
       shown = break_shown(board)
       if shown.is_empty() or not shown.all(step => begun.has(step)) { begun = [] }
       if board.steps != desk.fresh_steps() {

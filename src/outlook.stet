@@ -8,8 +8,9 @@ import ./freezing
 import ./generator { Generator, Load }
 import ./plan
 import ./state { State }
+import ./station { Station }
 import ./step { Step }
-import ./wiring { Node }
+import ./wiring
 
 const span = 48h
 const longest_rest = 5m
@@ -49,9 +50,8 @@ export query work_out(_user: User, db: State, now: Now) -> Outlook {
 // A copy of the station, with a clock of its own.
 type Trial {
   circuits: List<Circuit>,
-  nodes: List<Node>,  // the same circuits, for the planner
+  station: Station,   // the same circuits, for the planner
   begun: List<Step>,  // the rest of a break
-  generator: Generator,
   began: Moment,
   now: Moment,
   switches: Int = 0,
@@ -74,13 +74,13 @@ fn Trial.new(db: State, generator: Generator, now: Moment) -> Trial {
     }
   }
 
-  nodes = advice.nodes_for(db, saved, began, now)
-  Trial { circuits, nodes, begun: advice.begun_break(db, saved), generator, began, now, freezes }
+  station = advice.station_of(db, saved, generator, began, now)
+  Trial { circuits, station, begun: advice.begun_break(db, saved), began, now, freezes }
 }
 
 // Returns false if the guide has no step, or says to wait.
 fn Trial.take_next_step(edit self) -> Bool {
-  steps = plan.steps(@nodes, @generator.limit, @generator.surge_time(), begun: @begun)
+  steps = plan.steps(@station, begun: @begun)
   step = steps.first() else return false
   if @has_to_wait(step) { return false }
 
@@ -92,28 +92,28 @@ fn Trial.take_next_step(edit self) -> Bool {
 
   @begun.retain(it => it.circuit != step.circuit or (it.to_on and not step.to_on))
 
-  position: Position = if step.to_on { :on(@now + @generator.surge_time()) } else { :off }
+  position: Position = if step.to_on { :on(@now + @station.surge_time) } else { :off }
   chill = freezing.chill(@circuits[step.circuit], @began, @now)
   @circuits[step.circuit].last_switch = Switch { id: "", position, at: @now, by: "", chill }
-  @nodes[step.circuit].is_on = step.to_on
+  @station.nodes[step.circuit].is_on = step.to_on
   @switches += 1
   @review_break()
   true
 }
 
 fn Trial.review_break(edit self) {
-  rest = plan.rest_of_break(@nodes, @generator.limit, @generator.surge_time(), @begun)
+  rest = plan.rest_of_break(@station, @begun)
   if rest.is_empty() { @begun = [] }
 }
 
 // The crew wait out their own surges, but there may be some from before they began.
 fn Trial.has_to_wait(self, step: Step) -> Bool {
   drawn = @circuits.sum(circuit => circuit.draw(@now))
-  load = Load { limit: @generator.limit, running: wiring.load(@nodes), drawn }
+  load = Load { limit: @station.limit, running: wiring.load(@station.nodes), drawn }
   if not step.to_on { return load.running <= load.limit < load.drawn }
 
   prerequisite: Position? =
-    @nodes[step.circuit].needs.map(i => @circuits[i].last_switch?.position else :off)
+    @station.nodes[step.circuit].needs.map(i => @circuits[i].last_switch?.position else :off)
   load.obstacle(@circuits[step.circuit].surge(), prerequisite, @now) is not none
 }
 
@@ -133,7 +133,7 @@ fn Trial.wait(edit self, time: Duration) {
   @now += time
   for i, circuit in @circuits {
     left = freezing.time_left(circuit, @began, @now) else continue
-    edit node = @nodes[i]
+    edit node = @station.nodes[i]
     if not node.is_given_up { node.time_left = left }
     if node.is_on or left > 0s { continue }
 

@@ -172,7 +172,7 @@ data Drawn {
   mark: Mark,
 }
 
-type Station = List<Drawn> where 2 <= it.size <= 5
+type DrawnStation = List<Drawn> where 2 <= it.size <= 5
 
 // It may be overdue, in the middle of a break, or still starting a circuit.
 fn partway_through(station: [Drawn], limit: Int, lateness: Int) -> Desk {
@@ -203,7 +203,7 @@ fn partway_through(station: [Drawn], limit: Int, lateness: Int) -> Desk {
 }
 
 test "the outlook is just what a crew who follow the board would see" (
-  station: Station,
+  station: DrawnStation,
   limit: Small,
   lateness: Small,
 ) {

@@ -1,12 +1,17 @@
 import ./testing/boards { in_words }
 import ./testing/replay { can_start_all, follow, load_of, with_prerequisites }
+import ./wiring { Node }
+
+fn steps_for(nodes: [Node], limit: Int) -> List<Step> {
+  steps(Station { nodes, limit, surge_time: 30s })
+}
 
 fn node(running: Int, surge: Int, left: Duration? = none, needs: Size? = none) -> Node {
   Node { needs, running, surge, time_left: left, is_on: false }
 }
 
 fn order(nodes: [Node], limit: Int) -> List<Size> {
-  steps(nodes, limit, 30s).map(step => step.circuit)
+  steps_for(nodes, limit).map(step => step.circuit)
 }
 
 test "the building that freezes first comes first, and circuits that heat nothing come last" {
@@ -17,7 +22,7 @@ test "the building that freezes first comes first, and circuits that heat nothin
 
 test "a prerequisite is as urgent as the building that it's for" {
   nodes = [node(1, 1, left: 2h), node(1, 1, left: 1h, needs: 2), node(1, 1)]
-  expect steps(nodes, 10, 30s)
+  expect steps_for(nodes, 10)
     == [Step { circuit: 2, goal: 1 }, Step { circuit: 1, goal: 1 }, Step { circuit: 0, goal: 0 }]
 }
 
@@ -30,7 +35,7 @@ test "a large surge goes early if that lets both buildings be heated" {
   nodes = [node(1, 1, left: 1h), node(3, 3, left: 2h), node(2, 9, left: 3h)]
   expect order(nodes, 13) == [0, 1, 2]
   expect order(nodes, 10) == [0, 2, 1]
-  expect steps(nodes, 10, 30s).map(step => step.is_early) == [false, true, false]
+  expect steps_for(nodes, 10).map(step => step.is_early) == [false, true, false]
 }
 
 test "but not if the building that it goes ahead of would run out meanwhile" {
@@ -49,7 +54,7 @@ fn running(watts: Int, left: Duration? = none, needs: Size? = none) -> Node {
   Node { ..node(watts, watts, left: left, needs: needs), is_on: true }
 }
 
-fn plan_for(nodes: [Node], limit: Int) -> Text { in_words(steps(nodes, limit, 30s), i => "{i}") }
+fn plan_for(nodes: [Node], limit: Int) -> Text { in_words(steps_for(nodes, limit), i => "{i}") }
 
 test "an overload is ended by switching off the least urgent, and no more than it takes" {
   expect plan_for([running(4, left: 1h), running(4, left: 9h), running(1)], 8) == "off 2"
@@ -228,7 +233,7 @@ test "each step can be taken when its turn comes, and no overload is left" (
 ) {
   var nodes = station_of(drawn)
   limit = a * 4 + b
-  for step in steps(copy nodes, limit, 30s) { follow(edit nodes, step, limit) }
+  for step in steps_for(nodes, limit) { follow(edit nodes, step, limit) }
   expect load_of(nodes) <= limit
 }
 
@@ -239,7 +244,7 @@ test "technicians who always take the first step come to an end" (
 ) {
   var nodes = station_of(drawn), taken = 0
   limit = a * 4 + b
-  while steps(copy nodes, limit, 30s).first() is some(step) {
+  while steps_for(nodes, limit).first() is some(step) {
     follow(edit nodes, step, limit)
     taken += 1
     expect taken <= nodes.size * 4
@@ -251,7 +256,7 @@ test "without an overload, heat is only lost to a building that would freeze soo
   extra: Small,
 ) {
   nodes = station_of(drawn)
-  plan = steps(nodes, load_of(nodes) + extra, 30s)
+  plan = steps_for(nodes, load_of(nodes) + extra)
   for step in plan.filter(it => not it.to_on) {
     goal = step.goal else never
     expect (step.is_paused

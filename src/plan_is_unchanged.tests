@@ -1,5 +1,6 @@
 // With nothing marked, no plan changes by accident.
 import ./plan
+import ./station { Station }
 import ./step { Step }
 import ./testing/seeded { seeded_station }
 
@@ -18,14 +19,13 @@ test "the usual plans for 5,000 unmarked stations, and the rest of each break, a
   var digest = 0, breaks = 0
   for seed in 0..5_000 {
     (nodes, limit) = seeded_station(seed)
-    surge_time = [5s, 30s, 10m][seed % 3]
-    steps = plan.usual_steps(nodes, limit, surge_time)
+    station = Station { nodes, limit, surge_time: [5s, 30s, 10m][seed % 3] }
+    steps = plan.usual_steps(station)
     fold(edit digest, steps)
     if steps.first() is some(first) and first.is_break {
-      var after = copy nodes
-      after[first.circuit].is_on = first.to_on
+      after = Station { ..station.after([first]), limit: limit + seed % 5 - 1 }
       begun = steps[1..].filter(it => it.is_break)
-      fold(edit digest, plan.steps(after, limit + seed % 5 - 1, surge_time, begun: begun))
+      fold(edit digest, plan.steps(after, begun: begun))
       breaks += 1
     }
   }

@@ -1,5 +1,6 @@
 // On thousands of stations, the plan respects the vital circuits and the given-up buildings.
 import ./plan
+import ./station { Station }
 import ./testing/replay { can_start_all, follow, settled, with_prerequisites, without_ordinary }
 import ./testing/seeded { marked_station, seeded_station }
 import ./wiring { Node }
@@ -20,8 +21,9 @@ test "nor does a break that was begun before the marks were made switch one off 
   set_time_limit(4m)
   for seed in 0..50_000 {
     var station = marked_station(seed)
-    (unmarked, limit) = seeded_station(seed)
-    short_break = plan.steps(unmarked, limit, station.surge_time).filter(it => it.is_break)
+    (nodes, limit) = seeded_station(seed)
+    unmarked = Station { nodes, limit, surge_time: station.surge_time }
+    short_break = plan.steps(unmarked).filter(it => it.is_break)
     follow(edit station.nodes, short_break.first() else continue, limit)
     _ = settled(station, rest_of_break: short_break[1..])
   }
@@ -31,11 +33,12 @@ test "if every circuit is vital, the plan is as if none were" {
   set_time_limit(2m)
   for seed in 0..5_000 {
     (nodes, limit) = seeded_station(seed)
-    all_vital = nodes.map(it => Node { ..it, is_vital: true })
-    expect plan.usual_steps(all_vital, limit, 30s) == plan.usual_steps(nodes, limit, 30s)
+    unmarked = Station { nodes, limit, surge_time: 30s }
+    all_vital = Station { ..unmarked, nodes: nodes.map(it => Node { ..it, is_vital: true }) }
+    expect plan.usual_steps(all_vital) == plan.usual_steps(unmarked)
 
     // A circuit that heats nothing only keeps its place against a heater if it's vital.
     if nodes.any(it => it.time_left is none) { continue }
-    expect plan.steps(all_vital, limit, 30s) == plan.steps(nodes, limit, 30s)
+    expect plan.steps(all_vital) == plan.steps(unmarked)
   }
 }

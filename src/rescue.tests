@@ -13,7 +13,7 @@ import ./testing/boards { plan_of }
 import ./testing/client { add, board_of, on, set_limit }
 import ./testing/desk { Desk, desk_in_blackout, heater }
 import ./testing/replay { can_start, follow, settled }
-import ./testing/seeded { Station, marked_station }
+import ./testing/seeded { marked_station }
 import ./wiring { Node }
 
 fn with_eight_lights(heaters: [Details]) -> Desk {
@@ -205,14 +205,14 @@ test "no building runs out before its turn if starting its offered heater first 
   set_time_limit(4m)
   for seed in 0..20_000 {
     station = hurried_station(seed)
-    advised = station.plan()
+    advised = plan.steps(station)
     for heater, node in station.nodes {
       if node.time_left is none or not can_start(station.nodes, heater, station.limit) { continue }
       (building, turn) = (node.building else never, turn_of(advised, heater) else continue)
       if not run_of(station, advised, turn).frozen.has(building) { continue }
 
       first = [Step { circuit: heater, goal: heater }]
-      instead = first[..] + run_of(station, first, 1).station.plan()
+      instead = first[..] + plan.steps(run_of(station, first, 1).station)
       is_saved = not run_of(station, instead, max(instead.size, advised.size)).frozen.has(building)
       expect not (is_saved and is_no_worse(station, instead, advised))
     }
@@ -224,8 +224,7 @@ test "the usual plan is only changed to save a building or heat one, and at no c
   var changed = 0
   for seed in 0..20_000 {
     station = hurried_station(seed)
-    (advised, usual) =
-      (station.plan(), plan.usual_steps(station.nodes, station.limit, station.surge_time))
+    (advised, usual) = (plan.steps(station), plan.usual_steps(station))
     if advised == usual { continue }
     changed += 1
     expect advised[0].to_on and is_no_worse(station, advised, usual)
@@ -252,6 +251,7 @@ test "a heater isn't started if the very next step would be to switch it off" {
     waiting("Clinic", 1, 4, 45s),
   ].map(it => Node { ..it, is_vital: true })
 
-  steps = plan.steps(vital[..] + [waiting("Hut", 2, 2, 15s)], 9, 30s)
+  nodes = vital[..] + [waiting("Hut", 2, 2, 15s)]
+  steps = plan.steps(Station { nodes, limit: 9, surge_time: 30s })
   expect steps.map(it => it.circuit) == [2, 0, 3]
 }

@@ -33,11 +33,6 @@ pub fn load(nodes: [Node]) -> Int {
   nodes.sum(node => if node.is_on { node.running } else { 0 })
 }
 
-// The station as it would be with every ordinary circuit switched off.
-pub fn without_ordinary(nodes: [Node]) -> List<Node> {
-  nodes.map(node => Node { ..node, is_on: node.is_on and node.is_vital })
-}
-
 // The members of `group` that no other member needs.
 pub fn unneeded(nodes: [Node], group: [Size]) -> List<Size> {
   var is_needed = List.filled(nodes.size, false)

@@ -1,8 +1,9 @@
 // The tests' own way to take a plan's steps, and to search for others. It restates the rules on
 // purpose, so don't merge it with the planner's.
+import ../plan
+import ../station { Station }
 import ../step { Step }
 import ../wiring { Node }
-import ./seeded { Station }
 
 pub fn load_of(nodes: [Node]) -> Int {
   nodes.sum(it => if it.is_on { it.running } else { 0 })
@@ -90,7 +91,7 @@ fn check_steps(station: Station, steps: [Step]) {
 pub fn settled(start: Station, rest_of_break: [Step] = []) -> List<Node> {
   var station = copy start, begun: List<Step> = rest_of_break, taken = 0
   loop {
-    steps = station.plan(begun: begun)
+    steps = plan.steps(station, begun: begun)
     check_steps(station, steps)
     step = steps.first() else return station.nodes
     follow(edit station.nodes, step, start.limit)

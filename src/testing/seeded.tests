@@ -1,15 +1,8 @@
 // Small stations for the planner, each drawn from a seed.
 import random
-import ../plan
-import ../step { Step }
+import ../station { Station }
 import ../wiring { Node }
 import ./replay { with_prerequisites }
-
-pub data Station { nodes: List<Node>, limit: Int, surge_time: Duration }
-
-pub fn Station.plan(self, begun: [Step] = []) -> List<Step> {
-  plan.steps(@nodes, @limit, @surge_time, begun: begun)
-}
 
 // The same seed always gives the same circuits, with a limit that's near their load. Many of the
 // buildings are short of time, so that there are swaps and breaks.
