@@ -1,6 +1,7 @@
-// Works out a short break in the heat. Heaters that can't give up their room go off while a large
-// surge starts, and then go on again. Each step is reckoned to take the whole surge time.
+// The plan's second stage, which works out a short break in the heat. Heaters that can't give up
+// their room go off while a large surge starts, and then go on again.
 import ../share/risk { risk_window }
+import ./placing
 import ./ranking { may_give_way, priority, urgency }
 import ./station { Station }
 import ./step { Step, turn_of }
@@ -9,16 +10,27 @@ import ./wiring
 // A break is only begun if it leaves each building that waits for it this long.
 const reserve = 5m
 
-// Returns no steps unless a break is called for. `usual` is the plan without one.
-pub fn steps(station: Station, usual: [Step]) -> List<Step> {
+// The first stage's steps, unless a break is called for.
+pub fn steps(station: Station) -> List<Step> {
+  placed = placing.steps(station)
+  short_break = choose_break(station, placed)
+  if short_break.is_empty() { placed } else { followed_by_placing(station, short_break) }
+}
+
+pub fn followed_by_placing(station: Station, short_break: [Step]) -> List<Step> {
+  short_break + placing.steps(station.after(short_break))
+}
+
+// Returns no steps unless a break would start a heater at risk that `placed` leaves out.
+fn choose_break(station: Station, placed: [Step]) -> List<Step> {
   if station.spare() < 0 { return [] }
 
   nodes = station.nodes
   planned =
-    usual.filter(it => it.to_on and not nodes[it.circuit].is_on).map(it => it.circuit).sorted()
-  for_vital = usual.filter(step => step.is_for_vital(nodes))
+    placed.filter(it => it.to_on and not nodes[it.circuit].is_on).map(it => it.circuit).sorted()
+  for_vital = placed.filter(step => step.is_for_vital(nodes))
   var goals = List<Size>(), best = List<Step>()
-  for goal in left_out(station, usual) {
+  for goal in left_out(station, placed) {
     // An ordinary building waits while room is being made for a vital circuit.
     is_vital = nodes[goal].is_vital
     is_busy = for_vital.any(step => not step.to_on) or goals.any(i => nodes[i].is_vital)
@@ -26,7 +38,7 @@ pub fn steps(station: Station, usual: [Step]) -> List<Step> {
 
     // One break serves as many buildings as it can, so that no heater is paused twice running.
     found = break_for(station, copy goals + [goal], planned) else continue
-    rivals = if is_vital { for_vital[..] } else { usual }
+    rivals = if is_vital { for_vital[..] } else { placed }
     if endangers(station, found, rivals) or endangers(station, found, best) { continue }
     goals.push(goal)
     best = found
@@ -35,11 +47,11 @@ pub fn steps(station: Station, usual: [Step]) -> List<Step> {
   best
 }
 
-// Returns the heaters at risk that `usual` doesn't start, the vital and the most urgent first.
-fn left_out(station: Station, usual: [Step]) -> List<Size> {
+// Returns the heaters at risk that `placed` doesn't start, the vital and the most urgent first.
+fn left_out(station: Station, placed: [Step]) -> List<Size> {
   at_risk =
     station.positions(it => not it.is_on and it.time_left is some(left) and left <= risk_window)
-  at_risk.filter(i => turn_of(usual, i) is none).sorted_by(i => priority(station.nodes[i]))
+  at_risk.filter(i => turn_of(placed, i) is none).sorted_by(i => priority(station.nodes[i]))
 }
 
 // ## Choosing the steps

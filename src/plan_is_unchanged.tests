@@ -3,6 +3,7 @@ import ./plan
 import ./station { Station }
 import ./step { Step }
 import ./testing/seeded { seeded_station }
+import ./breaks
 
 fn fold(edit digest: Int, steps: [Step]) {
   for step in steps {
@@ -16,19 +17,19 @@ fn fold(edit digest: Int, steps: [Step]) {
 // Only a change to the planner's rules may change these figures.
 test "the usual plans for 5,000 unmarked stations, and the rest of each break, are as they were" {
   set_time_limit(2m)
-  var digest = 0, breaks = 0
+  var digest = 0, break_count = 0
   for seed in 0..5_000 {
     (nodes, limit) = seeded_station(seed)
     station = Station { nodes, limit, surge_time: [5s, 30s, 10m][seed % 3] }
-    steps = plan.usual_steps(station)
+    steps = breaks.steps(station)
     fold(edit digest, steps)
     if steps.first() is some(first) and first.is_break {
       after = Station { ..station.after([first]), limit: limit + seed % 5 - 1 }
       begun = steps[1..].filter(it => it.is_break)
       fold(edit digest, plan.steps(after, begun: begun))
-      breaks += 1
+      break_count += 1
     }
   }
 
-  expect (digest, breaks) == (720_439_422_449, 304)
+  expect (digest, break_count) == (720_439_422_449, 304)
 }

@@ -4,6 +4,7 @@ import ./station { Station }
 import ./testing/replay { can_start_all, follow, settled, with_prerequisites, without_ordinary }
 import ./testing/seeded { marked_station, seeded_station }
 import ./wiring { Node }
+import ./breaks
 
 test "a vital circuit only goes off if the ordinary ones wouldn't do, and none is left off for them" {
   set_time_limit(4m)
@@ -35,7 +36,7 @@ test "if every circuit is vital, the plan is as if none were" {
     (nodes, limit) = seeded_station(seed)
     unmarked = Station { nodes, limit, surge_time: 30s }
     all_vital = Station { ..unmarked, nodes: nodes.map(it => Node { ..it, is_vital: true }) }
-    expect plan.usual_steps(all_vital) == plan.usual_steps(unmarked)
+    expect breaks.steps(all_vital) == breaks.steps(unmarked)
 
     // A circuit that heats nothing only keeps its place against a heater if it's vital.
     if nodes.any(it => it.time_left is none) { continue }

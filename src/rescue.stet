@@ -1,7 +1,7 @@
 // Puts an offered heater ahead of the usual plan, if that saves a building at no cost to another.
 // Each step is reckoned to take the whole surge time.
 import ../share/risk { risk_window }
-import ./plan
+import ./breaks
 import ./ranking { urgency }
 import ./station { Station }
 import ./step { Step, turn_of }
@@ -14,9 +14,9 @@ const thorough_effort = 500
 
 type Effort = Int where 0 <= it <= most_effort
 
-pub fn steps(station: Station) -> List<Step> {
+pub fn with_heaters_first(station: Station, take usual: List<Step>) -> List<Step> {
   var spent: Effort = 0
-  improve(station, plan.usual_steps(station), edit spent)
+  improve(station, usual, edit spent)
 }
 
 // A heater is judged by all that the guide would advise after it, which may be to start another.
@@ -32,7 +32,7 @@ fn improve(station: Station, take usual: List<Step>, edit spent: Effort) -> List
     spent = Effort.of(spent + max(1, station.nodes.size)) else break
     first = Step { circuit: heater, goal: heater }
     after = after_the_time_for(station, [first])
-    rest = plan.usual_steps(after)
+    rest = breaks.steps(after)
 
     // A failure is seldom put right, unless it's of a heater that could start next.
     if spent > thorough_effort {
@@ -87,7 +87,7 @@ fn is_neglected(station: Station, heater: Size, all: [Step]) -> Bool {
 // off, a quick crew would go back and forth.
 fn goes_straight_off(station: Station, heater: Size) -> Bool {
   started = station.after([Step { circuit: heater, goal: heater }])
-  plan.usual_steps(started).first()?.circuit == heater
+  breaks.steps(started).first()?.circuit == heater
 }
 
 fn after_the_time_for(station: Station, all: [Step]) -> Station {
@@ -100,7 +100,7 @@ fn with_returns(station: Station, all: [Step]) -> List<Step> {
   is_any_left_off =
     all.any(it => is_wanted(station.nodes[it.circuit]) and turn_of(all, it.circuit) is none)
   if not is_any_left_off { return all }
-  next = plan.usual_steps(after_the_time_for(station, all))
+  next = breaks.steps(after_the_time_for(station, all))
   if next.all(step => step.to_on and not station.nodes[step.circuit].is_given_up) {
     all + next
   } else {

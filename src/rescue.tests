@@ -224,7 +224,7 @@ test "the usual plan is only changed to save a building or heat one, and at no c
   var changed = 0
   for seed in 0..20_000 {
     station = hurried_station(seed)
-    (advised, usual) = (plan.steps(station), plan.usual_steps(station))
+    (advised, usual) = (plan.steps(station), breaks.steps(station))
     if advised == usual { continue }
     changed += 1
     expect advised[0].to_on and is_no_worse(station, advised, usual)
