@@ -2,7 +2,6 @@
 import calls { Edit }
 import server/backend { Tx, User }
 import ./access
-import ./advice
 import ./circuit { Circuit, LeftCold }
 import ./freezing
 import ./generator { Generator }
@@ -24,10 +23,8 @@ export mutation set_generator(
   change: Edit<Generator?>,
 ) -> Generator? {
   access.check_engineer(tx)
-  advice.review_break(edit db, tx.now)
   generator = change.over(db.generator) else fail calls.invalid("Enter the generator's limit.")
   db.generator = generator
-  advice.review_break(edit db, tx.now)
   log.write(edit db, edit tx, :set_generator(generator.limit, generator.surge_seconds))
   generator
 }
@@ -54,7 +51,6 @@ export mutation end(_user: User, edit db: State, edit tx: Tx, id: Text) {
   log.write(edit db, edit tx, :ended)
   db.past_blackouts.insert(id, PastBlackout { began, ended: tx.now })
   db.blackout = none
-  db.rest_of_break = []
   db.given_up = []
 }
 

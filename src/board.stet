@@ -5,7 +5,7 @@ import unicode
 import server/backend { Now, Tx, User }
 import ./access
 import ./account
-import ./advice
+import ./break_under_way { Break }
 import ./circuit { Circuit, Position, undo_window }
 import ./circuits
 import ./freezing { Building }
@@ -15,6 +15,7 @@ import ./log
 import ./roles { Role }
 import ./state { Blackout, State }
 import ./step { Step }
+import ./survey { Survey }
 import ./switching { Breaker }
 import ./vital
 
@@ -107,7 +108,7 @@ export query current(user: User, db: State, now: Now) -> Board? {
     rows: rows_for(db, user.id, load, deadlines, blackout, now),
     given_up: buildings.map(it => it.name).filter(name => db.given_up.has(unicode.name_key(name))),
     buildings,
-    steps: advice.steps(db, generator, blackout.began, now),
+    steps: Break.saved(db).advice(Survey(db, now)),
   }
 }
 

@@ -159,6 +159,16 @@ test "a switch-off that's still needed once the fan is on is for what still lack
     and board.rows[board.steps[0].goal else never].name == "B"
 }
 
+test "the switch-offs that an earlier release kept from a finished break are no part of the next" {
+  var db = State {}
+  db.offs_of_break = ["radio"]
+  var current = Break.saved(db)
+  pause = BreakStep { circuit: "trace", to_on: false, goal: "fan", is_paused: true }
+  current.switch_off("trace", () => [copy pause, BreakStep { ..pause, to_on: true }])
+  current.undo_switch_off("radio")
+  expect current.is_under_way() and current.offs == ["trace"]
+}
+
 // ## Generated stations
 
 // Each of a break's switch-offs is for a circuit that's still to start, and the break couldn't be

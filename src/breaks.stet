@@ -166,7 +166,7 @@ fn stop_order(station: Station, group: [Size]) -> List<Size> {
 
 // Leaves on each circuit that the other steps have room for, from the most urgent on. One that's
 // left on needs no room to start again, which may spare another.
-fn without_needless_offs(station: Station, all: [Step]) -> List<Step> {
+pub fn without_needless_offs(station: Station, all: [Step]) -> List<Step> {
   var needed: List<Step> = all
   loop {
     decreases needed.size
@@ -181,52 +181,11 @@ fn without_needless_offs(station: Station, all: [Step]) -> List<Step> {
   }
 }
 
-// ## A break that has been begun
-
-// Leaves out the switch-offs that it no longer needs. If one was for a circuit that has started,
-// it's now for the first that still lacks room.
-pub fn still_needed(station: Station, begun: [Step]) -> List<Step> {
-  needed = without_needless_offs(station, begun)
-  starts = needed.filter(step => not station.nodes[step.circuit].is_on)
-  lacking = station.first_without_room(starts) else return needed
-  needed.map(step => {
-    has_started = not step.to_on and step.goal is some(goal) and turn_of(needed, goal) is none
-    Step { ..step, goal: if has_started { lacking } else { step.goal } }
-  })
-}
-
 // ## Judging the steps
-
-// Whether the crew may go on with what's left of a break. A slow crew may use up the reserve, since
-// turning back would only mean another break.
-pub fn may_finish(station: Station, begun: [Step]) -> Bool {
-  station.spare() >= 0
-    and station.can_take(begun)
-    and first_to_run_short(station, begun, 0s) is none
-    and not begun.any(step => step.goal is some(goal) and station.nodes[goal].is_given_up)
-    and spares_vital_circuits(station, begun)
-}
-
-// Whether each vital circuit that goes off does so for another, and would have to even with every
-// ordinary one off. The marks may have changed since the break was planned.
-fn spares_vital_circuits(station: Station, begun: [Step]) -> Bool {
-  vital = begun.filter(step => station.nodes[step.circuit].is_vital)
-  offs = vital.filter(step => not step.to_on)
-  if offs.is_empty() { return true }
-
-  vital_only = station.without_ordinary()
-  if without_needless_offs(vital_only, vital) != vital { return false }
-  if not offs.all(step => step.is_for_vital(station.nodes)) { return false }
-
-  // Nor would another order of starting do without the last of them.
-  bare = vital_only.after(offs[..offs.size - 1])
-  waiting = vital.filter(it => it.to_on and not bare.nodes[it.circuit].is_on).map(it => it.circuit)
-  wiring.room_needed(bare.nodes, waiting) > bare.spare()
-}
 
 // Finds a heater that these steps pause, and whose building would have under `least` at its turn.
 // Returns it with how long it would have been off.
-fn first_to_run_short(station: Station, steps: [Step], least: Duration) -> (Size, Duration)? {
+pub fn first_to_run_short(station: Station, steps: [Step], least: Duration) -> (Size, Duration)? {
   nodes = station.nodes
   var off_since: List<Int?> = nodes.map(node => if node.is_on { none } else { some(0) })
   for turn, step in steps {

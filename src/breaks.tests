@@ -1,8 +1,10 @@
 // The guide advises a short break in other heat, if that's the only way to start a large surge.
+import calls { Edit }
 import test_tabs
 import server/scenarios { kill, start, wait }
 import ./account { engineer }
 import ./main { play }
+import ./people { crew }
 import ./testing/boards { is_any_freezing, plan_of }
 import ./testing/client {
   add, board_of, follow_guide, mark, measure, off, on, restore, set_limit, trip, undo,
@@ -108,6 +110,18 @@ test "a slow crew aren't turned back, until a paused heater's building would run
     expect plan_of(board_of(bo)) == "off Trace, on Fan, on Trace, on Tape"
     wait(20s)
     expect plan_of(board_of(bo)) == "on Tape"
+  })
+}
+
+// The rules would refuse a change of theirs that touched the saved break.
+test "the crew can still change their names once time has ended a break" {
+  play(() => {
+    (bo, di) = (trace_is_on(), crew("Di"))
+    wait(61m)
+    bo.send(off(bo, "Trace"))
+    wait(50m)
+    expect plan_of(board_of(bo)) == "on Fan, on Trace" and not board_of(bo).steps[0].is_break
+    expect di.send(Server.account.rename(Edit.of("Di", "Diana"))) succeeds
   })
 }
 

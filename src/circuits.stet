@@ -5,7 +5,6 @@ import time
 import unicode
 import server/backend { Tx, User }
 import ./access
-import ./advice
 import ./chains
 import ./circuit { Circuit, Details }
 import ./giving_up
@@ -57,10 +56,7 @@ export query details_of(_user: User, db: State, id: Text) -> Details { find(db, 
 
 export mutation add(_user: User, edit db: State, edit tx: Tx, details: Details) -> Text {
   access.check_engineer(tx)
-  advice.review_break(edit db, tx.now)
-  id = insert(edit db, edit tx, details)
-  advice.review_break(edit db, tx.now)
-  id
+  insert(edit db, edit tx, details)
 }
 
 // Returns the new circuit's id.
@@ -89,7 +85,6 @@ export mutation update(
   change: Edit<Details>,
 ) -> Details {
   access.check_engineer(tx)
-  advice.review_break(edit db, tx.now)
   var circuit = find(db, id)
   details = change.over(circuit.details)
   check_details(db, id, details)
@@ -105,14 +100,12 @@ export mutation update(
   db.circuits.put(id, circuit)
   proof chains.saving_makes_no_loop((old db).circuits.contents(), db.circuits.contents(), id)
   giving_up.follow_list(edit db)
-  advice.review_break(edit db, tx.now)
   log.write(edit db, edit tx, :corrected(details.name))
   details
 }
 
 export mutation remove(_user: User, edit db: State, edit tx: Tx, id: Text, seen: Seen<Details>) {
   access.check_engineer(tx)
-  advice.review_break(edit db, tx.now)
   circuit = find(db, id)
   seen.check_unchanged(circuit.details)
   if circuit.is_on() { fail calls.invalid("It can't be removed while it's on.") }
@@ -123,7 +116,6 @@ export mutation remove(_user: User, edit db: State, edit tx: Tx, id: Text, seen:
 
   db.circuits.remove(id)
   giving_up.follow_list(edit db)
-  advice.review_break(edit db, tx.now)
   log.write(edit db, edit tx, :removed(circuit.name()))
 }
 

@@ -1,9 +1,7 @@
-// Giving up a building during a blackout, and taking it back. That changes only the advice.
 import calls
 import unicode
 import server/backend { Tx, User }
 import ./access
-import ./advice
 import ./circuit { Circuit }
 import ./log
 import ./state { State }
@@ -20,7 +18,6 @@ export mutation give_up(
   claim leaves_clocks_alone(old db, db)
 
   access.check_engineer(tx)
-  advice.review_break(edit db, tx.now)
   (key, name) = find(db, blackout_id, building)
   if db.given_up.has(key) { fail calls.invalid("{name} has already been given up.") }
   db.given_up.push(key)
@@ -29,7 +26,6 @@ export mutation give_up(
     fail calls.invalid("{name} can't be given up, since it has vital heating: {names_of(heaters)}.")
   }
 
-  advice.review_break(edit db, tx.now)
   log.write(edit db, edit tx, :gave_up(name))
 }
 
@@ -43,11 +39,9 @@ export mutation take_back(
   claim leaves_clocks_alone(old db, db)
 
   access.check_engineer(tx)
-  advice.review_break(edit db, tx.now)
   (key, name) = find(db, blackout_id, building)
   if not db.given_up.has(key) { fail calls.invalid("{name} isn't given up.") }
   db.given_up.retain(other => other != key)
-  advice.review_break(edit db, tx.now)
   log.write(edit db, edit tx, :took_back(name))
 }
 

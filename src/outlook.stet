@@ -2,14 +2,13 @@
 import calls
 import unicode
 import server/backend { Now, User }
-import ./advice
+import ./break_under_way { Break }
 import ./circuit { Circuit, Position, Switch }
 import ./freezing
-import ./generator { Generator, Load }
-import ./plan
+import ./generator { Load }
 import ./state { State }
-import ./station { Station }
 import ./step { Step }
+import ./survey { Survey }
 import ./wiring
 
 const span = 48h
@@ -33,7 +32,7 @@ export query work_out(_user: User, db: State, now: Now) -> Outlook {
     )
   }
 
-  var trial = Trial(db, generator, now)
+  var trial = Trial(db, now)
   end = now + span
   while trial.now < end {
     pause = if trial.take_next_step() { generator.surge_time() } else { trial.rest() }
@@ -50,17 +49,16 @@ export query work_out(_user: User, db: State, now: Now) -> Outlook {
 // A copy of the station, with a clock of its own.
 type Trial {
   circuits: List<Circuit>,
-  station: Station,   // the same circuits, for the planner
-  begun: List<Step>,  // the rest of a break
+  survey: Survey,  // the same circuits, for the planner
+  begun: Break,
   began: Moment,
   now: Moment,
   switches: Int = 0,
   freezes: Map<Text, Freeze>,  // by the key of the building's name
 }
 
-fn Trial.new(db: State, generator: Generator, now: Moment) -> Trial {
-  (saved, began) = (db.circuits.all().to_map(), db.blackout?.began else now)
-  circuits = saved.values()
+fn Trial.new(db: State, now: Moment) -> Trial {
+  (circuits, began) = (db.circuits.all().values(), db.blackout?.began else now)
   var freezes = Map<Text, Freeze>()
   for building in freezing.buildings(circuits, began, now) {
     if building.freezes_at is some(at) and at <= now {
@@ -74,46 +72,33 @@ fn Trial.new(db: State, generator: Generator, now: Moment) -> Trial {
     }
   }
 
-  station = advice.station_of(db, saved, generator, began, now)
-  Trial { circuits, station, begun: advice.begun_break(db, saved), began, now, freezes }
+  survey = Survey(db, now)
+  begun = Break.for_outlook(db, survey)
+  Trial { circuits, survey, begun, began, now, freezes }
 }
 
 // Returns false if the guide has no step, or says to wait.
 fn Trial.take_next_step(edit self) -> Bool {
-  steps = plan.steps(@station, begun: @begun)
+  steps = @begun.advice(@survey)
   step = steps.first() else return false
   if @has_to_wait(step) { return false }
 
-  // As in switching.stet, only a switch-off begins a break.
-  @review_break()
-  if @begun.is_empty() and step.is_break and not step.to_on {
-    @begun = steps.filter(it => it.is_break)
-  }
-
-  @begun.retain(it => it.circuit != step.circuit or (it.to_on and not step.to_on))
-
-  position: Position = if step.to_on { :on(@now + @station.surge_time) } else { :off }
+  @begun.follow_advice(edit @survey, steps)
+  position: Position = if step.to_on { :on(@now + @survey.station.surge_time) } else { :off }
   chill = freezing.chill(@circuits[step.circuit], @began, @now)
   @circuits[step.circuit].last_switch = Switch { id: "", position, at: @now, by: "", chill }
-  @station.nodes[step.circuit].is_on = step.to_on
   @switches += 1
-  @review_break()
   true
-}
-
-fn Trial.review_break(edit self) {
-  rest = plan.rest_of_break(@station, @begun)
-  if rest.is_empty() { @begun = [] }
 }
 
 // The crew wait out their own surges, but there may be some from before they began.
 fn Trial.has_to_wait(self, step: Step) -> Bool {
   drawn = @circuits.sum(circuit => circuit.draw(@now))
-  load = Load { limit: @station.limit, running: wiring.load(@station.nodes), drawn }
+  load = Load { limit: @survey.station.limit, running: wiring.load(@survey.station.nodes), drawn }
   if not step.to_on { return load.running <= load.limit < load.drawn }
 
   prerequisite: Position? =
-    @station.nodes[step.circuit].needs.map(i => @circuits[i].last_switch?.position else :off)
+    @survey.station.nodes[step.circuit].needs.map(i => @circuits[i].last_switch?.position else :off)
   load.obstacle(@circuits[step.circuit].surge(), prerequisite, @now) is not none
 }
 
@@ -133,7 +118,7 @@ fn Trial.wait(edit self, time: Duration) {
   @now += time
   for i, circuit in @circuits {
     left = freezing.time_left(circuit, @began, @now) else continue
-    edit node = @station.nodes[i]
+    edit node = @survey.station.nodes[i]
     if not node.is_given_up { node.time_left = left }
     if node.is_on or left > 0s { continue }
 

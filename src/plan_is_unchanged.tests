@@ -1,9 +1,9 @@
 // With nothing marked, no plan changes by accident.
-import ./plan
 import ./station { Station }
 import ./step { Step }
 import ./testing/seeded { seeded_station }
 import ./breaks
+import ./break_under_way
 
 fn fold(edit digest: Int, steps: [Step]) {
   for step in steps {
@@ -26,7 +26,7 @@ test "the usual plans for 5,000 unmarked stations, and the rest of each break, a
     if steps.first() is some(first) and first.is_break {
       after = Station { ..station.after([first]), limit: limit + seed % 5 - 1 }
       begun = steps[1..].filter(it => it.is_break)
-      fold(edit digest, plan.steps(after, begun: begun))
+      fold(edit digest, break_under_way.advised_steps(after, begun))
       break_count += 1
     }
   }

@@ -5,6 +5,7 @@ import unicode
 import server/members
 import server/saved_state
 import server/store
+import ./break_under_way
 import ./circuit { Circuit, Position }
 import ./generator { Generator, Load }
 import ./headroom
@@ -68,8 +69,11 @@ pub type State {
   pub generator: Generator? = none,  // none until the engineer has set its limit
   pub blackout: Blackout? = none,  // the one that's under way
   pub past_blackouts: store.Table<Text, PastBlackout> = store.Table(),  // by id
-  pub rest_of_break: List<BreakStep> = [],  // the steps left of one that the crew have begun
-  pub offs_of_break: List<Text> = [],  // the circuits whose last switch-offs were steps of that one
+
+  // The break that the crew have begun. Only break_under_way.stet changes these.
+  pub rest_of_break: List<BreakStep> = [],
+  pub offs_of_break: List<Text> = [],
+
   pub given_up: List<Text> = [],  // the keys of those buildings' names
 
   // By the blackout's id and the entry's.
@@ -116,6 +120,11 @@ pub const store_options: saved_state.Options = saved_state.Options {
 pub State is saved_state.Stored {
   keeps_members = true
   staff_role = Role.engineer.rank  // The lowest rank for an export that takes `Staff`.
+
+  // This runs after every change, just before the rules.
+  fn add_to_change(before: State, edit after: State, edit tx: saved_state.Tx) {
+    break_under_way.follow_change(before, edit after, tx.now)
+  }
 
   // This runs after every change, whichever mutation, job or sign-up made it. If a rule is broken,
   // nothing is saved.

@@ -5,7 +5,6 @@ import server/backend { Tx, User }
 import ../share/words
 import ./access
 import ./account
-import ./advice
 import ./circuit { Circuit, Position, Switch, UndoChance, Watts, undo_window }
 import ./circuits
 import ./freezing
@@ -38,7 +37,6 @@ export mutation switch_on(_user: User, edit db: State, edit tx: Tx, seen: Seen<B
   claim db.circuits.differs_only_at((old db).circuits, wanted)
 
   access.check_technician(tx)
-  advice.review_break(edit db, tx.now)
   id = seen.value.circuit_id
   var circuit = circuit_to_switch(db, seen, to_on: true)
   generator = db.generator else panic("a blackout is only declared once there's a generator")
@@ -49,14 +47,11 @@ export mutation switch_on(_user: User, edit db: State, edit tx: Tx, seen: Seen<B
 
   record(edit circuit, :on(tx.now + generator.surge_time()), edit tx, current_blackout(db).began)
   db.circuits.put(id, circuit)
-  db.rest_of_break = advice.break_after_switch_on(db, id)
-  advice.review_break(edit db, tx.now)
   log.write(edit db, edit tx, :switched_on(circuit.name()))
 }
 
 export mutation switch_off(_user: User, edit db: State, edit tx: Tx, seen: Seen<Breaker>) {
   access.check_technician(tx)
-  advice.review_break(edit db, tx.now)
   id = seen.value.circuit_id
   var circuit = circuit_to_switch(db, seen, to_on: false)
 
@@ -67,14 +62,11 @@ export mutation switch_off(_user: User, edit db: State, edit tx: Tx, seen: Seen<
     fail calls.invalid("{circuit.name()} is still needed. First switch off {names.join(", ")}.")
   }
 
-  began = current_blackout(db).began
-  (db.rest_of_break, db.offs_of_break) = advice.break_after_switch_off(db, id, began, tx.now)
   :on(surge_ends) = circuit.last_switch?.position else panic("it's on")
-  record(edit circuit, :off, edit tx, began)
+  record(edit circuit, :off, edit tx, current_blackout(db).began)
   circuit.undo_chance = UndoChance { surge_ends }
   db.circuits.put(id, circuit)
   prove every it in db.circuits.all().values() { not it.is_on() or it.details.needs != id }
-  advice.review_break(edit db, tx.now)
   log.write(edit db, edit tx, :switched_off(circuit.name()))
 }
 
@@ -94,7 +86,6 @@ export mutation undo_switch_off(_user: User, edit db: State, edit tx: Tx, seen: 
   claim db.circuits.differs_only_at((old db).circuits, wanted)
 
   access.check_technician(tx)
-  advice.review_break(edit db, tx.now)
   id = seen.value.circuit_id
   var circuit = circuit_to_switch(db, seen, to_on: true)
   chance = chance_to_undo(circuit, tx)
@@ -108,9 +99,6 @@ export mutation undo_switch_off(_user: User, edit db: State, edit tx: Tx, seen: 
   }
 
   db.circuits.put(id, circuit)
-  if db.offs_of_break.has(id) { db.rest_of_break = [] }
-  db.rest_of_break.retain(step => step.circuit != id)
-  advice.review_break(edit db, tx.now)
   log.write(edit db, edit tx, :undid_switch_off(circuit.name()))
 }
 
@@ -152,7 +140,6 @@ export mutation trip(_user: User, edit db: State, edit tx: Tx, seen: Seen<List<B
     message: message,
   )
   switch_all_off(edit db, edit tx, blackout.began)
-  db.rest_of_break = []
   log.write(edit db, edit tx, :tripped)
 }
 
@@ -195,14 +182,12 @@ export mutation measure(
   watts: Watts,
 ) {
   access.check_technician(tx)
-  advice.review_break(edit db, tx.now)
   _ = current_blackout(db)
   var circuit = circuits.find(db, id)
   message = "Someone has just changed this load to {words.watts(circuit.running())}."
   seen.check_unchanged(circuit.running(), message: message)
   circuit.measured = watts
   db.circuits.put(id, circuit)
-  advice.review_break(edit db, tx.now)
   log.write(edit db, edit tx, :measured(circuit.name(), watts))
 }
 

@@ -5,6 +5,7 @@ import server/backend { Tx, User }
 import server/saved_state
 import ../blackout
 import ../board { Board, Row }
+import ../break_under_way
 import ../circuit { Details, Hours, Watts }
 import ../circuits
 import ../generator { Generator, SurgeSeconds }
@@ -48,12 +49,14 @@ pub fn Desk.outlook(self) -> Outlook { outlook.work_out(@user(), @db, @tx.now) }
 
 pub fn Desk.row(self, name: Str) -> Row? { copy @board().rows.first_where(row => row.name == name) }
 
-// Makes one change as an engineer, and returns false if it's refused.
+// Makes one change as an engineer, and ends it as the store would. Returns false if it's refused.
 fn Desk.change<E>(edit self, call: fn(User, edit State, edit Tx) fails E) -> Bool {
   var after = copy @db
   call(@user(), edit after, edit @tx) catch _ { return false }
+  break_under_way.follow_change(@db, edit after, @tx.now)
   saved_state.run_rules(@db, after, edit @tx)
   expect @tx.broken_rule is none
+  if after.rest_of_break.is_empty() { expect after.offs_of_break.is_empty() }
   @db = after
   true
 }

@@ -1,6 +1,6 @@
 // The tests' own way to take a plan's steps, and to search for others. It restates the rules on
 // purpose, so don't merge it with the planner's.
-import ../plan
+import ../break_under_way
 import ../station { Station }
 import ../step { Step }
 import ../wiring { Node }
@@ -91,7 +91,7 @@ fn check_steps(station: Station, steps: [Step]) {
 pub fn settled(start: Station, rest_of_break: [Step] = []) -> List<Node> {
   var station = copy start, begun: List<Step> = rest_of_break, taken = 0
   loop {
-    steps = plan.steps(station, begun: begun)
+    steps = break_under_way.advised_steps(station, begun)
     check_steps(station, steps)
     step = steps.first() else return station.nodes
     follow(edit station.nodes, step, start.limit)
