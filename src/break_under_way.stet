@@ -79,23 +79,15 @@ fn Break.end(edit self) { self = Break {} }
 // The store calls this after every change (state.stet), so no mutation has to. It goes by what the
 // change has logged.
 pub fn follow_change(before: State, edit after: State, now: Moment) {
-  event = newly_logged(before, after) else return
-  next = break_after(event, before, after, now)
+  has_logged_nothing = after.log.all_changes(before.log, (_, _, _) => false)
+  if has_logged_nothing { return }
+
+  next = break_after(before, after, now)
   (after.rest_of_break, after.offs_of_break) = (next.rest, next.offs)
 }
 
-// A change logs one event at most.
-fn newly_logged(before: State, after: State) -> Event? {
-  var event: Event? = none
-  _ = after.log.all_changes(before.log, (_, _, entry) => {
-    event = entry?.event
-    true
-  })
-
-  event
-}
-
-fn break_after(event: Event, before: State, after: State, now: Moment) -> Break {
+fn break_after(before: State, after: State, now: Moment) -> Break {
+  event = logged_event(before, after)
   if event is :tripped | :ended { return Break {} }
 
   var current = Break.saved(before)
@@ -110,6 +102,17 @@ fn break_after(event: Event, before: State, after: State, now: Moment) -> Break 
 
   if current.is_under_way() { current.review(Survey(after, now)) }
   current
+}
+
+// A change logs just one.
+fn logged_event(before: State, after: State) -> Event {
+  var event: Event? = none
+  _ = after.log.all_changes(before.log, (_, _, entry) => {
+    event = entry?.event
+    true
+  })
+
+  event else panic("the log is only added to")
 }
 
 fn id_of(db: State, name: Str) -> Text {

@@ -200,6 +200,9 @@ type Budget { spent: Effort = 0 }
 
 // Returns false if there isn't enough left.
 fn Budget.pay_for_try(edit self, station: Station) -> Bool {
+  // The search is proved to end from this.
+  claim if result { @spent > old @spent } else { @spent == old @spent }
+
   @spent = Effort.of(@spent + max(1, station.nodes.size)) else return false
   true
 }
