@@ -79,15 +79,12 @@ fn Break.end(edit self) { self = Break {} }
 // The store calls this after every change (state.stet), so no mutation has to. It goes by what the
 // change has logged.
 pub fn follow_change(before: State, edit after: State, now: Moment) {
-  has_logged_nothing = after.log.all_changes(before.log, (_, _, _) => false)
-  if has_logged_nothing { return }
-
-  next = break_after(before, after, now)
+  event = logged_event(before, after) else return
+  next = break_after(event, before, after, now)
   (after.rest_of_break, after.offs_of_break) = (next.rest, next.offs)
 }
 
-fn break_after(before: State, after: State, now: Moment) -> Break {
-  event = logged_event(before, after)
+fn break_after(event: Event, before: State, after: State, now: Moment) -> Break {
   if event is :tripped | :ended { return Break {} }
 
   var current = Break.saved(before)
@@ -104,15 +101,18 @@ fn break_after(before: State, after: State, now: Moment) -> Break {
   current
 }
 
-// A change logs just one.
-fn logged_event(before: State, after: State) -> Event {
+// A change logs one at most.
+fn logged_event(before: State, after: State) -> Event? {
+  // The proof that the crew record nothing needs this, since it can't follow the closure below.
+  if after.log.all_changes(before.log, (_, _, _) => false) { return none }
+
   var event: Event? = none
   _ = after.log.all_changes(before.log, (_, _, entry) => {
     event = entry?.event
     true
   })
 
-  event else panic("the log is only added to")
+  event
 }
 
 fn id_of(db: State, name: Str) -> Text {

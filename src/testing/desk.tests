@@ -49,10 +49,12 @@ pub fn Desk.outlook(self) -> Outlook { outlook.work_out(@user(), @db, @tx.now) }
 
 pub fn Desk.row(self, name: Str) -> Row? { copy @board().rows.first_where(row => row.name == name) }
 
-// Makes one change as an engineer, and ends it as the store would. Returns false if it's refused.
+// Makes one change as an engineer, and returns false if it's refused.
 fn Desk.change<E>(edit self, call: fn(User, edit State, edit Tx) fails E) -> Bool {
   var after = copy @db
   call(@user(), edit after, edit @tx) catch _ { return false }
+
+  // The store does this after each change, but `run_rules` only does it to a copy.
   break_under_way.follow_change(@db, edit after, @tx.now)
   saved_state.run_rules(@db, after, edit @tx)
   expect @tx.broken_rule is none
