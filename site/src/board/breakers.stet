@@ -7,8 +7,10 @@ import ../../../share/words
 import ../../../src/board { Board, Row }
 import ../../../src/switching
 import ../layout { RunningLoad }
+import ./clocks { seconds_until }
 import ./go_ahead
 import ./measuring { MeasureDialog }
+import ./rows { is_on }
 
 pub view BreakerTable(board: Board, now: Moment, may_switch: Bool) {
   live planned = Set.of(board.steps.map(step => board.rows[step.circuit].id))
@@ -88,26 +90,15 @@ view StatusText(row: Row, is_planned: Bool, now: Moment) {
   }
 }
 
-pub fn seconds_until(moment: Moment, now: Moment) -> Int {
-  max(1, (moment - now).ms().ceil_div(1_000))
-}
-
 view SwitchButton(row: Row) {
-  match row.status {
-    :on | :starting(_) => <button
-      aria-label="Switch off {row.name}"
-      on.click={await switch_off(row)}
-    >
+  if is_on(row) {
+    <button aria-label="Switch off {row.name}" on.click={await switch_off(row)}>
       "Switch off"
     </button>
-    :offered => <button
-      class="offer"
-      aria-label="Switch on {row.name}"
-      on.click={await switch_on(row)}
-    >
+  } else if row.status is :offered {
+    <button class="offer" aria-label="Switch on {row.name}" on.click={await switch_on(row)}>
       "Switch on"
     </button>
-    :blocked(_) => {}
   }
 }
 

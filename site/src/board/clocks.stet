@@ -64,3 +64,8 @@ action ask_server() {
   if fresh is some(board) { @origin = board.now - asked }
   tick()
 }
+
+// This rounds up, so that a wait that isn't over never shows as 0 s.
+pub fn seconds_until(moment: Moment, now: Moment) -> Int {
+  max(1, (moment - now).ms().ceil_div(1_000))
+}

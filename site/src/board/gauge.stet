@@ -2,7 +2,8 @@
 import ../../../share/words
 import ../../../src/board { Row }
 import ../../../src/generator { Load }
-import ./breakers { seconds_until }
+import ./clocks { seconds_until }
+import ./rows { is_on }
 
 pub view Gauge(load: Load, rows: List<Row>, now: Moment) {
   live held = load.drawn - load.running
@@ -18,7 +19,7 @@ pub view Gauge(load: Load, rows: List<Row>, now: Moment) {
       if @is_over { " over the limit" } else { " spare" }
     </p>
     <div class="bar" aria-hidden="true">
-      for row in rows if row.status is :on | :starting(_) {
+      for row in rows if is_on(row) {
         <span class="running" data-tip={row.name} style.width="{share(load, row.running)}%"></span>
       }
       if @held > 0 {

@@ -3,6 +3,7 @@ import widgets/toasts
 import ../../../src/board { Board, Row }
 import ../../../src/switching { Breaker }
 import ./clocks
+import ./rows { is_on }
 
 // The least that's any use to someone who has a hand on the breaker.
 const time_to_close = 3s
@@ -151,11 +152,7 @@ fn wait_until_room_is_lost(go_ahead: GoAhead) -> Ending {
   await until @latest is some(board)
     and has_lost_room(board, go_ahead.pressed.breaker, go_ahead.granted)
   row = @latest?.rows.first_where(it => it.id == go_ahead.pressed.id) else return :withdrawn
-  if row.status is :on | :starting(_) or row.switched_by_id != @viewer_id {
-    :withdrawn
-  } else {
-    :cancelled
-  }
+  if is_on(row) or row.switched_by_id != @viewer_id { :withdrawn } else { :cancelled }
 }
 
 // A breaker changes with each switch, and when the blackout ends.

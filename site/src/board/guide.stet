@@ -5,7 +5,9 @@ import ../../../share/risk { risk_window }
 import ../../../share/words
 import ../../../src/board { Board, Row }
 import ../../../src/step { Step }
-import ./breakers { seconds_until, switch_off, switch_on }
+import ./breakers { switch_off, switch_on }
+import ./clocks { seconds_until }
+import ./rows { is_on }
 
 pub view NextStep(board: Board, now: Moment, may_switch: Bool) {
   <section class="card stack next" aria-label="Next step">
@@ -50,7 +52,7 @@ view NothingToSwitch(board: Board, now: Moment) {
     .filter(name => not board.given_up.has(name))
 
   <h2 class="eyebrow">"Nothing to switch"</h2>
-  if board.rows.all(row => row.status is :on | :starting(_)) {
+  if board.rows.all(row => is_on(row)) {
     <p class="headline"><strong>"Every circuit is on"</strong></p>
   } else if left_out(board).is_empty() {
     <p class="headline"><strong>"All that's wanted is on"</strong></p>
@@ -72,33 +74,32 @@ view NothingToSwitch(board: Board, now: Moment) {
 
 view StepAction(row: Row, rows: List<Row>, now: Moment, may_switch: Bool) {
   <div class="row action">
-    match row.status {
-      :offered => {
-        if may_switch {
-          <button class="primary" on.click={await switch_on(row)}>
-            <Icon name={icons.power}/>"Record {row.name} as on"
-          </button>
-        }
-        <small>
-          "It surges to {words.watts(row.surge)}."
-          if may_switch { " Record it first, then close the breaker." }
-        </small>
+    if is_on(row) {
+      if may_switch {
+        <button class="danger" on.click={await switch_off(row)}>
+          <Icon name={icons.power_off}/>"Record {row.name} as off"
+        </button>
       }
-      :on | :starting(_) => {
-        if may_switch {
-          <button class="danger" on.click={await switch_off(row)}>
-            <Icon name={icons.power_off}/>"Record {row.name} as off"
-          </button>
-        }
-        <small>
-          "That frees {words.watts(row.running)}."
-          if may_switch { " Open the breaker first, then record it." }
-        </small>
+      <small>
+        "That frees {words.watts(row.running)}."
+        if may_switch { " Open the breaker first, then record it." }
+      </small>
+    } else if row.status is :offered {
+      if may_switch {
+        <button class="primary" on.click={await switch_on(row)}>
+          <Icon name={icons.power}/>"Record {row.name} as on"
+        </button>
       }
-      :blocked(:prerequisite_is_starting(until)) => <p class="alert warning">
+      <small>
+        "It surges to {words.watts(row.surge)}."
+        if may_switch { " Record it first, then close the breaker." }
+      </small>
+    } else if row.status is :blocked(:prerequisite_is_starting(until)) {
+      <p class="alert warning">
         "Wait {seconds_until(until, now)} s for {row.needs else ""} to finish starting."
       </p>
-      :blocked(_) => <p class="alert warning">
+    } else {
+      <p class="alert warning">
         "Wait up to {seconds_until(last_surge_ends(rows, now), now)} s for the last surge to pass."
       </p>
     }
@@ -154,9 +155,7 @@ fn left_out(board: Board) -> List<Row> {
   var found = List<Row>()
   for i, row in board.rows {
     is_planned = board.steps.any(step => step.circuit == i)
-    if row.status is :offered | :blocked(_) and not is_planned and not row.is_given_up {
-      found.push(row)
-    }
+    if not is_on(row) and not is_planned and not row.is_given_up { found.push(row) }
   }
 
   found

@@ -9,6 +9,7 @@ import ../../../src/blackout
 import ../../../src/board { Row }
 import ../../../src/state { Blackout }
 import ../../../src/switching
+import ./rows { is_on }
 
 pub view StandbyHeader(may_manage: Bool, is_warming: Bool) {
   var is_declaring = false
@@ -68,7 +69,7 @@ view DeclareDialog(on.close) {
 }
 
 pub view BlackoutHeader(blackout: Blackout, rows: List<Row>, now: Moment, rights: Rights) {
-  live closed = rows.filter(row => row.status is :on | :starting(_)).map(row => row.breaker)
+  live closed = rows.filter(row => is_on(row)).map(row => row.breaker)
 
   fn trip() {
     // allow(unchecked-edit): this is taken before the question, so a switch meanwhile is noticed.
