@@ -54,7 +54,7 @@ export mutation end(_user: User, edit db: State, edit tx: Tx, id: Text) {
   db.given_up = []
 }
 
-// Each building's clock is kept, since main power may fail again before it has warmed up.
+// Each heater's clock is kept, since main power may fail again before it has warmed up.
 fn clear_switches(edit db: State, began: Moment, now: Moment) {
   // The rules about prerequisites and clocks are proved from this.
   claim every id: Text {

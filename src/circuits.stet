@@ -72,7 +72,7 @@ pub fn insert(edit db: State, edit tx: Tx, details: Details) -> Text {
   check_details(db, id, details)
   db.circuits.insert(id, Circuit { details })
   proof chains.saving_makes_no_loop((old db).circuits.contents(), db.circuits.contents(), id)
-  giving_up.follow_list(edit db)
+  giving_up.follow_list_or_refuse(edit db)
   log.write(edit db, edit tx, :added(details.name))
   id
 }
@@ -99,7 +99,7 @@ export mutation update(
 
   db.circuits.put(id, circuit)
   proof chains.saving_makes_no_loop((old db).circuits.contents(), db.circuits.contents(), id)
-  giving_up.follow_list(edit db)
+  giving_up.follow_list_or_refuse(edit db)
   log.write(edit db, edit tx, :corrected(details.name))
   details
 }
@@ -115,7 +115,7 @@ export mutation remove(_user: User, edit db: State, edit tx: Tx, id: Text, seen:
   }
 
   db.circuits.remove(id)
-  giving_up.follow_list(edit db)
+  giving_up.follow_list_or_refuse(edit db)
   log.write(edit db, edit tx, :removed(circuit.name()))
 }
 

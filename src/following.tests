@@ -1,4 +1,4 @@
-// A crew follow the guide on generated stations, with the buildings' clocks running.
+// A crew follow the guide on generated stations, with the heaters' clocks running.
 import ../share/risk { risk_window }
 import ./board { Board, Row }
 import ./circuit { Details, Hours }

@@ -60,7 +60,7 @@ test "everyone sees which buildings freeze first" with scenarios, test_tabs {
   })
 }
 
-test "a building's clock goes on from where its heat left it, even through a restart"
+test "a heater's clock goes on from where its heat left it, even through a restart"
     with scenarios, test_tabs {
   play(() => {
     ingrid = in_blackout(minutes_ago: 240)

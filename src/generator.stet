@@ -30,16 +30,17 @@ pub type Obstacle =
   | no_room(watts_short: Int)
   | another_is_starting
 
-// Returns none if a circuit with this surge may be switched on. The board and the mutation both ask
-// this, so the board offers just what the server would accept. `prerequisite` is that circuit's
-// position, if it needs one.
-pub fn Load.obstacle(self, surge: Watts, prerequisite: Position?, now: Moment) -> Obstacle? {
+// Returns none if a circuit may come on and draw `watts`. That's its surge for a switch-on, and
+// what it's already drawing for an undo. The board and the mutations all ask this, so the board
+// offers just what the server would accept. `prerequisite` is that circuit's position, if it needs
+// one.
+pub fn Load.obstacle(self, watts: Watts, prerequisite: Position?, now: Moment) -> Obstacle? {
   spec is_ready = prerequisite is none or (prerequisite is some(:on(ends)) and ends <= now)
-  claim (result is none) == (is_ready and @running + surge <= @limit and @drawn + surge <= @limit)
+  claim (result is none) == (is_ready and @running + watts <= @limit and @drawn + watts <= @limit)
 
   if prerequisite is some(:off) { return :prerequisite_is_off }
   if prerequisite is some(:on(until)) and now < until { return :prerequisite_is_starting(until) }
-  if @running + surge > @limit { return :no_room(@running + surge - @limit) }
-  if surge > @spare() { return :another_is_starting }
+  if @running + watts > @limit { return :no_room(@running + watts - @limit) }
+  if watts > @spare() { return :another_is_starting }
   none
 }

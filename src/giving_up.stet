@@ -52,8 +52,9 @@ spec fn leaves_clocks_alone(before: State, after: State) -> Bool {
     and after.generator == before.generator
 }
 
-// Call this after each change to the list of circuits, which it may refuse.
-pub fn follow_list(edit db: State) {
+// Call this after each change to the list of circuits. It drops the mark of a building that has no
+// heater left, and refuses a change that would give a given-up building a vital one.
+pub fn follow_list_or_refuse(edit db: State) {
   db.given_up = db.given_up.filter(key => heater_of(db, key) is not none)
   heaters = vital_heaters_given_up(db)
   first = heaters.first() else return

@@ -123,7 +123,7 @@ fn logs_undo(before: State, after: State, circuit: Circuit) -> Bool {
 
 // ## The blackout
 
-// Every building's clock runs from `began`, so a later one would give them time that they haven't.
+// Every heater's clock runs from `began`, so a later one would give them time that they haven't.
 pub fn blackout_keeps_its_start(before: State, after: State, now: Moment) -> Bool {
   match (before.blackout, after.blackout) {
     (none, none) => true
@@ -148,7 +148,7 @@ pub fn switches_end_with_blackout(before: State, after: State) -> Bool {
   after.circuits.all_new_values(before.circuits, it => it.last_switch, switch => switch is none)
 }
 
-// A circuit's last switch holds its building's clock, so a new one has to take over from the old.
+// A circuit's last switch holds its clock, so a new one has to take over from the old.
 pub fn clocks_run_on(before: State, after: State, now: Moment) -> Bool {
   blackout = after.blackout else return true
   after.circuits.all_changes(before.circuits, (_, old_row, new_row) => {
@@ -160,7 +160,7 @@ pub fn clocks_run_on(before: State, after: State, now: Moment) -> Bool {
   })
 }
 
-// The end of a blackout saves each building's clock. Only an engineer can clear that, and not
+// The end of a blackout saves each heater's clock. Only an engineer can clear that, and not
 // during a blackout.
 pub fn cold_is_kept(before: State, after: State, now: Moment, is_engineer: Bool) -> Bool {
   if before.blackout is some(ended) and after.blackout is none {

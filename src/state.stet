@@ -156,7 +156,7 @@ pub State is saved_state.Stored {
     proved require kept_switchers
 
     kept_surges = tx.keeps_rule(
-      "a circuit only comes on in a blackout, when its surge fits",
+      "a switch-on that isn't an undo is in a blackout, and its surge fits",
       rules.surges_fit(before, after, tx.now),
     )
     proved require kept_surges
@@ -204,7 +204,7 @@ pub State is saved_state.Stored {
     proved require kept_start
 
     kept_clocks = tx.keeps_rule(
-      "a building's clock isn't reset during a blackout",
+      "a heater's clock isn't reset during a blackout",
       rules.clocks_run_on(before, after, tx.now),
     )
     proved require kept_clocks

@@ -101,7 +101,7 @@ test "no circuit needs itself" {
   expect broken_rule(:engineer, db => db.circuits.put("fan", fan)) == ""
 }
 
-test "a circuit only comes on in a blackout, when its surge fits" {
+test "a switch-on that isn't an undo is in a blackout, and its surge fits" {
   start = "its surge fits"
   expect broken_rule(:technician, db => force_on(edit db, "pump"), before: blackout_state(3_000))
     == ""
@@ -208,10 +208,10 @@ test "no switch outlasts its blackout" {
   expect broken_rule(:engineer, db => force_end(edit db), before: before).contains("outlasts")
   stray = Circuit { ..pump, last_switch: before.circuits.get("pump")?.last_switch }
   expect broken_rule(:engineer, db => db.circuits.put("pump", stray))
-    .contains(if stray.is_on() { "only comes on in a blackout" } else { "outlasts" })
+    .contains(if stray.is_on() { "isn't an undo is in a blackout" } else { "outlasts" })
 }
 
-test "a building's clock isn't reset during a blackout" {
+test "a heater's clock isn't reset during a blackout" {
   // The pump went off an hour ago, when its building had already cooled for 10 minutes.
   (rule, an_hour_ago) = ("clock isn't reset", Moment.epoch() - 1h)
   var before = blackout_state(9_000)
