@@ -108,7 +108,7 @@ export query current(user: User, db: State, now: Now) -> Board? {
     rows: rows_for(db, user.id, load, deadlines, blackout, now),
     given_up: buildings.map(it => it.name).filter(name => db.given_up.has(unicode.name_key(name))),
     buildings,
-    steps: Break.saved(db).advice(Survey(db, now)),
+    steps: Break.saved(db).advice(Survey(db, now)).steps,
   }
 }
 

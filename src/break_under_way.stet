@@ -29,9 +29,11 @@ pub fn Break.saved(db: State) -> Break {
 
 fn Break.is_under_way(self) -> Bool { not @rest.is_empty() }
 
-// All that the guide advises, which begins with the rest of this break if that may go on.
-pub fn Break.advice(self, survey: Survey) -> List<Step> {
-  advised_steps(survey.station, begun: from_saved(@rest, survey))
+// All that the guide advises. If it `keeps_to_break`, the steps begin with the rest of that.
+pub data Advice { steps: List<Step>, keeps_to_break: Bool }
+
+pub fn Break.advice(self, survey: Survey) -> Advice {
+  advise(survey.station, begun: from_saved(@rest, survey))
 }
 
 // ## Beginning, going on and ending
@@ -140,15 +142,15 @@ pub fn Break.for_outlook(db: State, survey: Survey) -> Break {
   Break { rest: to_saved(from_saved(db.rest_of_break, survey), survey) }
 }
 
-// Takes the first step of `advice` on the survey's station.
-pub fn Break.follow_advice(edit self, edit survey: Survey, advice: [Step]) {
-  step = advice[0]
-  @review(survey)
+// Takes the first step of `advice`, which has just reviewed this break, on the survey's station.
+pub fn Break.follow_advice(edit self, edit survey: Survey, advice: Advice) {
+  if not advice.keeps_to_break { @end() }
+  step = advice.steps[0]
   id = survey.ids.key_at(step.circuit)
   if step.to_on {
     @switch_on(id, other => survey.ids.position(other) is some(i) and survey.station.nodes[i].is_on)
   } else {
-    @switch_off(id, () => to_saved(advice, survey))
+    @switch_off(id, () => to_saved(advice.steps, survey))
   }
 
   survey.station.nodes[step.circuit].is_on = step.to_on
@@ -178,12 +180,16 @@ fn from_saved(steps: [BreakStep], survey: Survey) -> List<Step> {
 // ## Whether it may go on
 
 // `begun` is what's left of the break.
-pub fn advised_steps(station: Station, begun: [Step]) -> List<Step> {
+pub fn advise(station: Station, begun: [Step]) -> Advice {
   // Everyone's board waits for this.
   claim terminates
 
   rest = still_advised(station, begun)
-  if rest.is_empty() { plan.steps(station) } else { breaks.followed_by_placing(station, rest) }
+  if rest.is_empty() {
+    return Advice { steps: plan.steps(station), keeps_to_break: false }
+  }
+
+  Advice { steps: breaks.followed_by_placing(station, rest), keeps_to_break: true }
 }
 
 // The steps of `begun` that the guide still advises, which are none if it drops that break.

@@ -79,11 +79,11 @@ fn Trial.new(db: State, now: Moment) -> Trial {
 
 // Returns false if the guide has no step, or says to wait.
 fn Trial.take_next_step(edit self) -> Bool {
-  steps = @begun.advice(@survey)
-  step = steps.first() else return false
+  advice = @begun.advice(@survey)
+  step = advice.steps.first() else return false
   if @has_to_wait(step) { return false }
 
-  @begun.follow_advice(edit @survey, steps)
+  @begun.follow_advice(edit @survey, advice)
   position: Position = if step.to_on { :on(@now + @survey.station.surge_time) } else { :off }
   chill = freezing.chill(@circuits[step.circuit], @began, @now)
   @circuits[step.circuit].last_switch = Switch { id: "", position, at: @now, by: "", chill }

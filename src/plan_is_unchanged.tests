@@ -26,7 +26,7 @@ test "the usual plans for 5,000 unmarked stations, and the rest of each break, a
     if steps.first() is some(first) and first.is_break {
       after = Station { ..station.after([first]), limit: limit + seed % 5 - 1 }
       begun = steps[1..].filter(it => it.is_break)
-      fold(edit digest, break_under_way.advised_steps(after, begun))
+      fold(edit digest, break_under_way.advise(after, begun).steps)
       break_count += 1
     }
   }

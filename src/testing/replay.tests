@@ -91,7 +91,7 @@ fn check_steps(station: Station, steps: [Step]) {
 pub fn settled(start: Station, rest_of_break: [Step] = []) -> List<Node> {
   var station = copy start, begun: List<Step> = rest_of_break, taken = 0
   loop {
-    steps = break_under_way.advised_steps(station, begun)
+    steps = break_under_way.advise(station, begun).steps
     check_steps(station, steps)
     step = steps.first() else return station.nodes
     follow(edit station.nodes, step, start.limit)
