@@ -137,7 +137,8 @@ fn new_break(db: State, now: Moment) -> List<BreakStep> {
 
 // ## Following the outlook's copy
 
-// The outlook knows nothing of circuits that have been removed.
+// This drops the steps for circuits that have been removed, which the saved break keeps. So only
+// the real crew can turn back ahead of such a step.
 pub fn Break.for_outlook(db: State, survey: Survey) -> Break {
   Break { rest: to_saved(from_saved(db.rest_of_break, survey), survey) }
 }
